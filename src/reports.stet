@@ -1,0 +1,35 @@
+// What stations report. A report has no id: two with the same contents are the same event.
+
+pub data Undock { bike: Text, at: Moment, station: Text, rider: Text }
+
+// A dock doesn't know who brought the bicycle, so a return has to be paired by its time.
+pub data Return { bike: Text, at: Moment, station: Text }
+
+pub type Report = undocked(Undock) | returned(Return)
+
+pub fn Report.bike(self) -> Str {
+  match self {
+    :undocked(undock) => undock.bike
+    :returned(back) => back.bike
+  }
+}
+
+pub fn Report.at(self) -> Moment {
+  match self {
+    :undocked(undock) => undock.at
+    :returned(back) => back.at
+  }
+}
+
+// Orders reports by time. At one instant returns come first, since a bicycle can be taken the
+// moment that it's back. Names settle any other tie, so that every node arrives at the same order.
+pub fn Report.is_before(self, other: Report) -> Bool {
+  match (self, other) {
+    (:undocked(a), :undocked(b)) => (a.at, a.station[..], a.rider[..], a.bike[..])
+      < (b.at, b.station[..], b.rider[..], b.bike[..])
+    (:returned(a), :returned(b)) =>
+      (a.at, a.station[..], a.bike[..]) < (b.at, b.station[..], b.bike[..])
+    (:returned(a), :undocked(b)) => a.at <= b.at
+    (:undocked(a), :returned(b)) => a.at < b.at
+  }
+}

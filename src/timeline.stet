@@ -1,0 +1,107 @@
+// Pairs one bicycle's reports into trips. Trips aren't stored. Each is read off an undock and the
+// report that follows it, so a late report rebuilds the trips around it just by taking its place.
+import ./reports { Report, Return, Undock }
+
+pub type Ending =
+  | returned(Return)
+  | taken_again(Moment)  // The return is missing, but it came no later than this next undock.
+  | still_out
+
+pub data Trip { start: Undock, ending: Ending }
+
+pub fn Trip.is_returned(self) -> Bool { @ending is :returned(_) }
+
+pub type Timeline { pub readonly reports: List<Report> = [] }
+  claim is_in_order(@reports)
+
+spec fn is_in_order(reports: [Report]) -> Bool {
+  every i in 0..reports.size {
+    every j in i + 1..reports.size { reports[i].is_before(reports[j]) }
+  }
+}
+
+// Returns where the report is, or where it would go.
+fn Timeline.place_of(self, report: Report) -> Size {
+  claim result <= @reports.size
+  claim every i in 0..result { @reports[i].is_before(report) }
+  claim every i in result..@reports.size { not @reports[i].is_before(report) }
+
+  @reports.partition_point(known => known.is_before(report))
+}
+
+// Returns false if the report is a repeat.
+pub fn Timeline.add(edit self, report: Report) -> Bool {
+  claim result == not (old @reports).has(report)
+  claim every other: Report {
+    @reports.has(other) == (other == report or (old @reports).has(other))
+  }
+
+  place = @place_of(report)
+  if place < @reports.size and @reports[place] == report { return false }
+  @reports.insert(place, report)
+  true
+}
+
+// Returns the trip that starts with the report at this place, if that's an undock.
+fn trip_at(reports: [Report], place: Int) -> Trip? {
+  :undocked(start) = try reports.get(place) else return none
+  ending: Ending = match reports.get(place + 1) {
+    some(:returned(back)) => :returned(back)
+    some(:undocked(next)) => :taken_again(next.at)
+    none => :still_out
+  }
+
+  Trip { start, ending }
+}
+
+spec fn is_over_by(trip: Trip, time: Moment) -> Bool {
+  match trip.ending {
+    :returned(back) => trip.start.at < back.at <= time
+    :taken_again(at) => trip.start.at <= at <= time
+    :still_out => false
+  }
+}
+
+pub fn Timeline.trips(self) -> List<Trip> {
+  // The trips never overlap: each is over by the time that any later one starts.
+  claim every i in 0..result.size {
+    every j in i + 1..result.size { is_over_by(result[i], result[j].start.at) }
+  }
+
+  // Every known undock starts a trip, and nothing else does.
+  claim every start: Undock {
+    @reports.has(:undocked(start)) == result.any(trip => trip.start == start)
+  }
+
+  var trips = List<Trip>()
+  for place in 0..@reports.size {
+    invariant every i in 0..trips.size {
+      every j in i + 1..trips.size { is_over_by(trips[i], trips[j].start.at) }
+    }
+
+    invariant every trip in trips {
+      every later in place..@reports.size {
+        if @reports[later] is :undocked(start) { is_over_by(trip, start.at) }
+      }
+    }
+
+    invariant every start: Undock {
+      @reports[..place].has(:undocked(start)) == trips.any(trip => trip.start == start)
+    }
+
+    if trip_at(@reports, place) is some(trip) { trips.push(trip) }
+  }
+
+  trips
+}
+
+pub fn Timeline.trip_from(self, start: Undock) -> Trip? {
+  trip = try trip_at(@reports, @place_of(:undocked(start)))
+  if trip.start == start { trip } else { none }
+}
+
+// Returns the trip that starts just before this report, which is the only one that adding it
+// changes.
+pub fn Timeline.trip_before(self, report: Report) -> Trip? {
+  trip_at(@reports, @place_of(report) - 1)
+}
