@@ -15,6 +15,7 @@ pub type Accounts {
   statuses: Map<Undock, FeeStatus>,
   unreversed: Map<Text, Int>,  // How many fees each rider owes.
 }
+  claim every _, status in @statuses { status != :uncharged }
   claim every rider: Text {
     (@unreversed.get(rider) else 0)
       == @statuses.count((trip, status) => trip.rider == rider and status == :charged)
@@ -83,4 +84,19 @@ pub fn Accounts.post(edit self, entry: Entry) -> Bool {
   }
 
   true
+}
+
+pub proof fn same_entries_owe_the_same(a: Accounts, b: Accounts, rider: Text) {
+  require every entry: Entry { a.has(entry) == b.has(entry) }
+
+  claim a.fees_owed(rider) == b.fees_owed(rider)
+
+  prove every trip: Undock { a.statuses.get(trip) == b.statuses.get(trip) } by {
+    prove a.has(:charge(trip)) == b.has(:charge(trip))
+    prove a.has(:reversal(trip)) == b.has(:reversal(trip))
+  }
+
+  prove a.statuses == b.statuses
+
+  permutation_of_equal_maps(a.statuses, b.statuses)
 }

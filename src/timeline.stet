@@ -11,7 +11,7 @@ pub data Trip { start: Undock, ending: Ending }
 
 pub fn Trip.is_returned(self) -> Bool { @ending is :returned(_) }
 
-pub type Timeline { pub readonly reports: List<Report> = [] }
+pub type Timeline { pub readonly reports: List<Report> }
   claim is_in_order(@reports)
 
 spec fn is_in_order(reports: [Report]) -> Bool {
@@ -19,6 +19,8 @@ spec fn is_in_order(reports: [Report]) -> Bool {
     every j in i + 1..reports.size { reports[i].is_before(reports[j]) }
   }
 }
+
+pub fn Timeline.new() -> Timeline { Timeline { reports: [] } }
 
 // Returns where the report is, or where it would go.
 fn Timeline.place_of(self, report: Report) -> Size {

@@ -2,7 +2,7 @@ import random
 import ./helpers { Sample, back, minute, undock }
 
 fn timeline_of(reports: [Report]) -> Timeline {
-  var timeline = Timeline {}
+  var timeline = Timeline.new()
   for report in reports { _ = timeline.add(report) }
   timeline
 }
