@@ -1,0 +1,65 @@
+// What nodes say to each other, and what they save. Stations and reconcilers pass on what they know
+// in the same way: each has a log, and resends the part that hasn't been acknowledged.
+import ./ledger { Fact }
+
+pub type NodeId = Size
+
+// The next part of the sender's log, which ends just before the place `upto`.
+pub data Batch { facts: List<Fact>, upto: Size }
+
+pub type Message = batch(Batch) | ack(upto: Size)
+pub data Envelope { to: NodeId, message: Message }
+
+// A node's disk is a list of these. It has nothing else after a crash.
+pub type Record = fact(Fact) | acked(by: NodeId, upto: Size)
+
+// What a node does about one event. The saves come first, so no message speaks of anything that a
+// crash could take back. A crash may stop either list partway.
+pub data Step { saves: List<Record> = [], sends: List<Envelope> = [] }
+
+const max_batch_size = 256
+const first_wait = 30s
+const longest_wait = 5m
+
+// How far a log has got to its receiver. A batch always starts where the acknowledged part ends, so
+// a reconciler never gets a fact from a peer without all that the peer knew before it.
+pub type Feed {
+  pub readonly acked: Size = 0,
+  pub readonly resend_at: Moment? = none,  // This is none unless a batch is waiting for its ack.
+  wait: Duration = first_wait,
+}
+
+pub fn Feed.new() -> Feed { Feed {} }
+
+// Returns the batch that should be sent now, if there is one.
+pub fn Feed.next_batch(edit self, log: [Fact], now: Moment) -> Batch? {
+  // Whatever isn't acknowledged is sent now, or is due to be sent again.
+  claim @acked == old @acked
+  claim (result is not none) == (@acked < log.size and now >= (old @resend_at else now))
+  claim if @acked < log.size { @resend_at is not none }
+
+  // No fact is skipped.
+  claim if result is some(batch) {
+    @acked < batch.upto <= log.size and batch.facts == log[@acked..batch.upto]
+  }
+
+  if @acked >= log.size { return none }
+  if @resend_at is some(due) {
+    if now < due { return none }
+    @wait = min(@wait * 2, longest_wait)
+  }
+
+  @resend_at = now + @wait
+  upto = min(@acked + max_batch_size, log.size)
+  Batch { facts: copy log[@acked..upto], upto }
+}
+
+// Returns false for an ack that's late or repeated.
+pub fn Feed.acknowledge(edit self, upto: Size) -> ignorable Bool {
+  claim result == (upto > old @acked)
+  claim @acked == max(upto, old @acked)
+
+  if upto <= @acked { return false }
+  self = Feed { acked: upto }
+  true
+}

@@ -1,0 +1,26 @@
+import ./helpers { back, minute }
+import ./protocol { Batch }
+
+fn report(at: Int) -> Fact { :report(:returned(back(at))) }
+
+fn sending(to: NodeId, facts: [Fact], upto: Size) -> List<Envelope> {
+  [Envelope { to, message: :batch(Batch { facts, upto }) }]
+}
+
+test "a report is resent to each reconciler in turn until one acknowledges it" {
+  var station = Station.start(3, 2, [:fact(report(0))])
+  expect station.wake(minute(0)).sends == sending(1, [report(0)], 1)
+  expect station.wake(minute(0)) == Step {}
+  expect station.wake(minute(1)).sends == sending(0, [report(0)], 1)
+  expect station.wake(minute(2)).sends == sending(1, [report(0)], 1)
+
+  expect station.receive_ack(0, 1, minute(3)) == Step { saves: [:acked(0, 1)] }
+  expect station.next_wake() is none
+}
+
+test "a repeated ack doesn't cover a newer report" {
+  var station = Station.start(1, 1, [:fact(report(0)), :acked(0, 1), :fact(report(5))])
+  expect station.wake(minute(5)).sends == sending(0, [report(5)], 2)
+  expect station.receive_ack(0, 1, minute(5)) == Step {}
+  expect station.wake(minute(6)).sends == sending(0, [report(5)], 2)
+}
