@@ -4,6 +4,9 @@ import ./ledger { Fact }
 
 pub type NodeId = Size
 
+// The reconcilers have the ids from 0 up to this count.
+pub type ReconcilerCount = Int where 1 <= it <= 100, "has to be from 1 to 100"
+
 // The next part of the sender's log, which ends just before the place `upto`.
 pub data Batch { facts: List<Fact>, upto: Size }
 

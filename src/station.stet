@@ -1,9 +1,6 @@
 // A station's rules. It saves each report and resends it until some reconciler has acknowledged it.
 import ./ledger { Fact }
-import ./protocol { Envelope, Feed, NodeId, Record, Step }
-
-// The reconcilers have the ids from 0 up to this count.
-pub type ReconcilerCount = Int where 1 <= it <= 100, "has to be from 1 to 100"
+import ./protocol { Envelope, Feed, NodeId, ReconcilerCount, Record, Step }
 
 pub type Station {
   log: List<Fact>,

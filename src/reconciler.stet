@@ -1,0 +1,133 @@
+// A reconciler's rules. It learns facts from stations and peers, posts the fees and reversals that
+// they call for, and passes its whole log on to every peer. There's no leader, and it waits for
+// nobody.
+import ./fees { Policy, decide }
+import ./ledger { Fact, Ledger }
+import ./protocol { Batch, Envelope, Feed, NodeId, ReconcilerCount, Record, Step }
+import ./reports { Undock }
+
+pub type Reconciler {
+  pub readonly ledger: Ledger,
+  deadline: Duration,
+  feeds: Map<NodeId, Feed>,  // One for each peer.
+  reviews: Heap<Review>,     // These aren't saved, since loading the facts schedules them again.
+}
+
+// A time to look at a trip's fee. One that turns out not to be needed does no harm.
+type Review { at: Moment, trip: Undock }
+
+fn is_sooner(a: Review, b: Review) -> Bool { a.at < b.at }
+
+// Starts a reconciler from its disk, which is empty the first time. Call `wake` next.
+pub fn Reconciler.start(
+  id: NodeId,
+  reconcilers: ReconcilerCount,
+  policy: Policy,
+  saved: [Record],
+  now: Moment,
+) -> Reconciler {
+  var feeds = Map<NodeId, Feed>()
+  for peer in 0..reconcilers {
+    if peer != id { feeds[peer] = Feed.new() }
+  }
+
+  var node = Reconciler {
+    ledger: Ledger.new(policy.fee),
+    deadline: policy.deadline,
+    feeds,
+    reviews: Heap(),
+  }
+
+  for record in saved {
+    match record {
+      :fact(fact) => node.learn(fact, now)
+      :acked(peer, upto) => node.feeds[peer].acknowledge(upto)
+    }
+  }
+
+  node
+}
+
+pub fn Reconciler.receive_batch(edit self, from: NodeId, batch: Batch, now: Moment) -> Step {
+  // Each fact that it acknowledges was in its log already, or is saved before the ack is sent.
+  claim every fact in batch.facts { (old @ledger.log).has(fact) or result.saves.has(:fact(fact)) }
+
+  saved_size = @ledger.log.size
+  for at, fact in batch.facts {
+    invariant (old @ledger.log).is_prefix_of(@ledger.log)
+    invariant every earlier in batch.facts[..at] { @ledger.log.has(earlier) }
+
+    @learn(fact, now)
+  }
+
+  var step = @finish_step(saved_size, now)
+  step.sends.push(Envelope { to: from, message: :ack(batch.upto) })
+  step
+}
+
+pub fn Reconciler.receive_ack(edit self, from: NodeId, upto: Size, now: Moment) -> Step {
+  if not @feeds[from].acknowledge(upto) { return Step {} }
+  var step = @wake(now)
+  step.saves.push(:acked(from, upto))
+  step
+}
+
+pub fn Reconciler.wake(edit self, now: Moment) -> Step { @finish_step(@ledger.log.size, now) }
+
+pub fn Reconciler.next_wake(self) -> Moment? {
+  var times = @feeds.filter_map((_, feed) => feed.resend_at)
+  if @reviews.peek() is some(review) { times.push(review.at) }
+  times.min()
+}
+
+// Adds a fact, and schedules a review of each trip whose fee it could affect.
+fn Reconciler.learn(edit self, fact: Fact, now: Moment) {
+  claim @ledger.log.has(fact)
+  claim (old @ledger.log).is_prefix_of(@ledger.log)
+
+  known_size = @ledger.log.size
+  @ledger.learn(fact)
+  if @ledger.log.size == known_size { return }
+
+  if fact is :report(report) and @ledger.trip_before(report) is some(earlier) {
+    @reviews.push(Review { at: now, trip: earlier.start }, is_sooner)
+  }
+
+  if fact is :report(:undocked(trip)) | :entry(:charge(trip)) {
+    @reviews.push(Review { at: now, trip }, is_sooner)
+  }
+}
+
+// Does the reviews that are due, saves the log from `saved_size` on, and sends peers what's due.
+fn Reconciler.finish_step(edit self, saved_size: Size, now: Moment) -> Step {
+  require saved_size <= @ledger.log.size
+
+  claim (old @ledger.log).is_prefix_of(@ledger.log)
+  claim result.saves == @ledger.log[saved_size..].map(fact => Record.fact(fact))
+
+  @review_fees(now)
+  var sends = List<Envelope>()
+  for peer, edit feed in @feeds {
+    if feed.next_batch(@ledger.log, now) is some(batch) {
+      sends.push(Envelope { to: peer, message: :batch(batch) })
+    }
+  }
+
+  Step { saves: @ledger.log[saved_size..].map(fact => Record.fact(fact)), sends }
+}
+
+fn Reconciler.review_fees(edit self, now: Moment) {
+  claim (old @ledger.log).is_prefix_of(@ledger.log)
+
+  while @reviews.peek() is some(next) and next.at <= now {
+    invariant (old @ledger.log).is_prefix_of(@ledger.log)
+
+    review = @reviews.pop(is_sooner) else panic("there's a review that's due")
+    trip = @ledger.trip_from(review.trip) else panic("an undock arrives before its trip's fee")
+    match decide(trip, @ledger.accounts.status(trip.start), @deadline, now) {
+      :post(entry) => @ledger.learn(:entry(entry))
+      :look_again(at) => @reviews.push(Review { at, trip: trip.start }, is_sooner)
+      :leave => {}
+    }
+  }
+}

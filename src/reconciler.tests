@@ -1,0 +1,84 @@
+import ./helpers { back, minute, undock }
+
+const policy = Policy { deadline: 1h, fee: 10 }
+const station = 2
+
+fn started(id: NodeId, saved: [Record] = [], at: Int = 0) -> Reconciler {
+  Reconciler.start(id, 2, policy, saved, minute(at))
+}
+
+fn taken(rider: Str, at: Int) -> Fact { :report(:undocked(undock(rider, at))) }
+fn returned(at: Int) -> Fact { :report(:returned(back(at))) }
+fn charge(rider: Str, at: Int) -> Fact { :entry(:charge(undock(rider, at))) }
+fn reversal(rider: Str, at: Int) -> Fact { :entry(:reversal(undock(rider, at))) }
+fn records(facts: [Fact]) -> List<Record> { facts.map(fact => Record.fact(fact)) }
+
+// Delivers a batch, and returns what's saved.
+fn Reconciler.hear(edit self, facts: [Fact], at: Int) -> List<Record> {
+  @receive_batch(station, Batch { facts, upto: facts.size }, minute(at)).saves
+}
+
+test "a report is saved, passed on and acknowledged, and a repeat is only acknowledged" {
+  var node = started(0)
+  batch = Batch { facts: [taken("ann", 0)], upto: 1 }
+  ack = Envelope { to: station, message: :ack(1) }
+  expect node.receive_batch(station, batch, minute(0)) == Step {
+    saves: records(batch.facts),
+    sends: [Envelope { to: 1, message: :batch(batch) }, ack],
+  }
+
+  expect node.receive_batch(station, batch, minute(0)) == Step { sends: [ack] }
+}
+
+test "it wakes to charge the fee, and reverses it when the return arrives" {
+  var node = started(0)
+  _ = node.hear([taken("ann", 0)], 0)
+  expect node.receive_ack(1, 1, minute(0)).saves == [:acked(1, 1)]
+  expect node.next_wake() == minute(60) + 1s
+  expect node.wake(minute(60) + 1s).saves == records([charge("ann", 0)])
+  expect node.hear([returned(10)], 90) == records([returned(10), reversal("ann", 0)])
+  expect node.hear([returned(10)], 91).is_empty()
+}
+
+test "two reconcilers that each charge and reverse a fee end with one of each" {
+  story = [taken("ann", 0), charge("ann", 0), returned(10), reversal("ann", 0)]
+  var nodes = [started(0), started(1)]
+  for edit node in nodes {
+    _ = node.hear([taken("ann", 0)], 70)
+    _ = node.hear([returned(10)], 80)
+    expect node.ledger.log == story
+  }
+
+  expect nodes[0].hear(copy nodes[1].ledger.log, 90).is_empty()
+  expect nodes[0].ledger.accounts.balance("ann") == 0
+}
+
+test "a peer's fee is reversed if the return is already known here" {
+  var node = started(0)
+  _ = node.hear([taken("ann", 0), returned(10)], 10)
+  expect node.hear([charge("ann", 0)], 70) == records([charge("ann", 0), reversal("ann", 0)])
+}
+
+test "a rebuilt trip that has lost its return is charged, until its own arrives" {
+  var node = started(0)
+  _ = node.hear([taken("ann", 0), returned(30)], 30)
+  expect node.wake(minute(90)).saves.is_empty()
+  expect node.hear([taken("bob", 20)], 100) == records([taken("bob", 20), charge("ann", 0)])
+  expect node.hear([returned(10)], 110) == records([returned(10), reversal("ann", 0)])
+}
+
+test "a fee that a wrong pairing reversed isn't charged or reversed again" {
+  var node = started(0)
+  _ = node.hear([taken("ann", 0)], 70)
+  expect node.hear([returned(30)], 80) == records([returned(30), reversal("ann", 0)])
+  expect node.hear([taken("bob", 20)], 90) == records([taken("bob", 20)])
+  expect node.hear([returned(10)], 100) == records([returned(10)])
+}
+
+test "a restart finishes what a crash cut short, and repeats nothing" {
+  story = records([taken("ann", 0), charge("ann", 0), returned(10), reversal("ann", 0)])
+  for (saved, finished) in [(1, 2), (2, 2), (3, 4), (4, 4)] {
+    var node = started(0, story[..saved], 90)
+    expect node.wake(minute(90)).saves == story[saved..finished]
+  }
+}
