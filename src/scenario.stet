@@ -1,0 +1,114 @@
+// Reads a scenario, which says what really happens: the rides, and any faults at set times.
+import ./protocol { NodeId, ReconcilerCount }
+import ./reports { Return, Undock }
+import ./run_time
+
+pub data Ride { start: Undock, back: Return? }
+
+pub type Trouble =
+  | crash(NodeId)        // The node stops, and restarts from its disk.
+  | offline(NodeId)      // The node keeps running, but none of its messages get in or out.
+  | cut(NodeId, NodeId)  // No message gets between these two.
+
+pub data Fault { trouble: Trouble, from: Moment, until: Moment }
+
+pub data Scenario {
+  reconcilers: ReconcilerCount,
+  nodes: Map<Text, NodeId>,  // In the order of their ids: the reconcilers, and then the stations.
+  rides: List<Ride>,         // By bicycle and then by time.
+  faults: List<Fault>,
+}
+
+pub data Mistake { line_number: Int, message: Text }
+
+type Line { number: Int, words: List<Str> }
+
+pub fn parse(text: Str, reconcilers: ReconcilerCount) -> Scenario {
+  var nodes = Map<Text, NodeId>()
+  for id in 0..reconcilers { nodes["r{id + 1}"] = id }
+
+  // Faults are read last, since one may name a station whose first ride comes later in the file.
+  var rides = List<(Ride, Int)>(), fault_lines = List<Line>()
+  for index, full_line in text.trim_prefix("\u{feff}").lines() {
+    line = Line { number: index + 1, words: full_line.cut('#').0.words().list() }
+    match line.words {
+      [] => {}
+      ["ride", ..] => rides.push((line.ride(edit nodes), line.number))
+      else => fault_lines.push(line)
+    }
+  }
+
+  faults = fault_lines.map(line => line.fault(nodes))
+  Scenario { reconcilers, nodes, rides: sort_and_check(rides), faults }
+}
+
+// Rides that couldn't have happened are refused, since there would be no right trips for them.
+fn sort_and_check(take rides: List<(Ride, Int)>) -> List<Ride> {
+  rides.sort_by(((ride, _)) => (ride.start.bike[..], ride.start.at))
+  for index in 1..rides.size {
+    (earlier, earlier_line) = rides[index - 1]
+    (later, line_number) = rides[index]
+    if later.start.bike != earlier.start.bike { continue }
+    if earlier.back is some(back) and back.at <= later.start.at { continue }
+    message = "{later.start.bike} is still out on the ride at line {earlier_line}"
+    fail Mistake { line_number, message }
+  }
+
+  rides.map(((ride, _)) => ride)
+}
+
+fn Line.mistake(self, message: Str) -> Mistake { Mistake { line_number: @number, message } }
+
+fn Line.ride(self, edit nodes: Map<Text, NodeId>) -> Ride {
+  if @words.size is not 5 | 7 {
+    fail @mistake("expected ride RIDER BIKE STATION TIME, and STATION TIME if it's returned")
+  }
+
+  if @words.any(word => word.char_list().any(char => char.is_unsafe_to_print())) {
+    fail @mistake("a name can't have a control character in it")
+  }
+
+  bike = @words[2]
+  start = Undock { rider: @words[1], bike, station: @station(3, edit nodes), at: @time(4) }
+  if @words.size == 5 { return Ride { start, back: none } }
+
+  back = Return { bike, station: @station(5, edit nodes), at: @time(6) }
+  if back.at <= start.at { fail @mistake("a return has to come after its undock") }
+  Ride { start, back }
+}
+
+fn Line.fault(self, nodes: Map<Text, NodeId>) -> Fault {
+  trouble: Trouble = match @words {
+    ["crash", _, _, _] => :crash(@node(1, nodes))
+    ["offline", _, _, _] => :offline(@node(1, nodes))
+    ["cut", a, b, _, _] if a != b => :cut(@node(1, nodes), @node(2, nodes))
+    ["crash" | "offline", ..] => fail @mistake("expected {@words[0]} NODE FROM UNTIL")
+    ["cut", ..] => fail @mistake("expected cut NODE OTHER-NODE FROM UNTIL")
+    else => fail @mistake("expected a line that starts with ride, crash, offline or cut")
+  }
+
+  fault = Fault { trouble, from: @time(@words.size - 2), until: @time(@words.size - 1) }
+  if fault.until <= fault.from { fail @mistake("a fault has to end after it starts") }
+  fault
+}
+
+// Reads a station's name, and gives it an id if it's new.
+fn Line.station(self, place: Int, edit nodes: Map<Text, NodeId>) -> Text {
+  name = @words[place]
+  if name.strip_prefix("r") is some(number) and number.parse_digits(10) is not none {
+    fail @mistake("{name} is a reconciler's name, so a station can't have it")
+  }
+
+  _ = nodes.get_or_insert(name, nodes.size)
+  name
+}
+
+fn Line.node(self, place: Int, nodes: Map<Text, NodeId>) -> NodeId {
+  nodes.get(@words[place]) else fail @mistake("no station or reconciler is named {@words[place]}")
+}
+
+fn Line.time(self, place: Int) -> Moment {
+  run_time.parse(@words[place]) else fail @mistake(
+    "{@words[place]} isn't a time: write H:MM or H:MM:SS, with at most {run_time.max_hours} hours"
+  )
+}
