@@ -19,6 +19,11 @@ pub data Scenario {
   faults: List<Fault>,
 }
 
+pub fn Scenario.last_time(self) -> Moment {
+  ride_ends = @rides.map(ride => ride.back?.at else ride.start.at)
+  (ride_ends + @faults.map(fault => fault.until)).max() else Moment.epoch()
+}
+
 pub data Mistake { line_number: Int, message: Text }
 
 type Line { number: Int, words: List<Str> }

@@ -1,0 +1,203 @@
+// Runs a scenario on simulated machines, one event at a time, until nothing is left to do. All
+// chance comes from the seed, so a run can be repeated exactly.
+import random
+import ./fees { Policy }
+import ./ledger { Ledger }
+import ./machine { Machine }
+import ./network { Conditions, Network }
+import ./protocol { Message, NodeId, ReconcilerCount, Record, Step }
+import ./reports { Report }
+import ./scenario { Fault, Scenario, Trouble }
+
+pub data Setup { policy: Policy, conditions: Conditions, random_crashes: Size, seed: Int }
+
+// What someone who watches a run gets to see.
+pub type Happening =
+  | docked(Report)
+  | saved(NodeId, Record)
+  | sent(from: NodeId, to: NodeId, copies: Size)
+  | delivered(from: NodeId, to: NodeId, Message)
+  | crashed(NodeId)
+  | restarted(NodeId)
+  | began(Trouble)
+  | ended(Trouble)
+
+// Random faults go on for this long after the last time in the scenario.
+const time_to_settle = 1h
+const longest_random_crash = 30m
+
+// A random crash waits this long to catch its node in the middle of a step.
+const crash_window = 5m
+
+type Event =
+  | dock(station: NodeId, Report)
+  | deliver(from: NodeId, to: NodeId, Message)
+  | wake(NodeId)
+  | begin(Trouble)
+  | end(Trouble)
+  | doom(NodeId)
+
+// `order` keeps events at one instant in the order that they were scheduled.
+type Scheduled { at: Moment, order: Int, event: Event }
+
+fn is_sooner(a: Scheduled, b: Scheduled) -> Bool { (a.at, a.order) < (b.at, b.order) }
+
+type Simulation {
+  reconcilers: ReconcilerCount,
+  policy: Policy,
+  network: Network,
+  rng: random.Rng,
+  machines: List<Machine>,
+  now: Moment = Moment.epoch(),
+  queue: Heap<Scheduled> = Heap(),
+  scheduled_count: Int = 0,
+  wakes: Set<(NodeId, Moment)> = Set(),  // The wakes that are in the queue.
+  troubles: Map<Trouble, Int> = Map(),   // How many faults of each kind are under way.
+  doomed: Set<NodeId> = Set(),           // These nodes will crash partway through their next step.
+  happenings: List<Happening> = [],      // What the current event has led to.
+}
+
+// Returns each reconciler's ledger once the network has settled.
+pub fn run(scenario: Scenario, setup: Setup, watch: fn(Moment, Happening)) -> List<Ledger> {
+  var world = Simulation.new(scenario, setup)
+  while world.queue.pop(is_sooner) is some(next) {
+    world.now = next.at
+    world.handle(take next.event)
+    for happening in world.happenings { watch(world.now, happening) }
+    world.happenings.clear()
+  }
+
+  world.machines[..scenario.reconcilers].map(node => node.ledger() else panic("every crash ends"))
+}
+
+fn Simulation.new(scenario: Scenario, setup: Setup) -> Simulation {
+  settles_at = scenario.last_time() + time_to_settle
+  var world = Simulation {
+    reconcilers: scenario.reconcilers,
+    policy: setup.policy,
+    network: Network.new(setup.conditions, settles_at, random.stream(setup.seed, 0)),
+    rng: random.stream(setup.seed, 1),
+    machines: List.filled_by(scenario.nodes.size, id => Machine.new(id)),
+  }
+
+  for edit node in world.machines { node.start(scenario.reconcilers, setup.policy, world.now) }
+
+  // Faults go first, so that one which starts at the time of a ride is in place for it.
+  for fault in scenario.faults { world.schedule_fault(fault) }
+  for _ in 0..setup.random_crashes { world.schedule_random_crash(settles_at) }
+  for ride in scenario.rides {
+    world.schedule(ride.start.at, :dock(scenario.nodes[ride.start.station], :undocked(ride.start)))
+    if ride.back is some(back) {
+      world.schedule(back.at, :dock(scenario.nodes[back.station], :returned(back)))
+    }
+  }
+
+  world
+}
+
+fn Simulation.schedule(edit self, at: Moment, take event: Event) {
+  @queue.push(Scheduled { at, order: @scheduled_count, event }, is_sooner)
+  @scheduled_count += 1
+}
+
+fn Simulation.schedule_fault(edit self, fault: Fault) {
+  @schedule(fault.from, :begin(fault.trouble))
+  @schedule(fault.until, :end(fault.trouble))
+}
+
+// There are usually far more stations than reconcilers, so half of the crashes are kept for those.
+fn Simulation.schedule_random_crash(edit self, settles_at: Moment) {
+  id = @rng.below(if @rng.below(2) == 0 { @reconcilers } else { @machines.size })
+  latest = settles_at - crash_window - longest_random_crash
+  doomed_at = Moment.from_seconds(@rng.below(latest.seconds()))
+  from = doomed_at + crash_window
+  until = from + (1 + @rng.below(longest_random_crash.seconds())) * 1s
+  @schedule(doomed_at, :doom(id))
+  @schedule_fault(Fault { trouble: :crash(id), from, until })
+}
+
+fn Simulation.handle(edit self, take event: Event) {
+  match take event {
+    :dock(id, report) => {
+      @machines[id].record_at_dock(report)
+      @happenings.push(:docked(report))
+      @wake(id)
+    }
+    :deliver(from, to, message) => if @machines[to].is_up() and not @is_blocked(from, to) {
+      step = @machines[to].receive(from, message, @now)
+      @happenings.push(:delivered(from, to, message))
+      @carry_out(to, step)
+    }
+    :wake(id) => {
+      @wakes.swap_remove((id, @now))
+      @wake(id)
+    }
+    :begin(trouble) => @begin(trouble)
+    :end(trouble) => @end(trouble)
+    :doom(id) => @doomed.add(id)
+  }
+}
+
+fn Simulation.begin(edit self, trouble: Trouble) {
+  @troubles.increment(trouble)
+  if @troubles[trouble] > 1 { return }
+  if trouble is :crash(id) { @crash(id) } else { @happenings.push(:began(trouble)) }
+}
+
+fn Simulation.end(edit self, trouble: Trouble) {
+  @troubles[trouble] -= 1
+  if @troubles[trouble] > 0 { return }
+  @troubles.swap_remove(trouble)
+  if trouble is :crash(id) { @restart(id) } else { @happenings.push(:ended(trouble)) }
+}
+
+fn Simulation.crash(edit self, id: NodeId) {
+  if not @machines[id].is_up() { return }
+  @machines[id].crash()
+  @happenings.push(:crashed(id))
+}
+
+fn Simulation.restart(edit self, id: NodeId) {
+  // A doom that was left over could stop the node with no restart to follow.
+  @doomed.swap_remove(id)
+  @machines[id].start(@reconcilers, @policy, @now)
+  @happenings.push(:restarted(id))
+  @wake(id)
+}
+
+fn Simulation.is_blocked(self, from: NodeId, to: NodeId) -> Bool {
+  blockers: [Trouble; 4] = [:offline(from), :offline(to), :cut(from, to), :cut(to, from)]
+  blockers.any(trouble => @troubles.has(trouble))
+}
+
+fn Simulation.wake(edit self, id: NodeId) {
+  step = @machines[id].wake(@now)
+  @carry_out(id, step)
+}
+
+// Does a step's saves and then its sends. A doomed node only gets through some of them.
+fn Simulation.carry_out(edit self, id: NodeId, take step: Step) {
+  var saves = take step.saves, sends = take step.sends
+  action_count = saves.size + sends.size
+  is_torn = action_count > 0 and @doomed.has(id)
+  if is_torn {
+    done = @rng.below(action_count + 1)
+    sends.truncate(max(done - saves.size, 0))
+    saves.truncate(done)
+  }
+
+  for record in take saves {
+    @machines[id].save(record)
+    @happenings.push(:saved(id, record))
+  }
+
+  for envelope in sends { @send(id, envelope.to, envelope.message) }
+  if is_torn { @crash(id) }
+  if @machines[id].next_wake() is some(at) and @wakes.add((id, at)) { @schedule(at, :wake(id)) }
+}
+
+fn Simulation.send(edit self, from: NodeId, to: NodeId, message: Message) {
+  arrivals: List<Moment> = if @is_blocked(from, to) { [] } else { @network.arrivals(@now) }
+  for at in arrivals { @schedule(at, :deliver(from, to, message)) }
+  @happenings.push(:sent(from, to, arrivals.size))
+}

@@ -1,0 +1,65 @@
+import ./accounts { Entry }
+import ./helpers { back, minute, undock }
+import ./scenario
+import ./timeline { Trip }
+
+const policy = Policy { deadline: 1h, fee: 10 }
+const perfect = Conditions { loss: 0, repeat: 0, max_delay: 0s }
+const stormy = Conditions { loss: 50, repeat: 50, max_delay: 10m }
+const calm_setup = Setup { policy, conditions: perfect, random_crashes: 0, seed: 1 }
+
+data Run { ledgers: List<Ledger>, story: List<(Moment, Happening)> }
+
+fn run_text(text: Str, setup: Setup = calm_setup) -> Run {
+  var story = List<(Moment, Happening)>()
+  ledgers = run(scenario.parse(text, 2), setup, (at, happening) => story.push((at, happening)))
+  Run { ledgers, story }
+}
+
+fn Run.entries_saved_by(self, node: NodeId) -> List<(Moment, Entry)> {
+  @story.filter_map(((at, happening)) => match happening {
+    :saved(id, :fact(:entry(entry))) if id == node => (at, entry)
+    else => none
+  })
+}
+
+test "a return at the deadline itself costs nothing" {
+  ran = run_text("ride ann b1 harbor 0:00 market 1:00")
+  trip = Trip { start: undock("ann", 0), ending: :returned(back(60)) }
+  expect ran.ledgers.map(books => books.trips()) == [[trip], [trip]]
+  expect ran.entries_saved_by(each(0, 1)).is_empty()
+}
+
+test "a bicycle that never comes back is charged for just after the deadline" {
+  ran = run_text("ride ann b1 harbor 0:00")
+  expect ran.entries_saved_by(each(0, 1)) == [(minute(60) + 1s, :charge(undock("ann", 0)))]
+  expect ran.ledgers.map(books => books.accounts.balance("ann")) == [10, 10]
+}
+
+test "a return that's held up is charged for and reversed" {
+  fault = each("offline market 0:05 2:00", "crash market 0:05 2:00")
+  ran = run_text("ride ann b1 harbor 0:00 market 0:10\n{fault}")
+  entries = ran.entries_saved_by(each(0, 1))
+  expect entries.map(saved => saved.1) == [:charge(undock("ann", 0)), :reversal(undock("ann", 0))]
+  expect entries[1].0 >= minute(120)
+}
+
+test "a reconciler that's cut off charges alone, and the fee is reversed when the cut heals" {
+  ran = run_text("ride ann b1 harbor 0:00 market 0:10\ncut r1 r2 0:05 3:00")
+  expect ran.entries_saved_by(0)[0].0 == minute(60) + 1s
+  expect ran.entries_saved_by(1)[0].0 >= minute(180)
+  expect ran.ledgers.map(books => books.accounts.status(undock("ann", 0))) == [:reversed, :reversed]
+}
+
+test "a node stays down until the last of its overlapping crashes ends" {
+  ran = run_text("crash r1 0:10 0:30\ncrash r1 0:20 0:40")
+  expect ran.story == [(minute(10), :crashed(0)), (minute(40), :restarted(0))]
+}
+
+test "a seed repeats its run exactly, and another seed doesn't" (seed: u8) {
+  text = "ride ann b1 harbor 0:00 market 0:10\nride bob b1 market 0:20"
+  setup = Setup { policy, conditions: stormy, random_crashes: 5, seed }
+  story = run_text(text, setup).story
+  expect run_text(text, setup).story == story
+  expect run_text(text, Setup { ..setup, seed: 256 }).story != story
+}
