@@ -1,0 +1,123 @@
+import ./helpers { Bike, Rider, back, minute, undock }
+import ./ledger { Fact }
+import ./network { Conditions, Percent }
+import ./run_time
+import ./scenario
+import ./simulation { Setup }
+
+const policy = Policy { deadline: 1h, fee: 10 }
+
+// Ann's ride is from minute 0 to 90. Bob takes another bicycle at minute 0, and keeps it.
+fn new_audit() -> Audit {
+  text = "ride ann b1 harbor 0:00 market 1:30\nride bob b2 harbor 0:00"
+  Audit.new(scenario.parse(text, 2), policy)
+}
+
+fn problems_with_saves(saves: [(Int, Fact)]) -> List<Problem> {
+  var audit = new_audit()
+  for (at, fact) in saves { audit.watch(minute(at), :saved(0, :fact(fact))) }
+  audit.violations.map(violation => violation.problem)
+}
+
+test "the audit notices each kind of wrong entry" {
+  charge = Fact.entry(:charge(undock("ann", 0)))
+  reversal = Fact.entry(:reversal(undock("ann", 0)))
+  expect problems_with_saves([(61, charge), (90, reversal)]).is_empty()
+  expect problems_with_saves([(60, charge)]) == [:charged_early]
+  expect problems_with_saves([(61, charge), (62, charge)]) == [:posted_twice]
+  expect problems_with_saves([(61, charge), (90, reversal), (91, reversal)]) == [:posted_twice]
+  expect problems_with_saves([(90, reversal)]) == [:reversed_uncharged]
+  expect problems_with_saves([(61, charge), (89, reversal)]) == [:reversed_while_out]
+  expect problems_with_saves([(99, :entry(:charge(undock("cy", 0))))]) == [:unknown_trip]
+  expect problems_with_saves([(90, :report(:returned(back(90)))), (91, charge)])
+    == [:charged_despite_return]
+}
+
+test "the audit notices a reconciler that has fallen behind" {
+  charge = Fact.entry(:charge(undock("bob", 0, "b2")))
+  var ledgers = [Ledger.new(10), Ledger.new(10)]
+  for edit books in ledgers {
+    books.learn(:report(:undocked(undock("ann", 0))))
+    books.learn(:report(:undocked(undock("bob", 0, "b2"))))
+  }
+
+  ledgers[0].learn(:report(:returned(back(90))))
+  ledgers[0].learn(charge)
+  var audit = new_audit()
+  audit.watch(minute(61), :saved(0, :fact(charge)))
+  expect audit.finish(ledgers).map(violation => (violation.reconciler, violation.problem))
+    == [(1, :wrong_trips), (1, :wrong_balance), (1, :missing_entry)]
+}
+
+// Times go in steps of half the deadline, so that they often tie with it and with each other.
+type HalfHours = Int where 0 <= it <= 4
+type FewNodes = Int where 1 <= it <= 4
+type FewCrashes = Int where 0 <= it <= 30
+type DelayMinutes = Int where 0 <= it <= 90
+type Place = harbor | market | pier
+
+data PlannedRide {
+  rider: Rider,
+  bike: Bike,
+  rest: HalfHours,
+  length: HalfHours,
+  from: Place,
+  to: Place,
+}
+
+data PlannedFault { kind: FaultKind, node: u8, other: u8, from: HalfHours, length: HalfHours }
+type FaultKind = crash | offline | cut
+
+fn clock(half_hours: Int) -> Text { run_time.format(minute(30 * half_hours)) }
+
+// A ride of no length stands for one that's never returned.
+fn ride_lines(rides: [PlannedRide]) -> Text {
+  var text = "", free_at = Map<Bike, Int>(), lost = Set<Bike>()
+  for ride in rides {
+    if lost.has(ride.bike) { continue }
+    start = (free_at.get(ride.bike) else 0) + ride.rest
+    free_at[ride.bike] = start + ride.length
+    text.add("\nride {ride.rider.name} {ride.bike.name} {ride.from.name} {clock(start)}")
+    if ride.length == 0 {
+      lost.add(ride.bike)
+      continue
+    }
+
+    text.add(" {ride.to.name} {clock(start + ride.length)}")
+  }
+
+  text
+}
+
+fn fault_line(fault: PlannedFault, nodes: [Text]) -> Text {
+  node = nodes[fault.node % nodes.size]
+  other = nodes[fault.other % nodes.size]
+  times = "{clock(2 * fault.from)} {clock(2 * fault.from + fault.length + 1)}"
+  match fault.kind {
+    :crash | :offline => "\n{fault.kind.name} {node} {times}"
+    :cut => if node == other { "" } else { "\ncut {node} {other} {times}" }
+  }
+}
+
+test "every rule holds, whatever the rides and the faults" (
+  rides: List<PlannedRide>,
+  faults: List<PlannedFault>,
+  reconcilers: FewNodes,
+  loss: Percent,
+  repeat: Percent,
+  delay: DelayMinutes,
+  random_crashes: FewCrashes,
+  seed: Int,
+) {
+  set_time_limit(120s)
+  var text = ride_lines(rides)
+  nodes = scenario.parse(text, reconcilers).nodes.keys()
+  for fault in faults { text.add(fault_line(fault, nodes)) }
+
+  planned = scenario.parse(text, reconcilers)
+  conditions = Conditions { loss, repeat, max_delay: delay * 1m }
+  var audit = Audit.new(planned, policy)
+  setup = Setup { policy, conditions, random_crashes, seed }
+  ledgers = simulation.run(planned, setup, (at, happening) => audit.watch(at, happening))
+  expect audit.finish(ledgers) == []
+}
