@@ -28,14 +28,18 @@ pub data Mistake { line_number: Int, message: Text }
 
 type Line { number: Int, words: List<Str> }
 
-pub fn parse(text: Str, reconcilers: ReconcilerCount) -> Scenario {
+pub fn reconciler_name(id: NodeId) -> Text { "r{id + 1}" }
+
+pub fn parse(bytes: [u8], reconcilers: ReconcilerCount) -> Scenario {
   var nodes = Map<Text, NodeId>()
-  for id in 0..reconcilers { nodes["r{id + 1}"] = id }
+  for id in 0..reconcilers { nodes[reconciler_name(id)] = id }
 
   // Faults are read last, since one may name a station whose first ride comes later in the file.
   var rides = List<(Ride, Int)>(), fault_lines = List<Line>()
-  for index, full_line in text.trim_prefix("\u{feff}").lines() {
-    line = Line { number: index + 1, words: full_line.cut('#').0.words().list() }
+  for index, line_bytes in (bytes.strip_prefix("\u{feff}") else bytes).split('\n').list() {
+    number = index + 1
+    text = line_bytes.utf8() else fail Mistake { line_number: number, message: "this isn't UTF-8" }
+    line = Line { number, words: text.cut('#').0.words().list() }
     match line.words {
       [] => {}
       ["ride", ..] => rides.push((line.ride(edit nodes), line.number))

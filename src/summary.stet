@@ -1,0 +1,75 @@
+// Writes up how a run ended.
+import unicode
+import ./accounts { Accounts, FeeStatus }
+import ./audit { Violation }
+import ./run_time
+import ./scenario { reconciler_name }
+import ./timeline { Trip }
+import ./trial { Counts, Outcome }
+
+// Shows the first reconciler's ledger. The audit has checked the others against the same rides.
+pub fn of_run(outcome: Outcome) -> Text {
+  books = outcome.ledgers[0]
+  trips = books.trips()
+  sections = [
+    trip_table(trips, books.accounts),
+    balance_table(trips, books.accounts),
+    counts_line(outcome.counts) + verdict(outcome.violations),
+  ]
+
+  sections.join("\n")
+}
+
+table fee_cell(status: FeeStatus) -> Str {
+  :uncharged => "-"
+  :charged   => "charged"
+  :reversed  => "reversed"
+}
+
+fn trip_table(trips: [Trip], books: Accounts) -> Text {
+  var rows: List<List<Text>> = [["bike", "rider", "from", "undocked", "to", "returned", "fee"]]
+  for trip in trips {
+    start = trip.start
+    (to, returned): (Text, Text) = match trip.ending {
+      :returned(back) => (back.station, run_time.format(back.at))
+      :taken_again(_) | :still_out => ("-", "-")
+    }
+
+    fee = fee_cell(books.status(start))
+    rows.push([
+      start.bike,
+      start.rider,
+      start.station,
+      run_time.format(start.at),
+      to,
+      returned,
+      fee,
+    ])
+  }
+
+  unicode.format_table(rows, [:left, :left, :left, :right, :left, :right])
+}
+
+fn balance_table(trips: [Trip], books: Accounts) -> Text {
+  var rows: List<List<Text>> = [["rider", "owes"]]
+  for rider in Set.of(trips.map(trip => trip.start.rider)).keys().sorted() {
+    rows.push([rider, "{books.balance(rider)}"])
+  }
+
+  unicode.format_table(rows, [:left, :right])
+}
+
+fn counts_line(counts: Counts) -> Text {
+  messages = "{counts.sent} sent, {counts.lost()} lost, {counts.repeated} repeated"
+  "Messages: {messages}. Crashes: {counts.crashes}.\n"
+}
+
+fn verdict(violations: [Violation]) -> Text {
+  if violations.is_empty() { return "Every reconciler agrees, and every rule held.\n" }
+  violations
+    .map(broken => "BROKEN: {reconciler_name(broken.reconciler)} {broken.problem.message}.\n")
+    .join("")
+}
+
+expect verdict([Violation { reconciler: 1, problem: :wrong_balance }])
+  == "BROKEN: r2 ended with a wrong balance.\n"

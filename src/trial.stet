@@ -1,0 +1,34 @@
+// One audited run of a scenario.
+import ./audit { Audit, Violation }
+import ./ledger { Ledger }
+import ./scenario { Scenario }
+import ./simulation { Happening, Setup }
+
+pub data Counts { sent: Int = 0, repeated: Int = 0, delivered: Int = 0, crashes: Int = 0 }
+
+pub data Outcome { ledgers: List<Ledger>, violations: List<Violation>, counts: Counts }
+
+pub fn run(scenario: Scenario, setup: Setup) -> Outcome {
+  var checker = Audit.new(scenario, setup.policy), counts = Counts {}
+  ledgers = simulation.run(scenario, setup, (now, happening) => {
+    checker.watch(now, happening)
+    counts.add(happening)
+  })
+
+  Outcome { violations: checker.finish(ledgers), ledgers, counts }
+}
+
+fn Counts.add(edit self, happening: Happening) {
+  match happening {
+    :sent(_, _, copies) => {
+      @sent += 1
+      @repeated += max(copies - 1, 0)
+    }
+    :delivered(_, _, _) => @delivered += 1
+    :crashed(_) => @crashes += 1
+    else => {}
+  }
+}
+
+// This includes the messages that arrived while their receiver was down or cut off.
+pub fn Counts.lost(self) -> Int { @sent + @repeated - @delivered }
