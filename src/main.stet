@@ -10,6 +10,7 @@ import ./run_time
 import ./scenario { Mistake, Scenario }
 import ./simulation { Setup }
 import ./summary
+import ./tracing { Detail }
 import ./trial
 
 // Simulates bike-share stations and the reconcilers that turn their reports into trips and fees.
@@ -29,10 +30,11 @@ data Options {
   repeat: Percent = 10,              // the percentage of the rest that arrive twice
   delay: Delay = 20s,                // the longest that a message takes
   crashes: CrashCount = 2,           // how many crashes to add at random
+  trace: Detail?,                    // print what happens, as it happens
   seed: Int = 1,                     // the same seed replays the same run
 }
 
-Options is cli.Cli
+Options is cli.Cli { trace as "--trace" }
 
 fn Options.setup(self) -> Setup {
   Setup {
@@ -47,14 +49,23 @@ fn read_scenario(file: cli.FileOrDash, reconcilers: ReconcilerCount) -> Scenario
   scenario.parse(io.reader_or_stdin(file.path()).read_all(), reconcilers)
 }
 
+fn run(plan: Scenario, options: Options) -> Bool {
+  names = plan.nodes.keys()
+  outcome = trial.run(plan, options.setup(), (now, happening) => {
+    if options.trace is some(detail) and tracing.line(now, happening, detail, names) is some(line) {
+      Console.print(line)
+    }
+  })
+
+  if options.trace is not none { Console.print("") }
+  Console.print(summary.of_run(outcome).trim_end())
+  outcome.violations.is_empty()
+}
+
 // Returns whether every rule held.
 fn perform(command: Command) -> Bool {
   match command {
-    :run(file, options) => {
-      outcome = trial.run(read_scenario(file, options.reconcilers), options.setup())
-      Console.print(summary.of_run(outcome).trim_end())
-      outcome.violations.is_empty()
-    }
+    :run(file, options) => run(read_scenario(file, options.reconcilers), options)
   }
 }
 

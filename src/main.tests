@@ -69,3 +69,47 @@ test "bad input is refused, and an empty scenario isn't" with scenarios {
     expect run_command("run -", input: "").exit_code == 0
   })
 }
+
+test "the trace tells the story of a rebuilt trip and a reversed fee" with scenarios {
+  input = """
+    ride ann b1 harbor 0:00 market 0:15
+    ride bob b1 pier 0:30 harbor 0:50
+    offline pier 0:10 1:00
+    crash market 0:10 3:00
+    """
+
+  with_tool(() => {
+    ran = run_command("run - --reconcilers 1 {perfect_network} --trace story", input: input)
+    story = ran.stdout.cut_text("\n\n").0.lines().map(line => line.trim())
+    expect story == [
+      "0:00:00  ann takes b1 from harbor",
+      "0:10:00  fault starts: offline pier",
+      "0:10:00  market crashes",
+      "0:15:00  b1 is returned to market",
+      "0:30:00  bob takes b1 from pier",
+      "0:50:00  b1 is returned to harbor",
+      "1:00:00  fault ends: offline pier",
+      "1:02:30  r1 rebuilds ann's 0:00:00 trip on b1: its return is missing, "
+        + "and the return at 0:50:00 isn't its own",
+      "2:00:01  r1 saves the fee for ann's 0:00:00 trip on b1",
+      "3:00:00  market restarts",
+      "3:00:00  r1 saves the reversal of the fee for ann's 0:00:00 trip on b1",
+    ]
+  })
+}
+
+test "the full trace shows a report saved before it's acknowledged" with scenarios {
+  with_tool(() => {
+    input = "ride ann b1 harbor 0:00"
+    ran = run_command("run - --reconcilers 1 {perfect_network} --trace all", input: input)
+    expect ran.stdout.lines()[..7].map(line => line.trim_prefix(" 0:00:00  ")) == [
+      "ann takes b1 from harbor",
+      "harbor sends r1 1 fact up to 1",
+      "r1 gets 1 fact up to 1 from harbor",
+      "r1 saves the undock for ann's 0:00:00 trip on b1",
+      "r1 sends harbor an ack up to 1",
+      "harbor gets an ack up to 1 from r1",
+      "harbor saves r1's ack up to 1",
+    ]
+  })
+}

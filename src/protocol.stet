@@ -1,6 +1,7 @@
 // What nodes say to each other, and what they save. Stations and reconcilers pass on what they know
 // in the same way: each has a log, and resends the part that hasn't been acknowledged.
 import ./ledger { Fact }
+import ./timeline { Rebuild }
 
 pub type NodeId = Size
 
@@ -18,7 +19,11 @@ pub type Record = fact(Fact) | acked(by: NodeId, upto: Size)
 
 // What a node does about one event. The saves come first, so no message speaks of anything that a
 // crash could take back. A crash may stop either list partway.
-pub data Step { saves: List<Record> = [], sends: List<Envelope> = [] }
+pub data Step {
+  saves: List<Record> = [],
+  sends: List<Envelope> = [],
+  rebuilds: List<Rebuild> = [],  // These are only for showing what happened.
+}
 
 const max_batch_size = 256
 const first_wait = 30s

@@ -5,6 +5,7 @@ import ./fees { Policy, decide }
 import ./ledger { Fact, Ledger }
 import ./protocol { Batch, Envelope, Feed, NodeId, ReconcilerCount, Record, Step }
 import ./reports { Undock }
+import ./timeline { Rebuild }
 
 pub type Reconciler {
   pub readonly ledger: Ledger,
@@ -53,14 +54,15 @@ pub fn Reconciler.receive_batch(edit self, from: NodeId, batch: Batch, now: Mome
   claim every fact in batch.facts { (old @ledger.log).has(fact) or result.saves.has(:fact(fact)) }
 
   saved_size = @ledger.log.size
+  var rebuilds = List<Rebuild>()
   for at, fact in batch.facts {
     invariant (old @ledger.log).is_prefix_of(@ledger.log)
     invariant every earlier in batch.facts[..at] { @ledger.log.has(earlier) }
 
-    @learn(fact, now)
+    if @learn(fact, now) is some(rebuild) { rebuilds.push(rebuild) }
   }
 
-  var step = @finish_step(saved_size, now)
+  var step = Step { ..@finish_step(saved_size, now), rebuilds }
   step.sends.push(Envelope { to: from, message: :ack(batch.upto) })
   step
 }
@@ -80,22 +82,26 @@ pub fn Reconciler.next_wake(self) -> Moment? {
   times.min()
 }
 
-// Adds a fact, and schedules a review of each trip whose fee it could affect.
-fn Reconciler.learn(edit self, fact: Fact, now: Moment) {
+// Adds a fact, and schedules a review of each trip whose fee it could affect. Returns the pairing
+// that it showed to be wrong, if any.
+fn Reconciler.learn(edit self, fact: Fact, now: Moment) -> ignorable Rebuild? {
   claim @ledger.log.has(fact)
   claim (old @ledger.log).is_prefix_of(@ledger.log)
 
+  preceding = if fact is :report(report) { @ledger.trip_before(report) } else { none }
   known_size = @ledger.log.size
   @ledger.learn(fact)
-  if @ledger.log.size == known_size { return }
-
-  if fact is :report(report) and @ledger.trip_before(report) is some(earlier) {
-    @reviews.push(Review { at: now, trip: earlier.start }, is_sooner)
-  }
+  if @ledger.log.size == known_size { return none }
 
   if fact is :report(:undocked(trip)) | :entry(:charge(trip)) {
     @reviews.push(Review { at: now, trip }, is_sooner)
   }
+
+  changed = try preceding
+  @reviews.push(Review { at: now, trip: changed.start }, is_sooner)
+  :returned(wrong_return) = changed.ending else return none
+  trip = @ledger.trip_from(changed.start) else panic("a trip is never forgotten")
+  Rebuild { wrong_return, trip }
 }
 
 // Does the reviews that are due, saves the log from `saved_size` on, and sends peers what's due.

@@ -8,6 +8,7 @@ import ./network { Conditions, Network }
 import ./protocol { Message, NodeId, ReconcilerCount, Record, Step }
 import ./reports { Report }
 import ./scenario { Fault, Scenario, Trouble }
+import ./timeline { Rebuild }
 
 pub data Setup { policy: Policy, conditions: Conditions, random_crashes: Size, seed: Int }
 
@@ -15,7 +16,8 @@ pub data Setup { policy: Policy, conditions: Conditions, random_crashes: Size, s
 pub type Happening =
   | docked(Report)
   | saved(NodeId, Record)
-  | sent(from: NodeId, to: NodeId, copies: Size)
+  | rebuilt(NodeId, Rebuild)
+  | sent(from: NodeId, to: NodeId, Message, copies: Size)
   | delivered(from: NodeId, to: NodeId, Message)
   | crashed(NodeId)
   | restarted(NodeId)
@@ -191,6 +193,10 @@ fn Simulation.carry_out(edit self, id: NodeId, take step: Step) {
     @happenings.push(:saved(id, record))
   }
 
+  if not is_torn {
+    for rebuild in step.rebuilds { @happenings.push(:rebuilt(id, rebuild)) }
+  }
+
   for envelope in sends { @send(id, envelope.to, envelope.message) }
   if is_torn { @crash(id) }
   if @machines[id].next_wake() is some(at) and @wakes.add((id, at)) { @schedule(at, :wake(id)) }
@@ -199,5 +205,5 @@ fn Simulation.carry_out(edit self, id: NodeId, take step: Step) {
 fn Simulation.send(edit self, from: NodeId, to: NodeId, message: Message) {
   arrivals: List<Moment> = if @is_blocked(from, to) { [] } else { @network.arrivals(@now) }
   for at in arrivals { @schedule(at, :deliver(from, to, message)) }
-  @happenings.push(:sent(from, to, arrivals.size))
+  @happenings.push(:sent(from, to, message, arrivals.size))
 }

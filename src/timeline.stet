@@ -11,6 +11,9 @@ pub data Trip { start: Undock, ending: Ending }
 
 pub fn Trip.is_returned(self) -> Bool { @ending is :returned(_) }
 
+// A trip that a late report showed to be paired with another trip's return.
+pub data Rebuild { wrong_return: Return, trip: Trip }
+
 pub type Timeline { pub readonly reports: List<Report> }
   claim is_in_order(@reports)
 

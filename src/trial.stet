@@ -8,11 +8,12 @@ pub data Counts { sent: Int = 0, repeated: Int = 0, delivered: Int = 0, crashes:
 
 pub data Outcome { ledgers: List<Ledger>, violations: List<Violation>, counts: Counts }
 
-pub fn run(scenario: Scenario, setup: Setup) -> Outcome {
+pub fn run(scenario: Scenario, setup: Setup, watch: fn(Moment, Happening)) -> Outcome {
   var checker = Audit.new(scenario, setup.policy), counts = Counts {}
   ledgers = simulation.run(scenario, setup, (now, happening) => {
     checker.watch(now, happening)
     counts.add(happening)
+    watch(now, happening)
   })
 
   Outcome { violations: checker.finish(ledgers), ledgers, counts }
@@ -20,7 +21,7 @@ pub fn run(scenario: Scenario, setup: Setup) -> Outcome {
 
 fn Counts.add(edit self, happening: Happening) {
   match happening {
-    :sent(_, _, copies) => {
+    :sent(_, _, _, copies) => {
       @sent += 1
       @repeated += max(copies - 1, 0)
     }
