@@ -4,6 +4,7 @@ import io
 import system
 import ./accounts { Fee }
 import ./fees { Policy }
+import ./generator { City }
 import ./network { Conditions, Delay, Percent }
 import ./protocol { ReconcilerCount }
 import ./run_time
@@ -16,6 +17,7 @@ import ./trial
 // Simulates bike-share stations and the reconcilers that turn their reports into trips and fees.
 type Command =
   | run(file: cli.FileOrDash, Options)  // run a scenario, and print its trips and balances
+  | generate(City)                      // print a random scenario
 
 Command is cli.Cli
 
@@ -66,6 +68,10 @@ fn run(plan: Scenario, options: Options) -> Bool {
 fn perform(command: Command) -> Bool {
   match command {
     :run(file, options) => run(read_scenario(file, options.reconcilers), options)
+    :generate(city) => {
+      io.write_stdout(generator.scenario_text(city))
+      true
+    }
   }
 }
 

@@ -113,3 +113,13 @@ test "the full trace shows a report saved before it's acknowledged" with scenari
     ]
   })
 }
+
+test "what generate prints can be run" with scenarios {
+  with_tool(() => {
+    made = run_command("generate --rides 60 --seed 3").stdout
+    expect made == run_command("generate --rides 60 --seed 3").stdout
+    expect made != run_command("generate --rides 60 --seed 4").stdout
+    ran = run_command("run -", input: made)
+    expect ran.exit_code == 0 and ran.stdout.contains("reversed")
+  })
+}
