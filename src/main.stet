@@ -12,17 +12,20 @@ import ./scenario { Mistake, Scenario }
 import ./simulation { Setup }
 import ./summary
 import ./tracing { Detail }
-import ./trial
+import ./trial { Counts }
 
 // Simulates bike-share stations and the reconcilers that turn their reports into trips and fees.
 type Command =
-  | run(file: cli.FileOrDash, Options)  // run a scenario, and print its trips and balances
-  | generate(City)                      // print a random scenario
+  | run(file: cli.FileOrDash, Options, Tracing)  // run a scenario, and print its trips and balances
+  // run a scenario with many seeds, to look for a broken rule
+  | sweep(file: cli.FileOrDash, Options, Sweep)
+  | generate(City)  // print a random scenario
 
 Command is cli.Cli
 
 type Deadline = Duration where 0s <= it <= run_time.max_hours * 1h, "has to be from 0s to 8760000h"
 type CrashCount = Int where 0 <= it <= 1_000_000, "has to be from 0 to 1000000"
+type RunCount = Int where it >= 1, "has to be at least 1"
 
 data Options {
   deadline: Deadline = 2h,           // how long after an undock the fee falls due
@@ -32,11 +35,20 @@ data Options {
   repeat: Percent = 10,              // the percentage of the rest that arrive twice
   delay: Delay = 20s,                // the longest that a message takes
   crashes: CrashCount = 2,           // how many crashes to add at random
-  trace: Detail?,                    // print what happens, as it happens
   seed: Int = 1,                     // the same seed replays the same run
 }
 
-Options is cli.Cli { trace as "--trace" }
+data Tracing {
+  trace: Detail?,  // print what happens, as it happens
+}
+
+data Sweep {
+  runs: RunCount = 100,  // how many seeds to try, counting up from --seed
+}
+
+Options is cli.Cli
+Tracing is cli.Cli { trace as "--trace" }
+Sweep is cli.Cli
 
 fn Options.setup(self) -> Setup {
   Setup {
@@ -51,23 +63,43 @@ fn read_scenario(file: cli.FileOrDash, reconcilers: ReconcilerCount) -> Scenario
   scenario.parse(io.reader_or_stdin(file.path()).read_all(), reconcilers)
 }
 
-fn run(plan: Scenario, options: Options) -> Bool {
+fn run(plan: Scenario, options: Options, trace: Detail?) -> Bool {
   names = plan.nodes.keys()
   outcome = trial.run(plan, options.setup(), (now, happening) => {
-    if options.trace is some(detail) and tracing.line(now, happening, detail, names) is some(line) {
+    if trace is some(detail) and tracing.line(now, happening, detail, names) is some(line) {
       Console.print(line)
     }
   })
 
-  if options.trace is not none { Console.print("") }
-  Console.print(summary.of_run(outcome).trim_end())
+  if trace is not none { Console.print("") }
+  Console.print(summary.of_run(outcome))
   outcome.violations.is_empty()
+}
+
+fn sweep(plan: Scenario, options: Options, runs: RunCount) -> Bool {
+  var totals = Counts {}
+  for index in 0..runs {
+    // Every Int is a seed, so the largest is followed by the smallest.
+    seed = options.seed +% index
+    outcome =
+      trial.run(plan, Setup { ..options.setup(), seed }, (_, happening) => totals.add(happening))
+    if not outcome.violations.is_empty() {
+      Console.print(summary.of_broken_sweep(seed, outcome.violations))
+      return false
+    }
+  }
+
+  Console.print(summary.of_clean_sweep(runs, totals))
+  true
 }
 
 // Returns whether every rule held.
 fn perform(command: Command) -> Bool {
   match command {
-    :run(file, options) => run(read_scenario(file, options.reconcilers), options)
+    :run(file, options, shown) =>
+      run(read_scenario(file, options.reconcilers), options, shown.trace)
+    :sweep(file, options, many) =>
+      sweep(read_scenario(file, options.reconcilers), options, many.runs)
     :generate(city) => {
       io.write_stdout(generator.scenario_text(city))
       true

@@ -20,6 +20,14 @@ pub fn of_run(outcome: Outcome) -> Text {
   sections.join("\n")
 }
 
+pub fn of_clean_sweep(runs: Int, totals: Counts) -> Text {
+  "Runs: {runs}. {counts_line(totals)}{verdict([])}"
+}
+
+pub fn of_broken_sweep(seed: Int, violations: [Violation]) -> Text {
+  "{verdict(violations)}\nTo replay it, use run with the same options and --seed {seed}."
+}
+
 table fee_cell(status: FeeStatus) -> Str {
   :uncharged => "-"
   :charged   => "charged"
@@ -65,11 +73,11 @@ fn counts_line(counts: Counts) -> Text {
 }
 
 fn verdict(violations: [Violation]) -> Text {
-  if violations.is_empty() { return "Every reconciler agrees, and every rule held.\n" }
+  if violations.is_empty() { return "Every reconciler agrees, and every rule held." }
   violations
-    .map(broken => "BROKEN: {reconciler_name(broken.reconciler)} {broken.problem.message}.\n")
-    .join("")
+    .map(broken => "BROKEN: {reconciler_name(broken.reconciler)} {broken.problem.message}.")
+    .join("\n")
 }
 
-expect verdict([Violation { reconciler: 1, problem: :wrong_balance }])
-  == "BROKEN: r2 ended with a wrong balance.\n"
+expect of_broken_sweep(7, [Violation { reconciler: 1, problem: :wrong_balance }])
+  == "BROKEN: r2 ended with a wrong balance.\nTo replay it, use run with the same options and --seed 7."

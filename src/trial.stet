@@ -19,7 +19,7 @@ pub fn run(scenario: Scenario, setup: Setup, watch: fn(Moment, Happening)) -> Ou
   Outcome { violations: checker.finish(ledgers), ledgers, counts }
 }
 
-fn Counts.add(edit self, happening: Happening) {
+pub fn Counts.add(edit self, happening: Happening) {
   match happening {
     :sent(_, _, _, copies) => {
       @sent += 1
