@@ -49,6 +49,8 @@ pub fn Timeline.add(edit self, report: Report) -> Bool {
 
 // Returns the trip that starts with the report at this place, if that's an undock.
 fn trip_at(reports: [Report], place: Int) -> Trip? {
+  claim if is_in_order(reports) and result is some(trip) { is_paired_rightly(reports, trip) }
+
   :undocked(start) = try reports.get(place) else return none
   ending: Ending = match reports.get(place + 1) {
     some(:returned(back)) => :returned(back)
@@ -67,6 +69,19 @@ spec fn is_over_by(trip: Trip, time: Moment) -> Bool {
   }
 }
 
+// Says that the return is the first thing known to have happened to the bicycle after the undock.
+spec fn comes_next(reports: [Report], start: Undock, back: Return) -> Bool {
+  reports.has(:returned(back)) and start.at < back.at and every other in reports {
+    not (Report.undocked(start).is_before(other) and other.is_before(:returned(back)))
+  }
+}
+
+spec fn is_paired_rightly(reports: [Report], trip: Trip) -> Bool {
+  every back: Return {
+    (trip.ending == :returned(back)) == comes_next(reports, trip.start, back)
+  }
+}
+
 pub fn Timeline.trips(self) -> List<Trip> {
   // The trips never overlap: each is over by the time that any later one starts.
   claim every i in 0..result.size {
@@ -77,6 +92,8 @@ pub fn Timeline.trips(self) -> List<Trip> {
   claim every start: Undock {
     @reports.has(:undocked(start)) == result.any(trip => trip.start == start)
   }
+
+  claim every trip in result { is_paired_rightly(@reports, trip) }
 
   var trips = List<Trip>()
   for place in 0..@reports.size {
@@ -90,6 +107,7 @@ pub fn Timeline.trips(self) -> List<Trip> {
       }
     }
 
+    invariant every trip in trips { is_paired_rightly(@reports, trip) }
     invariant every start: Undock {
       @reports[..place].has(:undocked(start)) == trips.any(trip => trip.start == start)
     }
@@ -101,6 +119,9 @@ pub fn Timeline.trips(self) -> List<Trip> {
 }
 
 pub fn Timeline.trip_from(self, start: Undock) -> Trip? {
+  claim (result is not none) == @reports.has(:undocked(start))
+  claim if result is some(trip) { trip.start == start and is_paired_rightly(@reports, trip) }
+
   trip = try trip_at(@reports, @place_of(:undocked(start)))
   if trip.start == start { trip } else { none }
 }
