@@ -22,3 +22,23 @@
 5. No report is lost: a station resends it until a reconciler has saved it.
 6. Once the network settles, every reconciler shows the same trips and balances.
 7. The same scenario, options and seed give the same run.
+
+## Other rules
+- The deadline counts from the undock's timestamp. A return that's known at the deadline itself is in
+  time. If a reconciler learns of an undock and its return together, there's no fee however long the
+  ride was.
+- Every reconciler has the same deadline and fee for the whole run, and all clocks agree.
+- Of one bicycle's reports at the same instant, a return comes before an undock. So a ride has to
+  last at least a second.
+- A scenario is refused if a bicycle is taken while it's still out, which includes any ride after one
+  that's never returned. A bicycle may be taken from another station than it was returned to.
+- Names are single words, compared exactly. A station can't be named r and a number.
+- A dock writes its report straight to its station's disk, so no ride is lost while the station is down.
+- A sender waits 30 seconds for an ack, and twice as long after each resend, up to 5 minutes. A
+  station sends each resend to the next reconciler.
+- The network settles an hour after the last time in the scenario. From then on messages are still
+  delayed, but none is lost or repeated, and no node crashes. The run ends when nothing is left to do.
+- A random crash lasts up to 35 minutes, and may stop a node between any two of its saves and sends.
+  Crashes that overlap on one node count as one.
+- The limits are 100 reconcilers, a fee of 1,000,000, a delay of 24 hours, 8,760,000 hours for a time
+  or the deadline, and a million for `--crashes` and each of `generate`'s counts.

@@ -11,7 +11,7 @@ pub type Ledger {
   pub readonly accounts: Accounts,
   timelines: Map<Text, Timeline>,  // By bicycle.
 }
-  // The log has each fact once, so it never has a second charge or reversal for a trip.
+  // The log never has a second charge or a second reversal for a trip.
   claim every entry: Entry { @log.count_of(:entry(entry)) == Int(@accounts.has(entry)) }
   claim every bike: Text {
     every report: Report {
