@@ -96,7 +96,5 @@ pub proof fn same_entries_owe_the_same(a: Accounts, b: Accounts, rider: Text) {
     prove a.has(:reversal(trip)) == b.has(:reversal(trip))
   }
 
-  prove a.statuses == b.statuses
-
   permutation_of_equal_maps(a.statuses, b.statuses)
 }

@@ -87,10 +87,6 @@ pub proof fn same_facts_give_same_trips(a: Ledger, b: Ledger, bike: Text) {
     reports_of(b.timelines, bike),
     (x, y) => x.is_before(y),
   )
-  prove identical(
-    a.timelines.get(bike) else Timeline.new(),
-    b.timelines.get(bike) else Timeline.new(),
-  )
 }
 
 pub proof fn same_facts_give_same_balances(a: Ledger, b: Ledger, rider: Text) {
@@ -98,10 +94,6 @@ pub proof fn same_facts_give_same_balances(a: Ledger, b: Ledger, rider: Text) {
   require a.accounts.fee == b.accounts.fee
 
   claim a.accounts.balance(rider) == b.accounts.balance(rider)
-
-  prove every entry: Entry { a.accounts.has(entry) == b.accounts.has(entry) } by {
-    prove a.log.has(:entry(entry)) == b.log.has(:entry(entry))
-  }
 
   same_entries_owe_the_same(a.accounts, b.accounts, rider)
 }

@@ -56,7 +56,6 @@ pub fn Reconciler.receive_batch(edit self, from: NodeId, batch: Batch, now: Mome
   saved_size = @ledger.log.size
   var rebuilds = List<Rebuild>()
   for at, fact in batch.facts {
-    invariant (old @ledger.log).is_prefix_of(@ledger.log)
     invariant every earlier in batch.facts[..at] { @ledger.log.has(earlier) }
 
     if @learn(fact, now) is some(rebuild) { rebuilds.push(rebuild) }
@@ -126,8 +125,6 @@ fn Reconciler.review_fees(edit self, now: Moment) {
   claim (old @ledger.log).is_prefix_of(@ledger.log)
 
   while @reviews.peek() is some(next) and next.at <= now {
-    invariant (old @ledger.log).is_prefix_of(@ledger.log)
-
     review = @reviews.pop(is_sooner) else panic("there's a review that's due")
     trip = @ledger.trip_from(review.trip) else panic("an undock arrives before its trip's fee")
     match decide(trip, @ledger.accounts.status(trip.start), @deadline, now) {

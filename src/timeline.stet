@@ -107,11 +107,6 @@ pub fn Timeline.trips(self) -> List<Trip> {
       }
     }
 
-    invariant every trip in trips { is_paired_rightly(@reports, trip) }
-    invariant every start: Undock {
-      @reports[..place].has(:undocked(start)) == trips.any(trip => trip.start == start)
-    }
-
     if trip_at(@reports, place) is some(trip) { trips.push(trip) }
   }
 
