@@ -24,6 +24,8 @@ pub fn Report.at(self) -> Moment {
 // Orders reports by time. At one instant returns come first, since a bicycle can be taken the
 // moment that it's back. Names settle any other tie, so that every node arrives at the same order.
 pub fn Report.is_before(self, other: Report) -> Bool {
+  claim if @at() != other.at() { result == (@at() < other.at()) }
+
   match (self, other) {
     (:undocked(a), :undocked(b)) => (a.at, a.station[..], a.rider[..], a.bike[..])
       < (b.at, b.station[..], b.rider[..], b.bike[..])
