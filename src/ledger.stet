@@ -1,8 +1,8 @@
 // All that one reconciler knows. It's a set of facts that only grows, and the trips and balances
 // depend on nothing but that set. So reconcilers agree just by telling each other their facts.
 import ./accounts { Accounts, Entry, Fee, same_entries_owe_the_same }
-import ./reports { Report, Undock }
-import ./timeline { Timeline, Trip }
+import ./reports { Report, Return, Undock }
+import ./timeline { Timeline, Trip, is_over_by, is_paired_rightly }
 
 pub type Fact = report(Report) | entry(Entry)
 
@@ -20,9 +20,16 @@ pub type Ledger {
     }
   }
 
+  claim every _, history in @timelines { not history.reports.is_empty() }
+
 spec fn reports_of(timelines: Map<Text, Timeline>, bike: Text) -> [Report] {
   if timelines.get(bike) is some(found) { found.reports } else { [] }
 }
+
+// The log's reports about one bicycle, in order of time.
+pub spec fn Ledger.history(self, bike: Text) -> [Report] { reports_of(@timelines, bike) }
+
+pub spec fn Ledger.has_undock(self, start: Undock) -> Bool { @log.has(:report(:undocked(start))) }
 
 pub fn Ledger.new(fee: Fee) -> Ledger {
   claim result.log.is_empty()
@@ -58,16 +65,77 @@ pub fn Ledger.learn(edit self, fact: Fact) {
   }
 }
 
+// Says that each trip is over by the time that any later one on its bicycle starts.
+spec fn never_overlap(trips: [Trip]) -> Bool {
+  every i in 0..trips.size {
+    every j in i + 1..trips.size {
+      if trips[i].start.bike == trips[j].start.bike { is_over_by(trips[i], trips[j].start.at) }
+    }
+  }
+}
+
 pub fn Ledger.trips_of(self, bike: Text) -> List<Trip> {
+  claim never_overlap(result)
+  claim every start: Undock {
+    (start.bike == bike and @has_undock(start)) == result.any(trip => trip.start == start)
+  }
+
+  claim every trip in result {
+    trip.start.bike == bike and is_paired_rightly(@history(bike), trip)
+  }
+
   if @timelines.get(bike) is some(history) { history.trips() } else { Timeline.new().trips() }
 }
 
 // Returns every trip, by bicycle and then by time.
 pub fn Ledger.trips(self) -> List<Trip> {
-  @timelines.keys().sorted().flat_map(bike => @trips_of(bike))
+  claim result == @timelines.keys().sorted().flat_map(bike => @trips_of(bike))
+  claim never_overlap(result)
+
+  // Every undock in the log starts a trip, and nothing else does.
+  claim every start: Undock {
+    @has_undock(start) == result.any(trip => trip.start == start)
+  }
+
+  claim every trip in result { is_paired_rightly(@history(trip.start.bike), trip) }
+
+  bikes = @timelines.keys().sorted()
+  prove every i in 0..bikes.size { not bikes[..i].has(bikes[i]) }
+  prove every start: Undock {
+    if @has_undock(start) { bikes.has(start.bike) }
+  } by {
+    prove @history(start.bike).has(:undocked(start))
+    prove @timelines.has(start.bike)
+  }
+
+  var trips = List<Trip>()
+  for at, bike in bikes {
+    invariant trips == bikes[..at].flat_map(done => @trips_of(done))
+    invariant never_overlap(trips)
+    invariant every trip in trips {
+      bikes[..at].has(trip.start.bike)
+        and @has_undock(trip.start)
+        and is_paired_rightly(@history(trip.start.bike), trip)
+    }
+
+    invariant every start: Undock {
+      if @has_undock(start) and bikes[..at].has(start.bike) {
+        trips.any(trip => trip.start == start)
+      }
+    }
+
+    trips.append(@trips_of(bike))
+  }
+
+  trips
 }
 
 pub fn Ledger.trip_from(self, start: Undock) -> Trip? {
+  claim (result is not none) == @has_undock(start)
+  claim if result is some(trip) {
+    trip.start == start and is_paired_rightly(@history(start.bike), trip)
+  }
+
   (try @timelines.get(start.bike)).trip_from(start)
 }
 
@@ -76,8 +144,43 @@ pub fn Ledger.trip_before(self, report: Report) -> Trip? {
   (try @timelines.get(report.bike())).trip_before(report)
 }
 
+// A rider gets their own return once it's known, if nothing else was done with the bicycle during
+// the ride. It may have come back as the ride began, and been taken again as the ride ended.
+pub proof fn a_ride_gets_its_own_return(books: Ledger, start: Undock, back: Return) {
+  require books.has_undock(start), books.log.has(:report(:returned(back)))
+  require start.bike == back.bike, start.at < back.at
+  require every fact in books.log {
+    match fact {
+      :report(:undocked(other)) if other.bike == start.bike and start.at <= other.at < back.at =>
+        other == start
+      :report(:returned(other)) if other.bike == start.bike and start.at < other.at <= back.at =>
+        other == back
+      else => true
+    }
+  }
+
+  claim books.trip_from(start) == Trip { start, ending: :returned(back) }
+  claim books.trips().has(Trip { start, ending: :returned(back) })
+}
+
 // Ledgers with the same facts agree, in whatever order they learned them.
-pub proof fn same_facts_give_same_trips(a: Ledger, b: Ledger, bike: Text) {
+pub proof fn same_facts_give_same_trips(a: Ledger, b: Ledger) {
+  require every fact: Fact { a.log.has(fact) == b.log.has(fact) }
+
+  claim a.trips() == b.trips()
+
+  prove every bike: Text { a.timelines.has(bike) == b.timelines.has(bike) }
+
+  same_members_sorted(a.timelines.keys().sorted(), b.timelines.keys().sorted(), (x, y) => x < y)
+  prove every bike: Text { a.trips_of(bike) == b.trips_of(bike) } by {
+    same_facts_give_same_trips_of(a, b, bike)
+  }
+
+  bikes = a.timelines.keys().sorted()
+  flat_map_same(bikes, bike => a.trips_of(bike), bikes, bike => b.trips_of(bike))
+}
+
+pub proof fn same_facts_give_same_trips_of(a: Ledger, b: Ledger, bike: Text) {
   require every fact: Fact { a.log.has(fact) == b.log.has(fact) }
 
   claim a.trips_of(bike) == b.trips_of(bike)

@@ -25,6 +25,8 @@ pub fn Report.at(self) -> Moment {
 // moment that it's back. Names settle any other tie, so that every node arrives at the same order.
 pub fn Report.is_before(self, other: Report) -> Bool {
   claim if @at() != other.at() { result == (@at() < other.at()) }
+  claim if self is :returned(_) and other is :undocked(_) { result == (@at() <= other.at()) }
+  claim if self is :undocked(_) and other is :returned(_) { result == (@at() < other.at()) }
 
   match (self, other) {
     (:undocked(a), :undocked(b)) => (a.at, a.station[..], a.rider[..], a.bike[..])

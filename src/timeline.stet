@@ -61,7 +61,7 @@ fn trip_at(reports: [Report], place: Int) -> Trip? {
   Trip { start, ending }
 }
 
-spec fn is_over_by(trip: Trip, time: Moment) -> Bool {
+pub spec fn is_over_by(trip: Trip, time: Moment) -> Bool {
   match trip.ending {
     :returned(back) => trip.start.at < back.at <= time
     :taken_again(at) => trip.start.at <= at <= time
@@ -70,13 +70,13 @@ spec fn is_over_by(trip: Trip, time: Moment) -> Bool {
 }
 
 // Says that the return is the first thing known to have happened to the bicycle after the undock.
-spec fn comes_next(reports: [Report], start: Undock, back: Return) -> Bool {
+pub spec fn comes_next(reports: [Report], start: Undock, back: Return) -> Bool {
   reports.has(:returned(back)) and start.at < back.at and every other in reports {
     not (Report.undocked(start).is_before(other) and other.is_before(:returned(back)))
   }
 }
 
-spec fn is_paired_rightly(reports: [Report], trip: Trip) -> Bool {
+pub spec fn is_paired_rightly(reports: [Report], trip: Trip) -> Bool {
   every back: Return {
     (trip.ending == :returned(back)) == comes_next(reports, trip.start, back)
   }
