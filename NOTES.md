@@ -25,8 +25,8 @@
 
 ## Other rules
 - The deadline counts from the undock's timestamp. A return that's known at the deadline itself is in
-  time. If a reconciler learns of an undock and its return together, there's no fee however long the
-  ride was.
+  time, and the fee is charged a microsecond later. If a reconciler learns of an undock and its return
+  together, there's no fee however long the ride was.
 - Every reconciler has the same deadline and fee for the whole run, and all clocks agree.
 - Of one bicycle's reports at the same instant, a return comes before an undock. So a ride has to
   last at least a second.

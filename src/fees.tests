@@ -2,8 +2,8 @@ import ./helpers { back, minute, undock }
 
 test "a fee falls due only after the deadline" {
   trip = Trip { start: undock("ann", 10), ending: each(:still_out, :taken_again(minute(20))) }
-  expect decide(trip, :uncharged, 1h, minute(70)) == :look_again(minute(70) + 1s)
-  expect decide(trip, :uncharged, 1h, minute(70) + 1s) == :post(:charge(trip.start))
+  expect decide(trip, :uncharged, 1h, minute(70)) == :look_again(minute(70) + 1us)
+  expect decide(trip, :uncharged, 1h, minute(70) + 1us) == :post(:charge(trip.start))
   expect decide(trip, each(:charged, :reversed), 1h, minute(500)) == :leave
 }
 

@@ -91,7 +91,7 @@ test "the trace tells the story of a rebuilt trip and a reversed fee" with scena
       "1:00:00  fault ends: offline pier",
       "1:02:30  r1 rebuilds ann's 0:00:00 trip on b1: its return is missing, "
         + "and the return at 0:50:00 isn't its own",
-      "2:00:01  r1 saves the fee for ann's 0:00:00 trip on b1",
+      "2:00:00  r1 saves the fee for ann's 0:00:00 trip on b1",
       "3:00:00  market restarts",
       "3:00:00  r1 saves the reversal of the fee for ann's 0:00:00 trip on b1",
     ]

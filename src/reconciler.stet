@@ -54,6 +54,11 @@ pub fn Reconciler.receive_batch(edit self, from: NodeId, batch: Batch, now: Mome
   claim every fact in batch.facts { (old @ledger.log).has(fact) or result.saves.has(:fact(fact)) }
 
   saved_size = @ledger.log.size
+
+  // A return that arrives after its deadline can't get in ahead of the fee, even if the wake for
+  // that fee hasn't come yet.
+  @review_fees(now)
+
   var rebuilds = List<Rebuild>()
   for at, fact in batch.facts {
     invariant every earlier in batch.facts[..at] { @ledger.log.has(earlier) }

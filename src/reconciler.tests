@@ -34,10 +34,17 @@ test "it wakes to charge the fee, and reverses it when the return arrives" {
   var node = started(0)
   _ = node.hear([taken("ann", 0)], 0)
   expect node.receive_ack(1, 1, minute(0)).saves == [:acked(1, 1)]
-  expect node.next_wake() == minute(60) + 1s
-  expect node.wake(minute(60) + 1s).saves == records([charge("ann", 0)])
+  expect node.next_wake() == minute(60) + 1us
+  expect node.wake(minute(60) + 1us).saves == records([charge("ann", 0)])
   expect node.hear([returned(10)], 90) == records([returned(10), reversal("ann", 0)])
   expect node.hear([returned(10)], 91).is_empty()
+}
+
+test "a late return that arrives ahead of the wake doesn't skip the fee" {
+  var node = started(0)
+  _ = node.hear([taken("ann", 0)], 0)
+  expect node.hear([returned(10)], 61)
+    == records([charge("ann", 0), returned(10), reversal("ann", 0)])
 }
 
 test "two reconcilers that each charge and reverse a fee end with one of each" {

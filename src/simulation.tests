@@ -30,9 +30,15 @@ test "a return at the deadline itself costs nothing" {
   expect ran.entries_saved_by(each(0, 1)).is_empty()
 }
 
+test "a return that misses the deadline by less than a second is charged for and reversed" {
+  setup = Setup { ..calm_setup, policy: Policy { ..policy, deadline: 1h - each(500ms, 1us) } }
+  entries = run_text("ride ann b1 harbor 0:00 market 1:00", setup).entries_saved_by(each(0, 1))
+  expect entries.map(saved => saved.1) == [:charge(undock("ann", 0)), :reversal(undock("ann", 0))]
+}
+
 test "a bicycle that never comes back is charged for just after the deadline" {
   ran = run_text("ride ann b1 harbor 0:00")
-  expect ran.entries_saved_by(each(0, 1)) == [(minute(60) + 1s, :charge(undock("ann", 0)))]
+  expect ran.entries_saved_by(each(0, 1)) == [(minute(60) + 1us, :charge(undock("ann", 0)))]
   expect ran.ledgers.map(books => books.accounts.balance("ann")) == [10, 10]
 }
 
@@ -46,7 +52,7 @@ test "a return that's held up is charged for and reversed" {
 
 test "a reconciler that's cut off charges alone, and the fee is reversed when the cut heals" {
   ran = run_text("ride ann b1 harbor 0:00 market 0:10\ncut r1 r2 0:05 3:00")
-  expect ran.entries_saved_by(0)[0].0 == minute(60) + 1s
+  expect ran.entries_saved_by(0)[0].0 == minute(60) + 1us
   expect ran.entries_saved_by(1)[0].0 >= minute(180)
   expect ran.ledgers.map(books => books.accounts.status(undock("ann", 0))) == [:reversed, :reversed]
 }
