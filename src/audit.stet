@@ -7,6 +7,7 @@ import ./protocol { NodeId }
 import ./reports { Return, Undock }
 import ./scenario { Scenario }
 import ./simulation { Happening }
+import ./timekeeper { Timekeeper }
 import ./timeline { Trip }
 
 pub table Problem        | message: Str {
@@ -14,6 +15,8 @@ pub table Problem        | message: Str {
   posted_twice           | "charged or reversed the same fee twice"
   charged_early          | "charged a fee before its deadline had passed"
   charged_despite_return | "charged a fee although it had the return"
+  fee_overdue            | "didn't charge a fee when its deadline passed with no return known"
+  reversal_overdue       | "didn't reverse a fee when it had the return"
   reversed_uncharged     | "reversed a fee that it hadn't charged"
   reversed_while_out     | "reversed a fee while the bicycle was still out"
   wrong_trips            | "ended with trips that aren't the real rides"
@@ -26,24 +29,34 @@ pub data Violation { reconciler: NodeId, problem: Problem }
 pub type Audit {
   policy: Policy,
   rides: Map<Undock, Return?>,
-  saved_returns: Map<Return, Set<NodeId>> = Map(),  // Which nodes have saved each.
-  saved_entries: Map<Entry, Set<NodeId>> = Map(),
+  timekeeper: Timekeeper,
+  now: Moment = Moment.epoch(),
+  saved_entries: Map<Entry, Set<NodeId>> = Map(),  // Which nodes have saved each.
   violations: List<Violation> = [],
 }
 
 pub fn Audit.new(scenario: Scenario, policy: Policy) -> Audit {
-  Audit { policy, rides: Map.of(scenario.rides, ride => (ride.start, ride.back)) }
+  rides = Map.of(scenario.rides, ride => (ride.start, ride.back))
+  Audit { policy, rides, timekeeper: Timekeeper.new(scenario, policy.deadline) }
 }
 
 pub fn Audit.watch(edit self, now: Moment, happening: Happening) {
-  :saved(node, :fact(fact)) = happening else return
-  match fact {
-    :report(:undocked(_)) => {}
-    :report(:returned(back)) => @saved_returns.get_or_insert(back, Set()).add(node)
-    :entry(entry) => {
-      if @problem_with(entry, node, now) is some(problem) { @report(node, problem) }
-      @saved_entries.get_or_insert(entry, Set()).add(node)
-    }
+  // Nothing has happened since the last call, so that's how things stood until a moment ago.
+  if now > @now { @report_lapses(now - 1us) }
+  @now = now
+  @timekeeper.watch(happening)
+
+  :saved(node, :fact(:entry(entry))) = happening else return
+  if @problem_with(entry, node, now) is some(problem) { @report(node, problem) }
+  @saved_entries.get_or_insert(entry, Set()).add(node)
+}
+
+fn Audit.report_lapses(edit self, ended: Moment) {
+  for (node, lapse) in @timekeeper.lapses(ended) {
+    @report(node, match lapse {
+      :fee => :fee_overdue
+      :reversal => :reversal_overdue
+    })
   }
 }
 
@@ -60,7 +73,9 @@ fn Audit.problem_with(self, entry: Entry, node: NodeId, now: Moment) -> Problem?
       // copying.
       back = try real_return
       is_first = not @saved_entries.has(entry)
-      if is_first and is_saved_by(@saved_returns.get(back), node) { return :charged_despite_return }
+      if is_first and @timekeeper.has_saved(node, :returned(back)) {
+        return :charged_despite_return
+      }
     }
     :reversal(_) => {
       if not is_saved_by(@saved_entries.get(:charge(trip)), node) { return :reversed_uncharged }
@@ -77,6 +92,9 @@ fn is_saved_by(savers: read Set<NodeId>?, node: NodeId) -> Bool {
 
 // Checks the ledgers of a network that has settled, and returns all that went wrong in the run.
 pub fn Audit.finish(edit self, ledgers: [Ledger]) -> List<Violation> {
+  // Nothing more will happen, so every deadline passes with things as they are.
+  @report_lapses(@now + @policy.deadline + 1us)
+
   real_trips = @rides.map((start, back) => Trip {
     start,
     ending: if back is some(found) { :returned(found) } else { :still_out },

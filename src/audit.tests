@@ -33,6 +33,72 @@ test "the audit notices each kind of wrong entry" {
     == [:charged_despite_return]
 }
 
+type Story = List<(Moment, Happening)>
+
+fn saving(fact: Fact) -> Happening { :saved(0, :fact(fact)) }
+
+const ann_leaves = saving(:report(:undocked(undock("ann", 0))))
+const ann_is_back = saving(:report(:returned(back(10))))
+const ann_is_charged = saving(:entry(:charge(undock("ann", 0))))
+const ann_is_refunded = saving(:entry(:reversal(undock("ann", 0))))
+const bob_leaves = saving(:report(:undocked(undock("bob", 90))))
+const bob_is_back = saving(:report(:returned(back(100))))
+const just_overdue = minute(60) + 1us
+
+// Judges what one reconciler does, and not the ledger that it ends with.
+fn problems_with_story(story: Story) -> List<Problem> {
+  text = """
+    ride ann b1 harbor 0:00 market 0:10
+    ride bob b1 harbor 1:30 market 1:40
+    ride cy b2 harbor 0:00 market 0:20
+    """
+
+  var audit = Audit.new(scenario.parse(text, 1), policy)
+  for (at, happening) in story { audit.watch(at, happening) }
+  audit.finish([]).map(violation => violation.problem)
+}
+
+test "the audit notices a fee that's late, skipped or never charged" {
+  left = (minute(0), ann_leaves)
+  expect problems_with_story([left, (just_overdue, ann_is_charged)]) == []
+  expect problems_with_story([left, (minute(60), ann_is_back)]) == []
+  expect problems_with_story([left, (just_overdue + 1us, ann_is_charged)]) == [:fee_overdue]
+  expect problems_with_story([left, (minute(60) + 500ms, ann_is_back)]) == [:fee_overdue]
+  expect problems_with_story([left]) == [:fee_overdue]
+
+  // An undock that's heard of after its deadline is charged for at once, unless its return is too.
+  late = (minute(70), ann_leaves)
+  expect problems_with_story([late, (minute(70), each(ann_is_charged, ann_is_back))]) == []
+  expect problems_with_story([late, (minute(71), each(ann_is_charged, ann_is_back))])
+    == [:fee_overdue]
+}
+
+test "the audit notices a reversal that's late or never made" {
+  charged: Story = [(minute(0), ann_leaves), (just_overdue, ann_is_charged)]
+  returned = charged + [(minute(110), each(ann_is_back, bob_is_back))]
+  expect problems_with_story(returned + [(minute(110), ann_is_refunded)]) == []
+  expect problems_with_story(returned + [(minute(110) + 1us, ann_is_refunded)])
+    == [:reversal_overdue]
+  expect problems_with_story(returned) == [:reversal_overdue]
+}
+
+test "the audit expects a fee for a trip whose return turns out to be another's" {
+  paired: Story = [(minute(110), ann_leaves), (minute(110), bob_is_back)]
+  rebuilt = paired + [(minute(120), bob_leaves)]
+  expect problems_with_story(paired) == []
+  expect problems_with_story(rebuilt) == [:fee_overdue]
+  expect problems_with_story(rebuilt + [(minute(120), ann_is_charged)]) == []
+
+  other_bike = saving(:report(:returned(back(20, "b2"))))
+  expect problems_with_story([(minute(0), ann_leaves), (minute(20), other_bike)]) == [:fee_overdue]
+}
+
+test "the audit gives a reconciler that's down until it restarts" {
+  down: Story = [(minute(0), ann_leaves), (minute(30), :crashed(0)), (minute(80), :restarted(0))]
+  expect problems_with_story(down + [(minute(80), ann_is_charged)]) == []
+  expect problems_with_story(down + [(minute(81), ann_is_charged)]) == [:fee_overdue]
+}
+
 test "the audit notices a reconciler that has fallen behind" {
   charge = Fact.entry(:charge(undock("bob", 0, "b2")))
   var ledgers = [Ledger.new(10), Ledger.new(10)]

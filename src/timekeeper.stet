@@ -1,0 +1,116 @@
+// The part of the audit that notices what a reconciler should have saved, and hasn't. It works from
+// the real rides and each reconciler's saves, and has to stay apart from the nodes' own rules.
+import ./ledger { Fact }
+import ./protocol { NodeId }
+import ./reports { Report }
+import ./scenario { Scenario }
+import ./simulation { Happening }
+
+pub type Lapse = fee | reversal
+
+// Rides are numbered by bicycle and then by time. Ride n has the events 2n, which is its undock,
+// and 2n + 1, which is its return.
+type Ride { bike: Int, due: Moment }
+
+// What one reconciler has saved.
+type Knowledge {
+  events: List<List<Int>>,  // For each bicycle, in order.
+  is_up: Bool = true,
+  charged: Set<Int> = Set(),
+  reversed: Set<Int> = Set(),
+  to_check: List<Int> = [],  // The rides for which something has changed since the last check.
+}
+
+pub type Timekeeper {
+  rides: List<Ride>,
+  events: Map<Report, Int>,
+  not_yet_due: List<Int>,  // The next ride to fall due is the last.
+  reconcilers: List<Knowledge>,
+}
+
+pub fn Timekeeper.new(scenario: Scenario, deadline: Duration) -> Timekeeper {
+  var events = Map<Report, Int>(), bikes = Map<Text, Int>(), rides = List<Ride>()
+  for number, ride in scenario.rides {
+    bike = bikes.get_or_insert(ride.start.bike, bikes.size)
+    rides.push(Ride { bike, due: ride.start.at + deadline })
+    events[:undocked(ride.start)] = 2 * number
+    if ride.back is some(back) { events[:returned(back)] = 2 * number + 1 }
+  }
+
+  var not_yet_due = List.filled_by(rides.size, number => number)
+  not_yet_due.sort_by_int(number => -rides[number].due.micros())
+  reconcilers = List.filled(scenario.reconcilers, Knowledge { events: List.filled(bikes.size, []) })
+  Timekeeper { rides, events, not_yet_due, reconcilers }
+}
+
+pub fn Timekeeper.watch(edit self, happening: Happening) {
+  match happening {
+    :crashed(node) if node < @reconcilers.size => @reconcilers[node].is_up = false
+    :restarted(node) if node < @reconcilers.size => @reconcilers[node].is_up = true
+    :saved(node, :fact(fact)) => @note_save(node, fact)
+    else => {}
+  }
+}
+
+pub fn Timekeeper.has_saved(self, node: NodeId, report: Report) -> Bool {
+  event = @events.get(report) else return false
+  history = @reconcilers[node].events[@rides[event / 2].bike]
+  history.get(history.partition_point(other => other < event)) == event
+}
+
+// A fact about a ride that never happened is left to the rest of the audit.
+fn Timekeeper.note_save(edit self, node: NodeId, fact: Fact) {
+  edit known = @reconcilers[node]
+  match fact {
+    :report(report) => {
+      event = @events.get(report) else return
+      edit history = known.events[@rides[event / 2].bike]
+      place = history.partition_point(other => other < event)
+      if history.get(place) == event { return }
+      history.insert(place, event)
+      if event % 2 == 0 { known.to_check.push(event / 2) }
+      if place > 0 { known.to_check.push(history[place - 1] / 2) }
+    }
+    :entry(entry) => {
+      :charge(start) | :reversal(start) = entry
+      number = (@events.get(:undocked(start)) else return) / 2
+      if entry is :charge(_) { known.charged.add(number) } else { known.reversed.add(number) }
+      known.to_check.push(number)
+    }
+  }
+}
+
+// Call this when the instant `ended` is over. A reconciler that's up has to have saved by then all
+// that it owes. One that's down is judged when it's back.
+pub fn Timekeeper.lapses(edit self, ended: Moment) -> List<(NodeId, Lapse)> {
+  while @not_yet_due.last() is some(number) and @rides[number].due < ended {
+    for edit known in @reconcilers { known.to_check.push(number) }
+    _ = @not_yet_due.pop()
+  }
+
+  var found = List<(NodeId, Lapse)>()
+  for node, edit known in @reconcilers {
+    if not known.is_up { continue }
+    for number in known.to_check {
+      if known.lapse(number, @rides[number], ended) is some(lapse) { found.push((node, lapse)) }
+    }
+
+    known.to_check.clear()
+  }
+
+  found
+}
+
+fn Knowledge.lapse(self, number: Int, ride: Ride, now: Moment) -> Lapse? {
+  history = @events[ride.bike]
+  place = history.partition_point(other => other < 2 * number)
+  if history.get(place) != 2 * number { return none }
+
+  // It can't tell a later ride's return from this ride's own, until it has that ride's undock.
+  seems_back = history.get(place + 1) is some(next) and next % 2 == 1
+  if @charged.has(number) {
+    if seems_back and not @reversed.has(number) { :reversal } else { none }
+  } else {
+    if not seems_back and now > ride.due { :fee } else { none }
+  }
+}
