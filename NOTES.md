@@ -27,6 +27,8 @@
 - The deadline counts from the undock's timestamp. A return that's known at the deadline itself is in
   time, and the fee is charged a microsecond later. If a reconciler learns of an undock and its return
   together, there's no fee however long the ride was.
+- Facts may reach a reconciler in any order. A fee also tells it of the trip's undock, and a reversal
+  of the fee.
 - Every reconciler has the same deadline and fee for the whole run, and all clocks agree.
 - Of one bicycle's reports at the same instant, a return comes before an undock. So a ride has to
   last at least a second.

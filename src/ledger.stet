@@ -6,11 +6,49 @@ import ./timeline { Timeline, Trip, is_over_by, is_paired_rightly }
 
 pub type Fact = report(Report) | entry(Entry)
 
+// Returns the report that this fact is, or the undock that it's about.
+pub fn Fact.subject(self) -> Report {
+  match self {
+    :report(report) => report
+    :entry(:charge(trip) | :reversal(trip)) => :undocked(trip)
+  }
+}
+
+// A charge carries its trip's undock, and a reversal shows that there was a charge.
+pub spec fn implies(fact: Fact, other: Fact) -> Bool {
+  other == fact or match fact {
+    :report(_) => false
+    :entry(:charge(trip)) => other == :report(:undocked(trip))
+    :entry(:reversal(trip)) => other == :report(:undocked(trip)) or other == :entry(:charge(trip))
+  }
+}
+
+spec fn has_cause(log: [Fact], fact: Fact) -> Bool {
+  match fact {
+    :report(_) => true
+    :entry(:charge(trip)) => log.has(:report(:undocked(trip)))
+    :entry(:reversal(trip)) => log.has(:report(:undocked(trip))) and log.has(:entry(:charge(trip)))
+  }
+}
+
+pub spec fn can_follow(log: [Fact], fact: Fact) -> Bool {
+  not log.has(fact) and has_cause(log, fact)
+}
+
+// Says that no fact is repeated, and that each comes after those that it implies. So learning such
+// a log again, or any first part of it, puts each fact back in the same place.
+pub spec fn is_replayable(log: [Fact]) -> Bool {
+  every at in 0..log.size { can_follow(log[..at], log[at]) }
+}
+
 pub type Ledger {
   pub readonly log: List<Fact>,  // In the order that they were learned.
   pub readonly accounts: Accounts,
   timelines: Map<Text, Timeline>,  // By bicycle.
 }
+  claim is_replayable(@log)
+  claim every fact in @log { has_cause(@log, fact) }
+
   // The log never has a second charge or a second reversal for a trip.
   claim every entry: Entry { @log.count_of(:entry(entry)) == Int(@accounts.has(entry)) }
   claim every bike: Text {
@@ -32,37 +70,45 @@ pub spec fn Ledger.history(self, bike: Text) -> [Report] { reports_of(@timelines
 pub spec fn Ledger.has_undock(self, start: Undock) -> Bool { @log.has(:report(:undocked(start))) }
 
 pub fn Ledger.new(fee: Fee) -> Ledger {
-  claim result.log.is_empty()
+  claim result.log.is_empty() and result.accounts.fee == fee
 
   Ledger { log: [], accounts: Accounts.new(fee), timelines: Map() }
 }
 
-// Adds the fact to the log, unless it's there already.
+// Adds the fact to the log, unless it's there already. Any facts that it implies go in first.
 pub fn Ledger.learn(edit self, fact: Fact) {
-  claim @log.has(fact)
   claim (old @log).is_prefix_of(@log)
   claim if (old @log).has(fact) { @log == old @log }
+  claim if can_follow(old @log, fact) { @log == old @log + [fact] }
+  claim @accounts.fee == old @accounts.fee
 
-  // Nothing is made up, but a reversal shows that there was a charge.
-  claim every other in @log {
-    other == fact
-      or (old @log).has(other)
-      or (fact is :entry(:reversal(trip)) and other == :entry(:charge(trip)))
+  // Nothing is made up.
+  claim every other: Fact {
+    @log.has(other) == ((old @log).has(other) or implies(fact, other))
   }
 
-  match fact {
-    :report(report) => {
-      edit history = @timelines.get_or_insert(report.bike(), Timeline.new())
-      if history.add(report) { @log.push(fact) }
-    }
-    :entry(entry) => {
-      if entry is :reversal(trip) and @accounts.post(:charge(trip)) {
-        @log.push(:entry(:charge(trip)))
-      }
+  @add_report(fact.subject())
+  :entry(entry) = fact else return
+  if entry is :reversal(trip) { @add_entry(:charge(trip)) }
+  @add_entry(entry)
+}
 
-      if @accounts.post(entry) { @log.push(fact) }
-    }
-  }
+fn Ledger.add_report(edit self, report: Report) {
+  claim @log
+    == if (old @log).has(:report(report)) { old @log } else { old @log + [:report(report)] }
+  claim @accounts.fee == old @accounts.fee
+
+  edit history = @timelines.get_or_insert(report.bike(), Timeline.new())
+  if history.add(report) { @log.push(:report(report)) }
+}
+
+fn Ledger.add_entry(edit self, entry: Entry) {
+  proved require has_cause(@log, :entry(entry))
+
+  claim @log == if (old @log).has(:entry(entry)) { old @log } else { old @log + [:entry(entry)] }
+  claim @accounts.fee == old @accounts.fee
+
+  if @accounts.post(entry) { @log.push(:entry(entry)) }
 }
 
 // Says that each trip is over by the time that any later one on its bicycle starts.
@@ -169,20 +215,23 @@ pub proof fn same_facts_give_same_trips(a: Ledger, b: Ledger) {
 
   claim a.trips() == b.trips()
 
-  prove every bike: Text { a.timelines.has(bike) == b.timelines.has(bike) }
+  prove every bike: Text { a.timelines.has(bike) == b.timelines.has(bike) } by {
+    same_facts_give_same_history(a, b, bike)
+  }
 
   same_members_sorted(a.timelines.keys().sorted(), b.timelines.keys().sorted(), (x, y) => x < y)
   prove every bike: Text { a.trips_of(bike) == b.trips_of(bike) } by {
-    same_facts_give_same_trips_of(a, b, bike)
+    same_facts_give_same_history(a, b, bike)
   }
 
   bikes = a.timelines.keys().sorted()
   flat_map_same(bikes, bike => a.trips_of(bike), bikes, bike => b.trips_of(bike))
 }
 
-pub proof fn same_facts_give_same_trips_of(a: Ledger, b: Ledger, bike: Text) {
+proof fn same_facts_give_same_history(a: Ledger, b: Ledger, bike: Text) {
   require every fact: Fact { a.log.has(fact) == b.log.has(fact) }
 
+  claim a.history(bike) == b.history(bike)
   claim a.trips_of(bike) == b.trips_of(bike)
 
   same_members_sorted(

@@ -17,10 +17,12 @@ test "a return only ends a trip on its own bicycle" {
   expect ledger.trips().map(trip => trip.ending) == [:still_out, :returned(back(5, "b2"))]
 }
 
-test "a reversal that overtakes its charge leaves one of each" {
+test "a reversal that overtakes its charge and its undock leaves one of each" {
   trip = undock("ann", 0)
-  ledger = ledger_of([:entry(:reversal(trip)), :entry(:charge(trip)), :entry(:reversal(trip))])
-  expect ledger.log == [:entry(:charge(trip)), :entry(:reversal(trip))]
+  taken = Fact.report(:undocked(trip))
+  ledger =
+    ledger_of([:entry(:reversal(trip)), :entry(:charge(trip)), :entry(:reversal(trip)), taken])
+  expect ledger.log == [taken, :entry(:charge(trip)), :entry(:reversal(trip))]
   expect ledger.accounts.balance("ann") == 0
 }
 

@@ -92,7 +92,7 @@ fn Reconciler.learn(edit self, fact: Fact, now: Moment) -> ignorable Rebuild? {
   claim @ledger.log.has(fact)
   claim (old @ledger.log).is_prefix_of(@ledger.log)
 
-  preceding = if fact is :report(report) { @ledger.trip_before(report) } else { none }
+  preceding = @ledger.trip_before(fact.subject())
   known_size = @ledger.log.size
   @ledger.learn(fact)
   if @ledger.log.size == known_size { return none }
@@ -131,7 +131,7 @@ fn Reconciler.review_fees(edit self, now: Moment) {
 
   while @reviews.peek() is some(next) and next.at <= now {
     review = @reviews.pop(is_sooner) else panic("there's a review that's due")
-    trip = @ledger.trip_from(review.trip) else panic("an undock arrives before its trip's fee")
+    trip = @ledger.trip_from(review.trip) else panic("only known trips are reviewed")
     match decide(trip, @ledger.accounts.status(trip.start), @deadline, now) {
       :post(entry) => @ledger.learn(:entry(entry))
       :look_again(at) => @reviews.push(Review { at, trip: trip.start }, is_sooner)

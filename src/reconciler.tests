@@ -66,6 +66,21 @@ test "a peer's fee is reversed if the return is already known here" {
   expect node.hear([charge("ann", 0)], 70) == records([charge("ann", 0), reversal("ann", 0)])
 }
 
+test "a fee that arrives before its undock brings the undock with it" {
+  var node = started(0)
+  expect node.hear([charge("ann", 0)], 70) == records([taken("ann", 0), charge("ann", 0)])
+  expect node.hear([taken("ann", 0)], 75).is_empty()
+  expect node.hear([returned(10)], 80) == records([returned(10), reversal("ann", 0)])
+}
+
+test "the undock that a fee brings rebuilds the trip before it" {
+  var node = started(0)
+  _ = node.hear([taken("ann", 0), returned(30)], 30)
+  saves = node.hear([charge("bob", 20)], 90)
+  expect saves[..2] == records([taken("bob", 20), charge("bob", 20)])
+  expect Set.of(saves[2..]) == Set.of(records([charge("ann", 0), reversal("bob", 20)]))
+}
+
 test "a rebuilt trip that has lost its return is charged, until its own arrives" {
   var node = started(0)
   _ = node.hear([taken("ann", 0), returned(30)], 30)
