@@ -2,7 +2,10 @@
 // depend on nothing but that set. So reconcilers agree just by telling each other their facts.
 import ./accounts { Accounts, Entry, Fee, same_entries_owe_the_same }
 import ./reports { Report, Return, Undock }
-import ./timeline { Timeline, Trip, is_over_by, is_paired_rightly }
+import ./timeline {
+  Timeline, Trip, comes_next, is_just_before, is_over_by, is_paired_rightly,
+  only_the_trip_before_changes,
+}
 
 pub type Fact = report(Report) | entry(Entry)
 
@@ -69,6 +72,20 @@ pub spec fn Ledger.history(self, bike: Text) -> [Report] { reports_of(@timelines
 
 pub spec fn Ledger.has_undock(self, start: Undock) -> Bool { @log.has(:report(:undocked(start))) }
 
+pub spec fn Ledger.has_return_for(self, start: Undock) -> Bool {
+  is_returned(@history(start.bike), start)
+}
+
+spec fn is_returned(reports: [Report], start: Undock) -> Bool {
+  opaque
+  any back: Return { comes_next(reports, start, back) }
+}
+
+// Says that this trip is the last thing that's known of its bicycle before the report.
+pub spec fn Ledger.leads_to(self, start: Undock, report: Report) -> Bool {
+  is_just_before(@history(report.bike()), start, report)
+}
+
 pub fn Ledger.new(fee: Fee) -> Ledger {
   claim result.log.is_empty() and result.accounts.fee == fee
 
@@ -87,6 +104,13 @@ pub fn Ledger.learn(edit self, fact: Fact) {
     @log.has(other) == ((old @log).has(other) or implies(fact, other))
   }
 
+  // Only a new report can give a trip a return or take one away, and only for the trip before it.
+  claim every start: Undock {
+    if (old self).has_undock(start) and @has_return_for(start) != (old self).has_return_for(start) {
+      not (old @log).has(:report(fact.subject())) and (old self).leads_to(start, fact.subject())
+    }
+  }
+
   @add_report(fact.subject())
   :entry(entry) = fact else return
   if entry is :reversal(trip) { @add_entry(:charge(trip)) }
@@ -98,8 +122,26 @@ fn Ledger.add_report(edit self, report: Report) {
     == if (old @log).has(:report(report)) { old @log } else { old @log + [:report(report)] }
   claim @accounts.fee == old @accounts.fee
 
+  claim every start: Undock {
+    if (old self).has_undock(start) and @has_return_for(start) != (old self).has_return_for(start) {
+      not (old @log).has(:report(report)) and (old self).leads_to(start, report)
+    }
+  }
+
+  spec was = self
   edit history = @timelines.get_or_insert(report.bike(), Timeline.new())
   if history.add(report) { @log.push(:report(report)) }
+  prove every bike: Text {
+    if bike != report.bike() or was.log.has(:report(report)) { @history(bike) == was.history(bike) }
+  }
+
+  prove every start: Undock {
+    if was.has_undock(start) and start.bike == report.bike() and not was.leads_to(start, report) {
+      @has_return_for(start) == was.has_return_for(start)
+    }
+  } by {
+    only_the_trip_before_changes(was.history(start.bike), @history(start.bike), report, start)
+  }
 }
 
 fn Ledger.add_entry(edit self, entry: Entry) {
@@ -107,6 +149,7 @@ fn Ledger.add_entry(edit self, entry: Entry) {
 
   claim @log == if (old @log).has(:entry(entry)) { old @log } else { old @log + [:entry(entry)] }
   claim @accounts.fee == old @accounts.fee
+  claim identical(@timelines, old @timelines)
 
   if @accounts.post(entry) { @log.push(:entry(entry)) }
 }
@@ -182,11 +225,19 @@ pub fn Ledger.trip_from(self, start: Undock) -> Trip? {
     trip.start == start and is_paired_rightly(@history(start.bike), trip)
   }
 
+  claim if result is some(trip) { trip.is_returned() == @has_return_for(start) }
+
   (try @timelines.get(start.bike)).trip_from(start)
 }
 
 // Returns the one trip that learning this report could change.
 pub fn Ledger.trip_before(self, report: Report) -> Trip? {
+  claim every start: Undock {
+    @leads_to(start, report) == (result is some(trip) and trip.start == start)
+  }
+
+  claim if result is some(trip) { @has_undock(trip.start) }
+
   (try @timelines.get(report.bike())).trip_before(report)
 }
 

@@ -16,9 +16,9 @@ pub fn Machine.is_up(self) -> Bool { @program is not :down }
 
 pub fn Machine.crash(edit self) { @program = :down }
 
-pub fn Machine.start(edit self, reconcilers: ReconcilerCount, policy: Policy, now: Moment) {
+pub fn Machine.start(edit self, reconcilers: ReconcilerCount, policy: Policy) {
   @program = if @id < reconcilers {
-    :reconciler(Reconciler.start(@id, reconcilers, policy, @disk, now))
+    :reconciler(Reconciler.start(@id, reconcilers, policy, @disk))
   } else {
     :station(Station.start(@id, reconcilers, @disk))
   }

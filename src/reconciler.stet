@@ -1,23 +1,83 @@
 // A reconciler's rules. It learns facts from stations and peers, posts the fees and reversals that
 // they call for, and passes its whole log on to every peer. There's no leader, and it waits for
 // nobody.
-import ./fees { Policy, decide }
-import ./ledger { Fact, Ledger }
+import ./accounts { Entry }
+import ./fees { Policy, decide, tick }
+import ./ledger { Fact, Ledger, implies }
 import ./protocol { Batch, Envelope, Feed, NodeId, ReconcilerCount, Record, Step }
 import ./reports { Undock }
 import ./timeline { Rebuild }
 
 pub type Reconciler {
   pub readonly ledger: Ledger,
-  deadline: Duration,
+  pub readonly deadline: Duration,
   feeds: Map<NodeId, Feed>,  // One for each peer.
   reviews: Heap<Review>,     // These aren't saved, since loading the facts schedules them again.
 }
+  claim is_heap(@reviews.items(), is_sooner)
+  claim every review in @reviews.items() { @ledger.has_undock(review.trip) }
+  claim every trip: Undock { is_watched(trip, @ledger, @reviews.items(), @deadline) }
 
 // A time to look at a trip's fee. One that turns out not to be needed does no harm.
 type Review { at: Moment, trip: Undock }
 
 fn is_sooner(a: Review, b: Review) -> Bool { a.at < b.at }
+
+// This is the earliest Moment, so a review at this time is done in the very next step.
+const at_once = Moment.epoch() - Duration.from_ms(Int.max_value())
+
+pub spec fn may_be_charged(books: Ledger, trip: Undock) -> Bool {
+  books.has_undock(trip)
+    and not books.log.has(:entry(:charge(trip)))
+    and not books.has_return_for(trip)
+}
+
+// Says that the spec calls for this entry, and that it hasn't been made.
+pub spec fn is_owed(entry: Entry, books: Ledger, deadline: Duration, now: Moment) -> Bool {
+  match entry {
+    :charge(trip) => may_be_charged(books, trip) and now > trip.at + deadline
+    :reversal(trip) => may_be_reversed(books, trip)
+  }
+}
+
+pub spec fn may_be_reversed(books: Ledger, trip: Undock) -> Bool {
+  books.log.has(:entry(:charge(trip)))
+    and not books.log.has(:entry(:reversal(trip)))
+    and books.has_return_for(trip)
+}
+
+// Says that the trip's reports and the time are as this entry needs them to be.
+pub spec fn is_called_for(entry: Entry, books: Ledger, deadline: Duration, now: Moment) -> Bool {
+  match entry {
+    :charge(trip) =>
+      books.has_undock(trip) and not books.has_return_for(trip) and now > trip.at + deadline
+    :reversal(trip) => books.has_return_for(trip)
+  }
+}
+
+// Says that the newer ledger differs only by the entries that the older one owed.
+pub spec fn Reconciler.has_caught_up_from(self, was: Ledger, now: Moment) -> Bool {
+  (every fact: Fact {
+    @ledger.log.has(fact)
+      == (was.log.has(fact) or (fact is :entry(entry) and is_owed(entry, was, @deadline, now)))
+  })
+    and every trip: Undock {
+      if was.has_undock(trip) { @ledger.has_return_for(trip) == was.has_return_for(trip) }
+    }
+}
+
+// No overdue trip is left uncharged, and no charged trip with a return is left unreversed.
+pub spec fn Reconciler.is_up_to_date(self, now: Moment) -> Bool {
+  every entry: Entry { not is_owed(entry, @ledger, @deadline, now) }
+}
+
+// Says that a review is scheduled in time for any entry that the trip needs.
+spec fn is_watched(trip: Undock, books: Ledger, reviews: [Review], deadline: Duration) -> Bool {
+  reviews.has(Review { at: at_once, trip })
+    or (not may_be_reversed(books, trip)
+      and (not may_be_charged(books, trip)
+        or reviews.has(Review { at: trip.at + deadline + tick, trip })))
+}
 
 // Starts a reconciler from its disk, which is empty the first time. Call `wake` next.
 pub fn Reconciler.start(
@@ -25,8 +85,9 @@ pub fn Reconciler.start(
   reconcilers: ReconcilerCount,
   policy: Policy,
   saved: [Record],
-  now: Moment,
 ) -> Reconciler {
+  claim result.deadline == policy.deadline and result.ledger.accounts.fee == policy.fee
+
   var feeds = Map<NodeId, Feed>()
   for peer in 0..reconcilers {
     if peer != id { feeds[peer] = Feed.new() }
@@ -41,7 +102,7 @@ pub fn Reconciler.start(
 
   for record in saved {
     match record {
-      :fact(fact) => node.learn(fact, now)
+      :fact(fact) => node.learn(fact)
       :acked(peer, upto) => node.feeds[peer].acknowledge(upto)
     }
   }
@@ -52,6 +113,21 @@ pub fn Reconciler.start(
 pub fn Reconciler.receive_batch(edit self, from: NodeId, batch: Batch, now: Moment) -> Step {
   // Each fact that it acknowledges was in its log already, or is saved before the ack is sent.
   claim every fact in batch.facts { (old @ledger.log).has(fact) or result.saves.has(:fact(fact)) }
+  claim @is_up_to_date(now)
+
+  // A return that comes too late doesn't save its trip from the fee.
+  claim every entry: Entry {
+    if is_owed(entry, old @ledger, @deadline, now) { @ledger.log.has(:entry(entry)) }
+  }
+
+  // Whatever else it adds is an entry that the spec calls for.
+  claim every fact in @ledger.log {
+    (old @ledger.log).has(fact) or batch.facts.any(heard => implies(heard, fact)) or match fact {
+      :report(_) => false
+      :entry(entry) =>
+        is_owed(entry, old @ledger, @deadline, now) or is_called_for(entry, @ledger, @deadline, now)
+    }
+  }
 
   saved_size = @ledger.log.size
 
@@ -59,11 +135,15 @@ pub fn Reconciler.receive_batch(edit self, from: NodeId, batch: Batch, now: Mome
   // that fee hasn't come yet.
   @review_fees(now)
 
+  spec reviewed = @ledger.log
   var rebuilds = List<Rebuild>()
   for at, fact in batch.facts {
     invariant every earlier in batch.facts[..at] { @ledger.log.has(earlier) }
+    invariant every known in @ledger.log {
+      reviewed.has(known) or batch.facts.any(heard => implies(heard, known))
+    }
 
-    if @learn(fact, now) is some(rebuild) { rebuilds.push(rebuild) }
+    if @learn(fact) is some(rebuild) { rebuilds.push(rebuild) }
   }
 
   var step = Step { ..@finish_step(saved_size, now), rebuilds }
@@ -72,15 +152,31 @@ pub fn Reconciler.receive_batch(edit self, from: NodeId, batch: Batch, now: Mome
 }
 
 pub fn Reconciler.receive_ack(edit self, from: NodeId, upto: Size, now: Moment) -> Step {
-  if not @feeds[from].acknowledge(upto) { return Step {} }
+  claim @is_up_to_date(now)
+  claim @has_caught_up_from(old @ledger, now)
+
+  is_new = @feeds[from].acknowledge(upto)
   var step = @wake(now)
-  step.saves.push(:acked(from, upto))
+  if is_new { step.saves.push(:acked(from, upto)) }
   step
 }
 
-pub fn Reconciler.wake(edit self, now: Moment) -> Step { @finish_step(@ledger.log.size, now) }
+pub fn Reconciler.wake(edit self, now: Moment) -> Step {
+  claim @is_up_to_date(now)
+  claim @has_caught_up_from(old @ledger, now)
+
+  @finish_step(@ledger.log.size, now)
+}
 
 pub fn Reconciler.next_wake(self) -> Moment? {
+  // It wakes for each fee as soon as that falls due.
+  claim every trip: Undock {
+    if may_be_charged(@ledger, trip) or may_be_reversed(@ledger, trip) {
+      result is some(at) and at <= trip.at + @deadline + tick
+    }
+  }
+
+  proof heap_root_is_minimum(@reviews.items(), is_sooner)
   var times = @feeds.filter_map((_, feed) => feed.resend_at)
   if @reviews.peek() is some(review) { times.push(review.at) }
   times.min()
@@ -88,21 +184,40 @@ pub fn Reconciler.next_wake(self) -> Moment? {
 
 // Adds a fact, and schedules a review of each trip whose fee it could affect. Returns the pairing
 // that it showed to be wrong, if any.
-fn Reconciler.learn(edit self, fact: Fact, now: Moment) -> ignorable Rebuild? {
-  claim @ledger.log.has(fact)
+fn Reconciler.learn(edit self, fact: Fact) -> ignorable Rebuild? {
+  claim every other: Fact {
+    @ledger.log.has(other) == ((old @ledger.log).has(other) or implies(fact, other))
+  }
+
   claim (old @ledger.log).is_prefix_of(@ledger.log)
 
+  spec was = self
   preceding = @ledger.trip_before(fact.subject())
   known_size = @ledger.log.size
   @ledger.learn(fact)
   if @ledger.log.size == known_size { return none }
 
   if fact is :report(:undocked(trip)) | :entry(:charge(trip)) {
-    @reviews.push(Review { at: now, trip }, is_sooner)
+    @reviews.push(Review { at: at_once, trip }, is_sooner)
+  }
+
+  if preceding is some(before) {
+    @reviews.push(Review { at: at_once, trip: before.start }, is_sooner)
+  }
+
+  prove every review in was.reviews.items() { @reviews.items().has(review) }
+  prove every start: Undock { is_watched(start, @ledger, @reviews.items(), @deadline) } by {
+    prove is_watched(start, was.ledger, was.reviews.items(), @deadline)
+    prove if not @reviews.items().has(Review { at: at_once, trip: start })
+        and not @ledger.log.has(:entry(:reversal(start))) {
+      @ledger.has_undock(start) == was.ledger.has_undock(start)
+        and @ledger.log.has(:entry(:charge(start))) == was.ledger.log.has(:entry(:charge(start)))
+        and (not was.ledger.has_undock(start)
+          or @ledger.has_return_for(start) == was.ledger.has_return_for(start))
+    }
   }
 
   changed = try preceding
-  @reviews.push(Review { at: now, trip: changed.start }, is_sooner)
   :returned(wrong_return) = changed.ending else return none
   trip = @ledger.trip_from(changed.start) else panic("a trip is never forgotten")
   Rebuild { wrong_return, trip }
@@ -114,6 +229,8 @@ fn Reconciler.finish_step(edit self, saved_size: Size, now: Moment) -> Step {
 
   claim (old @ledger.log).is_prefix_of(@ledger.log)
   claim result.saves == @ledger.log[saved_size..].map(fact => Record.fact(fact))
+  claim @is_up_to_date(now)
+  claim @has_caught_up_from(old @ledger, now)
 
   @review_fees(now)
   var sends = List<Envelope>()
@@ -128,14 +245,63 @@ fn Reconciler.finish_step(edit self, saved_size: Size, now: Moment) -> Step {
 
 fn Reconciler.review_fees(edit self, now: Moment) {
   claim (old @ledger.log).is_prefix_of(@ledger.log)
+  claim @is_up_to_date(now)
+  claim @has_caught_up_from(old @ledger, now)
+  claim never panics
 
+  spec was = @ledger
   while @reviews.peek() is some(next) and next.at <= now {
+    invariant is_heap(@reviews.items(), is_sooner)
+    invariant every pending in @reviews.items() { @ledger.has_undock(pending.trip) }
+    invariant every start: Undock { is_watched(start, @ledger, @reviews.items(), @deadline) }
+    invariant was.log.is_prefix_of(@ledger.log)
+    invariant every start: Undock {
+      if was.has_undock(start) { @ledger.has_return_for(start) == was.has_return_for(start) }
+    }
+
+    invariant every fact in @ledger.log {
+      was.log.has(fact) or (fact is :entry(entry) and is_owed(entry, was, @deadline, now))
+    }
+
+    spec before = self
     review = @reviews.pop(is_sooner) else panic("there's a review that's due")
     trip = @ledger.trip_from(review.trip) else panic("only known trips are reviewed")
-    match decide(trip, @ledger.accounts.status(trip.start), @deadline, now) {
+    decision = decide(trip, @ledger.accounts.status(trip.start), @deadline, now)
+    prove (@ledger.accounts.status(trip.start) != :uncharged)
+      == @ledger.log.has(:entry(:charge(trip.start)))
+    prove (@ledger.accounts.status(trip.start) == :reversed)
+      == @ledger.log.has(:entry(:reversal(trip.start)))
+    prove if decision is :post(entry) {
+      is_owed(entry, @ledger, @deadline, now) and is_owed(entry, was, @deadline, now)
+    }
+
+    match decision {
       :post(entry) => @ledger.learn(:entry(entry))
       :look_again(at) => @reviews.push(Review { at, trip: trip.start }, is_sooner)
       :leave => {}
     }
+
+    prove every fact: Fact {
+      @ledger.log.has(fact)
+        == (before.ledger.log.has(fact) or (fact is :entry(entry) and decision == :post(entry)))
+    }
+
+    prove every start: Undock {
+      if before.ledger.has_undock(start) {
+        @ledger.has_return_for(start) == before.ledger.has_return_for(start)
+      }
+    }
+
+    prove every pending in before.reviews.items() {
+      pending == review or @reviews.items().has(pending)
+    }
+
+    prove is_watched(review.trip, @ledger, @reviews.items(), @deadline)
+    prove every start: Undock { is_watched(start, @ledger, @reviews.items(), @deadline) } by {
+      prove is_watched(start, before.ledger, before.reviews.items(), @deadline)
+      cases start == review.trip
+    }
   }
+
+  proof heap_root_is_minimum(@reviews.items(), is_sooner)
 }

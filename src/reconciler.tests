@@ -3,8 +3,8 @@ import ./helpers { back, minute, undock }
 const policy = Policy { deadline: 1h, fee: 10 }
 const station = 2
 
-fn started(id: NodeId, saved: [Record] = [], at: Int = 0) -> Reconciler {
-  Reconciler.start(id, 2, policy, saved, minute(at))
+fn started(id: NodeId, saved: [Record] = []) -> Reconciler {
+  Reconciler.start(id, 2, policy, saved)
 }
 
 fn taken(rider: Str, at: Int) -> Fact { :report(:undocked(undock(rider, at))) }
@@ -100,7 +100,7 @@ test "a fee that a wrong pairing reversed isn't charged or reversed again" {
 test "a restart finishes what a crash cut short, and repeats nothing" {
   story = records([taken("ann", 0), charge("ann", 0), returned(10), reversal("ann", 0)])
   for (saved, finished) in [(1, 2), (2, 2), (3, 4), (4, 4)] {
-    var node = started(0, story[..saved], 90)
+    var node = started(0, story[..saved])
     expect node.wake(minute(90)).saves == story[saved..finished]
   }
 }

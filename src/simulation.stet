@@ -82,7 +82,7 @@ fn Simulation.new(scenario: Scenario, setup: Setup) -> Simulation {
     machines: List.filled_by(scenario.nodes.size, id => Machine.new(id)),
   }
 
-  for edit node in world.machines { node.start(scenario.reconcilers, setup.policy, world.now) }
+  for edit node in world.machines { node.start(scenario.reconcilers, setup.policy) }
 
   // Faults go first, so that one which starts at the time of a ride is in place for it.
   for fault in scenario.faults { world.schedule_fault(fault) }
@@ -162,7 +162,7 @@ fn Simulation.crash(edit self, id: NodeId) {
 fn Simulation.restart(edit self, id: NodeId) {
   // A doom that was left over could stop the node with no restart to follow.
   @doomed.swap_remove(id)
-  @machines[id].start(@reconcilers, @policy, @now)
+  @machines[id].start(@reconcilers, @policy)
   @happenings.push(:restarted(id))
   @wake(id)
 }

@@ -37,6 +37,7 @@ fn Timeline.place_of(self, report: Report) -> Size {
 // Returns false if the report is a repeat.
 pub fn Timeline.add(edit self, report: Report) -> Bool {
   claim result == not (old @reports).has(report)
+  claim result or @reports == old @reports
   claim every other: Report {
     @reports.has(other) == (other == report or (old @reports).has(other))
   }
@@ -74,6 +75,15 @@ pub spec fn comes_next(reports: [Report], start: Undock, back: Return) -> Bool {
   reports.has(:returned(back)) and start.at < back.at and every other in reports {
     not (Report.undocked(start).is_before(other) and other.is_before(:returned(back)))
   }
+}
+
+// Says that nothing is known to have happened to the bicycle between the undock and the report.
+pub spec fn is_just_before(reports: [Report], start: Undock, report: Report) -> Bool {
+  reports.has(:undocked(start))
+    and Report.undocked(start).is_before(report)
+    and every other in reports {
+      not (Report.undocked(start).is_before(other) and other.is_before(report))
+    }
 }
 
 pub spec fn is_paired_rightly(reports: [Report], trip: Trip) -> Bool {
@@ -124,5 +134,21 @@ pub fn Timeline.trip_from(self, start: Undock) -> Trip? {
 // Returns the trip that starts just before this report, which is the only one that adding it
 // changes.
 pub fn Timeline.trip_before(self, report: Report) -> Trip? {
+  claim every start: Undock {
+    is_just_before(@reports, start, report) == (result is some(trip) and trip.start == start)
+  }
+
   trip_at(@reports, @place_of(report) - 1)
+}
+
+pub proof fn only_the_trip_before_changes(
+  was: [Report],
+  now: [Report],
+  added: Report,
+  start: Undock,
+) {
+  require every other: Report { now.has(other) == (other == added or was.has(other)) }
+  require was.has(:undocked(start)), not is_just_before(was, start, added)
+
+  claim every back: Return { comes_next(now, start, back) == comes_next(was, start, back) }
 }
