@@ -1,6 +1,6 @@
 // What nodes say to each other, and what they save. Stations and reconcilers pass on what they know
 // in the same way: each has a log, and resends the part that hasn't been acknowledged.
-import ./ledger { Fact }
+import ./ledger { Fact, can_follow, is_replayable }
 import ./timeline { Rebuild }
 
 pub type NodeId = Size
@@ -16,6 +16,45 @@ pub data Envelope { to: NodeId, message: Message }
 
 // A node's disk is a list of these. It has nothing else after a crash.
 pub type Record = fact(Fact) | acked(by: NodeId, upto: Size)
+
+pub spec fn facts_in(records: [Record]) -> [Fact] {
+  last = records.last() else return []
+  before = facts_in(records[..records.size - 1])
+  if last is :fact(fact) { before + [fact] } else { before }
+}
+
+pub proof fn facts_in_join(a: [Record], b: [Record]) {
+  claim facts_in(a + b) == facts_in(a) + facts_in(b)
+}
+
+pub proof fn facts_in_prefix(records: [Record], size: Int) {
+  require 0 <= size <= records.size
+
+  claim facts_in(records[..size]).is_prefix_of(facts_in(records))
+
+  facts_in_join(records[..size], records[size..])
+}
+
+pub proof fn replays_in_order(records: [Record], at: Int) {
+  require 0 <= at < records.size
+
+  claim if is_replayable(facts_in(records)) and records[at] is :fact(fact) {
+    can_follow(facts_in(records[..at]), fact)
+  }
+
+  facts_in_prefix(records, at + 1)
+  if records[at] is :fact(fact) {
+    before = facts_in(records[..at])
+    prove facts_in(records[..at + 1]) == before + [fact]
+    prove facts_in(records)[..before.size] == before
+    prove facts_in(records)[before.size] == fact
+  }
+}
+
+// Says that the batch is the part of the log that starts at `from`.
+pub spec fn Batch.is_part_of(self, log: [Fact], from: Int) -> Bool {
+  0 <= from < @upto <= log.size and @facts == log[from..@upto]
+}
 
 // What a node does about one event. The saves come first, so no message speaks of anything that a
 // crash could take back. A crash may stop either list partway.
@@ -37,7 +76,11 @@ pub type Feed {
   wait: Duration = first_wait,
 }
 
-pub fn Feed.new() -> Feed { Feed {} }
+pub fn Feed.new() -> Feed {
+  claim result.acked == 0
+
+  Feed {}
+}
 
 // Returns the batch that should be sent now, if there is one.
 pub fn Feed.next_batch(edit self, log: [Fact], now: Moment) -> Batch? {
@@ -47,9 +90,7 @@ pub fn Feed.next_batch(edit self, log: [Fact], now: Moment) -> Batch? {
   claim if @acked < log.size { @resend_at is not none }
 
   // No fact is skipped.
-  claim if result is some(batch) {
-    @acked < batch.upto <= log.size and batch.facts == log[@acked..batch.upto]
-  }
+  claim if result is some(batch) { batch.is_part_of(log, @acked) }
 
   if @acked >= log.size { return none }
   if @resend_at is some(due) {

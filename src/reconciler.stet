@@ -3,20 +3,25 @@
 // nobody.
 import ./accounts { Entry }
 import ./fees { Policy, decide, tick }
-import ./ledger { Fact, Ledger, implies }
-import ./protocol { Batch, Envelope, Feed, NodeId, ReconcilerCount, Record, Step }
+import ./ledger { Fact, Ledger, can_follow, implies, is_replayable }
+import ./protocol {
+  Batch, Envelope, Feed, NodeId, ReconcilerCount, Record, Step, facts_in, replays_in_order,
+}
 import ./reports { Undock }
 import ./timeline { Rebuild }
 
 pub type Reconciler {
   pub readonly ledger: Ledger,
   pub readonly deadline: Duration,
-  feeds: Map<NodeId, Feed>,  // One for each peer.
-  reviews: Heap<Review>,     // These aren't saved, since loading the facts schedules them again.
+  pub readonly feeds: Map<NodeId, Feed>,  // One for each peer.
+  reviews: Heap<Review>,  // These aren't saved, since loading the facts schedules them again.
 }
   claim is_heap(@reviews.items(), is_sooner)
   claim every review in @reviews.items() { @ledger.has_undock(review.trip) }
   claim every trip: Undock { is_watched(trip, @ledger, @reviews.items(), @deadline) }
+  claim every method {
+    @deadline == old @deadline and @ledger.accounts.fee == old @ledger.accounts.fee
+  }
 
 // A time to look at a trip's fee. One that turns out not to be needed does no harm.
 type Review { at: Moment, trip: Undock }
@@ -79,6 +84,26 @@ spec fn is_watched(trip: Undock, books: Ledger, reviews: [Review], deadline: Dur
         or reviews.has(Review { at: trip.at + deadline + tick, trip })))
 }
 
+// Says that the envelope has the first part of the log that its receiver hasn't acknowledged.
+pub spec fn Reconciler.is_next_batch(self, envelope: Envelope) -> Bool {
+  @feeds.get(envelope.to) is some(feed)
+    and envelope.message is :batch(batch)
+    and batch.is_part_of(@ledger.log, feed.acked)
+}
+
+// A reconciler never goes quiet while a peer hasn't acknowledged all of its log.
+pub spec fn Reconciler.keeps_trying(self) -> Bool {
+  every _, feed in @feeds { feed.acked >= @ledger.log.size or feed.resend_at is not none }
+}
+
+pub spec fn Reconciler.saves_what_is_new(self, old_log: [Fact], saves: [Record]) -> Bool {
+  old_log.is_prefix_of(@ledger.log)
+    and saves == @ledger.log[old_log.size..].map(fact => Record.fact(fact))
+}
+
+// Returns how much of the log this node has acknowledged, or none if it isn't a peer.
+pub spec fn Reconciler.acked_by(self, node: NodeId) -> Size? { @feeds.get(node)?.acked }
+
 // Starts a reconciler from its disk, which is empty the first time. Call `wake` next.
 pub fn Reconciler.start(
   id: NodeId,
@@ -87,6 +112,18 @@ pub fn Reconciler.start(
   saved: [Record],
 ) -> Reconciler {
   claim result.deadline == policy.deadline and result.ledger.accounts.fee == policy.fee
+
+  // Each saved fact is back in its old place, so acks from before the crash mean what they did.
+  claim if is_replayable(facts_in(saved)) { result.ledger.log == facts_in(saved) }
+
+  // Every other reconciler is a peer, and is only spared what it's known to have acknowledged.
+  claim every peer: NodeId {
+    (result.acked_by(peer) is not none) == (peer < reconcilers and peer != id)
+  }
+
+  claim every peer: NodeId {
+    if result.acked_by(peer) is some(upto) { upto == 0 or saved.has(:acked(peer, upto)) }
+  }
 
   var feeds = Map<NodeId, Feed>()
   for peer in 0..reconcilers {
@@ -100,7 +137,17 @@ pub fn Reconciler.start(
     reviews: Heap(),
   }
 
-  for record in saved {
+  for at, record in saved {
+    invariant if is_replayable(facts_in(saved)) { node.ledger.log == facts_in(saved[..at]) }
+    invariant every peer: NodeId {
+      (node.acked_by(peer) is not none) == (peer < reconcilers and peer != id)
+    }
+
+    invariant every peer: NodeId {
+      if node.acked_by(peer) is some(upto) { upto == 0 or saved.has(:acked(peer, upto)) }
+    }
+
+    proof replays_in_order(saved, at)
     match record {
       :fact(fact) => node.learn(fact)
       :acked(peer, upto) => node.feeds[peer].acknowledge(upto)
@@ -113,6 +160,17 @@ pub fn Reconciler.start(
 pub fn Reconciler.receive_batch(edit self, from: NodeId, batch: Batch, now: Moment) -> Step {
   // Each fact that it acknowledges was in its log already, or is saved before the ack is sent.
   claim every fact in batch.facts { (old @ledger.log).has(fact) or result.saves.has(:fact(fact)) }
+  claim every fact in batch.facts { @ledger.log.has(fact) }
+  claim @saves_what_is_new(old @ledger.log, result.saves)
+
+  // The sender gets an ack for just this batch, and nobody else gets one.
+  claim result.sends.has(Envelope { to: from, message: :ack(batch.upto) })
+  claim every envelope in result.sends {
+    envelope == Envelope { to: from, message: :ack(batch.upto) } or @is_next_batch(envelope)
+  }
+
+  claim every peer: NodeId { @acked_by(peer) == (old self).acked_by(peer) }
+  claim @keeps_trying()
   claim @is_up_to_date(now)
 
   // A return that comes too late doesn't save its trip from the fee.
@@ -155,6 +213,23 @@ pub fn Reconciler.receive_ack(edit self, from: NodeId, upto: Size, now: Moment) 
   claim @is_up_to_date(now)
   claim @has_caught_up_from(old @ledger, now)
 
+  // The ack counts for the peer that sent it, and for no other.
+  claim every peer: NodeId {
+    @acked_by(peer)
+      == if peer == from {
+        max(upto, (old self).acked_by(peer) else 0)
+      } else {
+        (old self).acked_by(peer)
+      }
+  }
+
+  claim (old @ledger.log).is_prefix_of(@ledger.log)
+  claim result.saves
+    == @ledger.log[(old @ledger.log).size..].map(fact => Record.fact(fact))
+      + if @acked_by(from) != (old self).acked_by(from) { [Record.acked(from, upto)] } else { [] }
+  claim every envelope in result.sends { @is_next_batch(envelope) }
+  claim @keeps_trying()
+
   is_new = @feeds[from].acknowledge(upto)
   var step = @wake(now)
   if is_new { step.saves.push(:acked(from, upto)) }
@@ -164,6 +239,10 @@ pub fn Reconciler.receive_ack(edit self, from: NodeId, upto: Size, now: Moment) 
 pub fn Reconciler.wake(edit self, now: Moment) -> Step {
   claim @is_up_to_date(now)
   claim @has_caught_up_from(old @ledger, now)
+  claim @saves_what_is_new(old @ledger.log, result.saves)
+  claim every envelope in result.sends { @is_next_batch(envelope) }
+  claim every peer: NodeId { @acked_by(peer) == (old self).acked_by(peer) }
+  claim @keeps_trying()
 
   @finish_step(@ledger.log.size, now)
 }
@@ -174,6 +253,11 @@ pub fn Reconciler.next_wake(self) -> Moment? {
     if may_be_charged(@ledger, trip) or may_be_reversed(@ledger, trip) {
       result is some(at) and at <= trip.at + @deadline + tick
     }
+  }
+
+  // It also wakes for each resend.
+  claim every _, feed in @feeds {
+    if feed.resend_at is some(due) { result is some(at) and at <= due }
   }
 
   proof heap_root_is_minimum(@reviews.items(), is_sooner)
@@ -190,6 +274,7 @@ fn Reconciler.learn(edit self, fact: Fact) -> ignorable Rebuild? {
   }
 
   claim (old @ledger.log).is_prefix_of(@ledger.log)
+  claim if can_follow(old @ledger.log, fact) { @ledger.log == old @ledger.log + [fact] }
 
   spec was = self
   preceding = @ledger.trip_before(fact.subject())
@@ -231,6 +316,9 @@ fn Reconciler.finish_step(edit self, saved_size: Size, now: Moment) -> Step {
   claim result.saves == @ledger.log[saved_size..].map(fact => Record.fact(fact))
   claim @is_up_to_date(now)
   claim @has_caught_up_from(old @ledger, now)
+  claim every envelope in result.sends { @is_next_batch(envelope) }
+  claim every peer: NodeId { @acked_by(peer) == (old self).acked_by(peer) }
+  claim @keeps_trying()
 
   @review_fees(now)
   var sends = List<Envelope>()

@@ -1,18 +1,46 @@
 // A station's rules. It saves each report and resends it until some reconciler has acknowledged it.
 import ./ledger { Fact }
-import ./protocol { Envelope, Feed, NodeId, ReconcilerCount, Record, Step }
+import ./protocol { Envelope, Feed, NodeId, ReconcilerCount, Record, Step, facts_in }
 
 pub type Station {
-  log: List<Fact>,
-  feed: Feed,
-  reconcilers: ReconcilerCount,
+  pub readonly log: List<Fact>,
+  pub readonly feed: Feed,
+  pub readonly reconcilers: ReconcilerCount,
   target: NodeId,  // The reconciler that it's talking to.
+}
+  claim @target < @reconcilers
+
+// Says that the step sends reconcilers what isn't acknowledged, and sends nothing else.
+pub spec fn Station.sends_rightly(self, step: Step) -> Bool {
+  every envelope in step.sends {
+    envelope.to < @reconcilers
+      and envelope.message is :batch(batch)
+      and batch.is_part_of(@log, @feed.acked)
+  }
+}
+
+// A station never goes quiet while it has a report that isn't acknowledged.
+pub spec fn Station.keeps_trying(self) -> Bool {
+  @feed.acked >= @log.size or @next_wake() is not none
 }
 
 // Starts a station from its disk, which is empty the first time. Call `wake` next.
 pub fn Station.start(id: NodeId, reconcilers: ReconcilerCount, saved: [Record]) -> Station {
+  claim result.log == facts_in(saved) and result.reconcilers == reconcilers
+
+  // It only skips what it has saved an ack for.
+  claim result.feed.acked == 0
+    or saved.any(record => record is :acked(_, upto) and upto == result.feed.acked)
+
   var station = Station { log: [], feed: Feed.new(), reconcilers, target: id % reconcilers }
-  for record in saved { station.load(record) }
+  for at, record in saved {
+    invariant station.log == facts_in(saved[..at])
+    invariant station.feed.acked == 0
+      or saved.any(known => known is :acked(_, upto) and upto == station.feed.acked)
+
+    station.load(record)
+  }
+
   station
 }
 
@@ -26,6 +54,14 @@ pub fn Station.load(edit self, record: Record) {
 }
 
 pub fn Station.receive_ack(edit self, from: NodeId, upto: Size, now: Moment) -> Step {
+  require from < @reconcilers
+
+  claim @log == old @log and @reconcilers == old @reconcilers
+  claim @feed.acked == max(upto, old @feed.acked)
+  claim result.saves == if upto > old @feed.acked { [Record.acked(from, upto)] } else { [] }
+  claim @sends_rightly(result)
+  claim if (old self).keeps_trying() { @keeps_trying() }
+
   if not @feed.acknowledge(upto) { return Step {} }
   @target = from
   Step { ..@wake(now), saves: [:acked(from, upto)] }
@@ -33,8 +69,17 @@ pub fn Station.receive_ack(edit self, from: NodeId, upto: Size, now: Moment) -> 
 
 // Sends what's due. A resend goes to the next reconciler, since the last one may be down.
 pub fn Station.wake(edit self, now: Moment) -> Step {
-  // A station never goes quiet while it has a report that isn't acknowledged.
-  claim if @feed.acked < @log.size { @next_wake() is not none }
+  claim @log == old @log and @reconcilers == old @reconcilers
+  claim @feed.acked == old @feed.acked and result.saves.is_empty()
+  claim @sends_rightly(result)
+  claim @keeps_trying()
+
+  // What's due goes to a reconciler, and a resend goes to the next one.
+  claim if @feed.acked < @log.size and now >= (old @feed.resend_at else now) {
+    result.sends.size == 1
+      and result.sends[0].to
+        == if old @feed.resend_at is none { old @target } else { (old @target + 1) % @reconcilers }
+  }
 
   is_resend = @feed.resend_at is not none
   batch = @feed.next_batch(@log, now) else return Step {}
