@@ -44,6 +44,14 @@ pub spec fn is_replayable(log: [Fact]) -> Bool {
   every at in 0..log.size { can_follow(log[..at], log[at]) }
 }
 
+pub proof fn prefix_is_replayable(prefix: [Fact], log: [Fact]) {
+  require prefix.is_prefix_of(log)
+
+  claim if is_replayable(log) { is_replayable(prefix) }
+
+  prove every at in 0..prefix.size { prefix[..at] == log[..at] and prefix[at] == log[at] }
+}
+
 pub type Ledger {
   pub readonly log: List<Fact>,  // In the order that they were learned.
   pub readonly accounts: Accounts,

@@ -1,69 +1,132 @@
-// One simulated node: a disk that outlasts crashes, and a program that doesn't.
+// One simulated node: a disk that outlasts crashes, and a program that doesn't. A step's saves are
+// made here, before its sends are given to anyone.
 import ./fees { Policy }
-import ./ledger { Ledger }
-import ./protocol { Message, NodeId, ReconcilerCount, Record, Step }
-import ./reconciler { Reconciler }
-import ./reports { Report }
-import ./station { Station }
+import ./ledger { Fact, Ledger, is_replayable, prefix_is_replayable }
+import ./program { Input, Program, has_ack, is_reply }
+import ./protocol {
+  Envelope, NodeId, ReconcilerCount, Record, Step, facts_in, facts_in_join, facts_in_prefix,
+}
 
-type Program = down | station(Station) | reconciler(Reconciler)
+pub type Machine {
+  pub readonly id: NodeId,
+  pub readonly reconcilers: ReconcilerCount,
+  pub readonly policy: Policy,
+  pub readonly disk: List<Record>,
+  program: Program?,  // This is none while it's down.
+}
+  claim if @id < @reconcilers { is_replayable(facts_in(@disk)) }
 
-pub type Machine { id: NodeId, disk: List<Record>, program: Program }
-
-pub fn Machine.new(id: NodeId) -> Machine { Machine { id, disk: [], program: :down } }
-
-pub fn Machine.is_up(self) -> Bool { @program is not :down }
-
-pub fn Machine.crash(edit self) { @program = :down }
-
-pub fn Machine.start(edit self, reconcilers: ReconcilerCount, policy: Policy) {
-  @program = if @id < reconcilers {
-    :reconciler(Reconciler.start(@id, reconcilers, policy, @disk))
-  } else {
-    :station(Station.start(@id, reconcilers, @disk))
+  // A program that's running knows just what's on its disk.
+  claim if @program is some(running) {
+    running.is_set_up_as(@id, @reconcilers, @policy)
+      and running.log() == facts_in(@disk)
+      and running.keeps_trying()
   }
-}
 
-pub fn Machine.save(edit self, take record: Record) { @disk.push(record) }
-
-// A dock writes straight to its station's disk, so people can ride while the program is down.
-pub fn Machine.record_at_dock(edit self, report: Report) {
-  record = Record.fact(:report(report))
-  if edit @program is :station(running) { running.load(record) }
-  @save(record)
-}
-
-pub fn Machine.receive(edit self, from: NodeId, message: Message, now: Moment) -> Step {
-  match edit @program {
-    :down => Step {}
-    :station(running) => match message {
-      :ack(upto) => running.receive_ack(from, upto, now)
-      :batch(_) => panic("nobody sends facts to a station")
-    }
-    :reconciler(running) => match message {
-      :ack(upto) => running.receive_ack(from, upto, now)
-      :batch(batch) => running.receive_batch(from, batch, now)
+  claim if @program is some(running) {
+    every peer: NodeId {
+      if running.acked_by(peer) is some(upto) { has_ack(@disk, @id >= @reconcilers, peer, upto) }
     }
   }
+
+// The facts on its disk.
+pub spec fn Machine.log(self) -> [Fact] { facts_in(@disk) }
+
+// Says that it has saved an ack that spares it from sending this much of its log to the reconciler.
+pub spec fn Machine.is_spared(self, to: NodeId, upto: Int) -> Bool {
+  has_ack(@disk, @id >= @reconcilers, to, upto)
 }
 
-pub fn Machine.wake(edit self, now: Moment) -> Step {
-  match edit @program {
-    :down => Step {}
-    :station(running) => running.wake(now)
-    :reconciler(running) => running.wake(now)
+// Says that the disk backs the envelope up.
+pub spec fn Machine.may_send(self, envelope: Envelope, input: Input) -> Bool {
+  match envelope.message {
+    :batch(batch) => envelope.to < @reconcilers
+      and batch.is_part_of(@log(), batch.upto - batch.facts.size)
+      and @is_spared(envelope.to, batch.upto - batch.facts.size)
+    :ack(upto) => @id < @reconcilers and is_reply(envelope.to, upto, input, @log())
   }
+}
+
+pub spec fn Machine.is_idle(self) -> Bool { @is_up() and @next_wake() is none }
+
+pub fn Machine.new(id: NodeId, reconcilers: ReconcilerCount, policy: Policy) -> Machine {
+  claim result.id == id and result.reconcilers == reconcilers and result.policy == policy
+  claim result.disk.is_empty()
+
+  Machine { id, reconcilers, policy, disk: [], program: none }
+}
+
+pub fn Machine.is_up(self) -> Bool { @program is not none }
+
+pub fn Machine.crash(edit self) { @program = none }
+
+// Returns what it did. Given a `crash_point`, it crashes if it has anything to do, after that many
+// of its saves and sends. A larger count wraps around, so any random number will do.
+pub fn Machine.handle(edit self, input: Input, now: Moment, crash_point: Size? = none) -> Step {
+  require input is not :docked(_) or @id >= @reconcilers
+
+  claim (old @disk).is_prefix_of(@disk)
+  claim (old self).log().is_prefix_of(@log())
+  claim if input is :docked(report) { @log().has(:report(report)) }
+  claim every envelope in result.sends { @may_send(envelope, input) }
+
+  // After each step, a restart included, a reconciler that's still up owes no fee or reversal.
+  claim if @program is some(:reconciler(running)) { running.is_up_to_date(now) }
+
+  // It only saves an ack that it was sent.
+  claim every record in @disk {
+    if record is :acked(by, upto) { (old @disk).has(record) or input == :message(by, :ack(upto)) }
+  }
+
+  if input is :docked(report) {
+    proof facts_in_join(@disk, [:fact(:report(report))])
+    @disk.push(:fact(:report(report)))
+  }
+
+  if input is :start { @program = Program.start(@id, @reconcilers, @policy, @disk) }
+  edit running = @program else return Step {}
+  spec before = running
+  var step = running.handle(input, now)
+  spec after = running
+  spec planned = step
+  spec disk = @disk
+  prove facts_in(disk) + facts_in(planned.saves) == after.log()
+  action_count = step.saves.size + step.sends.size
+  if crash_point is some(point) and action_count > 0 {
+    step.cut_short(point % (action_count + 1))
+    @program = none
+  }
+
+  @disk.extend(step.saves)
+  proof facts_in_prefix(planned.saves, step.saves.size)
+  proof facts_in_join(disk, step.saves)
+  prove facts_in(@disk).is_prefix_of(after.log())
+  proof prefix_is_replayable(facts_in(@disk), after.log())
+  prove every record in disk { @disk.has(record) }
+  prove every record in step.saves { @disk.has(record) and planned.saves.has(record) }
+  prove every envelope in step.sends { planned.sends.has(envelope) }
+  prove if step.saves == planned.saves {
+    facts_in(@disk) == after.log() and every peer: NodeId {
+      if after.acked_by(peer) is some(upto) { has_ack(@disk, @id >= @reconcilers, peer, upto) }
+    }
+  }
+
+  step
 }
 
 pub fn Machine.next_wake(self) -> Moment? {
-  match @program {
-    :down => none
-    :station(running) => running.next_wake()
-    :reconciler(running) => running.next_wake()
+  // It only has nothing to wake for once its whole log has been acknowledged.
+  claim if @is_up() and result is none {
+    every peer in 0..@reconcilers { peer == @id or @is_spared(peer, @log().size) }
   }
+
+  (try @program).next_wake()
 }
 
 // Returns none unless this is a reconciler that's up.
 pub fn Machine.ledger(self) -> Ledger? {
-  if @program is :reconciler(running) { running.ledger } else { none }
+  claim (result is not none) == (@is_up() and @id < @reconcilers)
+  claim if result is some(books) { books.log == @log() and books.accounts.fee == @policy.fee }
+
+  if @program is some(:reconciler(running)) { running.ledger } else { none }
 }

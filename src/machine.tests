@@ -2,26 +2,33 @@ import ./helpers { back, minute }
 import ./protocol { Batch }
 
 const policy = Policy { deadline: 1h, fee: 10 }
+const batch = Batch { facts: [:report(:returned(back(1))), :report(:returned(back(2)))], upto: 2 }
 
 test "a crash loses what wasn't saved, and only that" {
-  var machine = Machine.new(0)
-  machine.start(1, policy)
-  batch = Batch { facts: [:report(:returned(back(1))), :report(:returned(back(2)))], upto: 2 }
-  step = machine.receive(1, :batch(batch), minute(2))
-  machine.save(step.saves[0])
-  machine.crash()
-  expect machine.receive(1, :batch(batch), minute(3)) == Step {}
+  var machine = Machine.new(0, 1, policy)
+  _ = machine.handle(:start, minute(0))
 
-  machine.start(1, policy)
-  expect machine.ledger()?.log == copy batch.facts[..1]
+  // The step is two saves and then an ack.
+  done = each(0..=3)
+  step = machine.handle(:message(1, :batch(batch)), minute(2), crash_point: done)
+  expect step.sends == if done == 3 { [Envelope { to: 1, message: :ack(2) }] } else { [] }
+  expect machine.handle(:message(1, :batch(batch)), minute(3)) == Step {}
+
+  _ = machine.handle(:start, minute(4))
+  expect machine.ledger()?.log == copy batch.facts[..min(done, 2)]
+}
+
+test "a crash waits for a step that does something" {
+  var machine = Machine.new(0, 1, policy)
+  _ = machine.handle(:start, minute(0), crash_point: 0)
+  expect machine.is_up()
 }
 
 test "a report from while the station was down is sent when it restarts" {
-  var machine = Machine.new(1)
-  machine.record_at_dock(:returned(back(1)))
-  expect machine.wake(minute(1)) == Step {}
+  var machine = Machine.new(1, 1, policy)
+  expect machine.handle(:docked(:returned(back(1))), minute(1)) == Step {}
+  expect machine.handle(:wake, minute(1)) == Step {}
 
-  machine.start(1, policy)
-  expect machine.wake(minute(2)).sends.map(envelope => envelope.message)
+  expect machine.handle(:start, minute(2)).sends.map(envelope => envelope.message)
     == [:batch(Batch { facts: [:report(:returned(back(1)))], upto: 1 })]
 }

@@ -27,6 +27,10 @@ pub proof fn facts_in_join(a: [Record], b: [Record]) {
   claim facts_in(a + b) == facts_in(a) + facts_in(b)
 }
 
+pub proof fn facts_in_saves(facts: [Fact]) {
+  claim facts_in(facts.map(fact => Record.fact(fact))) == facts
+}
+
 pub proof fn facts_in_prefix(records: [Record], size: Int) {
   require 0 <= size <= records.size
 
@@ -62,6 +66,16 @@ pub data Step {
   saves: List<Record> = [],
   sends: List<Envelope> = [],
   rebuilds: List<Rebuild> = [],  // These are only for showing what happened.
+}
+
+// Keeps only this many of its saves and sends, as a crash would.
+pub fn Step.cut_short(edit self, done: Size) {
+  claim @saves.is_prefix_of(old @saves) and @sends.is_prefix_of(old @sends)
+  claim @sends.is_empty() or @saves == old @saves
+
+  @sends.truncate(max(done - @saves.size, 0))
+  @saves.truncate(done)
+  @rebuilds.clear()
 }
 
 const max_batch_size = 256

@@ -5,7 +5,8 @@ import ./fees { Policy }
 import ./ledger { Ledger }
 import ./machine { Machine }
 import ./network { Conditions, Network }
-import ./protocol { Message, NodeId, ReconcilerCount, Record, Step }
+import ./program { Input }
+import ./protocol { Message, NodeId, ReconcilerCount, Record }
 import ./reports { Report }
 import ./scenario { Fault, Scenario, Trouble }
 import ./timeline { Rebuild }
@@ -46,7 +47,6 @@ fn is_sooner(a: Scheduled, b: Scheduled) -> Bool { (a.at, a.order) < (b.at, b.or
 
 type Simulation {
   reconcilers: ReconcilerCount,
-  policy: Policy,
   network: Network,
   rng: random.Rng,
   machines: List<Machine>,
@@ -76,13 +76,15 @@ fn Simulation.new(scenario: Scenario, setup: Setup) -> Simulation {
   settles_at = scenario.last_time() + time_to_settle
   var world = Simulation {
     reconcilers: scenario.reconcilers,
-    policy: setup.policy,
     network: Network.new(setup.conditions, settles_at, random.stream(setup.seed, 0)),
     rng: random.stream(setup.seed, 1),
-    machines: List.filled_by(scenario.nodes.size, id => Machine.new(id)),
+    machines: List.filled_by(
+      scenario.nodes.size,
+      id => Machine.new(id, scenario.reconcilers, setup.policy),
+    ),
   }
 
-  for edit node in world.machines { node.start(scenario.reconcilers, setup.policy) }
+  for id in 0..scenario.nodes.size { world.give(id, :start) }
 
   // Faults go first, so that one which starts at the time of a ride is in place for it.
   for fault in scenario.faults { world.schedule_fault(fault) }
@@ -121,18 +123,16 @@ fn Simulation.schedule_random_crash(edit self, settles_at: Moment) {
 fn Simulation.handle(edit self, take event: Event) {
   match take event {
     :dock(id, report) => {
-      @machines[id].record_at_dock(report)
       @happenings.push(:docked(report))
-      @wake(id)
+      @give(id, :docked(report))
     }
     :deliver(from, to, message) => if @machines[to].is_up() and not @is_blocked(from, to) {
-      step = @machines[to].receive(from, message, @now)
       @happenings.push(:delivered(from, to, message))
-      @carry_out(to, step)
+      @give(to, :message(from, message))
     }
     :wake(id) => {
       @wakes.swap_remove((id, @now))
-      @wake(id)
+      @give(id, :wake)
     }
     :begin(trouble) => @begin(trouble)
     :end(trouble) => @end(trouble)
@@ -162,9 +162,8 @@ fn Simulation.crash(edit self, id: NodeId) {
 fn Simulation.restart(edit self, id: NodeId) {
   // A doom that was left over could stop the node with no restart to follow.
   @doomed.swap_remove(id)
-  @machines[id].start(@reconcilers, @policy)
   @happenings.push(:restarted(id))
-  @wake(id)
+  @give(id, :start)
 }
 
 fn Simulation.is_blocked(self, from: NodeId, to: NodeId) -> Bool {
@@ -172,33 +171,15 @@ fn Simulation.is_blocked(self, from: NodeId, to: NodeId) -> Bool {
   blockers.any(trouble => @troubles.has(trouble))
 }
 
-fn Simulation.wake(edit self, id: NodeId) {
-  step = @machines[id].wake(@now)
-  @carry_out(id, step)
-}
-
-// Does a step's saves and then its sends. A doomed node only gets through some of them.
-fn Simulation.carry_out(edit self, id: NodeId, take step: Step) {
-  var saves = take step.saves, sends = take step.sends
-  action_count = saves.size + sends.size
-  is_torn = action_count > 0 and @doomed.has(id)
-  if is_torn {
-    done = @rng.below(action_count + 1)
-    sends.truncate(max(done - saves.size, 0))
-    saves.truncate(done)
-  }
-
-  for record in take saves {
-    @machines[id].save(record)
-    @happenings.push(:saved(id, record))
-  }
-
-  if not is_torn {
-    for rebuild in step.rebuilds { @happenings.push(:rebuilt(id, rebuild)) }
-  }
-
-  for envelope in sends { @send(id, envelope.to, envelope.message) }
-  if is_torn { @crash(id) }
+// Has a node take a step, and sends its messages. A doomed node only gets through some of the step.
+fn Simulation.give(edit self, id: NodeId, input: Input) {
+  was_up = @machines[id].is_up()
+  crash_point: Size? = if @doomed.has(id) { @rng.below(1 << 32) } else { none }
+  var step = @machines[id].handle(input, @now, crash_point)
+  for record in take step.saves { @happenings.push(:saved(id, record)) }
+  for rebuild in take step.rebuilds { @happenings.push(:rebuilt(id, rebuild)) }
+  for envelope in step.sends { @send(id, envelope.to, envelope.message) }
+  if was_up and not @machines[id].is_up() { @happenings.push(:crashed(id)) }
   if @machines[id].next_wake() is some(at) and @wakes.add((id, at)) { @schedule(at, :wake(id)) }
 }
 

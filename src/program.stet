@@ -1,0 +1,164 @@
+// What a node runs, which is either a station's rules or a reconciler's.
+import ./fees { Policy }
+import ./ledger { Fact, is_replayable }
+import ./protocol {
+  Envelope, Message, NodeId, ReconcilerCount, Record, Step, facts_in, facts_in_join, facts_in_saves,
+}
+import ./reconciler { Reconciler }
+import ./reports { Report }
+import ./station { Station }
+
+pub type Input =
+  | start  // It starts from its disk, which is empty the first time.
+  | wake
+  | message(from: NodeId, Message)
+  // A dock writes straight to its station's disk, so people can ride while the program is down.
+  | docked(Report)
+
+pub type Program = station(Station) | reconciler(Reconciler)
+
+pub spec fn Program.log(self) -> [Fact] {
+  match self {
+    :station(running) => running.log
+    :reconciler(running) => running.ledger.log
+  }
+}
+
+// Returns how much of its log it needn't send to this node, or none if it sends that node no facts.
+pub spec fn Program.acked_by(self, node: NodeId) -> Size? {
+  match self {
+    :station(running) => if node < running.reconcilers { running.feed.acked } else { none }
+    :reconciler(running) => running.acked_by(node)
+  }
+}
+
+pub spec fn Program.keeps_trying(self) -> Bool {
+  match self {
+    :station(running) => running.keeps_trying()
+    :reconciler(running) => running.keeps_trying()
+  }
+}
+
+pub spec fn Program.is_set_up_as(
+  self,
+  id: NodeId,
+  reconcilers: ReconcilerCount,
+  policy: Policy,
+) -> Bool {
+  (self is :reconciler(_)) == (id < reconcilers)
+    and (self is not :reconciler(running)
+      or (running.deadline == policy.deadline and running.ledger.accounts.fee == policy.fee))
+    and every peer: NodeId {
+      (@acked_by(peer) is not none) == (peer < reconcilers and peer != id)
+    }
+}
+
+// Says that a saved ack spares a node from sending this much of its log to the peer. A reconciler's
+// log has to reach each peer, but a station's only has to reach one reconciler.
+pub spec fn has_ack(disk: [Record], is_station: Bool, peer: NodeId, upto: Int) -> Bool {
+  upto == 0
+    or disk.any(record => record is :acked(by, end) and end >= upto and (is_station or by == peer))
+}
+
+pub fn Program.start(
+  id: NodeId,
+  reconcilers: ReconcilerCount,
+  policy: Policy,
+  disk: [Record],
+) -> Program {
+  claim result.is_set_up_as(id, reconcilers, policy)
+  claim if id >= reconcilers or is_replayable(facts_in(disk)) { result.log() == facts_in(disk) }
+  claim every peer: NodeId {
+    if result.acked_by(peer) is some(upto) { has_ack(disk, id >= reconcilers, peer, upto) }
+  }
+
+  if id < reconcilers {
+    :reconciler(Reconciler.start(id, reconcilers, policy, disk))
+  } else {
+    :station(Station.start(id, reconcilers, disk))
+  }
+}
+
+pub fn Program.handle(edit self, input: Input, now: Moment) -> Step {
+  claim (self is :station(_)) == (old self is :station(_))
+  claim if self is :reconciler(running) and old self is :reconciler(was) {
+    running.deadline == was.deadline and running.ledger.accounts.fee == was.ledger.accounts.fee
+  }
+
+  claim if self is :reconciler(running) { running.is_up_to_date(now) and is_replayable(@log()) }
+  claim if input is :start or (old self).keeps_trying() { @keeps_trying() }
+
+  // It saves all that it has learned, apart from what the dock saved for it.
+  claim @log()
+    == (old self).log()
+      + (if input is :docked(report) { [Fact.report(report)] } else { [] })
+      + facts_in(result.saves)
+
+  // It only counts an ack that it was sent, and saves that.
+  claim every record in result.saves {
+    if record is :acked(by, upto) { input == :message(by, :ack(upto)) }
+  }
+
+  claim every peer: NodeId {
+    @acked_by(peer) == (old self).acked_by(peer)
+      or ((old self).acked_by(peer) is not none
+        and input is :message(from, :ack(upto))
+        and (self is :station(_) or peer == from)
+        and @acked_by(peer) == upto
+        and result.saves.has(:acked(from, upto)))
+  }
+
+  claim every envelope in result.sends {
+    match envelope.message {
+      :batch(batch) => @acked_by(envelope.to) is some(acked) and batch.is_part_of(@log(), acked)
+      :ack(upto) => self is :reconciler(_) and is_reply(envelope.to, upto, input, @log())
+    }
+  }
+
+  match edit self {
+    :station(running) => match input {
+      :start | :wake => running.wake(now)
+      :message(from, :ack(upto)) => running.receive_ack(from, upto, now)
+      :message(_, :batch(_)) => panic("nobody sends facts to a station")
+      :docked(report) => {
+        running.load(:fact(:report(report)))
+        running.wake(now)
+      }
+    }
+    :reconciler(running) => {
+      spec known_size = running.ledger.log.size
+      step = match input {
+        :start | :wake => running.wake(now)
+        :message(from, :ack(upto)) => running.receive_ack(from, upto, now)
+        :message(from, :batch(batch)) => running.receive_batch(from, batch, now)
+        :docked(_) => panic("a reconciler has no docks")
+      }
+
+      spec learned = running.ledger.log[known_size..]
+      proof facts_in_saves(learned)
+      prove facts_in(step.saves) == learned
+      step
+    }
+  }
+}
+
+// Says that an ack answers the batch that came in, and that the log has all of that batch.
+pub spec fn is_reply(to: NodeId, upto: Size, input: Input, log: [Fact]) -> Bool {
+  input is :message(from, :batch(batch))
+    and to == from
+    and upto == batch.upto
+    and every fact in batch.facts { log.has(fact) }
+}
+
+pub fn Program.next_wake(self) -> Moment? {
+  claim if result is none and @keeps_trying() {
+    every peer: NodeId {
+      if @acked_by(peer) is some(upto) { upto >= @log().size }
+    }
+  }
+
+  match self {
+    :station(running) => running.next_wake()
+    :reconciler(running) => running.next_wake()
+  }
+}
