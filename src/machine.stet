@@ -14,6 +14,9 @@ pub type Machine {
   pub readonly disk: List<Record>,
   program: Program?,  // This is none while it's down.
 }
+  claim every method {
+    @id == old @id and @reconcilers == old @reconcilers and @policy == old @policy
+  }
   claim if @id < @reconcilers { is_replayable(facts_in(@disk)) }
 
   // A program that's running knows just what's on its disk.
@@ -46,8 +49,6 @@ pub spec fn Machine.may_send(self, envelope: Envelope, input: Input) -> Bool {
     :ack(upto) => @id < @reconcilers and is_reply(envelope.to, upto, input, @log())
   }
 }
-
-pub spec fn Machine.is_idle(self) -> Bool { @is_up() and @next_wake() is none }
 
 pub fn Machine.new(id: NodeId, reconcilers: ReconcilerCount, policy: Policy) -> Machine {
   claim result.id == id and result.reconcilers == reconcilers and result.policy == policy

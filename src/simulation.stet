@@ -1,12 +1,12 @@
 // Runs a scenario on simulated machines, one event at a time, until nothing is left to do. All
 // chance comes from the seed, so a run can be repeated exactly.
 import random
+import ./cluster { Cluster }
 import ./fees { Policy }
 import ./ledger { Ledger }
-import ./machine { Machine }
 import ./network { Conditions, Network }
 import ./program { Input }
-import ./protocol { Message, NodeId, ReconcilerCount, Record }
+import ./protocol { Message, NodeId, Record }
 import ./reports { Report }
 import ./scenario { Fault, Scenario, Trouble }
 import ./timeline { Rebuild }
@@ -46,10 +46,9 @@ type Scheduled { at: Moment, order: Int, event: Event }
 fn is_sooner(a: Scheduled, b: Scheduled) -> Bool { (a.at, a.order) < (b.at, b.order) }
 
 type Simulation {
-  reconcilers: ReconcilerCount,
   network: Network,
   rng: random.Rng,
-  machines: List<Machine>,
+  cluster: Cluster,
   now: Moment = Moment.epoch(),
   queue: Heap<Scheduled> = Heap(),
   scheduled_count: Int = 0,
@@ -57,6 +56,12 @@ type Simulation {
   troubles: Map<Trouble, Int> = Map(),   // How many faults of each kind are under way.
   doomed: Set<NodeId> = Set(),           // These nodes will crash partway through their next step.
   happenings: List<Happening> = [],      // What the current event has led to.
+}
+  // The network only carries what a machine has sent.
+  claim every scheduled in @queue.items() { is_truthful(scheduled.event, @cluster) }
+
+spec fn is_truthful(event: Event, nodes: Cluster) -> Bool {
+  event is not :deliver(from, to, message) or nodes.is_truthful(from, to, message)
 }
 
 // Returns each reconciler's ledger once the network has settled.
@@ -69,19 +74,15 @@ pub fn run(scenario: Scenario, setup: Setup, watch: fn(Moment, Happening)) -> Li
     world.happenings.clear()
   }
 
-  world.machines[..scenario.reconcilers].map(node => node.ledger() else panic("every crash ends"))
+  world.cluster.settled_ledgers()
 }
 
 fn Simulation.new(scenario: Scenario, setup: Setup) -> Simulation {
   settles_at = scenario.last_time() + time_to_settle
   var world = Simulation {
-    reconcilers: scenario.reconcilers,
     network: Network.new(setup.conditions, settles_at, random.stream(setup.seed, 0)),
     rng: random.stream(setup.seed, 1),
-    machines: List.filled_by(
-      scenario.nodes.size,
-      id => Machine.new(id, scenario.reconcilers, setup.policy),
-    ),
+    cluster: Cluster.new(scenario.nodes.size, scenario.reconcilers, setup.policy),
   }
 
   for id in 0..scenario.nodes.size { world.give(id, :start) }
@@ -100,6 +101,8 @@ fn Simulation.new(scenario: Scenario, setup: Setup) -> Simulation {
 }
 
 fn Simulation.schedule(edit self, at: Moment, take event: Event) {
+  proved require is_truthful(event, @cluster)
+
   @queue.push(Scheduled { at, order: @scheduled_count, event }, is_sooner)
   @scheduled_count += 1
 }
@@ -111,7 +114,7 @@ fn Simulation.schedule_fault(edit self, fault: Fault) {
 
 // There are usually far more stations than reconcilers, so half of the crashes are kept for those.
 fn Simulation.schedule_random_crash(edit self, settles_at: Moment) {
-  id = @rng.below(if @rng.below(2) == 0 { @reconcilers } else { @machines.size })
+  id = @rng.below(if @rng.below(2) == 0 { @cluster.reconcilers } else { @cluster.machines.size })
   latest = settles_at - crash_window - longest_random_crash
   doomed_at = Moment.from_seconds(@rng.below(latest.seconds()))
   from = doomed_at + crash_window
@@ -121,12 +124,14 @@ fn Simulation.schedule_random_crash(edit self, settles_at: Moment) {
 }
 
 fn Simulation.handle(edit self, take event: Event) {
+  proved require is_truthful(event, @cluster)
+
   match take event {
     :dock(id, report) => {
       @happenings.push(:docked(report))
       @give(id, :docked(report))
     }
-    :deliver(from, to, message) => if @machines[to].is_up() and not @is_blocked(from, to) {
+    :deliver(from, to, message) => if @cluster.machines[to].is_up() and not @is_blocked(from, to) {
       @happenings.push(:delivered(from, to, message))
       @give(to, :message(from, message))
     }
@@ -154,8 +159,8 @@ fn Simulation.end(edit self, trouble: Trouble) {
 }
 
 fn Simulation.crash(edit self, id: NodeId) {
-  if not @machines[id].is_up() { return }
-  @machines[id].crash()
+  if not @cluster.machines[id].is_up() { return }
+  @cluster.crash(id)
   @happenings.push(:crashed(id))
 }
 
@@ -173,17 +178,23 @@ fn Simulation.is_blocked(self, from: NodeId, to: NodeId) -> Bool {
 
 // Has a node take a step, and sends its messages. A doomed node only gets through some of the step.
 fn Simulation.give(edit self, id: NodeId, input: Input) {
-  was_up = @machines[id].is_up()
+  proved require if input is :message(from, message) { @cluster.is_truthful(from, id, message) }
+
+  was_up = @cluster.machines[id].is_up()
   crash_point: Size? = if @doomed.has(id) { @rng.below(1 << 32) } else { none }
-  var step = @machines[id].handle(input, @now, crash_point)
+  var step = @cluster.handle(id, input, @now, crash_point)
   for record in take step.saves { @happenings.push(:saved(id, record)) }
   for rebuild in take step.rebuilds { @happenings.push(:rebuilt(id, rebuild)) }
   for envelope in step.sends { @send(id, envelope.to, envelope.message) }
-  if was_up and not @machines[id].is_up() { @happenings.push(:crashed(id)) }
-  if @machines[id].next_wake() is some(at) and @wakes.add((id, at)) { @schedule(at, :wake(id)) }
+  if was_up and not @cluster.machines[id].is_up() { @happenings.push(:crashed(id)) }
+  if @cluster.machines[id].next_wake() is some(at) and @wakes.add((id, at)) {
+    @schedule(at, :wake(id))
+  }
 }
 
 fn Simulation.send(edit self, from: NodeId, to: NodeId, message: Message) {
+  proved require @cluster.is_truthful(from, to, message)
+
   arrivals: List<Moment> = if @is_blocked(from, to) { [] } else { @network.arrivals(@now) }
   for at in arrivals { @schedule(at, :deliver(from, to, message)) }
   @happenings.push(:sent(from, to, message, arrivals.size))

@@ -1,0 +1,254 @@
+// All the machines of a run. The claims here are why no report is lost and the reconcilers agree,
+// whenever machines crash, and however the network loses, delays and repeats their messages.
+import ./fees { Policy }
+import ./ledger { Fact, Ledger }
+import ./machine { Machine }
+import ./program { Input }
+import ./protocol { Envelope, Message, NodeId, ReconcilerCount, Step }
+import ./reports { Report }
+
+pub type Cluster {
+  pub readonly reconcilers: ReconcilerCount,
+  policy: Policy,
+  pub readonly machines: List<Machine>,  // By id, so the reconcilers come first.
+}
+  claim @reconcilers <= @machines.size
+  claim every id, node in @machines {
+    node.id == id and node.reconcilers == @reconcilers and node.policy == @policy
+  }
+
+  // A saved ack is true, so a node only stops resending what has reached a reconciler's disk.
+  claim every id, node in @machines {
+    every record in node.disk {
+      if record is :acked(by, upto) { has_reached(@machines, @reconcilers, id, by, upto) }
+    }
+  }
+
+// Says that the sender's log, up to this place, is on the receiver's disk. If the sender is a
+// station, any reconciler's disk will do for each report.
+spec fn has_reached(
+  machines: [Machine],
+  reconcilers: Int,
+  sender: Int,
+  receiver: Int,
+  upto: Int,
+) -> Bool {
+  0 <= sender < machines.size
+    and 0 <= receiver < min(reconcilers, machines.size)
+    and upto <= machines[sender].log().size
+    and every at in 0..upto {
+      is_kept(machines, reconcilers, sender, receiver, machines[sender].log()[at])
+    }
+}
+
+spec fn is_kept(
+  machines: [Machine],
+  reconcilers: Int,
+  sender: Int,
+  receiver: Int,
+  fact: Fact,
+) -> Bool {
+  any keeper in 0..min(reconcilers, machines.size) {
+    (keeper == receiver or sender >= reconcilers) and machines[keeper].log().has(fact)
+  }
+}
+
+// This holds of each message when it's sent, and for ever after. So it doesn't matter when or how
+// often the network delivers it.
+pub spec fn Cluster.is_truthful(self, from: NodeId, to: NodeId, message: Message) -> Bool {
+  opaque
+
+  match message {
+    :ack(upto) => has_reached(@machines, @reconcilers, to, from, upto)
+    :batch(batch) => has_reached(@machines, @reconcilers, from, to, batch.upto - batch.facts.size)
+      and batch.is_part_of(@machines[from].log(), batch.upto - batch.facts.size)
+  }
+}
+
+// Says that no disk has lost a fact, or moved one.
+spec fn has_grown(was: [Machine], now: [Machine]) -> Bool {
+  was.size == now.size and every id in 0..was.size { was[id].log().is_prefix_of(now[id].log()) }
+}
+
+pub spec fn Cluster.has_on_disk(self, report: Report) -> Bool {
+  @machines.any(node => node.log().has(:report(report)))
+}
+
+pub fn Cluster.new(size: Size, reconcilers: ReconcilerCount, policy: Policy) -> Cluster {
+  require reconcilers <= size
+
+  Cluster {
+    reconcilers,
+    policy,
+    machines: List.filled_by(size, id => Machine.new(id, reconcilers, policy)),
+  }
+}
+
+pub fn Cluster.crash(edit self, id: NodeId) {
+  claim @keeps_promises_of(old self)
+
+  spec was = self
+  edit node = @machines[id]
+  node.crash()
+  proof growth_keeps_promises(was.machines, @machines, @reconcilers)
+}
+
+pub spec fn Cluster.keeps_promises_of(self, was: Cluster) -> Bool {
+  (every report: Report {
+    if was.has_on_disk(report) { @has_on_disk(report) }
+  })
+    and every from: NodeId {
+      every to: NodeId {
+        every message: Message {
+          if was.is_truthful(from, to, message) { @is_truthful(from, to, message) }
+        }
+      }
+    }
+}
+
+// Has one machine take a step, as `Machine.handle` does.
+pub fn Cluster.handle(
+  edit self,
+  id: NodeId,
+  input: Input,
+  now: Moment,
+  crash_point: Size?,
+) -> Step {
+  proved require if input is :message(from, message) { @is_truthful(from, id, message) }
+
+  claim every envelope in result.sends { @is_truthful(id, envelope.to, envelope.message) }
+  claim if input is :docked(report) { @has_on_disk(report) }
+  claim @keeps_promises_of(old self)
+
+  spec was = self
+  step = @machines[id].handle(input, now, crash_point)
+  prove has_grown(was.machines, @machines)
+  proof growth_keeps_promises(was.machines, @machines, @reconcilers)
+  prove every record in @machines[id].disk {
+    if record is :acked(by, upto) { has_reached(was.machines, @reconcilers, id, by, upto) }
+  }
+
+  prove every other, node in @machines {
+    every record in node.disk {
+      if record is :acked(by, upto) { has_reached(@machines, @reconcilers, other, by, upto) }
+    }
+  }
+
+  prove if input is :message(from, message) { @is_truthful(from, id, message) }
+  prove every envelope in step.sends { @is_truthful(id, envelope.to, envelope.message) } by {
+    sends_are_truthful(self, id, input, envelope)
+  }
+
+  step
+}
+
+pub fn Cluster.is_settled(self) -> Bool {
+  @machines.all(node => node.is_up() and node.next_wake() is none)
+}
+
+// Returns each reconciler's ledger, once every machine is up and has nothing to wake for.
+pub fn Cluster.settled_ledgers(self) -> List<Ledger> {
+  require @is_settled()
+
+  claim result.size == @reconcilers
+
+  // No report is lost.
+  claim every report: Report {
+    if @has_on_disk(report) {
+      every books in result { books.log.has(:report(report)) }
+    }
+  }
+
+  claim every a in result {
+    every b in result {
+      a.accounts.fee == b.accounts.fee and every fact: Fact { a.log.has(fact) == b.log.has(fact) }
+    }
+  }
+
+  ledgers = @machines[..@reconcilers].map(node => node.ledger() else panic("every machine is up"))
+  prove every id, books in ledgers {
+    books.log == @machines[id].log() and books.accounts.fee == @policy.fee
+  }
+
+  prove every id in 0..@reconcilers {
+    every node in @machines {
+      every fact in node.log() { @machines[id].log().has(fact) }
+    }
+  } by {
+    all_facts_arrive(self, id)
+  }
+
+  ledgers
+}
+
+proof fn growth_keeps_promises(was: [Machine], now: [Machine], reconcilers: Int) {
+  require has_grown(was, now)
+
+  claim every sender: Int {
+    every receiver: Int {
+      every upto: Int {
+        if has_reached(was, reconcilers, sender, receiver, upto) {
+          has_reached(now, reconcilers, sender, receiver, upto)
+        }
+      }
+    }
+  }
+
+  prove every id in 0..was.size {
+    every fact in was[id].log() { now[id].log().has(fact) }
+  }
+}
+
+proof fn spared_part_has_reached(cluster: Cluster, id: NodeId, to: NodeId, upto: Int) {
+  require id < cluster.machines.size,
+    to < cluster.reconcilers,
+    cluster.machines[id].is_spared(to, upto)
+
+  claim has_reached(cluster.machines, cluster.reconcilers, id, to, upto)
+}
+
+proof fn sends_are_truthful(cluster: Cluster, id: NodeId, input: Input, envelope: Envelope) {
+  require id < cluster.machines.size, cluster.machines[id].may_send(envelope, input)
+  require if input is :message(from, message) { cluster.is_truthful(from, id, message) }
+
+  claim cluster.is_truthful(id, envelope.to, envelope.message)
+
+  if envelope.message is :batch(batch) {
+    spared_part_has_reached(cluster, id, envelope.to, batch.upto - batch.facts.size)
+  } else if input is :message(from, :batch(batch)) {
+    start = batch.upto - batch.facts.size
+    prove every at in start..batch.upto {
+      cluster.machines[from].log()[at] == batch.facts[at - start]
+    }
+
+    prove every at in start..batch.upto {
+      cluster.machines[id].log().has(cluster.machines[from].log()[at])
+    }
+  }
+}
+
+proof fn all_facts_arrive(cluster: Cluster, id: NodeId) {
+  require cluster.is_settled(), id < cluster.reconcilers
+
+  claim every node in cluster.machines {
+    every fact in node.log() { cluster.machines[id].log().has(fact) }
+  }
+
+  prove every sender in 0..cluster.machines.size {
+    if sender != id {
+      has_reached(
+        cluster.machines,
+        cluster.reconcilers,
+        sender,
+        id,
+        cluster.machines[sender].log().size,
+      )
+    }
+  } by {
+    spared_part_has_reached(cluster, sender, id, cluster.machines[sender].log().size)
+  }
+
+  prove every sender in 0..cluster.reconcilers {
+    every fact in cluster.machines[sender].log() { cluster.machines[id].log().has(fact) }
+  }
+}
