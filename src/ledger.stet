@@ -300,11 +300,11 @@ proof fn same_facts_give_same_history(a: Ledger, b: Ledger, bike: Text) {
   )
 }
 
-pub proof fn same_facts_give_same_balances(a: Ledger, b: Ledger, rider: Text) {
+pub proof fn same_facts_give_same_balances(a: Ledger, b: Ledger) {
   require every fact: Fact { a.log.has(fact) == b.log.has(fact) }
   require a.accounts.fee == b.accounts.fee
 
-  claim a.accounts.balance(rider) == b.accounts.balance(rider)
-
-  same_entries_owe_the_same(a.accounts, b.accounts, rider)
+  claim every rider: Text { a.accounts.balance(rider) == b.accounts.balance(rider) } by {
+    same_entries_owe_the_same(a.accounts, b.accounts, rider)
+  }
 }

@@ -3,12 +3,12 @@
 import random
 import ./cluster { Cluster }
 import ./fees { Policy }
-import ./ledger { Ledger }
+import ./ledger { Ledger, same_facts_give_same_balances, same_facts_give_same_trips }
 import ./network { Conditions, Network }
 import ./program { Input }
 import ./protocol { Message, NodeId, Record }
 import ./reports { Report }
-import ./scenario { Fault, Scenario, Trouble }
+import ./scenario { Fault, Ride, Scenario, Trouble }
 import ./timeline { Rebuild }
 
 pub data Setup { policy: Policy, conditions: Conditions, random_crashes: Size, seed: Int }
@@ -59,6 +59,23 @@ type Simulation {
 }
   // The network only carries what a machine has sent.
   claim every scheduled in @queue.items() { is_truthful(scheduled.event, @cluster) }
+  claim every method {
+    @cluster.reconcilers == old @cluster.reconcilers and every report: Report {
+      if (old self).has_report(report) { @has_report(report) }
+    }
+  }
+
+spec fn Event.docks(self, report: Report) -> Bool { self is :dock(_, docked) and docked == report }
+
+// Says that the report is on a disk, or that its dock has yet to write it.
+spec fn Simulation.has_report(self, report: Report) -> Bool {
+  @cluster.has_on_disk(report) or @queue.items().any(scheduled => scheduled.event.docks(report))
+}
+
+spec fn Simulation.has_ride(self, ride: Ride) -> Bool {
+  @has_report(:undocked(ride.start))
+    and (ride.back is not some(back) or @has_report(:returned(back)))
+}
 
 spec fn is_truthful(event: Event, nodes: Cluster) -> Bool {
   event is not :deliver(from, to, message) or nodes.is_truthful(from, to, message)
@@ -66,18 +83,60 @@ spec fn is_truthful(event: Event, nodes: Cluster) -> Bool {
 
 // Returns each reconciler's ledger once the network has settled.
 pub fn run(scenario: Scenario, setup: Setup, watch: fn(Moment, Happening)) -> List<Ledger> {
+  claim result.size == scenario.reconcilers
+
+  // No report is lost.
+  claim every books in result {
+    every ride in scenario.rides {
+      books.has_undock(ride.start)
+        and (ride.back is not some(back) or books.log.has(:report(:returned(back))))
+    }
+  }
+
+  // The reconcilers agree.
+  claim every books in result { books.trips() == result[0].trips() }
+  claim every books in result {
+    every rider: Text {
+      books.accounts.balance(rider) == result[0].accounts.balance(rider)
+    }
+  }
+
   var world = Simulation.new(scenario, setup)
-  while world.queue.pop(is_sooner) is some(next) {
+  while not world.queue.is_empty() {
+    invariant every ride in scenario.rides { world.has_ride(ride) }
+
+    spec was = world
+    next = world.queue.pop(is_sooner) else panic("the queue isn't empty")
+    prove every scheduled in was.queue.items() {
+      scheduled == next or world.queue.items().has(scheduled)
+    }
+
     world.now = next.at
     world.handle(take next.event)
     for happening in world.happenings { watch(world.now, happening) }
     world.happenings.clear()
   }
 
-  world.cluster.settled_ledgers()
+  ledgers = world.cluster.settled_ledgers()
+  prove every books in ledgers { books.trips() == ledgers[0].trips() } by {
+    same_facts_give_same_trips(books, ledgers[0])
+  }
+
+  prove every books in ledgers {
+    every rider: Text {
+      books.accounts.balance(rider) == ledgers[0].accounts.balance(rider)
+    }
+  } by {
+    same_facts_give_same_balances(books, ledgers[0])
+  }
+
+  ledgers
 }
 
 fn Simulation.new(scenario: Scenario, setup: Setup) -> Simulation {
+  claim result.cluster.reconcilers == scenario.reconcilers
+  claim every ride in scenario.rides { result.has_ride(ride) }
+
   settles_at = scenario.last_time() + time_to_settle
   var world = Simulation {
     network: Network.new(setup.conditions, settles_at, random.stream(setup.seed, 0)),
@@ -90,7 +149,9 @@ fn Simulation.new(scenario: Scenario, setup: Setup) -> Simulation {
   // Faults go first, so that one which starts at the time of a ride is in place for it.
   for fault in scenario.faults { world.schedule_fault(fault) }
   for _ in 0..setup.random_crashes { world.schedule_random_crash(settles_at) }
-  for ride in scenario.rides {
+  for at, ride in scenario.rides {
+    invariant every earlier in scenario.rides[..at] { world.has_ride(earlier) }
+
     world.schedule(ride.start.at, :dock(scenario.nodes[ride.start.station], :undocked(ride.start)))
     if ride.back is some(back) {
       world.schedule(back.at, :dock(scenario.nodes[back.station], :returned(back)))
@@ -102,6 +163,10 @@ fn Simulation.new(scenario: Scenario, setup: Setup) -> Simulation {
 
 fn Simulation.schedule(edit self, at: Moment, take event: Event) {
   proved require is_truthful(event, @cluster)
+
+  claim every report: Report {
+    if event.docks(report) { @has_report(report) }
+  }
 
   @queue.push(Scheduled { at, order: @scheduled_count, event }, is_sooner)
   @scheduled_count += 1
@@ -125,6 +190,10 @@ fn Simulation.schedule_random_crash(edit self, settles_at: Moment) {
 
 fn Simulation.handle(edit self, take event: Event) {
   proved require is_truthful(event, @cluster)
+
+  claim every report: Report {
+    if event.docks(report) { @has_report(report) }
+  }
 
   match take event {
     :dock(id, report) => {
@@ -179,6 +248,8 @@ fn Simulation.is_blocked(self, from: NodeId, to: NodeId) -> Bool {
 // Has a node take a step, and sends its messages. A doomed node only gets through some of the step.
 fn Simulation.give(edit self, id: NodeId, input: Input) {
   proved require if input is :message(from, message) { @cluster.is_truthful(from, id, message) }
+
+  claim if input is :docked(report) { @has_report(report) }
 
   was_up = @cluster.machines[id].is_up()
   crash_point: Size? = if @doomed.has(id) { @rng.below(1 << 32) } else { none }
