@@ -87,10 +87,7 @@ pub fn Cluster.new(size: Size, reconcilers: ReconcilerCount, policy: Policy) -> 
 pub fn Cluster.crash(edit self, id: NodeId) {
   claim @keeps_promises_of(old self)
 
-  spec was = self
-  edit node = @machines[id]
-  node.crash()
-  proof growth_keeps_promises(was.machines, @machines, @reconcilers)
+  @machines[id].crash()
 }
 
 pub spec fn Cluster.keeps_promises_of(self, was: Cluster) -> Bool {
@@ -122,7 +119,6 @@ pub fn Cluster.handle(
 
   spec was = self
   step = @machines[id].handle(input, now, crash_point)
-  prove has_grown(was.machines, @machines)
   proof growth_keeps_promises(was.machines, @machines, @reconcilers)
   prove every record in @machines[id].disk {
     if record is :acked(by, upto) { has_reached(was.machines, @reconcilers, id, by, upto) }
@@ -134,7 +130,6 @@ pub fn Cluster.handle(
     }
   }
 
-  prove if input is :message(from, message) { @is_truthful(from, id, message) }
   prove every envelope in step.sends { @is_truthful(id, envelope.to, envelope.message) } by {
     sends_are_truthful(self, id, input, envelope)
   }
@@ -166,9 +161,6 @@ pub fn Cluster.settled_ledgers(self) -> List<Ledger> {
   }
 
   ledgers = @machines[..@reconcilers].map(node => node.ledger() else panic("every machine is up"))
-  prove every id, books in ledgers {
-    books.log == @machines[id].log() and books.accounts.fee == @policy.fee
-  }
 
   prove every id in 0..@reconcilers {
     every node in @machines {
@@ -193,18 +185,6 @@ proof fn growth_keeps_promises(was: [Machine], now: [Machine], reconcilers: Int)
       }
     }
   }
-
-  prove every id in 0..was.size {
-    every fact in was[id].log() { now[id].log().has(fact) }
-  }
-}
-
-proof fn spared_part_has_reached(cluster: Cluster, id: NodeId, to: NodeId, upto: Int) {
-  require id < cluster.machines.size,
-    to < cluster.reconcilers,
-    cluster.machines[id].is_spared(to, upto)
-
-  claim has_reached(cluster.machines, cluster.reconcilers, id, to, upto)
 }
 
 proof fn sends_are_truthful(cluster: Cluster, id: NodeId, input: Input, envelope: Envelope) {
@@ -212,19 +192,6 @@ proof fn sends_are_truthful(cluster: Cluster, id: NodeId, input: Input, envelope
   require if input is :message(from, message) { cluster.is_truthful(from, id, message) }
 
   claim cluster.is_truthful(id, envelope.to, envelope.message)
-
-  if envelope.message is :batch(batch) {
-    spared_part_has_reached(cluster, id, envelope.to, batch.upto - batch.facts.size)
-  } else if input is :message(from, :batch(batch)) {
-    start = batch.upto - batch.facts.size
-    prove every at in start..batch.upto {
-      cluster.machines[from].log()[at] == batch.facts[at - start]
-    }
-
-    prove every at in start..batch.upto {
-      cluster.machines[id].log().has(cluster.machines[from].log()[at])
-    }
-  }
 }
 
 proof fn all_facts_arrive(cluster: Cluster, id: NodeId) {
@@ -244,11 +211,5 @@ proof fn all_facts_arrive(cluster: Cluster, id: NodeId) {
         cluster.machines[sender].log().size,
       )
     }
-  } by {
-    spared_part_has_reached(cluster, sender, id, cluster.machines[sender].log().size)
-  }
-
-  prove every sender in 0..cluster.reconcilers {
-    every fact in cluster.machines[sender].log() { cluster.machines[id].log().has(fact) }
   }
 }

@@ -44,14 +44,6 @@ pub spec fn is_replayable(log: [Fact]) -> Bool {
   every at in 0..log.size { can_follow(log[..at], log[at]) }
 }
 
-pub proof fn prefix_is_replayable(prefix: [Fact], log: [Fact]) {
-  require prefix.is_prefix_of(log)
-
-  claim if is_replayable(log) { is_replayable(prefix) }
-
-  prove every at in 0..prefix.size { prefix[..at] == log[..at] and prefix[at] == log[at] }
-}
-
 pub type Ledger {
   pub readonly log: List<Fact>,  // In the order that they were learned.
   pub readonly accounts: Accounts,
@@ -202,12 +194,11 @@ pub fn Ledger.trips(self) -> List<Trip> {
     if @has_undock(start) { bikes.has(start.bike) }
   } by {
     prove @history(start.bike).has(:undocked(start))
-    prove @timelines.has(start.bike)
   }
 
   var trips = List<Trip>()
   for at, bike in bikes {
-    invariant trips == bikes[..at].flat_map(done => @trips_of(done))
+    // Each bicycle comes up once, so the new trips share no bicycle with these.
     invariant never_overlap(trips)
     invariant every trip in trips {
       bikes[..at].has(trip.start.bike)

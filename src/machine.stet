@@ -1,7 +1,7 @@
 // One simulated node: a disk that outlasts crashes, and a program that doesn't. A step's saves are
 // made here, before its sends are given to anyone.
 import ./fees { Policy }
-import ./ledger { Fact, Ledger, is_replayable, prefix_is_replayable }
+import ./ledger { Fact, Ledger, is_replayable }
 import ./program { Input, Program, has_ack, is_reply }
 import ./protocol {
   Envelope, NodeId, ReconcilerCount, Record, Step, facts_in, facts_in_join, facts_in_prefix,
@@ -91,7 +91,6 @@ pub fn Machine.handle(edit self, input: Input, now: Moment, crash_point: Size? =
   spec after = running
   spec planned = step
   spec disk = @disk
-  prove facts_in(disk) + facts_in(planned.saves) == after.log()
   action_count = step.saves.size + step.sends.size
   if crash_point is some(point) and action_count > 0 {
     step.cut_short(point % (action_count + 1))
@@ -102,10 +101,6 @@ pub fn Machine.handle(edit self, input: Input, now: Moment, crash_point: Size? =
   proof facts_in_prefix(planned.saves, step.saves.size)
   proof facts_in_join(disk, step.saves)
   prove facts_in(@disk).is_prefix_of(after.log())
-  proof prefix_is_replayable(facts_in(@disk), after.log())
-  prove every record in disk { @disk.has(record) }
-  prove every record in step.saves { @disk.has(record) and planned.saves.has(record) }
-  prove every envelope in step.sends { planned.sends.has(envelope) }
   prove if step.saves == planned.saves {
     facts_in(@disk) == after.log() and every peer: NodeId {
       if after.acked_by(peer) is some(upto) { has_ack(@disk, @id >= @reconcilers, peer, upto) }

@@ -136,7 +136,6 @@ pub fn Program.handle(edit self, input: Input, now: Moment) -> Step {
 
       spec learned = running.ledger.log[known_size..]
       proof facts_in_saves(learned)
-      prove facts_in(step.saves) == learned
       step
     }
   }

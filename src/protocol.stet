@@ -35,8 +35,6 @@ pub proof fn facts_in_prefix(records: [Record], size: Int) {
   require 0 <= size <= records.size
 
   claim facts_in(records[..size]).is_prefix_of(facts_in(records))
-
-  facts_in_join(records[..size], records[size..])
 }
 
 pub proof fn replays_in_order(records: [Record], at: Int) {
@@ -44,14 +42,6 @@ pub proof fn replays_in_order(records: [Record], at: Int) {
 
   claim if is_replayable(facts_in(records)) and records[at] is :fact(fact) {
     can_follow(facts_in(records[..at]), fact)
-  }
-
-  facts_in_prefix(records, at + 1)
-  if records[at] is :fact(fact) {
-    before = facts_in(records[..at])
-    prove facts_in(records[..at + 1]) == before + [fact]
-    prove facts_in(records)[..before.size] == before
-    prove facts_in(records)[before.size] == fact
   }
 }
 

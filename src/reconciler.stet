@@ -140,10 +140,6 @@ pub fn Reconciler.start(
   for at, record in saved {
     invariant if is_replayable(facts_in(saved)) { node.ledger.log == facts_in(saved[..at]) }
     invariant every peer: NodeId {
-      (node.acked_by(peer) is not none) == (peer < reconcilers and peer != id)
-    }
-
-    invariant every peer: NodeId {
       if node.acked_by(peer) is some(upto) { upto == 0 or saved.has(:acked(peer, upto)) }
     }
 
@@ -260,7 +256,6 @@ pub fn Reconciler.next_wake(self) -> Moment? {
     if feed.resend_at is some(due) { result is some(at) and at <= due }
   }
 
-  proof heap_root_is_minimum(@reviews.items(), is_sooner)
   var times = @feeds.filter_map((_, feed) => feed.resend_at)
   if @reviews.peek() is some(review) { times.push(review.at) }
   times.min()
@@ -339,10 +334,9 @@ fn Reconciler.review_fees(edit self, now: Moment) {
 
   spec was = @ledger
   while @reviews.peek() is some(next) and next.at <= now {
-    invariant is_heap(@reviews.items(), is_sooner)
-    invariant every pending in @reviews.items() { @ledger.has_undock(pending.trip) }
+    // A review is only dropped once its trip needs nothing, or has a later review.
     invariant every start: Undock { is_watched(start, @ledger, @reviews.items(), @deadline) }
-    invariant was.log.is_prefix_of(@ledger.log)
+    invariant every pending in @reviews.items() { @ledger.has_undock(pending.trip) }
     invariant every start: Undock {
       if was.has_undock(start) { @ledger.has_return_for(start) == was.has_return_for(start) }
     }

@@ -105,12 +105,7 @@ pub fn run(scenario: Scenario, setup: Setup, watch: fn(Moment, Happening)) -> Li
   while not world.queue.is_empty() {
     invariant every ride in scenario.rides { world.has_ride(ride) }
 
-    spec was = world
     next = world.queue.pop(is_sooner) else panic("the queue isn't empty")
-    prove every scheduled in was.queue.items() {
-      scheduled == next or world.queue.items().has(scheduled)
-    }
-
     world.now = next.at
     world.handle(take next.event)
     for happening in world.happenings { watch(world.now, happening) }

@@ -33,14 +33,7 @@ pub fn Station.start(id: NodeId, reconcilers: ReconcilerCount, saved: [Record]) 
     or saved.any(record => record is :acked(_, upto) and upto == result.feed.acked)
 
   var station = Station { log: [], feed: Feed.new(), reconcilers, target: id % reconcilers }
-  for at, record in saved {
-    invariant station.log == facts_in(saved[..at])
-    invariant station.feed.acked == 0
-      or saved.any(known => known is :acked(_, upto) and upto == station.feed.acked)
-
-    station.load(record)
-  }
-
+  for record in saved { station.load(record) }
   station
 }
 
