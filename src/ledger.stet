@@ -92,6 +92,15 @@ pub fn Ledger.new(fee: Fee) -> Ledger {
   Ledger { log: [], accounts: Accounts.new(fee), timelines: Map() }
 }
 
+pub fn Ledger.has(self, fact: Fact) -> Bool {
+  claim result == @log.has(fact)
+
+  match fact {
+    :report(report) => @timelines.get(report.bike()) is some(history) and history.has(report)
+    :entry(entry) => @accounts.has(entry)
+  }
+}
+
 // Adds the fact to the log, unless it's there already. Any facts that it implies go in first.
 pub fn Ledger.learn(edit self, fact: Fact) {
   claim (old @log).is_prefix_of(@log)

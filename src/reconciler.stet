@@ -271,12 +271,12 @@ fn Reconciler.learn(edit self, fact: Fact) -> ignorable Rebuild? {
   claim (old @ledger.log).is_prefix_of(@ledger.log)
   claim if can_follow(old @ledger.log, fact) { @ledger.log == old @ledger.log + [fact] }
 
+  // Most facts are repeats, since each peer passes on all that it knows.
+  if @ledger.has(fact) { return none }
+
   spec was = self
   preceding = @ledger.trip_before(fact.subject())
-  known_size = @ledger.log.size
   @ledger.learn(fact)
-  if @ledger.log.size == known_size { return none }
-
   if fact is :report(:undocked(trip)) | :entry(:charge(trip)) {
     @reviews.push(Review { at: at_once, trip }, is_sooner)
   }

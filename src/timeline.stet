@@ -34,6 +34,13 @@ fn Timeline.place_of(self, report: Report) -> Size {
   @reports.partition_point(known => known.is_before(report))
 }
 
+pub fn Timeline.has(self, report: Report) -> Bool {
+  claim result == @reports.has(report)
+
+  place = @place_of(report)
+  place < @reports.size and @reports[place] == report
+}
+
 // Returns false if the report is a repeat.
 pub fn Timeline.add(edit self, report: Report) -> Bool {
   claim result == not (old @reports).has(report)
