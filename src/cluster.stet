@@ -85,6 +85,7 @@ pub fn Cluster.new(size: Size, reconcilers: ReconcilerCount, policy: Policy) -> 
 }
 
 pub fn Cluster.crash(edit self, id: NodeId) {
+  claim not @machines[id].is_up()
   claim @keeps_promises_of(old self)
 
   @machines[id].crash()

@@ -1,5 +1,7 @@
 // When a missing-return fee is charged, and when it's reversed.
 import ./accounts { Entry, Fee, FeeStatus }
+import ./ledger { Ledger }
+import ./reports { Undock }
 import ./timeline { Trip }
 
 // Every reconciler is given the same policy. The deadline counts from the undock.
@@ -38,5 +40,36 @@ pub fn decide(trip: Trip, status: FeeStatus, deadline: Duration, now: Moment) ->
     (:uncharged, false) => :look_again(due + tick)  // A return at the deadline itself is in time.
     (:charged, true) => :post(:reversal(trip.start))
     (:uncharged, true) | (:charged, false) | (:reversed, _) => :leave
+  }
+}
+
+// The rest is the same rule in terms of a whole ledger, for claims about reconcilers.
+
+pub spec fn may_be_charged(books: Ledger, trip: Undock) -> Bool {
+  books.has_undock(trip)
+    and not books.log.has(:entry(:charge(trip)))
+    and not books.has_return_for(trip)
+}
+
+pub spec fn may_be_reversed(books: Ledger, trip: Undock) -> Bool {
+  books.log.has(:entry(:charge(trip)))
+    and not books.log.has(:entry(:reversal(trip)))
+    and books.has_return_for(trip)
+}
+
+// Says that the spec calls for this entry, and that it hasn't been made.
+pub spec fn is_owed(entry: Entry, books: Ledger, deadline: Duration, now: Moment) -> Bool {
+  match entry {
+    :charge(trip) => may_be_charged(books, trip) and now > trip.at + deadline
+    :reversal(trip) => may_be_reversed(books, trip)
+  }
+}
+
+// Says that the trip's reports and the time are as this entry needs them to be.
+pub spec fn is_called_for(entry: Entry, books: Ledger, deadline: Duration, now: Moment) -> Bool {
+  match entry {
+    :charge(trip) =>
+      books.has_undock(trip) and not books.has_return_for(trip) and now > trip.at + deadline
+    :reversal(trip) => books.has_return_for(trip)
   }
 }

@@ -66,13 +66,21 @@ pub fn Machine.crash(edit self) { @program = none }
 pub fn Machine.handle(edit self, input: Input, now: Moment, crash_point: Size? = none) -> Step {
   require input is not :docked(_) or @id >= @reconcilers
 
-  claim (old @disk).is_prefix_of(@disk)
+  claim @disk
+    == old @disk
+      + (if input is :docked(report) { [Record.fact(:report(report))] } else { [] })
+      + result.saves
   claim (old self).log().is_prefix_of(@log())
   claim if input is :docked(report) { @log().has(:report(report)) }
   claim every envelope in result.sends { @may_send(envelope, input) }
 
   // After each step, a restart included, a reconciler that's still up owes no fee or reversal.
   claim if @program is some(:reconciler(running)) { running.is_up_to_date(now) }
+
+  // Unless it's down or crashes, it acknowledges each batch.
+  claim if input is :message(from, :batch(batch)) and (old self).is_up() and crash_point is none {
+    result.sends.has(Envelope { to: from, message: :ack(batch.upto) })
+  }
 
   // It only saves an ack that it was sent.
   claim every record in @disk {
@@ -86,7 +94,6 @@ pub fn Machine.handle(edit self, input: Input, now: Moment, crash_point: Size? =
 
   if input is :start { @program = Program.start(@id, @reconcilers, @policy, @disk) }
   edit running = @program else return Step {}
-  spec before = running
   var step = running.handle(input, now)
   spec after = running
   spec planned = step

@@ -115,6 +115,10 @@ pub fn Program.handle(edit self, input: Input, now: Moment) -> Step {
     }
   }
 
+  claim if input is :message(from, :batch(batch)) {
+    result.sends.has(Envelope { to: from, message: :ack(batch.upto) })
+  }
+
   match edit self {
     :station(running) => match input {
       :start | :wake => running.wake(now)

@@ -62,6 +62,7 @@ pub data Step {
 pub fn Step.cut_short(edit self, done: Size) {
   claim @saves.is_prefix_of(old @saves) and @sends.is_prefix_of(old @sends)
   claim @sends.is_empty() or @saves == old @saves
+  claim @saves.size + @sends.size == min(done, old @saves.size + old @sends.size)
 
   @sends.truncate(max(done - @saves.size, 0))
   @saves.truncate(done)
@@ -79,6 +80,7 @@ pub type Feed {
   pub readonly resend_at: Moment? = none,  // This is none unless a batch is waiting for its ack.
   wait: Duration = first_wait,
 }
+  claim @wait <= longest_wait
 
 pub fn Feed.new() -> Feed {
   claim result.acked == 0
@@ -95,6 +97,9 @@ pub fn Feed.next_batch(edit self, log: [Fact], now: Moment) -> Batch? {
 
   // No fact is skipped.
   claim if result is some(batch) { batch.is_part_of(log, @acked) }
+
+  // The wait for an ack is never longer than five minutes.
+  claim if result is not none { @resend_at is some(due) and due <= now + 5m }
 
   if @acked >= log.size { return none }
   if @resend_at is some(due) {

@@ -2,7 +2,7 @@
 // they call for, and passes its whole log on to every peer. There's no leader, and it waits for
 // nobody.
 import ./accounts { Entry }
-import ./fees { Policy, decide, tick }
+import ./fees { Policy, decide, is_called_for, is_owed, may_be_charged, may_be_reversed, tick }
 import ./ledger { Fact, Ledger, can_follow, implies, is_replayable }
 import ./protocol {
   Batch, Envelope, Feed, NodeId, ReconcilerCount, Record, Step, facts_in, replays_in_order,
@@ -30,35 +30,6 @@ fn is_sooner(a: Review, b: Review) -> Bool { a.at < b.at }
 
 // This is the earliest Moment, so a review at this time is done in the very next step.
 const at_once = Moment.epoch() - Duration.from_ms(Int.max_value())
-
-pub spec fn may_be_charged(books: Ledger, trip: Undock) -> Bool {
-  books.has_undock(trip)
-    and not books.log.has(:entry(:charge(trip)))
-    and not books.has_return_for(trip)
-}
-
-// Says that the spec calls for this entry, and that it hasn't been made.
-pub spec fn is_owed(entry: Entry, books: Ledger, deadline: Duration, now: Moment) -> Bool {
-  match entry {
-    :charge(trip) => may_be_charged(books, trip) and now > trip.at + deadline
-    :reversal(trip) => may_be_reversed(books, trip)
-  }
-}
-
-pub spec fn may_be_reversed(books: Ledger, trip: Undock) -> Bool {
-  books.log.has(:entry(:charge(trip)))
-    and not books.log.has(:entry(:reversal(trip)))
-    and books.has_return_for(trip)
-}
-
-// Says that the trip's reports and the time are as this entry needs them to be.
-pub spec fn is_called_for(entry: Entry, books: Ledger, deadline: Duration, now: Moment) -> Bool {
-  match entry {
-    :charge(trip) =>
-      books.has_undock(trip) and not books.has_return_for(trip) and now > trip.at + deadline
-    :reversal(trip) => books.has_return_for(trip)
-  }
-}
 
 // Says that the newer ledger differs only by the entries that the older one owed.
 pub spec fn Reconciler.has_caught_up_from(self, was: Ledger, now: Moment) -> Bool {
@@ -314,6 +285,13 @@ fn Reconciler.finish_step(edit self, saved_size: Size, now: Moment) -> Step {
   claim every envelope in result.sends { @is_next_batch(envelope) }
   claim every peer: NodeId { @acked_by(peer) == (old self).acked_by(peer) }
   claim @keeps_trying()
+
+  // Each peer that's behind is sent a batch, unless one is still waiting for its ack.
+  claim every peer, feed in old @feeds {
+    if feed.acked < @ledger.log.size and now >= (feed.resend_at else now) {
+      result.sends.any(envelope => envelope.to == peer)
+    }
+  }
 
   @review_fees(now)
   var sends = List<Envelope>()
