@@ -1,5 +1,8 @@
 // These tests run the real main on a simulated machine.
 import server/scenarios { CommandResult, run_command }
+import ./helpers { undock }
+import ./reports { Undock }
+import ./scenario { Ride }
 
 const late_return: [u8] = embed "../scenarios/late-return.txt"
 
@@ -138,4 +141,23 @@ test "a sweep makes the same runs as run does with each seed" with scenarios {
     expect messages_sent("sweep late-return.txt --seed {Int.max_value()} --runs 2") is not none
     expect run_command("sweep late-return.txt --runs 0").exit_code == 2
   })
+}
+
+// No scenario file can say that Bob takes a bicycle that Ann never returns. It's a way to make a
+// run that breaks rules, since Bob's return reverses Ann's fee.
+fn impossible_scenario() -> Scenario {
+  var plan = scenario.parse("ride bob b1 pier 3:00 market 3:10\noffline pier 0:00 5:00", 3)
+  plan.rides.insert(0, Ride { start: Undock { ..undock("ann", 0), station: "market" }, back: none })
+  plan
+}
+
+test "run and sweep report what the audit finds, during the run and at its end" {
+  options = Options { loss: 0, crashes: 0 }
+  expect not each(
+    run(impossible_scenario(), options, none),
+    sweep(impossible_scenario(), options, 3),
+  )
+  printed = Console.print.calls.map(call => call.args.t).join("\n")
+  expect printed.contains("BROKEN: r1 reversed a fee while the bicycle was still out.")
+  expect printed.contains("BROKEN: r1 ended with a wrong balance.")
 }

@@ -69,3 +69,31 @@ test "a seed repeats its run exactly, and another seed doesn't" (seed: u8) {
   expect run_text(text, setup).story == story
   expect run_text(text, Setup { ..setup, seed: 256 }).story != story
 }
+
+// The next two show that the faults which other tests rely on really happen.
+test "a message that's repeated is delivered twice" {
+  setup = Setup { ..calm_setup, conditions: Conditions { ..perfect, repeat: 100 } }
+  story = run_text("ride ann b1 harbor 0:00 market 0:10", setup).story
+  sent = story.count(((_, happening)) => happening is :sent(_, _, _, _))
+  expect sent > 0
+  expect story.count(((_, happening)) => happening is :delivered(_, _, _)) == 2 * sent
+}
+
+test "random crashes fall before a step's saves, and between its saves and its sends" {
+  var text = ""
+  for bike in 0..60 { text.add("ride ann b{bike} harbor 0:{bike.zero_pad(2)}\n") }
+
+  var is_cut_before_saves = false, is_cut_before_sends = false
+  for seed in 0..30 {
+    story = run_text(text, Setup { ..calm_setup, random_crashes: 5, seed }).story
+    for at in 1..story.size {
+      (earlier_time, earlier) = story[at - 1]
+      (time, :crashed(id)) = story[at] else continue
+      if time != earlier_time { continue }
+      if earlier is :delivered(_, to, :batch(_)) and to == id { is_cut_before_saves = true }
+      if earlier is :saved(by, :fact(:report(_))) and by == id { is_cut_before_sends = true }
+    }
+  }
+
+  expect is_cut_before_saves and is_cut_before_sends
+}
