@@ -244,7 +244,9 @@ pub fn Ledger.trip_before(self, report: Report) -> Trip? {
     @leads_to(start, report) == (result is some(trip) and trip.start == start)
   }
 
-  claim if result is some(trip) { @has_undock(trip.start) }
+  claim if result is some(trip) {
+    @has_undock(trip.start) and trip.is_returned() == @has_return_for(trip.start)
+  }
 
   (try @timelines.get(report.bike())).trip_before(report)
 }

@@ -252,7 +252,9 @@ fn Reconciler.learn(edit self, fact: Fact) -> ignorable Rebuild? {
     @reviews.push(Review { at: at_once, trip }, is_sooner)
   }
 
-  if preceding is some(before) {
+  // The trip before may have lost its return, or gained one that reverses its fee.
+  if preceding is some(before)
+      and (before.is_returned() or @ledger.accounts.status(before.start) == :charged) {
     @reviews.push(Review { at: at_once, trip: before.start }, is_sooner)
   }
 
@@ -264,7 +266,8 @@ fn Reconciler.learn(edit self, fact: Fact) -> ignorable Rebuild? {
       @ledger.has_undock(start) == was.ledger.has_undock(start)
         and @ledger.log.has(:entry(:charge(start))) == was.ledger.log.has(:entry(:charge(start)))
         and (not was.ledger.has_undock(start)
-          or @ledger.has_return_for(start) == was.ledger.has_return_for(start))
+          or @ledger.has_return_for(start) == was.ledger.has_return_for(start)
+          or (not was.ledger.has_return_for(start) and not @ledger.log.has(:entry(:charge(start)))))
     }
   }
 

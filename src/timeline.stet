@@ -31,7 +31,10 @@ fn Timeline.place_of(self, report: Report) -> Size {
   claim every i in 0..result { @reports[i].is_before(report) }
   claim every i in result..@reports.size { not @reports[i].is_before(report) }
 
-  @reports.partition_point(known => known.is_before(report))
+  // Nearly every search is for one of the latest reports.
+  recent = @reports.size - 7
+  from = if recent > 0 and @reports[recent - 1].is_before(report) { recent } else { 0 }
+  from + @reports[from..].partition_point(known => known.is_before(report))
 }
 
 pub fn Timeline.has(self, report: Report) -> Bool {
