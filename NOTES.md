@@ -16,7 +16,8 @@
 ## Rules that must always hold
 1. No two riders have the same bicycle at the same time: its trips never overlap.
 2. My trip ends up with my own return, however late, often or out of order the reports come.
-3. I'm charged only if my deadline has passed with no return known, and at most once for a trip.
+3. I'm charged only if my deadline has passed with no return known, and at most once for a trip. A
+   reconciler that's up and has my undock is never late with the fee, or with its reversal.
 4. When my missing return turns up, I get the fee back exactly once. I never get back a fee that I
    wasn't charged.
 5. No report is lost: a station resends it until a reconciler has saved it.

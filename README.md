@@ -38,26 +38,48 @@ once each has heard from the rest. A charge or a reversal is named by its trip, 
 reconcilers make one, they've made the same fact, and it counts once.
 
 The nodes' rules are in src/station.stet and src/reconciler.stet, and the modules that those import.
-They do no I/O: each event returns what to save and what to send. NOTES.md has the rules that must
-hold, and what was decided where the spec is silent.
+They do no I/O: each event returns what to save and what to send, and src/machine.stet makes the
+saves before it lets the sends out. NOTES.md has the rules that must hold, and what was decided where
+the spec is silent.
 
 ## What's checked
-Proved, for any reports in any order:
+**Proved of a whole run** (src/simulation.stet, src/cluster.stet), for any rides, faults and seed, and
+with a crash between any two saves or sends:
+- If the run ends, every reconciler has every ride's undock and return, and all of them have the same
+  trips and balances. This relies on a check at the end of each run, which panics unless every node is
+  up and has nothing to wake for. That a run does end, and passes that check, is only tested.
+- A reconciler only acknowledges facts that are on its disk, and only to their sender. A station only
+  stops resending a report once it's on some reconciler's disk, and a reconciler only stops resending
+  a fact to a peer once it's on that peer's disk.
+- A node that restarts has each fact that it saved, in its old place in the log, and so all that it
+  ever acknowledged. The simulated disk never loses or damages a record.
+
+**Proved of trips and accounts** (src/ledger.stet), for any facts in any order:
 - A bicycle's trips never overlap. Each undock has a trip, which is paired with a return exactly when
-  that's the next report in time for the bicycle.
-- A reconciler's ledger has at most one charge and one reversal for a trip, and no reversal without
-  its charge. A rider's balance is the fee times their charges that aren't reversed, so it's never
-  negative.
-- The fee rule says to charge exactly when an uncharged trip has no return and is past its deadline,
-  and to reverse exactly when a charged trip has a return. That a reconciler asks it at the right
-  times, and does as it says, is only tested.
-- Two ledgers with the same facts and fee have the same trips for each bicycle and the same balance
-  for each rider. That every fact reaches every reconciler is only tested.
-- When a reconciler takes in a batch, each fact is in its log already or is among that step's saves.
-  That saves come before sends, and that a restart restores them, is only tested.
+  that's the next report in time for the bicycle. So a ride gets its own return once that's known,
+  unless another report falls inside the ride. This covers the list of trips that a run prints from,
+  and fees are decided by the same pairing.
+- A ledger has at most one charge and one reversal for a trip, no reversal without its charge, and no
+  charge without its undock. A rider's balance is the fee times their charges that aren't reversed,
+  so it's never negative.
+- Two ledgers with the same facts and fee have the same trips and balances.
 
-Audited on every run, and tested with random rides, faults and seeds: no fee is early, repeated or
-charged by a reconciler that has the return, and once the network settles every reconciler has the
-real trips, the right balances and the same charges and reversals.
+**Proved of fees** (src/fees.stet, src/reconciler.stet), going by what the reconciler knows:
+- After each of its steps, a restart included, no overdue trip is uncharged, and no charged trip with
+  a return is unreversed. If a return arrives after the fee fell due, the fee is still charged, and
+  then reversed.
+- Apart from the entries that it's sent, it only charges a trip that's past its deadline with no
+  return, and only reverses a charged trip that has one. Reviewing fees never panics.
+- It asks to be woken no later than a microsecond after each such deadline. That the simulator wakes
+  it then is only audited and tested.
 
-Only tested: replay, reading scenarios, the simulator, the audit itself and what's printed.
+**Audited on every run,** against the real rides, and tested with random rides, faults and seeds:
+- No fee is early, repeated or charged by a reconciler that has the return, and none is reversed while
+  the bicycle is still out.
+- No fee or reversal is late or skipped. At the end of each instant, a reconciler that's up has saved
+  all those that its own saved reports call for.
+- Once the network settles, every reconciler has the real trips and no others, the right balances and
+  the same charges and reversals.
+
+**Only tested:** replay, reading scenarios and options, that the simulator's faults happen as
+described, the audit itself, and how trips, balances and traces are printed.
