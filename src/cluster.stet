@@ -121,9 +121,6 @@ pub fn Cluster.handle(
   spec was = self
   step = @machines[id].handle(input, now, crash_point)
   proof growth_keeps_promises(was.machines, @machines, @reconcilers)
-  prove every record in @machines[id].disk {
-    if record is :acked(by, upto) { has_reached(was.machines, @reconcilers, id, by, upto) }
-  }
 
   prove every other, node in @machines {
     every record in node.disk {

@@ -362,9 +362,6 @@ fn Reconciler.review_fees(edit self, now: Moment) {
     prove is_watched(review.trip, @ledger, @reviews.items(), @deadline)
     prove every start: Undock { is_watched(start, @ledger, @reviews.items(), @deadline) } by {
       prove is_watched(start, before.ledger, before.reviews.items(), @deadline)
-      cases start == review.trip
     }
   }
-
-  proof heap_root_is_minimum(@reviews.items(), is_sooner)
 }
