@@ -62,6 +62,15 @@ test "a node stays down until the last of its overlapping crashes ends" {
   expect ran.story == [(minute(10), :crashed(0)), (minute(40), :restarted(0))]
 }
 
+test "no report slips out between one fault and the next" {
+  first = "crash market 0:05 0:20"
+  second = each("crash market 0:20 3:00", "offline market 0:20 0:21\ncrash market 0:21 3:00")
+  faults = each("{first}\n{second}", "{second}\n{first}")
+  slow = Setup { ..calm_setup, conditions: Conditions { ..perfect, max_delay: 10m } }
+  ran = run_text("ride ann b1 harbor 0:00 market 0:10\n{faults}", slow)
+  expect ran.ledgers[0].accounts.status(undock("ann", 0)) == :reversed
+}
+
 test "a seed repeats its run exactly, and another seed doesn't" (seed: u8) {
   text = "ride ann b1 harbor 0:00 market 0:10\nride bob b1 market 0:20"
   setup = Setup { policy, conditions: stormy, random_crashes: 5, seed }
