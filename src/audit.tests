@@ -1,7 +1,7 @@
-import ./helpers { Bike, Rider, back, minute, undock }
+import ./helpers { back, minute, undock }
 import ./ledger { Fact }
 import ./network { Conditions, Percent }
-import ./run_time
+import ./plans { FewNodes, PlannedFault, PlannedRide, scenario_of }
 import ./scenario
 import ./simulation { Setup }
 
@@ -115,55 +115,8 @@ test "the audit notices a reconciler that has fallen behind" {
     == [(1, :wrong_trips), (1, :wrong_balance), (1, :missing_entry)]
 }
 
-// Times go in steps of half the deadline, so that they often tie with it and with each other.
-type HalfHours = Int where 0 <= it <= 4
-type FewNodes = Int where 1 <= it <= 4
 type FewCrashes = Int where 0 <= it <= 30
 type DelayMinutes = Int where 0 <= it <= 90
-type Place = harbor | market | pier
-
-data PlannedRide {
-  rider: Rider,
-  bike: Bike,
-  rest: HalfHours,
-  length: HalfHours,
-  from: Place,
-  to: Place,
-}
-
-data PlannedFault { kind: FaultKind, node: u8, other: u8, from: HalfHours, length: HalfHours }
-type FaultKind = crash | offline | cut
-
-fn clock(half_hours: Int) -> Text { run_time.format(minute(30 * half_hours)) }
-
-// A ride of no length stands for one that's never returned.
-fn ride_lines(rides: [PlannedRide]) -> Text {
-  var text = "", free_at = Map<Bike, Int>(), lost = Set<Bike>()
-  for ride in rides {
-    if lost.has(ride.bike) { continue }
-    start = (free_at.get(ride.bike) else 0) + ride.rest
-    free_at[ride.bike] = start + ride.length
-    text.add("\nride {ride.rider.name} {ride.bike.name} {ride.from.name} {clock(start)}")
-    if ride.length == 0 {
-      lost.add(ride.bike)
-      continue
-    }
-
-    text.add(" {ride.to.name} {clock(start + ride.length)}")
-  }
-
-  text
-}
-
-fn fault_line(fault: PlannedFault, nodes: [Text]) -> Text {
-  node = nodes[fault.node % nodes.size]
-  other = nodes[fault.other % nodes.size]
-  times = "{clock(2 * fault.from)} {clock(2 * fault.from + fault.length + 1)}"
-  match fault.kind {
-    :crash | :offline => "\n{fault.kind.name} {node} {times}"
-    :cut => if node == other { "" } else { "\ncut {node} {other} {times}" }
-  }
-}
 
 test "every rule holds, whatever the rides and the faults" (
   rides: List<PlannedRide>,
@@ -176,11 +129,7 @@ test "every rule holds, whatever the rides and the faults" (
   seed: Int,
 ) {
   set_time_limit(120s)
-  var text = ride_lines(rides)
-  nodes = scenario.parse(text, reconcilers).nodes.keys()
-  for fault in faults { text.add(fault_line(fault, nodes)) }
-
-  planned = scenario.parse(text, reconcilers)
+  planned = scenario_of(rides, faults, reconcilers)
   conditions = Conditions { loss, repeat, max_delay: delay * 1m }
   var audit = Audit.new(planned, policy)
   setup = Setup { policy, conditions, random_crashes, seed }

@@ -1,5 +1,6 @@
 import ./accounts { Entry }
 import ./helpers { back, minute, undock }
+import ./plans { FewNodes, PlannedFault, PlannedRide, scenario_of }
 import ./scenario
 import ./timeline { Trip }
 
@@ -69,6 +70,40 @@ test "no report slips out between one fault and the next" {
   slow = Setup { ..calm_setup, conditions: Conditions { ..perfect, max_delay: 10m } }
   ran = run_text("ride ann b1 harbor 0:00 market 0:10\n{faults}", slow)
   expect ran.ledgers[0].accounts.status(undock("ann", 0)) == :reversed
+}
+
+fn is_under_way(faults: [Fault], trouble: Trouble, now: Moment) -> Bool {
+  faults.any(fault => fault.trouble == trouble and fault.from <= now < fault.until)
+}
+
+fn keeps_apart(faults: [Fault], a: NodeId, b: NodeId, now: Moment) -> Bool {
+  troubles: [Trouble; 4] = [:offline(a), :offline(b), :cut(a, b), :cut(b, a)]
+  troubles.any(trouble => is_under_way(faults, trouble, now))
+}
+
+test "each fault is in force from its start until just before its end, whatever it meets" (
+  rides: List<PlannedRide>,
+  faults: List<PlannedFault>,
+  reconcilers: FewNodes,
+) {
+  set_time_limit(120s)
+  planned = scenario_of(rides, faults, reconcilers)
+  _ = run(planned, calm_setup, (now, happening) => {
+    match happening {
+      :saved(id, _) | :restarted(id) | :sent(id, _, _, _) | :delivered(_, id, _) =>
+        expect not is_under_way(planned.faults, :crash(id), now)
+      :crashed(id) => expect is_under_way(planned.faults, :crash(id), now)
+      else => {}
+    }
+
+    // This network loses nothing by itself.
+    match happening {
+      :sent(from, to, _, copies) =>
+        expect (copies == 0) == keeps_apart(planned.faults, from, to, now)
+      :delivered(from, to, _) => expect not keeps_apart(planned.faults, from, to, now)
+      else => {}
+    }
+  })
 }
 
 test "a seed repeats its run exactly, and another seed doesn't" (seed: u8) {

@@ -1,0 +1,63 @@
+// Small scenarios for tests to draw at random.
+import ./helpers { Bike, Rider, minute }
+import ./run_time
+import ./scenario { Scenario }
+
+// Times go in steps of half an hour, so that they often tie with a deadline and with each other.
+pub type HalfHours = Int where 0 <= it <= 4
+pub type FewNodes = Int where 1 <= it <= 4
+pub type Place = harbor | market | pier
+
+pub data PlannedRide {
+  rider: Rider,
+  bike: Bike,
+  rest: HalfHours,
+  length: HalfHours,
+  from: Place,
+  to: Place,
+}
+
+pub data PlannedFault { kind: FaultKind, node: u8, other: u8, from: HalfHours, length: HalfHours }
+pub type FaultKind = crash | offline | cut
+
+fn clock(half_hours: Int) -> Text { run_time.format(minute(30 * half_hours)) }
+
+// A ride of no length stands for one that's never returned.
+fn ride_lines(rides: [PlannedRide]) -> Text {
+  var text = "", free_at = Map<Bike, Int>(), lost = Set<Bike>()
+  for ride in rides {
+    if lost.has(ride.bike) { continue }
+    start = (free_at.get(ride.bike) else 0) + ride.rest
+    free_at[ride.bike] = start + ride.length
+    text.add("\nride {ride.rider.name} {ride.bike.name} {ride.from.name} {clock(start)}")
+    if ride.length == 0 {
+      lost.add(ride.bike)
+      continue
+    }
+
+    text.add(" {ride.to.name} {clock(start + ride.length)}")
+  }
+
+  text
+}
+
+fn fault_line(fault: PlannedFault, nodes: [Text]) -> Text {
+  node = nodes[fault.node % nodes.size]
+  other = nodes[fault.other % nodes.size]
+  times = "{clock(2 * fault.from)} {clock(2 * fault.from + fault.length + 1)}"
+  match fault.kind {
+    :crash | :offline => "\n{fault.kind.name} {node} {times}"
+    :cut => if node == other { "" } else { "\ncut {node} {other} {times}" }
+  }
+}
+
+pub fn scenario_of(
+  rides: [PlannedRide],
+  faults: [PlannedFault],
+  reconcilers: FewNodes,
+) -> Scenario {
+  var text = ride_lines(rides)
+  nodes = scenario.parse(text, reconcilers).nodes.keys()
+  for fault in faults { text.add(fault_line(fault, nodes)) }
+  scenario.parse(text, reconcilers)
+}
