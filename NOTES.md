@@ -41,7 +41,9 @@
   station sends each resend to the next reconciler.
 - The network settles an hour after the last time in the scenario. From then on messages are still
   delayed, but none is lost or repeated, and no node crashes. The run ends when nothing is left to do.
+- A fault is in force from its first time until just before its second. The order of a scenario's
+  lines only changes how chance falls, as another seed would.
 - A random crash lasts up to 35 minutes, and may stop a node between any two of its saves and sends.
-  Crashes that overlap on one node count as one.
+  Crashes that overlap or meet on one node count as one.
 - The limits are 100 reconcilers, a fee of 1,000,000, a delay of 24 hours, 8,760,000 hours for a time
   or the deadline, and a million for `--crashes` and each of `generate`'s counts.

@@ -40,10 +40,22 @@ type Event =
   | end(Trouble)
   | doom(NodeId)
 
-// `order` keeps events at one instant in the order that they were scheduled.
+// At each instant, the faults are put in place before any node acts. Those that start go first, so
+// that there's no gap between one fault and the next. A restart goes last, since it may send.
+table phase(event: Event) -> Int {
+  :begin(_)       => 0
+  :end(:crash(_)) => 2
+  :end(_)         => 1
+  else            => 3
+}
+
+// `order` keeps the events of one phase in the order that they were scheduled.
 type Scheduled { at: Moment, order: Int, event: Event }
 
-fn is_sooner(a: Scheduled, b: Scheduled) -> Bool { (a.at, a.order) < (b.at, b.order) }
+fn is_sooner(a: Scheduled, b: Scheduled) -> Bool {
+  if a.at != b.at { return a.at < b.at }
+  (phase(a.event), a.order) < (phase(b.event), b.order)
+}
 
 type Simulation {
   network: Network,
@@ -140,8 +152,6 @@ fn Simulation.new(scenario: Scenario, setup: Setup) -> Simulation {
   }
 
   for id in 0..scenario.nodes.size { world.give(id, :start) }
-
-  // Faults go first, so that one which starts at the time of a ride is in place for it.
   for fault in scenario.faults { world.schedule_fault(fault) }
   for _ in 0..setup.random_crashes { world.schedule_random_crash(settles_at) }
   for at, ride in scenario.rides {
