@@ -1,5 +1,6 @@
-import ./helpers { back, minute }
+import ./helpers { back, minute, undock }
 import ./protocol { Batch }
+import ./reports { Report }
 
 const policy = Policy { deadline: 1h, fee: 10 }
 const batch = Batch { facts: [:report(:returned(back(1))), :report(:returned(back(2)))], upto: 2 }
@@ -16,6 +17,23 @@ test "a crash loses what wasn't saved, and only that" {
 
   _ = machine.handle(:start, minute(4))
   expect machine.ledger()?.log == copy batch.facts[..min(done, 2)]
+}
+
+fn batch_of(reports: [Report]) -> Input {
+  :message(1, :batch(Batch {
+    facts: reports.map(report => Fact.report(report)),
+    upto: reports.size,
+  }))
+}
+
+test "a trip that's rebuilt just before a crash is still shown" {
+  var machine = Machine.new(0, 1, policy)
+  _ = machine.handle(:start, minute(0))
+  _ = machine.handle(batch_of([:undocked(undock("ann", 0)), :returned(back(30))]), minute(30))
+
+  // It saves Ann's own return, and crashes before the ack.
+  step = machine.handle(batch_of([:returned(back(10))]), minute(40), crash_point: 1)
+  expect step.rebuilds.map(rebuild => rebuild.wrong_return) == [back(30)]
 }
 
 test "a crash waits for a step that does something" {
