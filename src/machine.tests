@@ -1,6 +1,7 @@
-import ./helpers { back, minute, undock }
+import ./helpers { Sample, back, minute, undock }
 import ./protocol { Batch }
-import ./reports { Report }
+import ./reports { Report, Return }
+import ./timeline { Trip }
 
 const policy = Policy { deadline: 1h, fee: 10 }
 const batch = Batch { facts: [:report(:returned(back(1))), :report(:returned(back(2)))], upto: 2 }
@@ -34,6 +35,35 @@ test "a trip that's rebuilt just before a crash is still shown" {
   // It saves Ann's own return, and crashes before the ack.
   step = machine.handle(batch_of([:returned(back(10))]), minute(40), crash_point: 1)
   expect step.rebuilds.map(rebuild => rebuild.wrong_return) == [back(30)]
+}
+
+// Learns the saves one at a time, and returns each trip that lost a return, with that return.
+fn wrong_pairings(edit books: Ledger, saves: [Record]) -> List<(Trip, Return)> {
+  var found = List<(Trip, Return)>()
+  for record in saves {
+    :fact(fact) = record else continue
+    earlier = books.trips()
+    books.learn(fact)
+    for was in earlier {
+      trip = books.trip_from(was.start) else panic("a trip is never forgotten")
+      if was.ending is :returned(lost) and trip != was { found.push((trip, lost)) }
+    }
+  }
+
+  found
+}
+
+test "a step shows just the rebuilds that its saves made, wherever it crashes" (
+  steps: List<(List<Sample>, u8?)>,
+) {
+  var machine = Machine.new(0, 1, policy), books = Ledger.new(policy.fee)
+  for (samples, crash_point) in steps {
+    _ = machine.handle(:start, minute(8))
+    input = batch_of(samples.map(sample => sample.report()))
+    step = machine.handle(input, minute(8), crash_point.map(point => Size(point)))
+    expect step.rebuilds.map(rebuild => (rebuild.trip, rebuild.wrong_return))
+      == wrong_pairings(edit books, step.saves)
+  }
 }
 
 test "a crash waits for a step that does something" {
