@@ -58,7 +58,7 @@ pub data Step {
   rebuilds: List<Rebuild> = [],  // These are only for showing what happened.
 }
 
-// Keeps only this many of its saves and sends, as a crash would.
+// Keeps only this many of its saves and sends, as a crash would, and the rebuilds that it saved.
 pub fn Step.cut_short(edit self, done: Size) {
   claim @saves.is_prefix_of(old @saves) and @sends.is_prefix_of(old @sends)
   claim @sends.is_empty() or @saves == old @saves
@@ -66,7 +66,7 @@ pub fn Step.cut_short(edit self, done: Size) {
 
   @sends.truncate(max(done - @saves.size, 0))
   @saves.truncate(done)
-  @rebuilds.clear()
+  @rebuilds.retain(rebuild => @saves.has(:fact(:report(rebuild.late_report))))
 }
 
 const max_batch_size = 256

@@ -274,7 +274,7 @@ fn Reconciler.learn(edit self, fact: Fact) -> ignorable Rebuild? {
   changed = try preceding
   :returned(wrong_return) = changed.ending else return none
   trip = @ledger.trip_from(changed.start) else panic("a trip is never forgotten")
-  Rebuild { wrong_return, trip }
+  Rebuild { late_report: fact.subject(), wrong_return, trip }
 }
 
 // Does the reviews that are due, saves the log from `saved_size` on, and sends peers what's due.

@@ -12,7 +12,7 @@ pub data Trip { start: Undock, ending: Ending }
 pub fn Trip.is_returned(self) -> Bool { @ending is :returned(_) }
 
 // A trip that a late report showed to be paired with another trip's return.
-pub data Rebuild { wrong_return: Return, trip: Trip }
+pub data Rebuild { late_report: Report, wrong_return: Return, trip: Trip }
 
 pub type Timeline { pub readonly reports: List<Report> }
   claim is_in_order(@reports)
