@@ -53,6 +53,11 @@ test "a line that can't be read is refused" {
   expect mistake_in("walk").starts_with("2: expected a line that starts with ride")
 }
 
+test "a comment doesn't swallow the lines after it, if they end with CR alone" {
+  expect mistake_in("# Bob keeps b2.\rride bob b2 pier 1:00\r")
+    == "2: a line has to end with LF or CR LF"
+}
+
 test "damaged text is read or refused, with no panic" (position: u16, new_char: Char?) {
   var chars = "ride ann b1 a 0:00 b 0:10:30\ncut r1 a 0:00 1:00\ncrash b 0:00 1:00".char_list()
   index = Int(position) % chars.size
