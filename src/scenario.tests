@@ -58,6 +58,32 @@ test "a comment doesn't swallow the lines after it, if they end with CR alone" {
     == "2: a line has to end with LF or CR LF"
 }
 
+// All that Unicode counts as the end of a line.
+const line_ends: List<Text> = [
+  "\n",
+  "\r\n",
+  "\r",
+  "\u{b}",
+  "\u{c}",
+  "\u{85}",
+  "\u{2028}",
+  "\u{2029}",
+]
+
+test "a scenario is read in full or refused, however its lines end" {
+  lines = ["# Two rides.", "ride ann b1 a 0:00 # Lost.", "ride bob b2 a 0:00", "crash a 0:00 1:00"]
+  ends = [each(line_ends), each(line_ends), each(line_ends), "\n"]
+  var text = ""
+  for at, line in lines { text.add(line + ends[at]) }
+
+  scenario = parse(text, 1) catch _ {
+    expect ends.any(end => not end.ends_with("\n"))
+    return
+  }
+
+  expect scenario.rides.size == 2 and scenario.faults.size == 1
+}
+
 test "damaged text is read or refused, with no panic" (position: u16, new_char: Char?) {
   var chars = "ride ann b1 a 0:00 b 0:10:30\ncut r1 a 0:00 1:00\ncrash b 0:00 1:00".char_list()
   index = Int(position) % chars.size
