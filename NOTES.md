@@ -35,6 +35,7 @@
   last at least a second.
 - A scenario is refused if a bicycle is taken while it's still out, which includes any ride after one
   that's never returned. A bicycle may be taken from another station than it was returned to.
+- A scenario is UTF-8, and is refused if a line is ended by anything but LF or CR LF.
 - Names are single words, compared exactly. A station can't be named r and a number.
 - A dock writes its report straight to its station's disk, so no ride is lost while the station is down.
 - A sender waits 30 seconds for an ack, and twice as long after each resend, up to 5 minutes. A

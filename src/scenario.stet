@@ -39,6 +39,10 @@ pub fn parse(bytes: [u8], reconcilers: ReconcilerCount) -> Scenario {
   for index, line_bytes in (bytes.strip_prefix("\u{feff}") else bytes).split('\n').list() {
     number = index + 1
     text = line_bytes.utf8() else fail Mistake { line_number: number, message: "this isn't UTF-8" }
+    if text.trim().char_list().any(is_line_break) {
+      fail Mistake { line_number: number, message: "a line has to end with LF or CR LF" }
+    }
+
     line = Line { number, words: text.cut('#').0.words().list() }
     match line.words {
       [] => {}
@@ -49,6 +53,11 @@ pub fn parse(bytes: [u8], reconcilers: ReconcilerCount) -> Scenario {
 
   faults = fault_lines.map(line => line.fault(nodes))
   Scenario { reconcilers, nodes, rides: sort_and_check(rides), faults }
+}
+
+// An editor may start a new line at one of these, but a comment would run on past it.
+fn is_line_break(char: Char) -> Bool {
+  char is '\r' | '\u{b}' | '\u{c}' | '\u{85}' | '\u{2028}' | '\u{2029}'
 }
 
 // Rides that couldn't have happened are refused, since there would be no right trips for them.
