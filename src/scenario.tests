@@ -45,6 +45,8 @@ test "a line that can't be read is refused" {
   expect mistake_in("ride bob b2 pier 1:00 pier").starts_with("2: expected ride RIDER BIKE")
   expect mistake_in("ride bob b2 pier noon").starts_with("2: noon isn't a time")
   expect mistake_in("ride bob b2 r7 1:00").starts_with("2: r7 is a reconciler's name")
+  expect mistake_in("ride bob b2 r{"9".repeat(20)} 1:00").ends_with("so a station can't have it")
+  expect mistake_in("ride bob b2 r 1:00 r2d2 2:00") == "nothing"
   expect mistake_in("ride \u{1b}c b2 pier 1:00").starts_with("2: a name can't have a control")
   expect mistake_in("crash r3 1:00 2:00") == "2: no station or reconciler is named r3"
   expect mistake_in("crash r1 2:00 2:00") == "2: a fault has to end after it starts"
