@@ -113,7 +113,9 @@ fn Line.fault(self, nodes: Map<Text, NodeId>) -> Fault {
 // Reads a station's name, and gives it an id if it's new.
 fn Line.station(self, place: Int, edit nodes: Map<Text, NodeId>) -> Text {
   name = @words[place]
-  if name.strip_prefix("r") is some(number) and number.parse_digits(10) is not none {
+  if name.strip_prefix("r") is some(number)
+      and not number.is_empty()
+      and number.bytes.all(byte => byte.is_digit()) {
     fail @mistake("{name} is a reconciler's name, so a station can't have it")
   }
 
