@@ -16,7 +16,8 @@ Build it with `stet release -o out/docktrips`. Then:
 faults, rebuilt trips and fees as they happen, and `--trace all` adds every message and save. `sweep`
 tries many seeds, and names the first that breaks a rule. `generate` makes up a scenario. The same
 file, options and `--seed` replay a run exactly. Each command's `--help` lists its options. The exit
-code is 0 if every rule held, 1 if one broke, and 2 for bad input or a file that can't be used.
+code is 0 if every rule held, 1 if one broke, and 2 for bad input, a file that can't be read or output
+that can't be written. If its reader stops early, as `head` does, it exits quietly with 141.
 
 A scenario has these lines, in any order. `#` starts a comment. A time is H:MM or H:MM:SS from the
 start, and a node is a station that some ride names, or a reconciler: r1, r2 and so on.

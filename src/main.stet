@@ -95,16 +95,20 @@ fn sweep(plan: Scenario, options: Options, runs: RunCount) -> Bool {
 
 // Returns whether every rule held.
 fn perform(command: Command) -> Bool {
-  match command {
+  rules_held = match command {
     :run(file, options, shown) =>
       run(read_scenario(file, options.reconcilers), options, shown.trace)
     :sweep(file, options, many) =>
       sweep(read_scenario(file, options.reconcilers), options, many.runs)
     :generate(city) => {
-      io.write_stdout(generator.scenario_text(city))
+      Stdout.write(generator.scenario_text(city))
       true
     }
   }
+
+  // Prints can't fail, so this is where any that were lost come to light.
+  if Stdout.flush() is :failed(reason) { fail io.Error { path: "standard output", reason } }
+  rules_held
 }
 
 fn main() -> u8 {
