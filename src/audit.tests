@@ -1,8 +1,8 @@
-import ./helpers { back, minute, undock }
+import ./helpers { Disorder, back, long_history, minute, undock }
 import ./ledger { Fact }
 import ./network { Conditions, Percent }
 import ./plans { FewNodes, PlannedFault, PlannedRide, scenario_of }
-import ./scenario
+import ./scenario { Ride }
 import ./simulation { Setup }
 
 const policy = Policy { deadline: 1h, fee: 10 }
@@ -113,6 +113,18 @@ test "the audit notices a reconciler that has fallen behind" {
   audit.watch(minute(61), :saved(0, :fact(charge)))
   expect audit.finish(ledgers).map(violation => (violation.reconciler, violation.problem))
     == [(1, :wrong_trips), (1, :wrong_balance), (1, :missing_entry)]
+}
+
+// This runs out of time if a report costs more the more that come after it.
+test "a long history is audited quickly, in any order" {
+  rides =
+    List.filled_by(250_000, at => Ride { start: undock("ann", 2 * at), back: back(2 * at + 1) })
+  var audit = Audit.new(Scenario { ..scenario.parse("", 1), rides }, policy)
+  for report in long_history(rides.size, each(Disorder.all)) {
+    audit.watch(minute(0), saving(:report(report)))
+  }
+
+  expect audit.finish([]) == []
 }
 
 type FewCrashes = Int where 0 <= it <= 30

@@ -1,4 +1,5 @@
 // Short ways to write reports in tests. Times are in minutes from the start.
+import random
 import ./reports { Report, Return, Undock }
 
 pub fn minute(count: Int) -> Moment { Moment.epoch() + count * 1m }
@@ -20,4 +21,22 @@ pub data Sample { at: Minute, rider: Rider?, bike: Bike }
 pub fn Sample.report(self) -> Report {
   rider = @rider else return :returned(back(@at, @bike.name))
   :undocked(undock(rider.name, @at, @bike.name))
+}
+
+pub type Disorder = backwards | shuffled | every_other_one_late
+
+// Returns the reports of many one-minute rides on one bicycle, which Ann takes at each even minute.
+pub fn long_history(rides: Size, disorder: Disorder) -> List<Report> {
+  var minutes = List.filled_by(2 * rides, at => at), rng = random.new(1)
+  match disorder {
+    :backwards => minutes.reverse()
+    :shuffled => rng.shuffle(edit minutes)
+    :every_other_one_late => minutes.sort_by_int(at => at % 2)
+  }
+
+  minutes.map(at => if at % 2 == 0 {
+    Report.undocked(undock("ann", at))
+  } else {
+    :returned(back(at))
+  })
 }

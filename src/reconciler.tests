@@ -1,4 +1,4 @@
-import ./helpers { back, minute, undock }
+import ./helpers { Disorder, back, long_history, minute, undock }
 
 const policy = Policy { deadline: 1h, fee: 10 }
 const station = 2
@@ -103,4 +103,14 @@ test "a restart finishes what a crash cut short, and repeats nothing" {
     var node = started(0, story[..saved])
     expect node.wake(minute(90)).saves == story[saved..finished]
   }
+}
+
+// This runs out of time if a report costs more the more that come after it.
+test "a long history is taken in quickly, in any order" {
+  var node = Reconciler.start(0, 1, policy, [])
+  for reports in long_history(60_000, each(Disorder.all)).chunks(256) {
+    _ = node.hear(reports.map(report => Fact.report(report)), 0)
+  }
+
+  expect node.ledger.trips().count(trip => trip.is_returned()) == 60_000
 }
