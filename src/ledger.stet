@@ -4,7 +4,7 @@ import ./accounts { Accounts, Entry, Fee, same_entries_owe_the_same }
 import ./reports { Report, Return, Undock }
 import ./timeline {
   Timeline, Trip, comes_next, is_just_before, is_over_by, is_paired_rightly,
-  only_the_trip_before_changes,
+  only_the_trip_before_changes, trips_in,
 }
 
 pub type Fact = report(Report) | entry(Entry)
@@ -61,10 +61,10 @@ pub type Ledger {
     }
   }
 
-  claim every _, history in @timelines { not history.reports.is_empty() }
+  claim every _, history in @timelines { not history.reports().is_empty() }
 
 spec fn reports_of(timelines: Map<Text, Timeline>, bike: Text) -> [Report] {
-  if timelines.get(bike) is some(found) { found.reports } else { [] }
+  if timelines.get(bike) is some(found) { found.reports() } else { [] }
 }
 
 // The log's reports about one bicycle, in order of time.
@@ -153,7 +153,8 @@ fn Ledger.add_report(edit self, report: Report) {
   }
 }
 
-fn Ledger.add_entry(edit self, entry: Entry) {
+// Adds an entry that implies nothing new. Any other goes through `learn`.
+pub fn Ledger.add_entry(edit self, entry: Entry) {
   proved require has_cause(@log, :entry(entry))
 
   claim @log == if (old @log).has(:entry(entry)) { old @log } else { old @log + [:entry(entry)] }
@@ -173,6 +174,7 @@ spec fn never_overlap(trips: [Trip]) -> Bool {
 }
 
 pub fn Ledger.trips_of(self, bike: Text) -> List<Trip> {
+  claim result == trips_in(@history(bike))
   claim never_overlap(result)
   claim every start: Undock {
     (start.bike == bike and @has_undock(start)) == result.any(trip => trip.start == start)
@@ -187,7 +189,7 @@ pub fn Ledger.trips_of(self, bike: Text) -> List<Trip> {
 
 // Returns every trip, by bicycle and then by time.
 pub fn Ledger.trips(self) -> List<Trip> {
-  claim result == @timelines.keys().sorted().flat_map(bike => @trips_of(bike))
+  claim result == @timelines.keys().sorted().flat_map(bike => trips_in(@history(bike)))
   claim never_overlap(result)
 
   // Every undock in the log starts a trip, and nothing else does.
@@ -281,19 +283,18 @@ pub proof fn same_facts_give_same_trips(a: Ledger, b: Ledger) {
   }
 
   same_members_sorted(a.timelines.keys().sorted(), b.timelines.keys().sorted(), (x, y) => x < y)
-  prove every bike: Text { a.trips_of(bike) == b.trips_of(bike) } by {
+  prove every bike: Text { a.history(bike) == b.history(bike) } by {
     same_facts_give_same_history(a, b, bike)
   }
 
   bikes = a.timelines.keys().sorted()
-  flat_map_same(bikes, bike => a.trips_of(bike), bikes, bike => b.trips_of(bike))
+  flat_map_same(bikes, bike => trips_in(a.history(bike)), bikes, bike => trips_in(b.history(bike)))
 }
 
 proof fn same_facts_give_same_history(a: Ledger, b: Ledger, bike: Text) {
   require every fact: Fact { a.log.has(fact) == b.log.has(fact) }
 
   claim a.history(bike) == b.history(bike)
-  claim a.trips_of(bike) == b.trips_of(bike)
 
   same_members_sorted(
     reports_of(a.timelines, bike),

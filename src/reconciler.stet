@@ -339,7 +339,7 @@ fn Reconciler.review_fees(edit self, now: Moment) {
     }
 
     match decision {
-      :post(entry) => @ledger.learn(:entry(entry))
+      :post(entry) => @ledger.add_entry(entry)
       :look_again(at) => @reviews.push(Review { at, trip: trip.start }, is_sooner)
       :leave => {}
     }

@@ -23,17 +23,41 @@ pub fn Report.at(self) -> Moment {
 
 // Orders reports by time. At one instant returns come first, since a bicycle can be taken the
 // moment that it's back. Names settle any other tie, so that every node arrives at the same order.
-pub fn Report.is_before(self, other: Report) -> Bool {
+pub data Rank { at: Moment, is_undock: Bool, station: Text, rider: Text, bike: Text }
+
+pub Rank is Ordered
+
+pub fn Report.rank(self) -> Rank {
+  match self {
+    :undocked(Undock { bike, at, station, rider }) => Rank {
+      at,
+      is_undock: true,
+      station,
+      rider,
+      bike,
+    }
+    :returned(Return { bike, at, station }) => Rank {
+      at,
+      is_undock: false,
+      station,
+      rider: "",
+      bike,
+    }
+  }
+}
+
+pub fn Rank.report(self) -> Report {
+  if @is_undock {
+    return :undocked(Undock { bike: @bike, at: @at, station: @station, rider: @rider })
+  }
+
+  :returned(Return { bike: @bike, at: @at, station: @station })
+}
+
+pub spec fn Report.is_before(self, other: Report) -> Bool {
   claim if @at() != other.at() { result == (@at() < other.at()) }
   claim if self is :returned(_) and other is :undocked(_) { result == (@at() <= other.at()) }
   claim if self is :undocked(_) and other is :returned(_) { result == (@at() < other.at()) }
 
-  match (self, other) {
-    (:undocked(a), :undocked(b)) => (a.at, a.station[..], a.rider[..], a.bike[..])
-      < (b.at, b.station[..], b.rider[..], b.bike[..])
-    (:returned(a), :returned(b)) =>
-      (a.at, a.station[..], a.bike[..]) < (b.at, b.station[..], b.bike[..])
-    (:returned(a), :undocked(b)) => a.at <= b.at
-    (:undocked(a), :returned(b)) => a.at < b.at
-  }
+  @rank() < other.rank()
 }

@@ -1,5 +1,6 @@
 // The part of the audit that notices what a reconciler should have saved, and hasn't. It works from
 // the real rides and each reconciler's saves, and has to stay apart from the nodes' own rules.
+import sorted { SortedSet }
 import ./ledger { Fact }
 import ./protocol { NodeId }
 import ./reports { Report }
@@ -14,7 +15,7 @@ type Ride { bike: Int, due: Moment }
 
 // What one reconciler has saved.
 type Knowledge {
-  events: List<List<Int>>,  // For each bicycle, in order.
+  events: List<SortedSet<Int>>,  // For each bicycle.
   is_up: Bool = true,
   charged: Set<Int> = Set(),
   reversed: Set<Int> = Set(),
@@ -39,7 +40,10 @@ pub fn Timekeeper.new(scenario: Scenario, deadline: Duration) -> Timekeeper {
 
   var not_yet_due = List.filled_by(rides.size, number => number)
   not_yet_due.sort_by_int(number => -rides[number].due.micros())
-  reconcilers = List.filled(scenario.reconcilers, Knowledge { events: List.filled(bikes.size, []) })
+  reconcilers = List.filled(scenario.reconcilers, Knowledge {
+    events: List.filled(bikes.size, SortedSet.new()),
+  })
+
   Timekeeper { rides, events, not_yet_due, reconcilers }
 }
 
@@ -54,8 +58,7 @@ pub fn Timekeeper.watch(edit self, happening: Happening) {
 
 pub fn Timekeeper.has_saved(self, node: NodeId, report: Report) -> Bool {
   event = @events.get(report) else return false
-  history = @reconcilers[node].events[@rides[event / 2].bike]
-  history.get(history.partition_point(other => other < event)) == event
+  @reconcilers[node].events[@rides[event / 2].bike].has(event)
 }
 
 // A fact about a ride that never happened is left to the rest of the audit.
@@ -65,11 +68,11 @@ fn Timekeeper.note_save(edit self, node: NodeId, fact: Fact) {
     :report(report) => {
       event = @events.get(report) else return
       edit history = known.events[@rides[event / 2].bike]
-      place = history.partition_point(other => other < event)
-      if history.get(place) == event { return }
-      history.insert(place, event)
+      if not history.add(event) { return }
       if event % 2 == 0 { known.to_check.push(event / 2) }
-      if place > 0 { known.to_check.push(history[place - 1] / 2) }
+      if history.iter().less_than(event).descending().get(0) is some(previous) {
+        known.to_check.push(previous / 2)
+      }
     }
     :entry(entry) => {
       :charge(start) | :reversal(start) = entry
@@ -103,11 +106,10 @@ pub fn Timekeeper.lapses(edit self, ended: Moment) -> List<(NodeId, Lapse)> {
 
 fn Knowledge.lapse(self, number: Int, ride: Ride, now: Moment) -> Lapse? {
   history = @events[ride.bike]
-  place = history.partition_point(other => other < 2 * number)
-  if history.get(place) != 2 * number { return none }
+  if not history.has(2 * number) { return none }
 
   // It can't tell a later ride's return from this ride's own, until it has that ride's undock.
-  seems_back = history.get(place + 1) is some(next) and next % 2 == 1
+  seems_back = history.iter().greater_than(2 * number).get(0) is some(next) and next % 2 == 1
   if @charged.has(number) {
     if seems_back and not @reversed.has(number) { :reversal } else { none }
   } else {

@@ -1,5 +1,6 @@
 // Pairs one bicycle's reports into trips. Trips aren't stored. Each is read off an undock and the
 // report that follows it, so a late report rebuilds the trips around it just by taking its place.
+import ./history { History, is_in_order }
 import ./reports { Report, Return, Undock }
 
 pub type Ending =
@@ -14,48 +15,36 @@ pub fn Trip.is_returned(self) -> Bool { @ending is :returned(_) }
 // A trip that a late report showed to be paired with another trip's return.
 pub data Rebuild { late_report: Report, wrong_return: Return, trip: Trip }
 
-pub type Timeline { pub readonly reports: List<Report> }
-  claim is_in_order(@reports)
+pub type Timeline { history: History }
 
-spec fn is_in_order(reports: [Report]) -> Bool {
-  every i in 0..reports.size {
-    every j in i + 1..reports.size { reports[i].is_before(reports[j]) }
-  }
-}
+pub spec fn Timeline.reports(self) -> [Report] { @history.reports() }
 
-pub fn Timeline.new() -> Timeline { Timeline { reports: [] } }
-
-// Returns where the report is, or where it would go.
-fn Timeline.place_of(self, report: Report) -> Size {
-  claim result <= @reports.size
-  claim every i in 0..result { @reports[i].is_before(report) }
-  claim every i in result..@reports.size { not @reports[i].is_before(report) }
-
-  // Nearly every search is for one of the latest reports.
-  recent = @reports.size - 7
-  from = if recent > 0 and @reports[recent - 1].is_before(report) { recent } else { 0 }
-  from + @reports[from..].partition_point(known => known.is_before(report))
-}
+pub fn Timeline.new() -> Timeline { Timeline { history: History.new() } }
 
 pub fn Timeline.has(self, report: Report) -> Bool {
-  claim result == @reports.has(report)
+  claim result == @reports().has(report)
 
-  place = @place_of(report)
-  place < @reports.size and @reports[place] == report
+  @history.has(report)
 }
 
 // Returns false if the report is a repeat.
 pub fn Timeline.add(edit self, report: Report) -> Bool {
-  claim result == not (old @reports).has(report)
-  claim result or @reports == old @reports
+  claim result == not (old self).reports().has(report)
+  claim result or @reports() == (old self).reports()
   claim every other: Report {
-    @reports.has(other) == (other == report or (old @reports).has(other))
+    @reports().has(other) == (other == report or (old self).reports().has(other))
   }
 
-  place = @place_of(report)
-  if place < @reports.size and @reports[place] == report { return false }
-  @reports.insert(place, report)
-  true
+  @history.add(report)
+}
+
+// Returns how a trip ends, given the report that follows its undock.
+fn ending_by(take next: Report?) -> Ending {
+  match take next {
+    some(:returned(back)) => :returned(back)
+    some(:undocked(undock)) => :taken_again(undock.at)
+    none => :still_out
+  }
 }
 
 // Returns the trip that starts with the report at this place, if that's an undock.
@@ -63,13 +52,7 @@ fn trip_at(reports: [Report], place: Int) -> Trip? {
   claim if is_in_order(reports) and result is some(trip) { is_paired_rightly(reports, trip) }
 
   :undocked(start) = try reports.get(place) else return none
-  ending: Ending = match reports.get(place + 1) {
-    some(:returned(back)) => :returned(back)
-    some(:undocked(next)) => :taken_again(next.at)
-    none => :still_out
-  }
-
-  Trip { start, ending }
+  Trip { start, ending: ending_by(reports.get(place + 1)) }
 }
 
 pub spec fn is_over_by(trip: Trip, time: Moment) -> Bool {
@@ -102,7 +85,9 @@ pub spec fn is_paired_rightly(reports: [Report], trip: Trip) -> Bool {
   }
 }
 
-pub fn Timeline.trips(self) -> List<Trip> {
+pub fn trips_in(reports: [Report]) -> List<Trip> {
+  proved require is_in_order(reports)
+
   // The trips never overlap: each is over by the time that any later one starts.
   claim every i in 0..result.size {
     every j in i + 1..result.size { is_over_by(result[i], result[j].start.at) }
@@ -110,45 +95,54 @@ pub fn Timeline.trips(self) -> List<Trip> {
 
   // Every known undock starts a trip, and nothing else does.
   claim every start: Undock {
-    @reports.has(:undocked(start)) == result.any(trip => trip.start == start)
+    reports.has(:undocked(start)) == result.any(trip => trip.start == start)
   }
 
-  claim every trip in result { is_paired_rightly(@reports, trip) }
+  claim every trip in result { is_paired_rightly(reports, trip) }
 
   var trips = List<Trip>()
-  for place in 0..@reports.size {
+  for place in 0..reports.size {
     invariant every i in 0..trips.size {
       every j in i + 1..trips.size { is_over_by(trips[i], trips[j].start.at) }
     }
 
     invariant every trip in trips {
-      every later in place..@reports.size {
-        if @reports[later] is :undocked(start) { is_over_by(trip, start.at) }
+      every later in place..reports.size {
+        if reports[later] is :undocked(start) { is_over_by(trip, start.at) }
       }
     }
 
-    if trip_at(@reports, place) is some(trip) { trips.push(trip) }
+    if trip_at(reports, place) is some(trip) { trips.push(trip) }
   }
 
   trips
 }
 
-pub fn Timeline.trip_from(self, start: Undock) -> Trip? {
-  claim (result is not none) == @reports.has(:undocked(start))
-  claim if result is some(trip) { trip.start == start and is_paired_rightly(@reports, trip) }
+pub fn Timeline.trips(self) -> List<Trip> {
+  claim result == trips_in(@reports())
 
-  trip = try trip_at(@reports, @place_of(:undocked(start)))
-  if trip.start == start { trip } else { none }
+  trips_in(@history.list())
+}
+
+pub fn Timeline.trip_from(self, start: Undock) -> Trip? {
+  claim (result is not none) == @reports().has(:undocked(start))
+  claim if result is some(trip) { trip.start == start and is_paired_rightly(@reports(), trip) }
+
+  if not @history.has(:undocked(start)) { return none }
+  Trip { start, ending: ending_by(@history.first_after(:undocked(start))) }
 }
 
 // Returns the trip that starts just before this report, which is the only one that adding it
 // changes.
 pub fn Timeline.trip_before(self, report: Report) -> Trip? {
   claim every start: Undock {
-    is_just_before(@reports, start, report) == (result is some(trip) and trip.start == start)
+    is_just_before(@reports(), start, report) == (result is some(trip) and trip.start == start)
   }
 
-  trip_at(@reports, @place_of(report) - 1)
+  claim if result is some(trip) { is_paired_rightly(@reports(), trip) }
+
+  :undocked(start) = try @history.last_before(report) else return none
+  Trip { start, ending: ending_by(@history.first_after(:undocked(start))) }
 }
 
 pub proof fn only_the_trip_before_changes(
