@@ -47,8 +47,10 @@ the spec is silent.
 **Proved of a whole run** (src/simulation.stet, src/cluster.stet), for any rides, faults and seed, and
 with a crash between any two saves or sends:
 - If the run ends, every reconciler has every ride's undock and return, and all of them have the same
-  trips and balances. This relies on a check at the end of each run, which panics unless every node is
-  up and has nothing to wake for. That a run does end, and passes that check, is only tested.
+  trips and balances. Each trip with no return has been charged, and each charged trip with a return
+  has been reversed. This relies on a check at the end of each run, which panics unless every node is
+  up and has nothing to wake for. That a run does end, and passes that check, is only tested. That it
+  ends with no other trips, and with the user's fee and deadline, is only audited and tested.
 - A reconciler only acknowledges facts that are on its disk, and only to their sender. A station only
   stops resending a report once it's on some reconciler's disk, and a reconciler only stops resending
   a fact to a peer once it's on that peer's disk.

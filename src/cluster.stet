@@ -1,6 +1,6 @@
 // All the machines of a run. The claims here are why no report is lost and the reconcilers agree,
 // whenever machines crash, and however the network loses, delays and repeats their messages.
-import ./fees { Policy }
+import ./fees { Policy, are_fees_settled }
 import ./ledger { Fact, Ledger }
 import ./machine { Machine }
 import ./program { Input }
@@ -151,6 +151,8 @@ pub fn Cluster.settled_ledgers(self) -> List<Ledger> {
       every books in result { books.log.has(:report(report)) }
     }
   }
+
+  claim every books in result { are_fees_settled(books) }
 
   claim every a in result {
     every b in result {

@@ -57,6 +57,13 @@ pub spec fn may_be_reversed(books: Ledger, trip: Undock) -> Bool {
     and books.has_return_for(trip)
 }
 
+// Says that each trip with no return is charged, and each charged trip with one is reversed.
+pub spec fn are_fees_settled(books: Ledger) -> Bool {
+  every trip: Undock {
+    not may_be_charged(books, trip) and not may_be_reversed(books, trip)
+  }
+}
+
 // Says that the spec calls for this entry, and that it hasn't been made.
 pub spec fn is_owed(entry: Entry, books: Ledger, deadline: Duration, now: Moment) -> Bool {
   match entry {

@@ -1,6 +1,6 @@
 // One simulated node: a disk that outlasts crashes, and a program that doesn't. A step's saves are
 // made here, before its sends are given to anyone.
-import ./fees { Policy }
+import ./fees { Policy, are_fees_settled }
 import ./ledger { Fact, Ledger, is_replayable }
 import ./program { Input, Program, has_ack, is_reply }
 import ./protocol {
@@ -130,6 +130,7 @@ pub fn Machine.next_wake(self) -> Moment? {
 pub fn Machine.ledger(self) -> Ledger? {
   claim (result is not none) == (@is_up() and @id < @reconcilers)
   claim if result is some(books) { books.log == @log() and books.accounts.fee == @policy.fee }
+  claim if result is some(books) and @next_wake() is none { are_fees_settled(books) }
 
   if @program is some(:reconciler(running)) { running.ledger } else { none }
 }

@@ -1,5 +1,5 @@
 // What a node runs, which is either a station's rules or a reconciler's.
-import ./fees { Policy }
+import ./fees { Policy, are_fees_settled }
 import ./ledger { Fact, is_replayable }
 import ./protocol {
   Envelope, Message, NodeId, ReconcilerCount, Record, Step, facts_in, facts_in_join, facts_in_saves,
@@ -159,6 +159,8 @@ pub fn Program.next_wake(self) -> Moment? {
       if @acked_by(peer) is some(upto) { upto >= @log().size }
     }
   }
+
+  claim if result is none and self is :reconciler(running) { are_fees_settled(running.ledger) }
 
   match self {
     :station(running) => running.next_wake()

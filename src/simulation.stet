@@ -2,7 +2,7 @@
 // chance comes from the seed, so a run can be repeated exactly.
 import random
 import ./cluster { Cluster }
-import ./fees { Policy }
+import ./fees { Policy, are_fees_settled }
 import ./ledger { Ledger, same_facts_give_same_balances, same_facts_give_same_trips }
 import ./network { Conditions, Network }
 import ./program { Input }
@@ -104,6 +104,9 @@ pub fn run(scenario: Scenario, setup: Setup, watch: fn(Moment, Happening)) -> Li
         and (ride.back is not some(back) or books.log.has(:report(:returned(back))))
     }
   }
+
+  // Nobody is left paying for a trip that has its return, and no trip without one goes uncharged.
+  claim every books in result { are_fees_settled(books) }
 
   // The reconcilers agree.
   claim every books in result { books.trips() == result[0].trips() }
