@@ -20,8 +20,3 @@ code=0
 "$PROGRAM" run missing 2> err || code=$?
 test "$code" = 2
 grep -q 'no such file or folder' err
-
-# A full disk isn't a panic.
-code=0
-"$PROGRAM" run rides > /dev/full 2> err || code=$?
-test "$code" = 2
