@@ -12,6 +12,9 @@
   don't overlap, but that trip's return is still missing and its fee still falls due.
 - **Is a fee charged again if a wrong pairing reversed it?** No. Any later return of the bicycle
   shows that it did come back, and a second fee would need a second reversal.
+- **Does a run have to fit in memory with several options near their limits?** No. A sender resends
+  at least every 5 minutes, so a delay of hours keeps many copies of each batch in flight between each
+  pair of reconcilers. A longer wait would cost less, but would hold returns up after an outage.
 
 ## Rules that must always hold
 1. No two riders have the same bicycle at the same time: its trips never overlap.

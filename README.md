@@ -28,8 +28,10 @@ start, and a node is a station that some ride names, or a reconciler: r1, r2 and
     cut r1 r2 1:00 4:00                   # no message gets between these two
     crash r3 2:00 2:30                    # it stops, and restarts from its disk
 
-With three reconcilers, 100,000 rides take about 5 seconds and 650 MB, and a million about 95
-seconds and 9 GB.
+With three reconcilers, 100,000 rides take 7 to 10 seconds and 650 MB, and a million about three
+minutes and 9.5 GB. Every resend and restart is simulated, so long faults, long delays and many
+crashes add to that. A reconciler that's down for a thousand years takes a minute, and 30 rides with
+`--reconcilers 100 --delay 24h` take about as long, and 6.5 GB.
 
 ## How the nodes agree
 There's no leader. A reconciler keeps a log of facts: reports, charges and reversals. It saves each
@@ -77,12 +79,12 @@ with a crash between any two saves or sends:
   it then is only audited and tested.
 
 **Audited on every run,** against the real rides, and tested with random rides, faults and seeds:
-- No fee is early, repeated or charged by a reconciler that has the return, and none is reversed while
-  the bicycle is still out.
+- No fee is early or repeated, and none is reversed while the bicycle is still out. The first
+  reconciler to save a fee doesn't have the return. The rest may be copying it, so that's not asked of them.
 - No fee or reversal is late or skipped. At the end of each instant, a reconciler that's up has saved
   all those that its own saved reports call for.
 - Once the network settles, every reconciler has the real trips and no others, the right balances and
   the same charges and reversals.
 
 **Only tested:** replay, reading scenarios and options, that the simulator's faults happen as
-described, the audit itself, and how trips, balances and traces are printed.
+described, the audit itself, exit codes, speed, and how trips, balances and traces are printed.
