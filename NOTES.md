@@ -1,36 +1,47 @@
 # Notes
 
 ## Open questions about the spec
-- **Do rides cost anything?** The spec names one charge, the missing-return fee. So there are no
-  fares, and a balance is the fees that were charged and haven't been reversed.
-- **Who has to know of a return by the deadline?** Each reconciler goes by what it knows, and waits
-  for no other. One that's cut off, or just restarted, may charge for a ride whose return another
-  already has. That fee is reversed when they next talk.
-- **Is the fee reversed if the rider really was late?** Yes. The spec reverses it when the missing
-  return arrives, whatever time the return shows.
-- **Does the next rider's undock count as a return?** No. It ends the earlier trip, so that the two
-  don't overlap, but that trip's return is still missing and its fee still falls due.
-- **Is a fee charged again if a wrong pairing reversed it?** No. Any later return of the bicycle
-  shows that it did come back, and a second fee would need a second reversal.
-- **Does a run have to fit in memory with several options near their limits?** No. A sender resends
-  at least every 5 minutes, so a delay of hours keeps many copies of each batch in flight between each
-  pair of reconcilers. A longer wait would cost less, but would hold returns up after an outage.
+- **Which nodes does a held fee need, for its 30 minutes to count?** A reconciler that has the undock,
+  and either every station or more than half of the reconcilers. So the 30 minutes don't start while
+  the undock is only at its station, or at reconcilers that are down.
+- **When are nodes in touch?** When messages can get between them, directly or by way of reconcilers
+  that are up. A station passes nothing on.
+- **Is the hold's last instant part of it?** Yes, as the deadline's is part of the ride. Word for the
+  second ground has to be given after that instant, so with `--hold 0s` every fee is `after`.
 
 ## Rules that must always hold
 1. No two riders have the same bicycle at the same time: its trips never overlap.
 2. My trip ends up with my own return, however late, often or out of order the reports come.
 3. I'm charged only if my deadline has passed with no return known, and at most once for a trip. A
-   reconciler that's up and has my undock is never late with the fee, or with its reversal.
+   reconciler that's up and has my undock is never late with a reversal, or, without a hold, with the fee.
 4. When my missing return turns up, I get the fee back exactly once. I never get back a fee that I
    wasn't charged.
 5. No report is lost: a station resends it until a reconciler has saved it.
 6. Once the network settles, every reconciler shows the same trips and balances.
 7. The same scenario, options and seed give the same run.
+8. With a hold, a reconciler only decides to charge me on one of two grounds. Either it has word from
+   every station, given after my deadline, that shows that the bicycle wasn't back by then. Or the hold
+   has ended, and it has word given since by more than half of the reconcilers, counting itself, with
+   all that they knew of the bicycle.
+9. With a hold, if I return my bicycle by the deadline, I'm never charged during the hold, whatever is
+   lost, late or down. Nor am I charged afterwards, if more than half of the reconcilers had my return
+   when it ended.
+10. With a hold and no random loss, delay or crashes, a fee is charged within 30 minutes of the moment
+    when a ground can be had, if the nodes that it needs stay up and in touch.
+11. A hold changes no final trip or balance, and every run still ends.
 
 ## Other rules
+- There are no fares. A balance is the fees that were charged and haven't been reversed.
 - The deadline counts from the undock's timestamp. A return that's known at the deadline itself is in
-  time, and the fee is charged a microsecond later. If a reconciler learns of an undock and its return
-  together, there's no fee however long the ride was.
+  time, and the fee is charged, or its hold begins, a microsecond later. If a reconciler learns of an
+  undock and its return together, there's no fee however long the ride was.
+- Without a hold, each reconciler goes by what it knows, and waits for no other. One that's cut off,
+  or just restarted, may charge for a ride whose return another already has, until they next talk.
+- With a hold, a reconciler that learns of the return before it has charged doesn't charge, whatever
+  time the return shows. It still copies a peer's fee, and then reverses it.
+- A fee is reversed when the return arrives, even if the rider really was late. If a wrong pairing
+  reversed it, it isn't charged again.
+- The next rider's undock ends a trip, but isn't its return, so its fee still falls due.
 - Facts may reach a reconciler in any order. A fee also tells it of the trip's undock, and a reversal
   of the fee.
 - Every reconciler has the same deadline and fee for the whole run, and all clocks agree.
@@ -49,5 +60,7 @@
   lines only changes how chance falls, as another seed would.
 - A random crash lasts up to 35 minutes, and may stop a node between any two of its saves and sends.
   Crashes that overlap or meet on one node count as one.
-- The limits are 100 reconcilers, a fee of 1,000,000, a delay of 24 hours, 8,760,000 hours for a time
-  or the deadline, and a million for `--crashes` and each of `generate`'s counts.
+- The limits are 100 reconcilers, a fee of 1,000,000, a delay of 24 hours, 8,760,000 hours for a time,
+  the deadline or the hold, and a million for `--crashes` and each of `generate`'s counts.
+- A run needn't fit in memory with several options near their limits. A delay of hours keeps many
+  copies of each message in flight.
