@@ -12,11 +12,13 @@ import ./scenario { Mistake, Scenario }
 import ./simulation { Setup }
 import ./summary
 import ./tracing { Detail }
-import ./trial { Counts }
+import ./trial { Counts, Outcome }
 
 // Simulates bike-share stations and the reconcilers that turn their reports into trips and fees.
 type Command =
   | run(file: cli.FileOrDash, Options, Tracing)  // run a scenario, and print its trips and balances
+  // run a scenario, and print each trip that was ever charged
+  | fees(file: cli.FileOrDash, Options, Tracing)
   // run a scenario with many seeds, to look for a broken rule
   | sweep(file: cli.FileOrDash, Options, Sweep)
   | generate(City)  // print a random scenario
@@ -64,6 +66,18 @@ fn read_scenario(file: cli.FileOrDash, reconcilers: ReconcilerCount) -> Scenario
 }
 
 fn run(plan: Scenario, options: Options, trace: Detail?) -> Bool {
+  outcome = traced_run(plan, options, trace)
+  Console.print(summary.of_run(outcome))
+  outcome.violations.is_empty()
+}
+
+fn list_fees(plan: Scenario, options: Options, trace: Detail?) -> Bool {
+  outcome = traced_run(plan, options, trace)
+  Console.print(summary.of_fees(outcome, options.setup().policy))
+  outcome.violations.is_empty()
+}
+
+fn traced_run(plan: Scenario, options: Options, trace: Detail?) -> Outcome {
   names = plan.nodes.keys()
   outcome = trial.run(plan, options.setup(), (now, happening) => {
     if trace is some(detail) and tracing.line(now, happening, detail, names) is some(line) {
@@ -72,8 +86,7 @@ fn run(plan: Scenario, options: Options, trace: Detail?) -> Bool {
   })
 
   if trace is not none { Console.print("") }
-  Console.print(summary.of_run(outcome))
-  outcome.violations.is_empty()
+  outcome
 }
 
 fn sweep(plan: Scenario, options: Options, runs: RunCount) -> Bool {
@@ -98,6 +111,8 @@ fn perform(command: Command) -> Bool {
   rules_held = match command {
     :run(file, options, shown) =>
       run(read_scenario(file, options.reconcilers), options, shown.trace)
+    :fees(file, options, shown) =>
+      list_fees(read_scenario(file, options.reconcilers), options, shown.trace)
     :sweep(file, options, many) =>
       sweep(read_scenario(file, options.reconcilers), options, many.runs)
     :generate(city) => {

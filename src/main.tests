@@ -143,6 +143,58 @@ test "a sweep makes the same runs as run does with each seed" with scenarios {
   })
 }
 
+// What `fees` prints when every rule holds.
+fn fee_report(lines: Str) -> CommandResult {
+  CommandResult { exit_code: 0, stdout: "{lines}\nEvery reconciler agrees, and every rule held.\n" }
+}
+
+const day_with_r2_down = """
+  ride ann b1 harbor 0:00 market 0:20
+  ride bob b2 harbor 0:05 market 4:30
+  ride cy b3 market 0:10
+  crash r2 0:15 5:00
+  """
+
+test "fees lists each trip that was ever charged" with scenarios {
+  with_tool(() => {
+    expect run_command("fees - {perfect_network}", input: day_with_r2_down) == fee_report("""
+      bike  rider  undocked  returned  ride     hold
+      b1    ann     0:00:00   0:20:00  in-time  -
+      b2    bob     0:05:00   4:30:00  late     -
+      b3    cy      0:10:00         -  lost     -
+
+      Fees: 3 (1 lost, 1 late, 1 in time).
+      """)
+  })
+}
+
+test "fees calls a return at the deadline itself in time" with scenarios {
+  input = """
+    ride ann b1 harbor 0:00 market 2:00
+    ride bob b2 harbor 0:00 market 2:00:01
+    ride cy b3 harbor 0:00 harbor 0:10
+    offline market 1:00 3:00
+    """
+
+  with_tool(() => {
+    expect run_command("fees - {perfect_network}", input: input) == fee_report("""
+      bike  rider  undocked  returned  ride     hold
+      b1    ann     0:00:00   2:00:00  in-time  -
+      b2    bob     0:00:00   2:00:01  late     -
+
+      Fees: 2 (0 lost, 1 late, 1 in time).
+      """)
+  })
+}
+
+test "fees traces the same run as run does" with scenarios {
+  with_tool(() => {
+    arguments = "late-return.txt --seed 9 --trace all"
+    trace = run_command("run {arguments}").stdout.cut_text("\n\n").0
+    expect run_command("fees {arguments}").stdout.starts_with("{trace}\n\nbike  rider  undocked")
+  })
+}
+
 // No scenario file can say that Bob takes a bicycle that Ann never returns. It's a way to make a
 // run that breaks rules, since Bob's return reverses Ann's fee.
 fn impossible_scenario() -> Scenario {
@@ -151,10 +203,11 @@ fn impossible_scenario() -> Scenario {
   plan
 }
 
-test "run and sweep report what the audit finds, during the run and at its end" {
+test "run, fees and sweep report what the audit finds, during the run and at its end" {
   options = Options { loss: 0, crashes: 0 }
   expect not each(
     run(impossible_scenario(), options, none),
+    list_fees(impossible_scenario(), options, none),
     sweep(impossible_scenario(), options, 3),
   )
   printed = Console.print.calls.map(call => call.args.t).join("\n")

@@ -2,6 +2,7 @@
 import unicode
 import ./accounts { Accounts, FeeStatus }
 import ./audit { Violation }
+import ./fees { Policy }
 import ./run_time
 import ./scenario { reconciler_name }
 import ./timeline { Trip }
@@ -18,6 +19,42 @@ pub fn of_run(outcome: Outcome) -> Text {
   ]
 
   sections.join("\n")
+}
+
+// Lists each trip that was ever charged, even if its fee was reversed.
+pub fn of_fees(outcome: Outcome, policy: Policy) -> Text {
+  books = outcome.ledgers[0]
+  charged = books.trips().filter(trip => books.accounts.status(trip.start) != :uncharged)
+  var rows: List<List<Text>> = [["bike", "rider", "undocked", "returned", "ride", "hold"]]
+  for trip in charged {
+    start = trip.start
+    rows.push([
+      start.bike,
+      start.rider,
+      run_time.format(start.at),
+      if trip.ending is :returned(back) { run_time.format(back.at) } else { "-" },
+      ride_kind(trip, policy.deadline).cell,
+      "-",
+    ])
+  }
+
+  counts = RideKind.all.map(kind => {
+    "{charged.count(trip => ride_kind(trip, policy.deadline) == kind)} {kind.label}"
+  })
+
+  fee_table = unicode.format_table(rows, [:left, :left, :right, :right])
+  "{fee_table}\nFees: {charged.size} ({counts.join(", ")}).\n{verdict(outcome.violations)}"
+}
+
+table RideKind | cell: Str | label: Str {
+  lost         | "lost"    | "lost"
+  late         | "late"    | "late"
+  in_time      | "in-time" | "in time"
+}
+
+fn ride_kind(trip: Trip, deadline: Duration) -> RideKind {
+  :returned(back) = trip.ending else return :lost
+  if back.at > trip.start.at + deadline { :late } else { :in_time }
 }
 
 pub fn of_clean_sweep(runs: Int, totals: Counts) -> Text {

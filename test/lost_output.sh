@@ -17,7 +17,7 @@ true < pipe &
 exec 3> pipe
 wait
 
-for command in 'generate' 'run city' 'run city --trace all' 'sweep city --runs 1'; do
+for command in 'generate' 'run city' 'run city --trace all' 'fees city' 'sweep city --runs 1'; do
   "$PROGRAM" $command >&3 2> err
   check "$command, to a closed pipe" "$?$(cat err)" 141
 
