@@ -62,6 +62,7 @@ pub spec fn Cluster.is_truthful(self, from: NodeId, to: NodeId, message: Message
     :ack(upto) => has_reached(@machines, @reconcilers, to, from, upto)
     :batch(batch) => has_reached(@machines, @reconcilers, from, to, batch.upto - batch.facts.size)
       and batch.is_part_of(@machines[from].log(), batch.upto - batch.facts.size)
+    :ask(_) | :word(_) => true
   }
 }
 

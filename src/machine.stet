@@ -47,6 +47,7 @@ pub spec fn Machine.may_send(self, envelope: Envelope, input: Input) -> Bool {
       and batch.is_part_of(@log(), batch.upto - batch.facts.size)
       and @is_spared(envelope.to, batch.upto - batch.facts.size)
     :ack(upto) => @id < @reconcilers and is_reply(envelope.to, upto, input, @log())
+    :ask(_) | :word(_) => true
   }
 }
 

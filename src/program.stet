@@ -112,6 +112,7 @@ pub fn Program.handle(edit self, input: Input, now: Moment) -> Step {
     match envelope.message {
       :batch(batch) => @acked_by(envelope.to) is some(acked) and batch.is_part_of(@log(), acked)
       :ack(upto) => self is :reconciler(_) and is_reply(envelope.to, upto, input, @log())
+      :ask(_) | :word(_) => true
     }
   }
 
@@ -123,7 +124,8 @@ pub fn Program.handle(edit self, input: Input, now: Moment) -> Step {
     :station(running) => match input {
       :start | :wake => running.wake(now)
       :message(from, :ack(upto)) => running.receive_ack(from, upto, now)
-      :message(_, :batch(_)) => panic("nobody sends facts to a station")
+      :message(from, :ask(known)) => running.answer(from, known, now)
+      :message(_, :batch(_) | :word(_)) => panic("nobody sends facts to a station")
       :docked(report) => {
         running.load(:fact(:report(report)))
         running.wake(now)
@@ -135,6 +137,8 @@ pub fn Program.handle(edit self, input: Input, now: Moment) -> Step {
         :start | :wake => running.wake(now)
         :message(from, :ack(upto)) => running.receive_ack(from, upto, now)
         :message(from, :batch(batch)) => running.receive_batch(from, batch, now)
+        :message(_, :word(_)) => panic("it has asked for no word")
+        :message(_, :ask(_)) => panic("only stations are asked for word")
         :docked(_) => panic("a reconciler has no docks")
       }
 

@@ -11,7 +11,20 @@ pub type ReconcilerCount = Int where 1 <= it <= 100, "has to be from 1 to 100"
 // The next part of the sender's log, which ends just before the place `upto`.
 pub data Batch { facts: List<Fact>, upto: Size }
 
-pub type Message = batch(Batch) | ack(upto: Size)
+// Says that all that the node knew at this time was in the first `upto` facts of its log.
+pub data Mark { node: NodeId, at: Moment, upto: Size }
+
+// Whoever takes in these facts then has all that each mark speaks of, and so has word from its
+// node.
+pub data Word { facts: List<Fact>, marks: List<Mark> }
+
+// `ask` and `word` are only sent about fees that are held.
+pub type Message =
+  | batch(Batch)
+  | ack(upto: Size)
+  | ask(known: Size)  // Asks a station for word. The asker has this much of its log already.
+  | word(Word)
+
 pub data Envelope { to: NodeId, message: Message }
 
 // A node's disk is a list of these. It has nothing else after a crash.

@@ -1,14 +1,17 @@
 // A station's rules. It saves each report and resends it until some reconciler has acknowledged it.
+// It also gives word to any reconciler that asks.
 import ./ledger { Fact }
-import ./protocol { Envelope, Feed, NodeId, ReconcilerCount, Record, Step, facts_in }
+import ./protocol { Envelope, Feed, Mark, NodeId, ReconcilerCount, Record, Step, Word, facts_in }
 
 pub type Station {
+  pub readonly id: NodeId,
   pub readonly log: List<Fact>,
   pub readonly feed: Feed,
   pub readonly reconcilers: ReconcilerCount,
   target: NodeId,  // The reconciler that it's talking to.
 }
   claim @target < @reconcilers
+  claim every method { @id == old @id }
 
 // Says that the step sends reconcilers what isn't acknowledged, and sends nothing else.
 pub spec fn Station.sends_rightly(self, step: Step) -> Bool {
@@ -26,13 +29,13 @@ pub spec fn Station.keeps_trying(self) -> Bool {
 
 // Starts a station from its disk, which is empty the first time. Call `wake` next.
 pub fn Station.start(id: NodeId, reconcilers: ReconcilerCount, saved: [Record]) -> Station {
-  claim result.log == facts_in(saved) and result.reconcilers == reconcilers
+  claim result.id == id and result.log == facts_in(saved) and result.reconcilers == reconcilers
 
   // It only skips what it has saved an ack for.
   claim result.feed.acked == 0
     or saved.any(record => record is :acked(_, upto) and upto == result.feed.acked)
 
-  var station = Station { log: [], feed: Feed.new(), reconcilers, target: id % reconcilers }
+  var station = Station { id, log: [], feed: Feed.new(), reconcilers, target: id % reconcilers }
   for record in saved { station.load(record) }
   station
 }
@@ -78,6 +81,13 @@ pub fn Station.wake(edit self, now: Moment) -> Step {
   batch = @feed.next_batch(@log, now) else return Step {}
   if is_resend { @target = (@target + 1) % @reconcilers }
   Step { sends: [Envelope { to: @target, message: :batch(batch) }] }
+}
+
+// The word has even the reports that were acknowledged, since the reconciler that saved one may be
+// down or cut off. It isn't resent: a reconciler asks for as long as it needs to.
+pub fn Station.answer(self, asker: NodeId, known: Size, now: Moment) -> Step {
+  word = Word { facts: copy @log[known..], marks: [Mark { node: @id, at: now, upto: @log.size }] }
+  Step { sends: [Envelope { to: asker, message: :word(word) }] }
 }
 
 pub fn Station.next_wake(self) -> Moment? { @feed.resend_at }

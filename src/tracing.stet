@@ -66,10 +66,15 @@ fn rebuild_text(rebuild: Rebuild) -> Text {
 
 fn message_text(message: Message) -> Text {
   match message {
-    :batch(batch) => "{batch.facts.size.with_noun("fact", "facts")} up to {batch.upto}"
+    :batch(batch) => "{facts_text(batch.facts)} up to {batch.upto}"
     :ack(upto) => "an ack up to {upto}"
+    :ask(known) => "a request for word, and any facts after {known}"
+    :word(word) =>
+      "{facts_text(word.facts)} with the word of {word.marks.size.with_noun("node", "nodes")}"
   }
 }
+
+fn facts_text(facts: [Fact]) -> Text { facts.size.with_noun("fact", "facts") }
 
 table fate_text(copies: Int) -> Str {
   0    => " (lost)"
