@@ -10,6 +10,9 @@ pub data Policy { deadline: Duration, fee: Fee }
 // The smallest step of the clock.
 pub const tick = 1us
 
+// No Moment comes before this one.
+pub const earliest = Moment.epoch() - Duration.from_ms(Int.max_value())
+
 pub type Decision = post(Entry) | look_again(Moment) | leave
 
 pub fn decide(trip: Trip, status: FeeStatus, deadline: Duration, now: Moment) -> Decision {

@@ -2,7 +2,9 @@
 // they call for, and passes its whole log on to every peer. There's no leader, and it waits for
 // nobody.
 import ./accounts { Entry }
-import ./fees { Policy, decide, is_called_for, is_owed, may_be_charged, may_be_reversed, tick }
+import ./fees {
+  Policy, decide, earliest, is_called_for, is_owed, may_be_charged, may_be_reversed, tick,
+}
 import ./ledger { Fact, Ledger, can_follow, implies, is_replayable }
 import ./protocol {
   Batch, Envelope, Feed, NodeId, ReconcilerCount, Record, Step, facts_in, replays_in_order,
@@ -28,8 +30,8 @@ type Review { at: Moment, trip: Undock }
 
 fn is_sooner(a: Review, b: Review) -> Bool { a.at < b.at }
 
-// This is the earliest Moment, so a review at this time is done in the very next step.
-const at_once = Moment.epoch() - Duration.from_ms(Int.max_value())
+// A review at this time is done in the very next step.
+const at_once = earliest
 
 // Says that the newer ledger differs only by the entries that the older one owed.
 pub spec fn Reconciler.has_caught_up_from(self, was: Ledger, now: Moment) -> Bool {
