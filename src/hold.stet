@@ -1,0 +1,117 @@
+// The fees that a reconciler is holding, and how it gets word about them. While it holds any, it
+// makes a round every few minutes: it asks the stations that it lacks word from, and tells its
+// peers all the word that it has. It needn't ask a peer. One with the same facts holds the same
+// fees, and makes its own rounds, and one with other facts sends them.
+//
+// None of this is saved. After a restart, the reconciler holds the same fees again and asks anew.
+import ./fees { earliest }
+import ./grounds { Ground, Heard }
+import ./protocol { Envelope, Mark }
+import ./reports { Undock }
+
+// These two keep a fee within 30 minutes of its ground. Once faults end, peers have the same facts
+// within 5 minutes, and each makes a round within 5 more. Word may then have to pass through 99.
+const time_between_rounds = 5m
+const time_to_gather_news = 10s  // This lets one message to a peer carry many stations' answers.
+
+pub type Hold {
+  pub readonly deadline: Duration,
+  pub readonly length: Duration,
+  pub readonly heard: Heard,
+  pub readonly trips: Set<Undock> = Set(),
+  oldest_first: Heap<Undock> = Heap(),  // This may also have trips that are no longer held.
+  latest_due: Moment = earliest,        // The latest deadline of any trip that it has held.
+  next_round: Moment = earliest,
+  pass_on_at: Moment? = none,  // This is none unless it has news for its peers.
+}
+  claim is_heap(@oldest_first.items(), is_older)
+  claim every trip in @trips { @oldest_first.items().has(trip) }
+  claim every method { @deadline == old @deadline and @length == old @length }
+
+fn is_older(a: Undock, b: Undock) -> Bool { a.at < b.at }
+
+// What's due to be sent. The marks are for every peer.
+pub data Outreach { asks: List<Envelope> = [], marks: List<Mark>? = none }
+
+pub fn Hold.new(deadline: Duration, length: Duration, take heard: Heard) -> Hold {
+  Hold { deadline, length, heard }
+}
+
+fn Hold.end_for(self, trip: Undock) -> Moment { trip.at + @deadline + @length }
+
+pub spec fn Hold.has_ground(self, trip: Undock, now: Moment) -> Bool {
+  @heard.is_from_every_station(trip.at + @deadline)
+    or @heard.is_from_most_reconcilers(trip.at + @deadline + @length, now)
+}
+
+pub fn Hold.ground(self, trip: Undock, now: Moment) -> Ground? {
+  claim (result is not none) == @has_ground(trip, now)
+
+  @heard.ground(trip.at + @deadline, @end_for(trip), now)
+}
+
+// Returns false if the trip's fee is held already.
+pub fn Hold.begin(edit self, trip: Undock) -> Bool {
+  if not @trips.add(trip) { return false }
+  @oldest_first.push(trip, is_older)
+  @latest_due = max(@latest_due, trip.at + @deadline)
+  true
+}
+
+pub fn Hold.end(edit self, trip: Undock) { @trips.swap_remove(trip) }
+
+// Call this once the ledger has the facts that came with the marks.
+pub fn Hold.hear(edit self, marks: [Mark], now: Moment) {
+  for mark in marks {
+    if @heard.note(mark) and @pass_on_at is none { @pass_on_at = now + time_to_gather_news }
+  }
+}
+
+// Stops holding the fees that it has a ground for, and returns their trips.
+pub fn Hold.release(edit self, now: Moment) -> List<Undock> {
+  claim every trip in @trips { not @has_ground(trip, now) }
+  claim every trip in old @trips { @trips.has(trip) or result.has(trip) }
+  claim every trip in @trips { (old @trips).has(trip) }
+  claim every trip in result { (old @trips).has(trip) }
+
+  // A ground for a trip is a ground for any older one.
+  var released = List<Undock>()
+  while @oldest_first.peek() is some(oldest)
+      and (not @trips.has(oldest) or @ground(oldest, now) is not none) {
+    trip = @oldest_first.pop(is_older) else panic("there's an oldest trip")
+    if @trips.swap_remove(trip) { released.push(trip) }
+  }
+
+  released
+}
+
+// `log_size` is the size of the reconciler's own log, for when it gives its own word.
+pub fn Hold.reach_out(edit self, log_size: Size, now: Moment) -> Outreach {
+  has_news = @pass_on_at is some(due) and due <= now
+  if has_news { @pass_on_at = none }
+  if @trips.is_empty() { return Outreach {} }
+  if now < @next_round {
+    return Outreach { marks: if has_news { @heard.spoken() } else { none } }
+  }
+
+  @next_round = now + time_between_rounds
+
+  // Its own word is of no use until a hold has ended. It's only renewed in a round, or peers would
+  // never run out of news for each other.
+  if @oldest_first.peek() is some(oldest) and now > @end_for(oldest) {
+    @heard.note(Mark { node: @heard.id, at: now, upto: log_size })
+  }
+
+  asks = @heard.silent_stations(@latest_due)
+    .map(station => Envelope { to: station, message: :ask(@heard.marks[station].upto) })
+
+  marks = @heard.spoken()
+  Outreach { asks, marks: if marks.is_empty() { none } else { marks } }
+}
+
+pub fn Hold.next_wake(self) -> Moment? {
+  claim (result is none) == @trips.is_empty()
+
+  if @trips.is_empty() { return none }
+  min(@next_round, @pass_on_at else @next_round)
+}
