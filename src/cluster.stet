@@ -81,7 +81,7 @@ pub fn Cluster.new(size: Size, reconcilers: ReconcilerCount, policy: Policy) -> 
   Cluster {
     reconcilers,
     policy,
-    machines: List.filled_by(size, id => Machine.new(id, reconcilers, policy)),
+    machines: List.filled_by(size, id => Machine.new(id, reconcilers, size - reconcilers, policy)),
   }
 }
 

@@ -4,8 +4,9 @@ import ./ledger { Ledger }
 import ./reports { Undock }
 import ./timeline { Trip }
 
-// Every reconciler is given the same policy. The deadline counts from the undock.
-pub data Policy { deadline: Duration, fee: Fee }
+// Every reconciler is given the same policy. The deadline counts from the undock, and any hold from
+// the deadline.
+pub data Policy { deadline: Duration, fee: Fee, hold: Duration? = none }
 
 // The smallest step of the clock.
 pub const tick = 1us

@@ -4,7 +4,7 @@
 // fees, and makes its own rounds, and one with other facts sends them.
 //
 // None of this is saved. After a restart, the reconciler holds the same fees again and asks anew.
-import ./fees { earliest }
+import ./fees { Decision, earliest }
 import ./grounds { Ground, Heard }
 import ./protocol { Envelope, Mark }
 import ./reports { Undock }
@@ -30,6 +30,8 @@ pub type Hold {
 
 fn is_older(a: Undock, b: Undock) -> Bool { a.at < b.at }
 
+pub type Notice = holds(Undock) | charges(Undock, Ground)
+
 // What's due to be sent. The marks are for every peer.
 pub data Outreach { asks: List<Envelope> = [], marks: List<Mark>? = none }
 
@@ -44,21 +46,42 @@ pub spec fn Hold.has_ground(self, trip: Undock, now: Moment) -> Bool {
     or @heard.is_from_most_reconcilers(trip.at + @deadline + @length, now)
 }
 
-pub fn Hold.ground(self, trip: Undock, now: Moment) -> Ground? {
+fn Hold.ground(self, trip: Undock, now: Moment) -> Ground? {
   claim (result is not none) == @has_ground(trip, now)
 
   @heard.ground(trip.at + @deadline, @end_for(trip), now)
 }
 
+// Takes what would be done about a trip if there were no hold, and returns what to do instead.
+pub fn Hold.vet(
+  edit self,
+  trip: Undock,
+  decision: Decision,
+  now: Moment,
+  edit notices: List<Notice>,
+) -> Decision {
+  if decision is :post(:charge(_)) {
+    ground = @ground(trip, now) else {
+      if @begin(trip) { notices.push(:holds(trip)) }
+      return :leave
+    }
+
+    notices.push(:charges(trip, ground))
+  }
+
+  @end(trip)
+  decision
+}
+
 // Returns false if the trip's fee is held already.
-pub fn Hold.begin(edit self, trip: Undock) -> Bool {
+fn Hold.begin(edit self, trip: Undock) -> Bool {
   if not @trips.add(trip) { return false }
   @oldest_first.push(trip, is_older)
   @latest_due = max(@latest_due, trip.at + @deadline)
   true
 }
 
-pub fn Hold.end(edit self, trip: Undock) { @trips.swap_remove(trip) }
+fn Hold.end(edit self, trip: Undock) { @trips.swap_remove(trip) }
 
 // Call this once the ledger has the facts that came with the marks.
 pub fn Hold.hear(edit self, marks: [Mark], now: Moment) {

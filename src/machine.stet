@@ -10,12 +10,16 @@ import ./protocol {
 pub type Machine {
   pub readonly id: NodeId,
   pub readonly reconcilers: ReconcilerCount,
+  pub readonly stations: Size,
   pub readonly policy: Policy,
   pub readonly disk: List<Record>,
   program: Program?,  // This is none while it's down.
 }
   claim every method {
-    @id == old @id and @reconcilers == old @reconcilers and @policy == old @policy
+    @id == old @id
+      and @reconcilers == old @reconcilers
+      and @stations == old @stations
+      and @policy == old @policy
   }
   claim if @id < @reconcilers { is_replayable(facts_in(@disk)) }
 
@@ -51,11 +55,16 @@ pub spec fn Machine.may_send(self, envelope: Envelope, input: Input) -> Bool {
   }
 }
 
-pub fn Machine.new(id: NodeId, reconcilers: ReconcilerCount, policy: Policy) -> Machine {
+pub fn Machine.new(
+  id: NodeId,
+  reconcilers: ReconcilerCount,
+  stations: Size,
+  policy: Policy,
+) -> Machine {
   claim result.id == id and result.reconcilers == reconcilers and result.policy == policy
-  claim result.disk.is_empty()
+  claim result.stations == stations and result.disk.is_empty()
 
-  Machine { id, reconcilers, policy, disk: [], program: none }
+  Machine { id, reconcilers, stations, policy, disk: [], program: none }
 }
 
 pub fn Machine.is_up(self) -> Bool { @program is not none }
@@ -93,7 +102,10 @@ pub fn Machine.handle(edit self, input: Input, now: Moment, crash_point: Size? =
     @disk.push(:fact(:report(report)))
   }
 
-  if input is :start { @program = Program.start(@id, @reconcilers, @policy, @disk) }
+  if input is :start {
+    @program = Program.start(@id, @reconcilers, @stations, @policy, @disk)
+  }
+
   edit running = @program else return Step {}
   var step = running.handle(input, now)
   spec after = running

@@ -7,7 +7,7 @@ const policy = Policy { deadline: 1h, fee: 10 }
 const batch = Batch { facts: [:report(:returned(back(1))), :report(:returned(back(2)))], upto: 2 }
 
 test "a crash loses what wasn't saved, and only that" {
-  var machine = Machine.new(0, 1, policy)
+  var machine = Machine.new(0, 1, 1, policy)
   _ = machine.handle(:start, minute(0))
 
   // The step is two saves and then an ack.
@@ -28,7 +28,7 @@ fn batch_of(reports: [Report]) -> Input {
 }
 
 test "a trip that's rebuilt just before a crash is still shown" {
-  var machine = Machine.new(0, 1, policy)
+  var machine = Machine.new(0, 1, 1, policy)
   _ = machine.handle(:start, minute(0))
   _ = machine.handle(batch_of([:undocked(undock("ann", 0)), :returned(back(30))]), minute(30))
 
@@ -56,7 +56,7 @@ fn wrong_pairings(edit books: Ledger, saves: [Record]) -> List<(Trip, Return)> {
 test "a step shows just the rebuilds that its saves made, wherever it crashes" (
   steps: List<(List<Sample>, u8?)>,
 ) {
-  var machine = Machine.new(0, 1, policy), books = Ledger.new(policy.fee)
+  var machine = Machine.new(0, 1, 1, policy), books = Ledger.new(policy.fee)
   for (samples, crash_point) in steps {
     _ = machine.handle(:start, minute(8))
     input = batch_of(samples.map(sample => sample.report()))
@@ -67,16 +67,26 @@ test "a step shows just the rebuilds that its saves made, wherever it crashes" (
 }
 
 test "a crash waits for a step that does something" {
-  var machine = Machine.new(0, 1, policy)
+  var machine = Machine.new(0, 1, 1, policy)
   _ = machine.handle(:start, minute(0), crash_point: 0)
   expect machine.is_up()
 }
 
 test "a report from while the station was down is sent when it restarts" {
-  var machine = Machine.new(1, 1, policy)
+  var machine = Machine.new(1, 1, 1, policy)
   expect machine.handle(:docked(:returned(back(1))), minute(1)) == Step {}
   expect machine.handle(:wake, minute(1)) == Step {}
 
   expect machine.handle(:start, minute(2)).sends.map(envelope => envelope.message)
     == [:batch(Batch { facts: [:report(:returned(back(1)))], upto: 1 })]
+}
+
+test "a step only shows a charge that it saved" {
+  var machine = Machine.new(0, 1, 1, Policy { ..policy, hold: 0s })
+  _ = machine.handle(:start, minute(0))
+
+  // It saves the undock and then the fee.
+  done = each(1, 2)
+  step = machine.handle(batch_of([:undocked(undock("ann", 0))]), minute(70), crash_point: done)
+  expect step.notices.size == done - 1
 }

@@ -63,6 +63,7 @@ pub spec fn has_ack(disk: [Record], is_station: Bool, peer: NodeId, upto: Int) -
 pub fn Program.start(
   id: NodeId,
   reconcilers: ReconcilerCount,
+  stations: Size,
   policy: Policy,
   disk: [Record],
 ) -> Program {
@@ -73,7 +74,7 @@ pub fn Program.start(
   }
 
   if id < reconcilers {
-    :reconciler(Reconciler.start(id, reconcilers, policy, disk))
+    :reconciler(Reconciler.start(id, reconcilers, stations, policy, disk))
   } else {
     :station(Station.start(id, reconcilers, disk))
   }
@@ -137,7 +138,7 @@ pub fn Program.handle(edit self, input: Input, now: Moment) -> Step {
         :start | :wake => running.wake(now)
         :message(from, :ack(upto)) => running.receive_ack(from, upto, now)
         :message(from, :batch(batch)) => running.receive_batch(from, batch, now)
-        :message(_, :word(_)) => panic("it has asked for no word")
+        :message(_, :word(word)) => running.receive_word(word, now)
         :message(_, :ask(_)) => panic("only stations are asked for word")
         :docked(_) => panic("a reconciler has no docks")
       }

@@ -1,5 +1,6 @@
 // What nodes say to each other, and what they save. Stations and reconcilers pass on what they know
 // in the same way: each has a log, and resends the part that hasn't been acknowledged.
+import ./hold { Notice }
 import ./ledger { Fact, can_follow, is_replayable }
 import ./timeline { Rebuild }
 
@@ -68,10 +69,14 @@ pub spec fn Batch.is_part_of(self, log: [Fact], from: Int) -> Bool {
 pub data Step {
   saves: List<Record> = [],
   sends: List<Envelope> = [],
-  rebuilds: List<Rebuild> = [],  // These are only for showing what happened.
+
+  // These are only for showing what happened.
+  rebuilds: List<Rebuild> = [],
+  notices: List<Notice> = [],
 }
 
-// Keeps only this many of its saves and sends, as a crash would, and the rebuilds that it saved.
+// Keeps only this many of its saves and sends, as a crash would, and shows no rebuild or charge
+// that it didn't save.
 pub fn Step.cut_short(edit self, done: Size) {
   claim @saves.is_prefix_of(old @saves) and @sends.is_prefix_of(old @sends)
   claim @sends.is_empty() or @saves == old @saves
@@ -80,6 +85,9 @@ pub fn Step.cut_short(edit self, done: Size) {
   @sends.truncate(max(done - @saves.size, 0))
   @saves.truncate(done)
   @rebuilds.retain(rebuild => @saves.has(:fact(:report(rebuild.late_report))))
+  @notices.retain(
+    notice => notice is not :charges(trip, _) or @saves.has(:fact(:entry(:charge(trip))))
+  )
 }
 
 const max_batch_size = 256
@@ -123,6 +131,13 @@ pub fn Feed.next_batch(edit self, log: [Fact], now: Moment) -> Batch? {
   @resend_at = now + @wait
   upto = min(@acked + max_batch_size, log.size)
   Batch { facts: copy log[@acked..upto], upto }
+}
+
+// Returns the marks with all of the log that the receiver may lack. If that's more than a batch,
+// this returns none, and the word has to wait for the batches to catch up.
+pub fn Feed.word(self, log: [Fact], marks: [Mark]) -> Word? {
+  if log.size - @acked > max_batch_size { return none }
+  Word { facts: copy log[@acked..], marks }
 }
 
 // Returns false for an ack that's late or repeated.

@@ -1,13 +1,15 @@
 // A reconciler's rules. It learns facts from stations and peers, posts the fees and reversals that
-// they call for, and passes its whole log on to every peer. There's no leader, and it waits for
-// nobody.
+// they call for, and passes its whole log on to every peer. There's no leader. Without a hold
+// it waits for nobody, and with one it only waits to charge a fee.
 import ./accounts { Entry }
 import ./fees {
   Policy, decide, earliest, is_called_for, is_owed, may_be_charged, may_be_reversed, tick,
 }
+import ./grounds { Heard }
+import ./hold { Hold, Notice }
 import ./ledger { Fact, Ledger, can_follow, implies, is_replayable }
 import ./protocol {
-  Batch, Envelope, Feed, NodeId, ReconcilerCount, Record, Step, facts_in, replays_in_order,
+  Batch, Envelope, Feed, NodeId, ReconcilerCount, Record, Step, Word, facts_in, replays_in_order,
 }
 import ./reports { Undock }
 import ./timeline { Rebuild }
@@ -16,6 +18,7 @@ pub type Reconciler {
   pub readonly ledger: Ledger,
   pub readonly deadline: Duration,
   pub readonly feeds: Map<NodeId, Feed>,  // One for each peer.
+  pub readonly hold: Hold?,
   reviews: Heap<Review>,  // These aren't saved, since loading the facts schedules them again.
 }
   claim is_heap(@reviews.items(), is_sooner)
@@ -81,6 +84,7 @@ pub spec fn Reconciler.acked_by(self, node: NodeId) -> Size? { @feeds.get(node)?
 pub fn Reconciler.start(
   id: NodeId,
   reconcilers: ReconcilerCount,
+  stations: Size,
   policy: Policy,
   saved: [Record],
 ) -> Reconciler {
@@ -107,6 +111,9 @@ pub fn Reconciler.start(
     ledger: Ledger.new(policy.fee),
     deadline: policy.deadline,
     feeds,
+    hold: policy.hold.map(
+      length => Hold.new(policy.deadline, length, Heard.new(id, reconcilers, stations))
+    ),
     reviews: Heap(),
   }
 
@@ -158,24 +165,22 @@ pub fn Reconciler.receive_batch(edit self, from: NodeId, batch: Batch, now: Mome
 
   saved_size = @ledger.log.size
 
-  // A return that arrives after its deadline can't get in ahead of the fee, even if the wake for
-  // that fee hasn't come yet.
-  @review_fees(now)
+  // Without a hold, a return that arrives after its deadline can't get in ahead of the fee, even if
+  // the wake for that fee hasn't come yet.
+  if @hold is none { _ = @review_fees(now) }
 
-  spec reviewed = @ledger.log
-  var rebuilds = List<Rebuild>()
-  for at, fact in batch.facts {
-    invariant every earlier in batch.facts[..at] { @ledger.log.has(earlier) }
-    invariant every known in @ledger.log {
-      reviewed.has(known) or batch.facts.any(heard => implies(heard, known))
-    }
-
-    if @learn(fact) is some(rebuild) { rebuilds.push(rebuild) }
-  }
-
+  rebuilds = @learn_all(batch.facts)
   var step = Step { ..@finish_step(saved_size, now), rebuilds }
   step.sends.push(Envelope { to: from, message: :ack(batch.upto) })
   step
+}
+
+pub fn Reconciler.receive_word(edit self, word: Word, now: Moment) -> Step {
+  saved_size = @ledger.log.size
+  rebuilds = @learn_all(word.facts)
+  edit hold = @hold else panic("word is only sent when there's a hold")
+  hold.hear(word.marks, now)
+  Step { ..@finish_step(saved_size, now), rebuilds }
 }
 
 pub fn Reconciler.receive_ack(edit self, from: NodeId, upto: Size, now: Moment) -> Step {
@@ -231,7 +236,27 @@ pub fn Reconciler.next_wake(self) -> Moment? {
 
   var times = @feeds.filter_map((_, feed) => feed.resend_at)
   if @reviews.peek() is some(review) { times.push(review.at) }
+  if @hold is some(hold) and hold.next_wake() is some(at) { times.push(at) }
   times.min()
+}
+
+fn Reconciler.is_holding(self, trip: Undock) -> Bool {
+  @hold is some(hold) and hold.trips.has(trip)
+}
+
+fn Reconciler.learn_all(edit self, facts: [Fact]) -> List<Rebuild> {
+  spec was = @ledger.log
+  var rebuilds = List<Rebuild>()
+  for at, fact in facts {
+    invariant every earlier in facts[..at] { @ledger.log.has(earlier) }
+    invariant every known in @ledger.log {
+      was.has(known) or facts.any(heard => implies(heard, known))
+    }
+
+    if @learn(fact) is some(rebuild) { rebuilds.push(rebuild) }
+  }
+
+  rebuilds
 }
 
 // Adds a fact, and schedules a review of each trip whose fee it could affect. Returns the pairing
@@ -254,9 +279,11 @@ fn Reconciler.learn(edit self, fact: Fact) -> ignorable Rebuild? {
     @reviews.push(Review { at: at_once, trip }, is_sooner)
   }
 
-  // The trip before may have lost its return, or gained one that reverses its fee.
+  // The trip before may have lost its return, or gained one that reverses its fee or ends its hold.
   if preceding is some(before)
-      and (before.is_returned() or @ledger.accounts.status(before.start) == :charged) {
+      and (before.is_returned()
+        or @ledger.accounts.status(before.start) == :charged
+        or @is_holding(before.start)) {
     @reviews.push(Review { at: at_once, trip: before.start }, is_sooner)
   }
 
@@ -298,24 +325,40 @@ fn Reconciler.finish_step(edit self, saved_size: Size, now: Moment) -> Step {
     }
   }
 
-  @review_fees(now)
-  var sends = List<Envelope>()
+  notices = @review_fees(now)
+  var sends = @seek_word(now)
   for peer, edit feed in @feeds {
     if feed.next_batch(@ledger.log, now) is some(batch) {
       sends.push(Envelope { to: peer, message: :batch(batch) })
     }
   }
 
-  Step { saves: @ledger.log[saved_size..].map(fact => Record.fact(fact)), sends }
+  Step { saves: @ledger.log[saved_size..].map(fact => Record.fact(fact)), sends, notices }
 }
 
-fn Reconciler.review_fees(edit self, now: Moment) {
+// Returns the messages that are due about held fees.
+fn Reconciler.seek_word(edit self, now: Moment) -> List<Envelope> {
+  edit hold = @hold else return []
+  outreach = hold.reach_out(@ledger.log.size, now)
+  marks = outreach.marks else return outreach.asks
+  outreach.asks + @feeds.filter_map((peer, feed) => Envelope {
+    to: peer,
+    message: :word(try feed.word(@ledger.log, marks)),
+  })
+}
+
+fn Reconciler.review_fees(edit self, now: Moment) -> List<Notice> {
   claim (old @ledger.log).is_prefix_of(@ledger.log)
   claim @is_up_to_date(now)
   claim @has_caught_up_from(old @ledger, now)
   claim never panics
 
+  if edit @hold is some(hold) {
+    for trip in hold.release(now) { @reviews.push(Review { at: at_once, trip }, is_sooner) }
+  }
+
   spec was = @ledger
+  var notices = List<Notice>()
   while @reviews.peek() is some(next) and next.at <= now {
     // A review is only dropped once its trip needs nothing, or has a later review.
     invariant every start: Undock { is_watched(start, @ledger, @reviews.items(), @deadline) }
@@ -331,7 +374,8 @@ fn Reconciler.review_fees(edit self, now: Moment) {
     spec before = self
     review = @reviews.pop(is_sooner) else panic("there's a review that's due")
     trip = @ledger.trip_from(review.trip) else panic("only known trips are reviewed")
-    decision = decide(trip, @ledger.accounts.status(trip.start), @deadline, now)
+    var decision = decide(trip, @ledger.accounts.status(trip.start), @deadline, now)
+    if edit @hold is some(hold) { decision = hold.vet(trip.start, decision, now, edit notices) }
     prove (@ledger.accounts.status(trip.start) != :uncharged)
       == @ledger.log.has(:entry(:charge(trip.start)))
     prove (@ledger.accounts.status(trip.start) == :reversed)
@@ -366,4 +410,6 @@ fn Reconciler.review_fees(edit self, now: Moment) {
       prove is_watched(start, before.ledger, before.reviews.items(), @deadline)
     }
   }
+
+  notices
 }

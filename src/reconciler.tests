@@ -1,10 +1,11 @@
 import ./helpers { Disorder, back, long_history, minute, undock }
+import ./protocol { Mark }
 
 const policy = Policy { deadline: 1h, fee: 10 }
 const station = 2
 
 fn started(id: NodeId, saved: [Record] = []) -> Reconciler {
-  Reconciler.start(id, 2, policy, saved)
+  Reconciler.start(id, 2, 1, policy, saved)
 }
 
 fn taken(rider: Str, at: Int) -> Fact { :report(:undocked(undock(rider, at))) }
@@ -107,10 +108,79 @@ test "a restart finishes what a crash cut short, and repeats nothing" {
 
 // This runs out of time if a report costs more the more that come after it.
 test "a long history is taken in quickly, in any order" {
-  var node = Reconciler.start(0, 1, policy, [])
+  var node = Reconciler.start(0, 1, 1, policy, [])
   for reports in long_history(60_000, each(Disorder.all)).chunks(256) {
     _ = node.hear(reports.map(report => Fact.report(report)), 0)
   }
 
   expect node.ledger.trips().count(trip => trip.is_returned()) == 60_000
+}
+
+const ann = undock("ann", 0)
+
+// Returns r1 just after it has begun to hold Ann's fee, for an hour. Its peer has her undock.
+fn holding() -> Reconciler {
+  saved = [Record.fact(taken("ann", 0)), :acked(1, 1)]
+  var node = Reconciler.start(0, 2, 1, Policy { ..policy, hold: 1h }, saved)
+  expect node.wake(minute(60) + 1us)
+    == Step { sends: [Envelope { to: station, message: :ask(0) }], notices: [:holds(ann)] }
+  node
+}
+
+fn Reconciler.hear_word(edit self, from: NodeId, facts: [Fact], at: Int) -> Step {
+  marks = [Mark { node: from, at: minute(at), upto: facts.size }]
+  @receive_word(Word { facts, marks }, minute(at))
+}
+
+test "a held fee is charged on word from every station" {
+  var node = holding()
+  step = node.hear_word(station, [taken("ann", 0)], 61)
+  expect step.saves == records([charge("ann", 0)])
+  expect step.notices == [:charges(ann, :every_station)]
+}
+
+test "a held fee is charged on a peer's word, but only once the hold has ended" {
+  var node = holding()
+  expect node.hear_word(1, [], 120).saves.is_empty()
+  expect node.wake(minute(500)).saves.is_empty()
+  expect node.hear_word(1, [], 501).notices == [:charges(ann, :most_reconcilers([station]))]
+}
+
+test "a return that comes with the word ends the hold with no fee, even if it was late" {
+  var node = holding()
+  back_at = each(10, 90)
+  expect node.hear_word(each(1, station), [returned(back_at)], 130).saves
+    == records([returned(back_at)])
+  _ = node.receive_ack(1, 2, minute(130))
+  expect node.next_wake() is none
+}
+
+test "with a hold, a return that arrives ahead of the wake does skip the fee" {
+  var node = Reconciler.start(0, 1, 1, Policy { ..policy, hold: 0s }, [])
+  _ = node.hear([taken("ann", 0)], 0)
+  expect node.hear([returned(10)], 61) == records([returned(10)])
+}
+
+test "a peer's fee is copied during the hold, and ends it" {
+  var node = holding()
+  expect node.hear([charge("ann", 0)], 61) == records([charge("ann", 0)])
+  _ = node.receive_ack(1, 2, minute(61))
+  expect node.next_wake() is none
+}
+
+test "a trip that a wrong pairing let off is held again when it's rebuilt" {
+  var node = holding()
+  _ = node.hear([returned(30)], 70)
+  step = node.receive_batch(station, Batch { facts: [taken("bob", 20)], upto: 1 }, minute(80))
+  expect step.notices == [:holds(ann)] and step.saves == records([taken("bob", 20)])
+}
+
+test "its word to a peer has all that the peer hasn't acknowledged, or else waits" {
+  var node = holding()
+  count = each(256, 257)
+  facts = List.filled_by(count, at => Fact.report(:returned(back(at, "b2"))))
+  _ = node.hear(facts, 61)
+  words = node.wake(minute(121)).sends.filter(envelope => envelope.message is :word(_))
+  word = Word { facts, marks: [Mark { node: 0, at: minute(121), upto: count + 1 }] }
+  expect words == if count == 256 { [Envelope { to: 1, message: :word(word) }] } else { [] }
 }
