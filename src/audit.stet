@@ -9,12 +9,16 @@ import ./scenario { Scenario }
 import ./simulation { Happening }
 import ./timekeeper { Timekeeper }
 import ./timeline { Trip }
+import ./witness { Witness }
 
 pub table Problem        | message: Str {
   unknown_trip           | "posted an entry for a ride that never happened"
   posted_twice           | "charged or reversed the same fee twice"
   charged_early          | "charged a fee before its deadline had passed"
   charged_despite_return | "charged a fee although it had the return"
+  charged_without_ground | "charged a held fee on neither of the two grounds"
+  charged_during_hold    | "charged for a ride that was in time, during its hold"
+  charged_despite_most   | "charged for a ride that was in time, although most reconcilers had the return"
   fee_overdue            | "didn't charge a fee when its deadline passed with no return known"
   reversal_overdue       | "didn't reverse a fee when it had the return"
   reversed_uncharged     | "reversed a fee that it hadn't charged"
@@ -30,6 +34,7 @@ pub type Audit {
   policy: Policy,
   rides: Map<Undock, Return?>,
   timekeeper: Timekeeper,
+  witness: Witness,
   now: Moment = Moment.epoch(),
   saved_entries: Map<Entry, Set<NodeId>> = Map(),  // Which nodes have saved each.
   violations: List<Violation> = [],
@@ -37,7 +42,12 @@ pub type Audit {
 
 pub fn Audit.new(scenario: Scenario, policy: Policy) -> Audit {
   rides = Map.of(scenario.rides, ride => (ride.start, ride.back))
-  Audit { policy, rides, timekeeper: Timekeeper.new(scenario, policy.deadline) }
+  Audit {
+    policy,
+    rides,
+    timekeeper: Timekeeper.new(scenario, policy),
+    witness: Witness.new(scenario),
+  }
 }
 
 pub fn Audit.watch(edit self, now: Moment, happening: Happening) {
@@ -45,6 +55,7 @@ pub fn Audit.watch(edit self, now: Moment, happening: Happening) {
   if now > @now { @report_lapses(now - 1us) }
   @now = now
   @timekeeper.watch(happening)
+  if @policy.hold is not none { @witness.watch(now, happening) }
 
   :saved(node, :fact(:entry(entry))) = happening else return
   if @problem_with(entry, node, now) is some(problem) { @report(node, problem) }
@@ -69,13 +80,16 @@ fn Audit.problem_with(self, entry: Entry, node: NodeId, now: Moment) -> Problem?
     :charge(_) => {
       if now - trip.at <= @policy.deadline { return :charged_early }
 
+      if @harm_despite_hold(trip, real_return, now) is some(problem) { return problem }
+
       // Only the first node to save a charge is known to have decided on it. The rest may be
       // copying.
-      back = try real_return
-      is_first = not @saved_entries.has(entry)
-      if is_first and @timekeeper.has_saved(node, :returned(back)) {
+      if @saved_entries.has(entry) { return none }
+      if real_return is some(back) and @timekeeper.has_saved(node, :returned(back)) {
         return :charged_despite_return
       }
+
+      if @lacks_ground(node, trip, real_return, now) { return :charged_without_ground }
     }
     :reversal(_) => {
       if not is_saved_by(@saved_entries.get(:charge(trip)), node) { return :reversed_uncharged }
@@ -84,6 +98,24 @@ fn Audit.problem_with(self, entry: Entry, node: NodeId, now: Moment) -> Problem?
   }
 
   none
+}
+
+// This is what a hold promises a rider, whatever word anyone has.
+fn Audit.harm_despite_hold(self, trip: Undock, real_return: Return?, now: Moment) -> Problem? {
+  due = trip.at + @policy.deadline
+  hold_ends = due + try @policy.hold
+  back = try real_return
+  if back.at > due { return none }
+  if now <= hold_ends { return :charged_during_hold }
+  if @witness.was_saved_by_most(back, hold_ends) { :charged_despite_most } else { none }
+}
+
+fn Audit.lacks_ground(self, node: NodeId, trip: Undock, real_return: Return?, now: Moment) -> Bool {
+  due = trip.at + @policy.deadline
+  hold_ends = due + (@policy.hold else return false)
+  was_out = real_return is not some(back) or back.at > due
+  if was_out and @witness.has_word_from_every_station(node, due) { return false }
+  now <= hold_ends or not @witness.has_word_from_most_reconcilers(node, trip, hold_ends)
 }
 
 fn is_saved_by(savers: read Set<NodeId>?, node: NodeId) -> Bool {

@@ -2,6 +2,7 @@ import ./helpers { Disorder, back, long_history, minute, undock }
 import ./ledger { Fact }
 import ./network { Conditions, Percent }
 import ./plans { FewNodes, PlannedFault, PlannedRide, scenario_of }
+import ./protocol { Mark, Word }
 import ./scenario { Ride }
 import ./simulation { Setup }
 
@@ -127,10 +128,77 @@ test "a long history is audited quickly, in any order" {
   expect audit.finish([]) == []
 }
 
+// There are three reconcilers, and then harbor and market. Ann's hold is from minute 60 to 120.
+fn problems_under_hold(ride: Str, story: Story) -> List<Problem> {
+  text = "ride ann b1 harbor 0:00 {ride}\nride bob b1 market 9:00"
+  var audit = Audit.new(scenario.parse(text, 3), Policy { ..policy, hold: 1h })
+  for (at, happening) in story { audit.watch(at, happening) }
+  audit.violations.map(violation => violation.problem)
+}
+
+const back_in_time = "market 0:10"
+const back_late = "market 5:00"
+
+// One node tells another, at this minute, of the word that the speaker gave at another.
+fn passing(from: NodeId, to: NodeId, at: Int, speaker: NodeId, spoke: Int) -> Story {
+  word = Word { facts: [], marks: [Mark { node: speaker, at: minute(spoke), upto: 0 }] }
+  [(minute(at), :sent(from, to, :word(word), 1)), (minute(at), :delivered(from, to, :word(word)))]
+}
+
+fn telling(from: NodeId, to: NodeId, at: Int) -> Story { passing(from, to, at, from, at) }
+fn charging(at: Int) -> Story { [(minute(at), ann_is_charged)] }
+
+test "the audit wants word from every station, given after the deadline" {
+  harbor = telling(3, 0, 62)
+  expect problems_under_hold(back_late, telling(4, 0, 61) + harbor + charging(62)) == []
+  expect problems_under_hold(
+    back_late,
+    telling(4, 1, 61) + harbor + passing(1, 0, 62, 4, 61) + charging(62),
+  ) == []
+
+  market: Story = each(
+    [],
+    telling(4, 0, 60),
+    telling(4, 1, 61),
+    passing(4, 0, 60, 4, 61),  // It's dated ahead.
+    passing(1, 0, 61, 4, 61),  // It's made up.
+  )
+
+  expect problems_under_hold(back_late, market + harbor + charging(62)) == [:charged_without_ground]
+}
+
+test "the audit wants word from most reconcilers, given after the hold, with all that they knew" {
+  expect problems_under_hold(each(back_in_time, back_late), telling(1, 0, 121) + charging(121))
+    == []
+  expect problems_under_hold(
+    back_late,
+    each(telling(1, 0, 120), telling(1, 2, 121)) + charging(121),
+  ) == [:charged_without_ground]
+
+  peer_has_return: Story = [(minute(110), :saved(1, :fact(:report(:returned(back(10))))))]
+  expect problems_under_hold(back_in_time, peer_has_return + telling(2, 0, 121) + charging(121))
+    == []
+  expect problems_under_hold(back_in_time, peer_has_return + telling(1, 0, 121) + charging(121))
+    == [:charged_without_ground]
+}
+
+test "the audit notices a rider who was in time and whom the hold failed" {
+  stations = telling(3, 0, 61) + telling(4, 0, 61)
+  expect problems_under_hold(each(back_in_time, "market 1:00"), stations + charging(120))
+    == [:charged_during_hold]
+  expect problems_under_hold(back_in_time, stations + charging(121)) == [:charged_without_ground]
+
+  saves: Story =
+    [1, 2].map(node => (minute(120), Happening.saved(node, :fact(:report(:returned(back(10)))))))
+
+  expect problems_under_hold(back_in_time, saves + charging(121)) == [:charged_despite_most]
+}
+
+type HoldMinutes = Int where 0 <= it <= 300
 type FewCrashes = Int where 0 <= it <= 30
 type DelayMinutes = Int where 0 <= it <= 90
 
-test "every rule holds, whatever the rides and the faults" (
+test "every rule holds, whatever the rides, the faults and the hold" (
   rides: List<PlannedRide>,
   faults: List<PlannedFault>,
   reconcilers: FewNodes,
@@ -139,12 +207,15 @@ test "every rule holds, whatever the rides and the faults" (
   delay: DelayMinutes,
   random_crashes: FewCrashes,
   seed: Int,
+  hold: HoldMinutes,
 ) {
   set_time_limit(120s)
   planned = scenario_of(rides, faults, reconcilers)
   conditions = Conditions { loss, repeat, max_delay: delay * 1m }
-  var audit = Audit.new(planned, policy)
-  setup = Setup { policy, conditions, random_crashes, seed }
-  ledgers = simulation.run(planned, setup, (at, happening) => audit.watch(at, happening))
-  expect audit.finish(ledgers) == []
+  for rules in [policy, Policy { ..policy, hold: hold * 1m }] {
+    var audit = Audit.new(planned, rules)
+    setup = Setup { policy: rules, conditions, random_crashes, seed }
+    ledgers = simulation.run(planned, setup, (at, happening) => audit.watch(at, happening))
+    expect audit.finish(ledgers) == []
+  }
 }

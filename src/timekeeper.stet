@@ -1,6 +1,7 @@
 // The part of the audit that notices what a reconciler should have saved, and hasn't. It works from
 // the real rides and each reconciler's saves, and has to stay apart from the nodes' own rules.
 import sorted { SortedSet }
+import ./fees { Policy }
 import ./ledger { Fact }
 import ./protocol { NodeId }
 import ./reports { Report }
@@ -27,13 +28,14 @@ pub type Timekeeper {
   events: Map<Report, Int>,
   not_yet_due: List<Int>,  // The next ride to fall due is the last.
   reconcilers: List<Knowledge>,
+  has_hold: Bool,
 }
 
-pub fn Timekeeper.new(scenario: Scenario, deadline: Duration) -> Timekeeper {
+pub fn Timekeeper.new(scenario: Scenario, policy: Policy) -> Timekeeper {
   var events = Map<Report, Int>(), bikes = Map<Text, Int>(), rides = List<Ride>()
   for number, ride in scenario.rides {
     bike = bikes.get_or_insert(ride.start.bike, bikes.size)
-    rides.push(Ride { bike, due: ride.start.at + deadline })
+    rides.push(Ride { bike, due: ride.start.at + policy.deadline })
     events[:undocked(ride.start)] = 2 * number
     if ride.back is some(back) { events[:returned(back)] = 2 * number + 1 }
   }
@@ -44,7 +46,7 @@ pub fn Timekeeper.new(scenario: Scenario, deadline: Duration) -> Timekeeper {
     events: List.filled(bikes.size, SortedSet.new()),
   })
 
-  Timekeeper { rides, events, not_yet_due, reconcilers }
+  Timekeeper { rides, events, not_yet_due, reconcilers, has_hold: policy.hold is not none }
 }
 
 pub fn Timekeeper.watch(edit self, happening: Happening) {
@@ -95,7 +97,8 @@ pub fn Timekeeper.lapses(edit self, ended: Moment) -> List<(NodeId, Lapse)> {
   for node, edit known in @reconcilers {
     if not known.is_up { continue }
     for number in known.to_check {
-      if known.lapse(number, @rides[number], ended) is some(lapse) { found.push((node, lapse)) }
+      lapse = known.lapse(number, @rides[number], ended) else continue
+      if lapse == :reversal or not @has_hold { found.push((node, lapse)) }
     }
 
     known.to_check.clear()
