@@ -6,7 +6,7 @@ import ./ledger { Ledger }
 import ./protocol { NodeId }
 import ./reports { Return, Undock }
 import ./scenario { Scenario }
-import ./simulation { Happening }
+import ./simulation { Happening, Setup }
 import ./timekeeper { Timekeeper }
 import ./timeline { Trip }
 import ./witness { Witness }
@@ -20,6 +20,7 @@ pub table Problem        | message: Str {
   charged_during_hold    | "charged for a ride that was in time, during its hold"
   charged_despite_most   | "charged for a ride that was in time, although most reconcilers had the return"
   fee_overdue            | "didn't charge a fee when its deadline passed with no return known"
+  held_too_long          | "didn't charge a held fee within 30 minutes of when it could have had a ground"
   reversal_overdue       | "didn't reverse a fee when it had the return"
   reversed_uncharged     | "reversed a fee that it hadn't charged"
   reversed_while_out     | "reversed a fee while the bicycle was still out"
@@ -40,12 +41,12 @@ pub type Audit {
   violations: List<Violation> = [],
 }
 
-pub fn Audit.new(scenario: Scenario, policy: Policy) -> Audit {
+pub fn Audit.new(scenario: Scenario, setup: Setup) -> Audit {
   rides = Map.of(scenario.rides, ride => (ride.start, ride.back))
   Audit {
-    policy,
+    policy: setup.policy,
     rides,
-    timekeeper: Timekeeper.new(scenario, policy),
+    timekeeper: Timekeeper.new(scenario, setup),
     witness: Witness.new(scenario),
   }
 }
@@ -54,7 +55,7 @@ pub fn Audit.watch(edit self, now: Moment, happening: Happening) {
   // Nothing has happened since the last call, so that's how things stood until a moment ago.
   if now > @now { @report_lapses(now - 1us) }
   @now = now
-  @timekeeper.watch(happening)
+  @timekeeper.watch(now, happening)
   if @policy.hold is not none { @witness.watch(now, happening) }
 
   :saved(node, :fact(:entry(entry))) = happening else return
@@ -63,9 +64,10 @@ pub fn Audit.watch(edit self, now: Moment, happening: Happening) {
 }
 
 fn Audit.report_lapses(edit self, ended: Moment) {
-  for (node, lapse) in @timekeeper.lapses(ended) {
+  for (node, lapse) in @timekeeper.lapses(@now, ended) {
     @report(node, match lapse {
       :fee => :fee_overdue
+      :held_fee => :held_too_long
       :reversal => :reversal_overdue
     })
   }
@@ -124,8 +126,8 @@ fn is_saved_by(savers: read Set<NodeId>?, node: NodeId) -> Bool {
 
 // Checks the ledgers of a network that has settled, and returns all that went wrong in the run.
 pub fn Audit.finish(edit self, ledgers: [Ledger]) -> List<Violation> {
-  // Nothing more will happen, so every deadline passes with things as they are.
-  @report_lapses(@now + @policy.deadline + 1us)
+  // Nothing more will happen, so every deadline and hold passes with things as they are.
+  @report_lapses(@now + @policy.deadline + (@policy.hold else 0s) + 1h)
 
   real_trips = @rides.map((start, back) => Trip {
     start,

@@ -3,15 +3,18 @@ import ./ledger { Fact }
 import ./network { Conditions, Percent }
 import ./plans { FewNodes, PlannedFault, PlannedRide, scenario_of }
 import ./protocol { Mark, Word }
-import ./scenario { Ride }
+import ./scenario { Ride, Trouble }
 import ./simulation { Setup }
 
 const policy = Policy { deadline: 1h, fee: 10 }
+const perfect = Conditions { loss: 0, repeat: 0, max_delay: 0s }
+const calm = Setup { policy, conditions: perfect, random_crashes: 0, seed: 1 }
+const calm_with_hold = Setup { ..calm, policy: Policy { ..policy, hold: 1h } }
 
 // Ann's ride is from minute 0 to 90. Bob takes another bicycle at minute 0, and keeps it.
 fn new_audit() -> Audit {
   text = "ride ann b1 harbor 0:00 market 1:30\nride bob b2 harbor 0:00"
-  Audit.new(scenario.parse(text, 2), policy)
+  Audit.new(scenario.parse(text, 2), calm)
 }
 
 fn problems_with_saves(saves: [(Int, Fact)]) -> List<Problem> {
@@ -54,7 +57,7 @@ fn problems_with_story(story: Story) -> List<Problem> {
     ride cy b2 harbor 0:00 market 0:20
     """
 
-  var audit = Audit.new(scenario.parse(text, 1), policy)
+  var audit = Audit.new(scenario.parse(text, 1), calm)
   for (at, happening) in story { audit.watch(at, happening) }
   audit.finish([]).map(violation => violation.problem)
 }
@@ -120,7 +123,7 @@ test "the audit notices a reconciler that has fallen behind" {
 test "a long history is audited quickly, in any order" {
   rides =
     List.filled_by(250_000, at => Ride { start: undock("ann", 2 * at), back: back(2 * at + 1) })
-  var audit = Audit.new(Scenario { ..scenario.parse("", 1), rides }, policy)
+  var audit = Audit.new(Scenario { ..scenario.parse("", 1), rides }, calm)
   for report in long_history(rides.size, each(Disorder.all)) {
     audit.watch(minute(0), saving(:report(report)))
   }
@@ -131,7 +134,7 @@ test "a long history is audited quickly, in any order" {
 // There are three reconcilers, and then harbor and market. Ann's hold is from minute 60 to 120.
 fn problems_under_hold(ride: Str, story: Story) -> List<Problem> {
   text = "ride ann b1 harbor 0:00 {ride}\nride bob b1 market 9:00"
-  var audit = Audit.new(scenario.parse(text, 3), Policy { ..policy, hold: 1h })
+  var audit = Audit.new(scenario.parse(text, 3), calm_with_hold)
   for (at, happening) in story { audit.watch(at, happening) }
   audit.violations.map(violation => violation.problem)
 }
@@ -194,6 +197,68 @@ test "the audit notices a rider who was in time and whom the hold failed" {
   expect problems_under_hold(back_in_time, saves + charging(121)) == [:charged_despite_most]
 }
 
+// r1 has Ann's undock, and does nothing more. Returns whether it's late once this minute is over.
+fn is_held_too_long(ride: Str, faults: Story, at: Int, setup: Setup = calm_with_hold) -> Bool {
+  text = "ride ann b1 harbor 0:00 {ride}\nride bob b1 market 9:00"
+  var audit = Audit.new(scenario.parse(text, 3), setup)
+  audit.watch(minute(0), ann_leaves)
+  for (time, happening) in faults { audit.watch(time, happening) }
+  audit.report_lapses(minute(at) + 1us)
+  audit.violations == [Violation { reconciler: 0, problem: :held_too_long }]
+}
+
+fn starting(troubles: [Trouble]) -> Story {
+  troubles.map(
+    trouble => (
+      minute(1),
+      if trouble is :crash(id) { Happening.crashed(id) } else { :began(trouble) },
+    )
+  )
+}
+
+test "the audit allows a held fee 30 minutes from when a ground can be had" {
+  (ride, faults, limit): (Str, Story, Int) = each(
+    (back_late, [], 90),
+    (back_late, starting([:cut(0, 4), :cut(0, 2), :cut(4, 1)]), 90),  // Word can be passed on.
+    (back_in_time, [], 150),
+    (back_late, starting([:offline(4), :crash(1)]), 150),
+    (back_late, starting([:offline(4)]) + [(minute(70), :ended(:offline(4)))], 100),
+    (back_late, starting([:crash(0)]) + [(minute(200), :restarted(0))], 230),
+    (back_late, [(minute(80), :crashed(3)), (minute(85), :restarted(3))], 115),
+  )
+
+  expect not is_held_too_long(ride, faults, limit - 1)
+  expect is_held_too_long(ride, faults, limit)
+}
+
+test "the audit doesn't time a held fee while no ground can be had, or under random trouble" {
+  expect not is_held_too_long(back_late, starting([:offline(4), :crash(1), :offline(2)]), 500)
+  expect not is_held_too_long(
+    back_late,
+    [],
+    500,
+    each(
+      Setup { ..calm_with_hold, random_crashes: 1 },
+      Setup { ..calm_with_hold, conditions: Conditions { ..perfect, loss: 1 } },
+      Setup { ..calm_with_hold, conditions: Conditions { ..perfect, max_delay: 1ms } },
+    ),
+  )
+}
+
+test "the audit expects a reversal as promptly with a hold as without" {
+  left: Story = [(minute(0), ann_leaves)]
+  returned = left + telling(1, 0, 121) + charging(121) + [(minute(130), ann_is_back)]
+  expect problems_under_hold(back_in_time, returned + [(minute(130), ann_is_refunded)]) == []
+  expect problems_under_hold(back_in_time, returned + [(minute(131), ann_is_refunded)])
+    == [:reversal_overdue]
+}
+
+fn violations_in(planned: Scenario, setup: Setup) -> List<Violation> {
+  var audit = Audit.new(planned, setup)
+  ledgers = simulation.run(planned, setup, (at, happening) => audit.watch(at, happening))
+  audit.finish(ledgers)
+}
+
 type HoldMinutes = Int where 0 <= it <= 300
 type FewCrashes = Int where 0 <= it <= 30
 type DelayMinutes = Int where 0 <= it <= 90
@@ -213,9 +278,18 @@ test "every rule holds, whatever the rides, the faults and the hold" (
   planned = scenario_of(rides, faults, reconcilers)
   conditions = Conditions { loss, repeat, max_delay: delay * 1m }
   for rules in [policy, Policy { ..policy, hold: hold * 1m }] {
-    var audit = Audit.new(planned, rules)
-    setup = Setup { policy: rules, conditions, random_crashes, seed }
-    ledgers = simulation.run(planned, setup, (at, happening) => audit.watch(at, happening))
-    expect audit.finish(ledgers) == []
+    expect violations_in(planned, Setup { policy: rules, conditions, random_crashes, seed }) == []
   }
+}
+
+// Random conditions are hardly ever perfect, and only then is a held fee timed.
+test "a held fee is charged soon after its ground can be had, whatever the rides and the faults" (
+  rides: List<PlannedRide>,
+  faults: List<PlannedFault>,
+  reconcilers: FewNodes,
+  hold: HoldMinutes,
+) {
+  set_time_limit(120s)
+  setup = Setup { ..calm, policy: Policy { ..policy, hold: hold * 1m } }
+  expect violations_in(scenario_of(rides, faults, reconcilers), setup) == []
 }

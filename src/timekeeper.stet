@@ -1,18 +1,21 @@
 // The part of the audit that notices what a reconciler should have saved, and hasn't. It works from
 // the real rides and each reconciler's saves, and has to stay apart from the nodes' own rules.
 import sorted { SortedSet }
-import ./fees { Policy }
+import ./hold_timer { HoldTimer, Wait }
 import ./ledger { Fact }
 import ./protocol { NodeId }
 import ./reports { Report }
 import ./scenario { Scenario }
-import ./simulation { Happening }
+import ./simulation { Happening, Setup }
 
-pub type Lapse = fee | reversal
+pub type Lapse = fee | held_fee | reversal
 
 // Rides are numbered by bicycle and then by time. Ride n has the events 2n, which is its undock,
 // and 2n + 1, which is its return.
-type Ride { bike: Int, due: Moment }
+type Ride { bike: Int, due: Moment, is_in_time: Bool }
+
+// How soon a fee has to be charged. A hold promises nothing if there's any random trouble.
+type Promise = at_once | soon_after_ground(hold: Duration, HoldTimer) | nothing
 
 // What one reconciler has saved.
 type Knowledge {
@@ -28,14 +31,15 @@ pub type Timekeeper {
   events: Map<Report, Int>,
   not_yet_due: List<Int>,  // The next ride to fall due is the last.
   reconcilers: List<Knowledge>,
-  has_hold: Bool,
+  promise: Promise,
 }
 
-pub fn Timekeeper.new(scenario: Scenario, policy: Policy) -> Timekeeper {
+pub fn Timekeeper.new(scenario: Scenario, setup: Setup) -> Timekeeper {
   var events = Map<Report, Int>(), bikes = Map<Text, Int>(), rides = List<Ride>()
   for number, ride in scenario.rides {
     bike = bikes.get_or_insert(ride.start.bike, bikes.size)
-    rides.push(Ride { bike, due: ride.start.at + policy.deadline })
+    due = ride.start.at + setup.policy.deadline
+    rides.push(Ride { bike, due, is_in_time: ride.back is some(back) and back.at <= due })
     events[:undocked(ride.start)] = 2 * number
     if ride.back is some(back) { events[:returned(back)] = 2 * number + 1 }
   }
@@ -46,10 +50,20 @@ pub fn Timekeeper.new(scenario: Scenario, policy: Policy) -> Timekeeper {
     events: List.filled(bikes.size, SortedSet.new()),
   })
 
-  Timekeeper { rides, events, not_yet_due, reconcilers, has_hold: policy.hold is not none }
+  Timekeeper { rides, events, not_yet_due, reconcilers, promise: promise_for(scenario, setup) }
 }
 
-pub fn Timekeeper.watch(edit self, happening: Happening) {
+fn promise_for(scenario: Scenario, setup: Setup) -> Promise {
+  hold = setup.policy.hold else return :at_once
+  if setup.conditions.loss > 0 or setup.conditions.max_delay > 0s or setup.random_crashes > 0 {
+    return :nothing
+  }
+
+  :soon_after_ground(hold, HoldTimer.new(scenario))
+}
+
+pub fn Timekeeper.watch(edit self, now: Moment, happening: Happening) {
+  if edit @promise is :soon_after_ground(_, timer) { timer.watch(now, happening) }
   match happening {
     :crashed(node) if node < @reconcilers.size => @reconcilers[node].is_up = false
     :restarted(node) if node < @reconcilers.size => @reconcilers[node].is_up = true
@@ -85,9 +99,10 @@ fn Timekeeper.note_save(edit self, node: NodeId, fact: Fact) {
   }
 }
 
-// Call this when the instant `ended` is over. A reconciler that's up has to have saved by then all
-// that it owes. One that's down is judged when it's back.
-pub fn Timekeeper.lapses(edit self, ended: Moment) -> List<(NodeId, Lapse)> {
+// Call this when the instant `ended` is over, and nothing has happened since the instant `began`. A
+// reconciler that's up has to have saved by then all that it owes. One that's down is judged when
+// it's back.
+pub fn Timekeeper.lapses(edit self, began: Moment, ended: Moment) -> List<(NodeId, Lapse)> {
   while @not_yet_due.last() is some(number) and @rides[number].due < ended {
     for edit known in @reconcilers { known.to_check.push(number) }
     _ = @not_yet_due.pop()
@@ -97,14 +112,36 @@ pub fn Timekeeper.lapses(edit self, ended: Moment) -> List<(NodeId, Lapse)> {
   for node, edit known in @reconcilers {
     if not known.is_up { continue }
     for number in known.to_check {
-      lapse = known.lapse(number, @rides[number], ended) else continue
-      if lapse == :reversal or not @has_hold { found.push((node, lapse)) }
+      ride = @rides[number]
+      lapse = known.lapse(number, ride, ended)
+      if lapse == :reversal { found.push((node, :reversal)) }
+      match edit @promise {
+        :at_once => if lapse == :fee { found.push((node, :fee)) }
+        :soon_after_ground(hold, timer) => if lapse == :fee {
+          timer.start(node, number, ride.wait(hold, began))
+        } else {
+          timer.stop(node, number)
+        }
+        :nothing => {}
+      }
     }
 
     known.to_check.clear()
   }
 
+  if edit @promise is :soon_after_ground(_, timer) {
+    for node in timer.overdue(ended) { found.push((node, :held_fee)) }
+  }
+
   found
+}
+
+// `known_at` is when the reconciler came to know of the ride with no return.
+fn Ride.wait(self, hold: Duration, known_at: Moment) -> Wait {
+  Wait {
+    on_stations: if @is_in_time { none } else { max(@due + 1us, known_at) },
+    on_reconcilers: max(@due + hold + 1us, known_at),
+  }
 }
 
 fn Knowledge.lapse(self, number: Int, ride: Ride, now: Moment) -> Lapse? {

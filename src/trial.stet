@@ -9,7 +9,7 @@ pub data Counts { sent: Int = 0, repeated: Int = 0, delivered: Int = 0, crashes:
 pub data Outcome { ledgers: List<Ledger>, violations: List<Violation>, counts: Counts }
 
 pub fn run(scenario: Scenario, setup: Setup, watch: fn(Moment, Happening)) -> Outcome {
-  var checker = Audit.new(scenario, setup.policy), counts = Counts {}
+  var checker = Audit.new(scenario, setup), counts = Counts {}
   ledgers = simulation.run(scenario, setup, (now, happening) => {
     checker.watch(now, happening)
     counts.add(happening)
