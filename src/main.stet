@@ -25,12 +25,13 @@ type Command =
 
 Command is cli.Cli
 
-type Deadline = Duration where 0s <= it <= run_time.max_hours * 1h, "has to be from 0s to 8760000h"
+type Period = Duration where 0s <= it <= run_time.max_hours * 1h, "has to be from 0s to 8760000h"
 type CrashCount = Int where 0 <= it <= 1_000_000, "has to be from 0 to 1000000"
 type RunCount = Int where it >= 1, "has to be at least 1"
 
 data Options {
-  deadline: Deadline = 2h,           // how long after an undock the fee falls due
+  deadline: Period = 2h,             // how long after an undock the fee falls due
+  hold: Period? = none,              // how long after that a fee waits for word from every station
   fee: Fee = 100,                    // the missing-return fee
   reconcilers: ReconcilerCount = 3,  // how many there are, named r1, r2 and so on
   loss: Percent = 20,                // the percentage of messages that are lost
@@ -54,7 +55,7 @@ Sweep is cli.Cli
 
 fn Options.setup(self) -> Setup {
   Setup {
-    policy: Policy { deadline: @deadline, fee: @fee },
+    policy: Policy { deadline: @deadline, fee: @fee, hold: @hold },
     conditions: Conditions { loss: @loss, repeat: @repeat, max_delay: @delay },
     random_crashes: @crashes,
     seed: @seed,

@@ -3,6 +3,7 @@ import unicode
 import ./accounts { Accounts, FeeStatus }
 import ./audit { Violation }
 import ./fees { Policy }
+import ./reports { Undock }
 import ./run_time
 import ./scenario { reconciler_name }
 import ./timeline { Trip }
@@ -23,8 +24,7 @@ pub fn of_run(outcome: Outcome) -> Text {
 
 // Lists each trip that was ever charged, even if its fee was reversed.
 pub fn of_fees(outcome: Outcome, policy: Policy) -> Text {
-  books = outcome.ledgers[0]
-  charged = books.trips().filter(trip => books.accounts.status(trip.start) != :uncharged)
+  charged = outcome.ledgers[0].trips().filter(trip => outcome.charged_at.has(trip.start))
   var rows: List<List<Text>> = [["bike", "rider", "undocked", "returned", "ride", "hold"]]
   for trip in charged {
     start = trip.start
@@ -34,7 +34,7 @@ pub fn of_fees(outcome: Outcome, policy: Policy) -> Text {
       run_time.format(start.at),
       if trip.ending is :returned(back) { run_time.format(back.at) } else { "-" },
       ride_kind(trip, policy.deadline).cell,
-      "-",
+      hold_cell(start, outcome.charged_at[start], policy),
     ])
   }
 
@@ -55,6 +55,11 @@ table RideKind | cell: Str | label: Str {
 fn ride_kind(trip: Trip, deadline: Duration) -> RideKind {
   :returned(back) = trip.ending else return :lost
   if back.at > trip.start.at + deadline { :late } else { :in_time }
+}
+
+fn hold_cell(trip: Undock, charged_at: Moment, policy: Policy) -> Text {
+  hold = policy.hold else return "-"
+  if charged_at <= trip.at + policy.deadline + hold { "during" } else { "after" }
 }
 
 pub fn of_clean_sweep(runs: Int, totals: Counts) -> Text {

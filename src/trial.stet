@@ -1,22 +1,32 @@
 // One audited run of a scenario.
 import ./audit { Audit, Violation }
 import ./ledger { Ledger }
+import ./reports { Undock }
 import ./scenario { Scenario }
 import ./simulation { Happening, Setup }
 
 pub data Counts { sent: Int = 0, repeated: Int = 0, delivered: Int = 0, crashes: Int = 0 }
 
-pub data Outcome { ledgers: List<Ledger>, violations: List<Violation>, counts: Counts }
+pub data Outcome {
+  ledgers: List<Ledger>,
+  violations: List<Violation>,
+  counts: Counts,
+  charged_at: Map<Undock, Moment>,  // When each fee was first saved, by any reconciler.
+}
 
 pub fn run(scenario: Scenario, setup: Setup, watch: fn(Moment, Happening)) -> Outcome {
-  var checker = Audit.new(scenario, setup), counts = Counts {}
+  var checker = Audit.new(scenario, setup), counts = Counts {}, charged_at = Map<Undock, Moment>()
   ledgers = simulation.run(scenario, setup, (now, happening) => {
     checker.watch(now, happening)
     counts.add(happening)
+    if happening is :saved(_, :fact(:entry(:charge(trip)))) {
+      _ = charged_at.get_or_insert(trip, now)
+    }
+
     watch(now, happening)
   })
 
-  Outcome { violations: checker.finish(ledgers), ledgers, counts }
+  Outcome { violations: checker.finish(ledgers), ledgers, counts, charged_at }
 }
 
 pub fn Counts.add(edit self, happening: Happening) {
