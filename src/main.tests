@@ -108,6 +108,40 @@ test "the trace tells the story of a rebuilt trip and a reversed fee" with scena
   })
 }
 
+test "the trace shows each hold begin, and the ground for each fee" with scenarios {
+  input = """
+    ride ann b1 harbor 0:00 market 0:20
+    ride cy b2 pier 4:00
+    offline market 0:15 3:30
+    crash pier 1:00 3:30
+    """
+
+  with_tool(() => {
+    options = "--reconcilers 1 --hold 1h {perfect_network} --trace story"
+    ran = run_command("run - {options}", input: input)
+    expect ran.stdout.lines().filter(line => line.contains("  r1 ")).map(line => line.trim()) == [
+      "2:00:00  r1 holds the fee for ann's 0:00:00 trip on b1",
+      "3:00:00  r1 saves the fee for ann's 0:00:00 trip on b1",
+      "3:00:00  r1 charges for ann's 0:00:00 trip on b1: the hold has ended and most reconcilers "
+        + "know of no return, with no word from market, pier",
+      "3:32:30  r1 saves the reversal of the fee for ann's 0:00:00 trip on b1",
+      "6:00:00  r1 holds the fee for cy's 4:00:00 trip on b2",
+      "6:00:00  r1 saves the fee for cy's 4:00:00 trip on b2",
+      "6:00:00  r1 charges for cy's 4:00:00 trip on b2: word from every station shows that it "
+        + "wasn't back by the deadline",
+    ]
+  })
+}
+
+test "the full trace shows word being asked for and given" with scenarios {
+  with_tool(() => {
+    options = "--reconcilers 1 --hold 1h {perfect_network} --trace all"
+    trace = run_command("run - {options}", input: "ride ann b1 harbor 0:00").stdout
+    expect trace.contains(" 2:00:00  r1 sends harbor a request for word, and any facts after 0\n")
+    expect trace.contains(" 2:00:00  r1 gets 1 fact with the word of 1 node from harbor\n")
+  })
+}
+
 test "the full trace shows a report saved before it's acknowledged" with scenarios {
   with_tool(() => {
     input = "ride ann b1 harbor 0:00"

@@ -3,6 +3,7 @@
 import random
 import ./cluster { Cluster }
 import ./fees { Policy, are_fees_settled }
+import ./hold { Notice }
 import ./ledger { Ledger, same_facts_give_same_balances, same_facts_give_same_trips }
 import ./network { Conditions, Network }
 import ./program { Input }
@@ -18,6 +19,7 @@ pub type Happening =
   | docked(Report)
   | saved(NodeId, Record)
   | rebuilt(NodeId, Rebuild)
+  | noticed(NodeId, Notice)
   | sent(from: NodeId, to: NodeId, Message, copies: Size)
   | delivered(from: NodeId, to: NodeId, Message)
   | crashed(NodeId)
@@ -264,6 +266,7 @@ fn Simulation.give(edit self, id: NodeId, input: Input) {
   var step = @cluster.handle(id, input, @now, crash_point)
   for record in take step.saves { @happenings.push(:saved(id, record)) }
   for rebuild in take step.rebuilds { @happenings.push(:rebuilt(id, rebuild)) }
+  for notice in take step.notices { @happenings.push(:noticed(id, notice)) }
   for envelope in step.sends { @send(id, envelope.to, envelope.message) }
   if was_up and not @cluster.machines[id].is_up() { @happenings.push(:crashed(id)) }
   if @cluster.machines[id].next_wake() is some(at) and @wakes.add((id, at)) {

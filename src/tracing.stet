@@ -1,4 +1,5 @@
 // Tells what happens in a run, a line at a time.
+import ./grounds { Ground }
 import ./ledger { Fact }
 import ./protocol { Message }
 import ./reports { Report, Undock }
@@ -7,7 +8,7 @@ import ./scenario { Trouble }
 import ./simulation { Happening }
 import ./timeline { Rebuild }
 
-// `story` has the rides, faults, rebuilds and fees. `all` adds every message and save.
+// `story` has the rides, faults, rebuilds, holds and fees. `all` adds every message and save.
 pub type Detail = story | all
 
 // `names` has each node's name, by its id. Returns none for what this much detail leaves out.
@@ -20,7 +21,13 @@ fn is_in_story(happening: Happening) -> Bool {
   match happening {
     :saved(_, record) => record is :fact(:entry(_))
     :sent(_, _, _, _) | :delivered(_, _, _) => false
-    :docked(_) | :rebuilt(_, _) | :crashed(_) | :restarted(_) | :began(_) | :ended(_) => true
+    :docked(_)
+      | :rebuilt(_, _)
+      | :noticed(_, _)
+      | :crashed(_)
+      | :restarted(_)
+      | :began(_)
+      | :ended(_) => true
   }
 }
 
@@ -31,6 +38,9 @@ fn describe(happening: Happening, names: [Text]) -> Text {
     :saved(id, :fact(fact)) => "{names[id]} saves {fact_text(fact)}"
     :saved(id, :acked(by, upto)) => "{names[id]} saves {names[by]}'s ack up to {upto}"
     :rebuilt(id, rebuild) => "{names[id]} rebuilds {rebuild_text(rebuild)}"
+    :noticed(id, :holds(trip)) => "{names[id]} holds the fee for {trip_text(trip)}"
+    :noticed(id, :charges(trip, ground)) =>
+      "{names[id]} charges for {trip_text(trip)}: {ground_text(ground, names)}"
     :sent(from, to, message, copies) =>
       "{names[from]} sends {names[to]} {message_text(message)}{fate_text(copies)}"
     :delivered(from, to, message) => "{names[to]} gets {message_text(message)} from {names[from]}"
@@ -62,6 +72,14 @@ fn rebuild_text(rebuild: Rebuild) -> Text {
 
   wrong_time = run_time.format(rebuild.wrong_return.at)
   "{trip_text(rebuild.trip.start)}: {ending}, and the return at {wrong_time} isn't its own"
+}
+
+fn ground_text(ground: Ground, names: [Text]) -> Text {
+  match ground {
+    :every_station => "word from every station shows that it wasn't back by the deadline"
+    :most_reconcilers(silent) => "the hold has ended and most reconcilers know of no return, "
+      + "with no word from {silent.map(station => names[station]).join(", ")}"
+  }
 }
 
 fn message_text(message: Message) -> Text {
