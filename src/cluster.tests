@@ -6,6 +6,7 @@ const policy = Policy { deadline: 3m, fee: 10 }
 type Node = Int where 0 <= it <= 3
 type StationId = Int where 2 <= it <= 3
 type CrashPoint = Int where 0 <= it <= 5
+type HoldMinutes = Int where 0 <= it <= 5
 
 type Move =
   | dock(StationId, Sample)
@@ -46,8 +47,10 @@ fn Trial.settle(edit self) {
 // Unlike a scenario's, these reports needn't make sense as rides, and a message may be very stale.
 test "the cluster settles with just the docked reports, whatever came before" (
   moves: List<(Move, CrashPoint?)>,
+  hold: HoldMinutes?,
 ) {
-  var trial = Trial { cluster: Cluster.new(4, 2, policy) }, docked = Set<Report>()
+  rules = Policy { ..policy, hold: hold.map(minutes => minutes * 1m) }
+  var trial = Trial { cluster: Cluster.new(4, 2, rules) }, docked = Set<Report>()
   for id in 0..4 { trial.give(id, :start) }
   for (move, crash_point) in moves {
     trial.now += 20s

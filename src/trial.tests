@@ -1,6 +1,8 @@
 import ./fees { Policy }
 import ./generator { City }
+import ./helpers { minute, undock }
 import ./network { Conditions }
+import ./protocol { ReconcilerCount }
 import ./scenario
 
 fn audit_city(
@@ -30,4 +32,57 @@ test "every rule holds when a backlog takes several batches" {
   city = City { rides: 600, bikes: 100, stations: 2, seed: each(0..3) }
   conditions = Conditions { loss: 100, repeat: 0, max_delay: 5m }
   expect audit_city(city, conditions, 10, each(none, 20m)).violations == []
+}
+
+const ann = undock("ann", 0)
+
+// Returns when Ann was charged, on a perfect network with a deadline of an hour.
+fn charged_at(lines: Str, reconcilers: ReconcilerCount, hold: Duration) -> Moment? {
+  policy = Policy { deadline: 1h, fee: 10, hold }
+  conditions = Conditions { loss: 0, repeat: 0, max_delay: 0s }
+  setup = Setup { policy, conditions, random_crashes: 0, seed: 1 }
+  outcome = run(scenario.parse(lines, reconcilers), setup, (_, _) => {})
+  expect outcome.violations == []
+  outcome.charged_at.get(ann)
+}
+
+// Leaves each reconciler in touch with just its neighbors, with harbor at one end of the line and
+// market at the other.
+fn cuts_for_a_line(reconcilers: Int) -> Text {
+  var text = ""
+  for a in 1..=reconcilers {
+    for b in a + 2..=reconcilers { text.add("cut r{a} r{b} 0:05 4:00\n") }
+    if a != 1 { text.add("cut r{a} harbor 0:05 4:00\n") }
+    if a != reconcilers { text.add("cut r{a} market 0:05 4:00\n") }
+  }
+
+  text
+}
+
+test "word for either ground is passed on, down a long line of reconcilers" {
+  set_time_limit(120s)
+  lines = "ride ann b1 harbor 0:00\nride bob b2 market 9:00\n{cuts_for_a_line(20)}"
+  expect charged_at(lines, 20, 1h) is some(at) and at <= minute(90)
+  expect charged_at("{lines}offline market 0:05 4:00", 20, 1h) is some(later)
+    and minute(120) < later <= minute(150)
+}
+
+test "a report that's only on a reconciler that's down doesn't hold a fee up, or let one through" {
+  // Market's reports go to r2, which never passes them on.
+  faults = "cut r1 r2 0:05 0:30\ncut r2 r3 0:05 0:30\ncrash r2 0:30 9:00"
+  lost = "ride ann b1 harbor 0:00\nride bob b2 market 0:10 market 0:20\n{faults}"
+  expect charged_at(lost, 3, 5h) is some(at) and at <= minute(90)
+  expect charged_at("ride ann b1 harbor 0:00 market 0:20\n{faults}", 3, 1h) is none
+}
+
+test "a return that most reconcilers had when the hold ended is never charged for" {
+  // r1 misses the return, and then can only reach one of the two that have it, if any.
+  faults = "offline r1 0:05 3:00\ncrash r2 2:01 9:00\ncrash market 0:30 9:00"
+  more = each("", "crash r3 2:01 2:50", "crash r3 2:01 9:00")
+  expect charged_at("ride ann b1 harbor 0:00 market 0:20\n{faults}\n{more}", 3, 1h) is none
+}
+
+test "a hold that outlasts a restart still ends on time" {
+  lines = "ride ann b1 harbor 0:00 market 0:20\noffline market 0:05 9:00\ncrash r1 1:30 1:50"
+  expect charged_at(lines, 1, 1h) is some(at) and minute(120) < at <= minute(150)
 }
