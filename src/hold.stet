@@ -26,7 +26,20 @@ pub type Hold {
 }
   claim is_heap(@oldest_first.items(), is_older)
   claim every trip in @trips { @oldest_first.items().has(trip) }
-  claim every method { @deadline == old @deadline and @length == old @length }
+  claim every method { @terms() == (old self).terms() }
+
+// All that a hold is set up with.
+pub spec data Terms { deadline: Duration, length: Duration, id: Int, reconcilers: Int, nodes: Int }
+
+pub spec fn Hold.terms(self) -> Terms {
+  Terms {
+    deadline: @deadline,
+    length: @length,
+    id: @heard.id,
+    reconcilers: @heard.reconcilers,
+    nodes: @heard.marks.size,
+  }
+}
 
 fn is_older(a: Undock, b: Undock) -> Bool { a.at < b.at }
 
@@ -36,6 +49,9 @@ pub type Notice = holds(Undock) | charges(Undock, Ground)
 pub data Outreach { asks: List<Envelope> = [], marks: List<Mark>? = none }
 
 pub fn Hold.new(deadline: Duration, length: Duration, take heard: Heard) -> Hold {
+  claim result.deadline == deadline and result.length == length and result.heard == heard
+  claim result.trips.is_empty()
+
   Hold { deadline, length, heard }
 }
 
@@ -60,6 +76,14 @@ pub fn Hold.vet(
   now: Moment,
   edit notices: List<Notice>,
 ) -> Decision {
+  spec is_held = decision is :post(:charge(_)) and not (old self).has_ground(trip, now)
+  claim result == if is_held { :leave } else { decision }
+  claim every other: Undock {
+    @trips.has(other) == if other == trip { is_held } else { (old @trips).has(other) }
+  }
+
+  claim identical(@heard, old @heard)
+
   if decision is :post(:charge(_)) {
     ground = @ground(trip, now) else {
       if @begin(trip) { notices.push(:holds(trip)) }
@@ -85,6 +109,8 @@ fn Hold.end(edit self, trip: Undock) { @trips.swap_remove(trip) }
 
 // Call this once the ledger has the facts that came with the marks.
 pub fn Hold.hear(edit self, marks: [Mark], now: Moment) {
+  claim identical(@trips, old @trips)
+
   for mark in marks {
     if @heard.note(mark) and @pass_on_at is none { @pass_on_at = now + time_to_gather_news }
   }
@@ -96,6 +122,7 @@ pub fn Hold.release(edit self, now: Moment) -> List<Undock> {
   claim every trip in old @trips { @trips.has(trip) or result.has(trip) }
   claim every trip in @trips { (old @trips).has(trip) }
   claim every trip in result { (old @trips).has(trip) }
+  claim identical(@heard, old @heard)
 
   // A ground for a trip is a ground for any older one.
   var released = List<Undock>()
@@ -110,6 +137,10 @@ pub fn Hold.release(edit self, now: Moment) -> List<Undock> {
 
 // `log_size` is the size of the reconciler's own log, for when it gives its own word.
 pub fn Hold.reach_out(edit self, log_size: Size, now: Moment) -> Outreach {
+  claim identical(@trips, old @trips)
+  claim every trip: Undock { @has_ground(trip, now) == (old self).has_ground(trip, now) }
+  claim every envelope in result.asks { envelope.message is :ask(_) }
+
   has_news = @pass_on_at is some(due) and due <= now
   if has_news { @pass_on_at = none }
   if @trips.is_empty() { return Outreach {} }

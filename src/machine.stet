@@ -25,7 +25,7 @@ pub type Machine {
 
   // A program that's running knows just what's on its disk.
   claim if @program is some(running) {
-    running.is_set_up_as(@id, @reconcilers, @policy)
+    running.is_set_up_as(@id, @reconcilers, @stations, @policy)
       and running.log() == facts_in(@disk)
       and running.keeps_trying()
   }
@@ -84,7 +84,8 @@ pub fn Machine.handle(edit self, input: Input, now: Moment, crash_point: Size? =
   claim if input is :docked(report) { @log().has(:report(report)) }
   claim every envelope in result.sends { @may_send(envelope, input) }
 
-  // After each step, a restart included, a reconciler that's still up owes no fee or reversal.
+  // After each step, a restart included, a reconciler that's still up owes no reversal, and no fee
+  // unless that's waiting for a ground.
   claim if @program is some(:reconciler(running)) { running.is_up_to_date(now) }
 
   // Unless it's down or crashes, it acknowledges each batch.

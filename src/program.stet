@@ -4,7 +4,7 @@ import ./ledger { Fact, is_replayable }
 import ./protocol {
   Envelope, Message, NodeId, ReconcilerCount, Record, Step, facts_in, facts_in_join, facts_in_saves,
 }
-import ./reconciler { Reconciler }
+import ./reconciler { Reconciler, terms_for }
 import ./reports { Report }
 import ./station { Station }
 
@@ -43,11 +43,14 @@ pub spec fn Program.is_set_up_as(
   self,
   id: NodeId,
   reconcilers: ReconcilerCount,
+  stations: Size,
   policy: Policy,
 ) -> Bool {
   (self is :reconciler(_)) == (id < reconcilers)
     and (self is not :reconciler(running)
-      or (running.deadline == policy.deadline and running.ledger.accounts.fee == policy.fee))
+      or (running.deadline == policy.deadline
+        and running.ledger.accounts.fee == policy.fee
+        and running.hold_terms() == terms_for(id, reconcilers, stations, policy)))
     and every peer: NodeId {
       (@acked_by(peer) is not none) == (peer < reconcilers and peer != id)
     }
@@ -67,7 +70,7 @@ pub fn Program.start(
   policy: Policy,
   disk: [Record],
 ) -> Program {
-  claim result.is_set_up_as(id, reconcilers, policy)
+  claim result.is_set_up_as(id, reconcilers, stations, policy)
   claim if id >= reconcilers or is_replayable(facts_in(disk)) { result.log() == facts_in(disk) }
   claim every peer: NodeId {
     if result.acked_by(peer) is some(upto) { has_ack(disk, id >= reconcilers, peer, upto) }
@@ -83,7 +86,9 @@ pub fn Program.start(
 pub fn Program.handle(edit self, input: Input, now: Moment) -> Step {
   claim (self is :station(_)) == (old self is :station(_))
   claim if self is :reconciler(running) and old self is :reconciler(was) {
-    running.deadline == was.deadline and running.ledger.accounts.fee == was.ledger.accounts.fee
+    running.deadline == was.deadline
+      and running.ledger.accounts.fee == was.ledger.accounts.fee
+      and running.hold_terms() == was.hold_terms()
   }
 
   claim if self is :reconciler(running) { running.is_up_to_date(now) and is_replayable(@log()) }

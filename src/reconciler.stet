@@ -6,7 +6,7 @@ import ./fees {
   Policy, decide, earliest, is_called_for, is_owed, may_be_charged, may_be_reversed, tick,
 }
 import ./grounds { Heard }
-import ./hold { Hold, Notice }
+import ./hold { Hold, Notice, Terms }
 import ./ledger { Fact, Ledger, can_follow, implies, is_replayable }
 import ./protocol {
   Batch, Envelope, Feed, NodeId, ReconcilerCount, Record, Step, Word, facts_in, replays_in_order,
@@ -23,10 +23,29 @@ pub type Reconciler {
 }
   claim is_heap(@reviews.items(), is_sooner)
   claim every review in @reviews.items() { @ledger.has_undock(review.trip) }
-  claim every trip: Undock { is_watched(trip, @ledger, @reviews.items(), @deadline) }
-  claim every method {
-    @deadline == old @deadline and @ledger.accounts.fee == old @ledger.accounts.fee
+  claim every trip: Undock {
+    is_watched(trip, @ledger, @reviews.items(), holds(@hold, trip), @deadline)
   }
+  claim if @hold is some(hold) {
+    hold.deadline == @deadline and every trip in hold.trips { @ledger.has_undock(trip) }
+  }
+
+  claim every method {
+    @deadline == old @deadline
+      and @ledger.accounts.fee == old @ledger.accounts.fee
+      and @hold_terms() == (old self).hold_terms()
+  }
+
+pub spec fn Reconciler.hold_terms(self) -> Terms? {
+  if @hold is some(hold) { hold.terms() } else { none }
+}
+
+fn holds(hold: Hold?, trip: Undock) -> Bool { hold is some(held) and held.trips.has(trip) }
+
+// Says that this is a charge, under a hold, for which there's no ground yet.
+spec fn must_wait(entry: Entry, hold: Hold?, now: Moment) -> Bool {
+  entry is :charge(trip) and hold is some(held) and not held.has_ground(trip, now)
+}
 
 // A time to look at a trip's fee. One that turns out not to be needed does no harm.
 type Review { at: Moment, trip: Undock }
@@ -36,27 +55,47 @@ fn is_sooner(a: Review, b: Review) -> Bool { a.at < b.at }
 // A review at this time is done in the very next step.
 const at_once = earliest
 
-// Says that the newer ledger differs only by the entries that the older one owed.
+// Says that the newer ledger differs only by the entries that the older one owed, apart from any
+// that have to wait.
 pub spec fn Reconciler.has_caught_up_from(self, was: Ledger, now: Moment) -> Bool {
   (every fact: Fact {
     @ledger.log.has(fact)
-      == (was.log.has(fact) or (fact is :entry(entry) and is_owed(entry, was, @deadline, now)))
+      == (was.log.has(fact)
+        or (fact is :entry(entry)
+          and is_owed(entry, was, @deadline, now)
+          and not must_wait(entry, @hold, now)))
   })
     and every trip: Undock {
       if was.has_undock(trip) { @ledger.has_return_for(trip) == was.has_return_for(trip) }
     }
 }
 
-// No overdue trip is left uncharged, and no charged trip with a return is left unreversed.
+// No overdue trip is left uncharged unless it has to wait for a ground, and no charged trip with a
+// return is left unreversed.
 pub spec fn Reconciler.is_up_to_date(self, now: Moment) -> Bool {
-  every entry: Entry { not is_owed(entry, @ledger, @deadline, now) }
+  every entry: Entry {
+    not is_owed(entry, @ledger, @deadline, now) or must_wait(entry, @hold, now)
+  }
 }
 
-// Says that a review is scheduled in time for any entry that the trip needs.
-spec fn is_watched(trip: Undock, books: Ledger, reviews: [Review], deadline: Duration) -> Bool {
+// Says that the spec calls for the entry, going by the ledger and the word that it has now.
+spec fn Reconciler.has_reason_for(self, entry: Entry, now: Moment) -> Bool {
+  is_called_for(entry, @ledger, @deadline, now) and not must_wait(entry, @hold, now)
+}
+
+// Says that a review is scheduled in time for any entry that the trip needs, or that its fee is
+// held.
+spec fn is_watched(
+  trip: Undock,
+  books: Ledger,
+  reviews: [Review],
+  is_held: Bool,
+  deadline: Duration,
+) -> Bool {
   reviews.has(Review { at: at_once, trip })
     or (not may_be_reversed(books, trip)
       and (not may_be_charged(books, trip)
+        or is_held
         or reviews.has(Review { at: trip.at + deadline + tick, trip })))
 }
 
@@ -65,6 +104,14 @@ pub spec fn Reconciler.is_next_batch(self, envelope: Envelope) -> Bool {
   @feeds.get(envelope.to) is some(feed)
     and envelope.message is :batch(batch)
     and batch.is_part_of(@ledger.log, feed.acked)
+}
+
+pub spec fn Reconciler.may_send(self, envelope: Envelope) -> Bool {
+  match envelope.message {
+    :batch(_) => @is_next_batch(envelope)
+    :ack(_) => false
+    :ask(_) | :word(_) => @hold is not none
+  }
 }
 
 // A reconciler never goes quiet while a peer hasn't acknowledged all of its log.
@@ -80,6 +127,11 @@ pub spec fn Reconciler.saves_what_is_new(self, old_log: [Fact], saves: [Record])
 // Returns how much of the log this node has acknowledged, or none if it isn't a peer.
 pub spec fn Reconciler.acked_by(self, node: NodeId) -> Size? { @feeds.get(node)?.acked }
 
+pub spec fn terms_for(id: Int, reconcilers: Int, stations: Int, policy: Policy) -> Terms? {
+  length = try policy.hold
+  Terms { deadline: policy.deadline, length, id, reconcilers, nodes: reconcilers + stations }
+}
+
 // Starts a reconciler from its disk, which is empty the first time. Call `wake` next.
 pub fn Reconciler.start(
   id: NodeId,
@@ -89,6 +141,7 @@ pub fn Reconciler.start(
   saved: [Record],
 ) -> Reconciler {
   claim result.deadline == policy.deadline and result.ledger.accounts.fee == policy.fee
+  claim result.hold_terms() == terms_for(id, reconcilers, stations, policy)
 
   // Each saved fact is back in its old place, so acks from before the crash mean what they did.
   claim if is_replayable(facts_in(saved)) { result.ledger.log == facts_in(saved) }
@@ -142,24 +195,26 @@ pub fn Reconciler.receive_batch(edit self, from: NodeId, batch: Batch, now: Mome
   // The sender gets an ack for just this batch, and nobody else gets one.
   claim result.sends.has(Envelope { to: from, message: :ack(batch.upto) })
   claim every envelope in result.sends {
-    envelope == Envelope { to: from, message: :ack(batch.upto) } or @is_next_batch(envelope)
+    envelope == Envelope { to: from, message: :ack(batch.upto) } or @may_send(envelope)
   }
 
   claim every peer: NodeId { @acked_by(peer) == (old self).acked_by(peer) }
   claim @keeps_trying()
   claim @is_up_to_date(now)
 
-  // A return that comes too late doesn't save its trip from the fee.
+  // Without a hold, a return that comes too late doesn't save its trip from the fee.
   claim every entry: Entry {
-    if is_owed(entry, old @ledger, @deadline, now) { @ledger.log.has(:entry(entry)) }
+    if @hold is none and is_owed(entry, old @ledger, @deadline, now) {
+      @ledger.log.has(:entry(entry))
+    }
   }
 
   // Whatever else it adds is an entry that the spec calls for.
   claim every fact in @ledger.log {
     (old @ledger.log).has(fact) or batch.facts.any(heard => implies(heard, fact)) or match fact {
       :report(_) => false
-      :entry(entry) =>
-        is_owed(entry, old @ledger, @deadline, now) or is_called_for(entry, @ledger, @deadline, now)
+      :entry(entry) => (@hold is none and is_owed(entry, old @ledger, @deadline, now))
+        or @has_reason_for(entry, now)
     }
   }
 
@@ -176,6 +231,20 @@ pub fn Reconciler.receive_batch(edit self, from: NodeId, batch: Batch, now: Mome
 }
 
 pub fn Reconciler.receive_word(edit self, word: Word, now: Moment) -> Step {
+  claim every fact in word.facts { @ledger.log.has(fact) }
+  claim @saves_what_is_new(old @ledger.log, result.saves)
+  claim every envelope in result.sends { @may_send(envelope) }
+  claim every peer: NodeId { @acked_by(peer) == (old self).acked_by(peer) }
+  claim @keeps_trying()
+  claim @is_up_to_date(now)
+
+  // Whatever else it adds is an entry that the spec calls for.
+  claim every fact in @ledger.log {
+    (old @ledger.log).has(fact)
+      or word.facts.any(heard => implies(heard, fact))
+      or (fact is :entry(entry) and @has_reason_for(entry, now))
+  }
+
   saved_size = @ledger.log.size
   rebuilds = @learn_all(word.facts)
   edit hold = @hold else panic("word is only sent when there's a hold")
@@ -201,7 +270,7 @@ pub fn Reconciler.receive_ack(edit self, from: NodeId, upto: Size, now: Moment) 
   claim result.saves
     == @ledger.log[(old @ledger.log).size..].map(fact => Record.fact(fact))
       + if @acked_by(from) != (old self).acked_by(from) { [Record.acked(from, upto)] } else { [] }
-  claim every envelope in result.sends { @is_next_batch(envelope) }
+  claim every envelope in result.sends { @may_send(envelope) }
   claim @keeps_trying()
 
   is_new = @feeds[from].acknowledge(upto)
@@ -214,7 +283,7 @@ pub fn Reconciler.wake(edit self, now: Moment) -> Step {
   claim @is_up_to_date(now)
   claim @has_caught_up_from(old @ledger, now)
   claim @saves_what_is_new(old @ledger.log, result.saves)
-  claim every envelope in result.sends { @is_next_batch(envelope) }
+  claim every envelope in result.sends { @may_send(envelope) }
   claim every peer: NodeId { @acked_by(peer) == (old self).acked_by(peer) }
   claim @keeps_trying()
 
@@ -222,10 +291,12 @@ pub fn Reconciler.wake(edit self, now: Moment) -> Step {
 }
 
 pub fn Reconciler.next_wake(self) -> Moment? {
-  // It wakes for each fee as soon as that falls due.
+  // It wakes for each fee as soon as that falls due, and keeps waking while it's held.
   claim every trip: Undock {
     if may_be_charged(@ledger, trip) or may_be_reversed(@ledger, trip) {
-      result is some(at) and at <= trip.at + @deadline + tick
+      result is some(at)
+        and (at <= trip.at + @deadline + tick
+          or (holds(@hold, trip) and may_be_charged(@ledger, trip)))
     }
   }
 
@@ -240,11 +311,13 @@ pub fn Reconciler.next_wake(self) -> Moment? {
   times.min()
 }
 
-fn Reconciler.is_holding(self, trip: Undock) -> Bool {
-  @hold is some(hold) and hold.trips.has(trip)
-}
-
 fn Reconciler.learn_all(edit self, facts: [Fact]) -> List<Rebuild> {
+  claim (old @ledger.log).is_prefix_of(@ledger.log)
+  claim every fact in facts { @ledger.log.has(fact) }
+  claim every known in @ledger.log {
+    (old @ledger.log).has(known) or facts.any(heard => implies(heard, known))
+  }
+
   spec was = @ledger.log
   var rebuilds = List<Rebuild>()
   for at, fact in facts {
@@ -283,20 +356,19 @@ fn Reconciler.learn(edit self, fact: Fact) -> ignorable Rebuild? {
   if preceding is some(before)
       and (before.is_returned()
         or @ledger.accounts.status(before.start) == :charged
-        or @is_holding(before.start)) {
+        or holds(@hold, before.start)) {
     @reviews.push(Review { at: at_once, trip: before.start }, is_sooner)
   }
 
   prove every review in was.reviews.items() { @reviews.items().has(review) }
-  prove every start: Undock { is_watched(start, @ledger, @reviews.items(), @deadline) } by {
-    prove is_watched(start, was.ledger, was.reviews.items(), @deadline)
-    prove if not @reviews.items().has(Review { at: at_once, trip: start })
-        and not @ledger.log.has(:entry(:reversal(start))) {
-      @ledger.has_undock(start) == was.ledger.has_undock(start)
-        and @ledger.log.has(:entry(:charge(start))) == was.ledger.log.has(:entry(:charge(start)))
-        and (not was.ledger.has_undock(start)
-          or @ledger.has_return_for(start) == was.ledger.has_return_for(start)
-          or (not was.ledger.has_return_for(start) and not @ledger.log.has(:entry(:charge(start)))))
+  prove every start: Undock {
+    is_watched(start, @ledger, @reviews.items(), holds(@hold, start), @deadline)
+  } by {
+    prove is_watched(start, was.ledger, was.reviews.items(), holds(was.hold, start), @deadline)
+    prove if has_new_need(was.ledger, @ledger, start) {
+      @reviews.items().has(Review { at: at_once, trip: start })
+    } by {
+      few_fees_are_affected(was.ledger, @ledger, fact, start)
     }
   }
 
@@ -304,6 +376,33 @@ fn Reconciler.learn(edit self, fact: Fact) -> ignorable Rebuild? {
   :returned(wrong_return) = changed.ending else return none
   trip = @ledger.trip_from(changed.start) else panic("a trip is never forgotten")
   Rebuild { late_report: fact.subject(), wrong_return, trip }
+}
+
+spec fn has_new_need(was: Ledger, books: Ledger, trip: Undock) -> Bool {
+  (may_be_charged(books, trip) and not may_be_charged(was, trip))
+    or (may_be_reversed(books, trip) and not may_be_reversed(was, trip))
+}
+
+// A fact can only call for an entry for its own trip, or for the trip just before it.
+proof fn few_fees_are_affected(was: Ledger, books: Ledger, fact: Fact, trip: Undock) {
+  require every other: Fact {
+    books.log.has(other) == (was.log.has(other) or implies(fact, other))
+  }
+
+  require if was.has_undock(trip) and books.has_return_for(trip) != was.has_return_for(trip) {
+    was.leads_to(trip, fact.subject())
+  }
+
+  require has_new_need(was, books, trip)
+
+  claim fact == :report(:undocked(trip))
+    or fact == :entry(:charge(trip))
+    or (was.leads_to(trip, fact.subject())
+      and (was.has_return_for(trip) or books.accounts.status(trip) == :charged))
+
+  prove books.accounts.has(:charge(trip)) == books.log.has(:entry(:charge(trip)))
+  prove books.accounts.has(:reversal(trip)) == books.log.has(:entry(:reversal(trip)))
+  prove if was.log.has(:entry(:charge(trip))) { was.has_undock(trip) }
 }
 
 // Does the reviews that are due, saves the log from `saved_size` on, and sends peers what's due.
@@ -314,14 +413,14 @@ fn Reconciler.finish_step(edit self, saved_size: Size, now: Moment) -> Step {
   claim result.saves == @ledger.log[saved_size..].map(fact => Record.fact(fact))
   claim @is_up_to_date(now)
   claim @has_caught_up_from(old @ledger, now)
-  claim every envelope in result.sends { @is_next_batch(envelope) }
+  claim every envelope in result.sends { @may_send(envelope) }
   claim every peer: NodeId { @acked_by(peer) == (old self).acked_by(peer) }
   claim @keeps_trying()
 
   // Each peer that's behind is sent a batch, unless one is still waiting for its ack.
   claim every peer, feed in old @feeds {
     if feed.acked < @ledger.log.size and now >= (feed.resend_at else now) {
-      result.sends.any(envelope => envelope.to == peer)
+      result.sends.any(envelope => envelope.to == peer and envelope.message is :batch(_))
     }
   }
 
@@ -338,6 +437,11 @@ fn Reconciler.finish_step(edit self, saved_size: Size, now: Moment) -> Step {
 
 // Returns the messages that are due about held fees.
 fn Reconciler.seek_word(edit self, now: Moment) -> List<Envelope> {
+  claim every envelope in result { @may_send(envelope) }
+  claim every entry: Entry {
+    must_wait(entry, @hold, now) == must_wait(entry, old @hold, now)
+  }
+
   edit hold = @hold else return []
   outreach = hold.reach_out(@ledger.log.size, now)
   marks = outreach.marks else return outreach.asks
@@ -347,28 +451,69 @@ fn Reconciler.seek_word(edit self, now: Moment) -> List<Envelope> {
   })
 }
 
+// Schedules a review of each held fee that it now has a ground for.
+fn Reconciler.release_fees(edit self, now: Moment) {
+  claim if @hold is some(hold) {
+    every trip in hold.trips { not hold.has_ground(trip, now) }
+  }
+
+  claim identical(@hold?.heard, old @hold?.heard)
+  claim never panics
+
+  spec was = self
+  edit hold = @hold else return
+  released = hold.release(now)
+  for at, trip in released {
+    invariant every earlier in released[..at] {
+      @reviews.items().has(Review { at: at_once, trip: earlier })
+    }
+
+    invariant every review in was.reviews.items() { @reviews.items().has(review) }
+    invariant every review in @reviews.items() { @ledger.has_undock(review.trip) }
+
+    @reviews.push(Review { at: at_once, trip }, is_sooner)
+  }
+
+  prove every start: Undock {
+    is_watched(start, @ledger, @reviews.items(), holds(@hold, start), @deadline)
+  } by {
+    prove is_watched(start, @ledger, was.reviews.items(), holds(was.hold, start), @deadline)
+    prove if holds(was.hold, start) {
+      holds(@hold, start) or @reviews.items().has(Review { at: at_once, trip: start })
+    }
+  }
+}
+
 fn Reconciler.review_fees(edit self, now: Moment) -> List<Notice> {
   claim (old @ledger.log).is_prefix_of(@ledger.log)
   claim @is_up_to_date(now)
   claim @has_caught_up_from(old @ledger, now)
   claim never panics
 
-  if edit @hold is some(hold) {
-    for trip in hold.release(now) { @reviews.push(Review { at: at_once, trip }, is_sooner) }
-  }
+  @release_fees(now)
 
   spec was = @ledger
   var notices = List<Notice>()
   while @reviews.peek() is some(next) and next.at <= now {
     // A review is only dropped once its trip needs nothing, or has a later review.
-    invariant every start: Undock { is_watched(start, @ledger, @reviews.items(), @deadline) }
+    invariant every start: Undock {
+      is_watched(start, @ledger, @reviews.items(), holds(@hold, start), @deadline)
+    }
+
     invariant every pending in @reviews.items() { @ledger.has_undock(pending.trip) }
     invariant every start: Undock {
       if was.has_undock(start) { @ledger.has_return_for(start) == was.has_return_for(start) }
     }
 
     invariant every fact in @ledger.log {
-      was.log.has(fact) or (fact is :entry(entry) and is_owed(entry, was, @deadline, now))
+      was.log.has(fact)
+        or (fact is :entry(entry)
+          and is_owed(entry, was, @deadline, now)
+          and not must_wait(entry, @hold, now))
+    }
+
+    invariant if @hold is some(hold) {
+      every held in hold.trips { @ledger.has_undock(held) and not hold.has_ground(held, now) }
     }
 
     spec before = self
@@ -405,9 +550,17 @@ fn Reconciler.review_fees(edit self, now: Moment) -> List<Notice> {
       pending == review or @reviews.items().has(pending)
     }
 
-    prove is_watched(review.trip, @ledger, @reviews.items(), @deadline)
-    prove every start: Undock { is_watched(start, @ledger, @reviews.items(), @deadline) } by {
-      prove is_watched(start, before.ledger, before.reviews.items(), @deadline)
+    prove is_watched(review.trip, @ledger, @reviews.items(), holds(@hold, review.trip), @deadline)
+    prove every start: Undock {
+      is_watched(start, @ledger, @reviews.items(), holds(@hold, start), @deadline)
+    } by {
+      prove is_watched(
+        start,
+        before.ledger,
+        before.reviews.items(),
+        holds(before.hold, start),
+        @deadline,
+      )
     }
   }
 
