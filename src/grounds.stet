@@ -41,7 +41,11 @@ pub fn Heard.note(edit self, mark: Mark) -> ignorable Bool {
 }
 
 // Returns the marks of the nodes that it has any word from.
-pub fn Heard.spoken(self) -> List<Mark> { @marks.filter(mark => mark.at > earliest) }
+pub fn Heard.spoken(self) -> List<Mark> {
+  claim every mark in result { @marks.has(mark) }
+
+  @marks.filter(mark => mark.at > earliest)
+}
 
 // Returns the stations that it has no word from that was given after this time.
 pub fn Heard.silent_stations(self, since: Moment) -> List<NodeId> {

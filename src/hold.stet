@@ -6,7 +6,7 @@
 // None of this is saved. After a restart, the reconciler holds the same fees again and asks anew.
 import ./fees { Decision, earliest }
 import ./grounds { Ground, Heard }
-import ./protocol { Envelope, Mark }
+import ./protocol { Envelope, Mark, has_mark_upto }
 import ./reports { Undock }
 
 // These two keep a fee within 30 minutes of its ground. Once faults end, peers have the same facts
@@ -110,6 +110,7 @@ fn Hold.end(edit self, trip: Undock) { @trips.swap_remove(trip) }
 // Call this once the ledger has the facts that came with the marks.
 pub fn Hold.hear(edit self, marks: [Mark], now: Moment) {
   claim identical(@trips, old @trips)
+  claim every mark in @heard.marks { (old @heard.marks).has(mark) or marks.has(mark) }
 
   for mark in marks {
     if @heard.note(mark) and @pass_on_at is none { @pass_on_at = now + time_to_gather_news }
@@ -139,7 +140,18 @@ pub fn Hold.release(edit self, now: Moment) -> List<Undock> {
 pub fn Hold.reach_out(edit self, log_size: Size, now: Moment) -> Outreach {
   claim identical(@trips, old @trips)
   claim every trip: Undock { @has_ground(trip, now) == (old self).has_ground(trip, now) }
-  claim every envelope in result.asks { envelope.message is :ask(_) }
+  claim every envelope in result.asks {
+    envelope.message is :ask(known) and has_mark_upto(@heard.marks, envelope.to, known)
+  }
+
+  // It makes up no word but its own, which is of this moment.
+  claim if result.marks is some(told) {
+    every mark in told { @heard.marks.has(mark) }
+  }
+
+  claim every mark in @heard.marks {
+    (old @heard.marks).has(mark) or mark == Mark { node: @heard.id, at: now, upto: log_size }
+  }
 
   has_news = @pass_on_at is some(due) and due <= now
   if has_news { @pass_on_at = none }

@@ -1,8 +1,9 @@
 // What a node runs, which is either a station's rules or a reconciler's.
-import ./fees { Policy, are_fees_settled }
+import ./fees { Policy, are_fees_settled, earliest }
 import ./ledger { Fact, is_replayable }
 import ./protocol {
-  Envelope, Message, NodeId, ReconcilerCount, Record, Step, facts_in, facts_in_join, facts_in_saves,
+  Envelope, Mark, Message, NodeId, ReconcilerCount, Record, Step, facts_in, facts_in_join,
+  facts_in_saves, has_mark_upto,
 }
 import ./reconciler { Reconciler, terms_for }
 import ./reports { Report }
@@ -15,6 +16,10 @@ pub type Input =
   // A dock writes straight to its station's disk, so people can ride while the program is down.
   | docked(Report)
 
+pub spec fn Input.brings(self, mark: Mark) -> Bool {
+  self is :message(_, :word(word)) and word.marks.has(mark)
+}
+
 pub type Program = station(Station) | reconciler(Reconciler)
 
 pub spec fn Program.log(self) -> [Fact] {
@@ -22,6 +27,27 @@ pub spec fn Program.log(self) -> [Fact] {
     :station(running) => running.log
     :reconciler(running) => running.ledger.log
   }
+}
+
+// The word that it has.
+pub spec fn Program.marks(self) -> [Mark] {
+  if self is :reconciler(running) { running.marks() } else { [] }
+}
+
+// The id that it gives word under, if it gives any.
+pub spec fn Program.speaker(self) -> Int? {
+  match self {
+    :station(running) => running.id
+    :reconciler(running) => running.hold_terms()?.id
+  }
+}
+
+// Says that it had the mark before this step or was sent it, or else that it's for all that it
+// knows itself right now.
+spec fn Program.came_by(self, mark: Mark, was: Program, input: Input, now: Moment) -> Bool {
+  was.marks().has(mark)
+    or input.brings(mark)
+    or (mark.node == @speaker() and mark.at == now and mark.upto == @log().size)
 }
 
 // Returns how much of its log it needn't send to this node, or none if it sends that node no facts.
@@ -47,6 +73,7 @@ pub spec fn Program.is_set_up_as(
   policy: Policy,
 ) -> Bool {
   (self is :reconciler(_)) == (id < reconcilers)
+    and (self is not :station(station) or station.id == id)
     and (self is not :reconciler(running)
       or (running.deadline == policy.deadline
         and running.ledger.accounts.fee == policy.fee
@@ -71,6 +98,10 @@ pub fn Program.start(
   disk: [Record],
 ) -> Program {
   claim result.is_set_up_as(id, reconcilers, stations, policy)
+  claim every mark in result.marks() {
+    mark.at == earliest and mark.upto == 0 and mark.node < reconcilers + stations
+  }
+
   claim if id >= reconcilers or is_replayable(facts_in(disk)) { result.log() == facts_in(disk) }
   claim every peer: NodeId {
     if result.acked_by(peer) is some(upto) { has_ack(disk, id >= reconcilers, peer, upto) }
@@ -84,7 +115,7 @@ pub fn Program.start(
 }
 
 pub fn Program.handle(edit self, input: Input, now: Moment) -> Step {
-  claim (self is :station(_)) == (old self is :station(_))
+  claim (self is :station(_)) == (old self is :station(_)) and @speaker() == (old self).speaker()
   claim if self is :reconciler(running) and old self is :reconciler(was) {
     running.deadline == was.deadline
       and running.ledger.accounts.fee == was.ledger.accounts.fee
@@ -118,8 +149,18 @@ pub fn Program.handle(edit self, input: Input, now: Moment) -> Step {
     match envelope.message {
       :batch(batch) => @acked_by(envelope.to) is some(acked) and batch.is_part_of(@log(), acked)
       :ack(upto) => self is :reconciler(_) and is_reply(envelope.to, upto, input, @log())
-      :ask(_) | :word(_) => true
+      :ask(known) => has_mark_upto(@marks(), envelope.to, known)
+      :word(word) => word.has_rest_of(@log(), @log().size - word.facts.size)
+        and ((self is :reconciler(_) and @acked_by(envelope.to) == @log().size - word.facts.size)
+          or is_answer(envelope.to, @log().size - word.facts.size, input))
+        and every mark in word.marks { @came_by(mark, old self, input, now) }
     }
+  }
+
+  // It makes up no word, and takes in the facts that come with any that it's sent.
+  claim every mark in @marks() { @came_by(mark, old self, input, now) }
+  claim if input is :message(_, :word(word)) {
+    every fact in word.facts { @log().has(fact) }
   }
 
   claim if input is :message(from, :batch(batch)) {
@@ -161,6 +202,11 @@ pub spec fn is_reply(to: NodeId, upto: Size, input: Input, log: [Fact]) -> Bool 
     and to == from
     and upto == batch.upto
     and every fact in batch.facts { log.has(fact) }
+}
+
+// Says that the receiver has just asked for word, and has this much of the log already.
+pub spec fn is_answer(to: NodeId, known: Int, input: Input) -> Bool {
+  input is :message(from, :ask(asked)) and to == from and known == asked
 }
 
 pub fn Program.next_wake(self) -> Moment? {

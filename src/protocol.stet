@@ -15,6 +15,10 @@ pub data Batch { facts: List<Fact>, upto: Size }
 // Says that all that the node knew at this time was in the first `upto` facts of its log.
 pub data Mark { node: NodeId, at: Moment, upto: Size }
 
+pub spec fn has_mark_upto(marks: [Mark], node: NodeId, upto: Size) -> Bool {
+  any mark in marks { mark.node == node and mark.upto == upto }
+}
+
 // Whoever takes in these facts then has all that each mark speaks of, and so has word from its
 // node.
 pub data Word { facts: List<Fact>, marks: List<Mark> }
@@ -62,6 +66,11 @@ pub proof fn replays_in_order(records: [Record], at: Int) {
 // Says that the batch is the part of the log that starts at `from`.
 pub spec fn Batch.is_part_of(self, log: [Fact], from: Int) -> Bool {
   0 <= from < @upto <= log.size and @facts == log[from..@upto]
+}
+
+// Says that the word has all of the log from this place on.
+pub spec fn Word.has_rest_of(self, log: [Fact], from: Int) -> Bool {
+  0 <= from <= log.size and @facts == log[from..]
 }
 
 // What a node does about one event. The saves come first, so no message speaks of anything that a
@@ -136,6 +145,8 @@ pub fn Feed.next_batch(edit self, log: [Fact], now: Moment) -> Batch? {
 // Returns the marks with all of the log that the receiver may lack. If that's more than a batch,
 // this returns none, and the word has to wait for the batches to catch up.
 pub fn Feed.word(self, log: [Fact], marks: [Mark]) -> Word? {
+  claim if result is some(word) { word.has_rest_of(log, @acked) and word.marks == marks }
+
   if log.size - @acked > max_batch_size { return none }
   Word { facts: copy log[@acked..], marks }
 }

@@ -9,7 +9,8 @@ import ./grounds { Heard }
 import ./hold { Hold, Notice, Terms }
 import ./ledger { Fact, Ledger, can_follow, implies, is_replayable }
 import ./protocol {
-  Batch, Envelope, Feed, NodeId, ReconcilerCount, Record, Step, Word, facts_in, replays_in_order,
+  Batch, Envelope, Feed, Mark, NodeId, ReconcilerCount, Record, Step, Word, facts_in, has_mark_upto,
+  replays_in_order,
 }
 import ./reports { Undock }
 import ./timeline { Rebuild }
@@ -110,7 +111,24 @@ pub spec fn Reconciler.may_send(self, envelope: Envelope) -> Bool {
   match envelope.message {
     :batch(_) => @is_next_batch(envelope)
     :ack(_) => false
-    :ask(_) | :word(_) => @hold is not none
+    :ask(known) => has_mark_upto(@marks(), envelope.to, known)
+    :word(word) => @hold is not none
+      and @acked_by(envelope.to) is some(acked)
+      and word.has_rest_of(@ledger.log, acked)
+      and every mark in word.marks { @marks().has(mark) }
+  }
+}
+
+// The word that it has.
+pub spec fn Reconciler.marks(self) -> [Mark] {
+  if @hold is some(hold) { hold.heard.marks } else { [] }
+}
+
+// Says that its marks are among these, apart from one for all that it knows itself right now.
+pub spec fn Reconciler.has_no_word_but(self, marks: [Mark], now: Moment) -> Bool {
+  every mark in @marks() {
+    marks.has(mark)
+      or (mark.node == @hold_terms()?.id and mark.at == now and mark.upto == @ledger.log.size)
   }
 }
 
@@ -142,6 +160,9 @@ pub fn Reconciler.start(
 ) -> Reconciler {
   claim result.deadline == policy.deadline and result.ledger.accounts.fee == policy.fee
   claim result.hold_terms() == terms_for(id, reconcilers, stations, policy)
+  claim every mark in result.marks() {
+    mark.at == earliest and mark.upto == 0 and mark.node < reconcilers + stations
+  }
 
   // Each saved fact is back in its old place, so acks from before the crash mean what they did.
   claim if is_replayable(facts_in(saved)) { result.ledger.log == facts_in(saved) }
@@ -201,6 +222,7 @@ pub fn Reconciler.receive_batch(edit self, from: NodeId, batch: Batch, now: Mome
   claim every peer: NodeId { @acked_by(peer) == (old self).acked_by(peer) }
   claim @keeps_trying()
   claim @is_up_to_date(now)
+  claim @has_no_word_but((old self).marks(), now)
 
   // Without a hold, a return that comes too late doesn't save its trip from the fee.
   claim every entry: Entry {
@@ -237,6 +259,7 @@ pub fn Reconciler.receive_word(edit self, word: Word, now: Moment) -> Step {
   claim every peer: NodeId { @acked_by(peer) == (old self).acked_by(peer) }
   claim @keeps_trying()
   claim @is_up_to_date(now)
+  claim @has_no_word_but((old self).marks() + word.marks, now)
 
   // Whatever else it adds is an entry that the spec calls for.
   claim every fact in @ledger.log {
@@ -255,6 +278,7 @@ pub fn Reconciler.receive_word(edit self, word: Word, now: Moment) -> Step {
 pub fn Reconciler.receive_ack(edit self, from: NodeId, upto: Size, now: Moment) -> Step {
   claim @is_up_to_date(now)
   claim @has_caught_up_from(old @ledger, now)
+  claim @has_no_word_but((old self).marks(), now)
 
   // The ack counts for the peer that sent it, and for no other.
   claim every peer: NodeId {
@@ -282,6 +306,7 @@ pub fn Reconciler.receive_ack(edit self, from: NodeId, upto: Size, now: Moment) 
 pub fn Reconciler.wake(edit self, now: Moment) -> Step {
   claim @is_up_to_date(now)
   claim @has_caught_up_from(old @ledger, now)
+  claim @has_no_word_but((old self).marks(), now)
   claim @saves_what_is_new(old @ledger.log, result.saves)
   claim every envelope in result.sends { @may_send(envelope) }
   claim every peer: NodeId { @acked_by(peer) == (old self).acked_by(peer) }
@@ -413,6 +438,7 @@ fn Reconciler.finish_step(edit self, saved_size: Size, now: Moment) -> Step {
   claim result.saves == @ledger.log[saved_size..].map(fact => Record.fact(fact))
   claim @is_up_to_date(now)
   claim @has_caught_up_from(old @ledger, now)
+  claim @has_no_word_but((old self).marks(), now)
   claim every envelope in result.sends { @may_send(envelope) }
   claim every peer: NodeId { @acked_by(peer) == (old self).acked_by(peer) }
   claim @keeps_trying()
@@ -438,6 +464,7 @@ fn Reconciler.finish_step(edit self, saved_size: Size, now: Moment) -> Step {
 // Returns the messages that are due about held fees.
 fn Reconciler.seek_word(edit self, now: Moment) -> List<Envelope> {
   claim every envelope in result { @may_send(envelope) }
+  claim @has_no_word_but((old self).marks(), now)
   claim every entry: Entry {
     must_wait(entry, @hold, now) == must_wait(entry, old @hold, now)
   }
@@ -457,7 +484,7 @@ fn Reconciler.release_fees(edit self, now: Moment) {
     every trip in hold.trips { not hold.has_ground(trip, now) }
   }
 
-  claim identical(@hold?.heard, old @hold?.heard)
+  claim @marks() == (old self).marks()
   claim never panics
 
   spec was = self
@@ -488,6 +515,7 @@ fn Reconciler.review_fees(edit self, now: Moment) -> List<Notice> {
   claim (old @ledger.log).is_prefix_of(@ledger.log)
   claim @is_up_to_date(now)
   claim @has_caught_up_from(old @ledger, now)
+  claim @marks() == (old self).marks()
   claim never panics
 
   @release_fees(now)

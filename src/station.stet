@@ -86,6 +86,11 @@ pub fn Station.wake(edit self, now: Moment) -> Step {
 // The word has even the reports that were acknowledged, since the reconciler that saved one may be
 // down or cut off. It isn't resent: a reconciler asks for as long as it needs to.
 pub fn Station.answer(self, asker: NodeId, known: Size, now: Moment) -> Step {
+  claim result.saves.is_empty() and result.sends.size == 1 and result.sends[0].to == asker
+  claim result.sends[0].message is :word(word)
+    and word.has_rest_of(@log, known)
+    and word.marks == [Mark { node: @id, at: now, upto: @log.size }]
+
   word = Word { facts: copy @log[known..], marks: [Mark { node: @id, at: now, upto: @log.size }] }
   Step { sends: [Envelope { to: asker, message: :word(word) }] }
 }
