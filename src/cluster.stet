@@ -4,7 +4,7 @@ import ./fees { Policy, are_fees_settled }
 import ./ledger { Fact, Ledger }
 import ./machine { Machine }
 import ./program { Input }
-import ./protocol { Envelope, Message, NodeId, ReconcilerCount, Step }
+import ./protocol { Envelope, Mark, Message, NodeId, ReconcilerCount, Step }
 import ./reports { Report }
 
 pub type Cluster {
@@ -14,7 +14,10 @@ pub type Cluster {
 }
   claim @reconcilers <= @machines.size
   claim every id, node in @machines {
-    node.id == id and node.reconcilers == @reconcilers and node.policy == @policy
+    node.id == id
+      and node.reconcilers == @reconcilers
+      and node.policy == @policy
+      and node.stations == @machines.size - @reconcilers
   }
 
   // A saved ack is true, so a node only stops resending what has reached a reconciler's disk.
@@ -23,6 +26,32 @@ pub type Cluster {
       if record is :acked(by, upto) { has_reached(@machines, @reconcilers, id, by, upto) }
     }
   }
+
+  // Word is true, even at second hand: its holder has saved all that its speaker had.
+  claim every id, node in @machines {
+    every mark in node.marks() { is_backed(@machines, mark, id, []) }
+  }
+
+// Says that the node's first `upto` facts are each on the holder's disk, or among these others.
+spec fn has_start_of(
+  machines: [Machine],
+  node: Int,
+  upto: Int,
+  holder: Int,
+  others: [Fact],
+) -> Bool {
+  0 <= node < machines.size
+    and 0 <= holder < machines.size
+    and upto <= machines[node].log().size
+    and every at in 0..upto {
+      machines[holder].log().has(machines[node].log()[at]) or others.has(machines[node].log()[at])
+    }
+}
+
+spec fn is_backed(machines: [Machine], mark: Mark, holder: Int, others: [Fact]) -> Bool {
+  has_start_of(machines, mark.node, mark.upto, holder, others)
+    and machines[mark.node].stands_by(mark)
+}
 
 // Says that the sender's log, up to this place, is on the receiver's disk. If the sender is a
 // station, any reconciler's disk will do for each report.
@@ -62,13 +91,18 @@ pub spec fn Cluster.is_truthful(self, from: NodeId, to: NodeId, message: Message
     :ack(upto) => has_reached(@machines, @reconcilers, to, from, upto)
     :batch(batch) => has_reached(@machines, @reconcilers, from, to, batch.upto - batch.facts.size)
       and batch.is_part_of(@machines[from].log(), batch.upto - batch.facts.size)
-    :ask(_) | :word(_) => true
+    :ask(known) => has_start_of(@machines, to, known, from, [])
+    :word(word) => every mark in word.marks { is_backed(@machines, mark, to, word.facts) }
   }
 }
 
-// Says that no disk has lost a fact, or moved one.
+// Says that no disk has lost a fact, or moved one, and that no machine has gone back on its word.
 spec fn has_grown(was: [Machine], now: [Machine]) -> Bool {
-  was.size == now.size and every id in 0..was.size { was[id].log().is_prefix_of(now[id].log()) }
+  was.size == now.size and every id in 0..was.size {
+    was[id].log().is_prefix_of(now[id].log()) and every mark: Mark {
+      if was[id].stands_by(mark) { now[id].stands_by(mark) }
+    }
+  }
 }
 
 pub spec fn Cluster.has_on_disk(self, report: Report) -> Bool {
@@ -89,7 +123,10 @@ pub fn Cluster.crash(edit self, id: NodeId) {
   claim not @machines[id].is_up()
   claim @keeps_promises_of(old self)
 
+  spec was = self
   @machines[id].crash()
+  proof growth_keeps_promises(was.machines, @machines, @reconcilers)
+  proof growth_keeps_word(was.machines, @machines)
 }
 
 pub spec fn Cluster.keeps_promises_of(self, was: Cluster) -> Bool {
@@ -122,6 +159,18 @@ pub fn Cluster.handle(
   spec was = self
   step = @machines[id].handle(input, now, crash_point)
   proof growth_keeps_promises(was.machines, @machines, @reconcilers)
+  proof growth_keeps_word(was.machines, @machines)
+
+  prove every mark: Mark {
+    if @machines[id].came_by(mark, was.machines[id], input)
+        and (@machines[id].is_up() or not step.sends.is_empty()) {
+      is_backed(@machines, mark, id, [])
+    }
+  }
+
+  prove every other, node in @machines {
+    every mark in node.marks() { is_backed(@machines, mark, other, []) }
+  }
 
   prove every other, node in @machines {
     every record in node.disk {
@@ -130,7 +179,7 @@ pub fn Cluster.handle(
   }
 
   prove every envelope in step.sends { @is_truthful(id, envelope.to, envelope.message) } by {
-    sends_are_truthful(self, id, input, envelope)
+    sends_are_truthful(self, id, was.machines[id], input, envelope)
   }
 
   step
@@ -188,8 +237,38 @@ proof fn growth_keeps_promises(was: [Machine], now: [Machine], reconcilers: Int)
   }
 }
 
-proof fn sends_are_truthful(cluster: Cluster, id: NodeId, input: Input, envelope: Envelope) {
-  require id < cluster.machines.size, cluster.machines[id].may_send(envelope, input)
+proof fn growth_keeps_word(was: [Machine], now: [Machine]) {
+  require has_grown(was, now)
+
+  claim every from: NodeId {
+    every to: NodeId {
+      every known: Size {
+        if has_start_of(was, to, known, from, []) { has_start_of(now, to, known, from, []) }
+      }
+    }
+  }
+
+  claim every holder: NodeId {
+    every mark: Mark {
+      every others: [Fact] {
+        if is_backed(was, mark, holder, others) { is_backed(now, mark, holder, others) }
+      }
+    }
+  }
+}
+
+proof fn sends_are_truthful(
+  cluster: Cluster,
+  id: NodeId,
+  was: Machine,
+  input: Input,
+  envelope: Envelope,
+) {
+  require id < cluster.machines.size, cluster.machines[id].may_send(envelope, was, input)
+  require every mark: Mark {
+    if cluster.machines[id].came_by(mark, was, input) { is_backed(cluster.machines, mark, id, []) }
+  }
+
   require if input is :message(from, message) { cluster.is_truthful(from, id, message) }
 
   claim cluster.is_truthful(id, envelope.to, envelope.message)

@@ -1,10 +1,10 @@
 // One simulated node: a disk that outlasts crashes, and a program that doesn't. A step's saves are
 // made here, before its sends are given to anyone.
-import ./fees { Policy, are_fees_settled }
+import ./fees { Policy, are_fees_settled, earliest }
 import ./ledger { Fact, Ledger, is_replayable }
-import ./program { Input, Program, has_ack, is_reply }
+import ./program { Input, Program, has_ack, is_answer, is_reply }
 import ./protocol {
-  Envelope, NodeId, ReconcilerCount, Record, Step, facts_in, facts_in_join, facts_in_prefix,
+  Envelope, Mark, NodeId, ReconcilerCount, Record, Step, facts_in, facts_in_join, facts_in_prefix,
 }
 
 pub type Machine {
@@ -14,7 +14,10 @@ pub type Machine {
   pub readonly policy: Policy,
   pub readonly disk: List<Record>,
   program: Program?,  // This is none while it's down.
+  last_step_at: Moment = earliest,
+  snapshots: ProofOnly<List<Snapshot>> = proof_only([]),
 }
+  claim every snapshot in @snapshots { snapshot.size <= facts_in(@disk).size }
   claim every method {
     @id == old @id
       and @reconcilers == old @reconcilers
@@ -36,8 +39,39 @@ pub type Machine {
     }
   }
 
+// How many facts were on the disk at some time.
+spec data Snapshot { at: Moment, size: Int }
+
 // The facts on its disk.
 pub spec fn Machine.log(self) -> [Fact] { facts_in(@disk) }
+
+// Says that the fact was on its disk by this time.
+pub spec fn Machine.had_saved(self, fact: Fact, time: Moment) -> Bool {
+  any snapshot in @snapshots {
+    snapshot.at <= time and any place in 0..snapshot.size { @log()[place] == fact }
+  }
+}
+
+// Says that the mark covers all that it saved before the mark's time, which has come.
+pub spec fn Machine.stands_by(self, mark: Mark) -> Bool {
+  mark.at <= @last_step_at and mark.upto <= @log().size and every snapshot in @snapshots {
+    if snapshot.at < mark.at { snapshot.size <= mark.upto }
+  }
+}
+
+// The word that it has.
+pub spec fn Machine.marks(self) -> [Mark] {
+  if @program is some(running) { running.marks() } else { [] }
+}
+
+// Says that it had the mark before this step, was sent it, or made it truthfully. A blank one,
+// which it starts with, says nothing.
+pub spec fn Machine.came_by(self, mark: Mark, was: Machine, input: Input) -> Bool {
+  was.marks().has(mark)
+    or input.brings(mark)
+    or (mark.node == @id and @stands_by(mark))
+    or (mark.at == earliest and mark.upto == 0 and mark.node < @reconcilers + @stations)
+}
 
 // Says that it has saved an ack that spares it from sending this much of its log to the reconciler.
 pub spec fn Machine.is_spared(self, to: NodeId, upto: Int) -> Bool {
@@ -45,13 +79,21 @@ pub spec fn Machine.is_spared(self, to: NodeId, upto: Int) -> Bool {
 }
 
 // Says that the disk backs the envelope up.
-pub spec fn Machine.may_send(self, envelope: Envelope, input: Input) -> Bool {
+pub spec fn Machine.may_send(self, envelope: Envelope, was: Machine, input: Input) -> Bool {
   match envelope.message {
     :batch(batch) => envelope.to < @reconcilers
       and batch.is_part_of(@log(), batch.upto - batch.facts.size)
       and @is_spared(envelope.to, batch.upto - batch.facts.size)
     :ack(upto) => @id < @reconcilers and is_reply(envelope.to, upto, input, @log())
-    :ask(_) | :word(_) => true
+    :ask(known) => any mark: Mark {
+      mark.node == envelope.to and mark.upto == known and @came_by(mark, was, input)
+    }
+    :word(word) => word.has_rest_of(@log(), @log().size - word.facts.size)
+      and ((@id < @reconcilers
+          and envelope.to < @reconcilers
+          and @is_spared(envelope.to, @log().size - word.facts.size))
+        or is_answer(envelope.to, @log().size - word.facts.size, input))
+      and every mark in word.marks { @came_by(mark, was, input) }
   }
 }
 
@@ -62,7 +104,7 @@ pub fn Machine.new(
   policy: Policy,
 ) -> Machine {
   claim result.id == id and result.reconcilers == reconcilers and result.policy == policy
-  claim result.stations == stations and result.disk.is_empty()
+  claim result.stations == stations and result.disk.is_empty() and not result.is_up()
 
   Machine { id, reconcilers, stations, policy, disk: [], program: none }
 }
@@ -75,6 +117,7 @@ pub fn Machine.crash(edit self) { @program = none }
 // of its saves and sends. A larger count wraps around, so any random number will do.
 pub fn Machine.handle(edit self, input: Input, now: Moment, crash_point: Size? = none) -> Step {
   require input is not :docked(_) or @id >= @reconcilers
+  require now >= @last_step_at
 
   claim @disk
     == old @disk
@@ -82,7 +125,18 @@ pub fn Machine.handle(edit self, input: Input, now: Moment, crash_point: Size? =
       + result.saves
   claim (old self).log().is_prefix_of(@log())
   claim if input is :docked(report) { @log().has(:report(report)) }
-  claim every envelope in result.sends { @may_send(envelope, input) }
+  claim every envelope in result.sends { @may_send(envelope, old self, input) }
+
+  // It makes up no word, and only keeps or uses word once the facts that came with it are saved.
+  claim every mark in @marks() { @came_by(mark, old self, input) }
+  claim if input is :message(_, :word(word)) and (@is_up() or not result.sends.is_empty()) {
+    every fact in word.facts { @log().has(fact) }
+  }
+
+  claim every fact in @log() { @had_saved(fact, now) }
+  claim every mark: Mark {
+    if (old self).stands_by(mark) { @stands_by(mark) }
+  }
 
   // After each step, a restart included, a reconciler that's still up owes no reversal, and no fee
   // unless that's waiting for a ground.
@@ -103,6 +157,8 @@ pub fn Machine.handle(edit self, input: Input, now: Moment, crash_point: Size? =
     @disk.push(:fact(:report(report)))
   }
 
+  @last_step_at = now
+  @snapshots = proof_only(@snapshots + [Snapshot { at: now, size: facts_in(@disk).size }])
   if input is :start {
     @program = Program.start(@id, @reconcilers, @stations, @policy, @disk)
   }
@@ -119,6 +175,7 @@ pub fn Machine.handle(edit self, input: Input, now: Moment, crash_point: Size? =
   }
 
   @disk.extend(step.saves)
+  @snapshots = proof_only(@snapshots + [Snapshot { at: now, size: facts_in(@disk).size }])
   proof facts_in_prefix(planned.saves, step.saves.size)
   proof facts_in_join(disk, step.saves)
   prove facts_in(@disk).is_prefix_of(after.log())
