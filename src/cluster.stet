@@ -5,7 +5,7 @@ import ./ledger { Fact, Ledger }
 import ./machine { Machine }
 import ./program { Input }
 import ./protocol { Envelope, Mark, Message, NodeId, ReconcilerCount, Step }
-import ./reports { Report }
+import ./reports { Report, Return, Undock }
 
 pub type Cluster {
   pub readonly reconcilers: ReconcilerCount,
@@ -221,6 +221,63 @@ pub fn Cluster.settled_ledgers(self) -> List<Ledger> {
   }
 
   ledgers
+}
+
+// What a hold does for a rider whose return was on a station's disk by the deadline. During the
+// hold, no reconciler has a ground to charge without having that return. Nor does any afterwards,
+// if more than half of them had the return when the hold ended.
+pub proof fn a_hold_protects_a_rider_in_time(
+  cluster: Cluster,
+  id: NodeId,
+  trip: Undock,
+  back: Return,
+  station: NodeId,
+  hold: Duration,
+  now: Moment,
+) {
+  spec due = trip.at + cluster.policy.deadline
+  spec fact = Fact.report(:returned(back))
+  spec reconcilers = cluster.machines[..cluster.reconcilers]
+
+  require cluster.policy.hold == hold, id < cluster.reconcilers <= station < cluster.machines.size
+  require cluster.machines[station].had_saved(fact, due)
+  require now <= due + hold
+    or 2 * reconcilers.count(node => node.had_saved(fact, due + hold)) > reconcilers.size
+
+  claim if cluster.machines[id].has_ground(trip, now) { cluster.machines[id].log().has(fact) } by {
+    spec marks = cluster.machines[id].marks()
+    word_brings_what_was_saved(cluster, id, fact)
+    prove if marks[station].at > due { cluster.machines[id].log().has(fact) }
+    majorities_overlap(reconcilers, marks[..cluster.reconcilers], id, fact, due + hold)
+  }
+}
+
+proof fn word_brings_what_was_saved(cluster: Cluster, id: NodeId, fact: Fact) {
+  require id < cluster.machines.size
+
+  claim every mark in cluster.machines[id].marks() {
+    every time: Moment {
+      if mark.at > time and cluster.machines[mark.node].had_saved(fact, time) {
+        cluster.machines[id].log().has(fact)
+      }
+    }
+  }
+}
+
+proof fn majorities_overlap(nodes: [Machine], marks: [Mark], id: NodeId, fact: Fact, time: Moment) {
+  require nodes.size == marks.size
+
+  claim if nodes.count(node => node.had_saved(fact, time))
+        + marks.count(mark => mark.node == id or mark.at > time)
+      > nodes.size {
+    any at in 0..nodes.size {
+      nodes[at].had_saved(fact, time) and (marks[at].node == id or marks[at].at > time)
+    }
+  }
+
+  if nodes.size > 0 {
+    majorities_overlap(nodes[..nodes.size - 1], marks[..marks.size - 1], id, fact, time)
+  }
 }
 
 proof fn growth_keeps_promises(was: [Machine], now: [Machine], reconcilers: Int) {

@@ -6,6 +6,7 @@ import ./program { Input, Program, has_ack, is_answer, is_reply }
 import ./protocol {
   Envelope, Mark, NodeId, ReconcilerCount, Record, Step, facts_in, facts_in_join, facts_in_prefix,
 }
+import ./reports { Undock }
 
 pub type Machine {
   pub readonly id: NodeId,
@@ -62,6 +63,24 @@ pub spec fn Machine.stands_by(self, mark: Mark) -> Bool {
 // The word that it has.
 pub spec fn Machine.marks(self) -> [Mark] {
   if @program is some(running) { running.marks() } else { [] }
+}
+
+pub spec fn Machine.has_ground(self, trip: Undock, now: Moment) -> Bool {
+  spec due = trip.at + @policy.deadline
+  claim if result {
+    @marks().size == @reconcilers + @stations and every node, mark in @marks() { mark.node == node }
+  }
+
+  claim if result and @policy.hold is some(length) {
+    (every node in @reconcilers..@marks().size { @marks()[node].at > due })
+      or (now > due + length
+        and 2 * @marks()[..@reconcilers].count(mark => mark.node == @id or mark.at > due + length)
+          > @reconcilers)
+  }
+
+  @program is some(:reconciler(running))
+    and running.hold is some(hold)
+    and hold.has_ground(trip, now)
 }
 
 // Says that it had the mark before this step, was sent it, or made it truthfully. A blank one,
