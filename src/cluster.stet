@@ -123,10 +123,7 @@ pub fn Cluster.crash(edit self, id: NodeId) {
   claim not @machines[id].is_up()
   claim @keeps_promises_of(old self)
 
-  spec was = self
   @machines[id].crash()
-  proof growth_keeps_promises(was.machines, @machines, @reconcilers)
-  proof growth_keeps_word(was.machines, @machines)
 }
 
 pub spec fn Cluster.keeps_promises_of(self, was: Cluster) -> Bool {

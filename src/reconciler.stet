@@ -343,14 +343,8 @@ fn Reconciler.learn_all(edit self, facts: [Fact]) -> List<Rebuild> {
     (old @ledger.log).has(known) or facts.any(heard => implies(heard, known))
   }
 
-  spec was = @ledger.log
   var rebuilds = List<Rebuild>()
-  for at, fact in facts {
-    invariant every earlier in facts[..at] { @ledger.log.has(earlier) }
-    invariant every known in @ledger.log {
-      was.has(known) or facts.any(heard => implies(heard, known))
-    }
-
+  for fact in facts {
     if @learn(fact) is some(rebuild) { rebuilds.push(rebuild) }
   }
 
@@ -427,7 +421,6 @@ proof fn few_fees_are_affected(was: Ledger, books: Ledger, fact: Fact, trip: Und
 
   prove books.accounts.has(:charge(trip)) == books.log.has(:entry(:charge(trip)))
   prove books.accounts.has(:reversal(trip)) == books.log.has(:entry(:reversal(trip)))
-  prove if was.log.has(:entry(:charge(trip))) { was.has_undock(trip) }
 }
 
 // Does the reviews that are due, saves the log from `saved_size` on, and sends peers what's due.
