@@ -54,6 +54,10 @@
 - A dock writes its report straight to its station's disk, so no ride is lost while the station is down.
 - A sender waits 30 seconds for an ack, and twice as long after each resend, up to 5 minutes. A
   station sends each resend to the next reconciler.
+- A reconciler that holds any fee asks for word at most every 5 minutes, and passes news on after 10
+  seconds. So a fee may come some minutes after a hold ends. Each reconciler holds a fee for itself, and
+  the story shows it begin again after a restart. A fee that already has a ground is never held.
+- A station's word brings all its reports that the reconciler may lack, even acknowledged ones.
 - The network settles an hour after the last time in the scenario. From then on messages are still
   delayed, but none is lost or repeated, and no node crashes. The run ends when nothing is left to do.
 - A fault is in force from its first time until just before its second. The order of a scenario's

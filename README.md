@@ -10,14 +10,24 @@ Build it with `stet release -o out/docktrips`. Then:
 
     out/docktrips run scenarios/late-return.txt --deadline 90m --fee 25
     out/docktrips run scenarios/late-return.txt --trace story
+    out/docktrips fees scenarios/late-return.txt --hold 1h
     out/docktrips generate --rides 200 | out/docktrips sweep - --runs 100 --loss 50 --crashes 20
 
-`run` prints the trips, the balances and the audit's verdict. `--trace story` also shows rides,
-faults, rebuilt trips and fees as they happen, and `--trace all` adds every message and save. `sweep`
+`run` prints the trips, the balances and the audit's verdict. `--trace story` also shows rides, faults,
+rebuilt trips, holds and fees as they happen, and `--trace all` adds every message and save. `sweep`
 tries many seeds, and names the first that breaks a rule. `generate` makes up a scenario. The same
 file, options and `--seed` replay a run exactly. Each command's `--help` lists its options. The exit
 code is 0 if every rule held, 1 if one broke, and 2 for bad input, a file that can't be read or output
 that can't be written. If its reader stops early, as `head` does, it exits quietly with 141.
+
+`--hold TIME` makes a reconciler check that an overdue bicycle is missing. A trip's hold begins at its
+deadline and lasts that long. The fee is charged on one of two grounds:
+1. Word from every station, given after the deadline, shows that the bicycle wasn't back by then.
+2. The hold has ended, and word given since by more than half of the reconcilers shows no return.
+
+`fees` makes the same run as `run`, and lists each trip that was ever charged, to help choose a hold.
+Its `ride` column is `lost`, `late` or `in-time`. Its `hold` column is `during` if any reconciler saved
+the fee by the hold's end, `after` if none did, or `-` without a hold.
 
 A scenario has these lines, in any order. `#` starts a comment. A time is H:MM or H:MM:SS from the
 start, and a node is a station that some ride names, or a reconciler: r1, r2 and so on.
@@ -33,12 +43,22 @@ minutes and 9.5 GB. Every resend and restart is simulated, so long faults, long 
 crashes add to that. A reconciler that's down for a thousand years takes a minute, and 30 rides with
 `--reconcilers 100 --delay 24h` take about as long, and 6.5 GB.
 
+With a hold, 100,000 rides at 300 stations take 10 to 15 seconds. A hold costs nothing while no fee is
+held, but each overdue trip may take a message to every station. So if those rides are spread over a
+year and a half, `--deadline 30m` makes it 50 seconds, and a shorter one more. A fee that's held for a
+century takes a minute.
+
 ## How the nodes agree
 There's no leader. A reconciler keeps a log of facts: reports, charges and reversals. It saves each
 before it acknowledges it or passes it on, and resends its log to each peer until that's acknowledged,
 as stations do with theirs. Trips and balances depend only on the set of facts, so reconcilers agree
 once each has heard from the rest. A charge or a reversal is named by its trip, so if several
 reconcilers make one, they've made the same fact, and it counts once.
+
+While a reconciler holds a fee, it asks the stations that it lacks word from, and tells its peers all
+the word that it has, its own included. Word comes with every fact that its speaker had and the
+receiver may lack. So it can be passed on, and one word serves for every trip. Word isn't saved: a
+reconciler that restarts asks again.
 
 The nodes' rules are in src/station.stet and src/reconciler.stet, and the modules that those import.
 They do no I/O: each event returns what to save and what to send, and src/machine.stet makes the
@@ -70,21 +90,36 @@ with a crash between any two saves or sends:
 - Two ledgers with the same facts and fee have the same trips and balances.
 
 **Proved of fees** (src/fees.stet, src/reconciler.stet), going by what the reconciler knows:
-- After each of its steps, a restart included, no overdue trip is uncharged, and no charged trip with
-  a return is unreversed. If a return arrives after the fee fell due, the fee is still charged, and
-  then reversed.
+- After each of its steps, a restart included, no overdue trip is uncharged, unless there's a hold and
+  it has no ground yet. No charged trip with a return is unreversed. Without a hold, if a return
+  arrives after the fee fell due, the fee is still charged, and then reversed.
 - Apart from the entries that it's sent, it only charges a trip that's past its deadline with no
-  return, and only reverses a charged trip that has one. Reviewing fees never panics.
-- It asks to be woken no later than a microsecond after each such deadline. That the simulator wakes
-  it then is only audited and tested.
+  return, and with a hold only on one of the two grounds. It only reverses a charged trip that has a
+  return. Reviewing fees never panics.
+- It asks to be woken no later than a microsecond after each such deadline, and at some time for as
+  long as it holds a fee. That the simulator wakes it then is only audited and tested.
+
+**Proved of a hold** (src/cluster.stet), whatever is lost, late or down. Both rely on a check at each
+step, which panics if a node's time runs backwards.
+- A reconciler that has a node's word, directly or passed on, has saved every fact that the node had
+  saved before it spoke.
+- If a return was on its station's disk by the deadline, no reconciler has a ground during the hold
+  without having that return. Nor does any afterwards, if more than half of them had saved the return
+  when the hold ended. That the simulator writes a return to the disk at its time, and so that the
+  rider isn't charged, is audited. So is how soon word arrives.
 
 **Audited on every run,** against the real rides, and tested with random rides, faults and seeds:
 - No fee is early or repeated, and none is reversed while the bicycle is still out. The first
   reconciler to save a fee doesn't have the return. The rest may be copying it, so that's not asked of them.
-- No fee or reversal is late or skipped. At the end of each instant, a reconciler that's up has saved
-  all those that its own saved reports call for.
+- No reversal is late or skipped, and nor is a fee without a hold. At the end of each instant, a
+  reconciler that's up has saved all those that its own saved reports call for.
+- With a hold, the first reconciler to save a fee has a ground, going by the word that really reached
+  it. A ride that was in time isn't charged during the hold, nor afterwards if more than half of the
+  reconcilers had its return when the hold ended.
+- With a hold, and only if `--loss`, `--delay` and `--crashes` are all zero, no reconciler holds a fee
+  for 30 minutes while it could have a ground.
 - Once the network settles, every reconciler has the real trips and no others, the right balances and
   the same charges and reversals.
 
 **Only tested:** replay, reading scenarios and options, that the simulator's faults happen as
-described, the audit itself, exit codes, speed, and how trips, balances and traces are printed.
+described, the audit itself, exit codes, speed, and how trips, balances, fees and traces are printed.
