@@ -1,13 +1,13 @@
 # Notes
 
 ## Open questions about the spec
-- **Which nodes does a held fee need, for its 30 minutes to count?** A reconciler that has the undock,
-  and either every station or more than half of the reconcilers. So the 30 minutes don't start while
-  the undock is only at its station, or at reconcilers that are down.
-- **When are nodes in touch?** When messages can get between them, directly or by way of reconcilers
-  that are up. A station passes nothing on.
-- **Is the hold's last instant part of it?** Yes, as the deadline's is part of the ride. Word for the
-  second ground has to be given after that instant, so with `--hold 0s` every fee is `after`.
+- **What does a waiver do for a trip whose bicycle comes back?** Nothing, in the end. The ticket has
+  every waiver give a fee back, but by rule 4 a fee is given back only once, and only if it was charged.
+  So the waiver is accepted and kept, but the `fee` column says `reversed`, or `-` if there was no fee,
+  and `Waived:` doesn't count it. That's so whether the waiver or the return came first.
+- **What does a waiver do before the fee is charged?** It waits. The fee is held and charged as usual,
+  and is given back in the same moment, so `fees` still lists the trip.
+- **What does a second waiver for a trip do?** It's accepted, at any reconciler, and the two count as one.
 
 ## Rules that must always hold
 1. No two riders have the same bicycle at the same time: its trips never overlap.
@@ -29,9 +29,11 @@
 10. With a hold and no random loss, delay or crashes, a fee is charged within 30 minutes of the moment
     when a ground can be had, if the nodes that it needs stay up and in touch.
 11. A hold changes no final trip or balance, and every run still ends.
+12. My waiver is never lost, whatever is down or cut off: in the end every reconciler has it.
+13. My waiver changes no trip's stations or times, and nobody else's final balance.
 
 ## Other rules
-- There are no fares. A balance is the fees that were charged and haven't been reversed.
+- There are no fares. A balance is the fees that were charged and haven't been reversed or waived.
 - The deadline counts from the undock's timestamp. A return that's known at the deadline itself is in
   time, and the fee is charged, or its hold begins, a microsecond later. If a reconciler learns of an
   undock and its return together, there's no fee however long the ride was.
@@ -39,11 +41,18 @@
   or just restarted, may charge for a ride whose return another already has, until they next talk.
 - With a hold, a reconciler that learns of the return before it has charged doesn't charge, whatever
   time the return shows. It still copies a peer's fee, and then reverses it.
+- The hold's last instant is part of it. Word for the second ground has to be given after that instant,
+  so with `--hold 0s` every fee is `after`.
+- For rule 10, a held fee needs a reconciler that has the undock, and either every station or more than
+  half of the reconcilers. So the 30 minutes don't start while the undock is only at its station, or at
+  reconcilers that are down.
+- Nodes are in touch when messages can get between them, directly or by way of reconcilers that are up.
+  A station passes nothing on.
 - A fee is reversed when the return arrives, even if the rider really was late. If a wrong pairing
   reversed it, it isn't charged again.
 - The next rider's undock ends a trip, but isn't its return, so its fee still falls due.
 - Facts may reach a reconciler in any order. A fee also tells it of the trip's undock, and a reversal
-  of the fee.
+  of the fee. A waiver tells it of neither, so it's never the reason for a fee or a rebuilt trip.
 - Every reconciler has the same deadline and fee for the whole run, and all clocks agree.
 - Of one bicycle's reports at the same instant, a return comes before an undock. So a ride has to
   last at least a second.
@@ -52,14 +61,19 @@
 - A scenario is UTF-8, and is refused if a line is ended by anything but LF or CR LF.
 - Names are single words, compared exactly. A station can't be named r and a number.
 - A dock writes its report straight to its station's disk, so no ride is lost while the station is down.
+  Staff write a waiver to a reconciler's disk in the same way, so the story shows it saved at once, even
+  if that reconciler is down.
 - A sender waits 30 seconds for an ack, and twice as long after each resend, up to 5 minutes. A
   station sends each resend to the next reconciler.
 - A reconciler that holds any fee asks for word at most every 5 minutes, and passes news on after 10
   seconds. So a fee may come some minutes after a hold ends. Each reconciler holds a fee for itself, and
   the story shows it begin again after a restart. A fee that already has a ground is never held.
 - A station's word brings all its reports that the reconciler may lack, even acknowledged ones.
-- The network settles an hour after the last time in the scenario. From then on messages are still
-  delayed, but none is lost or repeated, and no node crashes. The run ends when nothing is left to do.
+- The network settles an hour after the last time in the scenario, which may be a waiver's. From then on
+  messages are still delayed, but none is lost or repeated, and no node crashes. The run ends when
+  nothing is left to do.
+- A waiver's messages share the network with the rest. So adding one may change how chance falls and
+  when reports arrive, and with that which fees are charged and then reversed.
 - A fault is in force from its first time until just before its second. The order of a scenario's
   lines only changes how chance falls, as another seed would.
 - A random crash lasts up to 35 minutes, and may stop a node between any two of its saves and sends.
