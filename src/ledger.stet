@@ -7,20 +7,22 @@ import ./timeline {
   only_the_trip_before_changes, trips_in,
 }
 
-pub type Fact = report(Report) | entry(Entry)
+pub type Fact = report(Report) | entry(Entry) | waiver(Undock)
 
 // Returns the report that this fact is, or the undock that it's about.
 pub fn Fact.subject(self) -> Report {
   match self {
     :report(report) => report
-    :entry(:charge(trip) | :reversal(trip)) => :undocked(trip)
+    :entry(:charge(trip) | :reversal(trip)) | :waiver(trip) => :undocked(trip)
   }
 }
 
-// A charge carries its trip's undock, and a reversal shows that there was a charge.
+// A charge carries its trip's undock, and a reversal shows that there was a charge. A waiver only
+// names its trip. If it carried the undock, it could bring on a fee, for its rider or the one
+// before.
 pub spec fn implies(fact: Fact, other: Fact) -> Bool {
   other == fact or match fact {
-    :report(_) => false
+    :report(_) | :waiver(_) => false
     :entry(:charge(trip)) => other == :report(:undocked(trip))
     :entry(:reversal(trip)) => other == :report(:undocked(trip)) or other == :entry(:charge(trip))
   }
@@ -28,7 +30,7 @@ pub spec fn implies(fact: Fact, other: Fact) -> Bool {
 
 spec fn has_cause(log: [Fact], fact: Fact) -> Bool {
   match fact {
-    :report(_) => true
+    :report(_) | :waiver(_) => true
     :entry(:charge(trip)) => log.has(:report(:undocked(trip)))
     :entry(:reversal(trip)) => log.has(:report(:undocked(trip))) and log.has(:entry(:charge(trip)))
   }
@@ -54,6 +56,7 @@ pub type Ledger {
 
   // The log never has a second charge or a second reversal for a trip.
   claim every entry: Entry { @log.count_of(:entry(entry)) == Int(@accounts.has(entry)) }
+  claim every trip: Undock { @log.has(:waiver(trip)) == @accounts.has_waiver(trip) }
   claim every bike: Text {
     every report: Report {
       reports_of(@timelines, bike).has(report)
@@ -98,6 +101,7 @@ pub fn Ledger.has(self, fact: Fact) -> Bool {
   match fact {
     :report(report) => @timelines.get(report.bike()) is some(history) and history.has(report)
     :entry(entry) => @accounts.has(entry)
+    :waiver(trip) => @accounts.has_waiver(trip)
   }
 }
 
@@ -119,6 +123,8 @@ pub fn Ledger.learn(edit self, fact: Fact) {
       not (old @log).has(:report(fact.subject())) and (old self).leads_to(start, fact.subject())
     }
   }
+
+  if fact is :waiver(trip) { return @add_waiver(trip) }
 
   @add_report(fact.subject())
   :entry(entry) = fact else return
@@ -162,6 +168,14 @@ pub fn Ledger.add_entry(edit self, entry: Entry) {
   claim identical(@timelines, old @timelines)
 
   if @accounts.post(entry) { @log.push(:entry(entry)) }
+}
+
+pub fn Ledger.add_waiver(edit self, trip: Undock) {
+  claim @log == if (old @log).has(:waiver(trip)) { old @log } else { old @log + [:waiver(trip)] }
+  claim @accounts.fee == old @accounts.fee
+  claim identical(@timelines, old @timelines)
+
+  if @accounts.waive(trip) { @log.push(:waiver(trip)) }
 }
 
 // Says that each trip is over by the time that any later one on its bicycle starts.

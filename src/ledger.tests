@@ -26,12 +26,13 @@ test "a reversal that overtakes its charge and its undock leaves one of each" {
   expect ledger.accounts.balance("ann") == 0
 }
 
-type Kind = report | charge | reversal
+type Kind = report | charge | reversal | waiver
 
 fn fact_of(sample: Sample, kind: Kind) -> Fact {
   match (sample.report(), kind) {
     (:undocked(trip), :charge) => :entry(:charge(trip))
     (:undocked(trip), :reversal) => :entry(:reversal(trip))
+    (:undocked(trip), :waiver) => :waiver(trip)
     (report, _) => :report(report)
   }
 }

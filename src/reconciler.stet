@@ -234,7 +234,7 @@ pub fn Reconciler.receive_batch(edit self, from: NodeId, batch: Batch, now: Mome
   // Whatever else it adds is an entry that the spec calls for.
   claim every fact in @ledger.log {
     (old @ledger.log).has(fact) or batch.facts.any(heard => implies(heard, fact)) or match fact {
-      :report(_) => false
+      :report(_) | :waiver(_) => false
       :entry(entry) => (@hold is none and is_owed(entry, old @ledger, @deadline, now))
         or @has_reason_for(entry, now)
     }
@@ -363,6 +363,12 @@ fn Reconciler.learn(edit self, fact: Fact) -> ignorable Rebuild? {
 
   // Most facts are repeats, since each peer passes on all that it knows.
   if @ledger.has(fact) { return none }
+
+  // A waiver changes no trip, and has no say in when a fee is charged, held or reversed.
+  if fact is :waiver(waived) {
+    @ledger.add_waiver(waived)
+    return none
+  }
 
   spec was = self
   preceding = @ledger.trip_before(fact.subject())

@@ -12,6 +12,7 @@ fn taken(rider: Str, at: Int) -> Fact { :report(:undocked(undock(rider, at))) }
 fn returned(at: Int) -> Fact { :report(:returned(back(at))) }
 fn charge(rider: Str, at: Int) -> Fact { :entry(:charge(undock(rider, at))) }
 fn reversal(rider: Str, at: Int) -> Fact { :entry(:reversal(undock(rider, at))) }
+fn waiver(rider: Str, at: Int) -> Fact { :waiver(undock(rider, at)) }
 fn records(facts: [Fact]) -> List<Record> { facts.map(fact => Record.fact(fact)) }
 
 // Delivers a batch, and returns what's saved.
@@ -106,6 +107,26 @@ test "a restart finishes what a crash cut short, and repeats nothing" {
   }
 }
 
+test "a fee with a waiver is charged and reversed as usual, and is never owed" {
+  var node = started(0)
+  expect node.hear([taken("ann", 0), waiver("ann", 0)], 5)
+    == records([taken("ann", 0), waiver("ann", 0)])
+  expect node.wake(minute(60) + 1us).saves == records([charge("ann", 0)])
+  expect node.ledger.accounts.balance("ann") == 0
+  expect node.hear([waiver("ann", 0), returned(10)], 90)
+    == records([returned(10), reversal("ann", 0)])
+  expect node.ledger.accounts.balance("ann") == 0
+}
+
+test "a waiver that arrives before its undock brings on no fee and rebuilds no trip" {
+  var node = started(0)
+  _ = node.hear([taken("ann", 0), returned(30)], 30)
+  trips = node.ledger.trips()
+  step = node.receive_batch(1, Batch { facts: [waiver("bob", 20)], upto: 1 }, minute(90))
+  expect step.saves == records([waiver("bob", 20)]) and step.rebuilds.is_empty()
+  expect node.ledger.trips() == trips
+}
+
 // This runs out of time if a report costs more the more that come after it.
 test "a long history is taken in quickly, in any order" {
   var node = Reconciler.start(0, 1, 1, policy, [])
@@ -166,6 +187,12 @@ test "a peer's fee is copied during the hold, and ends it" {
   expect node.hear([charge("ann", 0)], 61) == records([charge("ann", 0)])
   _ = node.receive_ack(1, 2, minute(61))
   expect node.next_wake() is none
+}
+
+test "a waiver doesn't end a hold" {
+  var node = holding()
+  expect node.hear([waiver("ann", 0)], 61) == records([waiver("ann", 0)])
+  expect node.hear_word(station, [], 62).saves == records([charge("ann", 0)])
 }
 
 test "a trip that a wrong pairing let off is held again when it's rebuilt" {

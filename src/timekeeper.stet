@@ -96,6 +96,7 @@ fn Timekeeper.note_save(edit self, node: NodeId, fact: Fact) {
       if entry is :charge(_) { known.charged.add(number) } else { known.reversed.add(number) }
       known.to_check.push(number)
     }
+    :waiver(_) => {}  // Fees and reversals are due just as they are without one.
   }
 }
 

@@ -57,6 +57,7 @@ fn fact_text(fact: Fact) -> Text {
     :report(:returned(back)) => "the return of {back.bike} at {run_time.format(back.at)}"
     :entry(:charge(trip)) => "the fee for {trip_text(trip)}"
     :entry(:reversal(trip)) => "the reversal of the fee for {trip_text(trip)}"
+    :waiver(trip) => "the waiver for {trip_text(trip)}"
   }
 }
 
