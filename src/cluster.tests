@@ -1,15 +1,17 @@
-import ./helpers { Sample, minute }
+import ./helpers { Minute, Sample, minute, undock }
 
 const policy = Policy { deadline: 3m, fee: 10 }
 
 // There are two reconcilers and two stations.
 type Node = Int where 0 <= it <= 3
+type ReconcilerId = Int where 0 <= it <= 1
 type StationId = Int where 2 <= it <= 3
 type CrashPoint = Int where 0 <= it <= 5
 type HoldMinutes = Int where 0 <= it <= 5
 
 type Move =
   | dock(StationId, Sample)
+  | waive(ReconcilerId, undocked: Minute)
   | deliver(message: u8)  // Any message that was ever sent, however often it has arrived before.
   | wake(Node)
   | restart(Node)
@@ -45,12 +47,13 @@ fn Trial.settle(edit self) {
 }
 
 // Unlike a scenario's, these reports needn't make sense as rides, and a message may be very stale.
-test "the cluster settles with just the docked reports, whatever came before" (
+test "the cluster settles with just the docked reports and the waivers, whatever came before" (
   moves: List<(Move, CrashPoint?)>,
   hold: HoldMinutes?,
 ) {
   rules = Policy { ..policy, hold: hold.map(minutes => minutes * 1m) }
   var trial = Trial { cluster: Cluster.new(4, 2, rules) }, docked = Set<Report>()
+  var waivers = Set<Fact>()
   for id in 0..4 { trial.give(id, :start) }
   for (move, crash_point) in moves {
     trial.now += 20s
@@ -58,6 +61,10 @@ test "the cluster settles with just the docked reports, whatever came before" (
       :dock(id, sample) => {
         docked.add(sample.report())
         trial.give(id, :docked(sample.report()), crash_point)
+      }
+      :waive(id, undocked) => {
+        waivers.add(:waiver(undock("ann", undocked)))
+        trial.give(id, :waived(undock("ann", undocked)), crash_point)
       }
       :deliver(back) => if not trial.sent.is_empty() {
         trial.deliver(trial.sent.size - 1 - back % trial.sent.size, crash_point)
@@ -71,5 +78,7 @@ test "the cluster settles with just the docked reports, whatever came before" (
   expect trial.cluster.is_settled()
   ledgers = trial.cluster.settled_ledgers()
   expect Set.of(ledgers[0].log) == Set.of(ledgers[1].log)
-  expect Set.of(ledgers[0].log.map(fact => fact.subject())) == docked
+  others = ledgers[0].log.filter(fact => fact is not :waiver(_))
+  expect Set.of(others.map(fact => fact.subject())) == docked
+  expect Set.of(ledgers[0].log.filter(fact => fact is :waiver(_))) == waivers
 }

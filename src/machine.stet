@@ -14,11 +14,13 @@ pub type Machine {
   pub readonly stations: Size,
   pub readonly policy: Policy,
   pub readonly disk: List<Record>,
-  program: Program?,  // This is none while it's down.
+  pub readonly waivers: Set<Undock> = Set(),  // Those on the disk, to spare a search of it.
+  program: Program?,                          // This is none while it's down.
   last_step_at: Moment = earliest,
   snapshots: ProofOnly<List<Snapshot>> = proof_only([]),
 }
   claim every snapshot in @snapshots { snapshot.size <= facts_in(@disk).size }
+  claim every trip: Undock { @waivers.has(trip) == facts_in(@disk).has(:waiver(trip)) }
   claim every method {
     @id == old @id
       and @reconcilers == old @reconcilers
@@ -136,14 +138,14 @@ pub fn Machine.crash(edit self) { @program = none }
 // of its saves and sends. A larger count wraps around, so any random number will do.
 pub fn Machine.handle(edit self, input: Input, now: Moment, crash_point: Size? = none) -> Step {
   require input is not :docked(_) or @id >= @reconcilers
+  require input is not :waived(_) or @id < @reconcilers
   require now >= @last_step_at
 
   claim @disk
-    == old @disk
-      + (if input is :docked(report) { [Record.fact(:report(report))] } else { [] })
-      + result.saves
+    == old @disk + input.written((old self).log()).map(fact => Record.fact(fact)) + result.saves
   claim (old self).log().is_prefix_of(@log())
   claim if input is :docked(report) { @log().has(:report(report)) }
+  claim if input is :waived(trip) { @log().has(:waiver(trip)) }
   claim every envelope in result.sends { @may_send(envelope, old self, input) }
 
   // It makes up no word, and only keeps or uses word once the facts that came with it are saved.
@@ -176,6 +178,11 @@ pub fn Machine.handle(edit self, input: Input, now: Moment, crash_point: Size? =
     @disk.push(:fact(:report(report)))
   }
 
+  if input is :waived(trip) and @waivers.add(trip) {
+    proof facts_in_join(@disk, [:fact(:waiver(trip))])
+    @disk.push(:fact(:waiver(trip)))
+  }
+
   @last_step_at = now
   @snapshots = proof_only(@snapshots + [Snapshot { at: now, size: facts_in(@disk).size }])
   if input is :start {
@@ -194,6 +201,7 @@ pub fn Machine.handle(edit self, input: Input, now: Moment, crash_point: Size? =
   }
 
   @disk.extend(step.saves)
+  add_waivers(edit @waivers, step.saves)
   @snapshots = proof_only(@snapshots + [Snapshot { at: now, size: facts_in(@disk).size }])
   proof facts_in_prefix(planned.saves, step.saves.size)
   proof facts_in_join(disk, step.saves)
@@ -205,6 +213,16 @@ pub fn Machine.handle(edit self, input: Input, now: Moment, crash_point: Size? =
   }
 
   step
+}
+
+fn add_waivers(edit waivers: Set<Undock>, saves: [Record]) {
+  claim every trip: Undock {
+    waivers.has(trip) == ((old waivers).has(trip) or facts_in(saves).has(:waiver(trip)))
+  }
+
+  for record in saves {
+    if record is :fact(:waiver(trip)) { waivers.add(trip) }
+  }
 }
 
 pub fn Machine.next_wake(self) -> Moment? {

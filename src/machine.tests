@@ -90,3 +90,26 @@ test "a step only shows a charge that it saved" {
   step = machine.handle(batch_of([:undocked(undock("ann", 0))]), minute(70), crash_point: done)
   expect step.notices.size == done - 1
 }
+
+const ann = undock("ann", 0)
+
+test "a waiver is kept and passed on, even if the reconciler is down or crashes as it's entered" {
+  var machine = Machine.new(0, 2, 1, policy)
+  is_up = each(false, true)
+  if is_up { _ = machine.handle(:start, minute(0)) }
+  _ = machine.handle(:waived(ann), minute(1), crash_point: 0)
+  expect not machine.is_up()
+
+  expect machine.handle(:start, minute(2)).sends
+    == [Envelope { to: 1, message: :batch(Batch { facts: [:waiver(ann)], upto: 1 }) }]
+}
+
+test "a waiver that's on the disk isn't written again, however it got there" {
+  var machine = Machine.new(0, 2, 1, policy)
+  from_peer = Input.message(1, :batch(Batch { facts: [:waiver(ann)], upto: 1 }))
+  _ = machine.handle(:start, minute(0))
+  _ = machine.handle(each(Input.waived(ann), from_peer), minute(1))
+  if each(false, true) { machine.crash() }
+  _ = machine.handle(each(Input.waived(ann), from_peer), minute(2))
+  expect machine.disk == [:fact(:waiver(ann))]
+}

@@ -6,7 +6,7 @@ import ./protocol {
   facts_in_saves, has_mark_upto,
 }
 import ./reconciler { Reconciler, terms_for }
-import ./reports { Report }
+import ./reports { Report, Undock }
 import ./station { Station }
 
 pub type Input =
@@ -15,6 +15,16 @@ pub type Input =
   | message(from: NodeId, Message)
   // A dock writes straight to its station's disk, so people can ride while the program is down.
   | docked(Report)
+  | waived(Undock)  // Staff write straight to a reconciler's disk in the same way.
+
+// Returns what's written straight to a disk that has these facts. A repeated waiver isn't.
+pub spec fn Input.written(self, log: [Fact]) -> [Fact] {
+  match self {
+    :docked(report) => [:report(report)]
+    :waived(trip) if not log.has(:waiver(trip)) => [:waiver(trip)]
+    else => []
+  }
+}
 
 pub spec fn Input.brings(self, mark: Mark) -> Bool {
   self is :message(_, :word(word)) and word.marks.has(mark)
@@ -125,11 +135,8 @@ pub fn Program.handle(edit self, input: Input, now: Moment) -> Step {
   claim if self is :reconciler(running) { running.is_up_to_date(now) and is_replayable(@log()) }
   claim if input is :start or (old self).keeps_trying() { @keeps_trying() }
 
-  // It saves all that it has learned, apart from what the dock saved for it.
-  claim @log()
-    == (old self).log()
-      + (if input is :docked(report) { [Fact.report(report)] } else { [] })
-      + facts_in(result.saves)
+  // It saves all that it has learned, apart from what a dock or staff saved for it.
+  claim @log() == (old self).log() + input.written((old self).log()) + facts_in(result.saves)
 
   // It only counts an ack that it was sent, and saves that.
   claim every record in result.saves {
@@ -173,18 +180,20 @@ pub fn Program.handle(edit self, input: Input, now: Moment) -> Step {
       :message(from, :ack(upto)) => running.receive_ack(from, upto, now)
       :message(from, :ask(known)) => running.answer(from, known, now)
       :message(_, :batch(_) | :word(_)) => panic("nobody sends facts to a station")
+      :waived(_) => panic("waivers are only entered at reconcilers")
       :docked(report) => {
         running.load(:fact(:report(report)))
         running.wake(now)
       }
     }
     :reconciler(running) => {
-      spec known_size = running.ledger.log.size
+      spec known_size = running.ledger.log.size + input.written(running.ledger.log).size
       step = match input {
         :start | :wake => running.wake(now)
         :message(from, :ack(upto)) => running.receive_ack(from, upto, now)
         :message(from, :batch(batch)) => running.receive_batch(from, batch, now)
         :message(_, :word(word)) => running.receive_word(word, now)
+        :waived(trip) => running.enter_waiver(trip, now)
         :message(_, :ask(_)) => panic("only stations are asked for word")
         :docked(_) => panic("a reconciler has no docks")
       }

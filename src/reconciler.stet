@@ -315,6 +315,29 @@ pub fn Reconciler.wake(edit self, now: Moment) -> Step {
   @finish_step(@ledger.log.size, now)
 }
 
+// Takes in a waiver that staff have written to its disk, and so doesn't save it again.
+pub fn Reconciler.enter_waiver(edit self, trip: Undock, now: Moment) -> Step {
+  spec was = old @ledger.log
+  spec known = if was.has(:waiver(trip)) { was } else { was + [:waiver(trip)] }
+  claim @saves_what_is_new(known, result.saves)
+  claim @is_up_to_date(now)
+  claim @has_no_word_but((old self).marks(), now)
+  claim every envelope in result.sends { @may_send(envelope) }
+  claim every peer: NodeId { @acked_by(peer) == (old self).acked_by(peer) }
+  claim @keeps_trying()
+
+  // Whatever else it adds is an entry that was owed without the waiver.
+  claim every fact in @ledger.log {
+    known.has(fact)
+      or (fact is :entry(entry)
+        and is_owed(entry, old @ledger, @deadline, now)
+        and not must_wait(entry, @hold, now))
+  }
+
+  @ledger.add_waiver(trip)
+  @wake(now)
+}
+
 pub fn Reconciler.next_wake(self) -> Moment? {
   // It wakes for each fee as soon as that falls due, and keeps waking while it's held.
   claim every trip: Undock {
