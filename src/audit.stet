@@ -34,6 +34,7 @@ pub data Violation { reconciler: NodeId, problem: Problem }
 pub type Audit {
   policy: Policy,
   rides: Map<Undock, Return?>,
+  waived: Set<Undock>,  // The trips that the scenario has a waiver for.
   timekeeper: Timekeeper,
   witness: Witness,
   now: Moment = Moment.epoch(),
@@ -46,6 +47,7 @@ pub fn Audit.new(scenario: Scenario, setup: Setup) -> Audit {
   Audit {
     policy: setup.policy,
     rides,
+    waived: Set.of(scenario.waivers.map(waiver => waiver.trip)),
     timekeeper: Timekeeper.new(scenario, setup),
     witness: Witness.new(scenario),
   }
@@ -134,10 +136,11 @@ pub fn Audit.finish(edit self, ledgers: [Ledger]) -> List<Violation> {
     ending: if back is some(found) { :returned(found) } else { :still_out },
   })
 
-  // In the end, a rider owes one fee for each bicycle that they never brought back.
+  // In the end, a rider owes one fee for each bicycle that they never brought back, unless staff
+  // waived it.
   var lost_bikes = Map<Text, Int>()
   for start, back in @rides {
-    lost_bikes.get_or_insert(start.rider, 0) += Int(back is none)
+    lost_bikes.get_or_insert(start.rider, 0) += Int(back is none and not @waived.has(start))
   }
 
   for node, books in ledgers {

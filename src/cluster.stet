@@ -5,7 +5,7 @@ import ./ledger { Fact, Ledger }
 import ./machine { Machine }
 import ./program { Input }
 import ./protocol { Envelope, Mark, Message, NodeId, ReconcilerCount, Step }
-import ./reports { Report, Return, Undock }
+import ./reports { Return, Undock }
 
 pub type Cluster {
   pub readonly reconcilers: ReconcilerCount,
@@ -105,8 +105,8 @@ spec fn has_grown(was: [Machine], now: [Machine]) -> Bool {
   }
 }
 
-pub spec fn Cluster.has_on_disk(self, report: Report) -> Bool {
-  @machines.any(node => node.log().has(:report(report)))
+pub spec fn Cluster.has_on_disk(self, fact: Fact) -> Bool {
+  @machines.any(node => node.log().has(fact))
 }
 
 pub fn Cluster.new(size: Size, reconcilers: ReconcilerCount, policy: Policy) -> Cluster {
@@ -127,8 +127,8 @@ pub fn Cluster.crash(edit self, id: NodeId) {
 }
 
 pub spec fn Cluster.keeps_promises_of(self, was: Cluster) -> Bool {
-  (every report: Report {
-    if was.has_on_disk(report) { @has_on_disk(report) }
+  (every fact: Fact {
+    if was.has_on_disk(fact) { @has_on_disk(fact) }
   })
     and every from: NodeId {
       every to: NodeId {
@@ -150,7 +150,8 @@ pub fn Cluster.handle(
   proved require if input is :message(from, message) { @is_truthful(from, id, message) }
 
   claim every envelope in result.sends { @is_truthful(id, envelope.to, envelope.message) }
-  claim if input is :docked(report) { @has_on_disk(report) }
+  claim if input is :docked(report) { @has_on_disk(:report(report)) }
+  claim if input is :waived(trip) { @has_on_disk(:waiver(trip)) }
   claim @keeps_promises_of(old self)
 
   spec was = self
@@ -192,10 +193,10 @@ pub fn Cluster.settled_ledgers(self) -> List<Ledger> {
 
   claim result.size == @reconcilers
 
-  // No report is lost.
-  claim every report: Report {
-    if @has_on_disk(report) {
-      every books in result { books.log.has(:report(report)) }
+  // No report or waiver is lost.
+  claim every fact: Fact {
+    if @has_on_disk(fact) {
+      every books in result { books.log.has(fact) }
     }
   }
 

@@ -1,4 +1,5 @@
 import ./helpers { Minute, Sample, minute, undock }
+import ./reports { Report }
 
 const policy = Policy { deadline: 3m, fee: 10 }
 

@@ -133,6 +133,28 @@ test "the trace shows each hold begin, and the ground for each fee" with scenari
   })
 }
 
+test "the trace shows a waiver entered, and each reconciler saving it once" with scenarios {
+  input = """
+    ride cy b3 market 0:10
+    crash r2 5:00 7:00
+    offline r3 5:00 8:00
+    waive b3 0:10 r2 6:00
+    waive b3 0:10 r1 9:00
+    """
+
+  with_tool(() => {
+    ran = run_command("run - {perfect_network} --trace story", input: input)
+    expect ran.exit_code == 0
+    expect ran.stdout.lines().filter(line => line.contains("waiver")).map(line => line.trim()) == [
+      "6:00:00  staff enter a waiver at r2 for cy's 0:10:00 trip on b3",
+      "6:00:00  r2 saves the waiver for cy's 0:10:00 trip on b3",
+      "7:00:00  r1 saves the waiver for cy's 0:10:00 trip on b3",
+      "8:02:30  r3 saves the waiver for cy's 0:10:00 trip on b3",
+      "9:00:00  staff enter a waiver at r1 for cy's 0:10:00 trip on b3",
+    ]
+  })
+}
+
 test "the full trace shows word being asked for and given" with scenarios {
   with_tool(() => {
     options = "--reconcilers 1 --hold 1h {perfect_network} --trace all"
@@ -379,6 +401,20 @@ test "a hold sends nothing more while no fee is held" with scenarios {
       "ride ann b1 harbor 0:00 market 0:10\nride bob b1 market 999:00 pier 999:10",
     )
     expect run_command("run quiet --hold 1h") == run_command("run quiet")
+  })
+}
+
+test "a bad waiver is refused by each command, with its line number" with scenarios {
+  rides = "ride ann b1 harbor 0:00 market 0:20\nride cy b3 market 0:10\n"
+  with_tool(() => {
+    expect run_command("run -", input: "{rides}waive b3 0:11 r1 6:00\n")
+      == refusal("line 3: no ride on b3 begins at 0:11")
+    expect run_command("fees -", input: "{rides}waive b3 0:10 market 6:00\n")
+      == refusal("line 3: no reconciler is named market")
+    expect run_command("sweep - --reconcilers 2", input: "waive b3 0:10 r3 6:00\n{rides}")
+      == refusal("line 1: no reconciler is named r3")
+    expect run_command("run -", input: "{rides}\nwaive b3 0:10 r1 0:09:59\n")
+      == refusal("line 4: a waiver can't be entered before its trip begins")
   })
 }
 

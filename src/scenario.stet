@@ -1,4 +1,5 @@
-// Reads a scenario, which says what really happens: the rides, and any faults at set times.
+// Reads a scenario, which says what really happens: the rides, and any faults and waivers at set
+// times.
 import ./protocol { NodeId, ReconcilerCount }
 import ./reports { Return, Undock }
 import ./run_time
@@ -12,16 +13,21 @@ pub type Trouble =
 
 pub data Fault { trouble: Trouble, from: Moment, until: Moment }
 
+// Staff enter it at this reconciler, at this time.
+pub data Waiver { trip: Undock, reconciler: NodeId, at: Moment }
+
 pub data Scenario {
   reconcilers: ReconcilerCount,
   nodes: Map<Text, NodeId>,  // In the order of their ids: the reconcilers, and then the stations.
   rides: List<Ride>,         // By bicycle and then by time.
   faults: List<Fault>,
+  waivers: List<Waiver>,
 }
 
 pub fn Scenario.last_time(self) -> Moment {
   ride_ends = @rides.map(ride => ride.back?.at else ride.start.at)
-  (ride_ends + @faults.map(fault => fault.until)).max() else Moment.epoch()
+  times = ride_ends + @faults.map(fault => fault.until) + @waivers.map(waiver => waiver.at)
+  times.max() else Moment.epoch()
 }
 
 pub data Mistake { line_number: Int, message: Text }
@@ -34,8 +40,8 @@ pub fn parse(bytes: [u8], reconcilers: ReconcilerCount) -> Scenario {
   var nodes = Map<Text, NodeId>()
   for id in 0..reconcilers { nodes[reconciler_name(id)] = id }
 
-  // Faults are read last, since one may name a station whose first ride comes later in the file.
-  var rides = List<(Ride, Int)>(), fault_lines = List<Line>()
+  // Faults and waivers are read last, since they may name what a later line's ride brings in.
+  var rides = List<(Ride, Int)>(), fault_lines = List<Line>(), waiver_lines = List<Line>()
   for index, line_bytes in (bytes.strip_prefix("\u{feff}") else bytes).split('\n').list() {
     number = index + 1
     text = line_bytes.utf8() else fail Mistake { line_number: number, message: "this isn't UTF-8" }
@@ -47,12 +53,15 @@ pub fn parse(bytes: [u8], reconcilers: ReconcilerCount) -> Scenario {
     match line.words {
       [] => {}
       ["ride", ..] => rides.push((line.ride(edit nodes), line.number))
+      ["waive", ..] => waiver_lines.push(line)
       else => fault_lines.push(line)
     }
   }
 
   faults = fault_lines.map(line => line.fault(nodes))
-  Scenario { reconcilers, nodes, rides: sort_and_check(rides), faults }
+  sorted_rides = sort_and_check(rides)
+  waivers = waiver_lines.map(line => line.waiver(sorted_rides, nodes, reconcilers))
+  Scenario { reconcilers, nodes, rides: sorted_rides, faults, waivers }
 }
 
 // An editor may start a new line at one of these, but a comment would run on past it.
@@ -102,12 +111,42 @@ fn Line.fault(self, nodes: Map<Text, NodeId>) -> Fault {
     ["cut", a, b, _, _] if a != b => :cut(@node(1, nodes), @node(2, nodes))
     ["crash" | "offline", ..] => fail @mistake("expected {@words[0]} NODE FROM UNTIL")
     ["cut", ..] => fail @mistake("expected cut NODE OTHER-NODE FROM UNTIL")
-    else => fail @mistake("expected a line that starts with ride, crash, offline or cut")
+    else => fail @mistake("expected a line that starts with ride, waive, crash, offline or cut")
   }
 
   fault = Fault { trouble, from: @time(@words.size - 2), until: @time(@words.size - 1) }
   if fault.until <= fault.from { fail @mistake("a fault has to end after it starts") }
   fault
+}
+
+// The rides are by bicycle and then by time.
+fn Line.waiver(
+  self,
+  rides: [Ride],
+  nodes: Map<Text, NodeId>,
+  reconcilers: ReconcilerCount,
+) -> Waiver {
+  [_, bike, _, name, _] = @words else fail @mistake("expected waive BIKE UNDOCKED RECONCILER TIME")
+  undocked = @time(2)
+  at = @time(4)
+  trip =
+    find_trip(rides, bike, undocked) else fail @mistake("no ride on {bike} begins at {@words[2]}")
+  reconciler = match nodes.get(name) {
+    some(id) if id < reconcilers => id
+    else => fail @mistake("no reconciler is named {name}")
+  }
+
+  if at < undocked {
+    fail @mistake("a waiver can't be entered before its trip begins")
+  }
+
+  Waiver { trip, reconciler, at }
+}
+
+fn find_trip(rides: [Ride], bike: Str, at: Moment) -> Undock? {
+  place = rides.partition_point(ride => (ride.start.bike[..], ride.start.at) < (bike, at))
+  start = (try rides.get(place)).start
+  if start.bike == bike and start.at == at { start } else { none }
 }
 
 // Reads a station's name, and gives it an id if it's new.

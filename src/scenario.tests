@@ -24,6 +24,24 @@ test "rides are sorted, and faults name nodes by their ids" {
   ]
 }
 
+test "a waiver names its trip by bicycle and time, and may come before the ride" {
+  text = """
+    waive b1 0:10:00 r2 6:00  # Stolen.
+    ride cy b2 harbor 0:10
+    ride bob b1 harbor 0:10
+    ride ann b1 harbor 0:00 market 0:10
+    waive b2 0:10 r1 0:10
+    """
+
+  scenario = parse(text, 2)
+  expect scenario.waivers == [
+    Waiver { trip: undock("bob", 10), reconciler: 1, at: minute(360) },
+    Waiver { trip: undock("cy", 10, "b2"), reconciler: 0, at: minute(10) },
+  ]
+
+  expect scenario.last_time() == minute(360)
+}
+
 // Returns what's wrong with a line that follows one good ride.
 fn mistake_in(line: Str) -> Text {
   _ = parse("ride ann b1 harbor 1:00 market 2:00\n{line}", 2) catch e {
@@ -53,6 +71,23 @@ test "a line that can't be read is refused" {
   expect mistake_in("offline r1") == "2: expected offline NODE FROM UNTIL"
   expect mistake_in("cut r1 r1 1:00 2:00") == "2: expected cut NODE OTHER-NODE FROM UNTIL"
   expect mistake_in("walk").starts_with("2: expected a line that starts with ride")
+}
+
+test "a waiver that can't be entered is refused" {
+  expect mistake_in(each("waive", "waive b1 1:00 r1", "waive b1 1:00 r1 3:00 4:00"))
+    == "2: expected waive BIKE UNDOCKED RECONCILER TIME"
+  expect mistake_in(each("waive b1 noon r1 3:00", "waive b1 1:00 r1 noon"))
+    .starts_with("2: noon isn't a time")
+
+  (bike, time) = each(("b0", "1:00"), ("b2", "1:00"), ("b1", "0:59:59"), ("b1", "2:00"))
+  expect mistake_in("waive {bike} {time} r1 3:00") == "2: no ride on {bike} begins at {time}"
+  for name in ["r0", "r3", "r01", "harbor"] {
+    expect mistake_in("waive b1 1:00 {name} 3:00") == "2: no reconciler is named {name}"
+  }
+
+  expect mistake_in("waive b1 1:00 r2 0:59:59")
+    == "2: a waiver can't be entered before its trip begins"
+  expect mistake_in("waive b1 1:00 r2 1:00") == "nothing"
 }
 
 test "a comment doesn't swallow the lines after it, if they end with CR alone" {

@@ -4,12 +4,12 @@ import random
 import ./cluster { Cluster }
 import ./fees { Policy, are_fees_settled }
 import ./hold { Notice }
-import ./ledger { Ledger, same_facts_give_same_balances, same_facts_give_same_trips }
+import ./ledger { Fact, Ledger, same_facts_give_same_balances, same_facts_give_same_trips }
 import ./network { Conditions, Network }
 import ./program { Input }
 import ./protocol { Message, NodeId, Record }
 import ./reports { Report }
-import ./scenario { Fault, Ride, Scenario, Trouble }
+import ./scenario { Fault, Ride, Scenario, Trouble, Waiver }
 import ./timeline { Rebuild }
 
 pub data Setup { policy: Policy, conditions: Conditions, random_crashes: Size, seed: Int }
@@ -17,6 +17,7 @@ pub data Setup { policy: Policy, conditions: Conditions, random_crashes: Size, s
 // What someone who watches a run gets to see.
 pub type Happening =
   | docked(Report)
+  | waived(Waiver)
   | saved(NodeId, Record)
   | rebuilt(NodeId, Rebuild)
   | noticed(NodeId, Notice)
@@ -36,6 +37,7 @@ const crash_window = 5m
 
 type Event =
   | dock(station: NodeId, Report)
+  | waive(Waiver)
   | deliver(from: NodeId, to: NodeId, Message)
   | wake(NodeId)
   | begin(Trouble)
@@ -74,21 +76,27 @@ type Simulation {
   // The network only carries what a machine has sent.
   claim every scheduled in @queue.items() { is_truthful(scheduled.event, @cluster) }
   claim every method {
-    @cluster.reconcilers == old @cluster.reconcilers and every report: Report {
-      if (old self).has_report(report) { @has_report(report) }
+    @cluster.reconcilers == old @cluster.reconcilers and every fact: Fact {
+      if (old self).has_fact(fact) { @has_fact(fact) }
     }
   }
 
-spec fn Event.docks(self, report: Report) -> Bool { self is :dock(_, docked) and docked == report }
+spec fn Event.writes(self, fact: Fact) -> Bool {
+  match self {
+    :dock(_, report) => fact == :report(report)
+    :waive(waiver) => fact == :waiver(waiver.trip)
+    else => false
+  }
+}
 
-// Says that the report is on a disk, or that its dock has yet to write it.
-spec fn Simulation.has_report(self, report: Report) -> Bool {
-  @cluster.has_on_disk(report) or @queue.items().any(scheduled => scheduled.event.docks(report))
+// Says that the fact is on a disk, or that a dock or staff have yet to write it.
+spec fn Simulation.has_fact(self, fact: Fact) -> Bool {
+  @cluster.has_on_disk(fact) or @queue.items().any(scheduled => scheduled.event.writes(fact))
 }
 
 spec fn Simulation.has_ride(self, ride: Ride) -> Bool {
-  @has_report(:undocked(ride.start))
-    and (ride.back is not some(back) or @has_report(:returned(back)))
+  @has_fact(:report(:undocked(ride.start)))
+    and (ride.back is not some(back) or @has_fact(:report(:returned(back))))
 }
 
 spec fn is_truthful(event: Event, nodes: Cluster) -> Bool {
@@ -107,6 +115,11 @@ pub fn run(scenario: Scenario, setup: Setup, watch: fn(Moment, Happening)) -> Li
     }
   }
 
+  // No waiver is lost.
+  claim every books in result {
+    every waiver in scenario.waivers { books.accounts.has_waiver(waiver.trip) }
+  }
+
   // Nobody is left paying for a trip that has its return, and no trip without one goes uncharged.
   claim every books in result { are_fees_settled(books) }
 
@@ -121,6 +134,7 @@ pub fn run(scenario: Scenario, setup: Setup, watch: fn(Moment, Happening)) -> Li
   var world = Simulation.new(scenario, setup)
   while not world.queue.is_empty() {
     invariant every ride in scenario.rides { world.has_ride(ride) }
+    invariant every waiver in scenario.waivers { world.has_fact(:waiver(waiver.trip)) }
 
     next = world.queue.pop(is_sooner) else panic("the queue isn't empty")
     world.now = next.at
@@ -148,6 +162,7 @@ pub fn run(scenario: Scenario, setup: Setup, watch: fn(Moment, Happening)) -> Li
 fn Simulation.new(scenario: Scenario, setup: Setup) -> Simulation {
   claim result.cluster.reconcilers == scenario.reconcilers
   claim every ride in scenario.rides { result.has_ride(ride) }
+  claim every waiver in scenario.waivers { result.has_fact(:waiver(waiver.trip)) }
 
   settles_at = scenario.last_time() + time_to_settle
   var world = Simulation {
@@ -168,14 +183,21 @@ fn Simulation.new(scenario: Scenario, setup: Setup) -> Simulation {
     }
   }
 
+  for at, waiver in scenario.waivers {
+    invariant every ride in scenario.rides { world.has_ride(ride) }
+    invariant every earlier in scenario.waivers[..at] { world.has_fact(:waiver(earlier.trip)) }
+
+    world.schedule(waiver.at, :waive(waiver))
+  }
+
   world
 }
 
 fn Simulation.schedule(edit self, at: Moment, take event: Event) {
   proved require is_truthful(event, @cluster)
 
-  claim every report: Report {
-    if event.docks(report) { @has_report(report) }
+  claim every fact: Fact {
+    if event.writes(fact) { @has_fact(fact) }
   }
 
   @queue.push(Scheduled { at, order: @scheduled_count, event }, is_sooner)
@@ -201,14 +223,23 @@ fn Simulation.schedule_random_crash(edit self, settles_at: Moment) {
 fn Simulation.handle(edit self, take event: Event) {
   proved require is_truthful(event, @cluster)
 
-  claim every report: Report {
-    if event.docks(report) { @has_report(report) }
+  claim every fact: Fact {
+    if event.writes(fact) { @has_fact(fact) }
   }
 
   match take event {
     :dock(id, report) => {
       @happenings.push(:docked(report))
       @give(id, :docked(report))
+    }
+    :waive(waiver) => {
+      id = waiver.reconciler
+      @happenings.push(:waived(waiver))
+      if not @cluster.machines[id].waivers.has(waiver.trip) {
+        @happenings.push(:saved(id, :fact(:waiver(waiver.trip))))
+      }
+
+      @give(id, :waived(waiver.trip))
     }
     :deliver(from, to, message) => if @cluster.machines[to].is_up() and not @is_blocked(from, to) {
       @happenings.push(:delivered(from, to, message))
@@ -259,7 +290,8 @@ fn Simulation.is_blocked(self, from: NodeId, to: NodeId) -> Bool {
 fn Simulation.give(edit self, id: NodeId, input: Input) {
   proved require if input is :message(from, message) { @cluster.is_truthful(from, id, message) }
 
-  claim if input is :docked(report) { @has_report(report) }
+  claim if input is :docked(report) { @has_fact(:report(report)) }
+  claim if input is :waived(trip) { @has_fact(:waiver(trip)) }
 
   was_up = @cluster.machines[id].is_up()
   crash_point: Size? = if @doomed.has(id) { @rng.below(1 << 32) } else { none }

@@ -8,7 +8,8 @@ import ./scenario { Trouble }
 import ./simulation { Happening }
 import ./timeline { Rebuild }
 
-// `story` has the rides, faults, rebuilds, holds and fees. `all` adds every message and save.
+// `story` has the rides, faults, rebuilds, holds, fees and waivers. `all` adds every message and
+// save.
 pub type Detail = story | all
 
 // `names` has each node's name, by its id. Returns none for what this much detail leaves out.
@@ -19,9 +20,10 @@ pub fn line(now: Moment, happening: Happening, detail: Detail, names: [Text]) ->
 
 fn is_in_story(happening: Happening) -> Bool {
   match happening {
-    :saved(_, record) => record is :fact(:entry(_))
+    :saved(_, record) => record is :fact(:entry(_) | :waiver(_))
     :sent(_, _, _, _) | :delivered(_, _, _) => false
     :docked(_)
+      | :waived(_)
       | :rebuilt(_, _)
       | :noticed(_, _)
       | :crashed(_)
@@ -35,6 +37,8 @@ fn describe(happening: Happening, names: [Text]) -> Text {
   match happening {
     :docked(:undocked(undock)) => "{undock.rider} takes {undock.bike} from {undock.station}"
     :docked(:returned(back)) => "{back.bike} is returned to {back.station}"
+    :waived(waiver) =>
+      "staff enter a waiver at {names[waiver.reconciler]} for {trip_text(waiver.trip)}"
     :saved(id, :fact(fact)) => "{names[id]} saves {fact_text(fact)}"
     :saved(id, :acked(by, upto)) => "{names[id]} saves {names[by]}'s ack up to {upto}"
     :rebuilt(id, rebuild) => "{names[id]} rebuilds {rebuild_text(rebuild)}"
