@@ -24,6 +24,9 @@ pub table Problem        | message: Str {
   reversal_overdue       | "didn't reverse a fee when it had the return"
   reversed_uncharged     | "reversed a fee that it hadn't charged"
   reversed_while_out     | "reversed a fee while the bicycle was still out"
+  waiver_not_entered     | "saved a waiver that staff hadn't entered"
+  waived_twice           | "saved the same waiver twice"
+  lost_waiver            | "ended without a waiver that staff had entered"
   wrong_trips            | "ended with trips that aren't the real rides"
   wrong_balance          | "ended with a wrong balance"
   missing_entry          | "ended without an entry that another reconciler has"
@@ -34,20 +37,26 @@ pub data Violation { reconciler: NodeId, problem: Problem }
 pub type Audit {
   policy: Policy,
   rides: Map<Undock, Return?>,
-  waived: Set<Undock>,  // The trips that the scenario has a waiver for.
+  waived_at: Map<Undock, Moment>,  // When staff first enter a waiver for the trip.
   timekeeper: Timekeeper,
   witness: Witness,
   now: Moment = Moment.epoch(),
   saved_entries: Map<Entry, Set<NodeId>> = Map(),  // Which nodes have saved each.
+  saved_waivers: Set<(NodeId, Undock)> = Set(),
   violations: List<Violation> = [],
 }
 
 pub fn Audit.new(scenario: Scenario, setup: Setup) -> Audit {
   rides = Map.of(scenario.rides, ride => (ride.start, ride.back))
+  var waived_at = Map<Undock, Moment>()
+  for waiver in scenario.waivers {
+    waived_at[waiver.trip] = min(waived_at.get(waiver.trip) else waiver.at, waiver.at)
+  }
+
   Audit {
     policy: setup.policy,
     rides,
-    waived: Set.of(scenario.waivers.map(waiver => waiver.trip)),
+    waived_at,
     timekeeper: Timekeeper.new(scenario, setup),
     witness: Witness.new(scenario),
   }
@@ -59,10 +68,16 @@ pub fn Audit.watch(edit self, now: Moment, happening: Happening) {
   @now = now
   @timekeeper.watch(now, happening)
   if @policy.hold is not none { @witness.watch(now, happening) }
+  if happening is :saved(saver, :fact(:waiver(trip))) { @check_waiver(trip, saver, now) }
 
   :saved(node, :fact(:entry(entry))) = happening else return
   if @problem_with(entry, node, now) is some(problem) { @report(node, problem) }
   @saved_entries.get_or_insert(entry, Set()).add(node)
+}
+
+fn Audit.check_waiver(edit self, trip: Undock, node: NodeId, now: Moment) {
+  if not (@waived_at.get(trip) is some(at) and at <= now) { @report(node, :waiver_not_entered) }
+  if not @saved_waivers.add((node, trip)) { @report(node, :waived_twice) }
 }
 
 fn Audit.report_lapses(edit self, ended: Moment) {
@@ -140,7 +155,7 @@ pub fn Audit.finish(edit self, ledgers: [Ledger]) -> List<Violation> {
   // waived it.
   var lost_bikes = Map<Text, Int>()
   for start, back in @rides {
-    lost_bikes.get_or_insert(start.rider, 0) += Int(back is none and not @waived.has(start))
+    lost_bikes.get_or_insert(start.rider, 0) += Int(back is none and not @waived_at.has(start))
   }
 
   for node, books in ledgers {
@@ -150,6 +165,7 @@ pub fn Audit.finish(edit self, ledgers: [Ledger]) -> List<Violation> {
     }
 
     if @saved_entries.any((_, savers) => not savers.has(node)) { @report(node, :missing_entry) }
+    if @waived_at.any((trip, _) => not books.has(:waiver(trip))) { @report(node, :lost_waiver) }
   }
 
   @violations

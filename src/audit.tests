@@ -1,7 +1,7 @@
 import ./helpers { Disorder, back, long_history, minute, undock }
 import ./ledger { Fact }
 import ./network { Conditions, Percent }
-import ./plans { FewNodes, PlannedFault, PlannedRide, scenario_of }
+import ./plans { FewNodes, PlannedFault, PlannedRide, PlannedWaiver, scenario_of }
 import ./protocol { Mark, Word }
 import ./scenario { Ride, Trouble }
 import ./simulation { Setup }
@@ -117,6 +117,37 @@ test "the audit notices a reconciler that has fallen behind" {
   audit.watch(minute(61), :saved(0, :fact(charge)))
   expect audit.finish(ledgers).map(violation => (violation.reconciler, violation.problem))
     == [(1, :wrong_trips), (1, :wrong_balance), (1, :missing_entry)]
+}
+
+// Bob keeps his bicycle, and staff waive his fee at minute 120, and again later.
+fn audit_with_waiver() -> Audit {
+  text =
+    "ride bob b1 harbor 0:00\nwaive b1 0:00 r2 3:00\nwaive b1 0:00 r1 2:00\nwaive b1 0:00 r1 4:00"
+  Audit.new(scenario.parse(text, 2), calm)
+}
+
+const bobs_waiver = Fact.waiver(undock("bob", 0))
+
+test "the audit notices a waiver that's made up, early or repeated" {
+  (saves, expected): (List<(Int, Fact)>, List<Problem>) = each(
+    ([(120, bobs_waiver)], []),
+    ([(119, bobs_waiver)], [:waiver_not_entered]),
+    ([(120, :waiver(undock("ann", 0)))], [:waiver_not_entered]),
+    ([(120, bobs_waiver), (240, bobs_waiver)], [:waived_twice]),
+  )
+
+  var audit = audit_with_waiver()
+  for (at, fact) in saves { audit.watch(minute(at), saving(fact)) }
+  expect audit.violations.map(violation => violation.problem) == expected
+}
+
+test "the audit notices a reconciler that ends without a waiver" {
+  var ledgers = [Ledger.new(10), Ledger.new(10)]
+  for edit books in ledgers { books.learn(:entry(:charge(undock("bob", 0)))) }
+  ledgers[0].learn(bobs_waiver)
+  var audit = audit_with_waiver()
+  expect audit.finish(ledgers).map(violation => (violation.reconciler, violation.problem))
+    == [(1, :wrong_balance), (1, :lost_waiver)]
 }
 
 // This runs out of time if a report costs more the more that come after it.
@@ -292,4 +323,25 @@ test "a held fee is charged soon after its ground can be had, whatever the rides
   set_time_limit(120s)
   setup = Setup { ..calm, policy: Policy { ..policy, hold: hold * 1m } }
   expect violations_in(scenario_of(rides, faults, reconcilers), setup) == []
+}
+
+// The hold is also tried on a perfect network, where a waiver mustn't make a held fee late.
+test "every rule holds, wherever and whenever staff enter waivers" (
+  rides: List<PlannedRide>,
+  faults: List<PlannedFault>,
+  waivers: List<PlannedWaiver>,
+  reconcilers: FewNodes,
+  loss: Percent,
+  repeat: Percent,
+  delay: DelayMinutes,
+  random_crashes: FewCrashes,
+  seed: Int,
+  hold: HoldMinutes?,
+) {
+  set_time_limit(120s)
+  planned = scenario_of(rides, faults, reconcilers, waivers)
+  rules = Policy { ..policy, hold: hold.map(minutes => minutes * 1m) }
+  conditions = Conditions { loss, repeat, max_delay: delay * 1m }
+  expect violations_in(planned, Setup { policy: rules, conditions, random_crashes, seed }) == []
+  expect violations_in(planned, Setup { ..calm, policy: rules }) == []
 }

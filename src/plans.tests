@@ -1,7 +1,7 @@
 // Small scenarios for tests to draw at random.
 import ./helpers { Bike, Rider, minute }
 import ./run_time
-import ./scenario { Scenario }
+import ./scenario { Scenario, reconciler_name }
 
 // Times go in steps of half an hour, so that they often tie with a deadline and with each other.
 pub type HalfHours = Int where 0 <= it <= 4
@@ -19,6 +19,9 @@ pub data PlannedRide {
 
 pub data PlannedFault { kind: FaultKind, node: u8, other: u8, from: HalfHours, length: HalfHours }
 pub type FaultKind = crash | offline | cut
+
+pub data PlannedWaiver { ride: u8, reconciler: u8, wait: WaitingHalfHours }
+pub type WaitingHalfHours = Int where 0 <= it <= 10
 
 fn clock(half_hours: Int) -> Text { run_time.format(minute(30 * half_hours)) }
 
@@ -51,13 +54,23 @@ fn fault_line(fault: PlannedFault, nodes: [Text]) -> Text {
   }
 }
 
+fn waiver_line(waiver: PlannedWaiver, plan: Scenario) -> Text {
+  if plan.rides.is_empty() { return "" }
+  trip = plan.rides[waiver.ride % plan.rides.size].start
+  reconciler = reconciler_name(waiver.reconciler % plan.reconcilers)
+  entered = run_time.format(trip.at + waiver.wait * 30m)
+  "\nwaive {trip.bike} {run_time.format(trip.at)} {reconciler} {entered}"
+}
+
 pub fn scenario_of(
   rides: [PlannedRide],
   faults: [PlannedFault],
   reconcilers: FewNodes,
+  waivers: [PlannedWaiver] = [],
 ) -> Scenario {
   var text = ride_lines(rides)
-  nodes = scenario.parse(text, reconcilers).nodes.keys()
-  for fault in faults { text.add(fault_line(fault, nodes)) }
+  just_rides = scenario.parse(text, reconcilers)
+  for fault in faults { text.add(fault_line(fault, just_rides.nodes.keys())) }
+  for waiver in waivers { text.add(waiver_line(waiver, just_rides)) }
   scenario.parse(text, reconcilers)
 }
