@@ -74,7 +74,7 @@ fn run(plan: Scenario, options: Options, trace: Detail?) -> Bool {
 
 fn list_fees(plan: Scenario, options: Options, trace: Detail?) -> Bool {
   outcome = traced_run(plan, options, trace)
-  Console.print(summary.of_fees(outcome, options.setup().policy))
+  Console.print(summary.of_fees(outcome, options.setup().policy, not plan.waivers.is_empty()))
   outcome.violations.is_empty()
 }
 

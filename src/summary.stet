@@ -1,6 +1,6 @@
 // Writes up how a run ended.
 import unicode
-import ./accounts { Accounts, FeeStatus }
+import ./accounts { Accounts, FeeStatus, Money }
 import ./audit { Violation }
 import ./fees { Policy }
 import ./reports { Undock }
@@ -22,9 +22,10 @@ pub fn of_run(outcome: Outcome) -> Text {
   sections.join("\n")
 }
 
-// Lists each trip that was ever charged, even if its fee was reversed.
-pub fn of_fees(outcome: Outcome, policy: Policy) -> Text {
-  charged = outcome.ledgers[0].trips().filter(trip => outcome.charged_at.has(trip.start))
+// Lists each trip that was ever charged, even if its fee was reversed or waived.
+pub fn of_fees(outcome: Outcome, policy: Policy, has_waivers: Bool) -> Text {
+  books = outcome.ledgers[0]
+  charged = books.trips().filter(trip => outcome.charged_at.has(trip.start))
   var rows: List<List<Text>> = [["bike", "rider", "undocked", "returned", "ride", "hold"]]
   for trip in charged {
     start = trip.start
@@ -43,7 +44,14 @@ pub fn of_fees(outcome: Outcome, policy: Policy) -> Text {
   })
 
   fee_table = unicode.format_table(rows, [:left, :left, :right, :right])
-  "{fee_table}\nFees: {charged.size} ({counts.join(", ")}).\n{verdict(outcome.violations)}"
+  waived = if has_waivers { waived_line(charged, books.accounts) } else { "" }
+  "{fee_table}\nFees: {charged.size} ({counts.join(", ")}).\n{waived}{verdict(outcome.violations)}"
+}
+
+fn waived_line(trips: [Trip], books: Accounts) -> Text {
+  count = trips.count(trip => books.is_waived(trip.start))
+  total: Money = books.fee * count
+  "Waived: {count} ({total}).\n"
 }
 
 table RideKind | cell: Str | label: Str {
@@ -85,7 +93,7 @@ fn trip_table(trips: [Trip], books: Accounts) -> Text {
       :taken_again(_) | :still_out => ("-", "-")
     }
 
-    fee = fee_cell(books.status(start))
+    fee = if books.is_waived(start) { "waived" } else { fee_cell(books.status(start)) }
     rows.push([
       start.bike,
       start.rider,
