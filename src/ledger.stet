@@ -175,6 +175,22 @@ pub fn Ledger.add_waiver(edit self, trip: Undock) {
   claim @accounts.fee == old @accounts.fee
   claim identical(@timelines, old @timelines)
 
+  // It changes no trip, and nobody else's balance.
+  claim @trips() == (old self).trips()
+  claim every rider: Text {
+    if rider != trip.rider { @accounts.balance(rider) == (old @accounts).balance(rider) }
+  }
+
+  // The rider gets one fee back, unless they weren't charged it, or have had it back already.
+  claim (old @accounts).balance(trip.rider).units - @accounts.balance(trip.rider).units
+    == if (old @log).has(:entry(:charge(trip)))
+        and not (old @log).has(:entry(:reversal(trip)))
+        and not (old @log).has(:waiver(trip)) {
+          @accounts.fee.units
+        } else {
+          0
+        }
+
   if @accounts.waive(trip) { @log.push(:waiver(trip)) }
 }
 
