@@ -2,8 +2,8 @@
 
 Simulates a bike-share system. Stations report undocks and returns, and several reconcilers pair the
 reports into trips, charge a fee when a return is missing at the deadline, and reverse it once when
-the return turns up. The network loses, delays and repeats messages, and nodes crash and restart
-with only what they saved. Each run is audited against the rides that really happened.
+the return turns up. Staff may waive a fee. The network loses, delays and repeats messages, and nodes
+crash and restart with only what they saved. Each run is audited against the rides that really happened.
 
 ## Running it
 Build it with `stet release -o out/docktrips`. Then:
@@ -14,9 +14,9 @@ Build it with `stet release -o out/docktrips`. Then:
     out/docktrips generate --rides 200 | out/docktrips sweep - --runs 100 --loss 50 --crashes 20
 
 `run` prints the trips, the balances and the audit's verdict. `--trace story` also shows rides, faults,
-rebuilt trips, holds and fees as they happen, and `--trace all` adds every message and save. `sweep`
-tries many seeds, and names the first that breaks a rule. `generate` makes up a scenario. The same
-file, options and `--seed` replay a run exactly. Each command's `--help` lists its options. The exit
+rebuilt trips, holds, fees and waivers as they happen, and `--trace all` adds every message and save.
+`sweep` tries many seeds, and names the first that breaks a rule. `generate` makes up a scenario. The
+same file, options and `--seed` replay a run exactly. Each command's `--help` lists its options. The exit
 code is 0 if every rule held, 1 if one broke, and 2 for bad input, a file that can't be read or output
 that can't be written. If its reader stops early, as `head` does, it exits quietly with 141.
 
@@ -37,6 +37,13 @@ start, and a node is a station that some ride names, or a reconciler: r1, r2 and
     offline market 0:10 3:00              # none of its messages get in or out
     cut r1 r2 1:00 4:00                   # no message gets between these two
     crash r3 2:00 2:30                    # it stops, and restarts from its disk
+    waive b1 0:30 r2 6:00                 # at r2 at 6:00, staff waive the fee for b1's 0:30 trip
+
+A waiver is kept even if its reconciler is down, and can't be entered before its trip begins. It gives
+the rider that trip's fee back, once it's charged, and `run` then shows the fee as `waived`. A fee is
+only given back once, so a second waiver does nothing, and nor does one for a bicycle that comes back:
+that fee shows as `reversed`, or `-` if it was never charged. `fees` still lists a waived trip. If the
+scenario has a `waive` line, it adds the number and total of the fees that `run` shows as `waived`.
 
 With three reconcilers, 100,000 rides take 7 to 10 seconds and 650 MB, and a million about three
 minutes and 9.5 GB. Every resend and restart is simulated, so long faults, long delays and many
@@ -48,12 +55,14 @@ held, but each overdue trip may take a message to every station. So if those rid
 year and a half, `--deadline 30m` makes it 50 seconds, and a shorter one more. A fee that's held for a
 century takes a minute.
 
+With two waivers for every ride, 100,000 rides take about 25 seconds and 1.2 GB.
+
 ## How the nodes agree
-There's no leader. A reconciler keeps a log of facts: reports, charges and reversals. It saves each
-before it acknowledges it or passes it on, and resends its log to each peer until that's acknowledged,
-as stations do with theirs. Trips and balances depend only on the set of facts, so reconcilers agree
-once each has heard from the rest. A charge or a reversal is named by its trip, so if several
-reconcilers make one, they've made the same fact, and it counts once.
+There's no leader. A reconciler keeps a log of facts: reports, charges, reversals and waivers. It
+saves each before it acknowledges it or passes it on, and resends its log to each peer until that's
+acknowledged, as stations do with theirs. Trips and balances depend only on the set of facts, so
+reconcilers agree once each has heard from the rest. A charge, a reversal or a waiver is named by its
+trip, so if several reconcilers make one, they've made the same fact, and it counts once.
 
 While a reconciler holds a fee, it asks the stations that it lacks word from, and tells its peers all
 the word that it has, its own included. Word comes with every fact that its speaker had and the
@@ -68,11 +77,12 @@ the spec is silent.
 ## What's checked
 **Proved of a whole run** (src/simulation.stet, src/cluster.stet), for any rides, faults and seed, and
 with a crash between any two saves or sends:
-- If the run ends, every reconciler has every ride's undock and return, and all of them have the same
-  trips and balances. Each trip with no return has been charged, and each charged trip with a return
-  has been reversed. This relies on a check at the end of each run, which panics unless every node is
-  up and has nothing to wake for. That a run does end, and passes that check, is only tested. That it
-  ends with no other trips, and with the user's fee and deadline, is only audited and tested.
+- If the run ends, every reconciler has every ride's undock and return and every waiver, and all of
+  them have the same trips and balances. Each trip with no return has been charged, and each charged
+  trip with a return has been reversed. This relies on a check at the end of each run, which panics
+  unless every node is up and has nothing to wake for. That a run does end, and passes that check, is
+  only tested. That it ends with no other trips or waivers, and with the user's fee and deadline, is
+  only audited and tested.
 - A reconciler only acknowledges facts that are on its disk, and only to their sender. A station only
   stops resending a report once it's on some reconciler's disk, and a reconciler only stops resending
   a fact to a peer once it's on that peer's disk.
@@ -85,8 +95,11 @@ with a crash between any two saves or sends:
   unless another report falls inside the ride. This covers the list of trips that a run prints from,
   and fees are decided by the same pairing.
 - A ledger has at most one charge and one reversal for a trip, no reversal without its charge, and no
-  charge without its undock. A rider's balance is the fee times their charges that aren't reversed,
-  so it's never negative.
+  charge without its undock. A rider's balance is the fee times their charges that aren't reversed
+  or waived, so it's never negative.
+- Adding a waiver to a ledger changes no trip, and nobody else's balance. It takes one fee off its
+  rider's if that trip is charged, and not yet reversed or waived, and otherwise nothing. That the
+  others' balances are the same at the end of a whole run is audited.
 - Two ledgers with the same facts and fee have the same trips and balances.
 
 **Proved of fees** (src/fees.stet, src/reconciler.stet), going by what the reconciler knows:
@@ -118,8 +131,10 @@ step, which panics if a node's time runs backwards.
   reconcilers had its return when the hold ended.
 - With a hold, and only if `--loss`, `--delay` and `--crashes` are all zero, no reconciler holds a fee
   for 30 minutes while it could have a ground.
-- Once the network settles, every reconciler has the real trips and no others, the right balances and
-  the same charges and reversals.
+- No reconciler saves a waiver twice, or before staff have entered it.
+- Once the network settles, every reconciler has the real trips and no others, every waiver, the right
+  balances and the same charges and reversals.
 
 **Only tested:** replay, reading scenarios and options, that the simulator's faults happen as
-described, the audit itself, exit codes, speed, and how trips, balances, fees and traces are printed.
+described, the audit itself, exit codes, speed, and how trips, balances, fees, waivers and traces are
+printed.
