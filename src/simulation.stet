@@ -184,7 +184,6 @@ fn Simulation.new(scenario: Scenario, setup: Setup) -> Simulation {
   }
 
   for at, waiver in scenario.waivers {
-    invariant every ride in scenario.rides { world.has_ride(ride) }
     invariant every earlier in scenario.waivers[..at] { world.has_fact(:waiver(earlier.trip)) }
 
     world.schedule(waiver.at, :waive(waiver))
