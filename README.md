@@ -79,47 +79,53 @@ the spec is silent.
 with a crash between any two saves or sends:
 - If the run ends, every reconciler has every ride's undock and return and every waiver, and all of
   them have the same trips and balances. Each trip with no return has been charged, and each charged
-  trip with a return has been reversed. This relies on a check at the end of each run, which panics
-  unless every node is up and has nothing to wake for. That a run does end, and passes that check, is
-  only tested. That it ends with no other trips or waivers, and with the user's fee and deadline, is
-  only audited and tested.
+  trip with a return has been reversed.
 - A reconciler only acknowledges facts that are on its disk, and only to their sender. A station only
   stops resending a report once it's on some reconciler's disk, and a reconciler only stops resending
   a fact to a peer once it's on that peer's disk.
 - A node that restarts has each fact that it saved, in its old place in the log, and so all that it
   ever acknowledged. The simulated disk never loses or damages a record.
 
-**Proved of trips and accounts** (src/ledger.stet), for any facts in any order:
-- A bicycle's trips never overlap. Each undock has a trip, which is paired with a return exactly when
-  that's the next report in time for the bicycle. So a ride gets its own return once that's known,
-  unless another report falls inside the ride. This covers the list of trips that a run prints from,
-  and fees are decided by the same pairing.
-- A ledger has at most one charge and one reversal for a trip, no reversal without its charge, and no
-  charge without its undock. A rider's balance is the fee times their charges that aren't reversed
-  or waived, so it's never negative.
-- Adding a waiver to a ledger changes no trip, and nobody else's balance. It takes one fee off its
-  rider's if that trip is charged, and not yet reversed or waived, and otherwise nothing. That the
-  others' balances are the same at the end of a whole run is audited.
-- Two ledgers with the same facts and fee have the same trips and balances.
+**Proved of a reconciler's trips and accounts** (src/ledger.stet), for any facts in any order:
+- A bicycle's trips never overlap. One whose return is missing is over by the next undock.
+- Each undock has a trip, which is paired with a return exactly when that's the next report in time
+  for the bicycle. So a ride gets its own return once that's known, unless another report falls inside
+  the ride. Until then, it may be paired with a later ride's return. Fees and the printed trips both
+  go by this pairing.
+- A trip has at most one charge and one reversal. There's no reversal without its charge, and no
+  charge without its undock.
+- A rider's balance is the fee times their charges that aren't reversed or waived, so it's never
+  negative. A waiver counts whether it came before or after the charge.
+- Saving a waiver changes no trip, and nobody else's balance. It takes one fee off its rider's balance
+  if they owe that trip's fee just then. Its messages can still hold up a report, and so get another
+  rider charged for a while. That their final balance is right is only audited.
+- Two reconcilers with the same facts and fee have the same trips and balances.
 
 **Proved of fees** (src/fees.stet, src/reconciler.stet), going by what the reconciler knows:
-- After each of its steps, a restart included, no overdue trip is uncharged, unless there's a hold and
-  it has no ground yet. No charged trip with a return is unreversed. Without a hold, if a return
-  arrives after the fee fell due, the fee is still charged, and then reversed.
-- Apart from the entries that it's sent, it only charges a trip that's past its deadline with no
-  return, and with a hold only on one of the two grounds. It only reverses a charged trip that has a
-  return. Reviewing fees never panics.
-- It asks to be woken no later than a microsecond after each such deadline, and at some time for as
-  long as it holds a fee. That the simulator wakes it then is only audited and tested.
+- Whenever it has handled an event, a restart included, it has charged every overdue trip, unless
+  there's a hold and it has no ground yet. It has also reversed every charged trip that has a return.
+- Without a hold, if it has a trip's undock and the return only arrives after the deadline, it still
+  charges the fee, and then reverses it. This doesn't cover a return that arrives with its undock or
+  before it, so a late ride may never be charged.
+- It only decides to charge a trip that's past its deadline with no return, and with a hold only on
+  one of the two grounds. It only decides to reverse a charged trip that has a return. It copies its
+  peers' charges and reversals without judging them.
+- It asks to be woken no later than a microsecond after a fee falls due, and keeps asking to be woken
+  for as long as it holds one.
 
-**Proved of a hold** (src/cluster.stet), whatever is lost, late or down. Both rely on a check at each
-step, which panics if a node's time runs backwards.
+**Proved of a hold** (src/cluster.stet), whatever is lost, late or down:
 - A reconciler that has a node's word, directly or passed on, has saved every fact that the node had
   saved before it spoke.
-- If a return was on its station's disk by the deadline, no reconciler has a ground during the hold
-  without having that return. Nor does any afterwards, if more than half of them had saved the return
-  when the hold ended. That the simulator writes a return to the disk at its time, and so that the
-  rider isn't charged, is audited. So is how soon word arrives.
+- If a return was on its station's disk by the deadline, a reconciler that lacks it has no ground to
+  charge during the hold. Nor has it one afterwards, if more than half of the reconcilers had saved the
+  return when the hold ended. The whole rule, that such a rider isn't charged, is only audited. So is
+  how soon a held fee is charged.
+
+**Where the proofs stop.** These are only audited or tested:
+- That a run ends, and doesn't panic. The proofs rely on two checks that stop the program if they
+  fail: that no node's time runs backwards, and that in the end every node is up with nothing to do.
+- That the simulator wakes each node when it asks, and enters each report and waiver at its time.
+- That a run has no trips or waivers but the scenario's, and uses the fee, deadline and hold that you gave.
 
 **Audited on every run,** against the real rides, and tested with random rides, faults and seeds:
 - No fee is early or repeated, and none is reversed while the bicycle is still out. The first
