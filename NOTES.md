@@ -1,13 +1,7 @@
 # Notes
 
 ## Open questions about the spec
-- **What does a waiver do for a trip whose bicycle comes back?** Nothing, in the end. The ticket has
-  every waiver give a fee back, but by rule 4 a fee is given back only once, and only if it was charged.
-  So the waiver is accepted and kept, but the `fee` column says `reversed`, or `-` if there was no fee,
-  and `Waived:` doesn't count it. That's so whether the waiver or the return came first.
-- **What does a waiver do before the fee is charged?** It waits. The fee is held and charged as usual,
-  and is given back in the same moment, so `fees` still lists the trip.
-- **What does a second waiver for a trip do?** It's accepted, at any reconciler, and the two count as one.
+None.
 
 ## Rules that must always hold
 1. No two riders have the same bicycle at the same time: its trips never overlap.
@@ -50,6 +44,8 @@
   A station passes nothing on.
 - A fee is reversed when the return arrives, even if the rider really was late. If a wrong pairing
   reversed it, it isn't charged again.
+- A waiver that comes before its fee waits. The fee is held and charged as usual, and is given back in
+  the same moment. One for a bicycle that comes back does nothing in the end, whichever came first.
 - The next rider's undock ends a trip, but isn't its return, so its fee still falls due.
 - Facts may reach a reconciler in any order. A fee also tells it of the trip's undock, and a reversal
   of the fee. A waiver tells it of neither, so it's never the reason for a fee or a rebuilt trip.
