@@ -578,6 +578,22 @@ test "a bad waiver is refused by each command, with its line number" with scenar
   })
 }
 
+test "the order of the rides doesn't decide who is charged" with scenarios {
+  ann = "ride ann b1 h 0:00 m 0:20\n"
+  bob = "ride bob b2 h 0:00 p 0:20\n"
+  cut = "cut r1 r2 0:00 5:00\n"
+  with_tool(() => {
+    for input in ["{ann}{bob}{cut}", "{cut}{bob}{ann}"] {
+      expect run_command("fees - --reconcilers 2 {perfect_network}", input: input) == fee_report("""
+        bike  rider  undocked  returned  ride     hold
+        b1    ann     0:00:00   0:20:00  in-time  -
+
+        Fees: 1 (0 lost, 0 late, 1 in time).
+        """)
+    }
+  })
+}
+
 // No scenario file can say that Bob takes a bicycle that Ann never returns. It's a way to make a
 // run that breaks rules, since Bob's return reverses Ann's fee.
 fn impossible_scenario() -> Scenario {
