@@ -1,6 +1,8 @@
 // These tests run the real main on a simulated machine.
+import random
 import server/scenarios { CommandResult, run_command }
 import ./helpers { undock }
+import ./plans { FewNodes, PlannedFault, PlannedRide, PlannedWaiver, text_of }
 import ./reports { Undock }
 import ./scenario { Ride }
 
@@ -590,6 +592,37 @@ test "the order of the rides doesn't decide who is charged" with scenarios {
 
         Fees: 1 (0 lost, 0 late, 1 in time).
         """)
+    }
+  })
+}
+
+test "the same lines in any order print the same, traces included" (
+  rides: List<PlannedRide>,
+  faults: List<PlannedFault>,
+  waivers: List<PlannedWaiver>,
+  reconcilers: FewNodes,
+  has_hold: Bool,
+  seed: u16,
+) with scenarios {
+  set_time_limit(120s)
+  text = text_of(rides, faults, reconcilers, waivers)
+  var lines = text.lines(), rng = random.new(seed)
+  rng.shuffle(edit lines)
+  hold = if has_hold { " --hold 20m" } else { "" }
+  command = "run - --trace all --reconcilers {reconcilers} --seed {seed}{hold}"
+  with_tool(() => {
+    ran = run_command(command, input: text)
+    expect ran.exit_code == 0
+    expect run_command(command, input: lines.join("\n")) == ran
+  })
+}
+
+test "stations take their first reconciler in the order of their names" with scenarios {
+  input = ["s2", "é", "a", "s10", "Z"].map(name => "ride ann b{name} {name} 0:00").join("\n")
+  with_tool(() => {
+    trace = run_command("run - {perfect_network} --trace all", input: input).stdout
+    for sending in ["Z sends r1", "a sends r2", "s10 sends r3", "s2 sends r1", "é sends r2"] {
+      expect trace.contains(" 0:00:00  {sending} 1 fact")
     }
   })
 }

@@ -68,9 +68,18 @@ pub fn scenario_of(
   reconcilers: FewNodes,
   waivers: [PlannedWaiver] = [],
 ) -> Scenario {
+  scenario.parse(text_of(rides, faults, reconcilers, waivers), reconcilers)
+}
+
+pub fn text_of(
+  rides: [PlannedRide],
+  faults: [PlannedFault],
+  reconcilers: FewNodes,
+  waivers: [PlannedWaiver],
+) -> Text {
   var text = ride_lines(rides)
   just_rides = scenario.parse(text, reconcilers)
   for fault in faults { text.add(fault_line(fault, just_rides.nodes.keys())) }
   for waiver in waivers { text.add(waiver_line(waiver, just_rides)) }
-  scenario.parse(text, reconcilers)
+  text
 }
