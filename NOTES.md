@@ -12,7 +12,8 @@ None.
    wasn't charged.
 5. No report is lost: a station resends it until a reconciler has saved it.
 6. Once the network settles, every reconciler shows the same trips and balances.
-7. The same scenario, options and seed give the same run.
+7. The same lines in any order, with the same options and seed, print the same, traces included. Only a
+   refusal's message may differ.
 8. With a hold, a reconciler only decides to charge me on one of two grounds. Either it has word from
    every station, given after my deadline, that shows that the bicycle wasn't back by then. Or the hold
    has ended, and it has word given since by more than half of the reconcilers, counting itself, with
@@ -59,6 +60,8 @@ None.
 - A dock writes its report straight to its station's disk, so no ride is lost while the station is down.
   Staff write a waiver to a reconciler's disk in the same way, so the story shows it saved at once, even
   if that reconciler is down.
+- Stations take their first reconciler in the order of their names: r1, then r2, and so on round. Names
+  sort by their bytes, as bicycles' do, so s10 comes before s2.
 - A sender waits 30 seconds for an ack, and twice as long after each resend, up to 5 minutes. A
   station sends each resend to the next reconciler.
 - A reconciler that holds any fee asks for word at most every 5 minutes, and passes news on after 10
@@ -70,8 +73,7 @@ None.
   nothing is left to do.
 - A waiver's messages share the network with the rest. So adding one may change how chance falls and
   when reports arrive, and with that which fees are charged and then reversed.
-- A fault is in force from its first time until just before its second. The order of a scenario's
-  lines only changes how chance falls, as another seed would.
+- A fault is in force from its first time until just before its second.
 - A random crash lasts up to 35 minutes, and may stop a node between any two of its saves and sends.
   Crashes that overlap or meet on one node count as one.
 - The limits are 100 reconcilers, a fee of 1,000,000, a delay of 24 hours, 8,760,000 hours for a time,

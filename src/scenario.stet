@@ -16,9 +16,10 @@ pub data Fault { trouble: Trouble, from: Moment, until: Moment }
 // Staff enter it at this reconciler, at this time.
 pub data Waiver { trip: Undock, reconciler: NodeId, at: Moment }
 
+// Nothing here depends on the order of the lines, so nothing in a run does.
 pub data Scenario {
   reconcilers: ReconcilerCount,
-  nodes: Map<Text, NodeId>,  // In the order of their ids: the reconcilers, and then the stations.
+  nodes: Map<Text, NodeId>,  // In the order of their ids: reconcilers, and then stations by name.
   rides: List<Ride>,         // By bicycle and then by time.
   faults: List<Fault>,
   waivers: List<Waiver>,
@@ -37,9 +38,6 @@ type Line { number: Int, words: List<Str> }
 pub fn reconciler_name(id: NodeId) -> Text { "r{id + 1}" }
 
 pub fn parse(bytes: [u8], reconcilers: ReconcilerCount) -> Scenario {
-  var nodes = Map<Text, NodeId>()
-  for id in 0..reconcilers { nodes[reconciler_name(id)] = id }
-
   // Faults and waivers are read last, since they may name what a later line's ride brings in.
   var rides = List<(Ride, Int)>(), fault_lines = List<Line>(), waiver_lines = List<Line>()
   for index, line_bytes in (bytes.strip_prefix("\u{feff}") else bytes).split('\n').list() {
@@ -52,16 +50,41 @@ pub fn parse(bytes: [u8], reconcilers: ReconcilerCount) -> Scenario {
     line = Line { number, words: text.cut('#').0.words().list() }
     match line.words {
       [] => {}
-      ["ride", ..] => rides.push((line.ride(edit nodes), line.number))
+      ["ride", ..] => rides.push((line.ride(), line.number))
       ["waive", ..] => waiver_lines.push(line)
       else => fault_lines.push(line)
     }
   }
 
-  faults = fault_lines.map(line => line.fault(nodes))
+  nodes = number_nodes(rides, reconcilers)
+  var faults = fault_lines.map(line => line.fault(nodes))
+  faults.sort_by(fault => (fault.from, fault.until, fault.trouble.rank()))
   sorted_rides = sort_and_check(rides)
-  waivers = waiver_lines.map(line => line.waiver(sorted_rides, nodes, reconcilers))
+  var waivers = waiver_lines.map(line => line.waiver(sorted_rides, nodes, reconcilers))
+  waivers.sort_by(waiver => (waiver.trip.bike[..], waiver.trip.at, waiver.at, waiver.reconciler))
   Scenario { reconcilers, nodes, rides: sorted_rides, faults, waivers }
+}
+
+// A station's id decides which reconciler it tries first.
+fn number_nodes(rides: [(Ride, Int)], reconcilers: ReconcilerCount) -> Map<Text, NodeId> {
+  var stations = Set<Text>()
+  for (ride, _) in rides {
+    stations.add(ride.start.station)
+    if ride.back is some(back) { stations.add(back.station) }
+  }
+
+  var nodes = Map<Text, NodeId>()
+  for id in 0..reconcilers { nodes[reconciler_name(id)] = id }
+  for place, name in stations.keys().sorted() { nodes[name] = reconcilers + place }
+  nodes
+}
+
+fn Trouble.rank(self) -> (Int, NodeId, NodeId) {
+  match self {
+    :crash(id) => (0, id, id)
+    :offline(id) => (1, id, id)
+    :cut(a, b) => (2, a, b)
+  }
 }
 
 // An editor may start a new line at one of these, but a comment would run on past it.
@@ -86,7 +109,7 @@ fn sort_and_check(take rides: List<(Ride, Int)>) -> List<Ride> {
 
 fn Line.mistake(self, message: Str) -> Mistake { Mistake { line_number: @number, message } }
 
-fn Line.ride(self, edit nodes: Map<Text, NodeId>) -> Ride {
+fn Line.ride(self) -> Ride {
   if @words.size is not 5 | 7 {
     fail @mistake("expected ride RIDER BIKE STATION TIME, and STATION TIME if it's returned")
   }
@@ -96,10 +119,10 @@ fn Line.ride(self, edit nodes: Map<Text, NodeId>) -> Ride {
   }
 
   bike = @words[2]
-  start = Undock { rider: @words[1], bike, station: @station(3, edit nodes), at: @time(4) }
+  start = Undock { rider: @words[1], bike, station: @station(3), at: @time(4) }
   if @words.size == 5 { return Ride { start, back: none } }
 
-  back = Return { bike, station: @station(5, edit nodes), at: @time(6) }
+  back = Return { bike, station: @station(5), at: @time(6) }
   if back.at <= start.at { fail @mistake("a return has to come after its undock") }
   Ride { start, back }
 }
@@ -149,8 +172,7 @@ fn find_trip(rides: [Ride], bike: Str, at: Moment) -> Undock? {
   if start.bike == bike and start.at == at { start } else { none }
 }
 
-// Reads a station's name, and gives it an id if it's new.
-fn Line.station(self, place: Int, edit nodes: Map<Text, NodeId>) -> Text {
+fn Line.station(self, place: Int) -> Text {
   name = @words[place]
   if name.strip_prefix("r") is some(number)
       and not number.is_empty()
@@ -158,7 +180,6 @@ fn Line.station(self, place: Int, edit nodes: Map<Text, NodeId>) -> Text {
     fail @mistake("{name} is a reconciler's name, so a station can't have it")
   }
 
-  _ = nodes.get_or_insert(name, nodes.size)
   name
 }
 

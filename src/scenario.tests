@@ -1,6 +1,6 @@
 import ./helpers { back, minute, undock }
 
-test "rides are sorted, and faults name nodes by their ids" {
+test "rides and faults are sorted, and faults name nodes by their ids" {
   text = """
     cut r2 market 0:05 1:00  # The station comes later.
 
@@ -18,8 +18,8 @@ test "rides are sorted, and faults name nodes by their ids" {
   ]
 
   expect scenario.faults == [
-    Fault { trouble: :cut(1, 3), from: minute(5), until: minute(60) },
     Fault { trouble: :crash(0), from: minute(0), until: minute(1) },
+    Fault { trouble: :cut(1, 3), from: minute(5), until: minute(60) },
     Fault { trouble: :offline(2), from: minute(120), until: minute(180) },
   ]
 }
