@@ -627,6 +627,20 @@ test "stations take their first reconciler in the order of their names" with sce
   })
 }
 
+test "a late waiver doesn't draw the random crashes away from a ride" with scenarios {
+  with_tool(() => {
+    options = "--hold 10m --reconcilers 1 --crashes 1000 --loss 0 --repeat 0 --delay 0s"
+    ran = run_command("fees - {options}", input: "ride ann b1 h 0:00\nwaive b1 0:00 r1 8000:00")
+    expect ran == fee_report("""
+      bike  rider  undocked  returned  ride  hold
+      b1    ann     0:00:00         -  lost  after
+
+      Fees: 1 (1 lost, 0 late, 0 in time).
+      Waived: 1 (100.00).
+      """)
+  })
+}
+
 // No scenario file can say that Bob takes a bicycle that Ann never returns. It's a way to make a
 // run that breaks rules, since Bob's return reverses Ann's fee.
 fn impossible_scenario() -> Scenario {
