@@ -1,6 +1,6 @@
 import ./accounts { Entry }
 import ./helpers { back, minute, undock }
-import ./plans { FewNodes, PlannedFault, PlannedRide, scenario_of }
+import ./plans { FewNodes, HalfHours, PlannedFault, PlannedRide, PlannedWaiver, scenario_of }
 import ./scenario
 import ./timeline { Trip }
 
@@ -140,4 +140,45 @@ test "random crashes fall before a step's saves, and between its saves and its s
   }
 
   expect is_cut_before_saves and is_cut_before_sends
+}
+
+test "random crashes fall from the first undock to the last deadline, whatever else there is" (
+  rides: List<PlannedRide>,
+  faults: List<PlannedFault>,
+  waivers: List<PlannedWaiver>,
+  deadline: HalfHours,
+  hold: HalfHours?,
+  seed: Int,
+) {
+  set_time_limit(120s)
+
+  // A crash line's crash would look like a random one.
+  planned = scenario_of(rides, faults.filter(fault => fault.kind != :crash), 3, waivers)
+  rules = Policy { ..policy, deadline: deadline * 30m, hold: hold.map(count => count * 30m) }
+  var crashes = List<Moment>(), restarts = List<Moment>()
+  _ = run(planned, Setup { ..calm_setup, policy: rules, random_crashes: 20, seed }, (now, seen) => {
+    if seen is :crashed(_) { crashes.push(now) }
+    if seen is :restarted(_) { restarts.push(now) }
+  })
+
+  undocks = planned.rides.map(ride => ride.start.at)
+  expect crashes.is_empty() == undocks.is_empty()
+  expect crashes.all(at => undocks.any(undocked => undocked <= at))
+  expect crashes.all(at => undocks.any(undocked => at <= undocked + rules.deadline))
+  expect restarts.all(at => undocks.any(undocked => at <= undocked + rules.deadline + 35m))
+}
+
+test "random crashes are spread evenly, up to the deadline of a trip that's long returned" {
+  var per_day = [0; 5]
+  for seed in 0..400 {
+    rules = Policy { ..policy, deadline: 48h }
+    setup = Setup { ..calm_setup, policy: rules, random_crashes: 1, seed }
+    story = run_text("ride ann b1 h 24:00\nride bob b2 h 72:00 h 72:10", setup).story
+    [(from, _), (until, _)] = story.filter(((_, seen)) => seen is :crashed(_) | :restarted(_))
+      else panic("there's one crash")
+    expect 1s <= until - from <= 35m
+    per_day[from.seconds() / 86_400] += 1
+  }
+
+  expect per_day[0] == 0 and per_day[1..].all(count => 70 < count < 130)
 }
