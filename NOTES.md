@@ -1,7 +1,8 @@
 # Notes
 
 ## Open questions about the spec
-None.
+- **Where do random crashes fall if there are no rides?** Nowhere. There's no span to draw them from, so
+  `--crashes` adds none. A `crash` line still happens.
 
 ## Rules that must always hold
 1. No two riders have the same bicycle at the same time: its trips never overlap.
@@ -74,6 +75,8 @@ None.
 - A waiver's messages share the network with the rest. So adding one may change how chance falls and
   when reports arrive, and with that which fees are charged and then reversed.
 - A fault is in force from its first time until just before its second.
+- Random crashes begin between the first undock and the last trip's deadline, even if that trip is
+  returned. No waiver, return, fault line or hold stretches that span.
 - A random crash lasts up to 35 minutes, and may stop a node between any two of its saves and sends.
   Crashes that overlap or meet on one node count as one.
 - The limits are 100 reconcilers, a fee of 1,000,000, a delay of 24 hours, 8,760,000 hours for a time,

@@ -25,6 +25,12 @@ pub data Scenario {
   waivers: List<Waiver>,
 }
 
+// Returns the time of the first undock and the last trip's deadline, or none if there are no rides.
+pub fn Scenario.trip_span(self, deadline: Duration) -> (Moment, Moment)? {
+  undocks = @rides.map(ride => ride.start.at)
+  (try undocks.min(), (try undocks.max()) + deadline)
+}
+
 pub fn Scenario.last_time(self) -> Moment {
   ride_ends = @rides.map(ride => ride.back?.at else ride.start.at)
   times = ride_ends + @faults.map(fault => fault.until) + @waivers.map(waiver => waiver.at)

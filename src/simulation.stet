@@ -173,7 +173,10 @@ fn Simulation.new(scenario: Scenario, setup: Setup) -> Simulation {
 
   for id in 0..scenario.nodes.size { world.give(id, :start) }
   for fault in scenario.faults { world.schedule_fault(fault) }
-  for _ in 0..setup.random_crashes { world.schedule_random_crash(settles_at) }
+  if scenario.trip_span(setup.policy.deadline) is some((first_undock, last_deadline)) {
+    for _ in 0..setup.random_crashes { world.schedule_random_crash(first_undock, last_deadline) }
+  }
+
   for at, ride in scenario.rides {
     invariant every earlier in scenario.rides[..at] { world.has_ride(earlier) }
 
@@ -209,11 +212,10 @@ fn Simulation.schedule_fault(edit self, fault: Fault) {
 }
 
 // There are usually far more stations than reconcilers, so half of the crashes are kept for those.
-fn Simulation.schedule_random_crash(edit self, settles_at: Moment) {
+fn Simulation.schedule_random_crash(edit self, earliest: Moment, latest: Moment) {
   id = @rng.below(if @rng.below(2) == 0 { @cluster.reconcilers } else { @cluster.machines.size })
-  latest = settles_at - crash_window - longest_random_crash
-  doomed_at = Moment.from_seconds(@rng.below(latest.seconds()))
-  from = doomed_at + crash_window
+  from = earliest + @rng.below((latest - earliest).seconds() + 1) * 1s
+  doomed_at = max(from - crash_window, earliest)
   until = from + (1 + @rng.below(longest_random_crash.seconds())) * 1s
   @schedule(doomed_at, :doom(id))
   @schedule_fault(Fault { trouble: :crash(id), from, until })
