@@ -641,6 +641,27 @@ test "a late waiver doesn't draw the random crashes away from a ride" with scena
   })
 }
 
+test "a short scenario's network is still bad at the deadline, and through the hold"
+    with scenarios {
+  with_tool(() => {
+    options = "--reconcilers 1 --loss 100 --repeat 0 --delay 0s --crashes 0"
+    expect run_command("fees - {options}", input: "ride ann b1 h 0:00 m 0:21") == fee_report("""
+      bike  rider  undocked  returned  ride     hold
+      b1    ann     0:00:00   0:21:00  in-time  -
+
+      Fees: 1 (0 lost, 0 late, 1 in time).
+      """)
+
+    held = run_command("fees - --hold 1h --loss 100 --crashes 0", input: "ride ann b1 h 0:00")
+    expect held == fee_report("""
+      bike  rider  undocked  returned  ride  hold
+      b1    ann     0:00:00         -  lost  after
+
+      Fees: 1 (1 lost, 0 late, 0 in time).
+      """)
+  })
+}
+
 // No scenario file can say that Bob takes a bicycle that Ann never returns. It's a way to make a
 // run that breaks rules, since Bob's return reverses Ann's fee.
 fn impossible_scenario() -> Scenario {
