@@ -182,3 +182,30 @@ test "random crashes are spread evenly, up to the deadline of a trip that's long
 
   expect per_day[0] == 0 and per_day[1..].all(count => 70 < count < 130)
 }
+
+// Every message is repeated until the network settles. One takes up to an hour, so that a lost
+// bicycle's fee is often still being passed on by then.
+test "the network settles an hour after every line's time, every deadline and every hold" (
+  rides: List<PlannedRide>,
+  faults: List<PlannedFault>,
+  waivers: List<PlannedWaiver>,
+  deadline: HalfHours,
+  hold: HalfHours?,
+  seed: Int,
+) {
+  set_time_limit(120s)
+  planned = scenario_of(rides, faults, 2, waivers)
+  var times = planned.faults.map(fault => fault.until) + planned.waivers.map(waiver => waiver.at)
+  for ride in planned.rides {
+    times.push(ride.start.at + (deadline + (hold else 0)) * 30m)
+    if ride.back is some(returned) { times.push(returned.at) }
+  }
+
+  rules = Policy { ..policy, deadline: deadline * 30m, hold: hold.map(count => count * 30m) }
+  conditions = Conditions { loss: 0, repeat: 100, max_delay: 1h }
+  _ = run(planned, Setup { policy: rules, conditions, random_crashes: 0, seed }, (now, seen) => {
+    if seen is :sent(from, to, _, copies) and not keeps_apart(planned.faults, from, to, now) {
+      expect copies == if times.any(time => now < time + 1h) { 2 } else { 1 }
+    }
+  })
+}
