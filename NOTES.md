@@ -69,9 +69,9 @@
   seconds. So a fee may come some minutes after a hold ends. Each reconciler holds a fee for itself, and
   the story shows it begin again after a restart. A fee that already has a ground is never held.
 - A station's word brings all its reports that the reconciler may lack, even acknowledged ones.
-- The network settles an hour after the last time in the scenario, which may be a waiver's. From then on
-  messages are still delayed, but none is lost or repeated, and no node crashes. The run ends when
-  nothing is left to do.
+- The network settles an hour after the later of the scenario's last time, which may be a waiver's, and
+  the last trip's deadline plus any hold, even if that trip is returned. From then on messages are still
+  delayed, but none is lost or repeated, and no node crashes. The run ends when nothing is left to do.
 - A waiver's messages share the network with the rest. So adding one may change how chance falls and
   when reports arrive, and with that which fees are charged and then reversed.
 - A fault is in force from its first time until just before its second.

@@ -28,7 +28,7 @@ pub type Happening =
   | began(Trouble)
   | ended(Trouble)
 
-// Random faults go on for this long after the last time in the scenario.
+// The network settles this long after the scenario's last time, deadline or end of a hold.
 const time_to_settle = 1h
 const longest_random_crash = 30m
 
@@ -164,7 +164,7 @@ fn Simulation.new(scenario: Scenario, setup: Setup) -> Simulation {
   claim every ride in scenario.rides { result.has_ride(ride) }
   claim every waiver in scenario.waivers { result.has_fact(:waiver(waiver.trip)) }
 
-  settles_at = scenario.last_time() + time_to_settle
+  settles_at = settling_time(scenario, setup.policy)
   var world = Simulation {
     network: Network.new(setup.conditions, settles_at, random.stream(setup.seed, 0)),
     rng: random.stream(setup.seed, 1),
@@ -193,6 +193,15 @@ fn Simulation.new(scenario: Scenario, setup: Setup) -> Simulation {
   }
 
   world
+}
+
+fn settling_time(scenario: Scenario, policy: Policy) -> Moment {
+  var latest = scenario.last_time()
+  if scenario.trip_span(policy.deadline) is some((_, last_deadline)) {
+    latest = max(latest, last_deadline + (policy.hold else 0s))
+  }
+
+  latest + time_to_settle
 }
 
 fn Simulation.schedule(edit self, at: Moment, take event: Event) {
