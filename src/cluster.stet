@@ -4,7 +4,7 @@ import ./fees { Policy, are_fees_settled }
 import ./ledger { Fact, Ledger }
 import ./machine { Machine }
 import ./program { Input }
-import ./protocol { Envelope, Mark, Message, NodeId, ReconcilerCount, Step }
+import ./protocol { Batch, Envelope, Mark, Message, NodeId, ReconcilerCount, Step, Word }
 import ./reports { Return, Undock }
 
 pub type Cluster {
@@ -96,6 +96,17 @@ pub spec fn Cluster.is_truthful(self, from: NodeId, to: NodeId, message: Message
   }
 }
 
+// Says that any facts in the envelope run to the end of the sender's log, so that an undock never
+// comes without a return that was saved after it. A peer is also left lacking nothing from before.
+spec fn Cluster.keeps_nothing_back(self, from: NodeId, envelope: Envelope) -> Bool {
+  :batch(Batch { facts, .. }) | :word(Word { facts, .. }) = envelope.message else return true
+  log = @machines[from].log()
+  facts.size <= log.size
+    and facts == log[log.size - facts.size..]
+    and (from >= @reconcilers
+      or has_start_of(@machines, from, log.size - facts.size, envelope.to, []))
+}
+
 // Says that no disk has lost a fact, or moved one, and that no machine has gone back on its word.
 spec fn has_grown(was: [Machine], now: [Machine]) -> Bool {
   was.size == now.size and every id in 0..was.size {
@@ -150,6 +161,7 @@ pub fn Cluster.handle(
   proved require if input is :message(from, message) { @is_truthful(from, id, message) }
 
   claim every envelope in result.sends { @is_truthful(id, envelope.to, envelope.message) }
+  claim every envelope in result.sends { @keeps_nothing_back(id, envelope) }
   claim if input is :docked(report) { @has_on_disk(:report(report)) }
   claim if input is :waived(trip) { @has_on_disk(:waiver(trip)) }
   claim @keeps_promises_of(old self)

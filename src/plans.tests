@@ -83,3 +83,27 @@ pub fn text_of(
   for waiver in waivers { text.add(waiver_line(waiver, just_rides)) }
   text
 }
+
+// Many riders who make the same ride at once, each on a bicycle of their own.
+pub data Crowd { size: CrowdSize, start: HalfHours, length: HalfHours, from: Place, to: Place }
+pub type CrowdSize = Int where 1 <= it <= 300
+
+pub fn crowded_scenario(
+  crowds: [Crowd],
+  faults: [PlannedFault],
+  reconcilers: FewNodes,
+) -> Scenario {
+  var text = ""
+  for number, crowd in crowds {
+    for member in 0..crowd.size {
+      text.add("\nride p{member} b{number}-{member} {crowd.from.name} {clock(crowd.start)}")
+      if crowd.length > 0 {
+        text.add(" {crowd.to.name} {clock(crowd.start + crowd.length)}")
+      }
+    }
+  }
+
+  nodes = scenario.parse(text, reconcilers).nodes.keys()
+  for fault in faults { text.add(fault_line(fault, nodes)) }
+  scenario.parse(text, reconcilers)
+}

@@ -1,6 +1,12 @@
 import ./accounts { Entry }
 import ./helpers { back, minute, undock }
-import ./plans { FewNodes, HalfHours, PlannedFault, PlannedRide, PlannedWaiver, scenario_of }
+import ./network { Percent }
+import ./plans {
+  Crowd, FewNodes, HalfHours, PlannedFault, PlannedRide, PlannedWaiver, crowded_scenario,
+  scenario_of,
+}
+import ./protocol { Batch, Word }
+import ./reports { Undock }
 import ./scenario
 import ./timeline { Trip }
 
@@ -207,5 +213,46 @@ test "the network settles an hour after every line's time, every deadline and ev
     if seen is :sent(from, to, _, copies) and not keeps_apart(planned.faults, from, to, now) {
       expect copies == if times.any(time => now < time + 1h) { 2 } else { 1 }
     }
+  })
+}
+
+test "no reconciler decides to charge me if it heard of my undock from one that had my return" (
+  crowds: [Crowd; 2],
+  faults: [PlannedFault; 3],
+  reconcilers: FewNodes,
+  loss: Percent,
+  hold: HalfHours?,
+  seed: Int,
+) {
+  set_time_limit(120s)
+  planned = crowded_scenario(crowds, faults, reconcilers)
+  returns = Map.of(planned.rides, ride => (ride.start, ride.back))
+  rules = Policy { ..policy, hold: hold.map(count => count * 30m) }
+  conditions = Conditions { loss, repeat: 10, max_delay: 1s }
+
+  // Only a random crash can come partway through saving, which is excused.
+  setup = Setup { policy: rules, conditions, random_crashes: 0, seed }
+  var known_at = Map<(NodeId, Report), Moment>(), spared = Set<(NodeId, Undock)>()
+  _ = run(planned, setup, (now, seen) => match seen {
+    :docked(:returned(docked)) => known_at[(planned.nodes[docked.station], :returned(docked))] = now
+    :saved(id, :fact(:report(report))) => known_at[(id, report)] = now
+    :saved(id, :fact(:entry(:charge(trip)))) => expect not spared.has((id, trip))
+    :delivered(
+      from,
+      to,
+      :batch(Batch { facts, .. }) | :word(Word { facts, .. }),
+    ) => for fact in facts {
+      if fact is :report(:undocked(trip))
+          and not known_at.has((to, :undocked(trip)))
+          and returns[trip] is some(returned)
+          and known_at.get((from, :returned(returned))) is some(at)
+          and at < now - conditions.max_delay {
+        spared.add((to, trip))
+      }
+
+      // It may still copy a peer's fee.
+      if fact is :entry(:charge(trip)) { spared.swap_remove((to, trip)) }
+    }
+    else => {}
   })
 }
