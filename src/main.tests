@@ -706,6 +706,14 @@ test "a reconciler that had an undock before it went down still charges on resta
   })
 }
 
+test "a busy station's returns get round in time, with nothing down" with scenarios {
+  options = "--deadline 52m --delay 5m --loss 0 --repeat 0 --crashes 0"
+  with_tool(() => {
+    ran = run_command("fees - {options}", input: crowd(2000, "h 0:00 h 0:01"))
+    expect ran == fee_report(no_fees)
+  })
+}
+
 // No scenario file can say that Bob takes a bicycle that Ann never returns. It's a way to make a
 // run that breaks rules, since Bob's return reverses Ann's fee.
 fn impossible_scenario() -> Scenario {
