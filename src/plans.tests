@@ -86,7 +86,7 @@ pub fn text_of(
 
 // Many riders who make the same ride at once, each on a bicycle of their own.
 pub data Crowd { size: CrowdSize, start: HalfHours, length: HalfHours, from: Place, to: Place }
-pub type CrowdSize = Int where 1 <= it <= 300
+pub type CrowdSize = Int where 1 <= it <= 1500
 
 pub fn crowded_scenario(
   crowds: [Crowd],

@@ -256,3 +256,28 @@ test "no reconciler decides to charge me if it heard of my undock from one that 
     else => {}
   })
 }
+
+type DelaySeconds = Int where 0 <= it <= 600
+
+test "with nothing lost or down, every reconciler has each report within ten times the delay" (
+  crowds: [Crowd; 2],
+  reconcilers: FewNodes,
+  repeat: Percent,
+  delay: DelaySeconds,
+  hold: HalfHours?,
+  seed: Int,
+) {
+  set_time_limit(120s)
+  planned = crowded_scenario(crowds, [], reconcilers)
+  rules = Policy { ..policy, hold: hold.map(count => count * 30m) }
+  conditions = Conditions { loss: 0, repeat, max_delay: delay * 1s }
+  var saves = 0
+  _ = run(planned, Setup { policy: rules, conditions, random_crashes: 0, seed }, (now, seen) => {
+    if seen is :saved(_, :fact(:report(report))) {
+      expect now - report.at() <= 10 * conditions.max_delay
+      saves += 1
+    }
+  })
+
+  expect saves == reconcilers * planned.rides.sum(ride => 1 + Int(ride.back is not none))
+}
