@@ -27,6 +27,11 @@
 11. A hold changes no final trip or balance, and every run still ends.
 12. My waiver is never lost, whatever is down or cut off: in the end every reconciler has it.
 13. My waiver changes no trip's stations or times, and nobody else's final balance.
+14. If a reconciler first hears of my undock from a station or peer that had my return when it sent that
+    message, that reconciler doesn't decide to charge me, however long the backlog. It may still copy a
+    peer's fee, and a crash partway through saving is excused.
+15. With nothing lost, down or cut, every reconciler has my report within ten times `--delay` of its
+    timestamp, however many rides there are.
 
 ## Other rules
 - There are no fares. A balance is the fees that were charged and haven't been reversed or waived.
@@ -34,7 +39,7 @@
   time, and the fee is charged, or its hold begins, a microsecond later. If a reconciler learns of an
   undock and its return together, there's no fee however long the ride was.
 - Without a hold, each reconciler goes by what it knows, and waits for no other. One that's cut off,
-  or just restarted, may charge for a ride whose return another already has, until they next talk.
+  or just restarted, charges for an overdue undock that it already had, even if another has the return.
 - With a hold, a reconciler that learns of the return before it has charged doesn't charge, whatever
   time the return shows. It still copies a peer's fee, and then reverses it.
 - The hold's last instant is part of it. Word for the second ground has to be given after that instant,
@@ -64,7 +69,7 @@
 - Stations take their first reconciler in the order of their names: r1, then r2, and so on round. Names
   sort by their bytes, as bicycles' do, so s10 comes before s2.
 - A sender waits 30 seconds for an ack, and twice as long after each resend, up to 5 minutes. A
-  station sends each resend to the next reconciler.
+  station sends each resend to the next reconciler. Each message has all that isn't acknowledged.
 - A reconciler that holds any fee asks for word at most every 5 minutes, and passes news on after 10
   seconds. So a fee may come some minutes after a hold ends. Each reconciler holds a fee for itself, and
   the story shows it begin again after a restart. A fee that already has a ground is never held.

@@ -9,7 +9,7 @@ pub type NodeId = Size
 // The reconcilers have the ids from 0 up to this count.
 pub type ReconcilerCount = Int where 1 <= it <= 100, "has to be from 1 to 100"
 
-// The next part of the sender's log, which ends just before the place `upto`.
+// The rest of the sender's log, which had `upto` facts when this was sent.
 pub data Batch { facts: List<Fact>, upto: Size }
 
 // Says that all that the node knew at this time was in the first `upto` facts of its log.
@@ -68,6 +68,11 @@ pub spec fn Batch.is_part_of(self, log: [Fact], from: Int) -> Bool {
   0 <= from < @upto <= log.size and @facts == log[from..@upto]
 }
 
+// Says that the batch has all of the log from this place on.
+pub spec fn Batch.has_rest_of(self, log: [Fact], from: Int) -> Bool {
+  @is_part_of(log, from) and @upto == log.size
+}
+
 // Says that the word has all of the log from this place on.
 pub spec fn Word.has_rest_of(self, log: [Fact], from: Int) -> Bool {
   0 <= from <= log.size and @facts == log[from..]
@@ -99,12 +104,11 @@ pub fn Step.cut_short(edit self, done: Size) {
   )
 }
 
-const max_batch_size = 256
 const first_wait = 30s
 const longest_wait = 5m
 
-// How far a log has got to its receiver. A batch always starts where the acknowledged part ends, so
-// a reconciler never gets a fact from a peer without all that the peer knew before it.
+// How far a log has got to its receiver. A message has all that isn't acknowledged, however much
+// that is. With only a part, a reconciler could charge for a ride whose return is in the rest.
 pub type Feed {
   pub readonly acked: Size = 0,
   pub readonly resend_at: Moment? = none,  // This is none unless a batch is waiting for its ack.
@@ -125,8 +129,8 @@ pub fn Feed.next_batch(edit self, log: [Fact], now: Moment) -> Batch? {
   claim (result is not none) == (@acked < log.size and now >= (old @resend_at else now))
   claim if @acked < log.size { @resend_at is not none }
 
-  // No fact is skipped.
-  claim if result is some(batch) { batch.is_part_of(log, @acked) }
+  // No fact is skipped or kept back.
+  claim if result is some(batch) { batch.has_rest_of(log, @acked) }
 
   // The wait for an ack is never longer than five minutes.
   claim if result is not none { @resend_at is some(due) and due <= now + 5m }
@@ -138,16 +142,13 @@ pub fn Feed.next_batch(edit self, log: [Fact], now: Moment) -> Batch? {
   }
 
   @resend_at = now + @wait
-  upto = min(@acked + max_batch_size, log.size)
-  Batch { facts: copy log[@acked..upto], upto }
+  Batch { facts: copy log[@acked..], upto: log.size }
 }
 
-// Returns the marks with all of the log that the receiver may lack. If that's more than a batch,
-// this returns none, and the word has to wait for the batches to catch up.
-pub fn Feed.word(self, log: [Fact], marks: [Mark]) -> Word? {
-  claim if result is some(word) { word.has_rest_of(log, @acked) and word.marks == marks }
+// Returns the marks with all of the log that the receiver may lack.
+pub fn Feed.word(self, log: [Fact], marks: [Mark]) -> Word {
+  claim result.has_rest_of(log, @acked) and result.marks == marks
 
-  if log.size - @acked > max_batch_size { return none }
   Word { facts: copy log[@acked..], marks }
 }
 

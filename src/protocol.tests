@@ -2,16 +2,16 @@ import ./helpers { back, minute }
 
 fn log_of(size: Int) -> List<Fact> { List.filled_by(size, at => Fact.report(:returned(back(at)))) }
 
-test "a long log goes in batches, each after the ack for the last" {
-  log = log_of(300)
+test "a batch has all that isn't acknowledged, and the next waits for its ack" {
+  log = log_of(1000)
   var feed = Feed.new()
-  expect feed.next_batch(log, minute(0))?.upto == 256
+  expect feed.next_batch(log[..300], minute(0))?.upto == 300
   expect feed.next_batch(log, minute(0)) is none
 
-  expect feed.acknowledge(256)
-  expect feed.next_batch(log, minute(0)) == Batch { facts: copy log[256..], upto: 300 }
-  expect not feed.acknowledge(256)
   expect feed.acknowledge(300)
+  expect feed.next_batch(log, minute(0)) == Batch { facts: copy log[300..], upto: 1000 }
+  expect not feed.acknowledge(300)
+  expect feed.acknowledge(1000)
   expect feed.next_batch(log, minute(60)) is none
   expect feed.resend_at is none
 }

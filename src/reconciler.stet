@@ -100,11 +100,11 @@ spec fn is_watched(
         or reviews.has(Review { at: trip.at + deadline + tick, trip })))
 }
 
-// Says that the envelope has the first part of the log that its receiver hasn't acknowledged.
+// Says that the envelope has all of the log that its receiver hasn't acknowledged.
 pub spec fn Reconciler.is_next_batch(self, envelope: Envelope) -> Bool {
   @feeds.get(envelope.to) is some(feed)
     and envelope.message is :batch(batch)
-    and batch.is_part_of(@ledger.log, feed.acked)
+    and batch.has_rest_of(@ledger.log, feed.acked)
 }
 
 pub spec fn Reconciler.may_send(self, envelope: Envelope) -> Bool {
@@ -494,9 +494,9 @@ fn Reconciler.seek_word(edit self, now: Moment) -> List<Envelope> {
   edit hold = @hold else return []
   outreach = hold.reach_out(@ledger.log.size, now)
   marks = outreach.marks else return outreach.asks
-  outreach.asks + @feeds.filter_map((peer, feed) => Envelope {
+  outreach.asks + @feeds.map((peer, feed) => Envelope {
     to: peer,
-    message: :word(try feed.word(@ledger.log, marks)),
+    message: :word(feed.word(@ledger.log, marks)),
   })
 }
 

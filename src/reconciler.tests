@@ -202,12 +202,12 @@ test "a trip that a wrong pairing let off is held again when it's rebuilt" {
   expect step.notices == [:holds(ann)] and step.saves == records([taken("bob", 20)])
 }
 
-test "its word to a peer has all that the peer hasn't acknowledged, or else waits" {
+test "its word to a peer has all that the peer hasn't acknowledged, however much that is" {
   var node = holding()
   count = each(256, 257)
   facts = List.filled_by(count, at => Fact.report(:returned(back(at, "b2"))))
   _ = node.hear(facts, 61)
   words = node.wake(minute(121)).sends.filter(envelope => envelope.message is :word(_))
   word = Word { facts, marks: [Mark { node: 0, at: minute(121), upto: count + 1 }] }
-  expect words == if count == 256 { [Envelope { to: 1, message: :word(word) }] } else { [] }
+  expect words == [Envelope { to: 1, message: :word(word) }]
 }

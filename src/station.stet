@@ -18,7 +18,7 @@ pub spec fn Station.sends_rightly(self, step: Step) -> Bool {
   every envelope in step.sends {
     envelope.to < @reconcilers
       and envelope.message is :batch(batch)
-      and batch.is_part_of(@log, @feed.acked)
+      and batch.has_rest_of(@log, @feed.acked)
   }
 }
 

@@ -27,7 +27,7 @@ test "every rule holds in a busy city whose nodes keep crashing" {
   }
 }
 
-test "every rule holds when a backlog takes several batches" {
+test "every rule holds after a long backlog" {
   set_time_limit(120s)
   city = City { rides: 600, bikes: 100, stations: 2, seed: each(0..3) }
   conditions = Conditions { loss: 100, repeat: 0, max_delay: 5m }
