@@ -1,5 +1,6 @@
 // Short ways to write reports in tests. Times are in minutes from the start.
 import random
+import ./paged_list { PagedList }
 import ./reports { Report, Return, Undock }
 
 pub fn minute(count: Int) -> Moment { Moment.epoch() + count * 1m }
@@ -39,4 +40,14 @@ pub fn long_history(rides: Size, disorder: Disorder) -> List<Report> {
   } else {
     :returned(back(at))
   })
+}
+
+pub fn paged<T: Copy + Owned + Equal>(items: [T]) -> PagedList<T> {
+  var list = PagedList<T>.new()
+  for item in items { list.push(item) }
+  list
+}
+
+pub fn listed<T: Copy + Owned + Equal>(items: PagedList<T>) -> List<T> {
+  List.filled_by(items.size, place => items.at(place))
 }
