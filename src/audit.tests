@@ -1,4 +1,4 @@
-import ./helpers { Disorder, back, long_history, minute, undock }
+import ./helpers { Disorder, back, long_history, minute, paged, undock }
 import ./ledger { Fact }
 import ./network { Conditions, Percent }
 import ./plans { FewNodes, PlannedFault, PlannedRide, PlannedWaiver, scenario_of }
@@ -175,7 +175,7 @@ const back_late = "market 5:00"
 
 // One node tells another, at this minute, of the word that the speaker gave at another.
 fn passing(from: NodeId, to: NodeId, at: Int, speaker: NodeId, spoke: Int) -> Story {
-  word = Word { facts: [], marks: [Mark { node: speaker, at: minute(spoke), upto: 0 }] }
+  word = Word { facts: paged([]), marks: [Mark { node: speaker, at: minute(spoke), upto: 0 }] }
   [(minute(at), :sent(from, to, :word(word), 1)), (minute(at), :delivered(from, to, :word(word)))]
 }
 

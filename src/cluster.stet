@@ -92,7 +92,7 @@ pub spec fn Cluster.is_truthful(self, from: NodeId, to: NodeId, message: Message
     :batch(batch) => has_reached(@machines, @reconcilers, from, to, batch.upto - batch.facts.size)
       and batch.is_part_of(@machines[from].log(), batch.upto - batch.facts.size)
     :ask(known) => has_start_of(@machines, to, known, from, [])
-    :word(word) => every mark in word.marks { is_backed(@machines, mark, to, word.facts) }
+    :word(word) => every mark in word.marks { is_backed(@machines, mark, to, word.facts.items()) }
   }
 }
 
@@ -102,7 +102,7 @@ spec fn Cluster.keeps_nothing_back(self, from: NodeId, envelope: Envelope) -> Bo
   :batch(Batch { facts, .. }) | :word(Word { facts, .. }) = envelope.message else return true
   log = @machines[from].log()
   facts.size <= log.size
-    and facts == log[log.size - facts.size..]
+    and facts.items() == log[log.size - facts.size..]
     and (from >= @reconcilers
       or has_start_of(@machines, from, log.size - facts.size, envelope.to, []))
 }

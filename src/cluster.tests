@@ -1,4 +1,4 @@
-import ./helpers { Minute, Sample, minute, undock }
+import ./helpers { Minute, Sample, listed, minute, undock }
 import ./reports { Report }
 
 const policy = Policy { deadline: 3m, fee: 10 }
@@ -78,8 +78,8 @@ test "the cluster settles with just the docked reports and the waivers, whatever
   trial.settle()
   expect trial.cluster.is_settled()
   ledgers = trial.cluster.settled_ledgers()
-  expect Set.of(ledgers[0].log) == Set.of(ledgers[1].log)
-  others = ledgers[0].log.filter(fact => fact is not :waiver(_))
+  expect Set.of(listed(ledgers[0].log)) == Set.of(listed(ledgers[1].log))
+  others = listed(ledgers[0].log).filter(fact => fact is not :waiver(_))
   expect Set.of(others.map(fact => fact.subject())) == docked
-  expect Set.of(ledgers[0].log.filter(fact => fact is :waiver(_))) == waivers
+  expect Set.of(listed(ledgers[0].log).filter(fact => fact is :waiver(_))) == waivers
 }

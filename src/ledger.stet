@@ -1,6 +1,7 @@
 // All that one reconciler knows. It's a set of facts that only grows, and the trips and balances
 // depend on nothing but that set. So reconcilers agree just by telling each other their facts.
 import ./accounts { Accounts, Entry, Fee, same_entries_owe_the_same }
+import ./paged_list { PagedList }
 import ./reports { Report, Return, Undock }
 import ./timeline {
   Timeline, Trip, comes_next, is_just_before, is_over_by, is_paired_rightly,
@@ -47,15 +48,17 @@ pub spec fn is_replayable(log: [Fact]) -> Bool {
 }
 
 pub type Ledger {
-  pub readonly log: List<Fact>,  // In the order that they were learned.
+  pub readonly log: PagedList<Fact>,  // In the order that they were learned.
   pub readonly accounts: Accounts,
   timelines: Map<Text, Timeline>,  // By bicycle.
 }
-  claim is_replayable(@log)
-  claim every fact in @log { has_cause(@log, fact) }
+  claim is_replayable(@log.items())
+  claim every fact in @log.items() { has_cause(@log.items(), fact) }
 
   // The log never has a second charge or a second reversal for a trip.
-  claim every entry: Entry { @log.count_of(:entry(entry)) == Int(@accounts.has(entry)) }
+  claim every entry: Entry {
+    @log.items().count_of(:entry(entry)) == Int(@accounts.has(entry))
+  }
   claim every trip: Undock { @log.has(:waiver(trip)) == @accounts.has_waiver(trip) }
   claim every bike: Text {
     every report: Report {
@@ -90,9 +93,9 @@ pub spec fn Ledger.leads_to(self, start: Undock, report: Report) -> Bool {
 }
 
 pub fn Ledger.new(fee: Fee) -> Ledger {
-  claim result.log.is_empty() and result.accounts.fee == fee
+  claim result.log.items().is_empty() and result.accounts.fee == fee
 
-  Ledger { log: [], accounts: Accounts.new(fee), timelines: Map() }
+  Ledger { log: PagedList.new(), accounts: Accounts.new(fee), timelines: Map() }
 }
 
 pub fn Ledger.has(self, fact: Fact) -> Bool {
@@ -107,9 +110,9 @@ pub fn Ledger.has(self, fact: Fact) -> Bool {
 
 // Adds the fact to the log, unless it's there already. Any facts that it implies go in first.
 pub fn Ledger.learn(edit self, fact: Fact) {
-  claim (old @log).is_prefix_of(@log)
-  claim if (old @log).has(fact) { @log == old @log }
-  claim if can_follow(old @log, fact) { @log == old @log + [fact] }
+  claim (old @log).items().is_prefix_of(@log.items())
+  claim if (old @log).has(fact) { @log.items() == (old @log).items() }
+  claim if can_follow((old @log).items(), fact) { @log.items() == (old @log).items() + [fact] }
   claim @accounts.fee == old @accounts.fee
 
   // Nothing is made up.
@@ -133,8 +136,13 @@ pub fn Ledger.learn(edit self, fact: Fact) {
 }
 
 fn Ledger.add_report(edit self, report: Report) {
-  claim @log
-    == if (old @log).has(:report(report)) { old @log } else { old @log + [:report(report)] }
+  claim @log.items()
+    == if (old @log).has(:report(report)) {
+      (old @log).items()
+    } else {
+      (old @log).items() + [:report(report)]
+    }
+
   claim @accounts.fee == old @accounts.fee
 
   claim every start: Undock {
@@ -161,9 +169,15 @@ fn Ledger.add_report(edit self, report: Report) {
 
 // Adds an entry that implies nothing new. Any other goes through `learn`.
 pub fn Ledger.add_entry(edit self, entry: Entry) {
-  proved require has_cause(@log, :entry(entry))
+  proved require has_cause(@log.items(), :entry(entry))
 
-  claim @log == if (old @log).has(:entry(entry)) { old @log } else { old @log + [:entry(entry)] }
+  claim @log.items()
+    == if (old @log).has(:entry(entry)) {
+      (old @log).items()
+    } else {
+      (old @log).items() + [:entry(entry)]
+    }
+
   claim @accounts.fee == old @accounts.fee
   claim identical(@timelines, old @timelines)
 
@@ -171,7 +185,13 @@ pub fn Ledger.add_entry(edit self, entry: Entry) {
 }
 
 pub fn Ledger.add_waiver(edit self, trip: Undock) {
-  claim @log == if (old @log).has(:waiver(trip)) { old @log } else { old @log + [:waiver(trip)] }
+  claim @log.items()
+    == if (old @log).has(:waiver(trip)) {
+      (old @log).items()
+    } else {
+      (old @log).items() + [:waiver(trip)]
+    }
+
   claim @accounts.fee == old @accounts.fee
   claim identical(@timelines, old @timelines)
 
@@ -288,7 +308,7 @@ pub fn Ledger.trip_before(self, report: Report) -> Trip? {
 pub proof fn a_ride_gets_its_own_return(books: Ledger, start: Undock, back: Return) {
   require books.has_undock(start), books.log.has(:report(:returned(back)))
   require start.bike == back.bike, start.at < back.at
-  require every fact in books.log {
+  require every fact in books.log.items() {
     match fact {
       :report(:undocked(other)) if other.bike == start.bike and start.at <= other.at < back.at =>
         other == start

@@ -1,5 +1,5 @@
 import random
-import ./helpers { Sample, back, undock }
+import ./helpers { Sample, back, listed, undock }
 
 fn ledger_of(facts: [Fact]) -> Ledger {
   var ledger = Ledger.new(10)
@@ -22,7 +22,7 @@ test "a reversal that overtakes its charge and its undock leaves one of each" {
   taken = Fact.report(:undocked(trip))
   ledger =
     ledger_of([:entry(:reversal(trip)), :entry(:charge(trip)), :entry(:reversal(trip)), taken])
-  expect ledger.log == [taken, :entry(:charge(trip)), :entry(:reversal(trip))]
+  expect listed(ledger.log) == [taken, :entry(:charge(trip)), :entry(:reversal(trip))]
   expect ledger.accounts.balance("ann") == 0
 }
 

@@ -151,7 +151,7 @@ pub fn Machine.handle(edit self, input: Input, now: Moment, crash_point: Size? =
   // It makes up no word, and only keeps or uses word once the facts that came with it are saved.
   claim every mark in @marks() { @came_by(mark, old self, input) }
   claim if input is :message(_, :word(word)) and (@is_up() or not result.sends.is_empty()) {
-    every fact in word.facts { @log().has(fact) }
+    every fact in word.facts.items() { @log().has(fact) }
   }
 
   claim every fact in @log() { @had_saved(fact, now) }
@@ -237,7 +237,10 @@ pub fn Machine.next_wake(self) -> Moment? {
 // Returns none unless this is a reconciler that's up.
 pub fn Machine.ledger(self) -> Ledger? {
   claim (result is not none) == (@is_up() and @id < @reconcilers)
-  claim if result is some(books) { books.log == @log() and books.accounts.fee == @policy.fee }
+  claim if result is some(books) {
+    books.log.items() == @log() and books.accounts.fee == @policy.fee
+  }
+
   claim if result is some(books) and @next_wake() is none { are_fees_settled(books) }
 
   if @program is some(:reconciler(running)) { running.ledger } else { none }

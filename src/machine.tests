@@ -1,10 +1,9 @@
-import ./helpers { Sample, back, minute, undock }
+import ./helpers { Sample, back, listed, minute, paged, undock }
 import ./protocol { Batch }
 import ./reports { Report, Return }
 import ./timeline { Trip }
 
 const policy = Policy { deadline: 1h, fee: 10 }
-const batch = Batch { facts: [:report(:returned(back(1))), :report(:returned(back(2)))], upto: 2 }
 
 test "a crash loses what wasn't saved, and only that" {
   var machine = Machine.new(0, 1, 1, policy)
@@ -12,17 +11,19 @@ test "a crash loses what wasn't saved, and only that" {
 
   // The step is two saves and then an ack.
   done = each(0..=3)
+  facts: List<Fact> = [:report(:returned(back(1))), :report(:returned(back(2)))]
+  batch = Batch { facts: paged(facts), upto: 2 }
   step = machine.handle(:message(1, :batch(batch)), minute(2), crash_point: done)
   expect step.sends == if done == 3 { [Envelope { to: 1, message: :ack(2) }] } else { [] }
   expect machine.handle(:message(1, :batch(batch)), minute(3)) == Step {}
 
   _ = machine.handle(:start, minute(4))
-  expect machine.ledger()?.log == copy batch.facts[..min(done, 2)]
+  expect machine.ledger() is some(books) and listed(books.log) == facts[..min(done, 2)]
 }
 
 fn batch_of(reports: [Report]) -> Input {
   :message(1, :batch(Batch {
-    facts: reports.map(report => Fact.report(report)),
+    facts: paged(reports.map(report => Fact.report(report))),
     upto: reports.size,
   }))
 }
@@ -78,7 +79,7 @@ test "a report from while the station was down is sent when it restarts" {
   expect machine.handle(:wake, minute(1)) == Step {}
 
   expect machine.handle(:start, minute(2)).sends.map(envelope => envelope.message)
-    == [:batch(Batch { facts: [:report(:returned(back(1)))], upto: 1 })]
+    == [:batch(Batch { facts: paged([:report(:returned(back(1)))]), upto: 1 })]
 }
 
 test "a step only shows a charge that it saved" {
@@ -101,12 +102,12 @@ test "a waiver is kept and passed on, even if the reconciler is down or crashes 
   expect not machine.is_up()
 
   expect machine.handle(:start, minute(2)).sends
-    == [Envelope { to: 1, message: :batch(Batch { facts: [:waiver(ann)], upto: 1 }) }]
+    == [Envelope { to: 1, message: :batch(Batch { facts: paged([:waiver(ann)]), upto: 1 }) }]
 }
 
 test "a waiver that's on the disk isn't written again, however it got there" {
   var machine = Machine.new(0, 2, 1, policy)
-  from_peer = Input.message(1, :batch(Batch { facts: [:waiver(ann)], upto: 1 }))
+  from_peer = Input.message(1, :batch(Batch { facts: paged([:waiver(ann)]), upto: 1 }))
   _ = machine.handle(:start, minute(0))
   _ = machine.handle(each(Input.waived(ann), from_peer), minute(1))
   if each(false, true) { machine.crash() }

@@ -1,7 +1,7 @@
 // A list that only grows, and that's quick to copy however long it is, since copies share their
 // full pages. So a node can resend a long backlog as cheaply as a short one.
 
-const page_size = 256
+const page_size = 128
 
 pub type PagedList<T: Copy + Owned + Equal> {
   pages: Frozen<List<Frozen<List<T>>>>,
@@ -18,7 +18,7 @@ pub spec fn PagedList.items(self) -> [T] {
 
   claim result.size == @size
 
-  range_list(0, @size).map(place => @at(place))
+  range_list(0, @size).map(place => @stored(@skipped + place))
 }
 
 pub spec fn PagedList.has(self, item: T) -> Bool { @items().has(item) }
@@ -32,7 +32,16 @@ pub fn PagedList.new() -> PagedList<T> {
 pub fn PagedList.at(self, place: Int) -> read T {
   require 0 <= place < @size
 
-  index = @skipped + place
+  claim result == @items()[place]
+
+  @stored(@skipped + place)
+}
+
+fn PagedList.stored(self, index: Int) -> read T {
+  proved require 0 <= index < @skipped + @size
+
+  claim never panics
+
   page = index / page_size
   if page < @pages.size {
     @pages.value[page].value[index % page_size]

@@ -34,8 +34,8 @@ pub type Program = station(Station) | reconciler(Reconciler)
 
 pub spec fn Program.log(self) -> [Fact] {
   match self {
-    :station(running) => running.log
-    :reconciler(running) => running.ledger.log
+    :station(running) => running.log.items()
+    :reconciler(running) => running.ledger.log.items()
   }
 }
 
@@ -167,7 +167,7 @@ pub fn Program.handle(edit self, input: Input, now: Moment) -> Step {
   // It makes up no word, and takes in the facts that come with any that it's sent.
   claim every mark in @marks() { @came_by(mark, old self, input, now) }
   claim if input is :message(_, :word(word)) {
-    every fact in word.facts { @log().has(fact) }
+    every fact in word.facts.items() { @log().has(fact) }
   }
 
   claim if input is :message(from, :batch(batch)) {
@@ -187,7 +187,7 @@ pub fn Program.handle(edit self, input: Input, now: Moment) -> Step {
       }
     }
     :reconciler(running) => {
-      spec known_size = running.ledger.log.size + input.written(running.ledger.log).size
+      spec known_size = running.ledger.log.size + input.written(running.ledger.log.items()).size
       step = match input {
         :start | :wake => running.wake(now)
         :message(from, :ack(upto)) => running.receive_ack(from, upto, now)
@@ -198,7 +198,7 @@ pub fn Program.handle(edit self, input: Input, now: Moment) -> Step {
         :docked(_) => panic("a reconciler has no docks")
       }
 
-      spec learned = running.ledger.log[known_size..]
+      spec learned = running.ledger.log.items()[known_size..]
       proof facts_in_saves(learned)
       step
     }
@@ -210,7 +210,7 @@ pub spec fn is_reply(to: NodeId, upto: Size, input: Input, log: [Fact]) -> Bool 
   input is :message(from, :batch(batch))
     and to == from
     and upto == batch.upto
-    and every fact in batch.facts { log.has(fact) }
+    and every fact in batch.facts.items() { log.has(fact) }
 }
 
 // Says that the receiver has just asked for word, and has this much of the log already.

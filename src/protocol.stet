@@ -2,6 +2,7 @@
 // in the same way: each has a log, and resends the part that hasn't been acknowledged.
 import ./hold { Notice }
 import ./ledger { Fact, can_follow, is_replayable }
+import ./paged_list { PagedList }
 import ./timeline { Rebuild }
 
 pub type NodeId = Size
@@ -10,7 +11,7 @@ pub type NodeId = Size
 pub type ReconcilerCount = Int where 1 <= it <= 100, "has to be from 1 to 100"
 
 // The rest of the sender's log, which had `upto` facts when this was sent.
-pub data Batch { facts: List<Fact>, upto: Size }
+pub data Batch { facts: PagedList<Fact>, upto: Size }
 
 // Says that all that the node knew at this time was in the first `upto` facts of its log.
 pub data Mark { node: NodeId, at: Moment, upto: Size }
@@ -21,7 +22,7 @@ pub spec fn has_mark_upto(marks: [Mark], node: NodeId, upto: Size) -> Bool {
 
 // Whoever takes in these facts then has all that each mark speaks of, and so has word from its
 // node.
-pub data Word { facts: List<Fact>, marks: List<Mark> }
+pub data Word { facts: PagedList<Fact>, marks: List<Mark> }
 
 // `ask` and `word` are only sent about fees that are held.
 pub type Message =
@@ -65,7 +66,7 @@ pub proof fn replays_in_order(records: [Record], at: Int) {
 
 // Says that the batch is the part of the log that starts at `from`.
 pub spec fn Batch.is_part_of(self, log: [Fact], from: Int) -> Bool {
-  0 <= from < @upto <= log.size and @facts == log[from..@upto]
+  0 <= from < @upto <= log.size and @facts.items() == log[from..@upto]
 }
 
 // Says that the batch has all of the log from this place on.
@@ -75,7 +76,7 @@ pub spec fn Batch.has_rest_of(self, log: [Fact], from: Int) -> Bool {
 
 // Says that the word has all of the log from this place on.
 pub spec fn Word.has_rest_of(self, log: [Fact], from: Int) -> Bool {
-  0 <= from <= log.size and @facts == log[from..]
+  0 <= from <= log.size and @facts.items() == log[from..]
 }
 
 // What a node does about one event. The saves come first, so no message speaks of anything that a
@@ -123,14 +124,14 @@ pub fn Feed.new() -> Feed {
 }
 
 // Returns the batch that should be sent now, if there is one.
-pub fn Feed.next_batch(edit self, log: [Fact], now: Moment) -> Batch? {
+pub fn Feed.next_batch(edit self, log: PagedList<Fact>, now: Moment) -> Batch? {
   // Whatever isn't acknowledged is sent now, or is due to be sent again.
   claim @acked == old @acked
   claim (result is not none) == (@acked < log.size and now >= (old @resend_at else now))
   claim if @acked < log.size { @resend_at is not none }
 
   // No fact is skipped or kept back.
-  claim if result is some(batch) { batch.has_rest_of(log, @acked) }
+  claim if result is some(batch) { batch.has_rest_of(log.items(), @acked) }
 
   // The wait for an ack is never longer than five minutes.
   claim if result is not none { @resend_at is some(due) and due <= now + 5m }
@@ -142,14 +143,14 @@ pub fn Feed.next_batch(edit self, log: [Fact], now: Moment) -> Batch? {
   }
 
   @resend_at = now + @wait
-  Batch { facts: copy log[@acked..], upto: log.size }
+  Batch { facts: log.rest_from(@acked), upto: log.size }
 }
 
 // Returns the marks with all of the log that the receiver may lack.
-pub fn Feed.word(self, log: [Fact], marks: [Mark]) -> Word {
-  claim result.has_rest_of(log, @acked) and result.marks == marks
+pub fn Feed.word(self, log: PagedList<Fact>, marks: [Mark]) -> Word {
+  claim result.has_rest_of(log.items(), @acked) and result.marks == marks
 
-  Word { facts: copy log[@acked..], marks }
+  Word { facts: log.rest_from(@acked), marks }
 }
 
 // Returns false for an ack that's late or repeated.

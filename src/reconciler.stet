@@ -8,6 +8,7 @@ import ./fees {
 import ./grounds { Heard }
 import ./hold { Hold, Notice, Terms }
 import ./ledger { Fact, Ledger, can_follow, implies, is_replayable }
+import ./paged_list { PagedList }
 import ./protocol {
   Batch, Envelope, Feed, Mark, NodeId, ReconcilerCount, Record, Step, Word, facts_in, has_mark_upto,
   replays_in_order,
@@ -104,7 +105,7 @@ spec fn is_watched(
 pub spec fn Reconciler.is_next_batch(self, envelope: Envelope) -> Bool {
   @feeds.get(envelope.to) is some(feed)
     and envelope.message is :batch(batch)
-    and batch.has_rest_of(@ledger.log, feed.acked)
+    and batch.has_rest_of(@ledger.log.items(), feed.acked)
 }
 
 pub spec fn Reconciler.may_send(self, envelope: Envelope) -> Bool {
@@ -114,7 +115,7 @@ pub spec fn Reconciler.may_send(self, envelope: Envelope) -> Bool {
     :ask(known) => has_mark_upto(@marks(), envelope.to, known)
     :word(word) => @hold is not none
       and @acked_by(envelope.to) is some(acked)
-      and word.has_rest_of(@ledger.log, acked)
+      and word.has_rest_of(@ledger.log.items(), acked)
       and every mark in word.marks { @marks().has(mark) }
   }
 }
@@ -138,8 +139,8 @@ pub spec fn Reconciler.keeps_trying(self) -> Bool {
 }
 
 pub spec fn Reconciler.saves_what_is_new(self, old_log: [Fact], saves: [Record]) -> Bool {
-  old_log.is_prefix_of(@ledger.log)
-    and saves == @ledger.log[old_log.size..].map(fact => Record.fact(fact))
+  old_log.is_prefix_of(@ledger.log.items())
+    and saves == @ledger.log.items()[old_log.size..].map(fact => Record.fact(fact))
 }
 
 // Returns how much of the log this node has acknowledged, or none if it isn't a peer.
@@ -165,7 +166,7 @@ pub fn Reconciler.start(
   }
 
   // Each saved fact is back in its old place, so acks from before the crash mean what they did.
-  claim if is_replayable(facts_in(saved)) { result.ledger.log == facts_in(saved) }
+  claim if is_replayable(facts_in(saved)) { result.ledger.log.items() == facts_in(saved) }
 
   // Every other reconciler is a peer, and is only spared what it's known to have acknowledged.
   claim every peer: NodeId {
@@ -192,7 +193,7 @@ pub fn Reconciler.start(
   }
 
   for at, record in saved {
-    invariant if is_replayable(facts_in(saved)) { node.ledger.log == facts_in(saved[..at]) }
+    invariant if is_replayable(facts_in(saved)) { node.ledger.log.items() == facts_in(saved[..at]) }
     invariant every peer: NodeId {
       if node.acked_by(peer) is some(upto) { upto == 0 or saved.has(:acked(peer, upto)) }
     }
@@ -209,9 +210,12 @@ pub fn Reconciler.start(
 
 pub fn Reconciler.receive_batch(edit self, from: NodeId, batch: Batch, now: Moment) -> Step {
   // Each fact that it acknowledges was in its log already, or is saved before the ack is sent.
-  claim every fact in batch.facts { (old @ledger.log).has(fact) or result.saves.has(:fact(fact)) }
-  claim every fact in batch.facts { @ledger.log.has(fact) }
-  claim @saves_what_is_new(old @ledger.log, result.saves)
+  claim every fact in batch.facts.items() {
+    (old @ledger.log).has(fact) or result.saves.has(:fact(fact))
+  }
+
+  claim every fact in batch.facts.items() { @ledger.log.has(fact) }
+  claim @saves_what_is_new((old @ledger.log).items(), result.saves)
 
   // The sender gets an ack for just this batch, and nobody else gets one.
   claim result.sends.has(Envelope { to: from, message: :ack(batch.upto) })
@@ -232,12 +236,14 @@ pub fn Reconciler.receive_batch(edit self, from: NodeId, batch: Batch, now: Mome
   }
 
   // Whatever else it adds is an entry that the spec calls for.
-  claim every fact in @ledger.log {
-    (old @ledger.log).has(fact) or batch.facts.any(heard => implies(heard, fact)) or match fact {
-      :report(_) | :waiver(_) => false
-      :entry(entry) => (@hold is none and is_owed(entry, old @ledger, @deadline, now))
-        or @has_reason_for(entry, now)
-    }
+  claim every fact in @ledger.log.items() {
+    (old @ledger.log).has(fact)
+      or batch.facts.items().any(heard => implies(heard, fact))
+      or match fact {
+        :report(_) | :waiver(_) => false
+        :entry(entry) => (@hold is none and is_owed(entry, old @ledger, @deadline, now))
+          or @has_reason_for(entry, now)
+      }
   }
 
   saved_size = @ledger.log.size
@@ -253,8 +259,8 @@ pub fn Reconciler.receive_batch(edit self, from: NodeId, batch: Batch, now: Mome
 }
 
 pub fn Reconciler.receive_word(edit self, word: Word, now: Moment) -> Step {
-  claim every fact in word.facts { @ledger.log.has(fact) }
-  claim @saves_what_is_new(old @ledger.log, result.saves)
+  claim every fact in word.facts.items() { @ledger.log.has(fact) }
+  claim @saves_what_is_new((old @ledger.log).items(), result.saves)
   claim every envelope in result.sends { @may_send(envelope) }
   claim every peer: NodeId { @acked_by(peer) == (old self).acked_by(peer) }
   claim @keeps_trying()
@@ -262,9 +268,9 @@ pub fn Reconciler.receive_word(edit self, word: Word, now: Moment) -> Step {
   claim @has_no_word_but((old self).marks() + word.marks, now)
 
   // Whatever else it adds is an entry that the spec calls for.
-  claim every fact in @ledger.log {
+  claim every fact in @ledger.log.items() {
     (old @ledger.log).has(fact)
-      or word.facts.any(heard => implies(heard, fact))
+      or word.facts.items().any(heard => implies(heard, fact))
       or (fact is :entry(entry) and @has_reason_for(entry, now))
   }
 
@@ -290,9 +296,9 @@ pub fn Reconciler.receive_ack(edit self, from: NodeId, upto: Size, now: Moment) 
       }
   }
 
-  claim (old @ledger.log).is_prefix_of(@ledger.log)
+  claim (old @ledger.log).items().is_prefix_of(@ledger.log.items())
   claim result.saves
-    == @ledger.log[(old @ledger.log).size..].map(fact => Record.fact(fact))
+    == @ledger.log.items()[(old @ledger.log).size..].map(fact => Record.fact(fact))
       + if @acked_by(from) != (old self).acked_by(from) { [Record.acked(from, upto)] } else { [] }
   claim every envelope in result.sends { @may_send(envelope) }
   claim @keeps_trying()
@@ -307,7 +313,7 @@ pub fn Reconciler.wake(edit self, now: Moment) -> Step {
   claim @is_up_to_date(now)
   claim @has_caught_up_from(old @ledger, now)
   claim @has_no_word_but((old self).marks(), now)
-  claim @saves_what_is_new(old @ledger.log, result.saves)
+  claim @saves_what_is_new((old @ledger.log).items(), result.saves)
   claim every envelope in result.sends { @may_send(envelope) }
   claim every peer: NodeId { @acked_by(peer) == (old self).acked_by(peer) }
   claim @keeps_trying()
@@ -317,7 +323,7 @@ pub fn Reconciler.wake(edit self, now: Moment) -> Step {
 
 // Takes in a waiver that staff have written to its disk, and so doesn't save it again.
 pub fn Reconciler.enter_waiver(edit self, trip: Undock, now: Moment) -> Step {
-  spec was = old @ledger.log
+  spec was = (old @ledger.log).items()
   spec known = if was.has(:waiver(trip)) { was } else { was + [:waiver(trip)] }
   claim @saves_what_is_new(known, result.saves)
   claim @is_up_to_date(now)
@@ -327,7 +333,7 @@ pub fn Reconciler.enter_waiver(edit self, trip: Undock, now: Moment) -> Step {
   claim @keeps_trying()
 
   // Whatever else it adds is an entry that was owed without the waiver.
-  claim every fact in @ledger.log {
+  claim every fact in @ledger.log.items() {
     known.has(fact)
       or (fact is :entry(entry)
         and is_owed(entry, old @ledger, @deadline, now)
@@ -359,16 +365,16 @@ pub fn Reconciler.next_wake(self) -> Moment? {
   times.min()
 }
 
-fn Reconciler.learn_all(edit self, facts: [Fact]) -> List<Rebuild> {
-  claim (old @ledger.log).is_prefix_of(@ledger.log)
-  claim every fact in facts { @ledger.log.has(fact) }
-  claim every known in @ledger.log {
-    (old @ledger.log).has(known) or facts.any(heard => implies(heard, known))
+fn Reconciler.learn_all(edit self, facts: PagedList<Fact>) -> List<Rebuild> {
+  claim (old @ledger.log).items().is_prefix_of(@ledger.log.items())
+  claim every fact in facts.items() { @ledger.log.has(fact) }
+  claim every known in @ledger.log.items() {
+    (old @ledger.log).has(known) or facts.items().any(heard => implies(heard, known))
   }
 
   var rebuilds = List<Rebuild>()
-  for fact in facts {
-    if @learn(fact) is some(rebuild) { rebuilds.push(rebuild) }
+  for place in 0..facts.size {
+    if @learn(facts.at(place)) is some(rebuild) { rebuilds.push(rebuild) }
   }
 
   rebuilds
@@ -381,8 +387,10 @@ fn Reconciler.learn(edit self, fact: Fact) -> ignorable Rebuild? {
     @ledger.log.has(other) == ((old @ledger.log).has(other) or implies(fact, other))
   }
 
-  claim (old @ledger.log).is_prefix_of(@ledger.log)
-  claim if can_follow(old @ledger.log, fact) { @ledger.log == old @ledger.log + [fact] }
+  claim (old @ledger.log).items().is_prefix_of(@ledger.log.items())
+  claim if can_follow((old @ledger.log).items(), fact) {
+    @ledger.log.items() == (old @ledger.log).items() + [fact]
+  }
 
   // Most facts are repeats, since each peer passes on all that it knows.
   if @ledger.has(fact) { return none }
@@ -456,8 +464,8 @@ proof fn few_fees_are_affected(was: Ledger, books: Ledger, fact: Fact, trip: Und
 fn Reconciler.finish_step(edit self, saved_size: Size, now: Moment) -> Step {
   require saved_size <= @ledger.log.size
 
-  claim (old @ledger.log).is_prefix_of(@ledger.log)
-  claim result.saves == @ledger.log[saved_size..].map(fact => Record.fact(fact))
+  claim (old @ledger.log).items().is_prefix_of(@ledger.log.items())
+  claim result.saves == @ledger.log.items()[saved_size..].map(fact => Record.fact(fact))
   claim @is_up_to_date(now)
   claim @has_caught_up_from(old @ledger, now)
   claim @has_no_word_but((old self).marks(), now)
@@ -480,7 +488,11 @@ fn Reconciler.finish_step(edit self, saved_size: Size, now: Moment) -> Step {
     }
   }
 
-  Step { saves: @ledger.log[saved_size..].map(fact => Record.fact(fact)), sends, notices }
+  saves = List.filled_by(
+    @ledger.log.size - saved_size,
+    at => Record.fact(@ledger.log.at(saved_size + at)),
+  )
+  Step { saves, sends, notices }
 }
 
 // Returns the messages that are due about held fees.
@@ -534,7 +546,7 @@ fn Reconciler.release_fees(edit self, now: Moment) {
 }
 
 fn Reconciler.review_fees(edit self, now: Moment) -> List<Notice> {
-  claim (old @ledger.log).is_prefix_of(@ledger.log)
+  claim (old @ledger.log).items().is_prefix_of(@ledger.log.items())
   claim @is_up_to_date(now)
   claim @has_caught_up_from(old @ledger, now)
   claim @marks() == (old self).marks()
@@ -555,7 +567,7 @@ fn Reconciler.review_fees(edit self, now: Moment) -> List<Notice> {
       if was.has_undock(start) { @ledger.has_return_for(start) == was.has_return_for(start) }
     }
 
-    invariant every fact in @ledger.log {
+    invariant every fact in @ledger.log.items() {
       was.log.has(fact)
         or (fact is :entry(entry)
           and is_owed(entry, was, @deadline, now)

@@ -1,4 +1,4 @@
-import ./helpers { Disorder, back, long_history, minute, undock }
+import ./helpers { Disorder, back, listed, long_history, minute, paged, undock }
 import ./protocol { Mark }
 
 const policy = Policy { deadline: 1h, fee: 10 }
@@ -17,15 +17,15 @@ fn records(facts: [Fact]) -> List<Record> { facts.map(fact => Record.fact(fact))
 
 // Delivers a batch, and returns what's saved.
 fn Reconciler.hear(edit self, facts: [Fact], at: Int) -> List<Record> {
-  @receive_batch(station, Batch { facts, upto: facts.size }, minute(at)).saves
+  @receive_batch(station, Batch { facts: paged(facts), upto: facts.size }, minute(at)).saves
 }
 
 test "a report is saved, passed on and acknowledged, and a repeat is only acknowledged" {
   var node = started(0)
-  batch = Batch { facts: [taken("ann", 0)], upto: 1 }
+  batch = Batch { facts: paged([taken("ann", 0)]), upto: 1 }
   ack = Envelope { to: station, message: :ack(1) }
   expect node.receive_batch(station, batch, minute(0)) == Step {
-    saves: records(batch.facts),
+    saves: records(listed(batch.facts)),
     sends: [Envelope { to: 1, message: :batch(batch) }, ack],
   }
 
@@ -55,10 +55,10 @@ test "two reconcilers that each charge and reverse a fee end with one of each" {
   for edit node in nodes {
     _ = node.hear([taken("ann", 0)], 70)
     _ = node.hear([returned(10)], 80)
-    expect node.ledger.log == story
+    expect listed(node.ledger.log) == story
   }
 
-  expect nodes[0].hear(copy nodes[1].ledger.log, 90).is_empty()
+  expect nodes[0].hear(listed(nodes[1].ledger.log), 90).is_empty()
   expect nodes[0].ledger.accounts.balance("ann") == 0
 }
 
@@ -122,7 +122,7 @@ test "a waiver that arrives before its undock brings on no fee and rebuilds no t
   var node = started(0)
   _ = node.hear([taken("ann", 0), returned(30)], 30)
   trips = node.ledger.trips()
-  step = node.receive_batch(1, Batch { facts: [waiver("bob", 20)], upto: 1 }, minute(90))
+  step = node.receive_batch(1, Batch { facts: paged([waiver("bob", 20)]), upto: 1 }, minute(90))
   expect step.saves == records([waiver("bob", 20)]) and step.rebuilds.is_empty()
   expect node.ledger.trips() == trips
 }
@@ -150,7 +150,7 @@ fn holding() -> Reconciler {
 
 fn Reconciler.hear_word(edit self, from: NodeId, facts: [Fact], at: Int) -> Step {
   marks = [Mark { node: from, at: minute(at), upto: facts.size }]
-  @receive_word(Word { facts, marks }, minute(at))
+  @receive_word(Word { facts: paged(facts), marks }, minute(at))
 }
 
 test "a held fee is charged on word from every station" {
@@ -198,7 +198,8 @@ test "a waiver doesn't end a hold" {
 test "a trip that a wrong pairing let off is held again when it's rebuilt" {
   var node = holding()
   _ = node.hear([returned(30)], 70)
-  step = node.receive_batch(station, Batch { facts: [taken("bob", 20)], upto: 1 }, minute(80))
+  step =
+    node.receive_batch(station, Batch { facts: paged([taken("bob", 20)]), upto: 1 }, minute(80))
   expect step.notices == [:holds(ann)] and step.saves == records([taken("bob", 20)])
 }
 
@@ -208,6 +209,7 @@ test "its word to a peer has all that the peer hasn't acknowledged, however much
   facts = List.filled_by(count, at => Fact.report(:returned(back(at, "b2"))))
   _ = node.hear(facts, 61)
   words = node.wake(minute(121)).sends.filter(envelope => envelope.message is :word(_))
-  word = Word { facts, marks: [Mark { node: 0, at: minute(121), upto: count + 1 }] }
-  expect words == [Envelope { to: 1, message: :word(word) }]
+  expect words is [Envelope { to: 1, message: :word(word) }]
+    and listed(word.facts) == facts
+    and word.marks == [Mark { node: 0, at: minute(121), upto: count + 1 }]
 }

@@ -1,5 +1,5 @@
 import ./accounts { Entry }
-import ./helpers { back, minute, undock }
+import ./helpers { back, listed, minute, undock }
 import ./network { Percent }
 import ./plans {
   Crowd, FewNodes, HalfHours, PlannedFault, PlannedRide, PlannedWaiver, crowded_scenario,
@@ -216,6 +216,11 @@ test "the network settles an hour after every line's time, every deadline and ev
   })
 }
 
+fn facts_of(message: Message) -> List<Fact> {
+  :batch(Batch { facts, .. }) | :word(Word { facts, .. }) = message else return []
+  listed(facts)
+}
+
 test "no reconciler decides to charge me if it heard of my undock from one that had my return" (
   crowds: [Crowd; 2],
   faults: [PlannedFault; 3],
@@ -237,11 +242,7 @@ test "no reconciler decides to charge me if it heard of my undock from one that 
     :docked(:returned(docked)) => known_at[(planned.nodes[docked.station], :returned(docked))] = now
     :saved(id, :fact(:report(report))) => known_at[(id, report)] = now
     :saved(id, :fact(:entry(:charge(trip)))) => expect not spared.has((id, trip))
-    :delivered(
-      from,
-      to,
-      :batch(Batch { facts, .. }) | :word(Word { facts, .. }),
-    ) => for fact in facts {
+    :delivered(from, to, message) => for fact in facts_of(message) {
       if fact is :report(:undocked(trip))
           and not known_at.has((to, :undocked(trip)))
           and returns[trip] is some(returned)

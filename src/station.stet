@@ -1,11 +1,12 @@
 // A station's rules. It saves each report and resends it until some reconciler has acknowledged it.
 // It also gives word to any reconciler that asks.
 import ./ledger { Fact }
+import ./paged_list { PagedList }
 import ./protocol { Envelope, Feed, Mark, NodeId, ReconcilerCount, Record, Step, Word, facts_in }
 
 pub type Station {
   pub readonly id: NodeId,
-  pub readonly log: List<Fact>,
+  pub readonly log: PagedList<Fact>,
   pub readonly feed: Feed,
   pub readonly reconcilers: ReconcilerCount,
   target: NodeId,  // The reconciler that it's talking to.
@@ -18,7 +19,7 @@ pub spec fn Station.sends_rightly(self, step: Step) -> Bool {
   every envelope in step.sends {
     envelope.to < @reconcilers
       and envelope.message is :batch(batch)
-      and batch.has_rest_of(@log, @feed.acked)
+      and batch.has_rest_of(@log.items(), @feed.acked)
   }
 }
 
@@ -29,13 +30,22 @@ pub spec fn Station.keeps_trying(self) -> Bool {
 
 // Starts a station from its disk, which is empty the first time. Call `wake` next.
 pub fn Station.start(id: NodeId, reconcilers: ReconcilerCount, saved: [Record]) -> Station {
-  claim result.id == id and result.log == facts_in(saved) and result.reconcilers == reconcilers
+  claim result.id == id
+    and result.log.items() == facts_in(saved)
+    and result.reconcilers == reconcilers
 
   // It only skips what it has saved an ack for.
   claim result.feed.acked == 0
     or saved.any(record => record is :acked(_, upto) and upto == result.feed.acked)
 
-  var station = Station { id, log: [], feed: Feed.new(), reconcilers, target: id % reconcilers }
+  var station = Station {
+    id,
+    log: PagedList.new(),
+    feed: Feed.new(),
+    reconcilers,
+    target: id % reconcilers,
+  }
+
   for record in saved { station.load(record) }
   station
 }
@@ -52,7 +62,7 @@ pub fn Station.load(edit self, record: Record) {
 pub fn Station.receive_ack(edit self, from: NodeId, upto: Size, now: Moment) -> Step {
   require from < @reconcilers
 
-  claim @log == old @log and @reconcilers == old @reconcilers
+  claim @log.items() == (old @log).items() and @reconcilers == old @reconcilers
   claim @feed.acked == max(upto, old @feed.acked)
   claim result.saves == if upto > old @feed.acked { [Record.acked(from, upto)] } else { [] }
   claim @sends_rightly(result)
@@ -65,7 +75,7 @@ pub fn Station.receive_ack(edit self, from: NodeId, upto: Size, now: Moment) -> 
 
 // Sends what's due. A resend goes to the next reconciler, since the last one may be down.
 pub fn Station.wake(edit self, now: Moment) -> Step {
-  claim @log == old @log and @reconcilers == old @reconcilers
+  claim @log.items() == (old @log).items() and @reconcilers == old @reconcilers
   claim @feed.acked == old @feed.acked and result.saves.is_empty()
   claim @sends_rightly(result)
   claim @keeps_trying()
@@ -88,10 +98,14 @@ pub fn Station.wake(edit self, now: Moment) -> Step {
 pub fn Station.answer(self, asker: NodeId, known: Size, now: Moment) -> Step {
   claim result.saves.is_empty() and result.sends.size == 1 and result.sends[0].to == asker
   claim result.sends[0].message is :word(word)
-    and word.has_rest_of(@log, known)
+    and word.has_rest_of(@log.items(), known)
     and word.marks == [Mark { node: @id, at: now, upto: @log.size }]
 
-  word = Word { facts: copy @log[known..], marks: [Mark { node: @id, at: now, upto: @log.size }] }
+  word = Word {
+    facts: @log.rest_from(known),
+    marks: [Mark { node: @id, at: now, upto: @log.size }],
+  }
+
   Step { sends: [Envelope { to: asker, message: :word(word) }] }
 }
 

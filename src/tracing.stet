@@ -89,15 +89,15 @@ fn ground_text(ground: Ground, names: [Text]) -> Text {
 
 fn message_text(message: Message) -> Text {
   match message {
-    :batch(batch) => "{facts_text(batch.facts)} up to {batch.upto}"
+    :batch(batch) => "{facts_text(batch.facts.size)} up to {batch.upto}"
     :ack(upto) => "an ack up to {upto}"
     :ask(known) => "a request for word, and any facts after {known}"
     :word(word) =>
-      "{facts_text(word.facts)} with the word of {word.marks.size.with_noun("node", "nodes")}"
+      "{facts_text(word.facts.size)} with the word of {word.marks.size.with_noun("node", "nodes")}"
   }
 }
 
-fn facts_text(facts: [Fact]) -> Text { facts.size.with_noun("fact", "facts") }
+fn facts_text(count: Size) -> Text { count.with_noun("fact", "facts") }
 
 table fate_text(copies: Int) -> Str {
   0    => " (lost)"
