@@ -2,7 +2,7 @@ import ./helpers { Disorder, back, long_history, minute, paged, undock }
 import ./ledger { Fact }
 import ./network { Conditions, Percent }
 import ./plans { FewNodes, PlannedFault, PlannedRide, PlannedWaiver, scenario_of }
-import ./protocol { Mark, Word }
+import ./protocol { Batch, Mark, Word }
 import ./scenario { Ride, Trouble }
 import ./simulation { Setup }
 
@@ -175,7 +175,11 @@ const back_late = "market 5:00"
 
 // One node tells another, at this minute, of the word that the speaker gave at another.
 fn passing(from: NodeId, to: NodeId, at: Int, speaker: NodeId, spoke: Int) -> Story {
-  word = Word { facts: paged([]), marks: [Mark { node: speaker, at: minute(spoke), upto: 0 }] }
+  word = Word {
+    batch: Batch { facts: paged([]), upto: 0 },
+    marks: [Mark { node: speaker, at: minute(spoke), upto: 0 }],
+  }
+
   [(minute(at), :sent(from, to, :word(word), 1)), (minute(at), :delivered(from, to, :word(word)))]
 }
 

@@ -32,6 +32,11 @@ pub type Cluster {
     every mark in node.marks() { is_backed(@machines, mark, id, []) }
   }
 
+  // A reconciler only skips those of a peer's facts that it has saved.
+  claim every id, node in @machines {
+    every peer in 0..@machines.size { has_start_of(@machines, peer, node.taken_from(peer), id, []) }
+  }
+
 // Says that the node's first `upto` facts are each on the holder's disk, or among these others.
 spec fn has_start_of(
   machines: [Machine],
@@ -82,6 +87,14 @@ spec fn is_kept(
   }
 }
 
+// Says that the batch is part of the sender's log, and that all before it has got through.
+spec fn Cluster.follows_on(self, from: NodeId, to: NodeId, batch: Batch) -> Bool {
+  start = batch.upto - batch.facts.size
+  (has_reached(@machines, @reconcilers, from, to, start)
+      or has_start_of(@machines, from, start, to, []))
+    and batch.is_part_of(@machines[from].log(), start)
+}
+
 // This holds of each message when it's sent, and for ever after. So it doesn't matter when or how
 // often the network delivers it.
 pub spec fn Cluster.is_truthful(self, from: NodeId, to: NodeId, message: Message) -> Bool {
@@ -89,17 +102,18 @@ pub spec fn Cluster.is_truthful(self, from: NodeId, to: NodeId, message: Message
 
   match message {
     :ack(upto) => has_reached(@machines, @reconcilers, to, from, upto)
-    :batch(batch) => has_reached(@machines, @reconcilers, from, to, batch.upto - batch.facts.size)
-      and batch.is_part_of(@machines[from].log(), batch.upto - batch.facts.size)
+    :batch(batch) => @follows_on(from, to, batch)
     :ask(known) => has_start_of(@machines, to, known, from, [])
-    :word(word) => every mark in word.marks { is_backed(@machines, mark, to, word.facts.items()) }
+    :word(word) => @follows_on(from, to, word.batch)
+      and every mark in word.marks { is_backed(@machines, mark, to, word.batch.facts.items()) }
   }
 }
 
 // Says that any facts in the envelope run to the end of the sender's log, so that an undock never
 // comes without a return that was saved after it. A peer is also left lacking nothing from before.
 spec fn Cluster.keeps_nothing_back(self, from: NodeId, envelope: Envelope) -> Bool {
-  :batch(Batch { facts, .. }) | :word(Word { facts, .. }) = envelope.message else return true
+  :batch(batch) | :word(Word { batch, .. }) = envelope.message else return true
+  facts = batch.facts
   log = @machines[from].log()
   facts.size <= log.size
     and facts.items() == log[log.size - facts.size..]
@@ -176,6 +190,14 @@ pub fn Cluster.handle(
         and (@machines[id].is_up() or not step.sends.is_empty()) {
       is_backed(@machines, mark, id, [])
     }
+  } by {
+    new_word_is_backed(was, @machines, id, input, mark)
+  }
+
+  prove every peer in 0..@machines.size {
+    has_start_of(@machines, peer, @machines[id].taken_from(peer), id, [])
+  } by {
+    a_batch_leaves_no_gap(was, @machines, id, input, peer)
   }
 
   prove every other, node in @machines {
@@ -188,7 +210,10 @@ pub fn Cluster.handle(
     }
   }
 
-  prove every envelope in step.sends { @is_truthful(id, envelope.to, envelope.message) } by {
+  proof growth_keeps_messages_true(was, self)
+  prove every envelope in step.sends {
+    @is_truthful(id, envelope.to, envelope.message) and @keeps_nothing_back(id, envelope)
+  } by {
     sends_are_truthful(self, id, was.machines[id], input, envelope)
   }
 
@@ -324,6 +349,46 @@ proof fn growth_keeps_word(was: [Machine], now: [Machine]) {
   }
 }
 
+proof fn growth_keeps_messages_true(was: Cluster, now: Cluster) {
+  require has_grown(was.machines, now.machines), now.reconcilers == was.reconcilers
+
+  claim now.keeps_promises_of(was)
+
+  growth_keeps_promises(was.machines, now.machines, now.reconcilers)
+  growth_keeps_word(was.machines, now.machines)
+}
+
+proof fn new_word_is_backed(was: Cluster, now: [Machine], id: NodeId, input: Input, mark: Mark) {
+  require has_grown(was.machines, now), id < now.size
+  require now[id].id == id, now[id].reconcilers + now[id].stations == now.size
+  require now[id].came_by(mark, was.machines[id], input)
+  require if input is :message(from, :word(word)) {
+    was.is_truthful(from, id, :word(word))
+      and every fact in word.batch.facts.items() { now[id].log().has(fact) }
+  }
+
+  claim is_backed(now, mark, id, [])
+
+  growth_keeps_word(was.machines, now)
+}
+
+proof fn a_batch_leaves_no_gap(
+  was: Cluster,
+  now: [Machine],
+  id: NodeId,
+  input: Input,
+  peer: NodeId,
+) {
+  require has_grown(was.machines, now), id < now.size
+  require if input is :message(from, message) { was.is_truthful(from, id, message) }
+
+  claim if peer < was.reconcilers and input.batch_from(peer) is some(batch) {
+    if batch.facts.items().all(fact => now[id].log().has(fact)) {
+      has_start_of(now, peer, batch.upto, id, [])
+    }
+  }
+}
+
 proof fn sends_are_truthful(
   cluster: Cluster,
   id: NodeId,
@@ -339,6 +404,7 @@ proof fn sends_are_truthful(
   require if input is :message(from, message) { cluster.is_truthful(from, id, message) }
 
   claim cluster.is_truthful(id, envelope.to, envelope.message)
+  claim cluster.keeps_nothing_back(id, envelope)
 }
 
 proof fn all_facts_arrive(cluster: Cluster, id: NodeId) {

@@ -67,6 +67,10 @@ pub spec fn Machine.marks(self) -> [Mark] {
   if @program is some(running) { running.marks() } else { [] }
 }
 
+pub spec fn Machine.taken_from(self, node: NodeId) -> Int {
+  if @program is some(running) { running.taken_from(node) } else { 0 }
+}
+
 pub spec fn Machine.has_ground(self, trip: Undock, now: Moment) -> Bool {
   spec due = trip.at + @policy.deadline
   claim if result {
@@ -109,11 +113,11 @@ pub spec fn Machine.may_send(self, envelope: Envelope, was: Machine, input: Inpu
     :ask(known) => any mark: Mark {
       mark.node == envelope.to and mark.upto == known and @came_by(mark, was, input)
     }
-    :word(word) => word.has_rest_of(@log(), @log().size - word.facts.size)
+    :word(word) => word.batch.has_rest_of(@log(), @log().size - word.batch.facts.size)
       and ((@id < @reconcilers
           and envelope.to < @reconcilers
-          and @is_spared(envelope.to, @log().size - word.facts.size))
-        or is_answer(envelope.to, @log().size - word.facts.size, input))
+          and @is_spared(envelope.to, @log().size - word.batch.facts.size))
+        or is_answer(envelope.to, @log().size - word.batch.facts.size, input))
       and every mark in word.marks { @came_by(mark, was, input) }
   }
 }
@@ -140,6 +144,9 @@ pub fn Machine.handle(edit self, input: Input, now: Moment, crash_point: Size? =
   require input is not :docked(_) or @id >= @reconcilers
   require input is not :waived(_) or @id < @reconcilers
   require now >= @last_step_at
+  proved require if input is :message(from, _) and input.batch_from(from) is some(batch) {
+    batch.is_known_upto(@taken_from(from), @log())
+  }
 
   claim @disk
     == old @disk + input.written((old self).log()).map(fact => Record.fact(fact)) + result.saves
@@ -151,7 +158,7 @@ pub fn Machine.handle(edit self, input: Input, now: Moment, crash_point: Size? =
   // It makes up no word, and only keeps or uses word once the facts that came with it are saved.
   claim every mark in @marks() { @came_by(mark, old self, input) }
   claim if input is :message(_, :word(word)) and (@is_up() or not result.sends.is_empty()) {
-    every fact in word.facts.items() { @log().has(fact) }
+    every fact in word.batch.facts.items() { @log().has(fact) }
   }
 
   claim every fact in @log() { @had_saved(fact, now) }
@@ -166,6 +173,16 @@ pub fn Machine.handle(edit self, input: Input, now: Moment, crash_point: Size? =
   // Unless it's down or crashes, it acknowledges each batch.
   claim if input is :message(from, :batch(batch)) and (old self).is_up() and crash_point is none {
     result.sends.has(Envelope { to: from, message: :ack(batch.upto) })
+  }
+
+  // It only counts more of a peer's log as taken in once it has saved a batch that reaches so far.
+  claim every node: NodeId {
+    @taken_from(node) == 0
+      or @taken_from(node) == (old self).taken_from(node)
+      or (node < @reconcilers
+        and input.batch_from(node) is some(batch)
+        and @taken_from(node) == batch.upto
+        and every fact in batch.facts.items() { @log().has(fact) })
   }
 
   // It only saves an ack that it was sent.

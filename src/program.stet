@@ -2,7 +2,7 @@
 import ./fees { Policy, are_fees_settled, earliest }
 import ./ledger { Fact, is_replayable }
 import ./protocol {
-  Envelope, Mark, Message, NodeId, ReconcilerCount, Record, Step, facts_in, facts_in_join,
+  Batch, Envelope, Mark, Message, NodeId, ReconcilerCount, Record, Step, facts_in, facts_in_join,
   facts_in_saves, has_mark_upto,
 }
 import ./reconciler { Reconciler, terms_for }
@@ -28,6 +28,15 @@ pub spec fn Input.written(self, log: [Fact]) -> [Fact] {
 
 pub spec fn Input.brings(self, mark: Mark) -> Bool {
   self is :message(_, :word(word)) and word.marks.has(mark)
+}
+
+// Returns the facts that it brings from this node, with word or without.
+pub spec fn Input.batch_from(self, node: NodeId) -> Batch? {
+  match self {
+    :message(from, :batch(batch)) if from == node => batch
+    :message(from, :word(word)) if from == node => word.batch
+    else => none
+  }
 }
 
 pub type Program = station(Station) | reconciler(Reconciler)
@@ -66,6 +75,10 @@ pub spec fn Program.acked_by(self, node: NodeId) -> Size? {
     :station(running) => if node < running.reconcilers { running.feed.acked } else { none }
     :reconciler(running) => running.acked_by(node)
   }
+}
+
+pub spec fn Program.taken_from(self, node: NodeId) -> Int {
+  if self is :reconciler(running) { running.taken_from(node) } else { 0 }
 }
 
 pub spec fn Program.keeps_trying(self) -> Bool {
@@ -108,6 +121,7 @@ pub fn Program.start(
   disk: [Record],
 ) -> Program {
   claim result.is_set_up_as(id, reconcilers, stations, policy)
+  claim every node: NodeId { result.taken_from(node) == 0 }
   claim every mark in result.marks() {
     mark.at == earliest and mark.upto == 0 and mark.node < reconcilers + stations
   }
@@ -125,6 +139,10 @@ pub fn Program.start(
 }
 
 pub fn Program.handle(edit self, input: Input, now: Moment) -> Step {
+  proved require if input is :message(from, _) and input.batch_from(from) is some(batch) {
+    batch.is_known_upto(@taken_from(from), @log())
+  }
+
   claim (self is :station(_)) == (old self is :station(_)) and @speaker() == (old self).speaker()
   claim if self is :reconciler(running) and old self is :reconciler(was) {
     running.deadline == was.deadline
@@ -157,9 +175,10 @@ pub fn Program.handle(edit self, input: Input, now: Moment) -> Step {
       :batch(batch) => @acked_by(envelope.to) is some(acked) and batch.has_rest_of(@log(), acked)
       :ack(upto) => self is :reconciler(_) and is_reply(envelope.to, upto, input, @log())
       :ask(known) => has_mark_upto(@marks(), envelope.to, known)
-      :word(word) => word.has_rest_of(@log(), @log().size - word.facts.size)
-        and ((self is :reconciler(_) and @acked_by(envelope.to) == @log().size - word.facts.size)
-          or is_answer(envelope.to, @log().size - word.facts.size, input))
+      :word(word) => word.batch.has_rest_of(@log(), @log().size - word.batch.facts.size)
+        and ((self is :reconciler(_)
+            and @acked_by(envelope.to) == @log().size - word.batch.facts.size)
+          or is_answer(envelope.to, @log().size - word.batch.facts.size, input))
         and every mark in word.marks { @came_by(mark, old self, input, now) }
     }
   }
@@ -167,11 +186,19 @@ pub fn Program.handle(edit self, input: Input, now: Moment) -> Step {
   // It makes up no word, and takes in the facts that come with any that it's sent.
   claim every mark in @marks() { @came_by(mark, old self, input, now) }
   claim if input is :message(_, :word(word)) {
-    every fact in word.facts.items() { @log().has(fact) }
+    every fact in word.batch.facts.items() { @log().has(fact) }
   }
 
   claim if input is :message(from, :batch(batch)) {
     result.sends.has(Envelope { to: from, message: :ack(batch.upto) })
+  }
+
+  claim every node: NodeId {
+    @taken_from(node) == (old self).taken_from(node)
+      or ((old self).acked_by(node) is not none
+        and input.batch_from(node) is some(batch)
+        and @taken_from(node) == batch.upto
+        and every fact in batch.facts.items() { @log().has(fact) })
   }
 
   match edit self {
@@ -192,7 +219,7 @@ pub fn Program.handle(edit self, input: Input, now: Moment) -> Step {
         :start | :wake => running.wake(now)
         :message(from, :ack(upto)) => running.receive_ack(from, upto, now)
         :message(from, :batch(batch)) => running.receive_batch(from, batch, now)
-        :message(_, :word(word)) => running.receive_word(word, now)
+        :message(from, :word(word)) => running.receive_word(from, word, now)
         :waived(trip) => running.enter_waiver(trip, now)
         :message(_, :ask(_)) => panic("only stations are asked for word")
         :docked(_) => panic("a reconciler has no docks")

@@ -20,9 +20,9 @@ pub spec fn has_mark_upto(marks: [Mark], node: NodeId, upto: Size) -> Bool {
   any mark in marks { mark.node == node and mark.upto == upto }
 }
 
-// Whoever takes in these facts then has all that each mark speaks of, and so has word from its
-// node.
-pub data Word { facts: PagedList<Fact>, marks: List<Mark> }
+// Whoever takes in this batch then has all that each mark speaks of, and so has word from its node.
+// The batch may be empty, and isn't acknowledged.
+pub data Word { batch: Batch, marks: List<Mark> }
 
 // `ask` and `word` are only sent about fees that are held.
 pub type Message =
@@ -66,7 +66,7 @@ pub proof fn replays_in_order(records: [Record], at: Int) {
 
 // Says that the batch is the part of the log that starts at `from`.
 pub spec fn Batch.is_part_of(self, log: [Fact], from: Int) -> Bool {
-  0 <= from < @upto <= log.size and @facts.items() == log[from..@upto]
+  0 <= from <= @upto <= log.size and @facts.items() == log[from..@upto]
 }
 
 // Says that the batch has all of the log from this place on.
@@ -74,9 +74,11 @@ pub spec fn Batch.has_rest_of(self, log: [Fact], from: Int) -> Bool {
   @is_part_of(log, from) and @upto == log.size
 }
 
-// Says that the word has all of the log from this place on.
-pub spec fn Word.has_rest_of(self, log: [Fact], from: Int) -> Bool {
-  0 <= from <= log.size and @facts.items() == log[from..]
+// Says that this log has each of the batch's facts that's before this place in its sender's.
+pub spec fn Batch.is_known_upto(self, place: Int, log: [Fact]) -> Bool {
+  every at in 0..@facts.size {
+    if @upto - @facts.size + at < place { log.has(@facts.items()[at]) }
+  }
 }
 
 // What a node does about one event. The saves come first, so no message speaks of anything that a
@@ -148,9 +150,9 @@ pub fn Feed.next_batch(edit self, log: PagedList<Fact>, now: Moment) -> Batch? {
 
 // Returns the marks with all of the log that the receiver may lack.
 pub fn Feed.word(self, log: PagedList<Fact>, marks: [Mark]) -> Word {
-  claim result.has_rest_of(log.items(), @acked) and result.marks == marks
+  claim result.batch.has_rest_of(log.items(), @acked) and result.marks == marks
 
-  Word { facts: log.rest_from(@acked), marks }
+  Word { batch: Batch { facts: log.rest_from(@acked), upto: log.size }, marks }
 }
 
 // Returns false for an ack that's late or repeated.

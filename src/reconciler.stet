@@ -8,7 +8,6 @@ import ./fees {
 import ./grounds { Heard }
 import ./hold { Hold, Notice, Terms }
 import ./ledger { Fact, Ledger, can_follow, implies, is_replayable }
-import ./paged_list { PagedList }
 import ./protocol {
   Batch, Envelope, Feed, Mark, NodeId, ReconcilerCount, Record, Step, Word, facts_in, has_mark_upto,
   replays_in_order,
@@ -22,6 +21,10 @@ pub type Reconciler {
   pub readonly feeds: Map<NodeId, Feed>,  // One for each peer.
   pub readonly hold: Hold?,
   reviews: Heap<Review>,  // These aren't saved, since loading the facts schedules them again.
+
+  // How much of each peer's log it has taken in since it started. On a slow or lossy network, most
+  // of a message repeats the last, and this spares it from looking all those facts up again.
+  taken: Map<NodeId, Size> = Map(),
 }
   claim is_heap(@reviews.items(), is_sooner)
   claim every review in @reviews.items() { @ledger.has_undock(review.trip) }
@@ -115,7 +118,7 @@ pub spec fn Reconciler.may_send(self, envelope: Envelope) -> Bool {
     :ask(known) => has_mark_upto(@marks(), envelope.to, known)
     :word(word) => @hold is not none
       and @acked_by(envelope.to) is some(acked)
-      and word.has_rest_of(@ledger.log.items(), acked)
+      and word.batch.has_rest_of(@ledger.log.items(), acked)
       and every mark in word.marks { @marks().has(mark) }
   }
 }
@@ -146,6 +149,16 @@ pub spec fn Reconciler.saves_what_is_new(self, old_log: [Fact], saves: [Record])
 // Returns how much of the log this node has acknowledged, or none if it isn't a peer.
 pub spec fn Reconciler.acked_by(self, node: NodeId) -> Size? { @feeds.get(node)?.acked }
 
+pub fn Reconciler.taken_from(self, node: NodeId) -> Size { @taken.get(node) else 0 }
+
+// Says that it has taken in no more of any log, unless that's a peer's, and by this batch.
+spec fn Reconciler.has_only_taken(self, was: Reconciler, from: NodeId, batch: Batch) -> Bool {
+  every node: NodeId {
+    @taken_from(node) == was.taken_from(node)
+      or (node == from and was.acked_by(from) is not none and @taken_from(node) == batch.upto)
+  }
+}
+
 pub spec fn terms_for(id: Int, reconcilers: Int, stations: Int, policy: Policy) -> Terms? {
   length = try policy.hold
   Terms { deadline: policy.deadline, length, id, reconcilers, nodes: reconcilers + stations }
@@ -161,6 +174,7 @@ pub fn Reconciler.start(
 ) -> Reconciler {
   claim result.deadline == policy.deadline and result.ledger.accounts.fee == policy.fee
   claim result.hold_terms() == terms_for(id, reconcilers, stations, policy)
+  claim every node: NodeId { result.taken_from(node) == 0 }
   claim every mark in result.marks() {
     mark.at == earliest and mark.upto == 0 and mark.node < reconcilers + stations
   }
@@ -209,6 +223,10 @@ pub fn Reconciler.start(
 }
 
 pub fn Reconciler.receive_batch(edit self, from: NodeId, batch: Batch, now: Moment) -> Step {
+  proved require batch.is_known_upto(@taken_from(from), @ledger.log.items())
+
+  claim @has_only_taken(old self, from, batch)
+
   // Each fact that it acknowledges was in its log already, or is saved before the ack is sent.
   claim every fact in batch.facts.items() {
     (old @ledger.log).has(fact) or result.saves.has(:fact(fact))
@@ -252,14 +270,17 @@ pub fn Reconciler.receive_batch(edit self, from: NodeId, batch: Batch, now: Mome
   // the wake for that fee hasn't come yet.
   if @hold is none { _ = @review_fees(now) }
 
-  rebuilds = @learn_all(batch.facts)
+  rebuilds = @learn_all(from, batch)
   var step = Step { ..@finish_step(saved_size, now), rebuilds }
   step.sends.push(Envelope { to: from, message: :ack(batch.upto) })
   step
 }
 
-pub fn Reconciler.receive_word(edit self, word: Word, now: Moment) -> Step {
-  claim every fact in word.facts.items() { @ledger.log.has(fact) }
+pub fn Reconciler.receive_word(edit self, from: NodeId, word: Word, now: Moment) -> Step {
+  proved require word.batch.is_known_upto(@taken_from(from), @ledger.log.items())
+
+  claim @has_only_taken(old self, from, word.batch)
+  claim every fact in word.batch.facts.items() { @ledger.log.has(fact) }
   claim @saves_what_is_new((old @ledger.log).items(), result.saves)
   claim every envelope in result.sends { @may_send(envelope) }
   claim every peer: NodeId { @acked_by(peer) == (old self).acked_by(peer) }
@@ -270,12 +291,12 @@ pub fn Reconciler.receive_word(edit self, word: Word, now: Moment) -> Step {
   // Whatever else it adds is an entry that the spec calls for.
   claim every fact in @ledger.log.items() {
     (old @ledger.log).has(fact)
-      or word.facts.items().any(heard => implies(heard, fact))
+      or word.batch.facts.items().any(heard => implies(heard, fact))
       or (fact is :entry(entry) and @has_reason_for(entry, now))
   }
 
   saved_size = @ledger.log.size
-  rebuilds = @learn_all(word.facts)
+  rebuilds = @learn_all(from, word.batch)
   edit hold = @hold else panic("word is only sent when there's a hold")
   hold.hear(word.marks, now)
   Step { ..@finish_step(saved_size, now), rebuilds }
@@ -365,18 +386,26 @@ pub fn Reconciler.next_wake(self) -> Moment? {
   times.min()
 }
 
-fn Reconciler.learn_all(edit self, facts: PagedList<Fact>) -> List<Rebuild> {
+fn Reconciler.learn_all(edit self, from: NodeId, batch: Batch) -> List<Rebuild> {
+  proved require batch.is_known_upto(@taken_from(from), @ledger.log.items())
+
+  claim @has_only_taken(old self, from, batch)
   claim (old @ledger.log).items().is_prefix_of(@ledger.log.items())
-  claim every fact in facts.items() { @ledger.log.has(fact) }
+  claim every fact in batch.facts.items() { @ledger.log.has(fact) }
   claim every known in @ledger.log.items() {
-    (old @ledger.log).has(known) or facts.items().any(heard => implies(heard, known))
+    (old @ledger.log).has(known) or batch.facts.items().any(heard => implies(heard, known))
   }
 
   var rebuilds = List<Rebuild>()
-  for place in 0..facts.size {
-    if @learn(facts.at(place)) is some(rebuild) { rebuilds.push(rebuild) }
+  unseen = (batch.upto - @taken_from(from)).clamp(0, batch.facts.size)
+  for place in batch.facts.size - unseen..batch.facts.size {
+    invariant every earlier in 0..place { @ledger.log.has(batch.facts.items()[earlier]) }
+
+    if @learn(batch.facts.at(place)) is some(rebuild) { rebuilds.push(rebuild) }
   }
 
+  // A station's earlier reports may have gone to another reconciler.
+  if unseen > 0 and @feeds.has(from) { @taken[from] = batch.upto }
   rebuilds
 }
 

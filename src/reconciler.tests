@@ -137,6 +137,23 @@ test "a long history is taken in quickly, in any order" {
   expect node.ledger.trips().count(trip => trip.is_returned()) == 60_000
 }
 
+// This runs out of time if each fact is looked up again whenever it's resent.
+test "a peer's backlog is taken in quickly, however often it's resent as it grows" {
+  var node = started(0), log = paged(List<Fact>())
+  for report in long_history(30_000, :backwards) {
+    log.push(:report(report))
+    _ = node.receive_batch(1, Batch { facts: log, upto: log.size }, minute(0))
+  }
+
+  expect listed(node.ledger.log) == listed(log)
+}
+
+test "a station's earlier report is still saved after its later one" {
+  var node = started(0)
+  _ = node.receive_batch(station, Batch { facts: paged([returned(10)]), upto: 2 }, minute(10))
+  expect node.hear([taken("ann", 0)], 11) == records([taken("ann", 0)])
+}
+
 const ann = undock("ann", 0)
 
 // Returns r1 just after it has begun to hold Ann's fee, for an hour. Its peer has her undock.
@@ -150,7 +167,11 @@ fn holding() -> Reconciler {
 
 fn Reconciler.hear_word(edit self, from: NodeId, facts: [Fact], at: Int) -> Step {
   marks = [Mark { node: from, at: minute(at), upto: facts.size }]
-  @receive_word(Word { facts: paged(facts), marks }, minute(at))
+  @receive_word(
+    from,
+    Word { batch: Batch { facts: paged(facts), upto: facts.size }, marks },
+    minute(at),
+  )
 }
 
 test "a held fee is charged on word from every station" {
@@ -210,6 +231,6 @@ test "its word to a peer has all that the peer hasn't acknowledged, however much
   _ = node.hear(facts, 61)
   words = node.wake(minute(121)).sends.filter(envelope => envelope.message is :word(_))
   expect words is [Envelope { to: 1, message: :word(word) }]
-    and listed(word.facts) == facts
+    and listed(word.batch.facts) == facts
     and word.marks == [Mark { node: 0, at: minute(121), upto: count + 1 }]
 }

@@ -5,7 +5,7 @@ import ./plans {
   Crowd, FewNodes, HalfHours, PlannedFault, PlannedRide, PlannedWaiver, crowded_scenario,
   scenario_of,
 }
-import ./protocol { Batch, Word }
+import ./protocol { Word }
 import ./reports { Undock }
 import ./scenario
 import ./timeline { Trip }
@@ -217,8 +217,8 @@ test "the network settles an hour after every line's time, every deadline and ev
 }
 
 fn facts_of(message: Message) -> List<Fact> {
-  :batch(Batch { facts, .. }) | :word(Word { facts, .. }) = message else return []
-  listed(facts)
+  :batch(batch) | :word(Word { batch, .. }) = message else return []
+  listed(batch.facts)
 }
 
 test "no reconciler decides to charge me if it heard of my undock from one that had my return" (

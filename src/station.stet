@@ -2,7 +2,9 @@
 // It also gives word to any reconciler that asks.
 import ./ledger { Fact }
 import ./paged_list { PagedList }
-import ./protocol { Envelope, Feed, Mark, NodeId, ReconcilerCount, Record, Step, Word, facts_in }
+import ./protocol {
+  Batch, Envelope, Feed, Mark, NodeId, ReconcilerCount, Record, Step, Word, facts_in,
+}
 
 pub type Station {
   pub readonly id: NodeId,
@@ -98,11 +100,11 @@ pub fn Station.wake(edit self, now: Moment) -> Step {
 pub fn Station.answer(self, asker: NodeId, known: Size, now: Moment) -> Step {
   claim result.saves.is_empty() and result.sends.size == 1 and result.sends[0].to == asker
   claim result.sends[0].message is :word(word)
-    and word.has_rest_of(@log.items(), known)
+    and word.batch.has_rest_of(@log.items(), known)
     and word.marks == [Mark { node: @id, at: now, upto: @log.size }]
 
   word = Word {
-    facts: @log.rest_from(known),
+    batch: Batch { facts: @log.rest_from(known), upto: @log.size },
     marks: [Mark { node: @id, at: now, upto: @log.size }],
   }
 

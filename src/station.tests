@@ -1,5 +1,4 @@
 import ./helpers { back, minute, paged }
-import ./protocol { Batch }
 
 fn report(at: Int) -> Fact { :report(:returned(back(at))) }
 
@@ -28,7 +27,11 @@ test "a repeated ack doesn't cover a newer report" {
 test "its word has every report that the asker lacks, even one that another has acknowledged" {
   station = Station.start(3, 2, [:fact(report(0)), :fact(report(5)), :acked(0, 2)])
   (known, facts): (Size, List<Fact>) = each((0, [report(0), report(5)]), (1, [report(5)]), (2, []))
-  word = Word { facts: paged(facts), marks: [Mark { node: 3, at: minute(9), upto: 2 }] }
+  word = Word {
+    batch: Batch { facts: paged(facts), upto: 2 },
+    marks: [Mark { node: 3, at: minute(9), upto: 2 }],
+  }
+
   expect station.answer(1, known, minute(9))
     == Step { sends: [Envelope { to: 1, message: :word(word) }] }
 }

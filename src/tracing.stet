@@ -92,8 +92,7 @@ fn message_text(message: Message) -> Text {
     :batch(batch) => "{facts_text(batch.facts.size)} up to {batch.upto}"
     :ack(upto) => "an ack up to {upto}"
     :ask(known) => "a request for word, and any facts after {known}"
-    :word(word) =>
-      "{facts_text(word.facts.size)} with the word of {word.marks.size.with_noun("node", "nodes")}"
+    :word(word) => "{facts_text(word.batch.facts.size)} with the word of {word.marks.size.with_noun("node", "nodes")}"
   }
 }
 
