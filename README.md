@@ -16,9 +16,13 @@ Build it with `stet release -o out/docktrips`. Then:
 `run` prints the trips, the balances and the audit's verdict. `--trace story` also shows rides, faults,
 rebuilt trips, holds, fees and waivers as they happen, and `--trace all` adds every message and save.
 `sweep` tries many seeds, and names the first that breaks a rule. `generate` makes up a scenario. The
-same file, options and `--seed` replay a run exactly. Each command's `--help` lists its options. The exit
-code is 0 if every rule held, 1 if one broke, and 2 for bad input, a file that can't be read or output
-that can't be written. If its reader stops early, as `head` does, it exits quietly with 141.
+same lines in any order, with the same options and `--seed`, replay a run exactly. Each command's `--help`
+lists its options. The exit code is 0 if every rule held, 1 if one broke, and 2 for bad input, a file that
+can't be read or output that can't be written. If its reader stops early, as `head` does, it
+exits quietly with 141.
+
+Random crashes fall between the first undock and the last trip's deadline. Messages are lost and repeated
+until an hour after the scenario's last time, or after that deadline plus any hold if that's later.
 
 `--hold TIME` makes a reconciler check that an overdue bicycle is missing. A trip's hold begins at its
 deadline and lasts that long. The fee is charged on one of two grounds:
@@ -45,24 +49,28 @@ only given back once, so a second waiver does nothing, and nor does one for a bi
 that fee shows as `reversed`, or `-` if it was never charged. `fees` still lists a waived trip. If the
 scenario has a `waive` line, it adds the number and total of the fees that `run` shows as `waived`.
 
-With three reconcilers, 100,000 rides take 7 to 10 seconds and 650 MB, and a million about three
-minutes and 9.5 GB. Every resend and restart is simulated, so long faults, long delays and many
-crashes add to that. A reconciler that's down for a thousand years takes a minute, and 30 rides with
-`--reconcilers 100 --delay 24h` take about as long, and 6.5 GB.
+With three reconcilers, 100,000 rides take 7 to 10 seconds and 700 MB, and a million just over a minute
+and 6 GB, even if one is down all day. Every resend and restart is simulated, so long faults, long delays
+and many crashes add to that. A reconciler that's down for a thousand years takes a minute, and 30 rides
+with `--reconcilers 100 --delay 24h` take about as long, and 6.5 GB. With `--loss 100`, stations resend
+until the network settles, so a deadline or hold of a thousand years takes half a minute for each.
 
 With a hold, 100,000 rides at 300 stations take 10 to 15 seconds. A hold costs nothing while no fee is
 held, but each overdue trip may take a message to every station. So if those rides are spread over a
 year and a half, `--deadline 30m` makes it 50 seconds, and a shorter one more. A fee that's held for a
 century takes a minute.
 
-With two waivers for every ride, 100,000 rides take about 25 seconds and 1.2 GB.
+With two waivers for every ride, 100,000 rides take about 10 seconds and 1 GB.
 
 ## How the nodes agree
 There's no leader. A reconciler keeps a log of facts: reports, charges, reversals and waivers. It
 saves each before it acknowledges it or passes it on, and resends its log to each peer until that's
-acknowledged, as stations do with theirs. Trips and balances depend only on the set of facts, so
-reconcilers agree once each has heard from the rest. A charge, a reversal or a waiver is named by its
-trip, so if several reconcilers make one, they've made the same fact, and it counts once.
+acknowledged, as stations do with theirs. Each message has all that isn't acknowledged, so a reconciler
+catches up in one step however far behind it is.
+
+Trips and balances depend only on the set of facts, so reconcilers agree once each has heard from the
+rest. A charge, a reversal or a waiver is named by its trip, so if several reconcilers make one, they've
+made the same fact, and it counts once.
 
 While a reconciler holds a fee, it asks the stations that it lacks word from, and tells its peers all
 the word that it has, its own included. Word comes with every fact that its speaker had and the
@@ -83,6 +91,8 @@ with a crash between any two saves or sends:
 - A reconciler only acknowledges facts that are on its disk, and only to their sender. A station only
   stops resending a report once it's on some reconciler's disk, and a reconciler only stops resending
   a fact to a peer once it's on that peer's disk.
+- A message's facts run to the end of its sender's log, however long that is. A reconciler's message
+  also leaves out nothing earlier that its receiver lacks.
 - A node that restarts has each fact that it saved, in its old place in the log, and so all that it
   ever acknowledged. The simulated disk never loses or damages a record.
 
@@ -141,6 +151,11 @@ with a crash between any two saves or sends:
 - Once the network settles, every reconciler has the real trips and no others, every waiver, the right
   balances and the same charges and reversals.
 
-**Only tested:** replay, reading scenarios and options, that the simulator's faults happen as
-described, the audit itself, exit codes, speed, and how trips, balances, fees, waivers and traces are
-printed.
+**Only tested:**
+- That a reconciler doesn't decide to charge a ride that it first heard of from a node that had its
+  return. The proofs above cover what's sent and what's decided, but don't join the two.
+- That with nothing lost, down or cut, every reconciler has each report within ten times `--delay`.
+- Replay, and that the order of a scenario's lines changes nothing.
+- That the simulator's faults happen as described, when random crashes fall and when the network settles.
+- Reading scenarios and options, the audit itself, exit codes, speed, and how trips, balances, fees,
+  waivers and traces are printed.
