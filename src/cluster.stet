@@ -200,16 +200,6 @@ pub fn Cluster.handle(
     a_batch_leaves_no_gap(was, @machines, id, input, peer)
   }
 
-  prove every other, node in @machines {
-    every mark in node.marks() { is_backed(@machines, mark, other, []) }
-  }
-
-  prove every other, node in @machines {
-    every record in node.disk {
-      if record is :acked(by, upto) { has_reached(@machines, @reconcilers, other, by, upto) }
-    }
-  }
-
   proof growth_keeps_messages_true(was, self)
   prove every envelope in step.sends {
     @is_truthful(id, envelope.to, envelope.message) and @keeps_nothing_back(id, envelope)

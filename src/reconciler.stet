@@ -399,6 +399,7 @@ fn Reconciler.learn_all(edit self, from: NodeId, batch: Batch) -> List<Rebuild> 
   var rebuilds = List<Rebuild>()
   unseen = (batch.upto - @taken_from(from)).clamp(0, batch.facts.size)
   for place in batch.facts.size - unseen..batch.facts.size {
+    // The facts that were skipped are in the log already.
     invariant every earlier in 0..place { @ledger.log.has(batch.facts.items()[earlier]) }
 
     if @learn(batch.facts.at(place)) is some(rebuild) { rebuilds.push(rebuild) }
