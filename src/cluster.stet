@@ -102,7 +102,7 @@ pub spec fn Cluster.is_truthful(self, from: NodeId, to: NodeId, message: Message
 
   match message {
     :ack(upto) => has_reached(@machines, @reconcilers, to, from, upto)
-    :batch(batch) => @follows_on(from, to, batch)
+    :batch(batch) => to < @reconcilers and batch.facts.size > 0 and @follows_on(from, to, batch)
     :ask(known) => has_start_of(@machines, to, known, from, [])
     :word(word) => @follows_on(from, to, word.batch)
       and every mark in word.marks { is_backed(@machines, mark, to, word.batch.facts.items()) }

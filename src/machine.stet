@@ -107,7 +107,7 @@ pub spec fn Machine.is_spared(self, to: NodeId, upto: Int) -> Bool {
 pub spec fn Machine.may_send(self, envelope: Envelope, was: Machine, input: Input) -> Bool {
   match envelope.message {
     :batch(batch) => envelope.to < @reconcilers
-      and batch.has_rest_of(@log(), batch.upto - batch.facts.size)
+      and batch.is_backlog_of(@log(), batch.upto - batch.facts.size)
       and @is_spared(envelope.to, batch.upto - batch.facts.size)
     :ack(upto) => @id < @reconcilers and is_reply(envelope.to, upto, input, @log())
     :ask(known) => any mark: Mark {

@@ -172,7 +172,7 @@ pub fn Program.handle(edit self, input: Input, now: Moment) -> Step {
 
   claim every envelope in result.sends {
     match envelope.message {
-      :batch(batch) => @acked_by(envelope.to) is some(acked) and batch.has_rest_of(@log(), acked)
+      :batch(batch) => @acked_by(envelope.to) is some(acked) and batch.is_backlog_of(@log(), acked)
       :ack(upto) => self is :reconciler(_) and is_reply(envelope.to, upto, input, @log())
       :ask(known) => has_mark_upto(@marks(), envelope.to, known)
       :word(word) => word.batch.has_rest_of(@log(), @log().size - word.batch.facts.size)

@@ -74,6 +74,11 @@ pub spec fn Batch.has_rest_of(self, log: [Fact], from: Int) -> Bool {
   @is_part_of(log, from) and @upto == log.size
 }
 
+// Says that it has all of the log after the part that's acknowledged, and that there is some.
+pub spec fn Batch.is_backlog_of(self, log: [Fact], acked: Int) -> Bool {
+  acked < log.size and @has_rest_of(log, acked)
+}
+
 // Says that this log has each of the batch's facts that's before this place in its sender's.
 pub spec fn Batch.is_known_upto(self, place: Int, log: [Fact]) -> Bool {
   every at in 0..@facts.size {
@@ -133,7 +138,7 @@ pub fn Feed.next_batch(edit self, log: PagedList<Fact>, now: Moment) -> Batch? {
   claim if @acked < log.size { @resend_at is not none }
 
   // No fact is skipped or kept back.
-  claim if result is some(batch) { batch.has_rest_of(log.items(), @acked) }
+  claim if result is some(batch) { batch.is_backlog_of(log.items(), @acked) }
 
   // The wait for an ack is never longer than five minutes.
   claim if result is not none { @resend_at is some(due) and due <= now + 5m }

@@ -108,7 +108,7 @@ spec fn is_watched(
 pub spec fn Reconciler.is_next_batch(self, envelope: Envelope) -> Bool {
   @feeds.get(envelope.to) is some(feed)
     and envelope.message is :batch(batch)
-    and batch.has_rest_of(@ledger.log.items(), feed.acked)
+    and batch.is_backlog_of(@ledger.log.items(), feed.acked)
 }
 
 pub spec fn Reconciler.may_send(self, envelope: Envelope) -> Bool {

@@ -21,7 +21,7 @@ pub spec fn Station.sends_rightly(self, step: Step) -> Bool {
   every envelope in step.sends {
     envelope.to < @reconcilers
       and envelope.message is :batch(batch)
-      and batch.has_rest_of(@log.items(), @feed.acked)
+      and batch.is_backlog_of(@log.items(), @feed.acked)
   }
 }
 
