@@ -42,6 +42,8 @@
   or just restarted, charges for an overdue undock that it already had, even if another has the return.
 - With a hold, a reconciler that learns of the return before it has charged doesn't charge, whatever
   time the return shows. It still copies a peer's fee, and then reverses it.
+- If more than half of the reconcilers come back together after a hold has ended, their word to each
+  other is a ground. So they may charge riders who were in time, before a peer sends them the returns.
 - The hold's last instant is part of it. Word for the second ground has to be given after that instant,
   so with `--hold 0s` every fee is `after`.
 - For rule 10, a held fee needs a reconciler that has the undock, and either every station or more than

@@ -50,10 +50,10 @@ that fee shows as `reversed`, or `-` if it was never charged. `fees` still lists
 scenario has a `waive` line, it adds the number and total of the fees that `run` shows as `waived`.
 
 With three reconcilers, 100,000 rides take 7 to 10 seconds and 700 MB, and a million just over a minute
-and 6 GB, even if one is down all day. Every resend and restart is simulated, so long faults, long delays
-and many crashes add to that. A reconciler that's down for a thousand years takes a minute, and 30 rides
-with `--reconcilers 100 --delay 24h` take about as long, and 6.5 GB. With `--loss 100`, stations resend
-until the network settles, so a deadline or hold of a thousand years takes half a minute for each.
+and up to 7 GB, even if one is down all day. Every resend and restart is simulated, so long faults, long
+delays and many crashes add to that. A reconciler that's down for a thousand years takes a minute, and 30
+rides with `--reconcilers 100 --delay 24h` take about as long, and 6.5 GB. With `--loss 100`, stations
+resend until the network settles, so a deadline or hold of a thousand years takes half a minute for each.
 
 With a hold, 100,000 rides at 300 stations take 10 to 15 seconds. A hold costs nothing while no fee is
 held, but each overdue trip may take a message to every station. So if those rides are spread over a
