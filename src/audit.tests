@@ -1,14 +1,11 @@
-import ./helpers { Disorder, back, long_history, minute, paged, undock }
+import ./helpers { Disorder, back, batch_of, calm, long_history, minute, perfect, policy, undock }
 import ./ledger { Fact }
 import ./network { Conditions, Percent }
 import ./plans { FewNodes, PlannedFault, PlannedRide, PlannedWaiver, scenario_of }
-import ./protocol { Batch, Mark, Word }
+import ./protocol { Mark, Word }
 import ./scenario { Ride, Trouble }
 import ./simulation { Setup }
 
-const policy = Policy { deadline: 1h, fee: 10 }
-const perfect = Conditions { loss: 0, repeat: 0, max_delay: 0s }
-const calm = Setup { policy, conditions: perfect, random_crashes: 0, seed: 1 }
 const calm_with_hold = Setup { ..calm, policy: Policy { ..policy, hold: 1h } }
 
 // Ann's ride is from minute 0 to 90. Bob takes another bicycle at minute 0, and keeps it.
@@ -175,10 +172,7 @@ const back_late = "market 5:00"
 
 // One node tells another, at this minute, of the word that the speaker gave at another.
 fn passing(from: NodeId, to: NodeId, at: Int, speaker: NodeId, spoke: Int) -> Story {
-  word = Word {
-    batch: Batch { facts: paged([]), upto: 0 },
-    marks: [Mark { node: speaker, at: minute(spoke), upto: 0 }],
-  }
+  word = Word { batch: batch_of([]), marks: [Mark { node: speaker, at: minute(spoke), upto: 0 }] }
 
   [(minute(at), :sent(from, to, :word(word), 1)), (minute(at), :delivered(from, to, :word(word)))]
 }

@@ -1,14 +1,12 @@
-import ./helpers { Minute, Sample, listed, minute, undock }
+import ./helpers { Minute, Sample, listed, minute, policy, undock }
 import ./reports { Report }
-
-const policy = Policy { deadline: 3m, fee: 10 }
 
 // There are two reconcilers and two stations.
 type Node = Int where 0 <= it <= 3
 type ReconcilerId = Int where 0 <= it <= 1
 type StationId = Int where 2 <= it <= 3
 type CrashPoint = Int where 0 <= it <= 5
-type HoldMinutes = Int where 0 <= it <= 5
+type ShortHoldMinutes = Int where 0 <= it <= 5
 
 type Move =
   | dock(StationId, Sample)
@@ -50,9 +48,9 @@ fn Trial.settle(edit self) {
 // Unlike a scenario's, these reports needn't make sense as rides, and a message may be very stale.
 test "the cluster settles with just the docked reports and the waivers, whatever came before" (
   moves: List<(Move, CrashPoint?)>,
-  hold: HoldMinutes?,
+  hold: ShortHoldMinutes?,
 ) {
-  rules = Policy { ..policy, hold: hold.map(minutes => minutes * 1m) }
+  rules = Policy { ..policy, deadline: 3m, hold: hold.map(minutes => minutes * 1m) }
   var trial = Trial { cluster: Cluster.new(4, 2, rules) }, docked = Set<Report>()
   var waivers = Set<Fact>()
   for id in 0..4 { trial.give(id, :start) }

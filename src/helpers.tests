@@ -1,7 +1,17 @@
-// Short ways to write reports in tests. Times are in minutes from the start.
+// What many tests share: the usual setup, and short ways to write reports and batches. Times are in
+// minutes from the start.
 import random
+import ./fees { Policy }
+import ./ledger { Fact }
+import ./network { Conditions }
 import ./paged_list { PagedList }
+import ./protocol { Batch }
 import ./reports { Report, Return, Undock }
+import ./simulation { Setup }
+
+pub const policy = Policy { deadline: 1h, fee: 10 }
+pub const perfect = Conditions { loss: 0, repeat: 0, max_delay: 0s }
+pub const calm = Setup { policy, conditions: perfect, random_crashes: 0, seed: 1 }
 
 pub fn minute(count: Int) -> Moment { Moment.epoch() + count * 1m }
 
@@ -50,4 +60,9 @@ pub fn paged<T: Copy + Owned + Equal>(items: [T]) -> PagedList<T> {
 
 pub fn listed<T: Copy + Owned + Equal>(items: PagedList<T>) -> List<T> {
   List.filled_by(items.size, place => items.at(place))
+}
+
+// Returns a batch of these facts, which come after `start` others in their sender's log.
+pub fn batch_of(facts: [Fact], start: Size = 0) -> Batch {
+  Batch { facts: paged(facts), upto: start + facts.size }
 }

@@ -1,9 +1,6 @@
-import ./helpers { Sample, back, listed, minute, paged, undock }
-import ./protocol { Batch }
+import ./helpers { Sample, back, batch_of, listed, minute, policy, undock }
 import ./reports { Report, Return }
 import ./timeline { Trip }
-
-const policy = Policy { deadline: 1h, fee: 10 }
 
 test "a crash loses what wasn't saved, and only that" {
   var machine = Machine.new(0, 1, 1, policy)
@@ -12,7 +9,7 @@ test "a crash loses what wasn't saved, and only that" {
   // The step is two saves and then an ack.
   done = each(0..=3)
   facts: List<Fact> = [:report(:returned(back(1))), :report(:returned(back(2)))]
-  batch = Batch { facts: paged(facts), upto: 2 }
+  batch = batch_of(facts)
   step = machine.handle(:message(1, :batch(batch)), minute(2), crash_point: done)
   expect step.sends == if done == 3 { [Envelope { to: 1, message: :ack(2) }] } else { [] }
   expect machine.handle(:message(1, :batch(batch)), minute(3)) == Step {}
@@ -21,20 +18,17 @@ test "a crash loses what wasn't saved, and only that" {
   expect machine.ledger() is some(books) and listed(books.log) == facts[..min(done, 2)]
 }
 
-fn batch_of(reports: [Report]) -> Input {
-  :message(1, :batch(Batch {
-    facts: paged(reports.map(report => Fact.report(report))),
-    upto: reports.size,
-  }))
+fn from_station(reports: [Report]) -> Input {
+  :message(1, :batch(batch_of(reports.map(report => Fact.report(report)))))
 }
 
 test "a trip that's rebuilt just before a crash is still shown" {
   var machine = Machine.new(0, 1, 1, policy)
   _ = machine.handle(:start, minute(0))
-  _ = machine.handle(batch_of([:undocked(undock("ann", 0)), :returned(back(30))]), minute(30))
+  _ = machine.handle(from_station([:undocked(undock("ann", 0)), :returned(back(30))]), minute(30))
 
   // It saves Ann's own return, and crashes before the ack.
-  step = machine.handle(batch_of([:returned(back(10))]), minute(40), crash_point: 1)
+  step = machine.handle(from_station([:returned(back(10))]), minute(40), crash_point: 1)
   expect step.rebuilds.map(rebuild => rebuild.wrong_return) == [back(30)]
 }
 
@@ -60,7 +54,7 @@ test "a step shows just the rebuilds that its saves made, wherever it crashes" (
   var machine = Machine.new(0, 1, 1, policy), books = Ledger.new(policy.fee)
   for (samples, crash_point) in steps {
     _ = machine.handle(:start, minute(8))
-    input = batch_of(samples.map(sample => sample.report()))
+    input = from_station(samples.map(sample => sample.report()))
     step = machine.handle(input, minute(8), crash_point.map(point => Size(point)))
     expect step.rebuilds.map(rebuild => (rebuild.trip, rebuild.wrong_return))
       == wrong_pairings(edit books, step.saves)
@@ -79,7 +73,7 @@ test "a report from while the station was down is sent when it restarts" {
   expect machine.handle(:wake, minute(1)) == Step {}
 
   expect machine.handle(:start, minute(2)).sends.map(envelope => envelope.message)
-    == [:batch(Batch { facts: paged([:report(:returned(back(1)))]), upto: 1 })]
+    == [:batch(batch_of([:report(:returned(back(1)))]))]
 }
 
 test "a step only shows a charge that it saved" {
@@ -88,7 +82,7 @@ test "a step only shows a charge that it saved" {
 
   // It saves the undock and then the fee.
   done = each(1, 2)
-  step = machine.handle(batch_of([:undocked(undock("ann", 0))]), minute(70), crash_point: done)
+  step = machine.handle(from_station([:undocked(undock("ann", 0))]), minute(70), crash_point: done)
   expect step.notices.size == done - 1
 }
 
@@ -102,12 +96,12 @@ test "a waiver is kept and passed on, even if the reconciler is down or crashes 
   expect not machine.is_up()
 
   expect machine.handle(:start, minute(2)).sends
-    == [Envelope { to: 1, message: :batch(Batch { facts: paged([:waiver(ann)]), upto: 1 }) }]
+    == [Envelope { to: 1, message: :batch(batch_of([:waiver(ann)])) }]
 }
 
 test "a waiver that's on the disk isn't written again, however it got there" {
   var machine = Machine.new(0, 2, 1, policy)
-  from_peer = Input.message(1, :batch(Batch { facts: paged([:waiver(ann)]), upto: 1 }))
+  from_peer = Input.message(1, :batch(batch_of([:waiver(ann)])))
   _ = machine.handle(:start, minute(0))
   _ = machine.handle(each(Input.waived(ann), from_peer), minute(1))
   if each(false, true) { machine.crash() }

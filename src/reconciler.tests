@@ -1,8 +1,10 @@
-import ./helpers { Disorder, back, listed, long_history, minute, paged, undock }
+import ./helpers { Disorder, back, batch_of, listed, long_history, minute, paged, policy, undock }
 import ./protocol { Mark }
 
-const policy = Policy { deadline: 1h, fee: 10 }
 const station = 2
+
+// A message once held at most this many facts. That limit is gone, and a test below keeps it so.
+const former_batch_limit = 256
 
 fn started(id: NodeId, saved: [Record] = []) -> Reconciler {
   Reconciler.start(id, 2, 1, policy, saved)
@@ -17,12 +19,12 @@ fn records(facts: [Fact]) -> List<Record> { facts.map(fact => Record.fact(fact))
 
 // Delivers a batch, and returns what's saved.
 fn Reconciler.hear(edit self, facts: [Fact], at: Int) -> List<Record> {
-  @receive_batch(station, Batch { facts: paged(facts), upto: facts.size }, minute(at)).saves
+  @receive_batch(station, batch_of(facts), minute(at)).saves
 }
 
 test "a report is saved, passed on and acknowledged, and a repeat is only acknowledged" {
   var node = started(0)
-  batch = Batch { facts: paged([taken("ann", 0)]), upto: 1 }
+  batch = batch_of([taken("ann", 0)])
   ack = Envelope { to: station, message: :ack(1) }
   expect node.receive_batch(station, batch, minute(0)) == Step {
     saves: records(listed(batch.facts)),
@@ -122,7 +124,7 @@ test "a waiver that arrives before its undock brings on no fee and rebuilds no t
   var node = started(0)
   _ = node.hear([taken("ann", 0), returned(30)], 30)
   trips = node.ledger.trips()
-  step = node.receive_batch(1, Batch { facts: paged([waiver("bob", 20)]), upto: 1 }, minute(90))
+  step = node.receive_batch(1, batch_of([waiver("bob", 20)]), minute(90))
   expect step.saves == records([waiver("bob", 20)]) and step.rebuilds.is_empty()
   expect node.ledger.trips() == trips
 }
@@ -130,7 +132,7 @@ test "a waiver that arrives before its undock brings on no fee and rebuilds no t
 // This runs out of time if a report costs more the more that come after it.
 test "a long history is taken in quickly, in any order" {
   var node = Reconciler.start(0, 1, 1, policy, [])
-  for reports in long_history(60_000, each(Disorder.all)).chunks(256) {
+  for reports in long_history(60_000, each(Disorder.all)).chunks(former_batch_limit) {
     _ = node.hear(reports.map(report => Fact.report(report)), 0)
   }
 
@@ -150,7 +152,7 @@ test "a peer's backlog is taken in quickly, however often it's resent as it grow
 
 test "a station's earlier report is still saved after its later one" {
   var node = started(0)
-  _ = node.receive_batch(station, Batch { facts: paged([returned(10)]), upto: 2 }, minute(10))
+  _ = node.receive_batch(station, batch_of([returned(10)], start: 1), minute(10))
   expect node.hear([taken("ann", 0)], 11) == records([taken("ann", 0)])
 }
 
@@ -167,11 +169,7 @@ fn holding() -> Reconciler {
 
 fn Reconciler.hear_word(edit self, from: NodeId, facts: [Fact], at: Int) -> Step {
   marks = [Mark { node: from, at: minute(at), upto: facts.size }]
-  @receive_word(
-    from,
-    Word { batch: Batch { facts: paged(facts), upto: facts.size }, marks },
-    minute(at),
-  )
+  @receive_word(from, Word { batch: batch_of(facts), marks }, minute(at))
 }
 
 test "a held fee is charged on word from every station" {
@@ -219,14 +217,13 @@ test "a waiver doesn't end a hold" {
 test "a trip that a wrong pairing let off is held again when it's rebuilt" {
   var node = holding()
   _ = node.hear([returned(30)], 70)
-  step =
-    node.receive_batch(station, Batch { facts: paged([taken("bob", 20)]), upto: 1 }, minute(80))
+  step = node.receive_batch(station, batch_of([taken("bob", 20)]), minute(80))
   expect step.notices == [:holds(ann)] and step.saves == records([taken("bob", 20)])
 }
 
 test "its word to a peer has all that the peer hasn't acknowledged, however much that is" {
   var node = holding()
-  count = each(256, 257)
+  count = each(former_batch_limit, former_batch_limit + 1)
   facts = List.filled_by(count, at => Fact.report(:returned(back(at, "b2"))))
   _ = node.hear(facts, 61)
   words = node.wake(minute(121)).sends.filter(envelope => envelope.message is :word(_))

@@ -1,5 +1,5 @@
 import ./accounts { Entry }
-import ./helpers { back, listed, minute, undock }
+import ./helpers { back, calm, listed, minute, perfect, policy, undock }
 import ./network { Percent }
 import ./plans {
   Crowd, FewNodes, HalfHours, PlannedFault, PlannedRide, PlannedWaiver, crowded_scenario,
@@ -10,14 +10,11 @@ import ./reports { Undock }
 import ./scenario
 import ./timeline { Trip }
 
-const policy = Policy { deadline: 1h, fee: 10 }
-const perfect = Conditions { loss: 0, repeat: 0, max_delay: 0s }
 const stormy = Conditions { loss: 50, repeat: 50, max_delay: 10m }
-const calm_setup = Setup { policy, conditions: perfect, random_crashes: 0, seed: 1 }
 
 data Run { ledgers: List<Ledger>, story: List<(Moment, Happening)> }
 
-fn run_text(text: Str, setup: Setup = calm_setup) -> Run {
+fn run_text(text: Str, setup: Setup = calm) -> Run {
   var story = List<(Moment, Happening)>()
   ledgers = run(scenario.parse(text, 2), setup, (at, happening) => story.push((at, happening)))
   Run { ledgers, story }
@@ -38,7 +35,7 @@ test "a return at the deadline itself costs nothing" {
 }
 
 test "a return that misses the deadline by less than a second is charged for and reversed" {
-  setup = Setup { ..calm_setup, policy: Policy { ..policy, deadline: 1h - each(500ms, 1us) } }
+  setup = Setup { ..calm, policy: Policy { ..policy, deadline: 1h - each(500ms, 1us) } }
   entries = run_text("ride ann b1 harbor 0:00 market 1:00", setup).entries_saved_by(each(0, 1))
   expect entries.map(saved => saved.1) == [:charge(undock("ann", 0)), :reversal(undock("ann", 0))]
 }
@@ -73,7 +70,7 @@ test "no report slips out between one fault and the next" {
   first = "crash market 0:05 0:20"
   second = each("crash market 0:20 3:00", "offline market 0:20 0:21\ncrash market 0:21 3:00")
   faults = each("{first}\n{second}", "{second}\n{first}")
-  slow = Setup { ..calm_setup, conditions: Conditions { ..perfect, max_delay: 10m } }
+  slow = Setup { ..calm, conditions: Conditions { ..perfect, max_delay: 10m } }
   ran = run_text("ride ann b1 harbor 0:00 market 0:10\n{faults}", slow)
   expect ran.ledgers[0].accounts.status(undock("ann", 0)) == :reversed
 }
@@ -94,7 +91,7 @@ test "each fault is in force from its start until just before its end, whatever 
 ) {
   set_time_limit(120s)
   planned = scenario_of(rides, faults, reconcilers)
-  _ = run(planned, calm_setup, (now, happening) => {
+  _ = run(planned, calm, (now, happening) => {
     match happening {
       :saved(id, _) | :restarted(id) | :sent(id, _, _, _) | :delivered(_, id, _) =>
         expect not is_under_way(planned.faults, :crash(id), now)
@@ -122,7 +119,7 @@ test "a seed repeats its run exactly, and another seed doesn't" (seed: u8) {
 
 // The next two show that the faults which other tests rely on really happen.
 test "a message that's repeated is delivered twice" {
-  setup = Setup { ..calm_setup, conditions: Conditions { ..perfect, repeat: 100 } }
+  setup = Setup { ..calm, conditions: Conditions { ..perfect, repeat: 100 } }
   story = run_text("ride ann b1 harbor 0:00 market 0:10", setup).story
   sent = story.count(((_, happening)) => happening is :sent(_, _, _, _))
   expect sent > 0
@@ -135,7 +132,7 @@ test "random crashes fall before a step's saves, and between its saves and its s
 
   var is_cut_before_saves = false, is_cut_before_sends = false
   for seed in 0..30 {
-    story = run_text(text, Setup { ..calm_setup, random_crashes: 5, seed }).story
+    story = run_text(text, Setup { ..calm, random_crashes: 5, seed }).story
     for at in 1..story.size {
       (earlier_time, earlier) = story[at - 1]
       (time, :crashed(id)) = story[at] else continue
@@ -162,7 +159,7 @@ test "random crashes fall from the first undock to the last deadline, whatever e
   planned = scenario_of(rides, faults.filter(fault => fault.kind != :crash), 3, waivers)
   rules = Policy { ..policy, deadline: deadline * 30m, hold: hold.map(count => count * 30m) }
   var crashes = List<Moment>(), restarts = List<Moment>()
-  _ = run(planned, Setup { ..calm_setup, policy: rules, random_crashes: 20, seed }, (now, seen) => {
+  _ = run(planned, Setup { ..calm, policy: rules, random_crashes: 20, seed }, (now, seen) => {
     if seen is :crashed(_) { crashes.push(now) }
     if seen is :restarted(_) { restarts.push(now) }
   })
@@ -178,7 +175,7 @@ test "random crashes are spread evenly, up to the deadline of a trip that's long
   var per_day = [0; 5]
   for seed in 0..400 {
     rules = Policy { ..policy, deadline: 48h }
-    setup = Setup { ..calm_setup, policy: rules, random_crashes: 1, seed }
+    setup = Setup { ..calm, policy: rules, random_crashes: 1, seed }
     story = run_text("ride ann b1 h 24:00\nride bob b2 h 72:00 h 72:10", setup).story
     [(from, _), (until, _)] = story.filter(((_, seen)) => seen is :crashed(_) | :restarted(_))
       else panic("there's one crash")

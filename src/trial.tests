@@ -1,6 +1,6 @@
 import ./fees { Policy }
 import ./generator { City }
-import ./helpers { minute, undock }
+import ./helpers { calm, minute, policy, undock }
 import ./network { Conditions }
 import ./protocol { ReconcilerCount }
 import ./scenario
@@ -12,8 +12,8 @@ fn audit_city(
   hold: Duration?,
 ) -> Outcome {
   plan = scenario.parse(generator.scenario_text(city), 3)
-  policy = Policy { deadline: 1h, fee: 10, hold }
-  run(plan, Setup { policy, conditions, random_crashes, seed: city.seed }, (_, _) => {})
+  rules = Policy { ..policy, hold }
+  run(plan, Setup { policy: rules, conditions, random_crashes, seed: city.seed }, (_, _) => {})
 }
 
 // Small random scenarios seldom crash a reconciler just as it takes in a report that nobody else
@@ -38,9 +38,7 @@ const ann = undock("ann", 0)
 
 // Returns when Ann was charged, on a perfect network with a deadline of an hour.
 fn charged_at(lines: Str, reconcilers: ReconcilerCount, hold: Duration) -> Moment? {
-  policy = Policy { deadline: 1h, fee: 10, hold }
-  conditions = Conditions { loss: 0, repeat: 0, max_delay: 0s }
-  setup = Setup { policy, conditions, random_crashes: 0, seed: 1 }
+  setup = Setup { ..calm, policy: Policy { ..policy, hold } }
   outcome = run(scenario.parse(lines, reconcilers), setup, (_, _) => {})
   expect outcome.violations == []
   outcome.charged_at.get(ann)
