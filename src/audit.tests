@@ -1,7 +1,6 @@
 import ./helpers { Disorder, back, batch_of, calm, long_history, minute, perfect, policy, undock }
 import ./ledger { Fact }
-import ./network { Conditions, Percent }
-import ./plans { FewNodes, PlannedFault, PlannedRide, PlannedWaiver, scenario_of }
+import ./network { Conditions }
 import ./protocol { Mark, Word }
 import ./scenario { Ride, Trouble }
 import ./simulation { Setup }
@@ -280,66 +279,4 @@ test "the audit expects a reversal as promptly with a hold as without" {
   expect problems_under_hold(back_in_time, returned + [(minute(130), ann_is_refunded)]) == []
   expect problems_under_hold(back_in_time, returned + [(minute(131), ann_is_refunded)])
     == [:reversal_overdue]
-}
-
-fn violations_in(planned: Scenario, setup: Setup) -> List<Violation> {
-  var audit = Audit.new(planned, setup)
-  ledgers = simulation.run(planned, setup, (at, happening) => audit.watch(at, happening))
-  audit.finish(ledgers)
-}
-
-type HoldMinutes = Int where 0 <= it <= 300
-type FewCrashes = Int where 0 <= it <= 30
-type DelayMinutes = Int where 0 <= it <= 90
-
-test "every rule holds, whatever the rides, the faults and the hold" (
-  rides: List<PlannedRide>,
-  faults: List<PlannedFault>,
-  reconcilers: FewNodes,
-  loss: Percent,
-  repeat: Percent,
-  delay: DelayMinutes,
-  random_crashes: FewCrashes,
-  seed: Int,
-  hold: HoldMinutes,
-) {
-  set_time_limit(120s)
-  planned = scenario_of(rides, faults, reconcilers)
-  conditions = Conditions { loss, repeat, max_delay: delay * 1m }
-  for rules in [policy, Policy { ..policy, hold: hold * 1m }] {
-    expect violations_in(planned, Setup { policy: rules, conditions, random_crashes, seed }) == []
-  }
-}
-
-// Random conditions are hardly ever perfect, and only then is a held fee timed.
-test "a held fee is charged soon after its ground can be had, whatever the rides and the faults" (
-  rides: List<PlannedRide>,
-  faults: List<PlannedFault>,
-  reconcilers: FewNodes,
-  hold: HoldMinutes,
-) {
-  set_time_limit(120s)
-  setup = Setup { ..calm, policy: Policy { ..policy, hold: hold * 1m } }
-  expect violations_in(scenario_of(rides, faults, reconcilers), setup) == []
-}
-
-// The hold is also tried on a perfect network, where a waiver mustn't make a held fee late.
-test "every rule holds, wherever and whenever staff enter waivers" (
-  rides: List<PlannedRide>,
-  faults: List<PlannedFault>,
-  waivers: List<PlannedWaiver>,
-  reconcilers: FewNodes,
-  loss: Percent,
-  repeat: Percent,
-  delay: DelayMinutes,
-  random_crashes: FewCrashes,
-  seed: Int,
-  hold: HoldMinutes?,
-) {
-  set_time_limit(120s)
-  planned = scenario_of(rides, faults, reconcilers, waivers)
-  rules = Policy { ..policy, hold: hold.map(minutes => minutes * 1m) }
-  conditions = Conditions { loss, repeat, max_delay: delay * 1m }
-  expect violations_in(planned, Setup { policy: rules, conditions, random_crashes, seed }) == []
-  expect violations_in(planned, Setup { ..calm, policy: rules }) == []
 }

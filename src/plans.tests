@@ -77,7 +77,16 @@ pub fn text_of(
   reconcilers: FewNodes,
   waivers: [PlannedWaiver],
 ) -> Text {
-  var text = ride_lines(rides)
+  add_faults_and_waivers(ride_lines(rides), faults, reconcilers, waivers)
+}
+
+// Faults and waivers pick their nodes and trips from those that the text's rides name.
+fn add_faults_and_waivers(
+  take text: Text,
+  faults: [PlannedFault],
+  reconcilers: FewNodes,
+  waivers: [PlannedWaiver] = [],
+) -> Text {
   just_rides = scenario.parse(text, reconcilers)
   for fault in faults { text.add(fault_line(fault, just_rides.nodes.keys())) }
   for waiver in waivers { text.add(waiver_line(waiver, just_rides)) }
@@ -103,7 +112,5 @@ pub fn crowded_scenario(
     }
   }
 
-  nodes = scenario.parse(text, reconcilers).nodes.keys()
-  for fault in faults { text.add(fault_line(fault, nodes)) }
-  scenario.parse(text, reconcilers)
+  scenario.parse(add_faults_and_waivers(text, faults, reconcilers), reconcilers)
 }

@@ -1,9 +1,72 @@
 import ./fees { Policy }
 import ./generator { City }
 import ./helpers { calm, minute, policy, undock }
-import ./network { Conditions }
+import ./network { Conditions, Percent }
+import ./plans { FewNodes, PlannedFault, PlannedRide, PlannedWaiver, scenario_of }
 import ./protocol { ReconcilerCount }
 import ./scenario
+
+fn audited(plan: Scenario, setup: Setup) -> Outcome {
+  run(plan, setup, (_, _) => {})
+}
+
+type HoldMinutes = Int where 0 <= it <= 300
+type FewCrashes = Int where 0 <= it <= 30
+type DelayMinutes = Int where 0 <= it <= 90
+
+test "every rule holds, whatever the rides, the faults and the hold" (
+  rides: List<PlannedRide>,
+  faults: List<PlannedFault>,
+  reconcilers: FewNodes,
+  loss: Percent,
+  repeat: Percent,
+  delay: DelayMinutes,
+  random_crashes: FewCrashes,
+  seed: Int,
+  hold: HoldMinutes,
+) {
+  set_time_limit(120s)
+  planned = scenario_of(rides, faults, reconcilers)
+  conditions = Conditions { loss, repeat, max_delay: delay * 1m }
+  for rules in [policy, Policy { ..policy, hold: hold * 1m }] {
+    expect audited(planned, Setup { policy: rules, conditions, random_crashes, seed }).violations
+      == []
+  }
+}
+
+// Random conditions are hardly ever perfect, and only then is a held fee timed.
+test "a held fee is charged soon after its ground can be had, whatever the rides and the faults" (
+  rides: List<PlannedRide>,
+  faults: List<PlannedFault>,
+  reconcilers: FewNodes,
+  hold: HoldMinutes,
+) {
+  set_time_limit(120s)
+  setup = Setup { ..calm, policy: Policy { ..policy, hold: hold * 1m } }
+  expect audited(scenario_of(rides, faults, reconcilers), setup).violations == []
+}
+
+// The hold is also tried on a perfect network, where a waiver mustn't make a held fee late.
+test "every rule holds, wherever and whenever staff enter waivers" (
+  rides: List<PlannedRide>,
+  faults: List<PlannedFault>,
+  waivers: List<PlannedWaiver>,
+  reconcilers: FewNodes,
+  loss: Percent,
+  repeat: Percent,
+  delay: DelayMinutes,
+  random_crashes: FewCrashes,
+  seed: Int,
+  hold: HoldMinutes?,
+) {
+  set_time_limit(120s)
+  planned = scenario_of(rides, faults, reconcilers, waivers)
+  rules = Policy { ..policy, hold: hold.map(minutes => minutes * 1m) }
+  conditions = Conditions { loss, repeat, max_delay: delay * 1m }
+  expect audited(planned, Setup { policy: rules, conditions, random_crashes, seed }).violations
+    == []
+  expect audited(planned, Setup { ..calm, policy: rules }).violations == []
+}
 
 fn audit_city(
   city: City,
@@ -13,7 +76,7 @@ fn audit_city(
 ) -> Outcome {
   plan = scenario.parse(generator.scenario_text(city), 3)
   rules = Policy { ..policy, hold }
-  run(plan, Setup { policy: rules, conditions, random_crashes, seed: city.seed }, (_, _) => {})
+  audited(plan, Setup { policy: rules, conditions, random_crashes, seed: city.seed })
 }
 
 // Small random scenarios seldom crash a reconciler just as it takes in a report that nobody else
@@ -39,7 +102,7 @@ const ann = undock("ann", 0)
 // Returns when Ann was charged, on a perfect network with a deadline of an hour.
 fn charged_at(lines: Str, reconcilers: ReconcilerCount, hold: Duration) -> Moment? {
   setup = Setup { ..calm, policy: Policy { ..policy, hold } }
-  outcome = run(scenario.parse(lines, reconcilers), setup, (_, _) => {})
+  outcome = audited(scenario.parse(lines, reconcilers), setup)
   expect outcome.violations == []
   outcome.charged_at.get(ann)
 }
