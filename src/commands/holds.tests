@@ -71,6 +71,27 @@ test "half of the reconcilers can't charge, so a return can still come in first"
   })
 }
 
+test "most reconcilers that come back together after a hold may charge for a ride in time"
+    with scenarios {
+  input = """
+    ride ann b1 h 0:00 m 0:20
+    crash r2 0:10 5:00
+    crash r3 0:10 5:00
+    offline r1 4:00 9:00
+    offline m 4:00 9:00
+    """
+
+  with_tool(() => {
+    ran = run_command("fees - --hold 1h {perfect_network}", input: input)
+    expect ran == success("""
+      bike  rider  undocked  returned  ride     hold
+      b1    ann     0:00:00   0:20:00  in-time  after
+
+      Fees: 1 (0 lost, 0 late, 1 in time).
+      """)
+  })
+}
+
 test "a long hold charges just the lost bicycles, however bad the network" with scenarios {
   input = """
     ride ann b1 harbor 0:00 market 0:15

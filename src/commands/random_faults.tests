@@ -36,3 +36,21 @@ test "a short scenario's network is still bad at the deadline, and through the h
       """)
   })
 }
+
+test "with no rides there are no random crashes, but a crash line still happens" with scenarios {
+  input = """
+    # No rides today.
+    crash r2 0:10 0:20
+    """
+
+  with_tool(() => {
+    ran = run_command("run - --crashes 1000", input: input)
+    expect ran == success("""
+      bike  rider  from  undocked  to  returned  fee
+
+      rider  owes
+
+      Messages: 0 sent, 0 lost, 0 repeated. Crashes: 1.
+      """)
+  })
+}

@@ -1,6 +1,6 @@
 // What `run` prints, and the scenarios and options that it takes.
 import server/scenarios { run_command }
-import ../main { perfect_network, refusal, with_tool }
+import ../main { perfect_network, refusal, success, with_tool }
 
 test "run prints the trips, the balances and the verdict" with scenarios {
   with_tool(() => {
@@ -39,6 +39,48 @@ test "one report to one reconciler takes a batch and an ack" with scenarios {
   })
 }
 
+test "lost counts repeated copies too, so it can be more than sent" with scenarios {
+  options = "--reconcilers 1 --loss 0 --repeat 100 --delay 0s --crashes 0"
+  input = """
+    ride ann b1 h 0:00
+    crash r1 0:00 0:10
+    """
+
+  with_tool(() => {
+    ran = run_command("run - {options}", input: input)
+    expect ran == success("""
+      bike  rider  from  undocked  to  returned  fee
+      b1    ann    h      0:00:00  -          -  charged
+
+      rider    owes
+      ann    100.00
+
+      Messages: 8 sent, 10 lost, 8 repeated. Crashes: 1.
+      """)
+  })
+}
+
+test "names are compared exactly, and sorted by their bytes" with scenarios {
+  input = "\u{feff}ride ann b2 h 0:00\r\nride Ann B2 h 0:01\r\n\r\n"
+    + "ride ann b10 h 0:02:30  # Lost too.\r\n"
+
+  with_tool(() => {
+    ran = run_command("run - --fee 0.05 --reconcilers 1 {perfect_network}", input: input)
+    expect ran == success("""
+      bike  rider  from  undocked  to  returned  fee
+      B2    Ann    h      0:01:00  -          -  charged
+      b10   ann    h      0:02:30  -          -  charged
+      b2    ann    h      0:00:00  -          -  charged
+
+      rider  owes
+      Ann    0.05
+      ann    0.10
+
+      Messages: 6 sent, 0 lost, 0 repeated. Crashes: 0.
+      """)
+  })
+}
+
 test "bad input is refused, and an empty scenario isn't" with scenarios {
   with_tool(() => {
     expect run_command("run x") == refusal("\"x\": no such file or folder")
@@ -60,6 +102,14 @@ test "bad input is refused, and an empty scenario isn't" with scenarios {
     scenarios.write_file("binary", [u8('\n'), 0xff])
     expect run_command("run binary") == refusal("line 2: this isn't UTF-8")
     expect run_command("run -", input: "").exit_code == 0
+  })
+}
+
+test "a ride on a bicycle that's never returned is refused, even on an earlier line"
+    with scenarios {
+  with_tool(() => {
+    expect run_command("run -", input: "ride bob b1 m 9:00 h 9:20\nride ann b1 h 0:00\n")
+      == refusal("line 1: b1 is still out on the ride at line 2")
   })
 }
 

@@ -1,6 +1,6 @@
 // What `sweep` prints.
 import server/scenarios { run_command }
-import ../main { with_tool }
+import ../main { perfect_network, success, with_tool }
 
 // Returns the number of messages that a run or a sweep says it sent.
 fn messages_sent(arguments: Str) -> Int? {
@@ -15,5 +15,13 @@ test "a sweep makes the same runs as run does with each seed" with scenarios {
     expect messages_sent("sweep late-return.txt --seed 5 --runs 3") == singles.sum()
     expect messages_sent("sweep late-return.txt --seed {Int.max_value()} --runs 2") is not none
     expect run_command("sweep late-return.txt --runs 0").exit_code == 2
+  })
+}
+
+test "a sweep adds up its runs' messages and crashes" with scenarios {
+  input = "ride ann b1 h 0:00 m 0:20\nride cy b3 m 0:10\ncrash r1 5:00 6:00\n"
+  with_tool(() => {
+    expect run_command("sweep - --runs 5 --reconcilers 1 {perfect_network}", input: input)
+      == success("Runs: 5. Messages: 30 sent, 0 lost, 0 repeated. Crashes: 5.")
   })
 }

@@ -1,6 +1,6 @@
 // What `--trace` shows.
 import server/scenarios { run_command }
-import ../main { perfect_network, with_tool }
+import ../main { perfect_network, success, with_tool }
 
 test "the trace tells the story of a rebuilt trip and a reversed fee" with scenarios {
   input = """
@@ -107,5 +107,69 @@ test "fees traces the same run as run does" with scenarios {
     arguments = "late-return.txt --seed 9 --trace all"
     trace = run_command("run {arguments}").stdout.cut_text("\n\n").0
     expect run_command("fees {arguments}").stdout.starts_with("{trace}\n\nbike  rider  undocked")
+  })
+}
+
+test "the trace shows a trip rebuilt with its own return" with scenarios {
+  input = """
+    ride ann b1 h 0:00 m 0:10
+    ride bob b1 m 0:10 h 0:40
+    offline m 0:05 3:00
+    """
+
+  with_tool(() => {
+    ran = run_command("run - --reconcilers 1 {perfect_network} --trace story", input: input)
+    expect ran == success("""
+       0:00:00  ann takes b1 from h
+       0:05:00  fault starts: offline m
+       0:10:00  b1 is returned to m
+       0:10:00  bob takes b1 from m
+       0:40:00  b1 is returned to h
+       3:00:00  fault ends: offline m
+       3:02:30  r1 rebuilds ann's 0:00:00 trip on b1: it ended at 0:10:00, and the return at 0:40:00 isn't its own
+
+      bike  rider  from  undocked  to  returned  fee
+      b1    ann    h      0:00:00  m    0:10:00  -
+      b1    bob    m      0:10:00  h    0:40:00  -
+
+      rider  owes
+      ann    0.00
+      bob    0.00
+
+      Messages: 43 sent, 37 lost, 0 repeated. Crashes: 0.
+      """)
+  })
+}
+
+test "the trace shows a waiver that waits out a crash and a hold" with scenarios {
+  input = """
+    ride cy b3 m 0:10
+    crash r1 0:30 1:30
+    waive b3 0:10 r1 1:00
+    waive b3 0:10 r1 4:00
+    """
+
+  with_tool(() => {
+    ran = run_command(
+      "fees - --hold 1h --reconcilers 1 {perfect_network} --trace story",
+      input: input,
+    )
+    expect ran == success("""
+       0:10:00  cy takes b3 from m
+       0:30:00  r1 crashes
+       1:00:00  staff enter a waiver at r1 for cy's 0:10:00 trip on b3
+       1:00:00  r1 saves the waiver for cy's 0:10:00 trip on b3
+       1:30:00  r1 restarts
+       2:10:00  r1 holds the fee for cy's 0:10:00 trip on b3
+       2:10:00  r1 saves the fee for cy's 0:10:00 trip on b3
+       2:10:00  r1 charges for cy's 0:10:00 trip on b3: word from every station shows that it wasn't back by the deadline
+       4:00:00  staff enter a waiver at r1 for cy's 0:10:00 trip on b3
+
+      bike  rider  undocked  returned  ride  hold
+      b3    cy      0:10:00         -  lost  during
+
+      Fees: 1 (1 lost, 0 late, 0 in time).
+      Waived: 1 (100.00).
+      """)
   })
 }
