@@ -1,12 +1,7 @@
 #!/bin/bash
 # Runs a very busy city through the built program, $PROGRAM, with and without a reconciler down.
 set -eu
-
-TIMEFORMAT=%3U
-cpu_ms() {
-  seconds=$({ time "$PROGRAM" fees "$@" > out; } 2>&1)
-  echo $((10#${seconds//[.,]/}))
-}
+source "$(dirname "$0")/timing.bash"
 
 # Lost messages may cost a few riders a fee, but only those who were back in the last 20 minutes.
 check_fees() {
@@ -19,11 +14,11 @@ check_fees() {
 }
 
 "$PROGRAM" generate --rides 100000 --bikes 20000 --riders 20000 --stations 2000 --outages 0 > city
-calm=$(cpu_ms city --crashes 0)
+calm=$(cpu_ms fees city --crashes 0)
 check_fees
 
 echo 'crash r3 0:00 240:00' >> city
-down=$(cpu_ms city --crashes 0)
+down=$(cpu_ms fees city --crashes 0)
 check_fees
 echo "It took $calm ms, and $down ms with a reconciler down for ten days."
 test "$down" -lt $((3 * calm))
