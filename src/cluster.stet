@@ -3,6 +3,7 @@
 import ./fees { Policy, are_fees_settled }
 import ./ledger { Fact, Ledger }
 import ./machine { Machine }
+import ./node_settings { NodeSettings }
 import ./program { Input }
 import ./protocol { Batch, Envelope, Mark, Message, NodeId, ReconcilerCount, Step, Word }
 import ./reports { Return, Undock }
@@ -14,10 +15,10 @@ pub type Cluster {
 }
   claim @reconcilers <= @machines.size
   claim every id, node in @machines {
-    node.id == id
-      and node.reconcilers == @reconcilers
-      and node.policy == @policy
-      and node.stations == @machines.size - @reconcilers
+    node.settings.id == id
+      and node.settings.reconcilers == @reconcilers
+      and node.settings.node_count() == @machines.size
+      and node.settings.policy == @policy
   }
 
   // A saved ack is true, so a node only stops resending what has reached a reconciler's disk.
@@ -137,11 +138,10 @@ pub spec fn Cluster.has_on_disk(self, fact: Fact) -> Bool {
 pub fn Cluster.new(size: Size, reconcilers: ReconcilerCount, policy: Policy) -> Cluster {
   require reconcilers <= size
 
-  Cluster {
-    reconcilers,
-    policy,
-    machines: List.filled_by(size, id => Machine.new(id, reconcilers, size - reconcilers, policy)),
-  }
+  stations = size - reconcilers
+  machines =
+    List.filled_by(size, id => Machine.new(NodeSettings { id, reconcilers, stations, policy }))
+  Cluster { reconcilers, policy, machines }
 }
 
 pub fn Cluster.crash(edit self, id: NodeId) {
@@ -350,7 +350,7 @@ proof fn growth_keeps_messages_true(was: Cluster, now: Cluster) {
 
 proof fn new_word_is_backed(was: Cluster, now: [Machine], id: NodeId, input: Input, mark: Mark) {
   require has_grown(was.machines, now), id < now.size
-  require now[id].id == id, now[id].reconcilers + now[id].stations == now.size
+  require now[id].settings.id == id, now[id].settings.node_count() == now.size
   require now[id].came_by(mark, was.machines[id], input)
   require if input is :message(from, :word(word)) {
     was.is_truthful(from, id, :word(word))

@@ -2,30 +2,22 @@
 // with all that its speaker knew, about every bicycle. So only each node's latest word matters, and
 // it serves for every trip.
 import ./fees { earliest }
-import ./protocol { Mark, NodeId, ReconcilerCount }
+import ./node_settings { NodeSettings }
+import ./protocol { Mark, NodeId }
 
 pub type Ground = every_station | most_reconcilers(silent_stations: List<NodeId>)
 
 pub type Heard {
-  pub readonly id: NodeId,
-  pub readonly reconcilers: ReconcilerCount,
   pub readonly marks: List<Mark>,  // By node, so the reconcilers come first.
 }
-  claim @id < @reconcilers <= @marks.size
   claim every node, mark in @marks { mark.node == node }
-  claim every method {
-    @id == old @id and @reconcilers == old @reconcilers and @marks.size == (old @marks).size
-  }
+  claim every method { @marks.size == (old @marks).size }
 
-pub fn Heard.new(id: NodeId, reconcilers: ReconcilerCount, stations: Size) -> Heard {
-  require id < reconcilers
-
-  claim result.id == id and result.reconcilers == reconcilers
-  claim result.marks.size == reconcilers + stations
+pub fn Heard.new(nodes: Size) -> Heard {
+  claim result.marks.size == nodes
   claim every mark in result.marks { mark.at == earliest and mark.upto == 0 }
 
-  marks = List.filled_by(reconcilers + stations, node => Mark { node, at: earliest, upto: 0 })
-  Heard { id, reconcilers, marks }
+  Heard { marks: List.filled_by(nodes, node => Mark { node, at: earliest, upto: 0 }) }
 }
 
 // Returns false if it has the node's word from this time or later already.
@@ -48,33 +40,49 @@ pub fn Heard.spoken(self) -> List<Mark> {
 }
 
 // Returns the stations that it has no word from that was given after this time.
-pub fn Heard.silent_stations(self, since: Moment) -> List<NodeId> {
+pub fn Heard.silent_stations(self, settings: NodeSettings, since: Moment) -> List<NodeId> {
   claim every node: NodeId {
-    result.has(node) == (@reconcilers <= node < @marks.size and @marks[node].at <= since)
+    result.has(node) == (settings.reconcilers <= node < @marks.size and @marks[node].at <= since)
   }
 
-  @marks[@reconcilers..].filter(mark => mark.at <= since).map(mark => mark.node)
+  @marks[settings.reconcilers..].filter(mark => mark.at <= since).map(mark => mark.node)
 }
 
-pub spec fn Heard.is_from_every_station(self, since: Moment) -> Bool {
-  every node in @reconcilers..@marks.size { @marks[node].at > since }
+pub spec fn Heard.is_from_every_station(self, settings: NodeSettings, since: Moment) -> Bool {
+  every node in settings.reconcilers..@marks.size { @marks[node].at > since }
 }
 
 // A reconciler always has its own word.
-pub spec fn Heard.is_from_most_reconcilers(self, since: Moment, now: Moment) -> Bool {
+pub spec fn Heard.is_from_most_reconcilers(
+  self,
+  settings: NodeSettings,
+  since: Moment,
+  now: Moment,
+) -> Bool {
+  NodeSettings { id, reconcilers, .. } = settings
   now > since
-    and 2 * @marks[..@reconcilers].count(mark => mark.node == @id or mark.at > since) > @reconcilers
+    and reconcilers <= @marks.size
+    and 2 * @marks[..reconcilers].count(mark => mark.node == id or mark.at > since) > reconcilers
 }
 
 // This is for a trip with no known return. A station's word brings any return that it has, so word
 // from them all shows that the bicycle wasn't back.
-pub fn Heard.ground(self, due: Moment, hold_ends: Moment, now: Moment) -> Ground? {
-  claim (result is some(:every_station)) == @is_from_every_station(due)
+pub fn Heard.ground(
+  self,
+  settings: NodeSettings,
+  due: Moment,
+  hold_ends: Moment,
+  now: Moment,
+) -> Ground? {
+  claim (result is some(:every_station)) == @is_from_every_station(settings, due)
   claim (result is not none)
-    == (@is_from_every_station(due) or @is_from_most_reconcilers(hold_ends, now))
+    == (@is_from_every_station(settings, due)
+      or @is_from_most_reconcilers(settings, hold_ends, now))
 
-  if @marks[@reconcilers..].all(mark => mark.at > due) { return :every_station }
+  NodeSettings { id, reconcilers, .. } = settings
+  if @marks[reconcilers..].all(mark => mark.at > due) { return :every_station }
   if now <= hold_ends { return none }
-  speakers = @marks[..@reconcilers].count(mark => mark.node == @id or mark.at > hold_ends)
-  if 2 * speakers > @reconcilers { :most_reconcilers(@silent_stations(due)) } else { none }
+  speakers = @marks[..reconcilers].count(mark => mark.node == id or mark.at > hold_ends)
+  if 2 * speakers <= reconcilers { return none }
+  :most_reconcilers(@silent_stations(settings, due))
 }

@@ -4,14 +4,24 @@ import random
 import ./fees { Policy }
 import ./ledger { Fact }
 import ./network { Conditions }
+import ./node_settings { NodeSettings }
 import ./paged_list { PagedList }
-import ./protocol { Batch }
+import ./protocol { Batch, NodeId, ReconcilerCount }
 import ./reports { Report, Return, Undock }
 import ./simulation { Setup }
 
 pub const policy = Policy { deadline: 1h, fee: 10 }
 pub const perfect = Conditions { loss: 0, repeat: 0, max_delay: 0s }
 pub const calm = Setup { policy, conditions: perfect, random_crashes: 0, seed: 1 }
+
+pub fn settings_of(
+  id: NodeId,
+  reconcilers: ReconcilerCount,
+  stations: Size = 1,
+  hold: Duration? = none,
+) -> NodeSettings {
+  NodeSettings { id, reconcilers, stations, policy: Policy { ..policy, hold } }
+}
 
 pub fn minute(count: Int) -> Moment { Moment.epoch() + count * 1m }
 

@@ -4,8 +4,9 @@
 // fees, and makes its own rounds, and one with other facts sends them.
 //
 // None of this is saved. After a restart, the reconciler holds the same fees again and asks anew.
-import ./fees { Decision, earliest }
+import ./fees { Decision, Policy, earliest }
 import ./grounds { Ground, Heard }
+import ./node_settings { NodeSettings }
 import ./protocol { Envelope, Mark, has_mark_upto }
 import ./reports { Undock }
 
@@ -14,9 +15,8 @@ import ./reports { Undock }
 const time_between_rounds = 5m
 const time_to_gather_news = 10s  // This lets one message to a peer carry many stations' answers.
 
+// It keeps none of its reconciler's settings, but is passed them where it needs them.
 pub type Hold {
-  pub readonly deadline: Duration,
-  pub readonly length: Duration,
   pub readonly heard: Heard,
   pub readonly trips: Set<Undock> = Set(),
   oldest_first: Heap<Undock> = Heap(),  // This may also have trips that are no longer held.
@@ -26,20 +26,7 @@ pub type Hold {
 }
   claim is_heap(@oldest_first.items(), is_older)
   claim every trip in @trips { @oldest_first.items().has(trip) }
-  claim every method { @terms() == (old self).terms() }
-
-// All that a hold is set up with.
-pub spec data Terms { deadline: Duration, length: Duration, id: Int, reconcilers: Int, nodes: Int }
-
-pub spec fn Hold.terms(self) -> Terms {
-  Terms {
-    deadline: @deadline,
-    length: @length,
-    id: @heard.id,
-    reconcilers: @heard.reconcilers,
-    nodes: @heard.marks.size,
-  }
-}
+  claim every method { @heard.marks.size == (old @heard.marks).size }
 
 fn is_older(a: Undock, b: Undock) -> Bool { a.at < b.at }
 
@@ -48,35 +35,41 @@ pub type Notice = holds(Undock) | charges(Undock, Ground)
 // What's due to be sent. The marks are for every peer.
 pub data Outreach { asks: List<Envelope> = [], marks: List<Mark>? = none }
 
-pub fn Hold.new(deadline: Duration, length: Duration, take heard: Heard) -> Hold {
-  claim result.deadline == deadline and result.length == length and result.heard == heard
-  claim result.trips.is_empty()
+pub fn Hold.new(take heard: Heard) -> Hold {
+  claim result.heard == heard and result.trips.is_empty()
 
-  Hold { deadline, length, heard }
+  Hold { heard }
 }
 
-fn Hold.end_for(self, trip: Undock) -> Moment { trip.at + @deadline + @length }
-
-pub spec fn Hold.has_ground(self, trip: Undock, now: Moment) -> Bool {
-  @heard.is_from_every_station(trip.at + @deadline)
-    or @heard.is_from_most_reconcilers(trip.at + @deadline + @length, now)
+fn end_of_hold(trip: Undock, policy: Policy) -> Moment {
+  length = policy.hold else panic("a fee is only held if the policy has a hold")
+  trip.at + policy.deadline + length
 }
 
-fn Hold.ground(self, trip: Undock, now: Moment) -> Ground? {
-  claim (result is not none) == @has_ground(trip, now)
+pub spec fn Hold.has_ground(self, settings: NodeSettings, trip: Undock, now: Moment) -> Bool {
+  due = trip.at + settings.policy.deadline
+  @heard.is_from_every_station(settings, due)
+    or (settings.policy.hold is some(length)
+      and @heard.is_from_most_reconcilers(settings, due + length, now))
+}
 
-  @heard.ground(trip.at + @deadline, @end_for(trip), now)
+fn Hold.ground(self, settings: NodeSettings, trip: Undock, now: Moment) -> Ground? {
+  claim (result is not none) == @has_ground(settings, trip, now)
+
+  policy = settings.policy
+  @heard.ground(settings, trip.at + policy.deadline, end_of_hold(trip, policy), now)
 }
 
 // Takes what would be done about a trip if there were no hold, and returns what to do instead.
 pub fn Hold.vet(
   edit self,
+  settings: NodeSettings,
   trip: Undock,
   decision: Decision,
   now: Moment,
   edit notices: List<Notice>,
 ) -> Decision {
-  spec is_held = decision is :post(:charge(_)) and not (old self).has_ground(trip, now)
+  spec is_held = decision is :post(:charge(_)) and not (old self).has_ground(settings, trip, now)
   claim result == if is_held { :leave } else { decision }
   claim every other: Undock {
     @trips.has(other) == if other == trip { is_held } else { (old @trips).has(other) }
@@ -85,8 +78,8 @@ pub fn Hold.vet(
   claim identical(@heard, old @heard)
 
   if decision is :post(:charge(_)) {
-    ground = @ground(trip, now) else {
-      if @begin(trip) { notices.push(:holds(trip)) }
+    ground = @ground(settings, trip, now) else {
+      if @begin(trip, settings.policy.deadline) { notices.push(:holds(trip)) }
       return :leave
     }
 
@@ -98,10 +91,10 @@ pub fn Hold.vet(
 }
 
 // Returns false if the trip's fee is held already.
-fn Hold.begin(edit self, trip: Undock) -> Bool {
+fn Hold.begin(edit self, trip: Undock, deadline: Duration) -> Bool {
   if not @trips.add(trip) { return false }
   @oldest_first.push(trip, is_older)
-  @latest_due = max(@latest_due, trip.at + @deadline)
+  @latest_due = max(@latest_due, trip.at + deadline)
   true
 }
 
@@ -118,8 +111,8 @@ pub fn Hold.hear(edit self, marks: [Mark], now: Moment) {
 }
 
 // Stops holding the fees that it has a ground for, and returns their trips.
-pub fn Hold.release(edit self, now: Moment) -> List<Undock> {
-  claim every trip in @trips { not @has_ground(trip, now) }
+pub fn Hold.release(edit self, settings: NodeSettings, now: Moment) -> List<Undock> {
+  claim every trip in @trips { not @has_ground(settings, trip, now) }
   claim every trip in old @trips { @trips.has(trip) or result.has(trip) }
   claim every trip in @trips { (old @trips).has(trip) }
   claim every trip in result { (old @trips).has(trip) }
@@ -128,7 +121,7 @@ pub fn Hold.release(edit self, now: Moment) -> List<Undock> {
   // A ground for a trip is a ground for any older one.
   var released = List<Undock>()
   while @oldest_first.peek() is some(oldest)
-      and (not @trips.has(oldest) or @ground(oldest, now) is not none) {
+      and (not @trips.has(oldest) or @ground(settings, oldest, now) is not none) {
     trip = @oldest_first.pop(is_older) else panic("there's an oldest trip")
     if @trips.swap_remove(trip) { released.push(trip) }
   }
@@ -137,9 +130,12 @@ pub fn Hold.release(edit self, now: Moment) -> List<Undock> {
 }
 
 // `log_size` is the size of the reconciler's own log, for when it gives its own word.
-pub fn Hold.reach_out(edit self, log_size: Size, now: Moment) -> Outreach {
+pub fn Hold.reach_out(edit self, settings: NodeSettings, log_size: Size, now: Moment) -> Outreach {
   claim identical(@trips, old @trips)
-  claim every trip: Undock { @has_ground(trip, now) == (old self).has_ground(trip, now) }
+  claim every trip: Undock {
+    @has_ground(settings, trip, now) == (old self).has_ground(settings, trip, now)
+  }
+
   claim every envelope in result.asks {
     envelope.message is :ask(known) and has_mark_upto(@heard.marks, envelope.to, known)
   }
@@ -150,7 +146,7 @@ pub fn Hold.reach_out(edit self, log_size: Size, now: Moment) -> Outreach {
   }
 
   claim every mark in @heard.marks {
-    (old @heard.marks).has(mark) or mark == Mark { node: @heard.id, at: now, upto: log_size }
+    (old @heard.marks).has(mark) or mark == Mark { node: settings.id, at: now, upto: log_size }
   }
 
   has_news = @pass_on_at is some(due) and due <= now
@@ -164,11 +160,11 @@ pub fn Hold.reach_out(edit self, log_size: Size, now: Moment) -> Outreach {
 
   // Its own word is of no use until a hold has ended. It's only renewed in a round, or peers would
   // never run out of news for each other.
-  if @oldest_first.peek() is some(oldest) and now > @end_for(oldest) {
-    @heard.note(Mark { node: @heard.id, at: now, upto: log_size })
+  if @oldest_first.peek() is some(oldest) and now > end_of_hold(oldest, settings.policy) {
+    @heard.note(Mark { node: settings.id, at: now, upto: log_size })
   }
 
-  asks = @heard.silent_stations(@latest_due)
+  asks = @heard.silent_stations(settings, @latest_due)
     .map(station => Envelope { to: station, message: :ask(@heard.marks[station].upto) })
 
   marks = @heard.spoken()

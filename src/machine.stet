@@ -1,18 +1,14 @@
 // One simulated node: a disk that outlasts crashes, and a program that doesn't. A step's saves are
 // made here, before its sends are given to anyone.
-import ./fees { Policy, are_fees_settled, earliest }
+import ./fees { are_fees_settled, earliest }
 import ./ledger { Fact, Ledger, is_replayable }
+import ./node_settings { NodeSettings }
 import ./program { Input, Program, has_ack, is_answer, is_reply }
-import ./protocol {
-  Envelope, Mark, NodeId, ReconcilerCount, Record, Step, facts_in, facts_in_join, facts_in_prefix,
-}
+import ./protocol { Envelope, Mark, NodeId, Record, Step, facts_in, facts_in_join, facts_in_prefix }
 import ./reports { Undock }
 
 pub type Machine {
-  pub readonly id: NodeId,
-  pub readonly reconcilers: ReconcilerCount,
-  pub readonly stations: Size,
-  pub readonly policy: Policy,
+  pub readonly settings: NodeSettings,
   pub readonly disk: List<Record>,
   pub readonly waivers: Set<Undock> = Set(),  // Those on the disk, to spare a search of it.
   program: Program?,                          // This is none while it's down.
@@ -21,24 +17,17 @@ pub type Machine {
 }
   claim every snapshot in @snapshots { snapshot.size <= facts_in(@disk).size }
   claim every trip: Undock { @waivers.has(trip) == facts_in(@disk).has(:waiver(trip)) }
-  claim every method {
-    @id == old @id
-      and @reconcilers == old @reconcilers
-      and @stations == old @stations
-      and @policy == old @policy
-  }
-  claim if @id < @reconcilers { is_replayable(facts_in(@disk)) }
+  claim every method { @settings == old @settings }
+  claim if @settings.is_reconciler() { is_replayable(facts_in(@disk)) }
 
   // A program that's running knows just what's on its disk.
   claim if @program is some(running) {
-    running.is_set_up_as(@id, @reconcilers, @stations, @policy)
-      and running.log() == facts_in(@disk)
-      and running.keeps_trying()
+    running.is_set_up_as(@settings) and running.log() == facts_in(@disk) and running.keeps_trying()
   }
 
   claim if @program is some(running) {
     every peer: NodeId {
-      if running.acked_by(peer) is some(upto) { has_ack(@disk, @id >= @reconcilers, peer, upto) }
+      if running.acked_by(peer) is some(upto) { has_ack(@disk, @settings, peer, upto) }
     }
   }
 
@@ -72,21 +61,23 @@ pub spec fn Machine.taken_from(self, node: NodeId) -> Int {
 }
 
 pub spec fn Machine.has_ground(self, trip: Undock, now: Moment) -> Bool {
-  spec due = trip.at + @policy.deadline
+  spec id = @settings.id
+  spec reconcilers = @settings.reconcilers
+  spec due = trip.at + @settings.policy.deadline
   claim if result {
-    @marks().size == @reconcilers + @stations and every node, mark in @marks() { mark.node == node }
+    @marks().size == @settings.node_count() and every node, mark in @marks() { mark.node == node }
   }
 
-  claim if result and @policy.hold is some(length) {
-    (every node in @reconcilers..@marks().size { @marks()[node].at > due })
+  claim if result and @settings.policy.hold is some(length) {
+    (every node in reconcilers..@marks().size { @marks()[node].at > due })
       or (now > due + length
-        and 2 * @marks()[..@reconcilers].count(mark => mark.node == @id or mark.at > due + length)
-          > @reconcilers)
+        and 2 * @marks()[..reconcilers].count(mark => mark.node == id or mark.at > due + length)
+          > reconcilers)
   }
 
   @program is some(:reconciler(running))
     and running.hold is some(hold)
-    and hold.has_ground(trip, now)
+    and hold.has_ground(@settings, trip, now)
 }
 
 // Says that it had the mark before this step, was sent it, or made it truthfully. A blank one,
@@ -94,44 +85,38 @@ pub spec fn Machine.has_ground(self, trip: Undock, now: Moment) -> Bool {
 pub spec fn Machine.came_by(self, mark: Mark, was: Machine, input: Input) -> Bool {
   was.marks().has(mark)
     or input.brings(mark)
-    or (mark.node == @id and @stands_by(mark))
-    or (mark.at == earliest and mark.upto == 0 and mark.node < @reconcilers + @stations)
+    or (mark.node == @settings.id and @stands_by(mark))
+    or (mark.at == earliest and mark.upto == 0 and mark.node < @settings.node_count())
 }
 
 // Says that it has saved an ack that spares it from sending this much of its log to the reconciler.
 pub spec fn Machine.is_spared(self, to: NodeId, upto: Int) -> Bool {
-  has_ack(@disk, @id >= @reconcilers, to, upto)
+  has_ack(@disk, @settings, to, upto)
 }
 
 // Says that the disk backs the envelope up.
 pub spec fn Machine.may_send(self, envelope: Envelope, was: Machine, input: Input) -> Bool {
   match envelope.message {
-    :batch(batch) => envelope.to < @reconcilers
+    :batch(batch) => envelope.to < @settings.reconcilers
       and batch.is_backlog_of(@log(), batch.upto - batch.facts.size)
       and @is_spared(envelope.to, batch.upto - batch.facts.size)
-    :ack(upto) => @id < @reconcilers and is_reply(envelope.to, upto, input, @log())
+    :ack(upto) => @settings.is_reconciler() and is_reply(envelope.to, upto, input, @log())
     :ask(known) => any mark: Mark {
       mark.node == envelope.to and mark.upto == known and @came_by(mark, was, input)
     }
     :word(word) => word.batch.has_rest_of(@log(), @log().size - word.batch.facts.size)
-      and ((@id < @reconcilers
-          and envelope.to < @reconcilers
+      and ((@settings.is_reconciler()
+          and envelope.to < @settings.reconcilers
           and @is_spared(envelope.to, @log().size - word.batch.facts.size))
         or is_answer(envelope.to, @log().size - word.batch.facts.size, input))
       and every mark in word.marks { @came_by(mark, was, input) }
   }
 }
 
-pub fn Machine.new(
-  id: NodeId,
-  reconcilers: ReconcilerCount,
-  stations: Size,
-  policy: Policy,
-) -> Machine {
-  claim result.id == id and result.reconcilers == reconcilers and result.policy == policy
-  claim result.stations == stations and result.disk.is_empty() and not result.is_up()
+pub fn Machine.new(settings: NodeSettings) -> Machine {
+  claim result.settings == settings and result.disk.is_empty() and not result.is_up()
 
-  Machine { id, reconcilers, stations, policy, disk: [], program: none }
+  Machine { settings, disk: [], program: none }
 }
 
 pub fn Machine.is_up(self) -> Bool { @program is not none }
@@ -141,8 +126,8 @@ pub fn Machine.crash(edit self) { @program = none }
 // Returns what it did. Given a `crash_point`, it crashes if it has anything to do, after that many
 // of its saves and sends. A larger count wraps around, so any random number will do.
 pub fn Machine.handle(edit self, input: Input, now: Moment, crash_point: Size? = none) -> Step {
-  require input is not :docked(_) or @id >= @reconcilers
-  require input is not :waived(_) or @id < @reconcilers
+  require input is not :docked(_) or not @settings.is_reconciler()
+  require input is not :waived(_) or @settings.is_reconciler()
   require now >= @last_step_at
   proved require if input is :message(from, _) and input.batch_from(from) is some(batch) {
     batch.is_known_upto(@taken_from(from), @log())
@@ -179,7 +164,7 @@ pub fn Machine.handle(edit self, input: Input, now: Moment, crash_point: Size? =
   claim every node: NodeId {
     @taken_from(node) == 0
       or @taken_from(node) == (old self).taken_from(node)
-      or (node < @reconcilers
+      or (node < @settings.reconcilers
         and input.batch_from(node) is some(batch)
         and @taken_from(node) == batch.upto
         and every fact in batch.facts.items() { @log().has(fact) })
@@ -202,9 +187,7 @@ pub fn Machine.handle(edit self, input: Input, now: Moment, crash_point: Size? =
 
   @last_step_at = now
   @snapshots = proof_only(@snapshots + [Snapshot { at: now, size: facts_in(@disk).size }])
-  if input is :start {
-    @program = Program.start(@id, @reconcilers, @stations, @policy, @disk)
-  }
+  if input is :start { @program = Program.start(@settings, @disk) }
 
   edit running = @program else return Step {}
   var step = running.handle(input, now)
@@ -225,7 +208,7 @@ pub fn Machine.handle(edit self, input: Input, now: Moment, crash_point: Size? =
   prove facts_in(@disk).is_prefix_of(after.log())
   prove if step.saves == planned.saves {
     facts_in(@disk) == after.log() and every peer: NodeId {
-      if after.acked_by(peer) is some(upto) { has_ack(@disk, @id >= @reconcilers, peer, upto) }
+      if after.acked_by(peer) is some(upto) { has_ack(@disk, @settings, peer, upto) }
     }
   }
 
@@ -245,7 +228,7 @@ fn add_waivers(edit waivers: Set<Undock>, saves: [Record]) {
 pub fn Machine.next_wake(self) -> Moment? {
   // It only has nothing to wake for once its whole log has been acknowledged.
   claim if @is_up() and result is none {
-    every peer in 0..@reconcilers { peer == @id or @is_spared(peer, @log().size) }
+    every peer in 0..@settings.reconcilers { peer == @settings.id or @is_spared(peer, @log().size) }
   }
 
   (try @program).next_wake()
@@ -253,9 +236,9 @@ pub fn Machine.next_wake(self) -> Moment? {
 
 // Returns none unless this is a reconciler that's up.
 pub fn Machine.ledger(self) -> Ledger? {
-  claim (result is not none) == (@is_up() and @id < @reconcilers)
+  claim (result is not none) == (@is_up() and @settings.is_reconciler())
   claim if result is some(books) {
-    books.log.items() == @log() and books.accounts.fee == @policy.fee
+    books.log.items() == @log() and books.accounts.fee == @settings.policy.fee
   }
 
   claim if result is some(books) and @next_wake() is none { are_fees_settled(books) }

@@ -1,9 +1,9 @@
-import ./helpers { Sample, back, batch_of, listed, minute, policy, undock }
+import ./helpers { Sample, back, batch_of, listed, minute, policy, settings_of, undock }
 import ./reports { Report, Return }
 import ./timeline { Trip }
 
 test "a crash loses what wasn't saved, and only that" {
-  var machine = Machine.new(0, 1, 1, policy)
+  var machine = Machine.new(settings_of(0, reconcilers: 1))
   _ = machine.handle(:start, minute(0))
 
   // The step is two saves and then an ack.
@@ -23,7 +23,7 @@ fn from_station(reports: [Report]) -> Input {
 }
 
 test "a trip that's rebuilt just before a crash is still shown" {
-  var machine = Machine.new(0, 1, 1, policy)
+  var machine = Machine.new(settings_of(0, reconcilers: 1))
   _ = machine.handle(:start, minute(0))
   _ = machine.handle(from_station([:undocked(undock("ann", 0)), :returned(back(30))]), minute(30))
 
@@ -51,7 +51,7 @@ fn wrong_pairings(edit books: Ledger, saves: [Record]) -> List<(Trip, Return)> {
 test "a step shows just the rebuilds that its saves made, wherever it crashes" (
   steps: List<(List<Sample>, u8?)>,
 ) {
-  var machine = Machine.new(0, 1, 1, policy), books = Ledger.new(policy.fee)
+  var machine = Machine.new(settings_of(0, reconcilers: 1)), books = Ledger.new(policy.fee)
   for (samples, crash_point) in steps {
     _ = machine.handle(:start, minute(8))
     input = from_station(samples.map(sample => sample.report()))
@@ -62,13 +62,13 @@ test "a step shows just the rebuilds that its saves made, wherever it crashes" (
 }
 
 test "a crash waits for a step that does something" {
-  var machine = Machine.new(0, 1, 1, policy)
+  var machine = Machine.new(settings_of(0, reconcilers: 1))
   _ = machine.handle(:start, minute(0), crash_point: 0)
   expect machine.is_up()
 }
 
 test "a report from while the station was down is sent when it restarts" {
-  var machine = Machine.new(1, 1, 1, policy)
+  var machine = Machine.new(settings_of(1, reconcilers: 1))
   expect machine.handle(:docked(:returned(back(1))), minute(1)) == Step {}
   expect machine.handle(:wake, minute(1)) == Step {}
 
@@ -77,7 +77,7 @@ test "a report from while the station was down is sent when it restarts" {
 }
 
 test "a step only shows a charge that it saved" {
-  var machine = Machine.new(0, 1, 1, Policy { ..policy, hold: 0s })
+  var machine = Machine.new(settings_of(0, reconcilers: 1, hold: 0s))
   _ = machine.handle(:start, minute(0))
 
   // It saves the undock and then the fee.
@@ -89,7 +89,7 @@ test "a step only shows a charge that it saved" {
 const ann = undock("ann", 0)
 
 test "a waiver is kept and passed on, even if the reconciler is down or crashes as it's entered" {
-  var machine = Machine.new(0, 2, 1, policy)
+  var machine = Machine.new(settings_of(0, reconcilers: 2))
   is_up = each(false, true)
   if is_up { _ = machine.handle(:start, minute(0)) }
   _ = machine.handle(:waived(ann), minute(1), crash_point: 0)
@@ -100,7 +100,7 @@ test "a waiver is kept and passed on, even if the reconciler is down or crashes 
 }
 
 test "a waiver that's on the disk isn't written again, however it got there" {
-  var machine = Machine.new(0, 2, 1, policy)
+  var machine = Machine.new(settings_of(0, reconcilers: 2))
   from_peer = Input.message(1, :batch(batch_of([:waiver(ann)])))
   _ = machine.handle(:start, minute(0))
   _ = machine.handle(each(Input.waived(ann), from_peer), minute(1))

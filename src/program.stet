@@ -1,11 +1,12 @@
 // What a node runs, which is either a station's rules or a reconciler's.
-import ./fees { Policy, are_fees_settled, earliest }
+import ./fees { are_fees_settled, earliest }
 import ./ledger { Fact, is_replayable }
+import ./node_settings { NodeSettings }
 import ./protocol {
-  Batch, Envelope, Mark, Message, NodeId, ReconcilerCount, Record, Step, facts_in, facts_in_join,
-  facts_in_saves, has_mark_upto,
+  Batch, Envelope, Mark, Message, NodeId, Record, Step, facts_in, facts_in_join, facts_in_saves,
+  has_mark_upto,
 }
-import ./reconciler { Reconciler, terms_for }
+import ./reconciler { Reconciler }
 import ./reports { Report, Undock }
 import ./station { Station }
 
@@ -53,11 +54,10 @@ pub spec fn Program.marks(self) -> [Mark] {
   if self is :reconciler(running) { running.marks() } else { [] }
 }
 
-// The id that it gives word under, if it gives any.
-pub spec fn Program.speaker(self) -> Int? {
+pub spec fn Program.settings(self) -> NodeSettings {
   match self {
-    :station(running) => running.id
-    :reconciler(running) => running.hold_terms()?.id
+    :station(running) => running.settings
+    :reconciler(running) => running.settings
   }
 }
 
@@ -66,13 +66,13 @@ pub spec fn Program.speaker(self) -> Int? {
 spec fn Program.came_by(self, mark: Mark, was: Program, input: Input, now: Moment) -> Bool {
   was.marks().has(mark)
     or input.brings(mark)
-    or (mark.node == @speaker() and mark.at == now and mark.upto == @log().size)
+    or (mark.node == @settings().id and mark.at == now and mark.upto == @log().size)
 }
 
 // Returns how much of its log it needn't send to this node, or none if it sends that node no facts.
 pub spec fn Program.acked_by(self, node: NodeId) -> Size? {
   match self {
-    :station(running) => if node < running.reconcilers { running.feed.acked } else { none }
+    :station(running) => if node < running.settings.reconcilers { running.feed.acked } else { none }
     :reconciler(running) => running.acked_by(node)
   }
 }
@@ -88,53 +88,39 @@ pub spec fn Program.keeps_trying(self) -> Bool {
   }
 }
 
-pub spec fn Program.is_set_up_as(
-  self,
-  id: NodeId,
-  reconcilers: ReconcilerCount,
-  stations: Size,
-  policy: Policy,
-) -> Bool {
-  (self is :reconciler(_)) == (id < reconcilers)
-    and (self is not :station(station) or station.id == id)
-    and (self is not :reconciler(running)
-      or (running.deadline == policy.deadline
-        and running.ledger.accounts.fee == policy.fee
-        and running.hold_terms() == terms_for(id, reconcilers, stations, policy)))
-    and every peer: NodeId {
-      (@acked_by(peer) is not none) == (peer < reconcilers and peer != id)
-    }
+pub spec fn Program.is_set_up_as(self, settings: NodeSettings) -> Bool {
+  @settings() == settings
+    and (self is :reconciler(_)) == settings.is_reconciler()
+    and every peer: NodeId { (@acked_by(peer) is not none) == settings.sends_log_to(peer) }
 }
 
 // Says that a saved ack spares a node from sending this much of its log to the peer. A reconciler's
 // log has to reach each peer, but a station's only has to reach one reconciler.
-pub spec fn has_ack(disk: [Record], is_station: Bool, peer: NodeId, upto: Int) -> Bool {
-  upto == 0
-    or disk.any(record => record is :acked(by, end) and end >= upto and (is_station or by == peer))
+pub spec fn has_ack(disk: [Record], sender: NodeSettings, peer: NodeId, upto: Int) -> Bool {
+  upto == 0 or any record in disk {
+    record is :acked(by, end) and end >= upto and (by == peer or not sender.is_reconciler())
+  }
 }
 
-pub fn Program.start(
-  id: NodeId,
-  reconcilers: ReconcilerCount,
-  stations: Size,
-  policy: Policy,
-  disk: [Record],
-) -> Program {
-  claim result.is_set_up_as(id, reconcilers, stations, policy)
+pub fn Program.start(settings: NodeSettings, disk: [Record]) -> Program {
+  claim result.is_set_up_as(settings)
   claim every node: NodeId { result.taken_from(node) == 0 }
   claim every mark in result.marks() {
-    mark.at == earliest and mark.upto == 0 and mark.node < reconcilers + stations
+    mark.at == earliest and mark.upto == 0 and mark.node < settings.node_count()
   }
 
-  claim if id >= reconcilers or is_replayable(facts_in(disk)) { result.log() == facts_in(disk) }
+  claim if not settings.is_reconciler() or is_replayable(facts_in(disk)) {
+    result.log() == facts_in(disk)
+  }
+
   claim every peer: NodeId {
-    if result.acked_by(peer) is some(upto) { has_ack(disk, id >= reconcilers, peer, upto) }
+    if result.acked_by(peer) is some(upto) { has_ack(disk, settings, peer, upto) }
   }
 
-  if id < reconcilers {
-    :reconciler(Reconciler.start(id, reconcilers, stations, policy, disk))
+  if settings.is_reconciler() {
+    :reconciler(Reconciler.start(settings, disk))
   } else {
-    :station(Station.start(id, reconcilers, disk))
+    :station(Station.start(settings, disk))
   }
 }
 
@@ -143,13 +129,7 @@ pub fn Program.handle(edit self, input: Input, now: Moment) -> Step {
     batch.is_known_upto(@taken_from(from), @log())
   }
 
-  claim (self is :station(_)) == (old self is :station(_)) and @speaker() == (old self).speaker()
-  claim if self is :reconciler(running) and old self is :reconciler(was) {
-    running.deadline == was.deadline
-      and running.ledger.accounts.fee == was.ledger.accounts.fee
-      and running.hold_terms() == was.hold_terms()
-  }
-
+  claim (self is :station(_)) == (old self is :station(_)) and @settings() == (old self).settings()
   claim if self is :reconciler(running) { running.is_up_to_date(now) and is_replayable(@log()) }
   claim if input is :start or (old self).keeps_trying() { @keeps_trying() }
 

@@ -2,22 +2,21 @@
 // they call for, and passes its whole log on to every peer. There's no leader. Without a hold
 // it waits for nobody, and with one it only waits to charge a fee.
 import ./accounts { Entry }
-import ./fees {
-  Policy, decide, earliest, is_called_for, is_owed, may_be_charged, may_be_reversed, tick,
-}
+import ./fees { decide, earliest, is_called_for, is_owed, may_be_charged, may_be_reversed, tick }
 import ./grounds { Heard }
-import ./hold { Hold, Notice, Terms }
+import ./hold { Hold, Notice }
 import ./ledger { Fact, Ledger, can_follow, implies, is_replayable }
+import ./node_settings { NodeSettings }
 import ./protocol {
-  Batch, Envelope, Feed, Mark, NodeId, ReconcilerCount, Record, Step, Word, facts_in, has_mark_upto,
+  Batch, Envelope, Feed, Mark, NodeId, Record, Step, Word, facts_in, has_mark_upto,
   replays_in_order,
 }
 import ./reports { Undock }
 import ./timeline { Rebuild }
 
 pub type Reconciler {
+  pub readonly settings: NodeSettings,
   pub readonly ledger: Ledger,
-  pub readonly deadline: Duration,
   pub readonly feeds: Map<NodeId, Feed>,  // One for each peer.
   pub readonly hold: Hold?,
   reviews: Heap<Review>,  // These aren't saved, since loading the facts schedules them again.
@@ -29,27 +28,22 @@ pub type Reconciler {
   claim is_heap(@reviews.items(), is_sooner)
   claim every review in @reviews.items() { @ledger.has_undock(review.trip) }
   claim every trip: Undock {
-    is_watched(trip, @ledger, @reviews.items(), holds(@hold, trip), @deadline)
+    is_watched(trip, @ledger, @reviews.items(), holds(@hold, trip), @settings.policy.deadline)
   }
+  claim @ledger.accounts.fee == @settings.policy.fee
+  claim (@hold is none) == (@settings.policy.hold is none)
   claim if @hold is some(hold) {
-    hold.deadline == @deadline and every trip in hold.trips { @ledger.has_undock(trip) }
+    hold.heard.marks.size == @settings.node_count()
+      and every trip in hold.trips { @ledger.has_undock(trip) }
   }
 
-  claim every method {
-    @deadline == old @deadline
-      and @ledger.accounts.fee == old @ledger.accounts.fee
-      and @hold_terms() == (old self).hold_terms()
-  }
-
-pub spec fn Reconciler.hold_terms(self) -> Terms? {
-  if @hold is some(hold) { hold.terms() } else { none }
-}
+  claim every method { @settings == old @settings }
 
 fn holds(hold: Hold?, trip: Undock) -> Bool { hold is some(held) and held.trips.has(trip) }
 
 // Says that this is a charge, under a hold, for which there's no ground yet.
-spec fn must_wait(entry: Entry, hold: Hold?, now: Moment) -> Bool {
-  entry is :charge(trip) and hold is some(held) and not held.has_ground(trip, now)
+spec fn must_wait(entry: Entry, hold: Hold?, settings: NodeSettings, now: Moment) -> Bool {
+  entry is :charge(trip) and hold is some(held) and not held.has_ground(settings, trip, now)
 }
 
 // A time to look at a trip's fee. One that turns out not to be needed does no harm.
@@ -67,8 +61,8 @@ pub spec fn Reconciler.has_caught_up_from(self, was: Ledger, now: Moment) -> Boo
     @ledger.log.has(fact)
       == (was.log.has(fact)
         or (fact is :entry(entry)
-          and is_owed(entry, was, @deadline, now)
-          and not must_wait(entry, @hold, now)))
+          and is_owed(entry, was, @settings.policy.deadline, now)
+          and not must_wait(entry, @hold, @settings, now)))
   })
     and every trip: Undock {
       if was.has_undock(trip) { @ledger.has_return_for(trip) == was.has_return_for(trip) }
@@ -79,13 +73,15 @@ pub spec fn Reconciler.has_caught_up_from(self, was: Ledger, now: Moment) -> Boo
 // return is left unreversed.
 pub spec fn Reconciler.is_up_to_date(self, now: Moment) -> Bool {
   every entry: Entry {
-    not is_owed(entry, @ledger, @deadline, now) or must_wait(entry, @hold, now)
+    not is_owed(entry, @ledger, @settings.policy.deadline, now)
+      or must_wait(entry, @hold, @settings, now)
   }
 }
 
 // Says that the spec calls for the entry, going by the ledger and the word that it has now.
 spec fn Reconciler.has_reason_for(self, entry: Entry, now: Moment) -> Bool {
-  is_called_for(entry, @ledger, @deadline, now) and not must_wait(entry, @hold, now)
+  is_called_for(entry, @ledger, @settings.policy.deadline, now)
+    and not must_wait(entry, @hold, @settings, now)
 }
 
 // Says that a review is scheduled in time for any entry that the trip needs, or that its fee is
@@ -132,7 +128,7 @@ pub spec fn Reconciler.marks(self) -> [Mark] {
 pub spec fn Reconciler.has_no_word_but(self, marks: [Mark], now: Moment) -> Bool {
   every mark in @marks() {
     marks.has(mark)
-      or (mark.node == @hold_terms()?.id and mark.at == now and mark.upto == @ledger.log.size)
+      or (mark.node == @settings.id and mark.at == now and mark.upto == @ledger.log.size)
   }
 }
 
@@ -159,24 +155,12 @@ spec fn Reconciler.has_only_taken(self, was: Reconciler, from: NodeId, batch: Ba
   }
 }
 
-pub spec fn terms_for(id: Int, reconcilers: Int, stations: Int, policy: Policy) -> Terms? {
-  length = try policy.hold
-  Terms { deadline: policy.deadline, length, id, reconcilers, nodes: reconcilers + stations }
-}
-
 // Starts a reconciler from its disk, which is empty the first time. Call `wake` next.
-pub fn Reconciler.start(
-  id: NodeId,
-  reconcilers: ReconcilerCount,
-  stations: Size,
-  policy: Policy,
-  saved: [Record],
-) -> Reconciler {
-  claim result.deadline == policy.deadline and result.ledger.accounts.fee == policy.fee
-  claim result.hold_terms() == terms_for(id, reconcilers, stations, policy)
+pub fn Reconciler.start(settings: NodeSettings, saved: [Record]) -> Reconciler {
+  claim result.settings == settings
   claim every node: NodeId { result.taken_from(node) == 0 }
   claim every mark in result.marks() {
-    mark.at == earliest and mark.upto == 0 and mark.node < reconcilers + stations
+    mark.at == earliest and mark.upto == 0 and mark.node < settings.node_count()
   }
 
   // Each saved fact is back in its old place, so acks from before the crash mean what they did.
@@ -184,7 +168,7 @@ pub fn Reconciler.start(
 
   // Every other reconciler is a peer, and is only spared what it's known to have acknowledged.
   claim every peer: NodeId {
-    (result.acked_by(peer) is not none) == (peer < reconcilers and peer != id)
+    (result.acked_by(peer) is not none) == settings.sends_log_to(peer)
   }
 
   claim every peer: NodeId {
@@ -192,17 +176,15 @@ pub fn Reconciler.start(
   }
 
   var feeds = Map<NodeId, Feed>()
-  for peer in 0..reconcilers {
-    if peer != id { feeds[peer] = Feed.new() }
+  for peer in 0..settings.reconcilers {
+    if peer != settings.id { feeds[peer] = Feed.new() }
   }
 
   var node = Reconciler {
-    ledger: Ledger.new(policy.fee),
-    deadline: policy.deadline,
+    settings,
+    ledger: Ledger.new(settings.policy.fee),
     feeds,
-    hold: policy.hold.map(
-      length => Hold.new(policy.deadline, length, Heard.new(id, reconcilers, stations))
-    ),
+    hold: settings.policy.hold.map(_ => Hold.new(Heard.new(settings.node_count()))),
     reviews: Heap(),
   }
 
@@ -248,7 +230,7 @@ pub fn Reconciler.receive_batch(edit self, from: NodeId, batch: Batch, now: Mome
 
   // Without a hold, a return that comes too late doesn't save its trip from the fee.
   claim every entry: Entry {
-    if @hold is none and is_owed(entry, old @ledger, @deadline, now) {
+    if @hold is none and is_owed(entry, old @ledger, @settings.policy.deadline, now) {
       @ledger.log.has(:entry(entry))
     }
   }
@@ -259,7 +241,8 @@ pub fn Reconciler.receive_batch(edit self, from: NodeId, batch: Batch, now: Mome
       or batch.facts.items().any(heard => implies(heard, fact))
       or match fact {
         :report(_) | :waiver(_) => false
-        :entry(entry) => (@hold is none and is_owed(entry, old @ledger, @deadline, now))
+        :entry(entry) => (@hold is none
+            and is_owed(entry, old @ledger, @settings.policy.deadline, now))
           or @has_reason_for(entry, now)
       }
   }
@@ -357,8 +340,8 @@ pub fn Reconciler.enter_waiver(edit self, trip: Undock, now: Moment) -> Step {
   claim every fact in @ledger.log.items() {
     known.has(fact)
       or (fact is :entry(entry)
-        and is_owed(entry, old @ledger, @deadline, now)
-        and not must_wait(entry, @hold, now))
+        and is_owed(entry, old @ledger, @settings.policy.deadline, now)
+        and not must_wait(entry, @hold, @settings, now))
   }
 
   @ledger.add_waiver(trip)
@@ -370,7 +353,7 @@ pub fn Reconciler.next_wake(self) -> Moment? {
   claim every trip: Undock {
     if may_be_charged(@ledger, trip) or may_be_reversed(@ledger, trip) {
       result is some(at)
-        and (at <= trip.at + @deadline + tick
+        and (at <= trip.at + @settings.policy.deadline + tick
           or (holds(@hold, trip) and may_be_charged(@ledger, trip)))
     }
   }
@@ -448,9 +431,15 @@ fn Reconciler.learn(edit self, fact: Fact) -> ignorable Rebuild? {
 
   prove every review in was.reviews.items() { @reviews.items().has(review) }
   prove every start: Undock {
-    is_watched(start, @ledger, @reviews.items(), holds(@hold, start), @deadline)
+    is_watched(start, @ledger, @reviews.items(), holds(@hold, start), @settings.policy.deadline)
   } by {
-    prove is_watched(start, was.ledger, was.reviews.items(), holds(was.hold, start), @deadline)
+    prove is_watched(
+      start,
+      was.ledger,
+      was.reviews.items(),
+      holds(was.hold, start),
+      @settings.policy.deadline,
+    )
     prove if has_new_need(was.ledger, @ledger, start) {
       @reviews.items().has(Review { at: at_once, trip: start })
     } by {
@@ -530,11 +519,11 @@ fn Reconciler.seek_word(edit self, now: Moment) -> List<Envelope> {
   claim every envelope in result { @may_send(envelope) }
   claim @has_no_word_but((old self).marks(), now)
   claim every entry: Entry {
-    must_wait(entry, @hold, now) == must_wait(entry, old @hold, now)
+    must_wait(entry, @hold, @settings, now) == must_wait(entry, old @hold, @settings, now)
   }
 
   edit hold = @hold else return []
-  outreach = hold.reach_out(@ledger.log.size, now)
+  outreach = hold.reach_out(@settings, @ledger.log.size, now)
   marks = outreach.marks else return outreach.asks
   outreach.asks + @feeds.map((peer, feed) => Envelope {
     to: peer,
@@ -545,7 +534,7 @@ fn Reconciler.seek_word(edit self, now: Moment) -> List<Envelope> {
 // Schedules a review of each held fee that it now has a ground for.
 fn Reconciler.release_fees(edit self, now: Moment) {
   claim if @hold is some(hold) {
-    every trip in hold.trips { not hold.has_ground(trip, now) }
+    every trip in hold.trips { not hold.has_ground(@settings, trip, now) }
   }
 
   claim @marks() == (old self).marks()
@@ -553,7 +542,7 @@ fn Reconciler.release_fees(edit self, now: Moment) {
 
   spec was = self
   edit hold = @hold else return
-  released = hold.release(now)
+  released = hold.release(@settings, now)
   for at, trip in released {
     invariant every earlier in released[..at] {
       @reviews.items().has(Review { at: at_once, trip: earlier })
@@ -566,9 +555,15 @@ fn Reconciler.release_fees(edit self, now: Moment) {
   }
 
   prove every start: Undock {
-    is_watched(start, @ledger, @reviews.items(), holds(@hold, start), @deadline)
+    is_watched(start, @ledger, @reviews.items(), holds(@hold, start), @settings.policy.deadline)
   } by {
-    prove is_watched(start, @ledger, was.reviews.items(), holds(was.hold, start), @deadline)
+    prove is_watched(
+      start,
+      @ledger,
+      was.reviews.items(),
+      holds(was.hold, start),
+      @settings.policy.deadline,
+    )
     prove if holds(was.hold, start) {
       holds(@hold, start) or @reviews.items().has(Review { at: at_once, trip: start })
     }
@@ -589,7 +584,7 @@ fn Reconciler.review_fees(edit self, now: Moment) -> List<Notice> {
   while @reviews.peek() is some(next) and next.at <= now {
     // A review is only dropped once its trip needs nothing, or has a later review.
     invariant every start: Undock {
-      is_watched(start, @ledger, @reviews.items(), holds(@hold, start), @deadline)
+      is_watched(start, @ledger, @reviews.items(), holds(@hold, start), @settings.policy.deadline)
     }
 
     invariant every pending in @reviews.items() { @ledger.has_undock(pending.trip) }
@@ -600,25 +595,31 @@ fn Reconciler.review_fees(edit self, now: Moment) -> List<Notice> {
     invariant every fact in @ledger.log.items() {
       was.log.has(fact)
         or (fact is :entry(entry)
-          and is_owed(entry, was, @deadline, now)
-          and not must_wait(entry, @hold, now))
+          and is_owed(entry, was, @settings.policy.deadline, now)
+          and not must_wait(entry, @hold, @settings, now))
     }
 
     invariant if @hold is some(hold) {
-      every held in hold.trips { @ledger.has_undock(held) and not hold.has_ground(held, now) }
+      every held in hold.trips {
+        @ledger.has_undock(held) and not hold.has_ground(@settings, held, now)
+      }
     }
 
     spec before = self
     review = @reviews.pop(is_sooner) else panic("there's a review that's due")
     trip = @ledger.trip_from(review.trip) else panic("only known trips are reviewed")
-    var decision = decide(trip, @ledger.accounts.status(trip.start), @deadline, now)
-    if edit @hold is some(hold) { decision = hold.vet(trip.start, decision, now, edit notices) }
+    var decision = decide(trip, @ledger.accounts.status(trip.start), @settings.policy.deadline, now)
+    if edit @hold is some(hold) {
+      decision = hold.vet(@settings, trip.start, decision, now, edit notices)
+    }
+
     prove (@ledger.accounts.status(trip.start) != :uncharged)
       == @ledger.log.has(:entry(:charge(trip.start)))
     prove (@ledger.accounts.status(trip.start) == :reversed)
       == @ledger.log.has(:entry(:reversal(trip.start)))
     prove if decision is :post(entry) {
-      is_owed(entry, @ledger, @deadline, now) and is_owed(entry, was, @deadline, now)
+      is_owed(entry, @ledger, @settings.policy.deadline, now)
+        and is_owed(entry, was, @settings.policy.deadline, now)
     }
 
     match decision {
@@ -642,16 +643,22 @@ fn Reconciler.review_fees(edit self, now: Moment) -> List<Notice> {
       pending == review or @reviews.items().has(pending)
     }
 
-    prove is_watched(review.trip, @ledger, @reviews.items(), holds(@hold, review.trip), @deadline)
+    prove is_watched(
+      review.trip,
+      @ledger,
+      @reviews.items(),
+      holds(@hold, review.trip),
+      @settings.policy.deadline,
+    )
     prove every start: Undock {
-      is_watched(start, @ledger, @reviews.items(), holds(@hold, start), @deadline)
+      is_watched(start, @ledger, @reviews.items(), holds(@hold, start), @settings.policy.deadline)
     } by {
       prove is_watched(
         start,
         before.ledger,
         before.reviews.items(),
         holds(before.hold, start),
-        @deadline,
+        @settings.policy.deadline,
       )
     }
   }

@@ -1,4 +1,6 @@
-import ./helpers { Disorder, back, batch_of, listed, long_history, minute, paged, policy, undock }
+import ./helpers {
+  Disorder, back, batch_of, listed, long_history, minute, paged, settings_of, undock,
+}
 import ./protocol { Mark }
 
 const station = 2
@@ -7,7 +9,7 @@ const station = 2
 const former_batch_limit = 256
 
 fn started(id: NodeId, saved: [Record] = []) -> Reconciler {
-  Reconciler.start(id, 2, 1, policy, saved)
+  Reconciler.start(settings_of(id, reconcilers: 2), saved)
 }
 
 fn taken(rider: Str, at: Int) -> Fact { :report(:undocked(undock(rider, at))) }
@@ -131,7 +133,7 @@ test "a waiver that arrives before its undock brings on no fee and rebuilds no t
 
 // This runs out of time if a report costs more the more that come after it.
 test "a long history is taken in quickly, in any order" {
-  var node = Reconciler.start(0, 1, 1, policy, [])
+  var node = Reconciler.start(settings_of(0, reconcilers: 1), [])
   for reports in long_history(60_000, each(Disorder.all)).chunks(former_batch_limit) {
     _ = node.hear(reports.map(report => Fact.report(report)), 0)
   }
@@ -161,7 +163,7 @@ const ann = undock("ann", 0)
 // Returns r1 just after it has begun to hold Ann's fee, for an hour. Its peer has her undock.
 fn holding() -> Reconciler {
   saved = [Record.fact(taken("ann", 0)), :acked(1, 1)]
-  var node = Reconciler.start(0, 2, 1, Policy { ..policy, hold: 1h }, saved)
+  var node = Reconciler.start(settings_of(0, reconcilers: 2, hold: 1h), saved)
   expect node.wake(minute(60) + 1us)
     == Step { sends: [Envelope { to: station, message: :ask(0) }], notices: [:holds(ann)] }
   node
@@ -196,7 +198,7 @@ test "a return that comes with the word ends the hold with no fee, even if it wa
 }
 
 test "with a hold, a return that arrives ahead of the wake does skip the fee" {
-  var node = Reconciler.start(0, 1, 1, Policy { ..policy, hold: 0s }, [])
+  var node = Reconciler.start(settings_of(0, reconcilers: 1, hold: 0s), [])
   _ = node.hear([taken("ann", 0)], 0)
   expect node.hear([returned(10)], 61) == records([returned(10)])
 }

@@ -1,25 +1,23 @@
 // A station's rules. It saves each report and resends it until some reconciler has acknowledged it.
 // It also gives word to any reconciler that asks.
 import ./ledger { Fact }
+import ./node_settings { NodeSettings }
 import ./paged_list { PagedList }
-import ./protocol {
-  Batch, Envelope, Feed, Mark, NodeId, ReconcilerCount, Record, Step, Word, facts_in,
-}
+import ./protocol { Batch, Envelope, Feed, Mark, NodeId, Record, Step, Word, facts_in }
 
 pub type Station {
-  pub readonly id: NodeId,
+  pub readonly settings: NodeSettings,
   pub readonly log: PagedList<Fact>,
   pub readonly feed: Feed,
-  pub readonly reconcilers: ReconcilerCount,
   target: NodeId,  // The reconciler that it's talking to.
 }
-  claim @target < @reconcilers
-  claim every method { @id == old @id }
+  claim @target < @settings.reconcilers
+  claim every method { @settings == old @settings }
 
 // Says that the step sends reconcilers what isn't acknowledged, and sends nothing else.
 pub spec fn Station.sends_rightly(self, step: Step) -> Bool {
   every envelope in step.sends {
-    envelope.to < @reconcilers
+    envelope.to < @settings.reconcilers
       and envelope.message is :batch(batch)
       and batch.is_backlog_of(@log.items(), @feed.acked)
   }
@@ -31,21 +29,18 @@ pub spec fn Station.keeps_trying(self) -> Bool {
 }
 
 // Starts a station from its disk, which is empty the first time. Call `wake` next.
-pub fn Station.start(id: NodeId, reconcilers: ReconcilerCount, saved: [Record]) -> Station {
-  claim result.id == id
-    and result.log.items() == facts_in(saved)
-    and result.reconcilers == reconcilers
+pub fn Station.start(settings: NodeSettings, saved: [Record]) -> Station {
+  claim result.settings == settings and result.log.items() == facts_in(saved)
 
   // It only skips what it has saved an ack for.
   claim result.feed.acked == 0
     or saved.any(record => record is :acked(_, upto) and upto == result.feed.acked)
 
   var station = Station {
-    id,
+    settings,
     log: PagedList.new(),
     feed: Feed.new(),
-    reconcilers,
-    target: id % reconcilers,
+    target: settings.id % settings.reconcilers,
   }
 
   for record in saved { station.load(record) }
@@ -62,9 +57,9 @@ pub fn Station.load(edit self, record: Record) {
 }
 
 pub fn Station.receive_ack(edit self, from: NodeId, upto: Size, now: Moment) -> Step {
-  require from < @reconcilers
+  require from < @settings.reconcilers
 
-  claim @log.items() == (old @log).items() and @reconcilers == old @reconcilers
+  claim @log.items() == (old @log).items()
   claim @feed.acked == max(upto, old @feed.acked)
   claim result.saves == if upto > old @feed.acked { [Record.acked(from, upto)] } else { [] }
   claim @sends_rightly(result)
@@ -77,7 +72,7 @@ pub fn Station.receive_ack(edit self, from: NodeId, upto: Size, now: Moment) -> 
 
 // Sends what's due. A resend goes to the next reconciler, since the last one may be down.
 pub fn Station.wake(edit self, now: Moment) -> Step {
-  claim @log.items() == (old @log).items() and @reconcilers == old @reconcilers
+  claim @log.items() == (old @log).items()
   claim @feed.acked == old @feed.acked and result.saves.is_empty()
   claim @sends_rightly(result)
   claim @keeps_trying()
@@ -86,12 +81,16 @@ pub fn Station.wake(edit self, now: Moment) -> Step {
   claim if @feed.acked < @log.size and now >= (old @feed.resend_at else now) {
     result.sends.size == 1
       and result.sends[0].to
-        == if old @feed.resend_at is none { old @target } else { (old @target + 1) % @reconcilers }
+        == if old @feed.resend_at is none {
+          old @target
+        } else {
+          (old @target + 1) % @settings.reconcilers
+        }
   }
 
   is_resend = @feed.resend_at is not none
   batch = @feed.next_batch(@log, now) else return Step {}
-  if is_resend { @target = (@target + 1) % @reconcilers }
+  if is_resend { @target = (@target + 1) % @settings.reconcilers }
   Step { sends: [Envelope { to: @target, message: :batch(batch) }] }
 }
 
@@ -101,11 +100,11 @@ pub fn Station.answer(self, asker: NodeId, known: Size, now: Moment) -> Step {
   claim result.saves.is_empty() and result.sends.size == 1 and result.sends[0].to == asker
   claim result.sends[0].message is :word(word)
     and word.batch.has_rest_of(@log.items(), known)
-    and word.marks == [Mark { node: @id, at: now, upto: @log.size }]
+    and word.marks == [Mark { node: @settings.id, at: now, upto: @log.size }]
 
   word = Word {
     batch: Batch { facts: @log.rest_from(known), upto: @log.size },
-    marks: [Mark { node: @id, at: now, upto: @log.size }],
+    marks: [Mark { node: @settings.id, at: now, upto: @log.size }],
   }
 
   Step { sends: [Envelope { to: asker, message: :word(word) }] }
