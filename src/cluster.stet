@@ -5,7 +5,7 @@ import ./ledger { Fact, Ledger }
 import ./machine { Machine }
 import ./node_settings { NodeSettings }
 import ./program { Input }
-import ./protocol { Batch, Envelope, Mark, Message, NodeId, ReconcilerCount, Step, Word }
+import ./protocol { Batch, Envelope, Mark, Message, NodeId, ReconcilerCount, Step }
 import ./reports { Return, Undock }
 
 pub type Cluster {
@@ -90,10 +90,12 @@ spec fn is_kept(
 
 // Says that the batch is part of the sender's log, and that all before it has got through.
 spec fn Cluster.follows_on(self, from: NodeId, to: NodeId, batch: Batch) -> Bool {
-  start = batch.upto - batch.facts.size
+  start = batch.start()
   (has_reached(@machines, @reconcilers, from, to, start)
       or has_start_of(@machines, from, start, to, []))
-    and batch.is_part_of(@machines[from].log(), start)
+    and 0 <= start
+    and batch.upto <= @machines[from].log().size
+    and batch.facts.items() == @machines[from].log()[start..batch.upto]
 }
 
 // This holds of each message when it's sent, and for ever after. So it doesn't matter when or how
@@ -113,13 +115,9 @@ pub spec fn Cluster.is_truthful(self, from: NodeId, to: NodeId, message: Message
 // Says that any facts in the envelope run to the end of the sender's log, so that an undock never
 // comes without a return that was saved after it. A peer is also left lacking nothing from before.
 spec fn Cluster.keeps_nothing_back(self, from: NodeId, envelope: Envelope) -> Bool {
-  :batch(batch) | :word(Word { batch, .. }) = envelope.message else return true
-  facts = batch.facts
-  log = @machines[from].log()
-  facts.size <= log.size
-    and facts.items() == log[log.size - facts.size..]
-    and (from >= @reconcilers
-      or has_start_of(@machines, from, log.size - facts.size, envelope.to, []))
+  batch = envelope.message.carried_batch() else return true
+  batch.is_rest_of(@machines[from].log())
+    and (from >= @reconcilers or has_start_of(@machines, from, batch.start(), envelope.to, []))
 }
 
 // Says that no disk has lost a fact, or moved one, and that no machine has gone back on its word.
@@ -372,9 +370,9 @@ proof fn a_batch_leaves_no_gap(
   require has_grown(was.machines, now), id < now.size
   require if input is :message(from, message) { was.is_truthful(from, id, message) }
 
-  claim if peer < was.reconcilers and input.batch_from(peer) is some(batch) {
-    if batch.facts.items().all(fact => now[id].log().has(fact)) {
-      has_start_of(now, peer, batch.upto, id, [])
+  claim every upto: Int {
+    if peer < was.reconcilers and input.is_taken_in(peer, upto, now[id].log()) {
+      has_start_of(now, peer, upto, id, [])
     }
   }
 }
@@ -386,7 +384,7 @@ proof fn sends_are_truthful(
   input: Input,
   envelope: Envelope,
 ) {
-  require id < cluster.machines.size, cluster.machines[id].may_send(envelope, was, input)
+  require id < cluster.machines.size, cluster.machines[id].backs_up(envelope, was, input)
   require every mark: Mark {
     if cluster.machines[id].came_by(mark, was, input) { is_backed(cluster.machines, mark, id, []) }
   }

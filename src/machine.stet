@@ -3,7 +3,7 @@
 import ./fees { are_fees_settled, earliest }
 import ./ledger { Fact, Ledger, is_replayable }
 import ./node_settings { NodeSettings }
-import ./program { Input, Program, has_ack, is_answer, is_reply }
+import ./program { Input, Program, has_ack }
 import ./protocol { Envelope, Mark, NodeId, Record, Step, facts_in, facts_in_join, facts_in_prefix }
 import ./reports { Undock }
 
@@ -94,21 +94,22 @@ pub spec fn Machine.is_spared(self, to: NodeId, upto: Int) -> Bool {
   has_ack(@disk, @settings, to, upto)
 }
 
-// Says that the disk backs the envelope up.
-pub spec fn Machine.may_send(self, envelope: Envelope, was: Machine, input: Input) -> Bool {
+// Says that its disk, and the word that it came by, back the envelope up. Unlike `may_send`, this
+// doesn't depend on the program, which may have crashed since.
+pub spec fn Machine.backs_up(self, envelope: Envelope, was: Machine, input: Input) -> Bool {
+  is_reply = input.has_reply(@settings, envelope, @log())
+  has_backlog = envelope.message.carried_batch() is some(batch)
+    and batch.is_rest_of(@log())
+    and envelope.to < @settings.reconcilers
+    and @is_spared(envelope.to, batch.start())
+
   match envelope.message {
-    :batch(batch) => envelope.to < @settings.reconcilers
-      and batch.is_backlog_of(@log(), batch.upto - batch.facts.size)
-      and @is_spared(envelope.to, batch.upto - batch.facts.size)
-    :ack(upto) => @settings.is_reconciler() and is_reply(envelope.to, upto, input, @log())
+    :batch(sent) => has_backlog and sent.facts.size > 0
+    :ack(_) => is_reply
     :ask(known) => any mark: Mark {
       mark.node == envelope.to and mark.upto == known and @came_by(mark, was, input)
     }
-    :word(word) => word.batch.has_rest_of(@log(), @log().size - word.batch.facts.size)
-      and ((@settings.is_reconciler()
-          and envelope.to < @settings.reconcilers
-          and @is_spared(envelope.to, @log().size - word.batch.facts.size))
-        or is_answer(envelope.to, @log().size - word.batch.facts.size, input))
+    :word(word) => (is_reply or (has_backlog and @settings.is_reconciler()))
       and every mark in word.marks { @came_by(mark, was, input) }
   }
 }
@@ -129,7 +130,7 @@ pub fn Machine.handle(edit self, input: Input, now: Moment, crash_point: Size? =
   require input is not :docked(_) or not @settings.is_reconciler()
   require input is not :waived(_) or @settings.is_reconciler()
   require now >= @last_step_at
-  proved require if input is :message(from, _) and input.batch_from(from) is some(batch) {
+  proved require if input is :message(from, message) and message.carried_batch() is some(batch) {
     batch.is_known_upto(@taken_from(from), @log())
   }
 
@@ -138,7 +139,7 @@ pub fn Machine.handle(edit self, input: Input, now: Moment, crash_point: Size? =
   claim (old self).log().is_prefix_of(@log())
   claim if input is :docked(report) { @log().has(:report(report)) }
   claim if input is :waived(trip) { @log().has(:waiver(trip)) }
-  claim every envelope in result.sends { @may_send(envelope, old self, input) }
+  claim every envelope in result.sends { @backs_up(envelope, old self, input) }
 
   // It makes up no word, and only keeps or uses word once the facts that came with it are saved.
   claim every mark in @marks() { @came_by(mark, old self, input) }
@@ -164,10 +165,7 @@ pub fn Machine.handle(edit self, input: Input, now: Moment, crash_point: Size? =
   claim every node: NodeId {
     @taken_from(node) == 0
       or @taken_from(node) == (old self).taken_from(node)
-      or (node < @settings.reconcilers
-        and input.batch_from(node) is some(batch)
-        and @taken_from(node) == batch.upto
-        and every fact in batch.facts.items() { @log().has(fact) })
+      or (node < @settings.reconcilers and input.is_taken_in(node, @taken_from(node), @log()))
   }
 
   // It only saves an ack that it was sent.

@@ -3,8 +3,7 @@ import ./fees { are_fees_settled, earliest }
 import ./ledger { Fact, is_replayable }
 import ./node_settings { NodeSettings }
 import ./protocol {
-  Batch, Envelope, Mark, Message, NodeId, Record, Step, facts_in, facts_in_join, facts_in_saves,
-  has_mark_upto,
+  Envelope, Mark, Message, NodeId, Record, Step, facts_in, facts_in_join, facts_in_saves, may_send,
 }
 import ./reconciler { Reconciler }
 import ./reports { Report, Undock }
@@ -31,12 +30,24 @@ pub spec fn Input.brings(self, mark: Mark) -> Bool {
   self is :message(_, :word(word)) and word.marks.has(mark)
 }
 
-// Returns the facts that it brings from this node, with word or without.
-pub spec fn Input.batch_from(self, node: NodeId) -> Batch? {
-  match self {
-    :message(from, :batch(batch)) if from == node => batch
-    :message(from, :word(word)) if from == node => word.batch
-    else => none
+// Says that it's a message from this node with a batch that ends at `upto`, and that the log has
+// all of that batch.
+pub spec fn Input.is_taken_in(self, node: NodeId, upto: Int, log: [Fact]) -> Bool {
+  self is :message(from, message)
+    and from == node
+    and message.carried_batch() is some(batch)
+    and batch.upto == upto
+    and every fact in batch.facts.items() { log.has(fact) }
+}
+
+// Says that the envelope is the reply that it calls for from a node with this log. That's a
+// reconciler's ack for a batch that it has taken in, or word with all that the asker lacks.
+pub spec fn Input.has_reply(self, sender: NodeSettings, envelope: Envelope, log: [Fact]) -> Bool {
+  :message(from, message) = self else return false
+  envelope.to == from and match (message, envelope.message) {
+    (:batch(_), :ack(upto)) => sender.is_reconciler() and @is_taken_in(from, upto, log)
+    (:ask(known), :word(word)) => word.batch.start() == known and word.batch.is_rest_of(log)
+    else => false
   }
 }
 
@@ -72,7 +83,7 @@ spec fn Program.came_by(self, mark: Mark, was: Program, input: Input, now: Momen
 // Returns how much of its log it needn't send to this node, or none if it sends that node no facts.
 pub spec fn Program.acked_by(self, node: NodeId) -> Size? {
   match self {
-    :station(running) => if node < running.settings.reconcilers { running.feed.acked } else { none }
+    :station(running) => running.acked_by(node)
     :reconciler(running) => running.acked_by(node)
   }
 }
@@ -125,7 +136,7 @@ pub fn Program.start(settings: NodeSettings, disk: [Record]) -> Program {
 }
 
 pub fn Program.handle(edit self, input: Input, now: Moment) -> Step {
-  proved require if input is :message(from, _) and input.batch_from(from) is some(batch) {
+  proved require if input is :message(from, message) and message.carried_batch() is some(batch) {
     batch.is_known_upto(@taken_from(from), @log())
   }
 
@@ -151,20 +162,18 @@ pub fn Program.handle(edit self, input: Input, now: Moment) -> Step {
   }
 
   claim every envelope in result.sends {
-    match envelope.message {
-      :batch(batch) => @acked_by(envelope.to) is some(acked) and batch.is_backlog_of(@log(), acked)
-      :ack(upto) => self is :reconciler(_) and is_reply(envelope.to, upto, input, @log())
-      :ask(known) => has_mark_upto(@marks(), envelope.to, known)
-      :word(word) => word.batch.has_rest_of(@log(), @log().size - word.batch.facts.size)
-        and ((self is :reconciler(_)
-            and @acked_by(envelope.to) == @log().size - word.batch.facts.size)
-          or is_answer(envelope.to, @log().size - word.batch.facts.size, input))
-        and every mark in word.marks { @came_by(mark, old self, input, now) }
-    }
+    may_send(@settings(), envelope, @log(), @acked_by(envelope.to), @marks())
+      or input.has_reply(@settings(), envelope, @log())
   }
 
   // It makes up no word, and takes in the facts that come with any that it's sent.
   claim every mark in @marks() { @came_by(mark, old self, input, now) }
+  claim every envelope in result.sends {
+    if envelope.message is :word(word) {
+      every mark in word.marks { @came_by(mark, old self, input, now) }
+    }
+  }
+
   claim if input is :message(_, :word(word)) {
     every fact in word.batch.facts.items() { @log().has(fact) }
   }
@@ -176,9 +185,7 @@ pub fn Program.handle(edit self, input: Input, now: Moment) -> Step {
   claim every node: NodeId {
     @taken_from(node) == (old self).taken_from(node)
       or ((old self).acked_by(node) is not none
-        and input.batch_from(node) is some(batch)
-        and @taken_from(node) == batch.upto
-        and every fact in batch.facts.items() { @log().has(fact) })
+        and input.is_taken_in(node, @taken_from(node), @log()))
   }
 
   match edit self {
@@ -210,19 +217,6 @@ pub fn Program.handle(edit self, input: Input, now: Moment) -> Step {
       step
     }
   }
-}
-
-// Says that an ack answers the batch that came in, and that the log has all of that batch.
-pub spec fn is_reply(to: NodeId, upto: Size, input: Input, log: [Fact]) -> Bool {
-  input is :message(from, :batch(batch))
-    and to == from
-    and upto == batch.upto
-    and every fact in batch.facts.items() { log.has(fact) }
-}
-
-// Says that the receiver has just asked for word, and has this much of the log already.
-pub spec fn is_answer(to: NodeId, known: Int, input: Input) -> Bool {
-  input is :message(from, :ask(asked)) and to == from and known == asked
 }
 
 pub fn Program.next_wake(self) -> Moment? {

@@ -2,6 +2,7 @@
 // in the same way: each has a log, and resends the part that hasn't been acknowledged.
 import ./hold { Notice }
 import ./ledger { Fact, can_follow, is_replayable }
+import ./node_settings { NodeSettings }
 import ./paged_list { PagedList }
 import ./timeline { Rebuild }
 
@@ -12,6 +13,28 @@ pub type ReconcilerCount = Int where 1 <= it <= 100, "has to be from 1 to 100"
 
 // The rest of the sender's log, which had `upto` facts when this was sent.
 pub data Batch { facts: PagedList<Fact>, upto: Size }
+
+// Returns a batch of all of the log from this place on.
+pub fn Batch.new(log: PagedList<Fact>, start: Size) -> Batch {
+  claim result.start() == start and result.is_rest_of(log.items())
+
+  Batch { facts: log.rest_from(start), upto: log.size }
+}
+
+// Returns the place of its first fact in the sender's log.
+pub fn Batch.start(self) -> Int { @upto - @facts.size }
+
+// Says that it has all of the log from its start on.
+pub spec fn Batch.is_rest_of(self, log: [Fact]) -> Bool {
+  0 <= @start() and @upto == log.size and @facts.items() == log[@start()..]
+}
+
+// Says that this log has each of the batch's facts that's before this place in its sender's.
+pub spec fn Batch.is_known_upto(self, place: Int, log: [Fact]) -> Bool {
+  every at in 0..@facts.size {
+    if @start() + at < place { log.has(@facts.items()[at]) }
+  }
+}
 
 // Says that all that the node knew at this time was in the first `upto` facts of its log.
 pub data Mark { node: NodeId, at: Moment, upto: Size }
@@ -31,7 +54,36 @@ pub type Message =
   | ask(known: Size)  // Asks a station for word. The asker has this much of its log already.
   | word(Word)
 
+// Returns the facts that it carries, with word or without.
+pub spec fn Message.carried_batch(self) -> Batch? {
+  :batch(batch) | :word(Word { batch, .. }) = self else return none
+  batch
+}
+
 pub data Envelope { to: NodeId, message: Message }
+
+// Says that a node with this log and these marks may send the envelope of its own accord, and not
+// as a reply. `acked` is how much of the log it needn't send to that receiver, or none if it sends
+// that node no facts.
+pub spec fn may_send(
+  sender: NodeSettings,
+  envelope: Envelope,
+  log: [Fact],
+  acked: Size?,
+  marks: [Mark],
+) -> Bool {
+  // Any facts are all of those that aren't acknowledged.
+  (envelope.message.carried_batch() is not some(batch)
+      or (batch.is_rest_of(log) and batch.start() == acked))
+    and match envelope.message {
+      :batch(sent) => sent.facts.size > 0
+      :ack(_) => false
+      :ask(known) => has_mark_upto(marks, envelope.to, known)
+      :word(word) => sender.is_reconciler()
+        and sender.policy.hold is not none
+        and every mark in word.marks { marks.has(mark) }
+    }
+}
 
 // A node's disk is a list of these. It has nothing else after a crash.
 pub type Record = fact(Fact) | acked(by: NodeId, upto: Size)
@@ -61,28 +113,6 @@ pub proof fn replays_in_order(records: [Record], at: Int) {
 
   claim if is_replayable(facts_in(records)) and records[at] is :fact(fact) {
     can_follow(facts_in(records[..at]), fact)
-  }
-}
-
-// Says that the batch is the part of the log that starts at `from`.
-pub spec fn Batch.is_part_of(self, log: [Fact], from: Int) -> Bool {
-  0 <= from <= @upto <= log.size and @facts.items() == log[from..@upto]
-}
-
-// Says that the batch has all of the log from this place on.
-pub spec fn Batch.has_rest_of(self, log: [Fact], from: Int) -> Bool {
-  @is_part_of(log, from) and @upto == log.size
-}
-
-// Says that it has all of the log after the part that's acknowledged, and that there is some.
-pub spec fn Batch.is_backlog_of(self, log: [Fact], acked: Int) -> Bool {
-  acked < log.size and @has_rest_of(log, acked)
-}
-
-// Says that this log has each of the batch's facts that's before this place in its sender's.
-pub spec fn Batch.is_known_upto(self, place: Int, log: [Fact]) -> Bool {
-  every at in 0..@facts.size {
-    if @upto - @facts.size + at < place { log.has(@facts.items()[at]) }
   }
 }
 
@@ -138,7 +168,7 @@ pub fn Feed.next_batch(edit self, log: PagedList<Fact>, now: Moment) -> Batch? {
   claim if @acked < log.size { @resend_at is not none }
 
   // No fact is skipped or kept back.
-  claim if result is some(batch) { batch.is_backlog_of(log.items(), @acked) }
+  claim if result is some(batch) { batch.start() == @acked and batch.is_rest_of(log.items()) }
 
   // The wait for an ack is never longer than five minutes.
   claim if result is not none { @resend_at is some(due) and due <= now + 5m }
@@ -150,14 +180,15 @@ pub fn Feed.next_batch(edit self, log: PagedList<Fact>, now: Moment) -> Batch? {
   }
 
   @resend_at = now + @wait
-  Batch { facts: log.rest_from(@acked), upto: log.size }
+  Batch.new(log, @acked)
 }
 
 // Returns the marks with all of the log that the receiver may lack.
 pub fn Feed.word(self, log: PagedList<Fact>, marks: [Mark]) -> Word {
-  claim result.batch.has_rest_of(log.items(), @acked) and result.marks == marks
+  claim result.batch.start() == @acked and result.batch.is_rest_of(log.items())
+  claim result.marks == marks
 
-  Word { batch: Batch { facts: log.rest_from(@acked), upto: log.size }, marks }
+  Word { batch: Batch.new(log, @acked), marks }
 }
 
 // Returns false for an ack that's late or repeated.

@@ -8,8 +8,7 @@ import ./hold { Hold, Notice }
 import ./ledger { Fact, Ledger, can_follow, implies, is_replayable }
 import ./node_settings { NodeSettings }
 import ./protocol {
-  Batch, Envelope, Feed, Mark, NodeId, Record, Step, Word, facts_in, has_mark_upto,
-  replays_in_order,
+  Batch, Envelope, Feed, Mark, NodeId, Record, Step, Word, facts_in, may_send, replays_in_order,
 }
 import ./reports { Undock }
 import ./timeline { Rebuild }
@@ -30,7 +29,7 @@ pub type Reconciler {
   claim every trip: Undock {
     is_watched(trip, @ledger, @reviews.items(), holds(@hold, trip), @settings.policy.deadline)
   }
-  claim @ledger.accounts.fee == @settings.policy.fee
+  claim @settings.is_reconciler() and @ledger.accounts.fee == @settings.policy.fee
   claim (@hold is none) == (@settings.policy.hold is none)
   claim if @hold is some(hold) {
     hold.heard.marks.size == @settings.node_count()
@@ -100,22 +99,11 @@ spec fn is_watched(
         or reviews.has(Review { at: trip.at + deadline + tick, trip })))
 }
 
-// Says that the envelope has all of the log that its receiver hasn't acknowledged.
-pub spec fn Reconciler.is_next_batch(self, envelope: Envelope) -> Bool {
-  @feeds.get(envelope.to) is some(feed)
-    and envelope.message is :batch(batch)
-    and batch.is_backlog_of(@ledger.log.items(), feed.acked)
-}
-
-pub spec fn Reconciler.may_send(self, envelope: Envelope) -> Bool {
-  match envelope.message {
-    :batch(_) => @is_next_batch(envelope)
-    :ack(_) => false
-    :ask(known) => has_mark_upto(@marks(), envelope.to, known)
-    :word(word) => @hold is not none
-      and @acked_by(envelope.to) is some(acked)
-      and word.batch.has_rest_of(@ledger.log.items(), acked)
-      and every mark in word.marks { @marks().has(mark) }
+// Says that it sends nothing but this reply, if any, and what it may send of its own accord.
+spec fn Reconciler.sends_only(self, sends: [Envelope], reply: Envelope?) -> Bool {
+  every envelope in sends {
+    envelope == reply
+      or may_send(@settings, envelope, @ledger.log.items(), @acked_by(envelope.to), @marks())
   }
 }
 
@@ -157,6 +145,8 @@ spec fn Reconciler.has_only_taken(self, was: Reconciler, from: NodeId, batch: Ba
 
 // Starts a reconciler from its disk, which is empty the first time. Call `wake` next.
 pub fn Reconciler.start(settings: NodeSettings, saved: [Record]) -> Reconciler {
+  proved require settings.is_reconciler()
+
   claim result.settings == settings
   claim every node: NodeId { result.taken_from(node) == 0 }
   claim every mark in result.marks() {
@@ -219,9 +209,7 @@ pub fn Reconciler.receive_batch(edit self, from: NodeId, batch: Batch, now: Mome
 
   // The sender gets an ack for just this batch, and nobody else gets one.
   claim result.sends.has(Envelope { to: from, message: :ack(batch.upto) })
-  claim every envelope in result.sends {
-    envelope == Envelope { to: from, message: :ack(batch.upto) } or @may_send(envelope)
-  }
+  claim @sends_only(result.sends, reply: Envelope { to: from, message: :ack(batch.upto) })
 
   claim every peer: NodeId { @acked_by(peer) == (old self).acked_by(peer) }
   claim @keeps_trying()
@@ -265,7 +253,7 @@ pub fn Reconciler.receive_word(edit self, from: NodeId, word: Word, now: Moment)
   claim @has_only_taken(old self, from, word.batch)
   claim every fact in word.batch.facts.items() { @ledger.log.has(fact) }
   claim @saves_what_is_new((old @ledger.log).items(), result.saves)
-  claim every envelope in result.sends { @may_send(envelope) }
+  claim @sends_only(result.sends, reply: none)
   claim every peer: NodeId { @acked_by(peer) == (old self).acked_by(peer) }
   claim @keeps_trying()
   claim @is_up_to_date(now)
@@ -304,7 +292,7 @@ pub fn Reconciler.receive_ack(edit self, from: NodeId, upto: Size, now: Moment) 
   claim result.saves
     == @ledger.log.items()[(old @ledger.log).size..].map(fact => Record.fact(fact))
       + if @acked_by(from) != (old self).acked_by(from) { [Record.acked(from, upto)] } else { [] }
-  claim every envelope in result.sends { @may_send(envelope) }
+  claim @sends_only(result.sends, reply: none)
   claim @keeps_trying()
 
   is_new = @feeds[from].acknowledge(upto)
@@ -318,7 +306,7 @@ pub fn Reconciler.wake(edit self, now: Moment) -> Step {
   claim @has_caught_up_from(old @ledger, now)
   claim @has_no_word_but((old self).marks(), now)
   claim @saves_what_is_new((old @ledger.log).items(), result.saves)
-  claim every envelope in result.sends { @may_send(envelope) }
+  claim @sends_only(result.sends, reply: none)
   claim every peer: NodeId { @acked_by(peer) == (old self).acked_by(peer) }
   claim @keeps_trying()
 
@@ -332,7 +320,7 @@ pub fn Reconciler.enter_waiver(edit self, trip: Undock, now: Moment) -> Step {
   claim @saves_what_is_new(known, result.saves)
   claim @is_up_to_date(now)
   claim @has_no_word_but((old self).marks(), now)
-  claim every envelope in result.sends { @may_send(envelope) }
+  claim @sends_only(result.sends, reply: none)
   claim every peer: NodeId { @acked_by(peer) == (old self).acked_by(peer) }
   claim @keeps_trying()
 
@@ -380,8 +368,8 @@ fn Reconciler.learn_all(edit self, from: NodeId, batch: Batch) -> List<Rebuild> 
   }
 
   var rebuilds = List<Rebuild>()
-  unseen = (batch.upto - @taken_from(from)).clamp(0, batch.facts.size)
-  for place in batch.facts.size - unseen..batch.facts.size {
+  seen = (@taken_from(from) - batch.start()).clamp(0, batch.facts.size)
+  for place in seen..batch.facts.size {
     // The facts that were skipped are in the log already.
     invariant every earlier in 0..place { @ledger.log.has(batch.facts.items()[earlier]) }
 
@@ -389,7 +377,7 @@ fn Reconciler.learn_all(edit self, from: NodeId, batch: Batch) -> List<Rebuild> 
   }
 
   // A station's earlier reports may have gone to another reconciler.
-  if unseen > 0 and @feeds.has(from) { @taken[from] = batch.upto }
+  if seen < batch.facts.size and @feeds.has(from) { @taken[from] = batch.upto }
   rebuilds
 }
 
@@ -488,7 +476,7 @@ fn Reconciler.finish_step(edit self, saved_size: Size, now: Moment) -> Step {
   claim @is_up_to_date(now)
   claim @has_caught_up_from(old @ledger, now)
   claim @has_no_word_but((old self).marks(), now)
-  claim every envelope in result.sends { @may_send(envelope) }
+  claim @sends_only(result.sends, reply: none)
   claim every peer: NodeId { @acked_by(peer) == (old self).acked_by(peer) }
   claim @keeps_trying()
 
@@ -516,7 +504,7 @@ fn Reconciler.finish_step(edit self, saved_size: Size, now: Moment) -> Step {
 
 // Returns the messages that are due about held fees.
 fn Reconciler.seek_word(edit self, now: Moment) -> List<Envelope> {
-  claim every envelope in result { @may_send(envelope) }
+  claim @sends_only(result, reply: none)
   claim @has_no_word_but((old self).marks(), now)
   claim every entry: Entry {
     must_wait(entry, @hold, @settings, now) == must_wait(entry, old @hold, @settings, now)

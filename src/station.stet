@@ -3,7 +3,7 @@
 import ./ledger { Fact }
 import ./node_settings { NodeSettings }
 import ./paged_list { PagedList }
-import ./protocol { Batch, Envelope, Feed, Mark, NodeId, Record, Step, Word, facts_in }
+import ./protocol { Batch, Envelope, Feed, Mark, NodeId, Record, Step, Word, facts_in, may_send }
 
 pub type Station {
   pub readonly settings: NodeSettings,
@@ -11,16 +11,13 @@ pub type Station {
   pub readonly feed: Feed,
   target: NodeId,  // The reconciler that it's talking to.
 }
-  claim @target < @settings.reconcilers
+  claim not @settings.is_reconciler() and @target < @settings.reconcilers
   claim every method { @settings == old @settings }
 
-// Says that the step sends reconcilers what isn't acknowledged, and sends nothing else.
-pub spec fn Station.sends_rightly(self, step: Step) -> Bool {
-  every envelope in step.sends {
-    envelope.to < @settings.reconcilers
-      and envelope.message is :batch(batch)
-      and batch.is_backlog_of(@log.items(), @feed.acked)
-  }
+// Returns how much of the log it needn't send to this node, or none if that isn't a reconciler. An
+// ack from one reconciler counts for them all.
+pub spec fn Station.acked_by(self, node: NodeId) -> Size? {
+  if node < @settings.reconcilers { @feed.acked } else { none }
 }
 
 // A station never goes quiet while it has a report that isn't acknowledged.
@@ -30,6 +27,8 @@ pub spec fn Station.keeps_trying(self) -> Bool {
 
 // Starts a station from its disk, which is empty the first time. Call `wake` next.
 pub fn Station.start(settings: NodeSettings, saved: [Record]) -> Station {
+  proved require not settings.is_reconciler()
+
   claim result.settings == settings and result.log.items() == facts_in(saved)
 
   // It only skips what it has saved an ack for.
@@ -62,7 +61,10 @@ pub fn Station.receive_ack(edit self, from: NodeId, upto: Size, now: Moment) -> 
   claim @log.items() == (old @log).items()
   claim @feed.acked == max(upto, old @feed.acked)
   claim result.saves == if upto > old @feed.acked { [Record.acked(from, upto)] } else { [] }
-  claim @sends_rightly(result)
+  claim every envelope in result.sends {
+    may_send(@settings, envelope, @log.items(), @acked_by(envelope.to), [])
+  }
+
   claim if (old self).keeps_trying() { @keeps_trying() }
 
   if not @feed.acknowledge(upto) { return Step {} }
@@ -74,7 +76,10 @@ pub fn Station.receive_ack(edit self, from: NodeId, upto: Size, now: Moment) -> 
 pub fn Station.wake(edit self, now: Moment) -> Step {
   claim @log.items() == (old @log).items()
   claim @feed.acked == old @feed.acked and result.saves.is_empty()
-  claim @sends_rightly(result)
+  claim every envelope in result.sends {
+    may_send(@settings, envelope, @log.items(), @acked_by(envelope.to), [])
+  }
+
   claim @keeps_trying()
 
   // What's due goes to a reconciler, and a resend goes to the next one.
@@ -99,11 +104,12 @@ pub fn Station.wake(edit self, now: Moment) -> Step {
 pub fn Station.answer(self, asker: NodeId, known: Size, now: Moment) -> Step {
   claim result.saves.is_empty() and result.sends.size == 1 and result.sends[0].to == asker
   claim result.sends[0].message is :word(word)
-    and word.batch.has_rest_of(@log.items(), known)
+    and word.batch.start() == known
+    and word.batch.is_rest_of(@log.items())
     and word.marks == [Mark { node: @settings.id, at: now, upto: @log.size }]
 
   word = Word {
-    batch: Batch { facts: @log.rest_from(known), upto: @log.size },
+    batch: Batch.new(@log, known),
     marks: [Mark { node: @settings.id, at: now, upto: @log.size }],
   }
 
