@@ -77,7 +77,6 @@ test "the cluster settles with just the docked reports and the waivers, whatever
   expect trial.cluster.is_settled()
   ledgers = trial.cluster.settled_ledgers()
   expect Set.of(listed(ledgers[0].log)) == Set.of(listed(ledgers[1].log))
-  others = listed(ledgers[0].log).filter(fact => fact is not :waiver(_))
-  expect Set.of(others.map(fact => fact.subject())) == docked
+  expect Set.of(listed(ledgers[0].log).filter_map(fact => fact.carried_report())) == docked
   expect Set.of(listed(ledgers[0].log).filter(fact => fact is :waiver(_))) == waivers
 }

@@ -10,11 +10,12 @@ import ./timeline {
 
 pub type Fact = report(Report) | entry(Entry) | waiver(Undock)
 
-// Returns the report that this fact is, or the undock that it's about.
-pub fn Fact.subject(self) -> Report {
+// Returns the report that learning this fact also teaches, as `implies` says.
+pub fn Fact.carried_report(self) -> Report? {
   match self {
     :report(report) => report
-    :entry(:charge(trip) | :reversal(trip)) | :waiver(trip) => :undocked(trip)
+    :entry(:charge(trip) | :reversal(trip)) => :undocked(trip)
+    :waiver(_) => none
   }
 }
 
@@ -123,16 +124,21 @@ pub fn Ledger.learn(edit self, fact: Fact) {
   // Only a new report can give a trip a return or take one away, and only for the trip before it.
   claim every start: Undock {
     if (old self).has_undock(start) and @has_return_for(start) != (old self).has_return_for(start) {
-      not (old @log).has(:report(fact.subject())) and (old self).leads_to(start, fact.subject())
+      fact.carried_report() is some(report)
+        and not (old @log).has(:report(report))
+        and (old self).leads_to(start, report)
     }
   }
 
-  if fact is :waiver(trip) { return @add_waiver(trip) }
-
-  @add_report(fact.subject())
-  :entry(entry) = fact else return
-  if entry is :reversal(trip) { @add_entry(:charge(trip)) }
-  @add_entry(entry)
+  if fact.carried_report() is some(carried) { @add_report(carried) }
+  match fact {
+    :report(_) => {}
+    :entry(entry) => {
+      if entry is :reversal(trip) { @add_entry(:charge(trip)) }
+      @add_entry(entry)
+    }
+    :waiver(trip) => @add_waiver(trip)
+  }
 }
 
 fn Ledger.add_report(edit self, report: Report) {

@@ -10,8 +10,8 @@ import ./reports { Undock }
 pub type Machine {
   pub readonly settings: NodeSettings,
   pub readonly disk: List<Record>,
-  pub readonly waivers: Set<Undock> = Set(),  // Those on the disk, to spare a search of it.
-  program: Program?,                          // This is none while it's down.
+  waivers: Set<Undock> = Set(),  // Those on the disk, to spare a search of it.
+  program: Program?,             // This is none while it's down.
   last_step_at: Moment = earliest,
   snapshots: ProofOnly<List<Snapshot>> = proof_only([]),
 }
@@ -134,8 +134,11 @@ pub fn Machine.handle(edit self, input: Input, now: Moment, crash_point: Size? =
     batch.is_known_upto(@taken_from(from), @log())
   }
 
-  claim @disk
-    == old @disk + input.written((old self).log()).map(fact => Record.fact(fact)) + result.saves
+  // A new waiver is the first of the step's saves. A dock's report isn't one of them.
+  spec written = input.written((old self).log()).map(fact => Record.fact(fact))
+  claim @disk == old @disk + (if input is :docked(_) { written } else { [] }) + result.saves
+  claim if input is :waived(_) { written.is_prefix_of(result.saves) }
+
   claim (old self).log().is_prefix_of(@log())
   claim if input is :docked(report) { @log().has(:report(report)) }
   claim if input is :waived(trip) { @log().has(:waiver(trip)) }
@@ -178,16 +181,20 @@ pub fn Machine.handle(edit self, input: Input, now: Moment, crash_point: Size? =
     @disk.push(:fact(:report(report)))
   }
 
+  // Staff write to the disk themselves, so this save is made even if the program is down or
+  // crashes.
+  var staff_saves = List<Record>()
   if input is :waived(trip) and @waivers.add(trip) {
-    proof facts_in_join(@disk, [:fact(:waiver(trip))])
-    @disk.push(:fact(:waiver(trip)))
+    staff_saves.push(:fact(:waiver(trip)))
+    proof facts_in_join(@disk, staff_saves)
+    @disk.extend(staff_saves)
   }
 
   @last_step_at = now
   @snapshots = proof_only(@snapshots + [Snapshot { at: now, size: facts_in(@disk).size }])
   if input is :start { @program = Program.start(@settings, @disk) }
 
-  edit running = @program else return Step {}
+  edit running = @program else return Step { saves: staff_saves }
   var step = running.handle(input, now)
   spec after = running
   spec planned = step
@@ -210,6 +217,7 @@ pub fn Machine.handle(edit self, input: Input, now: Moment, crash_point: Size? =
     }
   }
 
+  if not staff_saves.is_empty() { step.saves = staff_saves + step.saves }
   step
 }
 

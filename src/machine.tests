@@ -92,7 +92,7 @@ test "a waiver is kept and passed on, even if the reconciler is down or crashes 
   var machine = Machine.new(settings_of(0, reconcilers: 2))
   is_up = each(false, true)
   if is_up { _ = machine.handle(:start, minute(0)) }
-  _ = machine.handle(:waived(ann), minute(1), crash_point: 0)
+  expect machine.handle(:waived(ann), minute(1), crash_point: 0).saves == [:fact(:waiver(ann))]
   expect not machine.is_up()
 
   expect machine.handle(:start, minute(2)).sends
@@ -105,6 +105,6 @@ test "a waiver that's on the disk isn't written again, however it got there" {
   _ = machine.handle(:start, minute(0))
   _ = machine.handle(each(Input.waived(ann), from_peer), minute(1))
   if each(false, true) { machine.crash() }
-  _ = machine.handle(each(Input.waived(ann), from_peer), minute(2))
+  expect machine.handle(each(Input.waived(ann), from_peer), minute(2)).saves.is_empty()
   expect machine.disk == [:fact(:waiver(ann))]
 }

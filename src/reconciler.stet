@@ -396,14 +396,9 @@ fn Reconciler.learn(edit self, fact: Fact) -> ignorable Rebuild? {
   // Most facts are repeats, since each peer passes on all that it knows.
   if @ledger.has(fact) { return none }
 
-  // A waiver changes no trip, and has no say in when a fee is charged, held or reversed.
-  if fact is :waiver(waived) {
-    @ledger.add_waiver(waived)
-    return none
-  }
-
   spec was = self
-  preceding = @ledger.trip_before(fact.subject())
+  report = fact.carried_report()
+  preceding = if report is some(carried) { @ledger.trip_before(carried) } else { none }
   @ledger.learn(fact)
   if fact is :report(:undocked(trip)) | :entry(:charge(trip)) {
     @reviews.push(Review { at: at_once, trip }, is_sooner)
@@ -438,7 +433,7 @@ fn Reconciler.learn(edit self, fact: Fact) -> ignorable Rebuild? {
   changed = try preceding
   :returned(wrong_return) = changed.ending else return none
   trip = @ledger.trip_from(changed.start) else panic("a trip is never forgotten")
-  Rebuild { late_report: fact.subject(), wrong_return, trip }
+  Rebuild { late_report: try report, wrong_return, trip }
 }
 
 spec fn has_new_need(was: Ledger, books: Ledger, trip: Undock) -> Bool {
@@ -453,14 +448,15 @@ proof fn few_fees_are_affected(was: Ledger, books: Ledger, fact: Fact, trip: Und
   }
 
   require if was.has_undock(trip) and books.has_return_for(trip) != was.has_return_for(trip) {
-    was.leads_to(trip, fact.subject())
+    fact.carried_report() is some(report) and was.leads_to(trip, report)
   }
 
   require has_new_need(was, books, trip)
 
   claim fact == :report(:undocked(trip))
     or fact == :entry(:charge(trip))
-    or (was.leads_to(trip, fact.subject())
+    or (fact.carried_report() is some(report)
+      and was.leads_to(trip, report)
       and (was.has_return_for(trip) or books.accounts.status(trip) == :charged))
 
   prove books.accounts.has(:charge(trip)) == books.log.has(:entry(:charge(trip)))

@@ -243,13 +243,8 @@ fn Simulation.handle(edit self, take event: Event) {
       @give(id, :docked(report))
     }
     :waive(waiver) => {
-      id = waiver.reconciler
       @happenings.push(:waived(waiver))
-      if not @cluster.machines[id].waivers.has(waiver.trip) {
-        @happenings.push(:saved(id, :fact(:waiver(waiver.trip))))
-      }
-
-      @give(id, :waived(waiver.trip))
+      @give(waiver.reconciler, :waived(waiver.trip))
     }
     :deliver(from, to, message) => if @cluster.machines[to].is_up() and not @is_blocked(from, to) {
       @happenings.push(:delivered(from, to, message))

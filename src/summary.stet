@@ -78,10 +78,11 @@ pub fn of_broken_sweep(seed: Int, violations: [Violation]) -> Text {
   "{verdict(violations)}\nTo replay it, use run with the same options and --seed {seed}."
 }
 
-table fee_cell(status: FeeStatus) -> Str {
-  :uncharged => "-"
-  :charged   => "charged"
-  :reversed  => "reversed"
+table fee_cell(status: FeeStatus, is_waived: Bool) -> Str {
+  _          | true  => "waived"
+  :uncharged | false => "-"
+  :charged   | false => "charged"
+  :reversed  | false => "reversed"
 }
 
 fn trip_table(trips: [Trip], books: Accounts) -> Text {
@@ -93,7 +94,6 @@ fn trip_table(trips: [Trip], books: Accounts) -> Text {
       :taken_again(_) | :still_out => ("-", "-")
     }
 
-    fee = if books.is_waived(start) { "waived" } else { fee_cell(books.status(start)) }
     rows.push([
       start.bike,
       start.rider,
@@ -101,7 +101,7 @@ fn trip_table(trips: [Trip], books: Accounts) -> Text {
       run_time.format(start.at),
       to,
       returned,
-      fee,
+      fee_cell(books.status(start), books.is_waived(start)),
     ])
   }
 
