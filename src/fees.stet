@@ -14,6 +14,12 @@ pub const tick = 1us
 // No Moment comes before this one.
 pub const earliest = Moment.epoch() - Duration.from_ms(Int.max_value())
 
+// Returns the sooner of two times, where none stands for never.
+pub fn sooner_of(a: Moment?, b: Moment?) -> Moment? {
+  first = a else return b
+  min(first, b else first)
+}
+
 pub type Decision = post(Entry) | look_again(Moment) | leave
 
 pub fn decide(trip: Trip, status: FeeStatus, deadline: Duration, now: Moment) -> Decision {

@@ -84,12 +84,12 @@ spec fn Program.came_by(self, mark: Mark, was: Program, input: Input, now: Momen
 pub spec fn Program.acked_by(self, node: NodeId) -> Size? {
   match self {
     :station(running) => running.acked_by(node)
-    :reconciler(running) => running.acked_by(node)
+    :reconciler(running) => running.peers.acked_by(node)
   }
 }
 
 pub spec fn Program.taken_from(self, node: NodeId) -> Int {
-  if self is :reconciler(running) { running.taken_from(node) } else { 0 }
+  if self is :reconciler(running) { running.peers.taken_from(node) } else { 0 }
 }
 
 pub spec fn Program.keeps_trying(self) -> Bool {

@@ -2,13 +2,16 @@
 // they call for, and passes its whole log on to every peer. There's no leader. Without a hold
 // it waits for nobody, and with one it only waits to charge a fee.
 import ./accounts { Entry }
-import ./fees { decide, earliest, is_called_for, is_owed, may_be_charged, may_be_reversed, tick }
+import ./fees {
+  decide, earliest, is_called_for, is_owed, may_be_charged, may_be_reversed, sooner_of, tick,
+}
 import ./grounds { Heard }
 import ./hold { Hold, Notice }
 import ./ledger { Fact, Ledger, can_follow, implies, is_replayable }
 import ./node_settings { NodeSettings }
+import ./peers { Peers }
 import ./protocol {
-  Batch, Envelope, Feed, Mark, NodeId, Record, Step, Word, facts_in, may_send, replays_in_order,
+  Batch, Envelope, Mark, NodeId, Record, Step, Word, facts_in, may_send, replays_in_order,
 }
 import ./reports { Undock }
 import ./timeline { Rebuild }
@@ -16,13 +19,9 @@ import ./timeline { Rebuild }
 pub type Reconciler {
   pub readonly settings: NodeSettings,
   pub readonly ledger: Ledger,
-  pub readonly feeds: Map<NodeId, Feed>,  // One for each peer.
+  pub readonly peers: Peers,
   pub readonly hold: Hold?,
   reviews: Heap<Review>,  // These aren't saved, since loading the facts schedules them again.
-
-  // How much of each peer's log it has taken in since it started. On a slow or lossy network, most
-  // of a message repeats the last, and this spares it from looking all those facts up again.
-  taken: Map<NodeId, Size> = Map(),
 }
   claim is_heap(@reviews.items(), is_sooner)
   claim every review in @reviews.items() { @ledger.has_undock(review.trip) }
@@ -103,7 +102,7 @@ spec fn is_watched(
 spec fn Reconciler.sends_only(self, sends: [Envelope], reply: Envelope?) -> Bool {
   every envelope in sends {
     envelope == reply
-      or may_send(@settings, envelope, @ledger.log.items(), @acked_by(envelope.to), @marks())
+      or may_send(@settings, envelope, @ledger.log.items(), @peers.acked_by(envelope.to), @marks())
   }
 }
 
@@ -120,27 +119,11 @@ pub spec fn Reconciler.has_no_word_but(self, marks: [Mark], now: Moment) -> Bool
   }
 }
 
-// A reconciler never goes quiet while a peer hasn't acknowledged all of its log.
-pub spec fn Reconciler.keeps_trying(self) -> Bool {
-  every _, feed in @feeds { feed.acked >= @ledger.log.size or feed.resend_at is not none }
-}
+pub spec fn Reconciler.keeps_trying(self) -> Bool { @peers.keeps_trying(@ledger.log.size) }
 
 pub spec fn Reconciler.saves_what_is_new(self, old_log: [Fact], saves: [Record]) -> Bool {
   old_log.is_prefix_of(@ledger.log.items())
     and saves == @ledger.log.items()[old_log.size..].map(fact => Record.fact(fact))
-}
-
-// Returns how much of the log this node has acknowledged, or none if it isn't a peer.
-pub spec fn Reconciler.acked_by(self, node: NodeId) -> Size? { @feeds.get(node)?.acked }
-
-pub fn Reconciler.taken_from(self, node: NodeId) -> Size { @taken.get(node) else 0 }
-
-// Says that it has taken in no more of any log, unless that's a peer's, and by this batch.
-spec fn Reconciler.has_only_taken(self, was: Reconciler, from: NodeId, batch: Batch) -> Bool {
-  every node: NodeId {
-    @taken_from(node) == was.taken_from(node)
-      or (node == from and was.acked_by(from) is not none and @taken_from(node) == batch.upto)
-  }
 }
 
 // Starts a reconciler from its disk, which is empty the first time. Call `wake` next.
@@ -148,7 +131,7 @@ pub fn Reconciler.start(settings: NodeSettings, saved: [Record]) -> Reconciler {
   proved require settings.is_reconciler()
 
   claim result.settings == settings
-  claim every node: NodeId { result.taken_from(node) == 0 }
+  claim every node: NodeId { result.peers.taken_from(node) == 0 }
   claim every mark in result.marks() {
     mark.at == earliest and mark.upto == 0 and mark.node < settings.node_count()
   }
@@ -158,22 +141,17 @@ pub fn Reconciler.start(settings: NodeSettings, saved: [Record]) -> Reconciler {
 
   // Every other reconciler is a peer, and is only spared what it's known to have acknowledged.
   claim every peer: NodeId {
-    (result.acked_by(peer) is not none) == settings.sends_log_to(peer)
+    (result.peers.acked_by(peer) is not none) == settings.sends_log_to(peer)
   }
 
   claim every peer: NodeId {
-    if result.acked_by(peer) is some(upto) { upto == 0 or saved.has(:acked(peer, upto)) }
-  }
-
-  var feeds = Map<NodeId, Feed>()
-  for peer in 0..settings.reconcilers {
-    if peer != settings.id { feeds[peer] = Feed.new() }
+    if result.peers.acked_by(peer) is some(upto) { upto == 0 or saved.has(:acked(peer, upto)) }
   }
 
   var node = Reconciler {
     settings,
     ledger: Ledger.new(settings.policy.fee),
-    feeds,
+    peers: Peers.new(settings),
     hold: settings.policy.hold.map(_ => Hold.new(Heard.new(settings.node_count()))),
     reviews: Heap(),
   }
@@ -181,13 +159,13 @@ pub fn Reconciler.start(settings: NodeSettings, saved: [Record]) -> Reconciler {
   for at, record in saved {
     invariant if is_replayable(facts_in(saved)) { node.ledger.log.items() == facts_in(saved[..at]) }
     invariant every peer: NodeId {
-      if node.acked_by(peer) is some(upto) { upto == 0 or saved.has(:acked(peer, upto)) }
+      if node.peers.acked_by(peer) is some(upto) { upto == 0 or saved.has(:acked(peer, upto)) }
     }
 
     proof replays_in_order(saved, at)
     match record {
       :fact(fact) => node.learn(fact)
-      :acked(peer, upto) => node.feeds[peer].acknowledge(upto)
+      :acked(peer, upto) => node.peers.acknowledge(peer, upto)
     }
   }
 
@@ -195,9 +173,9 @@ pub fn Reconciler.start(settings: NodeSettings, saved: [Record]) -> Reconciler {
 }
 
 pub fn Reconciler.receive_batch(edit self, from: NodeId, batch: Batch, now: Moment) -> Step {
-  proved require batch.is_known_upto(@taken_from(from), @ledger.log.items())
+  proved require batch.is_known_upto(@peers.taken_from(from), @ledger.log.items())
 
-  claim @has_only_taken(old self, from, batch)
+  claim @peers.has_only_taken(old @peers, from, batch)
 
   // Each fact that it acknowledges was in its log already, or is saved before the ack is sent.
   claim every fact in batch.facts.items() {
@@ -211,7 +189,7 @@ pub fn Reconciler.receive_batch(edit self, from: NodeId, batch: Batch, now: Mome
   claim result.sends.has(Envelope { to: from, message: :ack(batch.upto) })
   claim @sends_only(result.sends, reply: Envelope { to: from, message: :ack(batch.upto) })
 
-  claim every peer: NodeId { @acked_by(peer) == (old self).acked_by(peer) }
+  claim every peer: NodeId { @peers.acked_by(peer) == (old @peers).acked_by(peer) }
   claim @keeps_trying()
   claim @is_up_to_date(now)
   claim @has_no_word_but((old self).marks(), now)
@@ -248,13 +226,13 @@ pub fn Reconciler.receive_batch(edit self, from: NodeId, batch: Batch, now: Mome
 }
 
 pub fn Reconciler.receive_word(edit self, from: NodeId, word: Word, now: Moment) -> Step {
-  proved require word.batch.is_known_upto(@taken_from(from), @ledger.log.items())
+  proved require word.batch.is_known_upto(@peers.taken_from(from), @ledger.log.items())
 
-  claim @has_only_taken(old self, from, word.batch)
+  claim @peers.has_only_taken(old @peers, from, word.batch)
   claim every fact in word.batch.facts.items() { @ledger.log.has(fact) }
   claim @saves_what_is_new((old @ledger.log).items(), result.saves)
   claim @sends_only(result.sends, reply: none)
-  claim every peer: NodeId { @acked_by(peer) == (old self).acked_by(peer) }
+  claim every peer: NodeId { @peers.acked_by(peer) == (old @peers).acked_by(peer) }
   claim @keeps_trying()
   claim @is_up_to_date(now)
   claim @has_no_word_but((old self).marks() + word.marks, now)
@@ -278,24 +256,20 @@ pub fn Reconciler.receive_ack(edit self, from: NodeId, upto: Size, now: Moment) 
   claim @has_caught_up_from(old @ledger, now)
   claim @has_no_word_but((old self).marks(), now)
 
-  // The ack counts for the peer that sent it, and for no other.
-  claim every peer: NodeId {
-    @acked_by(peer)
-      == if peer == from {
-        max(upto, (old self).acked_by(peer) else 0)
-      } else {
-        (old self).acked_by(peer)
-      }
-  }
-
+  claim @peers.has_counted_ack(old @peers, from, upto)
   claim (old @ledger.log).items().is_prefix_of(@ledger.log.items())
   claim result.saves
     == @ledger.log.items()[(old @ledger.log).size..].map(fact => Record.fact(fact))
-      + if @acked_by(from) != (old self).acked_by(from) { [Record.acked(from, upto)] } else { [] }
+      + if @peers.acked_by(from) != (old @peers).acked_by(from) {
+        [Record.acked(from, upto)]
+      } else {
+        []
+      }
+
   claim @sends_only(result.sends, reply: none)
   claim @keeps_trying()
 
-  is_new = @feeds[from].acknowledge(upto)
+  is_new = @peers.acknowledge(from, upto)
   var step = @wake(now)
   if is_new { step.saves.push(:acked(from, upto)) }
   step
@@ -307,7 +281,7 @@ pub fn Reconciler.wake(edit self, now: Moment) -> Step {
   claim @has_no_word_but((old self).marks(), now)
   claim @saves_what_is_new((old @ledger.log).items(), result.saves)
   claim @sends_only(result.sends, reply: none)
-  claim every peer: NodeId { @acked_by(peer) == (old self).acked_by(peer) }
+  claim every peer: NodeId { @peers.acked_by(peer) == (old @peers).acked_by(peer) }
   claim @keeps_trying()
 
   @finish_step(@ledger.log.size, now)
@@ -321,7 +295,7 @@ pub fn Reconciler.enter_waiver(edit self, trip: Undock, now: Moment) -> Step {
   claim @is_up_to_date(now)
   claim @has_no_word_but((old self).marks(), now)
   claim @sends_only(result.sends, reply: none)
-  claim every peer: NodeId { @acked_by(peer) == (old self).acked_by(peer) }
+  claim every peer: NodeId { @peers.acked_by(peer) == (old @peers).acked_by(peer) }
   claim @keeps_trying()
 
   // Whatever else it adds is an entry that was owed without the waiver.
@@ -347,20 +321,17 @@ pub fn Reconciler.next_wake(self) -> Moment? {
   }
 
   // It also wakes for each resend.
-  claim every _, feed in @feeds {
+  claim every _, feed in @peers.feeds {
     if feed.resend_at is some(due) { result is some(at) and at <= due }
   }
 
-  var times = @feeds.filter_map((_, feed) => feed.resend_at)
-  if @reviews.peek() is some(review) { times.push(review.at) }
-  if @hold is some(hold) and hold.next_wake() is some(at) { times.push(at) }
-  times.min()
+  sooner_of(@peers.next_resend(), sooner_of(@reviews.peek()?.at, @hold?.next_wake()))
 }
 
 fn Reconciler.learn_all(edit self, from: NodeId, batch: Batch) -> List<Rebuild> {
-  proved require batch.is_known_upto(@taken_from(from), @ledger.log.items())
+  proved require batch.is_known_upto(@peers.taken_from(from), @ledger.log.items())
 
-  claim @has_only_taken(old self, from, batch)
+  claim @peers.has_only_taken(old @peers, from, batch)
   claim (old @ledger.log).items().is_prefix_of(@ledger.log.items())
   claim every fact in batch.facts.items() { @ledger.log.has(fact) }
   claim every known in @ledger.log.items() {
@@ -368,16 +339,14 @@ fn Reconciler.learn_all(edit self, from: NodeId, batch: Batch) -> List<Rebuild> 
   }
 
   var rebuilds = List<Rebuild>()
-  seen = (@taken_from(from) - batch.start()).clamp(0, batch.facts.size)
-  for place in seen..batch.facts.size {
+  repeats = @peers.take_in(from, batch)
+  for place in repeats..batch.facts.size {
     // The facts that were skipped are in the log already.
     invariant every earlier in 0..place { @ledger.log.has(batch.facts.items()[earlier]) }
 
     if @learn(batch.facts.at(place)) is some(rebuild) { rebuilds.push(rebuild) }
   }
 
-  // A station's earlier reports may have gone to another reconciler.
-  if seen < batch.facts.size and @feeds.has(from) { @taken[from] = batch.upto }
   rebuilds
 }
 
@@ -473,24 +442,14 @@ fn Reconciler.finish_step(edit self, saved_size: Size, now: Moment) -> Step {
   claim @has_caught_up_from(old @ledger, now)
   claim @has_no_word_but((old self).marks(), now)
   claim @sends_only(result.sends, reply: none)
-  claim every peer: NodeId { @acked_by(peer) == (old self).acked_by(peer) }
+  claim every peer: NodeId { @peers.acked_by(peer) == (old @peers).acked_by(peer) }
   claim @keeps_trying()
 
-  // Each peer that's behind is sent a batch, unless one is still waiting for its ack.
-  claim every peer, feed in old @feeds {
-    if feed.acked < @ledger.log.size and now >= (feed.resend_at else now) {
-      result.sends.any(envelope => envelope.to == peer and envelope.message is :batch(_))
-    }
-  }
+  claim (old @peers).are_sent_what_is_due(result.sends, @ledger.log.size, now)
 
   notices = @review_fees(now)
   var sends = @seek_word(now)
-  for peer, edit feed in @feeds {
-    if feed.next_batch(@ledger.log, now) is some(batch) {
-      sends.push(Envelope { to: peer, message: :batch(batch) })
-    }
-  }
-
+  sends.append(@peers.batches_due(@ledger.log, now))
   saves = List.filled_by(
     @ledger.log.size - saved_size,
     at => Record.fact(@ledger.log.at(saved_size + at)),
@@ -509,10 +468,7 @@ fn Reconciler.seek_word(edit self, now: Moment) -> List<Envelope> {
   edit hold = @hold else return []
   outreach = hold.reach_out(@settings, @ledger.log.size, now)
   marks = outreach.marks else return outreach.asks
-  outreach.asks + @feeds.map((peer, feed) => Envelope {
-    to: peer,
-    message: :word(feed.word(@ledger.log, marks)),
-  })
+  outreach.asks + @peers.words(@ledger.log, marks)
 }
 
 // Schedules a review of each held fee that it now has a ground for.
