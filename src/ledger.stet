@@ -190,7 +190,7 @@ pub fn Ledger.add_entry(edit self, entry: Entry) {
   if @accounts.post(entry) { @log.push(:entry(entry)) }
 }
 
-pub fn Ledger.add_waiver(edit self, trip: Undock) {
+fn Ledger.add_waiver(edit self, trip: Undock) {
   claim @log.items()
     == if (old @log).has(:waiver(trip)) {
       (old @log).items()

@@ -76,7 +76,7 @@ pub spec fn Machine.has_ground(self, trip: Undock, now: Moment) -> Bool {
   }
 
   @program is some(:reconciler(running))
-    and running.hold is some(hold)
+    and running.bookkeeper.hold is some(hold)
     and hold.has_ground(@settings, trip, now)
 }
 
@@ -157,7 +157,7 @@ pub fn Machine.handle(edit self, input: Input, now: Moment, crash_point: Size? =
 
   // After each step, a restart included, a reconciler that's still up owes no reversal, and no fee
   // unless that's waiting for a ground.
-  claim if @program is some(:reconciler(running)) { running.is_up_to_date(now) }
+  claim if @program is some(:reconciler(running)) { running.bookkeeper.is_up_to_date(now) }
 
   // Unless it's down or crashes, it acknowledges each batch.
   claim if input is :message(from, :batch(batch)) and (old self).is_up() and crash_point is none {
@@ -249,5 +249,5 @@ pub fn Machine.ledger(self) -> Ledger? {
 
   claim if result is some(books) and @next_wake() is none { are_fees_settled(books) }
 
-  if @program is some(:reconciler(running)) { running.ledger } else { none }
+  if @program is some(:reconciler(running)) { running.bookkeeper.ledger } else { none }
 }

@@ -56,19 +56,19 @@ pub type Program = station(Station) | reconciler(Reconciler)
 pub spec fn Program.log(self) -> [Fact] {
   match self {
     :station(running) => running.log.items()
-    :reconciler(running) => running.ledger.log.items()
+    :reconciler(running) => running.log()
   }
 }
 
 // The word that it has.
 pub spec fn Program.marks(self) -> [Mark] {
-  if self is :reconciler(running) { running.marks() } else { [] }
+  if self is :reconciler(running) { running.bookkeeper.marks() } else { [] }
 }
 
 pub spec fn Program.settings(self) -> NodeSettings {
   match self {
     :station(running) => running.settings
-    :reconciler(running) => running.settings
+    :reconciler(running) => running.bookkeeper.settings
   }
 }
 
@@ -141,7 +141,10 @@ pub fn Program.handle(edit self, input: Input, now: Moment) -> Step {
   }
 
   claim (self is :station(_)) == (old self is :station(_)) and @settings() == (old self).settings()
-  claim if self is :reconciler(running) { running.is_up_to_date(now) and is_replayable(@log()) }
+  claim if self is :reconciler(running) {
+    running.bookkeeper.is_up_to_date(now) and is_replayable(@log())
+  }
+
   claim if input is :start or (old self).keeps_trying() { @keeps_trying() }
 
   // It saves all that it has learned, apart from what a dock or staff saved for it.
@@ -201,7 +204,7 @@ pub fn Program.handle(edit self, input: Input, now: Moment) -> Step {
       }
     }
     :reconciler(running) => {
-      spec known_size = running.ledger.log.size + input.written(running.ledger.log.items()).size
+      spec known_size = running.log().size + input.written(running.log()).size
       step = match input {
         :start | :wake => running.wake(now)
         :message(from, :ack(upto)) => running.receive_ack(from, upto, now)
@@ -212,7 +215,7 @@ pub fn Program.handle(edit self, input: Input, now: Moment) -> Step {
         :docked(_) => panic("a reconciler has no docks")
       }
 
-      spec learned = running.ledger.log.items()[known_size..]
+      spec learned = running.log()[known_size..]
       proof facts_in_saves(learned)
       step
     }
@@ -226,7 +229,9 @@ pub fn Program.next_wake(self) -> Moment? {
     }
   }
 
-  claim if result is none and self is :reconciler(running) { are_fees_settled(running.ledger) }
+  claim if result is none and self is :reconciler(running) {
+    are_fees_settled(running.bookkeeper.ledger)
+  }
 
   match self {
     :station(running) => running.next_wake()

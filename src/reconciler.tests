@@ -59,11 +59,11 @@ test "two reconcilers that each charge and reverse a fee end with one of each" {
   for edit node in nodes {
     _ = node.hear([taken("ann", 0)], 70)
     _ = node.hear([returned(10)], 80)
-    expect listed(node.ledger.log) == story
+    expect listed(node.bookkeeper.ledger.log) == story
   }
 
-  expect nodes[0].hear(listed(nodes[1].ledger.log), 90).is_empty()
-  expect nodes[0].ledger.accounts.balance("ann") == 0
+  expect nodes[0].hear(listed(nodes[1].bookkeeper.ledger.log), 90).is_empty()
+  expect nodes[0].bookkeeper.ledger.accounts.balance("ann") == 0
 }
 
 test "a peer's fee is reversed if the return is already known here" {
@@ -116,19 +116,19 @@ test "a fee with a waiver is charged and reversed as usual, and is never owed" {
   expect node.hear([taken("ann", 0), waiver("ann", 0)], 5)
     == records([taken("ann", 0), waiver("ann", 0)])
   expect node.wake(minute(60) + 1us).saves == records([charge("ann", 0)])
-  expect node.ledger.accounts.balance("ann") == 0
+  expect node.bookkeeper.ledger.accounts.balance("ann") == 0
   expect node.hear([waiver("ann", 0), returned(10)], 90)
     == records([returned(10), reversal("ann", 0)])
-  expect node.ledger.accounts.balance("ann") == 0
+  expect node.bookkeeper.ledger.accounts.balance("ann") == 0
 }
 
 test "a waiver that arrives before its undock brings on no fee and rebuilds no trip" {
   var node = started(0)
   _ = node.hear([taken("ann", 0), returned(30)], 30)
-  trips = node.ledger.trips()
+  trips = node.bookkeeper.ledger.trips()
   step = node.receive_batch(1, batch_of([waiver("bob", 20)]), minute(90))
   expect step.saves == records([waiver("bob", 20)]) and step.rebuilds.is_empty()
-  expect node.ledger.trips() == trips
+  expect node.bookkeeper.ledger.trips() == trips
 }
 
 // This runs out of time if a report costs more the more that come after it.
@@ -138,7 +138,7 @@ test "a long history is taken in quickly, in any order" {
     _ = node.hear(reports.map(report => Fact.report(report)), 0)
   }
 
-  expect node.ledger.trips().count(trip => trip.is_returned()) == 60_000
+  expect node.bookkeeper.ledger.trips().count(trip => trip.is_returned()) == 60_000
 }
 
 // This runs out of time if each fact is looked up again whenever it's resent.
@@ -149,7 +149,7 @@ test "a peer's backlog is taken in quickly, however often it's resent as it grow
     _ = node.receive_batch(1, Batch { facts: log, upto: log.size }, minute(0))
   }
 
-  expect listed(node.ledger.log) == listed(log)
+  expect listed(node.bookkeeper.ledger.log) == listed(log)
 }
 
 test "a station's earlier report is still saved after its later one" {
