@@ -4,41 +4,55 @@
 import ./accounts { Entry }
 import ./bookkeeper { Bookkeeper }
 import ./fees { earliest, is_owed, sooner_of }
-import ./hold { Outreach }
 import ./ledger { Fact, implies, is_replayable }
 import ./node_settings { NodeSettings }
 import ./peers { Peers }
 import ./protocol {
-  Batch, Envelope, NodeId, Record, Step, Word, facts_in, may_send, replays_in_order,
+  Batch, Envelope, Mark, NodeId, Record, Step, Word, facts_in, may_send, replays_in_order,
 }
 import ./reports { Undock }
 import ./timeline { Rebuild }
 
 pub type Reconciler { pub readonly bookkeeper: Bookkeeper, pub readonly peers: Peers }
   claim every method { @bookkeeper.settings == old @bookkeeper.settings }
+  claim every method except [receive_ack] {
+    every peer: NodeId { @peers.acked_by(peer) == (old @peers).acked_by(peer) }
+  }
 
 pub spec fn Reconciler.log(self) -> [Fact] { @bookkeeper.ledger.log.items() }
-
-// Says that it sends nothing but this reply, if any, and what it may send of its own accord.
-spec fn Reconciler.sends_only(self, sends: [Envelope], reply: Envelope?) -> Bool {
-  every envelope in sends {
-    envelope == reply
-      or may_send(
-        @bookkeeper.settings,
-        envelope,
-        @log(),
-        @peers.acked_by(envelope.to),
-        @bookkeeper.marks(),
-      )
-  }
-}
 
 pub spec fn Reconciler.keeps_trying(self) -> Bool {
   @peers.keeps_trying(@bookkeeper.ledger.log.size)
 }
 
-pub spec fn Reconciler.saves_what_is_new(self, old_log: [Fact], saves: [Record]) -> Bool {
-  old_log.is_prefix_of(@log()) and saves == @log()[old_log.size..].map(fact => Record.fact(fact))
+// How an event's step may differ from a plain wake's.
+spec data Special {
+  on_disk: [Fact]? = none,  // The facts that it needn't save, if those aren't just its old log.
+  last_saves: [Record] = [],
+  reply: Envelope? = none,
+  brought_marks: [Mark] = [],
+}
+
+// What holds after every event. It owes no entry, and will resend whatever isn't acknowledged. It
+// has saved just what's new, made up no word, and sent only what it may send of its own accord.
+spec fn Reconciler.has_finished(
+  self,
+  was: Reconciler,
+  step: Step,
+  now: Moment,
+  special: Special,
+) -> Bool {
+  on_disk = special.on_disk else was.log()
+  @bookkeeper.is_up_to_date(now)
+    and @keeps_trying()
+    and on_disk.is_prefix_of(@log())
+    and step.saves == @log()[on_disk.size..].map(fact => Record.fact(fact)) + special.last_saves
+    and @bookkeeper.has_no_word_but(was.bookkeeper.marks() + special.brought_marks, now)
+    and every envelope in step.sends {
+      acked = @peers.acked_by(envelope.to)
+      envelope == special.reply
+        or may_send(@bookkeeper.settings, envelope, @log(), acked, @bookkeeper.marks())
+    }
 }
 
 // Starts a reconciler from its disk, which is empty the first time. Call `wake` next.
@@ -83,29 +97,19 @@ pub fn Reconciler.start(settings: NodeSettings, saved: [Record]) -> Reconciler {
 pub fn Reconciler.receive_batch(edit self, from: NodeId, batch: Batch, now: Moment) -> Step {
   proved require batch.is_known_upto(@peers.taken_from(from), @log())
 
+  // The sender gets an ack for just this batch, and nobody else gets one.
+  spec ack = Envelope { to: from, message: :ack(batch.upto) }
+  claim @has_finished(old self, result, now, Special { reply: ack })
+  claim result.sends.has(ack)
+
+  // Each fact that it acknowledges is in its log, and so is saved before the ack is sent.
+  claim every fact in batch.facts.items() { @log().has(fact) }
   claim @peers.has_only_taken(old @peers, from, batch)
 
-  // Each fact that it acknowledges was in its log already, or is saved before the ack is sent.
-  claim every fact in batch.facts.items() {
-    (old self).log().has(fact) or result.saves.has(:fact(fact))
-  }
-
-  claim every fact in batch.facts.items() { @log().has(fact) }
-  claim @saves_what_is_new((old self).log(), result.saves)
-
-  // The sender gets an ack for just this batch, and nobody else gets one.
-  claim result.sends.has(Envelope { to: from, message: :ack(batch.upto) })
-  claim @sends_only(result.sends, reply: Envelope { to: from, message: :ack(batch.upto) })
-
-  claim every peer: NodeId { @peers.acked_by(peer) == (old @peers).acked_by(peer) }
-  claim @keeps_trying()
-  claim @bookkeeper.is_up_to_date(now)
-  claim @bookkeeper.has_no_word_but((old @bookkeeper).marks(), now)
-
   // Without a hold, a return that comes too late doesn't save its trip from the fee.
+  spec deadline = (old @bookkeeper).settings.policy.deadline
   claim every entry: Entry {
-    if @bookkeeper.hold is none
-        and is_owed(entry, old @bookkeeper.ledger, @bookkeeper.settings.policy.deadline, now) {
+    if @bookkeeper.hold is none and is_owed(entry, old @bookkeeper.ledger, deadline, now) {
       @log().has(:entry(entry))
     }
   }
@@ -117,7 +121,7 @@ pub fn Reconciler.receive_batch(edit self, from: NodeId, batch: Batch, now: Mome
       or match fact {
         :report(_) | :waiver(_) => false
         :entry(entry) => (@bookkeeper.hold is none
-            and is_owed(entry, old @bookkeeper.ledger, @bookkeeper.settings.policy.deadline, now))
+            and is_owed(entry, old @bookkeeper.ledger, deadline, now))
           or @bookkeeper.has_reason_for(entry, now)
       }
   }
@@ -137,14 +141,9 @@ pub fn Reconciler.receive_batch(edit self, from: NodeId, batch: Batch, now: Mome
 pub fn Reconciler.receive_word(edit self, from: NodeId, word: Word, now: Moment) -> Step {
   proved require word.batch.is_known_upto(@peers.taken_from(from), @log())
 
-  claim @peers.has_only_taken(old @peers, from, word.batch)
+  claim @has_finished(old self, result, now, Special { brought_marks: word.marks })
   claim every fact in word.batch.facts.items() { @log().has(fact) }
-  claim @saves_what_is_new((old self).log(), result.saves)
-  claim @sends_only(result.sends, reply: none)
-  claim every peer: NodeId { @peers.acked_by(peer) == (old @peers).acked_by(peer) }
-  claim @keeps_trying()
-  claim @bookkeeper.is_up_to_date(now)
-  claim @bookkeeper.has_no_word_but((old @bookkeeper).marks() + word.marks, now)
+  claim @peers.has_only_taken(old @peers, from, word.batch)
 
   // Whatever else it adds is an entry that the spec calls for.
   claim every fact in @log() {
@@ -160,22 +159,12 @@ pub fn Reconciler.receive_word(edit self, from: NodeId, word: Word, now: Moment)
 }
 
 pub fn Reconciler.receive_ack(edit self, from: NodeId, upto: Size, now: Moment) -> Step {
-  claim @bookkeeper.is_up_to_date(now)
-  claim @bookkeeper.has_caught_up_from(old @bookkeeper.ledger, now)
-  claim @bookkeeper.has_no_word_but((old @bookkeeper).marks(), now)
-
+  // It saves the ack, unless that's late or repeated.
+  spec is_news = (old @peers).acked_by(from) is some(acked) and upto > acked
+  spec last_saves = if is_news { [Record.acked(from, upto)] } else { [] }
+  claim @has_finished(old self, result, now, Special { last_saves })
   claim @peers.has_counted_ack(old @peers, from, upto)
-  claim (old self).log().is_prefix_of(@log())
-  claim result.saves
-    == @log()[(old self).log().size..].map(fact => Record.fact(fact))
-      + if @peers.acked_by(from) != (old @peers).acked_by(from) {
-        [Record.acked(from, upto)]
-      } else {
-        []
-      }
-
-  claim @sends_only(result.sends, reply: none)
-  claim @keeps_trying()
+  claim @bookkeeper.has_caught_up_from(old @bookkeeper.ledger, now)
 
   is_new = @peers.acknowledge(from, upto)
   var step = @wake(now)
@@ -184,13 +173,8 @@ pub fn Reconciler.receive_ack(edit self, from: NodeId, upto: Size, now: Moment) 
 }
 
 pub fn Reconciler.wake(edit self, now: Moment) -> Step {
-  claim @bookkeeper.is_up_to_date(now)
+  claim @has_finished(old self, result, now, Special {})
   claim @bookkeeper.has_caught_up_from(old @bookkeeper.ledger, now)
-  claim @bookkeeper.has_no_word_but((old @bookkeeper).marks(), now)
-  claim @saves_what_is_new((old self).log(), result.saves)
-  claim @sends_only(result.sends, reply: none)
-  claim every peer: NodeId { @peers.acked_by(peer) == (old @peers).acked_by(peer) }
-  claim @keeps_trying()
 
   @finish_step(@bookkeeper.ledger.log.size, now)
 }
@@ -199,12 +183,7 @@ pub fn Reconciler.wake(edit self, now: Moment) -> Step {
 pub fn Reconciler.enter_waiver(edit self, trip: Undock, now: Moment) -> Step {
   spec was = (old self).log()
   spec known = if was.has(:waiver(trip)) { was } else { was + [:waiver(trip)] }
-  claim @saves_what_is_new(known, result.saves)
-  claim @bookkeeper.is_up_to_date(now)
-  claim @bookkeeper.has_no_word_but((old @bookkeeper).marks(), now)
-  claim @sends_only(result.sends, reply: none)
-  claim every peer: NodeId { @peers.acked_by(peer) == (old @peers).acked_by(peer) }
-  claim @keeps_trying()
+  claim @has_finished(old self, result, now, Special { on_disk: known })
 
   // Whatever else it adds is an entry that was owed without the waiver.
   claim every fact in @log() {
@@ -253,25 +232,17 @@ fn Reconciler.learn_all(edit self, from: NodeId, batch: Batch) -> List<Rebuild> 
 fn Reconciler.finish_step(edit self, saved_size: Size, now: Moment) -> Step {
   require saved_size <= @bookkeeper.ledger.log.size
 
+  claim @has_finished(old self, result, now, Special { on_disk: (old self).log()[..saved_size] })
   claim (old self).log().is_prefix_of(@log())
-  claim result.saves == @log()[saved_size..].map(fact => Record.fact(fact))
-  claim @bookkeeper.is_up_to_date(now)
   claim @bookkeeper.has_caught_up_from(old @bookkeeper.ledger, now)
-  claim @bookkeeper.has_no_word_but((old @bookkeeper).marks(), now)
-  claim @sends_only(result.sends, reply: none)
-  claim every peer: NodeId { @peers.acked_by(peer) == (old @peers).acked_by(peer) }
-  claim @keeps_trying()
-
   claim (old @peers).are_sent_what_is_due(result.sends, @bookkeeper.ledger.log.size, now)
 
   notices = @bookkeeper.review_fees(now)
-  Outreach { asks, marks } = take @bookkeeper.reach_out(now)
-  var sends = asks
-  if marks is some(told) { sends.append(@peers.words(@bookkeeper.ledger.log, told)) }
-  sends.append(@peers.batches_due(@bookkeeper.ledger.log, now))
-  saves = List.filled_by(
-    @bookkeeper.ledger.log.size - saved_size,
-    at => Record.fact(@bookkeeper.ledger.log.at(saved_size + at)),
-  )
+  outreach = @bookkeeper.reach_out(now)
+  log = @bookkeeper.ledger.log
+  var sends = take outreach.asks
+  if outreach.marks is some(marks) { sends.append(@peers.words(log, marks)) }
+  sends.append(@peers.batches_due(log, now))
+  saves = List.filled_by(log.size - saved_size, at => Record.fact(log.at(saved_size + at)))
   Step { saves, sends, notices }
 }
