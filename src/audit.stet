@@ -8,7 +8,7 @@ import ./reports { Return, Undock }
 import ./scenario { Scenario }
 import ./simulation { Happening, Setup }
 import ./timekeeper { Timekeeper }
-import ./timeline { Trip }
+import ./pairing { Trip }
 import ./witness { Witness }
 
 pub table Problem        | message: Str {

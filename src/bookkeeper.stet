@@ -11,7 +11,7 @@ import ./ledger { Fact, Ledger, can_follow, implies }
 import ./node_settings { NodeSettings }
 import ./protocol { Mark, has_mark_upto }
 import ./reports { Undock }
-import ./timeline { Rebuild }
+import ./pairing { Rebuild }
 
 pub type Bookkeeper {
   pub readonly settings: NodeSettings,

@@ -2,7 +2,7 @@
 import ./accounts { Entry, Fee, FeeStatus }
 import ./ledger { Ledger }
 import ./reports { Undock }
-import ./timeline { Trip }
+import ./pairing { Trip }
 
 // Every reconciler is given the same policy. The deadline counts from the undock, and any hold from
 // the deadline.

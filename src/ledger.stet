@@ -1,11 +1,12 @@
 // All that one reconciler knows. It's a set of facts that only grows, and the trips and balances
 // depend on nothing but that set. So reconcilers agree just by telling each other their facts.
 import ./accounts { Accounts, Entry, Fee, same_entries_owe_the_same }
+import ./history { History }
 import ./paged_list { PagedList }
 import ./reports { Report, Return, Undock }
-import ./timeline {
-  Timeline, Trip, comes_next, is_just_before, is_over_by, is_paired_rightly,
-  only_the_trip_before_changes, trips_in,
+import ./pairing {
+  Trip, comes_next, is_just_before, is_over_by, is_paired_rightly, only_the_trip_before_changes,
+  trips_in,
 }
 
 pub type Fact = report(Report) | entry(Entry) | waiver(Undock)
@@ -51,7 +52,7 @@ pub spec fn is_replayable(log: [Fact]) -> Bool {
 pub type Ledger {
   pub readonly log: PagedList<Fact>,  // In the order that they were learned.
   pub readonly accounts: Accounts,
-  timelines: Map<Text, Timeline>,  // By bicycle.
+  histories: Map<Text, History>,  // By bicycle.
 }
   claim is_replayable(@log.items())
   claim every fact in @log.items() { has_cause(@log.items(), fact) }
@@ -63,24 +64,24 @@ pub type Ledger {
   claim every trip: Undock { @log.has(:waiver(trip)) == @accounts.has_waiver(trip) }
   claim every bike: Text {
     every report: Report {
-      reports_of(@timelines, bike).has(report)
+      reports_in(@histories, bike).has(report)
         == (report.bike() == bike and @log.has(:report(report)))
     }
   }
 
-  claim every _, history in @timelines { not history.reports().is_empty() }
+  claim every _, history in @histories { not history.reports().is_empty() }
 
-spec fn reports_of(timelines: Map<Text, Timeline>, bike: Text) -> [Report] {
-  if timelines.get(bike) is some(found) { found.reports() } else { [] }
+spec fn reports_in(histories: Map<Text, History>, bike: Text) -> [Report] {
+  if histories.get(bike) is some(found) { found.reports() } else { [] }
 }
 
 // The log's reports about one bicycle, in order of time.
-pub spec fn Ledger.history(self, bike: Text) -> [Report] { reports_of(@timelines, bike) }
+pub spec fn Ledger.reports_of(self, bike: Text) -> [Report] { reports_in(@histories, bike) }
 
 pub spec fn Ledger.has_undock(self, start: Undock) -> Bool { @log.has(:report(:undocked(start))) }
 
 pub spec fn Ledger.has_return_for(self, start: Undock) -> Bool {
-  is_returned(@history(start.bike), start)
+  is_returned(@reports_of(start.bike), start)
 }
 
 spec fn is_returned(reports: [Report], start: Undock) -> Bool {
@@ -90,20 +91,20 @@ spec fn is_returned(reports: [Report], start: Undock) -> Bool {
 
 // Says that this trip is the last thing that's known of its bicycle before the report.
 pub spec fn Ledger.leads_to(self, start: Undock, report: Report) -> Bool {
-  is_just_before(@history(report.bike()), start, report)
+  is_just_before(@reports_of(report.bike()), start, report)
 }
 
 pub fn Ledger.new(fee: Fee) -> Ledger {
   claim result.log.items().is_empty() and result.accounts.fee == fee
 
-  Ledger { log: PagedList.new(), accounts: Accounts.new(fee), timelines: Map() }
+  Ledger { log: PagedList.new(), accounts: Accounts.new(fee), histories: Map() }
 }
 
 pub fn Ledger.has(self, fact: Fact) -> Bool {
   claim result == @log.has(fact)
 
   match fact {
-    :report(report) => @timelines.get(report.bike()) is some(history) and history.has(report)
+    :report(report) => @histories.get(report.bike()) is some(history) and history.has(report)
     :entry(entry) => @accounts.has(entry)
     :waiver(trip) => @accounts.has_waiver(trip)
   }
@@ -158,10 +159,12 @@ fn Ledger.add_report(edit self, report: Report) {
   }
 
   spec was = self
-  edit history = @timelines.get_or_insert(report.bike(), Timeline.new())
+  edit history = @histories.get_or_insert(report.bike(), History.new())
   if history.add(report) { @log.push(:report(report)) }
   prove every bike: Text {
-    if bike != report.bike() or was.log.has(:report(report)) { @history(bike) == was.history(bike) }
+    if bike != report.bike() or was.log.has(:report(report)) {
+      @reports_of(bike) == was.reports_of(bike)
+    }
   }
 
   prove every start: Undock {
@@ -169,7 +172,7 @@ fn Ledger.add_report(edit self, report: Report) {
       @has_return_for(start) == was.has_return_for(start)
     }
   } by {
-    only_the_trip_before_changes(was.history(start.bike), @history(start.bike), report, start)
+    only_the_trip_before_changes(was.reports_of(start.bike), @reports_of(start.bike), report, start)
   }
 }
 
@@ -185,7 +188,7 @@ pub fn Ledger.add_entry(edit self, entry: Entry) {
     }
 
   claim @accounts.fee == old @accounts.fee
-  claim identical(@timelines, old @timelines)
+  claim identical(@histories, old @histories)
 
   if @accounts.post(entry) { @log.push(:entry(entry)) }
 }
@@ -199,7 +202,7 @@ fn Ledger.add_waiver(edit self, trip: Undock) {
     }
 
   claim @accounts.fee == old @accounts.fee
-  claim identical(@timelines, old @timelines)
+  claim identical(@histories, old @histories)
 
   // It changes no trip, and nobody else's balance.
   claim @trips() == (old self).trips()
@@ -230,22 +233,22 @@ spec fn never_overlap(trips: [Trip]) -> Bool {
 }
 
 pub fn Ledger.trips_of(self, bike: Text) -> List<Trip> {
-  claim result == trips_in(@history(bike))
+  claim result == trips_in(@reports_of(bike))
   claim never_overlap(result)
   claim every start: Undock {
     (start.bike == bike and @has_undock(start)) == result.any(trip => trip.start == start)
   }
 
   claim every trip in result {
-    trip.start.bike == bike and is_paired_rightly(@history(bike), trip)
+    trip.start.bike == bike and is_paired_rightly(@reports_of(bike), trip)
   }
 
-  if @timelines.get(bike) is some(history) { history.trips() } else { Timeline.new().trips() }
+  if @histories.get(bike) is some(history) { trips_in(history.list()) } else { [] }
 }
 
 // Returns every trip, by bicycle and then by time.
 pub fn Ledger.trips(self) -> List<Trip> {
-  claim result == @timelines.keys().sorted().flat_map(bike => trips_in(@history(bike)))
+  claim result == @histories.keys().sorted().flat_map(bike => trips_in(@reports_of(bike)))
   claim never_overlap(result)
 
   // Every undock in the log starts a trip, and nothing else does.
@@ -253,14 +256,14 @@ pub fn Ledger.trips(self) -> List<Trip> {
     @has_undock(start) == result.any(trip => trip.start == start)
   }
 
-  claim every trip in result { is_paired_rightly(@history(trip.start.bike), trip) }
+  claim every trip in result { is_paired_rightly(@reports_of(trip.start.bike), trip) }
 
-  bikes = @timelines.keys().sorted()
+  bikes = @histories.keys().sorted()
   prove every i in 0..bikes.size { not bikes[..i].has(bikes[i]) }
   prove every start: Undock {
     if @has_undock(start) { bikes.has(start.bike) }
   } by {
-    prove @history(start.bike).has(:undocked(start))
+    prove @reports_of(start.bike).has(:undocked(start))
   }
 
   var trips = List<Trip>()
@@ -270,7 +273,7 @@ pub fn Ledger.trips(self) -> List<Trip> {
     invariant every trip in trips {
       bikes[..at].has(trip.start.bike)
         and @has_undock(trip.start)
-        and is_paired_rightly(@history(trip.start.bike), trip)
+        and is_paired_rightly(@reports_of(trip.start.bike), trip)
     }
 
     invariant every start: Undock {
@@ -288,12 +291,12 @@ pub fn Ledger.trips(self) -> List<Trip> {
 pub fn Ledger.trip_from(self, start: Undock) -> Trip? {
   claim (result is not none) == @has_undock(start)
   claim if result is some(trip) {
-    trip.start == start and is_paired_rightly(@history(start.bike), trip)
+    trip.start == start and is_paired_rightly(@reports_of(start.bike), trip)
   }
 
   claim if result is some(trip) { trip.is_returned() == @has_return_for(start) }
 
-  (try @timelines.get(start.bike)).trip_from(start)
+  pairing.trip_from(try @histories.get(start.bike), start)
 }
 
 // Returns the one trip that learning this report could change.
@@ -306,7 +309,7 @@ pub fn Ledger.trip_before(self, report: Report) -> Trip? {
     @has_undock(trip.start) and trip.is_returned() == @has_return_for(trip.start)
   }
 
-  (try @timelines.get(report.bike())).trip_before(report)
+  pairing.trip_before(try @histories.get(report.bike()), report)
 }
 
 // A rider gets their own return once it's known, if nothing else was done with the bicycle during
@@ -334,27 +337,32 @@ pub proof fn same_facts_give_same_trips(a: Ledger, b: Ledger) {
 
   claim a.trips() == b.trips()
 
-  prove every bike: Text { a.timelines.has(bike) == b.timelines.has(bike) } by {
-    same_facts_give_same_history(a, b, bike)
+  prove every bike: Text { a.histories.has(bike) == b.histories.has(bike) } by {
+    same_facts_give_same_reports(a, b, bike)
   }
 
-  same_members_sorted(a.timelines.keys().sorted(), b.timelines.keys().sorted(), (x, y) => x < y)
-  prove every bike: Text { a.history(bike) == b.history(bike) } by {
-    same_facts_give_same_history(a, b, bike)
+  same_members_sorted(a.histories.keys().sorted(), b.histories.keys().sorted(), (x, y) => x < y)
+  prove every bike: Text { a.reports_of(bike) == b.reports_of(bike) } by {
+    same_facts_give_same_reports(a, b, bike)
   }
 
-  bikes = a.timelines.keys().sorted()
-  flat_map_same(bikes, bike => trips_in(a.history(bike)), bikes, bike => trips_in(b.history(bike)))
+  bikes = a.histories.keys().sorted()
+  flat_map_same(
+    bikes,
+    bike => trips_in(a.reports_of(bike)),
+    bikes,
+    bike => trips_in(b.reports_of(bike)),
+  )
 }
 
-proof fn same_facts_give_same_history(a: Ledger, b: Ledger, bike: Text) {
+proof fn same_facts_give_same_reports(a: Ledger, b: Ledger, bike: Text) {
   require every fact: Fact { a.log.has(fact) == b.log.has(fact) }
 
-  claim a.history(bike) == b.history(bike)
+  claim a.reports_of(bike) == b.reports_of(bike)
 
   same_members_sorted(
-    reports_of(a.timelines, bike),
-    reports_of(b.timelines, bike),
+    reports_in(a.histories, bike),
+    reports_in(b.histories, bike),
     (x, y) => x.is_before(y),
   )
 }

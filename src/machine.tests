@@ -1,6 +1,6 @@
 import ./helpers { Sample, back, batch_of, listed, minute, policy, settings_of, undock }
 import ./reports { Report, Return }
-import ./timeline { Trip }
+import ./pairing { Trip }
 
 test "a crash loses what wasn't saved, and only that" {
   var machine = Machine.new(settings_of(0, reconcilers: 1))

@@ -4,7 +4,7 @@ import ./hold { Notice }
 import ./ledger { Fact, can_follow, is_replayable }
 import ./node_settings { NodeSettings }
 import ./paged_list { PagedList }
-import ./timeline { Rebuild }
+import ./pairing { Rebuild }
 
 pub type NodeId = Size
 

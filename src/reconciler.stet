@@ -11,7 +11,7 @@ import ./protocol {
   Batch, Envelope, Mark, NodeId, Record, Step, Word, facts_in, may_send, replays_in_order,
 }
 import ./reports { Undock }
-import ./timeline { Rebuild }
+import ./pairing { Rebuild }
 
 pub type Reconciler { pub readonly bookkeeper: Bookkeeper, pub readonly peers: Peers }
   claim every method { @bookkeeper.settings == old @bookkeeper.settings }

@@ -10,7 +10,7 @@ import ./program { Input }
 import ./protocol { Message, NodeId, Record }
 import ./reports { Report }
 import ./scenario { Fault, Ride, Scenario, Trouble, Waiver }
-import ./timeline { Rebuild }
+import ./pairing { Rebuild }
 
 pub data Setup { policy: Policy, conditions: Conditions, random_crashes: Size, seed: Int }
 

@@ -8,7 +8,7 @@ import ./plans {
 import ./protocol { Word }
 import ./reports { Undock }
 import ./scenario
-import ./timeline { Trip }
+import ./pairing { Trip }
 
 const stormy = Conditions { loss: 50, repeat: 50, max_delay: 10m }
 

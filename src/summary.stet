@@ -6,7 +6,7 @@ import ./fees { Policy }
 import ./reports { Undock }
 import ./run_time
 import ./scenario { reconciler_name }
-import ./timeline { Trip }
+import ./pairing { Trip }
 import ./trial { Counts, Outcome }
 
 // Shows the first reconciler's ledger. The audit has checked the others against the same rides.

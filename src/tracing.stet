@@ -6,7 +6,7 @@ import ./reports { Report, Undock }
 import ./run_time
 import ./scenario { Trouble }
 import ./simulation { Happening }
-import ./timeline { Rebuild }
+import ./pairing { Rebuild }
 
 // `story` has the rides, faults, rebuilds, holds, fees and waivers. `all` adds every message and
 // save.

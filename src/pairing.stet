@@ -15,29 +15,6 @@ pub fn Trip.is_returned(self) -> Bool { @ending is :returned(_) }
 // A trip that a late report showed to be paired with another trip's return.
 pub data Rebuild { late_report: Report, wrong_return: Return, trip: Trip }
 
-pub type Timeline { history: History }
-
-pub spec fn Timeline.reports(self) -> [Report] { @history.reports() }
-
-pub fn Timeline.new() -> Timeline { Timeline { history: History.new() } }
-
-pub fn Timeline.has(self, report: Report) -> Bool {
-  claim result == @reports().has(report)
-
-  @history.has(report)
-}
-
-// Returns false if the report is a repeat.
-pub fn Timeline.add(edit self, report: Report) -> Bool {
-  claim result == not (old self).reports().has(report)
-  claim result or @reports() == (old self).reports()
-  claim every other: Report {
-    @reports().has(other) == (other == report or (old self).reports().has(other))
-  }
-
-  @history.add(report)
-}
-
 // Returns how a trip ends, given the report that follows its undock.
 fn ending_by(take next: Report?) -> Ending {
   match take next {
@@ -118,31 +95,28 @@ pub fn trips_in(reports: [Report]) -> List<Trip> {
   trips
 }
 
-pub fn Timeline.trips(self) -> List<Trip> {
-  claim result == trips_in(@reports())
+pub fn trip_from(history: History, start: Undock) -> Trip? {
+  claim (result is not none) == history.reports().has(:undocked(start))
+  claim if result is some(trip) {
+    trip.start == start and is_paired_rightly(history.reports(), trip)
+  }
 
-  trips_in(@history.list())
-}
-
-pub fn Timeline.trip_from(self, start: Undock) -> Trip? {
-  claim (result is not none) == @reports().has(:undocked(start))
-  claim if result is some(trip) { trip.start == start and is_paired_rightly(@reports(), trip) }
-
-  if not @history.has(:undocked(start)) { return none }
-  Trip { start, ending: ending_by(@history.first_after(:undocked(start))) }
+  if not history.has(:undocked(start)) { return none }
+  Trip { start, ending: ending_by(history.first_after(:undocked(start))) }
 }
 
 // Returns the trip that starts just before this report, which is the only one that adding it
 // changes.
-pub fn Timeline.trip_before(self, report: Report) -> Trip? {
+pub fn trip_before(history: History, report: Report) -> Trip? {
   claim every start: Undock {
-    is_just_before(@reports(), start, report) == (result is some(trip) and trip.start == start)
+    is_just_before(history.reports(), start, report)
+      == (result is some(trip) and trip.start == start)
   }
 
-  claim if result is some(trip) { is_paired_rightly(@reports(), trip) }
+  claim if result is some(trip) { is_paired_rightly(history.reports(), trip) }
 
-  :undocked(start) = try @history.last_before(report) else return none
-  Trip { start, ending: ending_by(@history.first_after(:undocked(start))) }
+  :undocked(start) = try history.last_before(report) else return none
+  Trip { start, ending: ending_by(history.first_after(:undocked(start))) }
 }
 
 pub proof fn only_the_trip_before_changes(
