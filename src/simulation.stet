@@ -30,10 +30,10 @@ pub type Happening =
 
 // The network settles this long after the scenario's last time, deadline or end of a hold.
 const time_to_settle = 1h
-const longest_random_crash = 30m
 
-// A random crash waits this long to catch its node in the middle of a step.
+// A random crash may come this much early, to catch its node in the middle of a step.
 const crash_window = 5m
+const longest_random_crash = 35m  // This includes the window.
 
 type Event =
   | dock(station: NodeId, Report)
@@ -225,7 +225,7 @@ fn Simulation.schedule_random_crash(edit self, earliest: Moment, latest: Moment)
   id = @rng.below(if @rng.below(2) == 0 { @cluster.reconcilers } else { @cluster.machines.size })
   from = earliest + @rng.below((latest - earliest).seconds() + 1) * 1s
   doomed_at = max(from - crash_window, earliest)
-  until = from + (1 + @rng.below(longest_random_crash.seconds())) * 1s
+  until = from + (1 + @rng.below((longest_random_crash - crash_window).seconds())) * 1s
   @schedule(doomed_at, :doom(id))
   @schedule_fault(Fault { trouble: :crash(id), from, until })
 }

@@ -12,7 +12,7 @@ pub type Lapse = fee | held_fee | reversal
 
 // Rides are numbered by bicycle and then by time. Ride n has the events 2n, which is its undock,
 // and 2n + 1, which is its return.
-type Ride { bike: Int, due: Moment, is_in_time: Bool }
+type RideTiming { bike: Int, due: Moment, is_in_time: Bool }
 
 // How soon a fee has to be charged. A hold promises nothing if there's any random trouble.
 type Promise = at_once | soon_after_ground(hold: Duration, HoldTimer) | nothing
@@ -27,7 +27,7 @@ type Knowledge {
 }
 
 pub type Timekeeper {
-  rides: List<Ride>,
+  rides: List<RideTiming>,
   events: Map<Report, Int>,
   not_yet_due: List<Int>,  // The next ride to fall due is the last.
   reconcilers: List<Knowledge>,
@@ -35,11 +35,11 @@ pub type Timekeeper {
 }
 
 pub fn Timekeeper.new(scenario: Scenario, setup: Setup) -> Timekeeper {
-  var events = Map<Report, Int>(), bikes = Map<Text, Int>(), rides = List<Ride>()
+  var events = Map<Report, Int>(), bikes = Map<Text, Int>(), rides = List<RideTiming>()
   for number, ride in scenario.rides {
     bike = bikes.get_or_insert(ride.start.bike, bikes.size)
     due = ride.start.at + setup.policy.deadline
-    rides.push(Ride { bike, due, is_in_time: ride.back is some(back) and back.at <= due })
+    rides.push(RideTiming { bike, due, is_in_time: ride.back is some(back) and back.at <= due })
     events[:undocked(ride.start)] = 2 * number
     if ride.back is some(back) { events[:returned(back)] = 2 * number + 1 }
   }
@@ -83,10 +83,10 @@ fn Timekeeper.note_save(edit self, node: NodeId, fact: Fact) {
   match fact {
     :report(report) => {
       event = @events.get(report) else return
-      edit history = known.events[@rides[event / 2].bike]
-      if not history.add(event) { return }
+      edit saved = known.events[@rides[event / 2].bike]
+      if not saved.add(event) { return }
       if event % 2 == 0 { known.to_check.push(event / 2) }
-      if history.iter().less_than(event).descending().get(0) is some(previous) {
+      if saved.iter().less_than(event).descending().get(0) is some(previous) {
         known.to_check.push(previous / 2)
       }
     }
@@ -138,19 +138,19 @@ pub fn Timekeeper.lapses(edit self, began: Moment, ended: Moment) -> List<(NodeI
 }
 
 // `known_at` is when the reconciler came to know of the ride with no return.
-fn Ride.wait(self, hold: Duration, known_at: Moment) -> Wait {
+fn RideTiming.wait(self, hold: Duration, known_at: Moment) -> Wait {
   Wait {
     on_stations: if @is_in_time { none } else { max(@due + 1us, known_at) },
     on_reconcilers: max(@due + hold + 1us, known_at),
   }
 }
 
-fn Knowledge.lapse(self, number: Int, ride: Ride, now: Moment) -> Lapse? {
-  history = @events[ride.bike]
-  if not history.has(2 * number) { return none }
+fn Knowledge.lapse(self, number: Int, ride: RideTiming, now: Moment) -> Lapse? {
+  saved = @events[ride.bike]
+  if not saved.has(2 * number) { return none }
 
   // It can't tell a later ride's return from this ride's own, until it has that ride's undock.
-  seems_back = history.iter().greater_than(2 * number).get(0) is some(next) and next % 2 == 1
+  seems_back = saved.iter().greater_than(2 * number).get(0) is some(next) and next % 2 == 1
   if @charged.has(number) {
     if seems_back and not @reversed.has(number) { :reversal } else { none }
   } else {
