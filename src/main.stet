@@ -95,12 +95,13 @@ fn sweep(plan: Scenario, options: Options, runs: RunCount) -> Bool {
   for index in 0..runs {
     // Every Int is a seed, so the largest is followed by the smallest.
     seed = options.seed +% index
-    outcome =
-      trial.run(plan, Setup { ..options.setup(), seed }, (_, happening) => totals.add(happening))
+    outcome = trial.run(plan, Setup { ..options.setup(), seed }, (_, _) => {})
     if not outcome.violations.is_empty() {
       Console.print(summary.of_broken_sweep(seed, outcome.violations))
       return false
     }
+
+    totals.add(outcome.counts)
   }
 
   Console.print(summary.of_clean_sweep(runs, totals))

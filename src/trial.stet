@@ -18,7 +18,7 @@ pub fn run(scenario: Scenario, setup: Setup, watch: fn(Moment, Happening)) -> Ou
   var checker = Audit.new(scenario, setup), counts = Counts {}, charged_at = Map<Undock, Moment>()
   ledgers = simulation.run(scenario, setup, (now, happening) => {
     checker.watch(now, happening)
-    counts.add(happening)
+    counts.note(happening)
     if happening is :saved(_, :fact(:entry(:charge(trip)))) {
       _ = charged_at.get_or_insert(trip, now)
     }
@@ -29,7 +29,7 @@ pub fn run(scenario: Scenario, setup: Setup, watch: fn(Moment, Happening)) -> Ou
   Outcome { violations: checker.finish(ledgers), ledgers, counts, charged_at }
 }
 
-pub fn Counts.add(edit self, happening: Happening) {
+fn Counts.note(edit self, happening: Happening) {
   match happening {
     :sent(_, _, _, copies) => {
       @sent += 1
@@ -39,6 +39,13 @@ pub fn Counts.add(edit self, happening: Happening) {
     :crashed(_) => @crashes += 1
     else => {}
   }
+}
+
+pub fn Counts.add(edit self, other: Counts) {
+  @sent += other.sent
+  @repeated += other.repeated
+  @delivered += other.delivered
+  @crashes += other.crashes
 }
 
 // This includes the messages that arrived while their receiver was down or cut off.
