@@ -77,7 +77,7 @@ the word that it has, its own included. Word comes with every fact that its spea
 receiver may lack. So it can be passed on, and one word serves for every trip. Word isn't saved: a
 reconciler that restarts asks again.
 
-The nodes' rules are in src/station.stet and src/reconciler.stet, and the modules that those import.
+The nodes' rules are in src/rules/, and the audit is in src/audit/.
 They do no I/O: each event returns what to save and what to send, and src/machine.stet makes the
 saves before it lets the sends out. NOTES.md has the rules that must hold, and what was decided where
 the spec is silent.
@@ -96,7 +96,7 @@ with a crash between any two saves or sends:
 - A node that restarts has each fact that it saved, in its old place in the log, and so all that it
   ever acknowledged. The simulated disk never loses or damages a record.
 
-**Proved of a reconciler's trips and accounts** (src/ledger.stet), for any facts in any order:
+**Proved of a reconciler's trips and accounts** (src/rules/ledger.stet), for any facts in any order:
 - A bicycle's trips never overlap. One whose return is missing is over by the next undock.
 - Each undock has a trip, which is paired with a return exactly when that's the next report in time
   for the bicycle. So a ride gets its own return once that's known, unless another report falls inside
@@ -111,7 +111,7 @@ with a crash between any two saves or sends:
   rider charged for a while. That their final balance is right is only audited.
 - Two reconcilers with the same facts and fee have the same trips and balances.
 
-**Proved of fees** (src/fees.stet, src/reconciler.stet), going by what the reconciler knows:
+**Proved of fees** (src/rules/fees.stet, src/rules/reconciler.stet), going by what the reconciler knows:
 - Whenever it has handled an event, a restart included, it has charged every overdue trip, unless
   there's a hold and it has no ground yet. It has also reversed every charged trip that has a return.
 - Without a hold, if it has a trip's undock and the return only arrives after the deadline, it still

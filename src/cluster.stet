@@ -1,12 +1,12 @@
 // All the machines of a run. The claims here are why no report is lost and the reconcilers agree,
 // whenever machines crash, and however the network loses, delays and repeats their messages.
-import ./fees { Policy, are_fees_settled }
-import ./ledger { Fact, Ledger }
 import ./machine { Machine }
-import ./node_settings { NodeSettings }
-import ./program { Input }
-import ./protocol { Batch, Envelope, Mark, Message, NodeId, ReconcilerCount, Step }
-import ./reports { Return, Undock }
+import ./rules/fees { Policy, are_fees_settled }
+import ./rules/ledger { Fact, Ledger }
+import ./rules/node_settings { NodeSettings }
+import ./rules/program { Input }
+import ./rules/protocol { Batch, Envelope, Mark, Message, NodeId, ReconcilerCount, Step }
+import ./rules/reports { Return, Undock }
 
 pub type Cluster {
   pub readonly reconcilers: ReconcilerCount,

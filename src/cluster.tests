@@ -1,5 +1,5 @@
 import ./helpers { Minute, Sample, listed, minute, policy, undock }
-import ./reports { Report }
+import ./rules/reports { Report }
 
 // There are two reconcilers and two stations.
 type Node = Int where 0 <= it <= 3

@@ -1,13 +1,13 @@
 // What many tests share: the usual setup, and short ways to write reports and batches. Times are in
 // minutes from the start.
 import random
-import ./fees { Policy }
-import ./ledger { Fact }
 import ./network { Conditions }
-import ./node_settings { NodeSettings }
-import ./paged_list { PagedList }
-import ./protocol { Batch, NodeId, ReconcilerCount }
-import ./reports { Report, Return, Undock }
+import ./rules/fees { Policy }
+import ./rules/ledger { Fact }
+import ./rules/node_settings { NodeSettings }
+import ./rules/paged_list { PagedList }
+import ./rules/protocol { Batch, NodeId, ReconcilerCount }
+import ./rules/reports { Report, Return, Undock }
 import ./simulation { Setup }
 
 pub const policy = Policy { deadline: 1h, fee: 10 }

@@ -1,11 +1,13 @@
 // One simulated node: a disk that outlasts crashes, and a program that doesn't. A step's saves are
 // made here, before its sends are given to anyone.
-import ./fees { are_fees_settled, earliest }
-import ./ledger { Fact, Ledger, is_replayable }
-import ./node_settings { NodeSettings }
-import ./program { Input, Program, has_ack }
-import ./protocol { Envelope, Mark, NodeId, Record, Step, facts_in, facts_in_join, facts_in_prefix }
-import ./reports { Undock }
+import ./rules/fees { are_fees_settled, earliest }
+import ./rules/ledger { Fact, Ledger, is_replayable }
+import ./rules/node_settings { NodeSettings }
+import ./rules/program { Input, Program, has_ack }
+import ./rules/protocol {
+  Envelope, Mark, NodeId, Record, Step, facts_in, facts_in_join, facts_in_prefix,
+}
+import ./rules/reports { Undock }
 
 pub type Machine {
   pub readonly settings: NodeSettings,

@@ -1,6 +1,6 @@
 import ./helpers { Sample, back, batch_of, listed, minute, policy, settings_of, undock }
-import ./reports { Report, Return }
-import ./pairing { Trip }
+import ./rules/pairing { Trip }
+import ./rules/reports { Report, Return }
 
 test "a crash loses what wasn't saved, and only that" {
   var machine = Machine.new(settings_of(0, reconcilers: 1))

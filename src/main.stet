@@ -2,11 +2,11 @@
 import cli
 import io
 import system
-import ./accounts { Fee }
-import ./fees { Policy }
 import ./generator { City }
 import ./network { Conditions, Delay, Percent }
-import ./protocol { ReconcilerCount }
+import ./rules/accounts { Fee }
+import ./rules/fees { Policy }
+import ./rules/protocol { ReconcilerCount }
 import ./run_time
 import ./scenario { Mistake, Scenario }
 import ./simulation { Setup }

@@ -2,7 +2,7 @@
 // The one test here calls main's own functions, with a scenario that no file could give it.
 import server/scenarios { CommandResult }
 import ./helpers { undock }
-import ./reports { Undock }
+import ./rules/reports { Undock }
 import ./scenario { Ride }
 
 const late_return: [u8] = embed "../scenarios/late-return.txt"

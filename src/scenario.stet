@@ -1,7 +1,7 @@
 // Reads a scenario, which says what really happens: the rides, and any faults and waivers at set
 // times.
-import ./protocol { NodeId, ReconcilerCount }
-import ./reports { Return, Undock }
+import ./rules/protocol { NodeId, ReconcilerCount }
+import ./rules/reports { Return, Undock }
 import ./run_time
 
 pub data Ride { start: Undock, back: Return? }

@@ -2,15 +2,15 @@
 // chance comes from the seed, so a run can be repeated exactly.
 import random
 import ./cluster { Cluster }
-import ./fees { Policy, are_fees_settled }
-import ./hold { Notice }
-import ./ledger { Fact, Ledger, same_facts_give_same_balances, same_facts_give_same_trips }
 import ./network { Conditions, Network }
-import ./program { Input }
-import ./protocol { Message, NodeId, Record }
-import ./reports { Report }
+import ./rules/fees { Policy, are_fees_settled }
+import ./rules/hold { Notice }
+import ./rules/ledger { Fact, Ledger, same_facts_give_same_balances, same_facts_give_same_trips }
+import ./rules/pairing { Rebuild }
+import ./rules/program { Input }
+import ./rules/protocol { Message, NodeId, Record }
+import ./rules/reports { Report }
 import ./scenario { Fault, Ride, Scenario, Trouble, Waiver }
-import ./pairing { Rebuild }
 
 pub data Setup { policy: Policy, conditions: Conditions, random_crashes: Size, seed: Int }
 

@@ -1,14 +1,14 @@
-import ./accounts { Entry }
 import ./helpers { back, calm, listed, minute, perfect, policy, undock }
 import ./network { Percent }
 import ./plans {
   Crowd, FewNodes, HalfHours, PlannedFault, PlannedRide, PlannedWaiver, crowded_scenario,
   scenario_of,
 }
-import ./protocol { Word }
-import ./reports { Undock }
+import ./rules/accounts { Entry }
+import ./rules/pairing { Trip }
+import ./rules/protocol { Word }
+import ./rules/reports { Undock }
 import ./scenario
-import ./pairing { Trip }
 
 const stormy = Conditions { loss: 50, repeat: 50, max_delay: 10m }
 

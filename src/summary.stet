@@ -1,12 +1,12 @@
 // Writes up how a run ended.
 import unicode
-import ./accounts { Accounts, FeeStatus, Money }
-import ./audit { Violation }
-import ./fees { Policy }
-import ./reports { Undock }
+import ./audit/audit { Violation }
+import ./rules/accounts { Accounts, FeeStatus, Money }
+import ./rules/fees { Policy }
+import ./rules/pairing { Trip }
+import ./rules/reports { Undock }
 import ./run_time
 import ./scenario { reconciler_name }
-import ./pairing { Trip }
 import ./trial { Counts, Outcome }
 
 // Shows the first reconciler's ledger. The audit has checked the others against the same rides.

@@ -1,12 +1,12 @@
 // Tells what happens in a run, a line at a time.
-import ./grounds { Ground }
-import ./ledger { Fact }
-import ./protocol { Message }
-import ./reports { Report, Undock }
+import ./rules/grounds { Ground }
+import ./rules/ledger { Fact }
+import ./rules/pairing { Rebuild }
+import ./rules/protocol { Message }
+import ./rules/reports { Report, Undock }
 import ./run_time
 import ./scenario { Trouble }
 import ./simulation { Happening }
-import ./pairing { Rebuild }
 
 // `story` has the rides, faults, rebuilds, holds, fees and waivers. `all` adds every message and
 // save.

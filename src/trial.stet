@@ -1,7 +1,7 @@
 // One audited run of a scenario.
-import ./audit { Audit, Violation }
-import ./ledger { Ledger }
-import ./reports { Undock }
+import ./audit/audit { Audit, Violation }
+import ./rules/ledger { Ledger }
+import ./rules/reports { Undock }
 import ./scenario { Scenario }
 import ./simulation { Happening, Setup }
 

@@ -1,9 +1,9 @@
-import ./fees { Policy }
 import ./generator { City }
 import ./helpers { calm, minute, policy, undock }
 import ./network { Conditions, Percent }
 import ./plans { FewNodes, PlannedFault, PlannedRide, PlannedWaiver, scenario_of }
-import ./protocol { ReconcilerCount }
+import ./rules/fees { Policy }
+import ./rules/protocol { ReconcilerCount }
 import ./scenario
 
 fn audited(plan: Scenario, setup: Setup) -> Outcome {

@@ -1,4 +1,4 @@
-import ./helpers { back, minute, undock }
+import ../helpers { back, minute, undock }
 
 test "a fee falls due only after the deadline" {
   trip = Trip { start: undock("ann", 10), ending: each(:still_out, :taken_again(minute(20))) }

@@ -1,5 +1,5 @@
 import random
-import ./helpers { Sample, back, minute, undock }
+import ../helpers { Sample, back, minute, undock }
 
 fn history_of(reports: [Report]) -> History {
   var history = History.new()

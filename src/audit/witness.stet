@@ -1,9 +1,9 @@
 // The part of the audit that judges a fee under a hold. It follows word as it travels, and notes
 // when each reconciler saves each report. It has to stay apart from the nodes' own rules.
-import ./protocol { Mark, NodeId }
-import ./reports { Report, Return, Undock }
-import ./scenario { Scenario }
-import ./simulation { Happening }
+import ../rules/protocol { Mark, NodeId }
+import ../rules/reports { Report, Return, Undock }
+import ../scenario { Scenario }
+import ../simulation { Happening }
 
 pub type Witness {
   reconcilers: Size,

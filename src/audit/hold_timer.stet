@@ -1,9 +1,9 @@
 // The part of the audit that notices a fee that's held for too long. It works out from the faults
 // when a ground can be had, so it's only for runs with no random loss, delay or crashes. It has to
 // stay apart from the nodes' own rules.
-import ./protocol { NodeId }
-import ./scenario { Scenario, Trouble }
-import ./simulation { Happening }
+import ../rules/protocol { NodeId }
+import ../scenario { Scenario, Trouble }
+import ../simulation { Happening }
 
 const time_allowed = 30m
 

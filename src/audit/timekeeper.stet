@@ -1,12 +1,12 @@
 // The part of the audit that notices what a reconciler should have saved, and hasn't. It works from
 // the real rides and each reconciler's saves, and has to stay apart from the nodes' own rules.
 import sorted { SortedSet }
+import ../rules/ledger { Fact }
+import ../rules/protocol { NodeId }
+import ../rules/reports { Report }
+import ../scenario { Scenario }
+import ../simulation { Happening, Setup }
 import ./hold_timer { HoldTimer, Wait }
-import ./ledger { Fact }
-import ./protocol { NodeId }
-import ./reports { Report }
-import ./scenario { Scenario }
-import ./simulation { Happening, Setup }
 
 pub type Lapse = fee | held_fee | reversal
 

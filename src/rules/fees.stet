@@ -1,8 +1,8 @@
 // When a missing-return fee is charged, and when it's reversed.
 import ./accounts { Entry, Fee, FeeStatus }
 import ./ledger { Ledger }
-import ./reports { Undock }
 import ./pairing { Trip }
+import ./reports { Undock }
 
 // Every reconciler is given the same policy. The deadline counts from the undock, and any hold from
 // the deadline.

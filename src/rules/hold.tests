@@ -1,4 +1,4 @@
-import ./helpers { minute, settings_of, undock }
+import ../helpers { minute, settings_of, undock }
 import ./protocol { NodeId }
 
 const ann = undock("ann", 0)

@@ -3,11 +3,11 @@
 import ./accounts { Accounts, Entry, Fee, same_entries_owe_the_same }
 import ./history { History }
 import ./paged_list { PagedList }
-import ./reports { Report, Return, Undock }
 import ./pairing {
   Trip, comes_next, is_just_before, is_over_by, is_paired_rightly, only_the_trip_before_changes,
   trips_in,
 }
+import ./reports { Report, Return, Undock }
 
 pub type Fact = report(Report) | entry(Entry) | waiver(Undock)
 

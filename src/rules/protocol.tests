@@ -1,4 +1,4 @@
-import ./helpers { back, listed, minute, paged }
+import ../helpers { back, listed, minute, paged }
 
 fn log_of(size: Int) -> PagedList<Fact> {
   paged(List.filled_by(size, at => Fact.report(:returned(back(at)))))

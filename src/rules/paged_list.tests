@@ -1,4 +1,4 @@
-import ./helpers { listed, paged }
+import ../helpers { listed, paged }
 
 test "a copy has the items from its place on, and the two then grow apart" {
   size = each(0, 1, 127, 128, 129, 600)

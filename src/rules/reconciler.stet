@@ -6,12 +6,12 @@ import ./bookkeeper { Bookkeeper }
 import ./fees { earliest, is_owed, sooner_of }
 import ./ledger { Fact, implies, is_replayable }
 import ./node_settings { NodeSettings }
+import ./pairing { Rebuild }
 import ./peers { Peers }
 import ./protocol {
   Batch, Envelope, Mark, NodeId, Record, Step, Word, facts_in, may_send, replays_in_order,
 }
 import ./reports { Undock }
-import ./pairing { Rebuild }
 
 pub type Reconciler { pub readonly bookkeeper: Bookkeeper, pub readonly peers: Peers }
   claim every method { @bookkeeper.settings == old @bookkeeper.settings }

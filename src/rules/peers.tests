@@ -1,4 +1,4 @@
-import ./helpers { back, batch_of, settings_of }
+import ../helpers { back, batch_of, settings_of }
 
 // Returns a batch of the facts from `start` up to `upto` in some log.
 fn part(start: Size, upto: Size) -> Batch {

@@ -1,5 +1,5 @@
 import random
-import ./helpers { Sample, back, listed, undock }
+import ../helpers { Sample, back, listed, undock }
 
 fn ledger_of(facts: [Fact]) -> Ledger {
   var ledger = Ledger.new(10)

@@ -1,4 +1,4 @@
-import ./helpers {
+import ../helpers {
   Disorder, back, batch_of, listed, long_history, minute, paged, settings_of, undock,
 }
 import ./protocol { Mark }

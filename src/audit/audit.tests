@@ -1,9 +1,9 @@
-import ./helpers { Disorder, back, batch_of, calm, long_history, minute, perfect, policy, undock }
-import ./ledger { Fact }
-import ./network { Conditions }
-import ./protocol { Mark, Word }
-import ./scenario { Ride, Trouble }
-import ./simulation { Setup }
+import ../helpers { Disorder, back, batch_of, calm, long_history, minute, perfect, policy, undock }
+import ../network { Conditions }
+import ../rules/ledger { Fact }
+import ../rules/protocol { Mark, Word }
+import ../scenario { Ride, Trouble }
+import ../simulation { Setup }
 
 const calm_with_hold = Setup { ..calm, policy: Policy { ..policy, hold: 1h } }
 

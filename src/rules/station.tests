@@ -1,4 +1,4 @@
-import ./helpers { back, batch_of, minute, settings_of }
+import ../helpers { back, batch_of, minute, settings_of }
 
 fn report(at: Int) -> Fact { :report(:returned(back(at))) }
 

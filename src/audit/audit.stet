@@ -1,14 +1,14 @@
 // Judges a run by what really happened, which no node knows. It's written from the spec, and has to
 // stay apart from the nodes' own rules, or one slip would change both.
-import ./accounts { Entry }
-import ./fees { Policy }
-import ./ledger { Ledger }
-import ./protocol { NodeId }
-import ./reports { Return, Undock }
-import ./scenario { Scenario }
-import ./simulation { Happening, Setup }
+import ../rules/accounts { Entry }
+import ../rules/fees { Policy }
+import ../rules/ledger { Ledger }
+import ../rules/pairing { Trip }
+import ../rules/protocol { NodeId }
+import ../rules/reports { Return, Undock }
+import ../scenario { Scenario }
+import ../simulation { Happening, Setup }
 import ./timekeeper { Timekeeper }
-import ./pairing { Trip }
 import ./witness { Witness }
 
 pub table Problem        | message: Str {

@@ -1,4 +1,4 @@
-import ./helpers { undock }
+import ../helpers { undock }
 
 test "a fee is charged once and reversed once" {
   var accounts = Accounts.new(25.50)

@@ -1,4 +1,4 @@
-import ./helpers { minute, settings_of }
+import ../helpers { minute, settings_of }
 import ./protocol { ReconcilerCount }
 
 const due = minute(60)

@@ -9,9 +9,9 @@ import ./grounds { Heard }
 import ./hold { Hold, Notice, Outreach }
 import ./ledger { Fact, Ledger, can_follow, implies }
 import ./node_settings { NodeSettings }
+import ./pairing { Rebuild }
 import ./protocol { Mark, has_mark_upto }
 import ./reports { Undock }
-import ./pairing { Rebuild }
 
 pub type Bookkeeper {
   pub readonly settings: NodeSettings,
