@@ -185,18 +185,17 @@ pub fn Machine.handle(edit self, input: Input, now: Moment, crash_point: Size? =
 
   // Staff write to the disk themselves, so this save is made even if the program is down or
   // crashes.
-  var staff_saves = List<Record>()
+  first_save = @disk.size
   if input is :waived(trip) and @waivers.add(trip) {
-    staff_saves.push(:fact(:waiver(trip)))
-    proof facts_in_join(@disk, staff_saves)
-    @disk.extend(staff_saves)
+    proof facts_in_join(@disk, [:fact(:waiver(trip))])
+    @disk.push(:fact(:waiver(trip)))
   }
 
   @last_step_at = now
   @snapshots = proof_only(@snapshots + [Snapshot { at: now, size: facts_in(@disk).size }])
   if input is :start { @program = Program.start(@settings, @disk) }
 
-  edit running = @program else return Step { saves: staff_saves }
+  edit running = @program else return Step { saves: @disk[first_save..] }
   var step = running.handle(input, now)
   spec after = running
   spec planned = step
@@ -219,7 +218,7 @@ pub fn Machine.handle(edit self, input: Input, now: Moment, crash_point: Size? =
     }
   }
 
-  if not staff_saves.is_empty() { step.saves = staff_saves + step.saves }
+  if input is :waived(_) { step.saves = @disk[first_save..] }
   step
 }
 

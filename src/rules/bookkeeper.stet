@@ -158,8 +158,7 @@ pub fn Bookkeeper.learn(edit self, fact: Fact) -> ignorable Rebuild? {
   if @ledger.has(fact) { return none }
 
   spec was = self
-  report = fact.carried_report()
-  preceding = if report is some(carried) { @ledger.trip_before(carried) } else { none }
+  preceding = if fact.carried_report() is some(report) { @ledger.trip_before(report) } else { none }
   @ledger.learn(fact)
   if fact is :report(:undocked(trip)) | :entry(:charge(trip)) {
     @reviews.push(Review { at: at_once, trip }, is_sooner)
@@ -194,7 +193,7 @@ pub fn Bookkeeper.learn(edit self, fact: Fact) -> ignorable Rebuild? {
   changed = try preceding
   :returned(wrong_return) = changed.ending else return none
   trip = @ledger.trip_from(changed.start) else panic("a trip is never forgotten")
-  Rebuild { late_report: try report, wrong_return, trip }
+  Rebuild { late_report: try fact.carried_report(), wrong_return, trip }
 }
 
 // Call this once it has learned the facts that came with the marks.

@@ -131,11 +131,12 @@ pub fn Ledger.learn(edit self, fact: Fact) {
     }
   }
 
-  if fact.carried_report() is some(carried) { @add_report(carried) }
   match fact {
-    :report(_) => {}
+    :report(report) => @add_report(report)
     :entry(entry) => {
-      if entry is :reversal(trip) { @add_entry(:charge(trip)) }
+      :charge(trip) | :reversal(trip) = entry
+      @add_report(:undocked(trip))
+      if entry is :reversal(_) { @add_entry(:charge(trip)) }
       @add_entry(entry)
     }
     :waiver(trip) => @add_waiver(trip)

@@ -1,5 +1,6 @@
 // A reconciler's dealings with the other reconcilers: how much of its log each has acknowledged,
 // and how much of each one's log it has taken in.
+import ./fees { sooner_of }
 import ./ledger { Fact }
 import ./node_settings { NodeSettings }
 import ./paged_list { PagedList }
@@ -93,24 +94,27 @@ pub spec fn Peers.has_counted_ack(self, was: Peers, from: NodeId, upto: Size) ->
   }
 }
 
-// Returns the batches that should be sent now.
-pub fn Peers.batches_due(edit self, log: PagedList<Fact>, now: Moment) -> List<Envelope> {
-  claim (old self).are_sent_what_is_due(result, log.size, now) and @keeps_trying(log.size)
-  claim every envelope in result {
-    envelope.message is :batch(batch)
-      and batch.facts.size > 0
-      and batch.start() == @acked_by(envelope.to)
-      and batch.is_rest_of(log.items())
+// Adds the batches that should be sent now.
+pub fn Peers.send_batches(
+  edit self,
+  log: PagedList<Fact>,
+  now: Moment,
+  edit sends: List<Envelope>,
+) {
+  claim (old self).are_sent_what_is_due(sends, log.size, now) and @keeps_trying(log.size)
+  claim every envelope in sends {
+    (old sends).has(envelope)
+      or (envelope.message is :batch(batch)
+        and batch.facts.size > 0
+        and batch.start() == @acked_by(envelope.to)
+        and batch.is_rest_of(log.items()))
   }
 
-  var sends = List<Envelope>()
   for peer, edit feed in @feeds {
     if feed.next_batch(log, now) is some(batch) {
       sends.push(Envelope { to: peer, message: :batch(batch) })
     }
   }
-
-  sends
 }
 
 // Returns the marks for each peer, with all of the log that it may lack.
@@ -118,4 +122,12 @@ pub fn Peers.words(self, log: PagedList<Fact>, marks: [Mark]) -> List<Envelope> 
   @feeds.map((peer, feed) => Envelope { to: peer, message: :word(feed.word(log, marks)) })
 }
 
-pub fn Peers.next_resend(self) -> Moment? { @feeds.filter_map((_, feed) => feed.resend_at).min() }
+pub fn Peers.next_resend(self) -> Moment? {
+  claim every _, feed in @feeds {
+    if feed.resend_at is some(due) { result is some(at) and at <= due }
+  }
+
+  var next: Moment? = none
+  for _, feed in @feeds { next = sooner_of(next, feed.resend_at) }
+  next
+}

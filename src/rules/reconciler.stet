@@ -242,7 +242,7 @@ fn Reconciler.finish_step(edit self, saved_size: Size, now: Moment) -> Step {
   log = @bookkeeper.ledger.log
   var sends = take outreach.asks
   if outreach.marks is some(marks) { sends.append(@peers.words(log, marks)) }
-  sends.append(@peers.batches_due(log, now))
+  @peers.send_batches(log, now, edit sends)
   saves = List.filled_by(log.size - saved_size, at => Record.fact(log.at(saved_size + at)))
   Step { saves, sends, notices }
 }
