@@ -5,7 +5,7 @@ import ./rules/ledger { Fact, Ledger, is_replayable }
 import ./rules/node_settings { NodeSettings }
 import ./rules/program { Input, Program, has_ack }
 import ./rules/protocol {
-  Envelope, Mark, NodeId, Record, Step, facts_in, facts_in_join, facts_in_prefix,
+  Envelope, Mark, NodeId, Record, Step, facts_in, facts_in_join, facts_in_prefix, may_send,
 }
 import ./rules/reports { Undock }
 
@@ -216,6 +216,39 @@ pub fn Machine.handle(edit self, input: Input, now: Moment, crash_point: Size? =
     facts_in(@disk) == after.log() and every peer: NodeId {
       if after.acked_by(peer) is some(upto) { has_ack(@disk, @settings, peer, upto) }
     }
+  }
+
+  prove every envelope in step.sends {
+    may_send(@settings, envelope, @log(), after.acked_by(envelope.to), after.marks())
+      or input.has_reply(@settings, envelope, @log())
+  }
+
+  prove every envelope in step.sends {
+    if after.acked_by(envelope.to) is some(upto) {
+      envelope.to < @settings.reconcilers and @is_spared(envelope.to, upto)
+    }
+  }
+
+  prove every envelope in step.sends {
+    if envelope.message is :word(word) {
+      every mark in word.marks { @came_by(mark, old self, input) }
+    }
+  }
+
+  prove if not step.sends.is_empty() {
+    every mark in after.marks() { @came_by(mark, old self, input) }
+  }
+
+  prove every envelope in step.sends {
+    if envelope.message is :ask(_) { @backs_up(envelope, old self, input) }
+  }
+
+  prove every envelope in step.sends {
+    if envelope.message is :batch(_) { @backs_up(envelope, old self, input) }
+  }
+
+  prove every envelope in step.sends {
+    if envelope.message is :word(_) { @backs_up(envelope, old self, input) }
   }
 
   if input is :waived(_) { step.saves = @disk[first_save..] }

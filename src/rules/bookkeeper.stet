@@ -231,10 +231,7 @@ pub fn Bookkeeper.next_wake(self) -> Moment? {
 
 // Schedules a review of each held fee that it now has a ground for.
 fn Bookkeeper.release_fees(edit self, now: Moment) {
-  claim if @hold is some(hold) {
-    every trip in hold.trips { not hold.has_ground(@settings, trip, now) }
-  }
-
+  claim @holds_only_what_must_wait(now)
   claim @marks() == (old self).marks()
   claim never panics
 
@@ -278,91 +275,103 @@ pub fn Bookkeeper.review_fees(edit self, now: Moment) -> List<Notice> {
 
   @release_fees(now)
 
-  spec was = @ledger
+  spec was = self
   var notices = List<Notice>()
   while @reviews.peek() is some(next) and next.at <= now {
-    // A review is only dropped once its trip needs nothing, or has a later review.
-    invariant every start: Undock {
-      is_watched(start, @ledger, @reviews.items(), holds(@hold, start), @settings.policy.deadline)
-    }
-
-    invariant every pending in @reviews.items() { @ledger.has_undock(pending.trip) }
-    invariant every start: Undock {
-      if was.has_undock(start) { @ledger.has_return_for(start) == was.has_return_for(start) }
-    }
-
-    invariant every fact in @ledger.log.items() {
-      was.log.has(fact)
-        or (fact is :entry(entry)
-          and is_owed(entry, was, @settings.policy.deadline, now)
-          and not must_wait(entry, @hold, @settings, now))
-    }
-
-    invariant if @hold is some(hold) {
-      every held in hold.trips {
-        @ledger.has_undock(held) and not hold.has_ground(@settings, held, now)
-      }
-    }
+    invariant @has_only_posted(was.ledger, now) and @holds_only_what_must_wait(now)
+    invariant @marks() == was.marks()
 
     spec before = self
-    review = @reviews.pop(is_sooner) else panic("there's a review that's due")
-    trip = @ledger.trip_from(review.trip) else panic("only known trips are reviewed")
-    var decision = decide(trip, @ledger.accounts.status(trip.start), @settings.policy.deadline, now)
-    if edit @hold is some(hold) {
-      decision = hold.vet(@settings, trip.start, decision, now, edit notices)
-    }
-
-    prove (@ledger.accounts.status(trip.start) != :uncharged)
-      == @ledger.log.has(:entry(:charge(trip.start)))
-    prove (@ledger.accounts.status(trip.start) == :reversed)
-      == @ledger.log.has(:entry(:reversal(trip.start)))
-    prove if decision is :post(entry) {
-      is_owed(entry, @ledger, @settings.policy.deadline, now)
-        and is_owed(entry, was, @settings.policy.deadline, now)
-    }
-
-    match decision {
-      :post(entry) => @ledger.add_entry(entry)
-      :look_again(at) => @reviews.push(Review { at, trip: trip.start }, is_sooner)
-      :leave => {}
-    }
-
-    prove every fact: Fact {
-      @ledger.log.has(fact)
-        == (before.ledger.log.has(fact) or (fact is :entry(entry) and decision == :post(entry)))
-    }
-
-    prove every start: Undock {
-      if before.ledger.has_undock(start) {
-        @ledger.has_return_for(start) == before.ledger.has_return_for(start)
-      }
-    }
-
-    prove every pending in before.reviews.items() {
-      pending == review or @reviews.items().has(pending)
-    }
-
-    prove is_watched(
-      review.trip,
-      @ledger,
-      @reviews.items(),
-      holds(@hold, review.trip),
-      @settings.policy.deadline,
-    )
-    prove every start: Undock {
-      is_watched(start, @ledger, @reviews.items(), holds(@hold, start), @settings.policy.deadline)
-    } by {
-      prove is_watched(
-        start,
-        before.ledger,
-        before.reviews.items(),
-        holds(before.hold, start),
-        @settings.policy.deadline,
-      )
-    }
+    @review_next(now, edit notices)
+    proof posting_adds_up(was.ledger, before, self, now)
   }
 
   notices
+}
+
+// Says that the ledger has only gained entries that the older one owed, and that needn't wait.
+spec fn Bookkeeper.has_only_posted(self, was: Ledger, now: Moment) -> Bool {
+  was.log.items().is_prefix_of(@ledger.log.items())
+    and (every fact in @ledger.log.items() {
+      was.log.has(fact) or (fact is :entry(entry) and @must_post(entry, was, now))
+    })
+    and every trip: Undock {
+      if was.has_undock(trip) { @ledger.has_return_for(trip) == was.has_return_for(trip) }
+    }
+}
+
+spec fn Bookkeeper.holds_only_what_must_wait(self, now: Moment) -> Bool {
+  @hold is not some(hold) or every trip in hold.trips { not hold.has_ground(@settings, trip, now) }
+}
+
+fn Bookkeeper.review_next(edit self, now: Moment, edit notices: List<Notice>) {
+  proved require @reviews.peek() is not none and @holds_only_what_must_wait(now)
+
+  claim @has_only_posted(old @ledger, now) and @holds_only_what_must_wait(now)
+  claim @marks() == (old self).marks()
+  claim never panics
+
+  spec was = self
+  deadline = @settings.policy.deadline
+  review = @reviews.pop(is_sooner) else panic("there's a review that's due")
+  trip = @ledger.trip_from(review.trip) else panic("only known trips are reviewed")
+  var decision = decide(trip, @ledger.accounts.status(trip.start), deadline, now)
+  if edit @hold is some(hold) {
+    decision = hold.vet(@settings, trip.start, decision, now, edit notices)
+  }
+
+  prove (@ledger.accounts.status(trip.start) != :uncharged)
+    == @ledger.log.has(:entry(:charge(trip.start)))
+  prove (@ledger.accounts.status(trip.start) == :reversed)
+    == @ledger.log.has(:entry(:reversal(trip.start)))
+  prove if decision is :post(entry) { is_owed(entry, @ledger, deadline, now) }
+
+  match decision {
+    :post(entry) => @ledger.add_entry(entry)
+    :look_again(at) => @reviews.push(Review { at, trip: trip.start }, is_sooner)
+    :leave => {}
+  }
+
+  prove every fact: Fact {
+    @ledger.log.has(fact)
+      == (was.ledger.log.has(fact) or (fact is :entry(entry) and decision == :post(entry)))
+  }
+
+  prove every start: Undock {
+    if was.ledger.has_undock(start) {
+      @ledger.has_return_for(start) == was.ledger.has_return_for(start)
+    }
+  }
+
+  prove every pending in was.reviews.items() { pending == review or @reviews.items().has(pending) }
+
+  // A review is only dropped once its trip needs nothing, or has a later review.
+  prove is_watched(review.trip, @ledger, @reviews.items(), holds(@hold, review.trip), deadline)
+  prove every start: Undock {
+    is_watched(start, @ledger, @reviews.items(), holds(@hold, start), deadline)
+  } by {
+    prove is_watched(start, was.ledger, was.reviews.items(), holds(was.hold, start), deadline)
+  }
+}
+
+// Posting one entry never makes another fall due, so all that a run of reviews posts was owed at
+// its start.
+proof fn posting_adds_up(first: Ledger, before: Bookkeeper, after: Bookkeeper, now: Moment) {
+  require before.has_only_posted(first, now), after.has_only_posted(before.ledger, now)
+  require after.settings == before.settings, after.marks() == before.marks()
+
+  claim after.has_only_posted(first, now)
+
+  spec deadline = after.settings.policy.deadline
+  prove every entry: Entry {
+    must_wait(entry, after.hold, after.settings, now)
+      == must_wait(entry, before.hold, before.settings, now)
+  }
+
+  prove every trip: Undock { before.ledger.has_undock(trip) == first.has_undock(trip) }
+  prove every entry: Entry {
+    if is_owed(entry, before.ledger, deadline, now) { is_owed(entry, first, deadline, now) }
+  }
 }
 
 spec fn has_new_need(was: Ledger, books: Ledger, trip: Undock) -> Bool {

@@ -131,6 +131,8 @@ pub fn Hold.release(edit self, settings: NodeSettings, now: Moment) -> List<Undo
 
 // `log_size` is the size of the reconciler's own log, for when it gives its own word.
 pub fn Hold.reach_out(edit self, settings: NodeSettings, log_size: Size, now: Moment) -> Outreach {
+  proved require settings.is_reconciler()
+
   claim identical(@trips, old @trips)
   claim every trip: Undock {
     @has_ground(settings, trip, now) == (old self).has_ground(settings, trip, now)

@@ -342,6 +342,11 @@ pub proof fn same_facts_give_same_trips(a: Ledger, b: Ledger) {
     same_facts_give_same_reports(a, b, bike)
   }
 
+  prove every bike: Text {
+    a.histories.keys().sorted().has(bike) == a.histories.has(bike)
+      and b.histories.keys().sorted().has(bike) == b.histories.has(bike)
+  }
+
   same_members_sorted(a.histories.keys().sorted(), b.histories.keys().sorted(), (x, y) => x < y)
   prove every bike: Text { a.reports_of(bike) == b.reports_of(bike) } by {
     same_facts_give_same_reports(a, b, bike)
