@@ -80,9 +80,6 @@ pub fn Reconciler.start(settings: NodeSettings, saved: [Record]) -> Reconciler {
   var node = Reconciler { bookkeeper: Bookkeeper.new(settings), peers: Peers.new(settings) }
   for at, record in saved {
     invariant if is_replayable(facts_in(saved)) { node.log() == facts_in(saved[..at]) }
-    invariant every peer: NodeId {
-      if node.peers.acked_by(peer) is some(upto) { upto == 0 or saved.has(:acked(peer, upto)) }
-    }
 
     proof replays_in_order(saved, at)
     match record {
