@@ -218,41 +218,40 @@ pub fn Machine.handle(edit self, input: Input, now: Moment, crash_point: Size? =
     }
   }
 
-  prove every envelope in step.sends {
-    may_send(@settings, envelope, @log(), after.acked_by(envelope.to), after.marks())
-      or input.has_reply(@settings, envelope, @log())
-  }
-
-  prove every envelope in step.sends {
-    if after.acked_by(envelope.to) is some(upto) {
-      envelope.to < @settings.reconcilers and @is_spared(envelope.to, upto)
-    }
-  }
-
-  prove every envelope in step.sends {
-    if envelope.message is :word(word) {
-      every mark in word.marks { @came_by(mark, old self, input) }
-    }
-  }
-
+  // Nothing is sent unless every save was made, and then the disk has all that the program knew.
   prove if not step.sends.is_empty() {
     every mark in after.marks() { @came_by(mark, old self, input) }
   }
 
-  prove every envelope in step.sends {
-    if envelope.message is :ask(_) { @backs_up(envelope, old self, input) }
-  }
-
-  prove every envelope in step.sends {
-    if envelope.message is :batch(_) { @backs_up(envelope, old self, input) }
-  }
-
-  prove every envelope in step.sends {
-    if envelope.message is :word(_) { @backs_up(envelope, old self, input) }
+  prove every envelope in step.sends { @backs_up(envelope, old self, input) } by {
+    the_disk_backs_up_the_program(self, old self, after, input, envelope)
   }
 
   if input is :waived(_) { step.saves = @disk[first_save..] }
   step
+}
+
+proof fn the_disk_backs_up_the_program(
+  machine: Machine,
+  was: Machine,
+  running: Program,
+  input: Input,
+  envelope: Envelope,
+) {
+  spec acked = running.acked_by(envelope.to)
+
+  require may_send(machine.settings, envelope, machine.log(), acked, running.marks())
+    or input.has_reply(machine.settings, envelope, machine.log())
+  require if acked is some(upto) {
+    envelope.to < machine.settings.reconcilers and machine.is_spared(envelope.to, upto)
+  }
+
+  require every mark in running.marks() { machine.came_by(mark, was, input) }
+  require if envelope.message is :word(word) {
+    every mark in word.marks { machine.came_by(mark, was, input) }
+  }
+
+  claim machine.backs_up(envelope, was, input)
 }
 
 fn add_waivers(edit waivers: Set<Undock>, saves: [Record]) {
