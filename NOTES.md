@@ -15,13 +15,13 @@
 7. Every run ends, and every reconciler then shows the same trips and balances.
 8. The same lines in any order, with the same options and seed, print the same, traces included. Only a
    refusal's message may differ.
-9. With a hold, a reconciler only decides to charge me on one of README.md's two grounds. So if I return
-   my bicycle by the deadline, I'm never charged during the hold, whatever is lost, late or down, nor
-   afterwards if more than half of the reconcilers had my return when it ended. A hold changes no final
-   trip or balance. With no random loss, delay or crashes, a held fee is charged within 30 minutes of
-   when a ground can be had. That takes a reconciler that has the undock, and that stays up and in touch
-   with every station or with more than half of the reconcilers. Messages may go by way of reconcilers
-   that are up, but a station passes nothing on.
+9. With a hold, a reconciler only decides to charge me on one of README.md's two grounds. For the second,
+   it counts itself, and has all that the others knew of my bicycle. If I'm back by the deadline, I'm
+   never charged during the hold, whatever is lost, late or down, nor afterwards if more than half of the
+   reconcilers had my return when it ended. A hold changes no final trip or balance. With no random loss,
+   delay or crashes, a held fee is charged within 30 minutes of when a ground can be had. That takes a
+   reconciler that has the undock, and either every station or more than half of the reconcilers, which
+   stay up and in touch. Messages may go by way of reconcilers that are up, but not by way of stations.
 10. My waiver is never lost, whatever is down or cut off: in the end every reconciler has it. It changes
     no trip's stations or times, and nobody else's final balance.
 
@@ -40,18 +40,19 @@
 - Facts may reach a reconciler in any order. A fee also tells it of the trip's undock, and a reversal
   of the fee.
 - **Holds.** Each reconciler holds a fee for itself, unless it already has a ground, and the story shows
-  it begin again after a restart. If it learns of the return first, it doesn't charge, whatever time the
-  return shows, though it still copies a peer's fee and then reverses it. It asks for word at most every
-  5 minutes, and passes news on after 10 seconds, so a fee may come some minutes after a hold ends. A
-  station's word brings all its reports that the reconciler may lack, even acknowledged ones. A hold's
-  last instant is part of it, so with `--hold 0s` every fee is `after`.
-- If more than half of the reconcilers come back together after a hold has ended, their word to each
-  other is a ground. So they may charge riders who were in time, before a peer sends them the returns.
+  it begin again after a restart, since word isn't saved. If it learns of the return first, it doesn't
+  charge, whatever time the return shows, though it still copies a peer's fee and then reverses it. It
+  asks for word at most every 5 minutes, and passes news on after 10 seconds, so a fee may come some
+  minutes after a hold ends. A station's word brings all its reports that the reconciler may lack, even
+  acknowledged ones. A hold's last instant is part of it, and word for the second ground has to be given
+  after that, so with `--hold 0s` every fee is `after`.
 - **Waivers.** Staff write a waiver straight to a reconciler's disk, so the story shows it saved at once,
-  even if that reconciler is down. One that comes before its fee waits, and gives the fee back in the
-  moment that it's charged. A waiver tells a reconciler of neither the undock nor the fee, so it's never
-  the reason for a fee or a rebuilt trip. But its messages share the network, so adding one may change
-  how chance falls, when reports arrive, and which fees are charged and then reversed.
+  even if that reconciler is down. It can't be entered before its trip begins. One that comes before its
+  fee waits, and gives the fee back in the moment that it's charged. A fee is only given back once, so a
+  second waiver does nothing. Nor in the end does one for a bicycle that comes back: that fee shows as
+  `reversed`, or `-` if it was never charged. A waiver tells a reconciler of neither the undock nor the
+  fee, so it's never the reason for a fee or a rebuilt trip. But its messages share the network, so adding
+  one may change how chance falls, when reports arrive, and which fees are charged and then reversed.
 
 ### Scenarios
 - Of one bicycle's reports at the same instant, a return comes before an undock. So a ride has to
@@ -59,7 +60,7 @@
 - A scenario is refused if a bicycle is taken while it's still out, which includes any ride after one
   that's never returned. A bicycle may be taken from another station than it was returned to.
 - A scenario is UTF-8, and is refused if a line is ended by anything but LF or CR LF.
-- Names are single words, compared exactly. A station can't be named r and a number.
+- Names are single words. A station can't be named r and a number.
 - A fault is in force from its first time until just before its second.
 - The limits are 100 reconcilers, a fee of 1,000,000, a delay of 24 hours, 8,760,000 hours for a time,
   the deadline or the hold, and a million for `--crashes` and each of `generate`'s counts.
@@ -69,7 +70,7 @@
 - Stations take their first reconciler in the order of their names: r1, then r2, and so on round. Names
   sort by their bytes, as bicycles' do, so s10 comes before s2.
 - A sender waits 30 seconds for an ack, and twice as long after each resend, up to 5 minutes. A
-  station sends each resend to the next reconciler.
+  station sends each resend to the next reconciler. Each message has all that isn't acknowledged.
 - **Random crashes** begin between the first undock and the last trip's deadline, even if that trip is
   returned. With no rides there are none, though a `crash` line still happens. Each lasts up to 35
   minutes, and may stop a node between any two of its saves and sends. Crashes that overlap or meet on
@@ -77,5 +78,11 @@
 - The network settles an hour after the later of the scenario's last time, which may be a waiver's, and
   the last trip's deadline plus any hold, even if that trip is returned. From then on messages are still
   delayed, but none is lost or repeated, and no node crashes. The run ends when nothing is left to do.
-- A run needn't fit in memory with several options near their limits. A delay of hours keeps many
-  copies of each message in flight.
+
+### Output
+- `--trace story` shows rides, faults, rebuilt trips, holds, fees and waivers. `--trace all` adds every
+  message and save.
+- `fees` calls each ride `lost`, `late` or `in-time`, and its `hold` column is `-` without a hold. It lists
+  a waived trip too. If the scenario has a `waive` line, it adds the number and total of the fees that
+  `run` shows as `waived`.
+- If its reader stops early, as `head` does, any command exits quietly with 141.

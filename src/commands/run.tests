@@ -25,6 +25,15 @@ test "run prints the trips, the balances and the verdict" with scenarios {
   })
 }
 
+const readme: [u8] = embed "../../README.md"
+
+test "README.md's example prints what it shows" with scenarios {
+  with_tool(() => {
+    output = run_command("run late-return.txt").stdout
+    expect readme.contains("$ out/docktrips run scenarios/late-return.txt\n{output}```")
+  })
+}
+
 test "the user's deadline decides whether a held-up return is charged for" with scenarios {
   with_tool(() => {
     expect run_command("run late-return.txt --deadline 2h30m").stdout.contains("0:40:00  reversed")
