@@ -90,7 +90,8 @@ minute and 6.5 GB, and a run with several options near their limits may not fit 
 
 ## What is proved
 These hold for any rides, faults and seed, even with a crash between any two saves or sends. They assume
-that a disk never loses or damages a record.
+that a disk never loses or damages a record. They also rely on two things that every run checks, and stops
+if they fail: that time never runs backwards, and that in the end every node is up with nothing to do.
 
 - If a run ends, every reconciler has every report and waiver, and all have the same trips and balances.
   Each trip with no return has been charged, and each charged trip with a return has been reversed.
